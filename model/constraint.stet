@@ -1,0 +1,116 @@
+// A schema, as a tree of constraints.
+
+import ./rule { Rule }
+
+pub type Constraint =
+  | rule(Rule)
+  | text(TextCheck)
+  | inside(Place, Constraint)  // Whatever the value has at that place must pass.
+  | all_of(List<Constraint>)
+  | any_of(List<Constraint>)
+  | one_of(List<Constraint>)
+  | negation(Constraint)
+  | conditional(Constraint, Constraint, Constraint)  // These are its if, then and else.
+  | reference(Size)                                  // This is the position of a definition.
+
+// A check on a string. Validators differ on what these mean, so the caller decides.
+pub type TextCheck = pattern(Text) | format(Text)
+
+pub type Place =
+  | item(Size)
+  | items_from(Size)
+  | property(Text)
+  | other_properties(List<Text>)  // Those that have none of these names.
+
+pub fn anything() -> Constraint { :all_of([]) }
+
+pub fn nothing() -> Constraint { :any_of([]) }
+
+pub fn Constraint.is_anything(self) -> Bool { self is :all_of(parts) and parts.is_empty() }
+
+pub fn Constraint.is_nothing(self) -> Bool { self is :any_of(parts) and parts.is_empty() }
+
+// Says whether all the references that apply to the value itself, and not to something inside it,
+// are to definitions before `limit`.
+pub fn Constraint.is_ranked_within(self, limit: Size) -> Bool {
+  claim result == (rank(self) <= limit)
+
+  match self {
+    :rule(_) | :text(_) | :inside(_, _) => true
+    :all_of(parts) | :any_of(parts) | :one_of(parts) =>
+      parts.all(part => part.is_ranked_within(limit))
+    :negation(inner) => inner.is_ranked_within(limit)
+    :conditional(test, yes, no) =>
+      test.is_ranked_within(limit) and yes.is_ranked_within(limit) and no.is_ranked_within(limit)
+    :reference(index) => index < limit
+  }
+}
+
+// Says whether every reference, at any depth, is to a definition that `allowed` marks.
+pub fn Constraint.refers_only_to(self, allowed: [Bool]) -> Bool {
+  claim result == refers_within(self, allowed)
+
+  match self {
+    :rule(_) | :text(_) => true
+    :inside(_, inner) | :negation(inner) => inner.refers_only_to(allowed)
+    :all_of(parts) | :any_of(parts) | :one_of(parts) =>
+      parts.all(part => part.refers_only_to(allowed))
+    :conditional(test, yes, no) =>
+      test.refers_only_to(allowed) and yes.refers_only_to(allowed) and no.refers_only_to(allowed)
+    :reference(index) => index < allowed.size and allowed[index]
+  }
+}
+
+pub spec fn refers_within(constraint: Constraint, allowed: [Bool]) -> Bool {
+  match constraint {
+    :rule(_) | :text(_) => true
+    :inside(_, inner) | :negation(inner) => refers_within(inner, allowed)
+    :all_of(parts) | :any_of(parts) | :one_of(parts) => every part in parts {
+      refers_within(part, allowed)
+    }
+    :conditional(test, yes, no) =>
+      refers_within(test, allowed) and refers_within(yes, allowed) and refers_within(no, allowed)
+    :reference(index) => index < allowed.size and allowed[index]
+  }
+}
+
+// One more than the last definition that's applied to the value itself, or 0 if there's none.
+pub spec fn rank(constraint: Constraint) -> Int {
+  claim result >= 0
+  claim every part in listed_parts(constraint) { rank(part) <= result }
+
+  match constraint {
+    :rule(_) | :text(_) | :inside(_, _) => 0
+    :all_of(parts) | :any_of(parts) | :one_of(parts) => largest(parts.map(part => rank(part)))
+    :negation(inner) => rank(inner)
+    :conditional(test, yes, no) => max(rank(test), max(rank(yes), rank(no)))
+    :reference(index) => index + 1
+  }
+}
+
+pub spec fn height(constraint: Constraint) -> Int {
+  claim result >= 0
+  claim every part in listed_parts(constraint) { height(part) < result }
+
+  match constraint {
+    :rule(_) | :text(_) | :reference(_) => 0
+    :inside(_, inner) | :negation(inner) => 1 + height(inner)
+    :all_of(parts) | :any_of(parts) | :one_of(parts) => 1 + largest(parts.map(part => height(part)))
+    :conditional(test, yes, no) => 1 + max(height(test), max(height(yes), height(no)))
+  }
+}
+
+spec fn listed_parts(constraint: Constraint) -> [Constraint] {
+  match constraint {
+    :all_of(parts) | :any_of(parts) | :one_of(parts) => parts
+    else => []
+  }
+}
+
+spec fn largest(numbers: [Int]) -> Int {
+  claim result >= 0 and every number in numbers { number <= result }
+  claim result == 0 or numbers.has(result)
+
+  last = numbers.last() else return 0
+  max(largest(numbers[..numbers.size - 1]), last)
+}

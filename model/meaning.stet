@@ -1,0 +1,138 @@
+// What a constraint means. Every claim about accepted values is stated in terms of `holds`.
+
+import ./constraint { Constraint, Place, TextCheck, height, rank }
+import ./rule { satisfies }
+import ./value { Member, Value, weight }
+
+// What gives references, patterns and formats their meaning.
+pub data Context { definitions: List<Constraint>, matches: fn(TextCheck, Str) -> Bool }
+
+pub spec fn holds(context: Context, constraint: Constraint, value: Value) -> Bool {
+  decreases (weight(value), rank(constraint), height(constraint))
+
+  match constraint {
+    :rule(rule) => satisfies(value, rule)
+    :text(check) => if value is :string(text) { context.matches(check, text) } else { true }
+    :inside(place, inner) => every child in found_at(place, value) { holds(context, inner, child) }
+    :all_of(parts) => every part in parts { holds(context, part, value) }
+    :any_of(parts) => any part in parts { holds(context, part, value) }
+    :one_of(parts) => (any part in parts { holds(context, part, value) })
+      and every later in 0..parts.size {
+        every earlier in 0..later {
+          not (holds(context, parts[earlier], value) and holds(context, parts[later], value))
+        }
+      }
+    :negation(inner) => not holds(context, inner, value)
+    :conditional(test, yes, no) => if holds(context, test, value) {
+      holds(context, yes, value)
+    } else {
+      holds(context, no, value)
+    }
+    :reference(index) => index < context.definitions.size
+      and rank(context.definitions[index]) <= index
+      and holds(context, context.definitions[index], value)
+  }
+}
+
+pub spec fn found_at(place: Place, value: Value) -> [Value] {
+  claim every child in result { weight(child) < weight(value) }
+
+  match (place, value) {
+    (:item(at), :array(items)) if at < items.size => [items[at]]
+    (:items_from(start), :array(items)) if start < items.size => items[start..]
+    (:property(name), :object(members)) => {
+      at = members.find_where(member => member.name == name) else return []
+      [members[at].value]
+    }
+    (:other_properties(names), :object(members)) => values_except(names, members)
+    else => []
+  }
+}
+
+spec fn values_except(names: [Text], members: [Member]) -> [Value] {
+  claim every child in result {
+    any member in members { member.value == child and not names.has(member.name) }
+  }
+
+  claim every member in members { names.has(member.name) or result.has(member.value) }
+
+  last = members.last() else return []
+  earlier = values_except(names, members[..members.size - 1])
+  if names.has(last.name) { earlier } else { earlier + [last.value] }
+}
+
+// A definition may lead back to itself only by way of an item or a property. So that this is easy
+// to see, those that it applies to the value itself come before it.
+pub spec fn is_ordered(definitions: [Constraint]) -> Bool {
+  every index, definition in definitions { rank(definition) <= index }
+}
+
+// allow(may-not-terminate): it recurses as `holds` does, which is proved to end.
+pub fn Context.accepts(self, constraint: Constraint, value: Value) -> Bool {
+  proved require is_ordered(@definitions)
+  claim result == holds(self, constraint, value)
+
+  match constraint {
+    :rule(rule) => rule.accepts(value)
+    :text(check) => if value is :string(text) { @matches(check, text) } else { true }
+    :inside(place, inner) => @accepts_at(place, inner, value)
+    :all_of(parts) => parts.all(part => @accepts(part, value))
+    :any_of(parts) => parts.any(part => @accepts(part, value))
+    :one_of(parts) => @accepts_by_one(parts, value)
+    :negation(inner) => not @accepts(inner, value)
+    :conditional(test, yes, no) => if @accepts(test, value) {
+      @accepts(yes, value)
+    } else {
+      @accepts(no, value)
+    }
+    :reference(index) => index < @definitions.size and @accepts(@definitions[index], value)
+  }
+}
+
+fn Context.accepts_by_one(self, parts: List<Constraint>, value: Value) -> Bool {
+  proved require is_ordered(@definitions)
+  claim result == holds(self, :one_of(parts), value)
+
+  var is_found = false
+  for at, part in parts {
+    invariant is_found == any earlier in 0..at { holds(self, parts[earlier], value) }
+    invariant every later in 0..at {
+      every earlier in 0..later {
+        not (holds(self, parts[earlier], value) and holds(self, parts[later], value))
+      }
+    }
+
+    if not @accepts(part, value) { continue }
+    if is_found { return false }
+    is_found = true
+  }
+
+  is_found
+}
+
+fn Context.accepts_at(self, place: Place, inner: Constraint, value: Value) -> Bool {
+  proved require is_ordered(@definitions)
+  claim result == every child in found_at(place, value) { holds(self, inner, child) }
+
+  match (place, value) {
+    (:item(at), :array(items)) if at < items.size => @accepts(inner, items[at])
+    (:items_from(start), :array(items)) if start < items.size =>
+      items[start..].all(item => @accepts(inner, item))
+    (:property(name), :object(members)) => {
+      at = members.find_where(member => member.name == name) else return true
+      @accepts(inner, members[at].value)
+    }
+    (:other_properties(names), :object(members)) => {
+      for at, member in members {
+        invariant every earlier in members[..at] {
+          names.has(earlier.name) or holds(self, inner, earlier.value)
+        }
+
+        if not names.has(member.name) and not @accepts(inner, member.value) { return false }
+      }
+
+      true
+    }
+    else => true
+  }
+}
