@@ -1,0 +1,71 @@
+// Builds constraints from others, and leaves out the parts that say nothing.
+
+import ./constraint { Constraint, Place, anything, nothing }
+import ./meaning { Context, found_at, holds }
+import ./value { Value }
+
+pub fn all_of(take parts: List<Constraint>) -> Constraint {
+  claim every context: Context, value: Value {
+    holds(context, result, value) == every part in old parts { holds(context, part, value) }
+  }
+
+  var kept = List<Constraint>()
+  for at, part in take parts {
+    invariant every context: Context, value: Value {
+      (every item in kept { holds(context, item, value) })
+        == every done in (old parts)[..at] { holds(context, done, value) }
+    }
+
+    if part.is_nothing() { return nothing() }
+    match take part {
+      :all_of(inner) => kept.append(inner)
+      other => kept.push(other)
+    }
+  }
+
+  if kept.size == 1 { kept.remove(0) } else { :all_of(kept) }
+}
+
+pub fn any_of(take parts: List<Constraint>) -> Constraint {
+  claim every context: Context, value: Value {
+    holds(context, result, value) == any part in old parts { holds(context, part, value) }
+  }
+
+  var kept = List<Constraint>()
+  for at, part in take parts {
+    invariant every context: Context, value: Value {
+      (any item in kept { holds(context, item, value) })
+        == any done in (old parts)[..at] { holds(context, done, value) }
+    }
+
+    if part.is_anything() { return anything() }
+    match take part {
+      :any_of(inner) => kept.append(inner)
+      other => kept.push(other)
+    }
+  }
+
+  if kept.size == 1 { kept.remove(0) } else { :any_of(kept) }
+}
+
+pub fn negation(take inner: Constraint) -> Constraint {
+  claim every context: Context, value: Value {
+    holds(context, result, value) == not holds(context, old inner, value)
+  }
+
+  if inner.is_anything() { return nothing() }
+  if inner.is_nothing() { return anything() }
+  match take inner {
+    :negation(twice) => twice
+    other => :negation(other)
+  }
+}
+
+pub fn inside(place: Place, take inner: Constraint) -> Constraint {
+  claim every context: Context, value: Value {
+    holds(context, result, value)
+      == every child in found_at(place, value) { holds(context, old inner, child) }
+  }
+
+  if inner.is_anything() { anything() } else { :inside(place, inner) }
+}

@@ -1,0 +1,40 @@
+// A whole schema: its root, and the definitions that references point to.
+
+import ./constraint { Constraint, refers_within }
+import ./meaning { is_ordered }
+
+pub type Document {
+  pub readonly root: Constraint,
+  pub readonly definitions: List<Constraint>,
+  pub readonly names: List<Text>,  // Each definition has a different one.
+} where names.size == definitions.size
+  claim is_ordered(@definitions)
+  claim is_complete(@root, @definitions)
+
+// No reference points past the last definition.
+pub spec fn is_complete(root: Constraint, definitions: [Constraint]) -> Bool {
+  defined = definitions.map(_ => true)
+  refers_within(root, defined) and every body in definitions { refers_within(body, defined) }
+}
+
+// Whoever calls this has put the definitions in order, so a flaw here is a bug of ours.
+pub fn Document.new(
+  take root: Constraint,
+  take definitions: List<Constraint>,
+  take names: List<Text>,
+) -> Document {
+  require names.size == definitions.size
+  claim result.root == old root and result.definitions == old definitions
+
+  defined = definitions.map(_ => true)
+  if not root.refers_only_to(defined) { panic("the root refers to a missing definition") }
+  for index, body in definitions {
+    invariant is_ordered(definitions[..index])
+    invariant every earlier in definitions[..index] { refers_within(earlier, defined) }
+
+    if not body.refers_only_to(defined) { panic("a definition refers to a missing one") }
+    if not body.is_ranked_within(index) { panic("the definitions are out of order") }
+  }
+
+  Document { root, definitions, names }
+}
