@@ -30,6 +30,33 @@ pub fn Constraint.is_anything(self) -> Bool { self is :all_of(parts) and parts.i
 
 pub fn Constraint.is_nothing(self) -> Bool { self is :any_of(parts) and parts.is_empty() }
 
+// Returns the constraints that this one is made of.
+pub fn Constraint.parts(self) -> List<read Constraint> {
+  var parts = List<read Constraint>()
+  match self {
+    :rule(_) | :text(_) | :reference(_) => {}
+    :inside(_, inner) | :negation(inner) => parts.push(inner)
+    :all_of(listed) | :any_of(listed) | :one_of(listed) => for part in listed { parts.push(part) }
+    :conditional(test, yes, no) => {
+      parts.push(test)
+      parts.push(yes)
+      parts.push(no)
+    }
+  }
+
+  parts
+}
+
+// Returns the first pattern or format in this constraint. References aren't followed.
+pub fn Constraint.first_text_check(self) -> TextCheck? {
+  if self is :text(check) { return check }
+  for part in @parts() {
+    if part.first_text_check() is some(check) { return check }
+  }
+
+  none
+}
+
 // Says whether all the references that apply to the value itself, and not to something inside it,
 // are to definitions before `limit`.
 pub fn Constraint.is_ranked_within(self, limit: Size) -> Bool {

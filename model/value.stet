@@ -47,11 +47,6 @@ pub spec fn weight(value: Value) -> Int {
   }
 }
 
-// Parses JSON that's nested up to `max_depth` levels deep.
-pub fn parse_json(source: Str, max_depth: Int) -> json.Doc {
-  json.parse_with(source, json.Options { max_depth })
-}
-
 pub fn read(node: json.Node) -> Value fails json.Error {
   match node.value() {
     :null => :null

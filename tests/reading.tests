@@ -1,0 +1,74 @@
+import json
+import schemafit { InvalidSchema, NeedsMatcher, Schema }
+
+import ./helpers { passes }
+
+test "each keyword accepts and rejects what JSON Schema says" {
+  (source, good, bad) = each(
+    (`{"type": ["integer", "null"]}`, "null", "1.5"),
+    (`{"const": {"a": 1, "b": 2}}`, `{"b": 2.0, "a": 1}`, `{"a": 1}`),
+    (`{"enum": [0, "a"]}`, "0.0", "false"),
+    (`{"minimum": 1.5}`, "1.5", "1.49"),
+    (`{"maximum": 1.5}`, "1.5", "1.51"),
+    (`{"exclusiveMinimum": 0}`, "1e-400", "0"),
+    (`{"exclusiveMaximum": 0}`, "-1e400", "0"),
+    (`{"multipleOf": 0.01}`, "0.07", "0.075"),
+    (`{"minLength": 2}`, `"ab"`, `"é"`),
+    (`{"maxLength": 1}`, `"é"`, `"ab"`),
+    (`{"pattern": "b"}`, `"abc"`, `"ac"`),
+    (`{"format": "email"}`, `"a@b"`, `"ab"`),
+    (`{"minItems": 1}`, "[0]", "[]"),
+    (`{"maxItems": 1}`, "[0]", "[0, 1]"),
+    (`{"uniqueItems": true}`, "[0, 1]", "[1, 1]"),
+    (`{"items": {"const": 0}, "prefixItems": [{"const": 1}]}`, "[1, 0]", "[1, 1]"),
+    (`{"contains": {"const": 1}}`, "[0, 1]", "[]"),
+    (`{"minProperties": 1}`, `{"a": 0}`, `{}`),
+    (`{"maxProperties": 0}`, `{}`, `{"a": 0}`),
+    (`{"required": ["a", "b"]}`, `{"a": 0, "b": 0}`, `{"a": 0}`),
+    (`{"properties": {"a": false}}`, `{"b": 0}`, `{"a": 0}`),
+    (`{"additionalProperties": false, "properties": {"a": true}}`, `{"a": 0}`, `{"b": 0}`),
+    (`{"dependentRequired": {"a": ["b"]}}`, `{"c": 0}`, `{"a": 0}`),
+    (`{"dependentSchemas": {"a": false}}`, "1", `{"a": 0}`),
+    (`{"allOf": [{"minimum": 1}, {"maximum": 2}]}`, "2", "3"),
+    (`{"anyOf": [{"minimum": 3}, {"maximum": 1}]}`, "3", "2"),
+    (`{"oneOf": [{"minimum": 1}, {"maximum": 2}]}`, "3", "2"),
+    (`{"not": {"type": "null"}}`, "0", "null"),
+    (`{"if": {"minimum": 5}, "then": {"const": 7}}`, "4", "6"),
+    (`{"else": {"const": 1}, "if": {"minimum": 5}}`, "6", "4"),
+  )
+  schema = Schema.parse(source)
+  expect passes(schema, good) and not passes(schema, bad)
+}
+
+test "annotations change nothing" {
+  expect passes(Schema.parse(`{"$id": "a", "title": "A", "x-form": 1, "then": false}`), "0")
+}
+
+test "what isn't understood is refused, with its place" {
+  (source, place) = each(
+    ("3", "#"),
+    (`{"properties": {"a/b": {"minimun": 1}}}`, "#/properties/a~1b/minimun"),
+    (`{"unevaluatedProperties": false}`, "#/unevaluatedProperties"),
+    (`{"anyOf": [true, {"type": "int"}]}`, "#/anyOf/1/type"),
+    (`{"anyOf": []}`, "#/anyOf"),
+    (`{"exclusiveMinimum": true}`, "#/exclusiveMinimum"),
+    (`{"multipleOf": 0}`, "#/multipleOf"),
+    (`{"maxLength": -1}`, "#/maxLength"),
+    (`{"items": [true]}`, "#/items"),
+    (`{"items": {"$id": "a"}}`, "#/items/$id"),
+    (`{"$schema": "http://json-schema.org/draft-04/schema#"}`, "#/$schema"),
+  )
+  _ = Schema.parse(source) catch InvalidSchema(problem) {
+    expect problem.pointer == place
+    return
+  }
+
+  expect false
+}
+
+expect Schema.parse("\{") fails json.Error { .. }
+
+test "a pattern is never skipped for want of a matcher" {
+  expect Schema.parse(`{"items": {"pattern": "a"}}`).validator() fails NeedsMatcher { .. }
+  expect Schema.parse(`{"minimum": 1}`).validator().accepts("1")
+}
