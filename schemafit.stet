@@ -49,10 +49,11 @@ pub fn Schema.validator(self) -> Validator fails NeedsMatcher {
     if body.first_text_check() is some(check) { fail NeedsMatcher { check } }
   }
 
-  @validator_with(never_asked)
+  @validator_with(matches_nothing)
 }
 
-fn never_asked(_check: TextCheck, _text: Str) -> Bool { panic("the schema has no text checks") }
+// This is never asked, since it's only given to a schema that has no text checks.
+fn matches_nothing(_check: TextCheck, _text: Str) -> Bool { false }
 
 // Returns a validator that asks `matches` whether a string meets a pattern or a format.
 pub fn Schema.validator_with(self, take matches: fn(TextCheck, Str) -> Bool) -> Validator {

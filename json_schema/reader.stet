@@ -1,11 +1,12 @@
 // Reads a JSON Schema. A keyword that isn't understood is refused, since skipping it could let
 // through values that the author meant to reject.
 
+import graph
 import json { Tree }
 
 import /model/combine { all_of, any_of, inside, negation }
 import /model/constraint { Constraint, anything, nothing }
-import /model/document { Document }
+import /model/document { Document, unique_names }
 import /model/number { Number }
 import /model/rule { Bound, Measure, Side, Type }
 import /model/value { Value }
@@ -23,12 +24,103 @@ const annotations: List<Text> = [
   "contentEncoding", "contentMediaType", "$comment", "$defs", "definitions",
 ]
 
-type Reader { is_draft_7: Bool }
+// Each place that a `$ref` points to becomes a definition, and `pointers` has them in order.
+type Reader {
+  source: read Tree,
+  is_draft_7: Bool,
+  pointers: List<Text> = [],
+  positions: Map<Text, Size> = Map(),
+}
 
 pub fn read(source: Tree) -> Document fails InvalidSchema {
-  var reader = Reader { is_draft_7: is_draft_7(source) }
-  Document.new(reader.schema(source, "#"), [], [])
+  // The first reading finds the definitions, and the second numbers them in a Document's order.
+  var scout = Reader { source, is_draft_7: is_draft_7(source) }
+  _ = scout.schema(source, "#")
+  order = scout.in_order(scout.definitions())
+
+  var reader = Reader { source, is_draft_7: scout.is_draft_7 }
+  for position in order { _ = reader.position_of(scout.pointers[position]) }
+  root = if reader.positions.get("#") is some(position) {
+    :reference(position)
+  } else {
+    reader.schema(source, "#")
+  }
+
+  Document.new(root, reader.definitions(), unique_names(reader.pointers.map(name_of)))
 }
+
+fn Reader.definitions(edit self) -> List<Constraint> {
+  var definitions = List<Constraint>()
+
+  // allow(may-not-terminate): reading one may find more, but the source has only so many places.
+  while @pointers.get(definitions.size) is some(pointer) {
+    node = find(@source, pointer) else panic("a pointer is checked before it's kept")
+    definitions.push(@schema(node, pointer))
+  }
+
+  definitions
+}
+
+// Puts each definition after those that it refers to. In a cycle, that's only possible for those
+// that it applies to the value itself.
+fn Reader.in_order(self, definitions: [Constraint]) -> List<Size> {
+  direct = graph.Graph.of_lists(definitions.map(body => body.direct_references()))
+  var order = direct.reverse_toposort() catch cycle {
+    fail invalid(@pointers[cycle.nodes[0]], "refers to itself with no item or property in between")
+  }
+
+  cycles =
+    graph.Graph.of_lists(definitions.map(body => body.references())).strongly_connected_components()
+  order.sort_by(position => cycles.labels[position])
+  order.map(position => Size(position))
+}
+
+fn Reader.reference(edit self, uri: Str, parent: Tree, pointer: Str) -> Constraint {
+  if not (uri == "#" or uri.starts_with("#/")) {
+    fail invalid(pointer, "must point into this schema, as #/$defs/name does")
+  }
+
+  // Draft 7 ignores the keywords beside a `$ref`, and later drafts don't, so its author and the
+  // readers of our output could disagree.
+  if @is_draft_7 and parent is :object(fields) {
+    if fields.names.any(name => not (name is "$ref" | "$schema" | "$id" or is_annotation(name))) {
+      fail invalid(pointer, "has constraints beside it, which draft 7 ignores")
+    }
+  }
+
+  target = uri.percent_decode() else fail invalid(pointer, "has a malformed % escape")
+  if find(@source, target) is none { fail invalid(pointer, "points to nothing") }
+  :reference(@position_of(target))
+}
+
+fn Reader.position_of(edit self, pointer: Str) -> Size {
+  if @positions.get(pointer) is some(position) { return position }
+
+  position = @pointers.size
+  @positions[pointer] = position
+  @pointers.push(pointer)
+  position
+}
+
+fn find(source: Tree, pointer: Str) -> read Tree? {
+  from source
+
+  var node: read Tree = source
+  for step in pointer.split('/').list()[1..] {
+    node = match node {
+      :list(items) => try items.get(try step.to_int())
+      else => try node.get(unescaped(step))
+    }
+  }
+
+  node
+}
+
+fn name_of(pointer: Str) -> Text { unescaped(pointer.cut_last('/').1 else "root") }
+
+fn unescaped(step: Str) -> Text { step.replace("~1", "/").replace("~0", "~") }
+
+fn is_annotation(keyword: Str) -> Bool { annotations.has(keyword) or keyword.starts_with("x-") }
 
 fn is_draft_7(source: Tree) -> Bool {
   dialect = source.get("$schema") else return false
@@ -50,7 +142,7 @@ fn Reader.schema(edit self, node: Tree, pointer: Str) -> Constraint {
   var parts = List<Constraint>()
   for at, keyword in fields.names {
     is_header = pointer == "#" and keyword is "$schema" | "$id"
-    if is_header or annotations.has(keyword) or keyword.starts_with("x-") { continue }
+    if is_header or is_annotation(keyword) { continue }
 
     parts.push(@keyword(keyword, fields.values[at], node, pointer))
   }
@@ -125,6 +217,7 @@ fn Reader.keyword(
     "dependentSchemas" => each_member(argument, pointer, (name, member, member_pointer) => {
       if_present(name, @schema(member, member_pointer))
     })
+    "$ref" => @reference(text_of(argument, pointer), parent, pointer)
     "allOf" => all_of(@schemas(argument, pointer))
     "anyOf" => any_of(@schemas(argument, pointer))
     "oneOf" => :one_of(@schemas(argument, pointer))

@@ -48,6 +48,7 @@ pub fn Constraint.parts(self) -> List<read Constraint> {
 }
 
 // Returns the first pattern or format in this constraint. References aren't followed.
+// allow(may-not-terminate): it walks a tree.
 pub fn Constraint.first_text_check(self) -> TextCheck? {
   if self is :text(check) { return check }
   for part in @parts() {
@@ -57,8 +58,23 @@ pub fn Constraint.first_text_check(self) -> TextCheck? {
   none
 }
 
-// Says whether all the references that apply to the value itself, and not to something inside it,
-// are to definitions before `limit`.
+// Returns the definitions that this refers to, at any depth.
+// allow(may-not-terminate): it walks a tree.
+pub fn Constraint.references(self) -> List<Int> {
+  if self is :reference(index) { [index] } else { @parts().flat_map(part => part.references()) }
+}
+
+// Returns the definitions that this applies to the value itself, and not to something inside it.
+// allow(may-not-terminate): it walks a tree.
+pub fn Constraint.direct_references(self) -> List<Int> {
+  match self {
+    :reference(index) => [index]
+    :inside(_, _) => []
+    else => @parts().flat_map(part => part.direct_references())
+  }
+}
+
+// Says whether all of its direct references are to definitions before `limit`.
 pub fn Constraint.is_ranked_within(self, limit: Size) -> Bool {
   claim result == (rank(self) <= limit)
 

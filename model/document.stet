@@ -38,3 +38,21 @@ pub fn Document.new(
 
   Document { root, definitions, names }
 }
+
+// Adds a number to each name that an earlier one already has.
+pub fn unique_names(wanted: [Text]) -> List<Text> {
+  var taken = Set<Text>(), repeats = 0
+  for stem in wanted {
+    var name = stem
+
+    // allow(may-not-terminate): each name that's tried is new, and only so many are taken.
+    while taken.has(name) {
+      repeats += 1
+      name = "{stem}_{repeats}"
+    }
+
+    taken.add(name)
+  }
+
+  taken.keys()
+}

@@ -47,6 +47,7 @@ pub spec fn weight(value: Value) -> Int {
   }
 }
 
+// allow(may-not-terminate): it walks JSON, whose depth the parser has limited.
 pub fn read(node: json.Node) -> Value fails json.Error {
   match node.value() {
     :null => :null

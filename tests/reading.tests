@@ -40,6 +40,32 @@ test "each keyword accepts and rejects what JSON Schema says" {
   expect passes(schema, good) and not passes(schema, bad)
 }
 
+test "a reference may point anywhere in the schema" {
+  schema = Schema.parse(`
+    {
+      "anyOf": [{"type": "integer"}, {"type": "array"}],
+      "prefixItems": [{"$ref": "#/anyOf/0"}, {"$ref": "#/$defs/a~1b%20c"}, {"$ref": "#"}],
+      "$defs": {"a/b c": {"type": "null"}}
+    }
+    `)
+  expect passes(schema, "[1, null, [2, null, 3]]")
+  expect not passes(schema, each("[null]", "[1, 1]", "[1, null, [2, null, null]]"))
+}
+
+test "definitions may refer to each other in any order" {
+  schema = Schema.parse(`
+    {
+      "$ref": "#/$defs/list",
+      "$defs": {
+        "list": {"type": "array", "items": {"$ref": "#/$defs/entry"}},
+        "entry": {"anyOf": [{"$ref": "#/$defs/leaf"}, {"$ref": "#/$defs/list"}]},
+        "leaf": {"type": "integer"}
+      }
+    }
+    `)
+  expect passes(schema, "[1, [2, []]]") and not passes(schema, "[1, [null]]")
+}
+
 test "annotations change nothing" {
   expect passes(Schema.parse(`{"$id": "a", "title": "A", "x-form": 1, "then": false}`), "0")
 }
@@ -56,6 +82,14 @@ test "what isn't understood is refused, with its place" {
     (`{"maxLength": -1}`, "#/maxLength"),
     (`{"items": [true]}`, "#/items"),
     (`{"items": {"$id": "a"}}`, "#/items/$id"),
+    (`{"$ref": "other.json"}`, "#/$ref"),
+    (`{"$ref": "#/$defs/missing"}`, "#/$ref"),
+    (`{"$ref": "#/$defs/a", "$defs": {"a": {"type": 1}}}`, "#/$defs/a/type"),
+    (`{"anyOf": [{"type": "null"}, {"$ref": "#"}]}`, "#"),
+    (
+      `{"$schema": "http://json-schema.org/draft-07/schema#", "items": {"$ref": "#", "minimum": 1}}`,
+      "#/items/$ref",
+    ),
     (`{"$schema": "http://json-schema.org/draft-04/schema#"}`, "#/$schema"),
   )
   _ = Schema.parse(source) catch InvalidSchema(problem) {
