@@ -6,6 +6,7 @@ pub module
 import json
 
 import ./json_schema/reader
+import ./json_schema/writer
 import ./model/constraint { Constraint }
 import ./model/document { Document }
 import ./model/meaning { Context, is_ordered }
@@ -26,6 +27,9 @@ pub fn Schema.parse(source: Str, max_depth: Int = default_max_depth) -> Schema
     fails json.Error | InvalidSchema {
   Schema { document: reader.read(json.parse_with(source, json.Options { max_depth }).tree()) }
 }
+
+// Returns the schema as JSON on one line, in draft 2020-12.
+pub fn Schema.json(self) -> Text { writer.write(@document) }
 
 // Checks values against a schema.
 pub type Validator { context: Context, root: Constraint }

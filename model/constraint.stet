@@ -47,6 +47,19 @@ pub fn Constraint.parts(self) -> List<read Constraint> {
   parts
 }
 
+// Returns the constraints that must all pass for this one to. None of them is an `all_of`.
+// allow(may-not-terminate): it walks a tree.
+pub fn Constraint.conjuncts(self) -> List<read Constraint> {
+  var found = List<read Constraint>()
+  if self is :all_of(parts) {
+    for part in parts { found.append(part.conjuncts()) }
+  } else {
+    found.push(self)
+  }
+
+  found
+}
+
 // Returns the first pattern or format in this constraint. References aren't followed.
 // allow(may-not-terminate): it walks a tree.
 pub fn Constraint.first_text_check(self) -> TextCheck? {

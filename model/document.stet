@@ -1,5 +1,7 @@
 // A whole schema: its root, and the definitions that references point to.
 
+import graph
+
 import ./constraint { Constraint, refers_within }
 import ./meaning { is_ordered }
 
@@ -37,6 +39,11 @@ pub fn Document.new(
   }
 
   Document { root, definitions, names }
+}
+
+// Marks the definitions that the root leads to.
+pub fn Document.used_definitions(self) -> List<Bool> {
+  graph.Graph.of_lists(@definitions.map(body => body.references())).reached(@root.references())
 }
 
 // Adds a number to each name that an earlier one already has.
