@@ -43,6 +43,7 @@ pub fn Document.new(
 
 // Marks the definitions that the root leads to.
 pub fn Document.used_definitions(self) -> List<Bool> {
+  // allow(slow-guard): it looks at each of the root's references once.
   graph.Graph.of_lists(@definitions.map(body => body.references())).reached(@root.references())
 }
 

@@ -1,0 +1,120 @@
+// What a validator can do, and whether it can take a constraint.
+
+import /model/constraint { Constraint, Place }
+import /model/rule { Rule }
+
+pub type Feature =
+  | types       // type, with one name
+  | type_lists  // type, with several
+  | enums
+  | ranges  // minimum and maximum
+  | exclusive_ranges
+  | multiples
+  | lengths  // minLength and maxLength
+  | patterns
+  | formats
+  | items
+  | tuples  // prefixItems
+  | item_counts
+  | unique_items
+  | properties
+  | required
+  | additional_properties
+  | property_counts
+  | alternatives            // anyOf
+  | exclusive_alternatives  // oneOf
+  | negation
+  | conditionals
+  | references  // $ref
+  | recursion   // a $ref that leads back to itself
+
+pub data Target { features: List<Feature> }
+
+// Returns a target that has every feature but these.
+pub fn Target.without(lacking: [Feature]) -> Target {
+  Target { features: Feature.all.filter(feature => not lacking.has(feature)) }
+}
+
+// Returns a feature that the constraint's own keyword needs and the target lacks, if there is one.
+pub fn Target.missing_for(self, constraint: Constraint) -> Feature? {
+  match constraint {
+    :rule(:types(types)) if types.size > 1 => @missing(:types) else @missing(:type_lists)
+    :rule(rule) => @missing(feature_of(rule))
+    :text(:pattern(_)) => @missing(:patterns)
+    :text(:format(_)) => @missing(:formats)
+    :inside(place, _) => @missing_at(place)
+    :all_of(_) => none
+    :any_of(parts) => if parts.is_empty() { none } else { @missing(:alternatives) }
+    :one_of(_) => @missing(:exclusive_alternatives)
+    :negation(_) => @missing(:negation)
+    :conditional(_, _, _) => @missing(:conditionals)
+    :reference(_) => @missing(:references)
+  }
+}
+
+// A keyword for "the rest" also needs the one that lists what comes before the rest.
+pub fn Target.missing_at(self, place: Place) -> Feature? {
+  match place {
+    :item(_) => @missing(:tuples)
+    :items_from(0) => @missing(:items)
+    :items_from(_) => @missing(:items) else @missing(:tuples)
+    :property(_) => @missing(:properties)
+    :other_properties([]) => @missing(:additional_properties)
+    :other_properties(_) => @missing(:additional_properties) else @missing(:properties)
+  }
+}
+
+fn Target.missing(self, feature: Feature) -> Feature? {
+  if @features.has(feature) { none } else { feature }
+}
+
+fn feature_of(rule: Rule) -> Feature {
+  match rule {
+    :types(_) => :types
+    :values(_) => :enums
+    :bound(bound) => if bound.is_exclusive { :exclusive_ranges } else { :ranges }
+    :multiple_of(_) => :multiples
+    :at_least(measure, _) | :at_most(measure, _) => match measure {
+      :characters => :lengths
+      :items => :item_counts
+      :properties => :property_counts
+    }
+    :unique_items => :unique_items
+    :required(_) => :required
+  }
+}
+
+// The target has every keyword in the constraint, and each reference is to one of the first
+// `reference_limit` definitions.
+pub spec fn is_supported(target: Target, reference_limit: Int, constraint: Constraint) -> Bool {
+  if target.missing_for(constraint) is not none { return false }
+
+  match constraint {
+    :rule(_) | :text(_) => true
+    :inside(_, inner) | :negation(inner) => is_supported(target, reference_limit, inner)
+    :all_of(parts) | :any_of(parts) | :one_of(parts) => every part in parts {
+      is_supported(target, reference_limit, part)
+    }
+    :conditional(test, yes, no) => is_supported(target, reference_limit, test)
+      and is_supported(target, reference_limit, yes)
+      and is_supported(target, reference_limit, no)
+    :reference(index) => index < reference_limit
+  }
+}
+
+pub fn Target.supports(self, reference_limit: Size, constraint: Constraint) -> Bool {
+  claim result == is_supported(self, reference_limit, constraint)
+
+  if @missing_for(constraint) is not none { return false }
+
+  match constraint {
+    :rule(_) | :text(_) => true
+    :inside(_, inner) | :negation(inner) => @supports(reference_limit, inner)
+    :all_of(parts) | :any_of(parts) | :one_of(parts) =>
+      parts.all(part => @supports(reference_limit, part))
+    :conditional(test, yes, no) => @supports(reference_limit, test)
+      and @supports(reference_limit, yes)
+      and @supports(reference_limit, no)
+    :reference(index) => index < reference_limit
+  }
+}
