@@ -10,8 +10,15 @@ import ./json_schema/writer
 import ./model/constraint { Constraint }
 import ./model/document { Document }
 import ./model/meaning { Context, is_ordered }
+import ./model/target as targets
 import ./model/value
+import ./translate/split
+import ./translate/translation
 
+pub type Target = targets.Target
+pub type Feature = targets.Feature
+pub type Note = translation.Note
+pub type Cause = split.Cause
 pub type InvalidSchema = reader.InvalidSchema
 
 // A `pattern` or a `format`, for the caller's own code to judge.
@@ -30,6 +37,22 @@ pub fn Schema.parse(source: Str, max_depth: Int = default_max_depth) -> Schema
 
 // Returns the schema as JSON on one line, in draft 2020-12.
 pub fn Schema.json(self) -> Text { writer.write(@document) }
+
+// A value passes the original schema exactly when it passes both `target` and `residual`.
+pub data Translation { target: Schema, residual: Schema, notes: List<Note> }
+
+// Says whether the target schema is all that's needed.
+pub fn Translation.is_exact(self) -> Bool { @residual.document.root.is_anything() }
+
+// Rewrites the schema using only the target's features.
+pub fn Schema.translate(self, target: Target) -> Translation {
+  outcome = translation.translate(@document, target)
+  Translation {
+    target: Schema { document: outcome.target },
+    residual: Schema { document: outcome.residual },
+    notes: outcome.notes,
+  }
+}
 
 // Checks values against a schema.
 pub type Validator { context: Context, root: Constraint }

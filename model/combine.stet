@@ -2,6 +2,7 @@
 
 import ./constraint { Constraint, Place, anything, nothing }
 import ./meaning { Context, found_at, holds }
+import ./target { Target, is_supported }
 import ./value { Value }
 
 pub fn all_of(take parts: List<Constraint>) -> Constraint {
@@ -9,8 +10,20 @@ pub fn all_of(take parts: List<Constraint>) -> Constraint {
     holds(context, result, value) == every part in old parts { holds(context, part, value) }
   }
 
+  claim every target: Target, limit: Size {
+    if every part in old parts { is_supported(target, limit, part) } {
+      is_supported(target, limit, result)
+    }
+  }
+
   var kept = List<Constraint>()
   for at, part in take parts {
+    invariant every target: Target, limit: Size {
+      if every done in old parts { is_supported(target, limit, done) } {
+        every item in kept { is_supported(target, limit, item) }
+      }
+    }
+
     invariant every context: Context, value: Value {
       (every item in kept { holds(context, item, value) })
         == every done in (old parts)[..at] { holds(context, done, value) }
@@ -31,8 +44,21 @@ pub fn any_of(take parts: List<Constraint>) -> Constraint {
     holds(context, result, value) == any part in old parts { holds(context, part, value) }
   }
 
+  claim every target: Target, limit: Size {
+    if target.features.has(:alternatives)
+        and every part in old parts { is_supported(target, limit, part) } {
+      is_supported(target, limit, result)
+    }
+  }
+
   var kept = List<Constraint>()
   for at, part in take parts {
+    invariant every target: Target, limit: Size {
+      if every done in old parts { is_supported(target, limit, done) } {
+        every item in kept { is_supported(target, limit, item) }
+      }
+    }
+
     invariant every context: Context, value: Value {
       (any item in kept { holds(context, item, value) })
         == any done in (old parts)[..at] { holds(context, done, value) }

@@ -1,4 +1,4 @@
-import schemafit { Schema, TextCheck }
+import schemafit { Schema, Target, TextCheck }
 
 // Stands in for a regular expression engine. A pattern matches any text that contains it.
 pub fn matches(check: TextCheck, text: Str) -> Bool {
@@ -9,3 +9,17 @@ pub fn matches(check: TextCheck, text: Str) -> Bool {
 }
 
 pub fn passes(schema: Schema, value: Str) -> Bool { schema.validator_with(matches).accepts(value) }
+
+// Returns the target schema, the residual schema and the notes, as text.
+pub fn translated(source: Str, target: Target) -> (Text, Text, List<Text>) {
+  translation = Schema.parse(source).translate(target)
+  (translation.target.json(), translation.residual.json(), translation.notes.map(note => "{note}"))
+}
+
+// Returns the target schema of a translation that has to be exact.
+pub fn exactly(source: Str, target: Target) -> Text {
+  translation = Schema.parse(source).translate(target)
+  expect translation.residual.json() == "true"
+  expect translation.is_exact() and translation.notes.is_empty()
+  translation.target.json()
+}

@@ -1,7 +1,7 @@
 // What a validator can do, and whether it can take a constraint.
 
-import /model/constraint { Constraint, Place }
-import /model/rule { Rule }
+import ./constraint { Constraint, Place }
+import ./rule { Rule }
 
 pub type Feature =
   | types       // type, with one name
@@ -36,36 +36,38 @@ pub fn Target.without(lacking: [Feature]) -> Target {
 }
 
 // Returns a feature that the constraint's own keyword needs and the target lacks, if there is one.
-pub fn Target.missing_for(self, constraint: Constraint) -> Feature? {
+pub fn missing_for(target: Target, constraint: Constraint) -> Feature? {
   match constraint {
-    :rule(:types(types)) if types.size > 1 => @missing(:types) else @missing(:type_lists)
-    :rule(rule) => @missing(feature_of(rule))
-    :text(:pattern(_)) => @missing(:patterns)
-    :text(:format(_)) => @missing(:formats)
-    :inside(place, _) => @missing_at(place)
+    :rule(:types(types)) if types.size > 1 =>
+      missing(target, :types) else missing(target, :type_lists)
+    :rule(rule) => missing(target, feature_of(rule))
+    :text(:pattern(_)) => missing(target, :patterns)
+    :text(:format(_)) => missing(target, :formats)
+    :inside(place, _) => missing_at(target, place)
     :all_of(_) => none
-    :any_of(parts) => if parts.is_empty() { none } else { @missing(:alternatives) }
-    :one_of(_) => @missing(:exclusive_alternatives)
-    :negation(_) => @missing(:negation)
-    :conditional(_, _, _) => @missing(:conditionals)
-    :reference(_) => @missing(:references)
+    :any_of(parts) => if parts.is_empty() { none } else { missing(target, :alternatives) }
+    :one_of(_) => missing(target, :exclusive_alternatives)
+    :negation(_) => missing(target, :negation)
+    :conditional(_, _, _) => missing(target, :conditionals)
+    :reference(_) => missing(target, :references)
   }
 }
 
 // A keyword for "the rest" also needs the one that lists what comes before the rest.
-pub fn Target.missing_at(self, place: Place) -> Feature? {
+pub fn missing_at(target: Target, place: Place) -> Feature? {
   match place {
-    :item(_) => @missing(:tuples)
-    :items_from(0) => @missing(:items)
-    :items_from(_) => @missing(:items) else @missing(:tuples)
-    :property(_) => @missing(:properties)
-    :other_properties([]) => @missing(:additional_properties)
-    :other_properties(_) => @missing(:additional_properties) else @missing(:properties)
+    :item(_) => missing(target, :tuples)
+    :items_from(0) => missing(target, :items)
+    :items_from(_) => missing(target, :items) else missing(target, :tuples)
+    :property(_) => missing(target, :properties)
+    :other_properties([]) => missing(target, :additional_properties)
+    :other_properties(_) =>
+      missing(target, :additional_properties) else missing(target, :properties)
   }
 }
 
-fn Target.missing(self, feature: Feature) -> Feature? {
-  if @features.has(feature) { none } else { feature }
+fn missing(target: Target, feature: Feature) -> Feature? {
+  if target.features.has(feature) { none } else { feature }
 }
 
 fn feature_of(rule: Rule) -> Feature {
@@ -87,7 +89,7 @@ fn feature_of(rule: Rule) -> Feature {
 // The target has every keyword in the constraint, and each reference is to one of the first
 // `reference_limit` definitions.
 pub spec fn is_supported(target: Target, reference_limit: Int, constraint: Constraint) -> Bool {
-  if target.missing_for(constraint) is not none { return false }
+  if missing_for(target, constraint) is not none { return false }
 
   match constraint {
     :rule(_) | :text(_) => true
@@ -102,19 +104,19 @@ pub spec fn is_supported(target: Target, reference_limit: Int, constraint: Const
   }
 }
 
-pub fn Target.supports(self, reference_limit: Size, constraint: Constraint) -> Bool {
-  claim result == is_supported(self, reference_limit, constraint)
+pub fn supports(target: Target, reference_limit: Size, constraint: Constraint) -> Bool {
+  claim result == is_supported(target, reference_limit, constraint)
 
-  if @missing_for(constraint) is not none { return false }
+  if missing_for(target, constraint) is not none { return false }
 
   match constraint {
     :rule(_) | :text(_) => true
-    :inside(_, inner) | :negation(inner) => @supports(reference_limit, inner)
+    :inside(_, inner) | :negation(inner) => supports(target, reference_limit, inner)
     :all_of(parts) | :any_of(parts) | :one_of(parts) =>
-      parts.all(part => @supports(reference_limit, part))
-    :conditional(test, yes, no) => @supports(reference_limit, test)
-      and @supports(reference_limit, yes)
-      and @supports(reference_limit, no)
+      parts.all(part => supports(target, reference_limit, part))
+    :conditional(test, yes, no) => supports(target, reference_limit, test)
+      and supports(target, reference_limit, yes)
+      and supports(target, reference_limit, no)
     :reference(index) => index < reference_limit
   }
 }

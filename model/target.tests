@@ -2,9 +2,9 @@ import json
 
 import /json_schema/reader
 
-fn supports(target: Target, source: Str) -> Bool {
+fn takes(target: Target, source: Str) -> Bool {
   document = reader.read(json.parse(source).tree())
-  target.supports(document.definitions.size, document.root)
+  supports(target, document.definitions.size, document.root)
 }
 
 test "each keyword needs its own features, and no others" {
@@ -35,6 +35,6 @@ test "each keyword needs its own features, and no others" {
     (`{"$ref": "#/$defs/a", "$defs": {"a": true}}`, [:references]),
     ("false", []),
   )
-  expect supports(Target { features: needed }, source)
-  for feature in needed { expect not supports(Target.without([feature]), source) }
+  expect takes(Target { features: needed }, source)
+  for feature in needed { expect not takes(Target.without([feature]), source) }
 }
