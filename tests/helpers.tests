@@ -1,12 +1,6 @@
-import schemafit { Schema, Target, TextCheck }
+import schemafit { Schema, Target }
 
-// Stands in for a regular expression engine. A pattern matches any text that contains it.
-pub fn matches(check: TextCheck, text: Str) -> Bool {
-  match check {
-    :pattern(pattern) => text.contains(pattern)
-    :format(format) => format == "email" and text.contains("@")
-  }
-}
+import ./samples { matches }
 
 pub fn passes(schema: Schema, value: Str) -> Bool { schema.validator_with(matches).accepts(value) }
 

@@ -23,6 +23,7 @@ pub fn Fitter.fit(self, whole: Constraint, path: Str) -> Split {
     :all_of(parts) => @fit_all(parts, path)
     :inside(place, inner) => @fit_inside(place, inner, path)
     :any_of(branches) => @fit_any(branches, path)
+    :reference(_) => left_over(whole, :missing(:references), path)
     else => Split { kept: anything(), rest: whole, losses: @losses_in(whole, path) }
   }
 }

@@ -1,0 +1,103 @@
+"""Checks the translations that test/compare.stet wrote, going only by their JSON."""
+
+import json
+import sys
+
+try:
+    from jsonschema import Draft202012Validator, FormatChecker
+except ImportError:
+    sys.exit(77)
+
+KEYWORDS = {
+    "types": "type",
+    "enums": "enum",
+    "ranges": "minimum maximum",
+    "exclusive_ranges": "exclusiveMinimum exclusiveMaximum",
+    "multiples": "multipleOf",
+    "lengths": "minLength maxLength",
+    "patterns": "pattern",
+    "formats": "format",
+    "items": "items",
+    "tuples": "prefixItems",
+    "item_counts": "minItems maxItems",
+    "unique_items": "uniqueItems",
+    "properties": "properties",
+    "required": "required",
+    "additional_properties": "additionalProperties",
+    "property_counts": "minProperties maxProperties",
+    "alternatives": "anyOf",
+    "exclusive_alternatives": "oneOf",
+    "negation": "not",
+    "conditionals": "if then else",
+    "references": "$ref $defs",
+}
+FEATURE_OF = {word: feature for feature, words in KEYWORDS.items() for word in words.split()}
+
+
+def subschemas(schema):
+    """Yields a schema and all those in it, apart from true and false."""
+    if isinstance(schema, bool):
+        return
+    yield schema
+    for keyword, argument in schema.items():
+        if keyword in ("properties", "$defs"):
+            parts = argument.values()
+        elif keyword in ("allOf", "anyOf", "oneOf", "prefixItems"):
+            parts = argument
+        elif keyword in ("items", "additionalProperties", "not", "if", "then", "else"):
+            parts = [argument]
+        else:
+            parts = []
+        for part in parts:
+            yield from subschemas(part)
+
+
+def is_recursive(schema):
+    definitions = {} if isinstance(schema, bool) else schema.get("$defs", {})
+    waiting = {
+        name: {part["$ref"].split("/")[-1] for part in subschemas(body) if "$ref" in part}
+        for name, body in definitions.items()
+    }
+    while finished := [name for name, needs in waiting.items() if not needs & waiting.keys()]:
+        for name in finished:
+            del waiting[name]
+    return bool(waiting)
+
+
+def features_in(schema):
+    used = {"recursion"} if is_recursive(schema) else set()
+    for part in subschemas(schema):
+        used |= {FEATURE_OF[keyword] for keyword in part if keyword != "allOf"}
+        if isinstance(part.get("type"), list):
+            used.add("type_lists")
+    return used
+
+
+def problem_with(case):
+    schemas = [json.loads(case[name]) for name in ("original", "target", "residual")]
+    for schema in schemas[1:]:
+        Draft202012Validator.check_schema(schema)
+    if extra := features_in(schemas[1]) - set(case["features"]):
+        return f"the target schema uses {extra}"
+    if case["is_exact"] and schemas[2] is not True:
+        return "it's called exact, but has leftover checks"
+
+    validators = [Draft202012Validator(s, format_checker=FormatChecker(["email"])) for s in schemas]
+    for text, verdict in case["verdicts"]:
+        original, target, residual = (v.is_valid(json.loads(text)) for v in validators)
+        if original != verdict:
+            return f"our validator is wrong about {text}"
+        if original != (target and residual):
+            return f"the target and the residual are wrong about {text}"
+    return None
+
+
+with open(sys.argv[1]) as file:
+    cases = json.load(file)
+for case in cases:
+    if problem := problem_with(case):
+        sys.exit(f"{problem}\n{json.dumps(case | {'verdicts': []}, indent=1)}")
+
+verdicts = [verdict for case in cases for _, verdict in case["verdicts"]]
+exact = sum(case["is_exact"] for case in cases)
+print(f"{len(cases)} translations, {exact} exact; {sum(verdicts)} of {len(verdicts)} values passed")
