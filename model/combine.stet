@@ -95,3 +95,7 @@ pub fn inside(place: Place, take inner: Constraint) -> Constraint {
 
   if inner.is_anything() { anything() } else { :inside(place, inner) }
 }
+
+pub fn conditional(take test: Constraint, take yes: Constraint, take no: Constraint) -> Constraint {
+  if yes.is_anything() and no.is_anything() { anything() } else { :conditional(test, yes, no) }
+}

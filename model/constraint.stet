@@ -60,6 +60,16 @@ pub fn Constraint.conjuncts(self) -> List<read Constraint> {
   found
 }
 
+// Counts the constraints in this one, and the values that they list.
+// allow(may-not-terminate): it walks a tree.
+pub fn Constraint.size(self) -> Int {
+  if self is :rule(:values(values)) {
+    1 + values.size
+  } else {
+    1 + @parts().sum(part => part.size())
+  }
+}
+
 // Returns the first pattern or format in this constraint. References aren't followed.
 // allow(may-not-terminate): it walks a tree.
 pub fn Constraint.first_text_check(self) -> TextCheck? {

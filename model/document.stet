@@ -44,7 +44,16 @@ pub fn Document.new(
 // Marks the definitions that the root leads to.
 pub fn Document.used_definitions(self) -> List<Bool> {
   // allow(slow-guard): it looks at each of the root's references once.
-  graph.Graph.of_lists(@definitions.map(body => body.references())).reached(@root.references())
+  @reference_graph().reached(@root.references())
+}
+
+// Marks the definitions that lead back to themselves.
+pub fn Document.recursive_definitions(self) -> List<Bool> {
+  @reference_graph().cycles().map(cycle => cycle is not none)
+}
+
+fn Document.reference_graph(self) -> graph.Graph {
+  graph.Graph.of_lists(@definitions.map(body => body.references()))
 }
 
 // Adds a number to each name that an earlier one already has.

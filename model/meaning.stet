@@ -67,6 +67,13 @@ pub spec fn is_ordered(definitions: [Constraint]) -> Bool {
   every index, definition in definitions { rank(definition) <= index }
 }
 
+// The context gives these definitions their meaning. It may have more after them.
+pub spec fn extends(context: Context, definitions: [Constraint]) -> Bool {
+  definitions.size <= context.definitions.size and every index in 0..definitions.size {
+    context.definitions[index] == definitions[index] and rank(definitions[index]) <= index
+  }
+}
+
 // allow(may-not-terminate): it recurses as `holds` does, which is proved to end.
 pub fn Context.accepts(self, constraint: Constraint, value: Value) -> Bool {
   proved require is_ordered(@definitions)

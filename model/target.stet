@@ -28,7 +28,16 @@ pub type Feature =
   | references  // $ref
   | recursion   // a $ref that leads back to itself
 
-pub data Target { features: List<Feature> }
+pub data Target {
+  features: List<Feature>,
+
+  // How many levels of a recursive definition to write out, where it can't be referred to.
+  max_unrolling: Size = 3,
+
+  // Roughly how many constraints all the substitutes together may have. Writing definitions out
+  // can double a schema at every level, so past this it's loosened instead.
+  max_growth: Size = 100_000,
+}
 
 // Returns a target that has every feature but these.
 pub fn Target.without(lacking: [Feature]) -> Target {

@@ -1,48 +1,84 @@
 // Fits one constraint to a target: keeps what the target can check, and leaves the rest over.
 
-import /model/combine { all_of, any_of, inside }
+import /model/combine { all_of, any_of, conditional, inside }
 import /model/constraint { Constraint, Place, anything }
-import /model/meaning { Context, holds }
+import /model/meaning { Context, extends, holds }
 import /model/target { Target, is_supported, missing_at, missing_for, supports }
 import /model/value { Value }
+import ./rewrite
 import ./split { Cause, Loss, Split, divides, path_to }
 
-pub data Fitter { target: Target }
+pub data Fitter { target: read Target, definitions: [Constraint], is_recursive: [Bool] }
 
-// allow(may-not-terminate): it walks a tree.
-pub fn Fitter.fit(self, whole: Constraint, path: Str) -> Split {
-  claim is_supported(@target, 0, result.kept)
-  claim every context: Context, value: Value { divides(result, whole, context, value) }
+// Where the fitting has got to. `depth` counts the substitutes that it's inside, and `unrolled`
+// counts those that wrote out a recursive definition.
+pub data Position { path: Text = "", depth: Int = 0, unrolled: Int = 0 }
+
+// How many more constraints the substitutes may have, in all.
+pub data Budget { left: Int }
+
+// A deeper substitute costs more, which keeps a long chain of them from filling the stack.
+fn Budget.spend(edit self, size: Int, position: Position) -> Bool {
+  cost = size + position.depth
+  if cost > @left { return false }
+
+  @left -= cost
+  true
+}
+
+fn Position.at(self, place: Place) -> Position { Position { ..self, path: path_to(@path, place) } }
+
+// What every way of fitting promises: the target can take the kept half, and nothing is lost.
+pub spec fn Fitter.is_fit(self, split: Split, whole: Constraint) -> Bool {
+  is_supported(@target, 0, split.kept) and every context: Context, value: Value {
+    if extends(context, @definitions) { divides(split, whole, context, value) }
+  }
+}
+
+// allow(may-not-terminate): it walks a tree, apart from substitutes, which use up the budget.
+pub fn Fitter.fit(self, whole: Constraint, position: Position, edit budget: Budget) -> Split {
+  claim @is_fit(result, whole)
 
   if supports(@target, 0, whole) { return Split.exact(whole) }
+  if whole is :reference(_) { return @fit_inlined(whole, position, edit budget) }
   if missing_for(@target, whole) is some(feature) {
-    return left_over(whole, :missing(feature), path)
+    return left_over(whole, :missing(feature), position)
   }
 
   match whole {
-    :all_of(parts) => @fit_all(parts, path)
-    :inside(place, inner) => @fit_inside(place, inner, path)
-    :any_of(branches) => @fit_any(branches, path)
-    :reference(_) => left_over(whole, :missing(:references), path)
-    else => Split { kept: anything(), rest: whole, losses: @losses_in(whole, path) }
+    :all_of(parts) => @fit_all(parts, position, edit budget)
+    :inside(place, inner) => @fit_inside(place, inner, position, edit budget)
+    :any_of(branches) => @fit_any(branches, position, edit budget)
+    :one_of(branches) => @fit_one(branches, position, edit budget)
+    :negation(inner) => @fit_negation(inner, position, edit budget)
+    :conditional(test, yes, no) => @fit_conditional(test, yes, no, position, edit budget)
+    :rule(_) | :text(_) | :reference(_) => panic("these were handled above")
   }
 }
 
-fn Fitter.fit_each(self, parts: [Constraint], path: Str) -> List<Split> {
+fn Fitter.fit_each(
+  self,
+  parts: [Constraint],
+  position: Position,
+  edit budget: Budget,
+) -> List<Split> {
   claim result.size == parts.size
-  claim every split in result { is_supported(@target, 0, split.kept) }
-  claim every at, part in parts {
-    every context: Context, value: Value { divides(result[at], part, context, value) }
+  claim every at in 0..parts.size { @is_fit(result[at], parts[at]) }
+
+  var splits = List<Split>()
+  for done, part in parts {
+    invariant splits.size == done and every at in 0..done { @is_fit(splits[at], parts[at]) }
+
+    splits.push(@fit(part, position, edit budget))
   }
 
-  parts.map(part => @fit(part, path))
+  splits
 }
 
-fn Fitter.fit_all(self, parts: List<Constraint>, path: Str) -> Split {
-  claim is_supported(@target, 0, result.kept)
-  claim every context: Context, value: Value { divides(result, :all_of(parts), context, value) }
+fn Fitter.fit_all(self, parts: List<Constraint>, position: Position, edit budget: Budget) -> Split {
+  claim @is_fit(result, :all_of(parts))
 
-  splits = @fit_each(parts, path)
+  splits = @fit_each(parts, position, edit budget)
   Split {
     kept: all_of(splits.map(split => split.kept)),
     rest: all_of(splits.map(split => split.rest)),
@@ -50,35 +86,115 @@ fn Fitter.fit_all(self, parts: List<Constraint>, path: Str) -> Split {
   }
 }
 
-fn Fitter.fit_inside(self, place: Place, inner: Constraint, path: Str) -> Split {
+fn Fitter.fit_inside(
+  self,
+  place: Place,
+  inner: Constraint,
+  position: Position,
+  edit budget: Budget,
+) -> Split {
   proved require missing_at(@target, place) is none
-  claim is_supported(@target, 0, result.kept)
-  claim every context: Context, value: Value {
-    divides(result, :inside(place, inner), context, value)
-  }
+  claim @is_fit(result, :inside(place, inner))
 
-  Split { kept, rest, losses } = @fit(inner, path_to(path, place))
+  Split { kept, rest, losses } = @fit(inner, position.at(place), edit budget)
   Split { kept: inside(place, kept), rest: inside(place, rest), losses }
 }
 
 // Once a branch is loosened, the target can't tell which branch a value really meets. So the whole
 // choice is left over.
-fn Fitter.fit_any(self, branches: List<Constraint>, path: Str) -> Split {
+fn Fitter.fit_any(
+  self,
+  branches: List<Constraint>,
+  position: Position,
+  edit budget: Budget,
+) -> Split {
   proved require @target.features.has(:alternatives)
-  claim is_supported(@target, 0, result.kept)
-  claim every context: Context, value: Value { divides(result, :any_of(branches), context, value) }
+  claim @is_fit(result, :any_of(branches))
 
-  splits = @fit_each(branches, path)
+  splits = @fit_each(branches, position, edit budget)
   kept = any_of(splits.map(split => split.kept))
   if splits.all(split => split.is_exact()) { return Split.exact(kept) }
 
   Split { kept, rest: :any_of(branches), losses: splits.flat_map(split => split.losses) }
 }
 
-fn Fitter.losses_in(self, whole: Constraint, path: Str) -> List<Loss> {
-  whole.parts().flat_map(part => @fit(part, path).losses)
+fn Fitter.fit_one(
+  self,
+  branches: List<Constraint>,
+  position: Position,
+  edit budget: Budget,
+) -> Split {
+  proved require @target.features.has(:exclusive_alternatives)
+  claim @is_fit(result, :one_of(branches))
+
+  splits = @fit_each(branches, position, edit budget)
+  if splits.all(split => split.is_exact()) {
+    return Split.exact(:one_of(splits.map(split => split.kept)))
+  }
+
+  Split {
+    kept: anything(),
+    rest: :one_of(branches),
+    losses: splits.flat_map(split => split.losses),
+  }
 }
 
-fn left_over(whole: Constraint, cause: Cause, path: Str) -> Split {
-  Split { kept: anything(), rest: whole, losses: [Loss { path, constraint: whole, cause }] }
+// Loosening what's inside a negation would reject more values, so only an exact fit will do there.
+fn Fitter.fit_negation(self, inner: Constraint, position: Position, edit budget: Budget) -> Split {
+  proved require @target.features.has(:negation)
+  claim @is_fit(result, :negation(inner))
+
+  split = @fit(inner, position, edit budget)
+  if split.is_exact() { return Split.exact(:negation(split.kept)) }
+
+  Split { kept: anything(), rest: :negation(inner), losses: split.losses }
+}
+
+// The branches may be loosened, but the test has to be exact.
+fn Fitter.fit_conditional(
+  self,
+  test: Constraint,
+  yes: Constraint,
+  no: Constraint,
+  position: Position,
+  edit budget: Budget,
+) -> Split {
+  proved require @target.features.has(:conditionals)
+  claim @is_fit(result, :conditional(test, yes, no))
+
+  asked = @fit(test, position, edit budget)
+  if not asked.is_exact() {
+    return Split { kept: anything(), rest: :conditional(test, yes, no), losses: asked.losses }
+  }
+
+  if_yes = @fit(yes, position, edit budget)
+  if_no = @fit(no, position, edit budget)
+  Split {
+    kept: conditional(asked.kept, if_yes.kept, if_no.kept),
+    rest: conditional(test, if_yes.rest, if_no.rest),
+    losses: if_yes.losses + if_no.losses,
+  }
+}
+
+// Writes out the definitions that `whole` refers to directly, if the limits allow, and fits that.
+fn Fitter.fit_inlined(self, whole: Constraint, position: Position, edit budget: Budget) -> Split {
+  claim @is_fit(result, whole)
+
+  references = whole.direct_references()
+  unrolled = position.unrolled + if references.any(index => @is_recursive[index]) { 1 } else { 0 }
+  if unrolled > @target.max_unrolling { return left_over(whole, :missing(:recursion), position) }
+
+  size = whole.size() + references.sum(index => @definitions[index].size())
+  if not budget.spend(size, position) { return left_over(whole, :too_large, position) }
+
+  deeper = Position { path: position.path, depth: position.depth + 1, unrolled }
+  @fit(rewrite.inlined(@definitions, whole), deeper, edit budget)
+}
+
+fn left_over(whole: Constraint, cause: Cause, position: Position) -> Split {
+  Split {
+    kept: anything(),
+    rest: whole,
+    losses: [Loss { path: position.path, constraint: whole, cause }],
+  }
 }

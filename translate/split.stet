@@ -12,7 +12,8 @@ pub data Split { kept: Constraint, rest: Constraint, losses: List<Loss> }
 // A constraint that the target won't fully check. `path` leads to the values that it applies to.
 pub data Loss { path: Text, constraint: Constraint, cause: Cause }
 
-pub type Cause = missing(Feature)
+// A substitute would have gone past the target's max_growth.
+pub type Cause = missing(Feature) | too_large
 
 // A value passes both halves exactly when it passes the whole.
 pub spec fn divides(split: Split, whole: Constraint, context: Context, value: Value) -> Bool {

@@ -3,7 +3,7 @@
 import /json_schema/writer
 import /model/document { Document }
 import /model/target { Target }
-import ./fit { Fitter }
+import ./fit { Budget, Fitter, Position }
 import ./split { Cause }
 
 // A place that was weakened. `path` leads to the values there, and `check` is the JSON Schema that
@@ -14,6 +14,7 @@ pub Note is Shown {
   fn text(self) -> Text {
     match @cause {
       :missing(feature) => "{@path}: {@check} needs {feature.name}"
+      :too_large => "{@path}: {@check} needs a larger max_growth"
     }
   }
 }
@@ -21,7 +22,10 @@ pub Note is Shown {
 pub data Outcome { target: Document, residual: Document, notes: List<Note> }
 
 pub fn translate(document: Document, target: Target) -> Outcome {
-  split = Fitter { target }.fit(document.root, "$")
+  is_recursive = document.recursive_definitions()
+  fitter = Fitter { target, definitions: document.definitions, is_recursive }
+  var budget = Budget { left: target.max_growth }
+  split = fitter.fit(document.root, Position { path: "$" }, edit budget)
   notes = split.losses.map(loss => Note {
     path: loss.path,
     check: writer.write_part(loss.constraint, document.names),
