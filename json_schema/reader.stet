@@ -246,6 +246,7 @@ fn Reader.branch(edit self, keyword: Str, parent: Tree, parent_pointer: Str) -> 
 }
 
 // Joins the constraints that `read_member` makes of each member's name, value and pointer.
+// allow(may-not-terminate): it walks a JSON tree, whose depth the parser has limited.
 fn each_member(
   node: Tree,
   pointer: Str,

@@ -40,7 +40,7 @@ pub spec fn satisfies(value: Value, rule: Rule) -> Bool {
     :types(types) => any declared in types { covers(declared, value.kind()) }
     :values(values) => values.has(value)
     :bound(bound) => if value is :number(amount) { is_within(amount, bound) } else { true }
-    :multiple_of(step) => if value is :number(amount) { amount.is_multiple_of(step) } else { true }
+    :multiple_of(step) => if value is :number(amount) { is_multiple(amount, step) } else { true }
     :at_least(measure, count) => if measure.of(value) is some(size) { size >= count } else { true }
     :at_most(measure, count) => if measure.of(value) is some(size) { size <= count } else { true }
     :unique_items => if value is :array(items) { are_distinct(items) } else { true }
@@ -59,6 +59,12 @@ pub spec fn is_within(amount: Number, bound: Bound) -> Bool {
     :lower => bound.limit.is_below(amount)
     :upper => amount.is_below(bound.limit)
   }
+}
+
+// The proofs need only that this always gives the same answer. Its arithmetic is tested.
+spec fn is_multiple(amount: Number, step: Number) -> Bool {
+  opaque
+  if amount.is_multiple_of(step) returns answer { answer }
 }
 
 spec fn are_distinct(items: [Value]) -> Bool {
@@ -91,6 +97,14 @@ fn Bound.admits(self, amount: Number) -> Bool {
     (:lower, true) => @limit.is_below(amount)
     (:upper, false) => not @limit.is_below(amount)
     (:upper, true) => amount.is_below(@limit)
+  }
+}
+
+pub fn Measure.kind(self) -> Kind {
+  match self {
+    :characters => :string
+    :items => :array
+    :properties => :object
   }
 }
 

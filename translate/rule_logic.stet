@@ -1,0 +1,102 @@
+// What one rule says about another.
+
+import /model/number { Number }
+import /model/rule { Bound, Rule, covers, is_within, satisfies }
+import /model/value { Kind, Value }
+
+// Returns the verdict that a rule gives on every value of a kind, if the kind alone decides it.
+pub fn verdict_by_kind(rule: Rule, kind: Kind) -> Bool? {
+  claim if result is some(verdict) {
+    every value: Value {
+      if value.kind() == kind { satisfies(value, rule) == verdict }
+    }
+  }
+
+  is_about_kind = match rule {
+    :types(types) => return types.any(declared => covers(declared, kind))
+    :values(values) => return if values.any(value => value.kind() == kind) { none } else { false }
+    :bound(_) | :multiple_of(_) => kind is :integer | :fraction
+    :at_least(measure, _) | :at_most(measure, _) => kind == measure.kind()
+    :unique_items => kind == :array
+    :required(_) => kind == :object
+  }
+
+  if is_about_kind { none } else { true }
+}
+
+// Returns true only if `goal` gives this verdict on every value of the kind that passes `given`.
+pub fn settles(kind: Kind, given: Rule, goal: Rule, verdict: Bool) -> Bool {
+  claim if result {
+    every value: Value {
+      if value.kind() == kind and satisfies(value, given) { satisfies(value, goal) == verdict }
+    }
+  }
+
+  match (given, goal) {
+    (:values(values), _) =>
+      values.all(value => value.kind() != kind or goal.accepts(value) == verdict)
+    (_, :values(values)) =>
+      not verdict and values.all(value => value.kind() != kind or not given.accepts(value))
+    (:bound(known), :bound(asked)) => {
+      wanted = if verdict { asked } else { opposite(asked) }
+      match kind {
+        :integer => is_as_tight(for_integers(known), for_integers(wanted))
+        :fraction => is_as_tight(known, wanted)
+        else => false
+      }
+    }
+    (:at_least(measure, least), :at_least(asked, count)) =>
+      measure == asked and verdict and least >= count
+    (:at_most(measure, most), :at_most(asked, count)) =>
+      measure == asked and verdict and most <= count
+    (:at_least(measure, least), :at_most(asked, most))
+      | (:at_most(measure, most), :at_least(asked, least)) =>
+        measure == asked and kind == measure.kind() and not verdict and least > most
+    else => false
+  }
+}
+
+// Returns the bound that admits just the numbers that this one doesn't.
+pub fn opposite(bound: Bound) -> Bound {
+  claim every amount: Number { is_within(amount, result) == not is_within(amount, bound) }
+
+  Bound {
+    side: if bound.side == :lower { :upper } else { :lower },
+    limit: bound.limit,
+    is_exclusive: not bound.is_exclusive,
+  }
+}
+
+// Returns a bound that admits the same integers. Its limit is the first of them, if that's an Int.
+pub fn for_integers(bound: Bound) -> Bound {
+  claim result.side == bound.side
+  claim every amount: Number {
+    if amount.is_whole() { is_within(amount, result) == is_within(amount, bound) }
+  }
+
+  floor = bound.limit.floor() else return bound
+  is_on_floor = bound.limit is :int(_)
+  step = match bound.side {
+    :lower => if is_on_floor and not bound.is_exclusive { 0 } else { 1 }
+    :upper => if is_on_floor and bound.is_exclusive { -1 } else { 0 }
+  }
+
+  first = floor.checked_add(step) else return bound
+  Bound { side: bound.side, limit: :int(first) }
+}
+
+fn is_as_tight(known: Bound, asked: Bound) -> Bool {
+  claim if result {
+    every amount: Number {
+      if is_within(amount, known) { is_within(amount, asked) }
+    }
+  }
+
+  if known.side != asked.side { return false }
+  if known.limit == asked.limit { return known.is_exclusive or not asked.is_exclusive }
+
+  match known.side {
+    :lower => asked.limit.is_below(known.limit)
+    :upper => known.limit.is_below(asked.limit)
+  }
+}
