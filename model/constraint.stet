@@ -1,6 +1,7 @@
 // A schema, as a tree of constraints.
 
 import ./rule { Rule }
+import ./value { Kind }
 
 pub type Constraint =
   | rule(Rule)
@@ -21,6 +22,14 @@ pub type Place =
   | items_from(Size)
   | property(Text)
   | other_properties(List<Text>)  // Those that have none of these names.
+
+// The kind of value that can have something at this place.
+pub fn Place.kind(self) -> Kind {
+  match self {
+    :item(_) | :items_from(_) => :array
+    :property(_) | :other_properties(_) => :object
+  }
+}
 
 pub fn anything() -> Constraint { :all_of([]) }
 

@@ -1,0 +1,182 @@
+// Decides whether one constraint follows from another. It may miss that one does, but it never
+// says so wrongly, so other modules can guess freely and have their guesses checked here.
+
+import /model/constraint { Constraint, nothing }
+import /model/meaning { Context, extends, holds }
+import /model/value { Kind, Value }
+import ./rule_logic { verdict_by_kind }
+
+// Following references without end would be slow, or on a recursive schema endless.
+const max_hops = 4
+
+pub data Reasoner { definitions: [Constraint] }
+
+// Every value that passes `given` gets this verdict from `goal`.
+pub spec fn Reasoner.entails(self, given: Constraint, goal: Constraint, verdict: Bool) -> Bool {
+  every context: Context, value: Value {
+    if extends(context, @definitions) and holds(context, given, value) {
+      holds(context, goal, value) == verdict
+    }
+  }
+}
+
+// The same, for the values of one kind.
+pub spec fn Reasoner.entails_for(
+  self,
+  kind: Kind,
+  given: Constraint,
+  goal: Constraint,
+  verdict: Bool,
+) -> Bool {
+  every context: Context, value: Value {
+    if extends(context, @definitions) and value.kind() == kind and holds(context, given, value) {
+      holds(context, goal, value) == verdict
+    }
+  }
+}
+
+pub fn Reasoner.implies(self, given: Constraint, goal: Constraint) -> Bool {
+  claim if result { @entails(given, goal, true) }
+
+  @settles(given, goal, true, max_hops)
+}
+
+// Returns true only if no value passes both.
+pub fn Reasoner.excludes(self, given: Constraint, goal: Constraint) -> Bool {
+  claim if result { @entails(given, goal, false) }
+
+  @settles(given, goal, false, max_hops)
+}
+
+// Returns true only if no value of this kind passes.
+pub fn Reasoner.rules_out(self, given: Constraint, kind: Kind) -> Bool {
+  claim if result { @entails_for(kind, given, nothing(), true) }
+
+  @settles_for(kind, given, nothing(), true, max_hops)
+}
+
+// Taking one kind at a time turns every `type` into a plain true or false.
+// allow(may-not-terminate): each call has smaller constraints, or fewer hops left.
+fn Reasoner.settles(self, given: Constraint, goal: Constraint, verdict: Bool, hops: Int) -> Bool {
+  claim if result { @entails(given, goal, verdict) }
+
+  Kind.all.all(kind => @settles_for(kind, given, goal, verdict, hops))
+}
+
+fn Reasoner.settles_for(
+  self,
+  kind: Kind,
+  given: Constraint,
+  goal: Constraint,
+  verdict: Bool,
+  hops: Int,
+) -> Bool {
+  claim if result { @entails_for(kind, given, goal, verdict) }
+
+  if verdict and given == goal { return true }
+
+  match given {
+    :any_of(branches) | :one_of(branches) =>
+      branches.all(branch => @settles_for(kind, branch, goal, verdict, hops))
+    :reference(index) if hops > 0 =>
+      @settles_for(kind, @definitions[index], goal, verdict, hops - 1)
+    else => @follows(kind, given, goal, verdict, hops)
+  }
+}
+
+// Takes the goal apart, and looks for its pieces in what's given.
+fn Reasoner.derives(
+  self,
+  kind: Kind,
+  given: Constraint,
+  goal: Constraint,
+  verdict: Bool,
+  hops: Int,
+) -> Bool {
+  claim if result { @entails_for(kind, given, goal, verdict) }
+
+  match goal {
+    :rule(rule) => verdict_by_kind(rule, kind) == verdict
+    :text(_) => verdict and kind != :string
+    :inside(place, _) if verdict => kind != place.kind()
+    :inside(:property(name), inner) => kind == :object
+      and @states(kind, given, :rule(:required(name)), true, hops)
+      and @states(kind, given, :inside(:property(name), :negation(inner)), true, hops)
+    :inside(_, _) => false
+    :all_of(parts) if verdict => parts.all(part => @follows(kind, given, part, true, hops))
+    :all_of(parts) => parts.any(part => @follows(kind, given, part, false, hops))
+    :any_of(parts) if verdict => parts.any(part => @follows(kind, given, part, true, hops))
+    :one_of(parts) if verdict => @selects_one(kind, given, parts, hops)
+    :any_of(parts) | :one_of(parts) => parts.all(part => @follows(kind, given, part, false, hops))
+    :negation(inner) => @follows(kind, given, inner, not verdict, hops)
+    :conditional(test, yes, no) => (@follows(kind, given, yes, verdict, hops)
+        or @follows(kind, given, test, false, hops))
+      and (@follows(kind, given, no, verdict, hops) or @follows(kind, given, test, true, hops))
+    :reference(index) => hops > 0 and @follows(kind, given, @definitions[index], verdict, hops - 1)
+  }
+}
+
+fn Reasoner.selects_one(
+  self,
+  kind: Kind,
+  given: Constraint,
+  parts: List<Constraint>,
+  hops: Int,
+) -> Bool {
+  claim if result { @entails_for(kind, given, :one_of(parts), true) }
+
+  chosen = parts.find_where(part => @follows(kind, given, part, true, hops)) else return false
+  for at, part in parts {
+    invariant every other in 0..at {
+      other == chosen or @entails_for(kind, given, parts[other], false)
+    }
+
+    if at != chosen and not @follows(kind, given, part, false, hops) { return false }
+  }
+
+  true
+}
+
+fn Reasoner.follows(
+  self,
+  kind: Kind,
+  given: Constraint,
+  goal: Constraint,
+  verdict: Bool,
+  hops: Int,
+) -> Bool {
+  claim if result { @entails_for(kind, given, goal, verdict) }
+
+  @derives(kind, given, goal, verdict, hops) or @states(kind, given, goal, verdict, hops)
+}
+
+// Takes what's given apart, and looks for a piece that settles the goal as it stands.
+fn Reasoner.states(
+  self,
+  kind: Kind,
+  given: Constraint,
+  goal: Constraint,
+  verdict: Bool,
+  hops: Int,
+) -> Bool {
+  claim if result { @entails_for(kind, given, goal, verdict) }
+
+  if verdict and given == goal { return true }
+
+  match given {
+    :rule(known) => verdict_by_kind(known, kind) == false
+      or (goal is :rule(asked) and rule_logic.settles(kind, known, asked, verdict))
+    :text(_) => false
+    :inside(place, known) => verdict
+      and kind == place.kind()
+      and goal is :inside(asked_place, asked)
+      and place == asked_place
+      and @settles(known, asked, true, hops)
+    :all_of(parts) => parts.any(part => @states(kind, part, goal, verdict, hops))
+    :any_of(parts) | :one_of(parts) => parts.all(part => @states(kind, part, goal, verdict, hops))
+    :negation(inner) => not verdict and inner == goal
+    :conditional(_, yes, no) =>
+      @states(kind, yes, goal, verdict, hops) and @states(kind, no, goal, verdict, hops)
+    :reference(index) => hops > 0 and @states(kind, @definitions[index], goal, verdict, hops - 1)
+  }
+}
