@@ -1,15 +1,19 @@
 // Decides whether one constraint follows from another. It may miss that one does, but it never
 // says so wrongly, so other modules can guess freely and have their guesses checked here.
 
+part listing
+
 import /model/constraint { Constraint, nothing }
 import /model/meaning { Context, extends, holds }
+import /model/rule { Bound, Side }
 import /model/value { Kind, Value }
-import ./rule_logic { verdict_by_kind }
+import ./rule_logic { for_integers, verdict_by_kind }
 
 // Following references without end would be slow, or on a recursive schema endless.
 const max_hops = 4
 
-pub data Reasoner { definitions: [Constraint] }
+// A range of up to `max_scanned` integers may be tried one by one.
+pub data Reasoner { definitions: [Constraint], max_scanned: Size }
 
 // Every value that passes `given` gets this verdict from `goal`.
 pub spec fn Reasoner.entails(self, given: Constraint, goal: Constraint, verdict: Bool) -> Bool {
@@ -80,7 +84,8 @@ fn Reasoner.settles_for(
       branches.all(branch => @settles_for(kind, branch, goal, verdict, hops))
     :reference(index) if hops > 0 =>
       @settles_for(kind, @definitions[index], goal, verdict, hops - 1)
-    else => @follows(kind, given, goal, verdict, hops)
+    else =>
+      @follows(kind, given, goal, verdict, hops) or @settles_each(kind, given, goal, verdict, hops)
   }
 }
 

@@ -9,7 +9,7 @@ fn settled(given: Str, goal: Str, verdict: Bool) -> Bool {
   source = "\{\"oneOf\": [{given}, {goal}], \"$defs\": {definitions}}"
   document = reader.read(json.parse(source).tree())
   :one_of([left, right]) = document.root else panic("the root has two branches")
-  reasoner = Reasoner { definitions: document.definitions }
+  reasoner = Reasoner { definitions: document.definitions, max_scanned: 10 }
   if verdict { reasoner.implies(left, right) } else { reasoner.excludes(left, right) }
 }
 
@@ -22,6 +22,11 @@ test "the first implies the second, and not the other way around" {
     (`{"items": {"minLength": 2, "pattern": "a"}}`, `{"items": {"minLength": 1}}`),
     (`{"$ref": "#/$defs/list"}`, `{"items": {"maxItems": 3}}`),
     (`{"type": "integer"}`, `{"oneOf": [{"type": "null"}, {"type": "number"}]}`),
+    (`{"type": "boolean"}`, `{"enum": [true, false, 0]}`),
+    (
+      `{"type": "integer", "minimum": 0.5, "$ref": "#/$defs/small", "multipleOf": 2}`,
+      `{"enum": [2, 4, 7]}`,
+    ),
     (`{"type": "null"}`, `{"if": {"type": "string"}, "then": false}`),
   )
   expect settled(given, goal, true) and not settled(goal, given, true)
@@ -33,4 +38,12 @@ test "a tag tells objects apart only if it's required, and they have to be objec
   expect settled(`{"type": "object", "required": ["kind"], TAG}`.replace("TAG", tag), dog, false)
   expect not settled(`{"type": "object", TAG}`.replace("TAG", tag), dog, false)
   expect not settled(`{"required": ["kind"], TAG}`.replace("TAG", tag), dog, false)
+}
+
+test "a range is only tried if it's short" {
+  source = `{"type": "integer", "minimum": 1, "maximum": 4, "not": {"const": 3}}`
+  root = reader.read(json.parse(source).tree()).root
+  listed: List<Value> = [:number(:int(1)), :number(:int(2)), :number(:int(4))]
+  expect Reasoner { definitions: [], max_scanned: 4 }.passing_values(root) == listed
+  expect Reasoner { definitions: [], max_scanned: 3 }.passing_values(root) is none
 }

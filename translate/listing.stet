@@ -1,0 +1,162 @@
+// Reasons about a constraint that few values pass, by trying each of them.
+
+part of reasoner
+
+// Returns a list that has every value that passes, or none if there may be too many. It leaves out
+// each value that's known to fail.
+pub fn Reasoner.passing_values(self, given: Constraint) -> List<Value>? {
+  var found = Set<Value>()
+  for kind in Kind.all {
+    for value in try @candidates(kind, given, max_hops) {
+      if not @judges(value, given, false) { found.add(value) }
+    }
+  }
+
+  found.keys()
+}
+
+fn Reasoner.settles_each(
+  self,
+  kind: Kind,
+  given: Constraint,
+  goal: Constraint,
+  verdict: Bool,
+  hops: Int,
+) -> Bool {
+  claim if result { @entails_for(kind, given, goal, verdict) }
+
+  values = @candidates(kind, given, hops) else return false
+  for at, value in values {
+    invariant every context: Context {
+      every earlier in values[..at] {
+        if extends(context, @definitions) and holds(context, given, earlier) {
+          holds(context, goal, earlier) == verdict
+        }
+      }
+    }
+
+    if not (@judges(value, goal, verdict, hops) or @judges(value, given, false, hops)) {
+      return false
+    }
+  }
+
+  true
+}
+
+// Returns true only if the constraint gives this verdict on the value, whatever its patterns mean.
+fn Reasoner.judges(
+  self,
+  value: Value,
+  constraint: Constraint,
+  verdict: Bool,
+  hops: Int = max_hops,
+) -> Bool {
+  claim if result {
+    every context: Context {
+      if extends(context, @definitions) { holds(context, constraint, value) == verdict }
+    }
+  }
+
+  only: Constraint = :rule(:values([value]))
+  prove every context: Context { holds(context, only, value) }
+  @follows(value.kind(), only, constraint, verdict, hops)
+}
+
+// The list has every value of this kind that passes `given`.
+spec fn Reasoner.is_listed(self, kind: Kind, given: Constraint, values: [Value]) -> Bool {
+  every context: Context, value: Value {
+    if extends(context, @definitions) and value.kind() == kind and holds(context, given, value) {
+      values.has(value)
+    }
+  }
+}
+
+// allow(may-not-terminate): each call has a smaller constraint, or fewer hops left.
+fn Reasoner.candidates(self, kind: Kind, given: Constraint, hops: Int) -> List<Value>? {
+  claim if result is some(values) { @is_listed(kind, given, values) }
+
+  if kind == :null { return [:null] }
+  if kind == :boolean { return [:boolean(false), :boolean(true)] }
+
+  match given {
+    :rule(:values(values)) => values.filter(value => value.kind() == kind)
+    :rule(rule) if verdict_by_kind(rule, kind) == false => List<Value>()
+    :all_of(parts) => {
+      for part in parts {
+        if @candidates(kind, part, hops) is some(values) { return values }
+      }
+
+      if kind == :integer { @integers_in_range(given, hops) } else { none }
+    }
+    :any_of(branches) | :one_of(branches) => {
+      var values = List<Value>()
+      for at, branch in branches {
+        invariant every earlier in 0..at { @is_listed(kind, branches[earlier], values) }
+
+        values.append(try @candidates(kind, branch, hops))
+      }
+
+      values
+    }
+    :reference(index) if hops > 0 => @candidates(kind, @definitions[index], hops - 1)
+    else => none
+  }
+}
+
+fn Reasoner.integers_in_range(self, given: Constraint, hops: Int) -> List<Value>? {
+  claim if result is some(values) { @is_listed(:integer, given, values) }
+
+  low = try @integer_limit(given, :lower, hops)
+  high = try @integer_limit(given, :upper, hops)
+  if i128(high) - low >= @max_scanned { return none }
+
+  integers_between(low, high)
+}
+
+fn integers_between(low: Int, high: Int) -> List<Value> {
+  claim every value: Value {
+    if value is :number(:int(whole)) and low <= whole <= high { result.has(value) }
+  }
+
+  var values = List<Value>()
+  for next in low..=high {
+    invariant every whole: Int {
+      if low <= whole < next { values.has(:number(:int(whole))) }
+    }
+
+    values.push(:number(:int(next)))
+  }
+
+  values
+}
+
+// Returns an inclusive limit on the integers that pass.
+// allow(may-not-terminate): each call has a smaller constraint, or fewer hops left.
+fn Reasoner.integer_limit(self, given: Constraint, side: Side, hops: Int) -> Int? {
+  claim if result is some(limit) {
+    @entails_for(:integer, given, :rule(:bound(Bound { side, limit: :int(limit) })), true)
+  }
+
+  match given {
+    :rule(:bound(bound)) if bound.side == side => {
+      rounded = for_integers(bound)
+      if rounded.limit is :int(limit) and not rounded.is_exclusive { limit } else { none }
+    }
+    :all_of(parts) => {
+      var tightest: Int? = none
+      for part in parts {
+        invariant if tightest is some(limit) {
+          @entails_for(:integer, given, :rule(:bound(Bound { side, limit: :int(limit) })), true)
+        }
+
+        limit = @integer_limit(part, side, hops) else continue
+        known = tightest else limit
+        tightest = if side == :lower { max(known, limit) } else { min(known, limit) }
+      }
+
+      tightest
+    }
+    :reference(index) if hops > 0 => @integer_limit(@definitions[index], side, hops - 1)
+    else => none
+  }
+}
