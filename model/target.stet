@@ -31,6 +31,9 @@ pub type Feature =
 pub data Target {
   features: List<Feature>,
 
+  // The most values that a range may be turned into an enum of.
+  max_listed: Size = 32,
+
   // How many levels of a recursive definition to write out, where it can't be referred to.
   max_unrolling: Size = 3,
 
@@ -79,7 +82,7 @@ fn missing(target: Target, feature: Feature) -> Feature? {
   if target.features.has(feature) { none } else { feature }
 }
 
-fn feature_of(rule: Rule) -> Feature {
+pub fn feature_of(rule: Rule) -> Feature {
   match rule {
     :types(_) => :types
     :values(_) => :enums

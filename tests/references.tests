@@ -14,7 +14,10 @@ test "a definition is written out for a target that has no references" {
 test "recursion is written out to a depth, and the rest is left over" {
   flat = Target { features: [:properties, :required], max_unrolling: 2 }
   (target, residual, notes) = translated(chain, flat)
-  expect target == `{"required":["id"],"properties":{"next":{"required":["id"]}}}`
+
+  // Where it's cut off, the plain constraints of the definition are still kept.
+  expect target
+    == `{"required":["id"],"properties":{"next":{"required":["id"],"properties":{"next":{"required":["id"]}}}}}`
   expect residual.starts_with(
     `{"properties":{"next":{"properties":{"next":{"$ref":"#/$defs/root"}}}},`
   )

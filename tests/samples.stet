@@ -32,6 +32,7 @@ pub fn target(edit rng: Rng) -> Target {
   share = [0.3, 0.6, 0.8, 0.9][rng.below(4)]
   Target {
     features: Feature.all.filter(_ => rng.chance(share)),
+    max_listed: [0, 3, 32][rng.below(3)],
     max_unrolling: [0, 1, 2][rng.below(3)],
     max_growth: [0, 30, 1000, 1000][rng.below(4)],
   }

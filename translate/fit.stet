@@ -1,14 +1,18 @@
 // Fits one constraint to a target: keeps what the target can check, and leaves the rest over.
 
+part loosening
+
 import /model/combine { all_of, any_of, conditional, inside }
 import /model/constraint { Constraint, Place, anything }
 import /model/meaning { Context, extends, holds }
-import /model/target { Target, is_supported, missing_at, missing_for, supports }
+import /model/target { Target, feature_of, is_supported, missing_at, missing_for, supports }
 import /model/value { Value }
+import ./guesses
+import ./reasoner { Reasoner }
 import ./rewrite
 import ./split { Cause, Loss, Split, divides, path_to }
 
-pub data Fitter { target: read Target, definitions: [Constraint], is_recursive: [Bool] }
+pub data Fitter { target: read Target, reasoner: Reasoner, is_recursive: [Bool] }
 
 // Where the fitting has got to. `depth` counts the substitutes that it's inside, and `unrolled`
 // counts those that wrote out a recursive definition.
@@ -28,10 +32,24 @@ fn Budget.spend(edit self, size: Int, position: Position) -> Bool {
 
 fn Position.at(self, place: Place) -> Position { Position { ..self, path: path_to(@path, place) } }
 
+pub spec fn Fitter.is_allowed(self, constraint: Constraint) -> Bool {
+  is_supported(@target, 0, constraint)
+}
+
+fn Fitter.allows(self, constraint: Constraint) -> Bool { supports(@target, 0, constraint) }
+
+spec fn Fitter.is_same(self, one: Constraint, other: Constraint) -> Bool {
+  every context: Context, value: Value {
+    if extends(context, @reasoner.definitions) {
+      holds(context, one, value) == holds(context, other, value)
+    }
+  }
+}
+
 // What every way of fitting promises: the target can take the kept half, and nothing is lost.
 pub spec fn Fitter.is_fit(self, split: Split, whole: Constraint) -> Bool {
-  is_supported(@target, 0, split.kept) and every context: Context, value: Value {
-    if extends(context, @definitions) { divides(split, whole, context, value) }
+  @is_allowed(split.kept) and every context: Context, value: Value {
+    if extends(context, @reasoner.definitions) { divides(split, whole, context, value) }
   }
 }
 
@@ -39,10 +57,10 @@ pub spec fn Fitter.is_fit(self, split: Split, whole: Constraint) -> Bool {
 pub fn Fitter.fit(self, whole: Constraint, position: Position, edit budget: Budget) -> Split {
   claim @is_fit(result, whole)
 
-  if supports(@target, 0, whole) { return Split.exact(whole) }
+  if @allows(whole) { return Split.exact(whole) }
   if whole is :reference(_) { return @fit_inlined(whole, position, edit budget) }
   if missing_for(@target, whole) is some(feature) {
-    return left_over(whole, :missing(feature), position)
+    return @left_over(whole, :missing(feature), position)
   }
 
   match whole {
@@ -78,9 +96,9 @@ fn Fitter.fit_each(
 fn Fitter.fit_all(self, parts: List<Constraint>, position: Position, edit budget: Budget) -> Split {
   claim @is_fit(result, :all_of(parts))
 
-  splits = @fit_each(parts, position, edit budget)
+  splits = @fit_each(@without_needless(@enriched(parts)), position, edit budget)
   Split {
-    kept: all_of(splits.map(split => split.kept)),
+    kept: @pruned(all_of(splits.map(split => split.kept))),
     rest: all_of(splits.map(split => split.rest)),
     losses: splits.flat_map(split => split.losses),
   }
@@ -182,19 +200,17 @@ fn Fitter.fit_inlined(self, whole: Constraint, position: Position, edit budget: 
 
   references = whole.direct_references()
   unrolled = position.unrolled + if references.any(index => @is_recursive[index]) { 1 } else { 0 }
-  if unrolled > @target.max_unrolling { return left_over(whole, :missing(:recursion), position) }
+  if unrolled > @target.max_unrolling { return @left_over(whole, :missing(:recursion), position) }
 
-  size = whole.size() + references.sum(index => @definitions[index].size())
-  if not budget.spend(size, position) { return left_over(whole, :too_large, position) }
+  size = whole.size() + references.sum(index => @reasoner.definitions[index].size())
+  if not budget.spend(size, position) { return @left_over(whole, :too_large, position) }
 
   deeper = Position { path: position.path, depth: position.depth + 1, unrolled }
-  @fit(rewrite.inlined(@definitions, whole), deeper, edit budget)
+  @fit(rewrite.inlined(@reasoner.definitions, whole), deeper, edit budget)
 }
 
-fn left_over(whole: Constraint, cause: Cause, position: Position) -> Split {
-  Split {
-    kept: anything(),
-    rest: whole,
-    losses: [Loss { path: position.path, constraint: whole, cause }],
-  }
+fn Fitter.left_over(self, whole: Constraint, cause: Cause, position: Position) -> Split {
+  claim @is_fit(result, whole)
+
+  @loosened(whole, [Loss { path: position.path, constraint: whole, cause }])
 }

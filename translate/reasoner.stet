@@ -13,7 +13,7 @@ import ./rule_logic { for_integers, verdict_by_kind }
 const max_hops = 4
 
 // A range of up to `max_scanned` integers may be tried one by one.
-pub data Reasoner { definitions: [Constraint], max_scanned: Size }
+pub data Reasoner { definitions: [Constraint], max_scanned: Int }
 
 // Every value that passes `given` gets this verdict from `goal`.
 pub spec fn Reasoner.entails(self, given: Constraint, goal: Constraint, verdict: Bool) -> Bool {

@@ -4,7 +4,12 @@ import /json_schema/writer
 import /model/document { Document }
 import /model/target { Target }
 import ./fit { Budget, Fitter, Position }
+import ./reasoner { Reasoner }
 import ./split { Cause }
+
+// A range may be this many times longer than a list of its values, since a `multipleOf` thins it
+// out.
+const scanned_per_listed = 100
 
 // A place that was weakened. `path` leads to the values there, and `check` is the JSON Schema that
 // the target no longer fully checks.
@@ -23,7 +28,12 @@ pub data Outcome { target: Document, residual: Document, notes: List<Note> }
 
 pub fn translate(document: Document, target: Target) -> Outcome {
   is_recursive = document.recursive_definitions()
-  fitter = Fitter { target, definitions: document.definitions, is_recursive }
+  reasoner = Reasoner {
+    definitions: document.definitions,
+    max_scanned: scanned_per_listed * target.max_listed,
+  }
+
+  fitter = Fitter { target, reasoner, is_recursive }
   var budget = Budget { left: target.max_growth }
   split = fitter.fit(document.root, Position { path: "$" }, edit budget)
   notes = split.losses.map(loss => Note {

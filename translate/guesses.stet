@@ -1,0 +1,100 @@
+// Proposes simple constraints that may follow from a richer one. Nothing here has to be right,
+// since the reasoner checks each guess before it's used.
+
+import /model/constraint { Constraint, nothing }
+import /model/number { Number }
+import /model/rule { Bound, Measure, Rule, Type, covers }
+import /model/value { Kind, Value }
+import ./reasoner { Reasoner }
+import ./rule_logic { for_integers }
+
+// Returns what might stand in for a constraint that the target can't take, the plainest first.
+pub fn outline(reasoner: Reasoner, whole: Constraint, max_listed: Size) -> List<Constraint> {
+  var guesses: List<Constraint> = [possible_types(reasoner, whole)]
+  for piece in pieces(reasoner, whole) {
+    guesses.push(piece)
+    match piece {
+      :rule(:bound(bound)) => guesses.push(:rule(:bound(Bound { ..bound, is_exclusive: false })))
+      :rule(:values(values)) => guesses.append(extremes(values).map(rule => Constraint.rule(rule)))
+      else => {}
+    }
+  }
+
+  guesses + in_context(reasoner, whole, max_listed)
+}
+
+// Returns what several constraints may add up to, such as a type and a range.
+pub fn in_context(reasoner: Reasoner, whole: Constraint, max_listed: Size) -> List<Constraint> {
+  var guesses = List<Constraint>()
+  for piece in pieces(reasoner, whole) {
+    if piece is :rule(:bound(bound)) and bound.is_exclusive {
+      guesses.push(:rule(:bound(for_integers(bound))))
+    }
+  }
+
+  if listing(reasoner, whole, max_listed) is some(listed) { guesses.push(listed) }
+  guesses
+}
+
+// Returns an enum of the values that may pass. It can be longer than `max_listed` only if the
+// schema itself lists as many.
+pub fn listing(reasoner: Reasoner, whole: Constraint, max_listed: Size) -> Constraint? {
+  values = try reasoner.passing_values(whole)
+  written = pieces(reasoner, whole)
+    .sum(piece => if piece is :rule(:values(listed)) { listed.size } else { 0 })
+  if values.size > max(max_listed, written) { return none }
+
+  if values.is_empty() { nothing() } else { :rule(:values(values)) }
+}
+
+pub fn possible_types(reasoner: Reasoner, whole: Constraint) -> Constraint {
+  kinds = Kind.all.filter(kind => not reasoner.rules_out(whole, kind))
+  var types = Type.all.filter(declared => kinds.any(kind => covers(declared, kind)))
+  needless: Type = if kinds.has(:fraction) { :integer } else { :number }
+  types.retain(declared => declared != needless)
+  if types.is_empty() { nothing() } else { :rule(:types(types)) }
+}
+
+// Returns the plain constraints that `whole` may ask the value itself to pass.
+fn pieces(reasoner: Reasoner, whole: Constraint) -> List<Constraint> {
+  var found = Set<Constraint>(), seen = Set<Size>()
+  var waiting: List<read Constraint> = [whole]
+  var done: Size = 0
+
+  // allow(may-not-terminate): it visits each definition at most once.
+  while waiting.get(done) is some(next) {
+    done += 1
+    match next {
+      :rule(_) | :text(_) => found.add(next)
+      :inside(_, _) | :negation(_) => {}
+      :reference(index) => if not seen.has(index) {
+        seen.add(index)
+        waiting.push(reasoner.definitions[index])
+      }
+      :all_of(_) | :any_of(_) | :one_of(_) | :conditional(_, _, _) => waiting.append(next.parts())
+    }
+  }
+
+  found.keys()
+}
+
+// Returns the tightest range and sizes that all of these values have.
+fn extremes(values: [Value]) -> List<Rule> {
+  var rules = List<Rule>(), numbers = sorted_numbers(values)
+  if numbers.first() is some(limit) { rules.push(:bound(Bound { side: :lower, limit })) }
+  if numbers.last() is some(limit) { rules.push(:bound(Bound { side: :upper, limit })) }
+  for measure in Measure.all {
+    sizes = values.filter_map(value => measure.of(value))
+    if sizes.min() is some(least) and least > 0 { rules.push(:at_least(measure, least)) }
+    if sizes.max() is some(most) { rules.push(:at_most(measure, most)) }
+  }
+
+  rules
+}
+
+fn sorted_numbers(values: [Value]) -> List<Number> {
+  var numbers =
+    values.filter_map(value => if value is :number(amount) { some(amount) } else { none })
+  numbers.sort_with((a, b) => a.is_below(b))
+  numbers
+}

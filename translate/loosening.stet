@@ -1,0 +1,109 @@
+// Puts simpler constraints in place of those that the target can't take. They often turn out to say
+// just the same.
+
+part of fit
+
+// Keeps what's known to follow from `whole`, and leaves `whole` over unless that says all of it.
+fn Fitter.loosened(self, whole: Constraint, take losses: List<Loss>) -> Split {
+  claim @is_fit(result, whole)
+
+  guessed = guesses.outline(@reasoner, whole, @target.max_listed)
+  kept = @pruned(all_of(@consequences(whole, guessed, [])))
+  if @reasoner.implies(kept, whole) {
+    Split.exact(kept)
+  } else {
+    Split { kept, rest: whole, losses }
+  }
+}
+
+// Returns the guesses that follow from `whole`, that the target can take, and that say more than
+// what's `known` already.
+fn Fitter.consequences(
+  self,
+  whole: Constraint,
+  guessed: [Constraint],
+  take known: List<Constraint>,
+) -> List<Constraint> {
+  claim every each in result { @is_allowed(each) and @reasoner.entails(whole, each, true) }
+
+  var found = List<Constraint>(), so_far: Constraint = :all_of(known)
+  for guess in guessed {
+    invariant every each in found { @is_allowed(each) and @reasoner.entails(whole, each, true) }
+
+    if not @allows(guess) { continue }
+    if not @reasoner.implies(whole, guess) or @reasoner.implies(so_far, guess) { continue }
+
+    found.push(guess)
+    if edit so_far is :all_of(parts) { parts.push(guess) }
+  }
+
+  found
+}
+
+// Adds what the parts mean together, such as the values of a short range of integers.
+fn Fitter.enriched(self, parts: List<Constraint>) -> List<Constraint> {
+  claim @is_same(:all_of(result), :all_of(parts))
+
+  whole: Constraint = :all_of(parts)
+  guessed = guesses.in_context(@reasoner, whole, @target.max_listed)
+  parts + @consequences(whole, guessed, parts.filter(part => @allows(part)))
+}
+
+// Drops each unsupported part that follows from the supported ones.
+fn Fitter.without_needless(self, take parts: List<Constraint>) -> List<Constraint> {
+  claim @is_same(:all_of(result), :all_of(old parts))
+
+  known: Constraint = :all_of(parts.filter(part => @allows(part)))
+  var needed = List<Constraint>()
+  for at, part in parts {
+    invariant every each in needed { parts.has(each) }
+    invariant every done in parts[..at] {
+      needed.has(done) or (not @is_allowed(done) and @reasoner.entails(known, done, true))
+    }
+
+    if @allows(part) or not @reasoner.implies(known, part) { needed.push(part) }
+  }
+
+  prove every context: Context, value: Value {
+    if holds(context, :all_of(needed), value) { holds(context, known, value) }
+  }
+
+  needed
+}
+
+// Where a keyword is used twice, keeps only the stricter use.
+fn Fitter.pruned(self, take whole: Constraint) -> Constraint {
+  proved require @is_allowed(whole)
+  claim @is_allowed(result)
+  claim @is_same(result, old whole)
+
+  :all_of(parts) = whole else return whole
+  var kept = List<Constraint>()
+  for at, part in parts {
+    invariant every each in kept { @is_allowed(each) }
+    invariant every context: Context, value: Value {
+      if extends(context, @reasoner.definitions) {
+        (every each in kept { holds(context, each, value) })
+          == every done in parts[..at] { holds(context, done, value) }
+      }
+    }
+
+    if part is :rule(:required(_)) | :inside(_, _) {
+      kept.push(part)  // The writer merges these.
+    } else if not kept.any(other => @overrides(other, part)) {
+      kept.retain(other => not @overrides(part, other))
+      kept.push(part)
+    }
+  }
+
+  all_of(kept)
+}
+
+fn Fitter.overrides(self, strict: Constraint, loose: Constraint) -> Bool {
+  claim if result { @reasoner.entails(strict, loose, true) }
+
+  match (strict, loose) {
+    (:rule(a), :rule(b)) => feature_of(a) == feature_of(b) and @reasoner.implies(strict, loose)
+    else => strict == loose
+  }
+}
