@@ -18,7 +18,7 @@ test "a range one longer than the limit is left over" {
 
 test "a range is only listed if it's of integers" {
   (kept, _, notes) =
-    translated(`{"type":"number","minimum":1,"maximum":2}`, Target.without([:ranges]))
+    translated(`{"type":"number","minimum":1,"maximum":2}`, Target { features: [:types, :enums] })
   expect kept == `{"type":"number"}` and notes.size == 2
 }
 

@@ -1,11 +1,14 @@
 // Fits one constraint to a target: keeps what the target can check, and leaves the rest over.
 
-part loosening
+part logic, loosening, spelling
 
-import /model/combine { all_of, any_of, conditional, inside }
-import /model/constraint { Constraint, Place, anything }
+import /model/combine { all_of, any_of, conditional, inside, negation }
+import /model/constraint { Constraint, Place, anything, nothing }
 import /model/meaning { Context, extends, holds }
-import /model/target { Target, feature_of, is_supported, missing_at, missing_for, supports }
+import /model/rule { Type }
+import /model/target {
+  Feature, Target, feature_of, is_supported, missing_at, missing_for, supports,
+}
 import /model/value { Value }
 import ./guesses
 import ./reasoner { Reasoner }
@@ -58,20 +61,24 @@ pub fn Fitter.fit(self, whole: Constraint, position: Position, edit budget: Budg
   claim @is_fit(result, whole)
 
   if @allows(whole) { return Split.exact(whole) }
-  if whole is :reference(_) { return @fit_inlined(whole, position, edit budget) }
-  if missing_for(@target, whole) is some(feature) {
-    return @left_over(whole, :missing(feature), position)
-  }
 
   match whole {
-    :all_of(parts) => @fit_all(parts, position, edit budget)
+    :rule(_) | :text(_) => @fit_plain(whole, position)
     :inside(place, inner) => @fit_inside(place, inner, position, edit budget)
+    :all_of(parts) => @fit_all(parts, position, edit budget)
     :any_of(branches) => @fit_any(branches, position, edit budget)
     :one_of(branches) => @fit_one(branches, position, edit budget)
     :negation(inner) => @fit_negation(inner, position, edit budget)
     :conditional(test, yes, no) => @fit_conditional(test, yes, no, position, edit budget)
-    :rule(_) | :text(_) | :reference(_) => panic("these were handled above")
+    :reference(_) => @fit_inlined(whole, position, edit budget)
   }
+}
+
+fn Fitter.fit_plain(self, whole: Constraint, position: Position) -> Split {
+  claim @is_fit(result, whole)
+
+  split = @loosened(whole, @own_loss(whole, position))
+  if not split.is_exact() and @spelled(whole) is some(kept) { Split.exact(kept) } else { split }
 }
 
 fn Fitter.fit_each(
@@ -111,87 +118,14 @@ fn Fitter.fit_inside(
   position: Position,
   edit budget: Budget,
 ) -> Split {
-  proved require missing_at(@target, place) is none
   claim @is_fit(result, :inside(place, inner))
+
+  if missing_at(@target, place) is some(feature) {
+    return @left_over(:inside(place, inner), :missing(feature), position)
+  }
 
   Split { kept, rest, losses } = @fit(inner, position.at(place), edit budget)
   Split { kept: inside(place, kept), rest: inside(place, rest), losses }
-}
-
-// Once a branch is loosened, the target can't tell which branch a value really meets. So the whole
-// choice is left over.
-fn Fitter.fit_any(
-  self,
-  branches: List<Constraint>,
-  position: Position,
-  edit budget: Budget,
-) -> Split {
-  proved require @target.features.has(:alternatives)
-  claim @is_fit(result, :any_of(branches))
-
-  splits = @fit_each(branches, position, edit budget)
-  kept = any_of(splits.map(split => split.kept))
-  if splits.all(split => split.is_exact()) { return Split.exact(kept) }
-
-  Split { kept, rest: :any_of(branches), losses: splits.flat_map(split => split.losses) }
-}
-
-fn Fitter.fit_one(
-  self,
-  branches: List<Constraint>,
-  position: Position,
-  edit budget: Budget,
-) -> Split {
-  proved require @target.features.has(:exclusive_alternatives)
-  claim @is_fit(result, :one_of(branches))
-
-  splits = @fit_each(branches, position, edit budget)
-  if splits.all(split => split.is_exact()) {
-    return Split.exact(:one_of(splits.map(split => split.kept)))
-  }
-
-  Split {
-    kept: anything(),
-    rest: :one_of(branches),
-    losses: splits.flat_map(split => split.losses),
-  }
-}
-
-// Loosening what's inside a negation would reject more values, so only an exact fit will do there.
-fn Fitter.fit_negation(self, inner: Constraint, position: Position, edit budget: Budget) -> Split {
-  proved require @target.features.has(:negation)
-  claim @is_fit(result, :negation(inner))
-
-  split = @fit(inner, position, edit budget)
-  if split.is_exact() { return Split.exact(:negation(split.kept)) }
-
-  Split { kept: anything(), rest: :negation(inner), losses: split.losses }
-}
-
-// The branches may be loosened, but the test has to be exact.
-fn Fitter.fit_conditional(
-  self,
-  test: Constraint,
-  yes: Constraint,
-  no: Constraint,
-  position: Position,
-  edit budget: Budget,
-) -> Split {
-  proved require @target.features.has(:conditionals)
-  claim @is_fit(result, :conditional(test, yes, no))
-
-  asked = @fit(test, position, edit budget)
-  if not asked.is_exact() {
-    return Split { kept: anything(), rest: :conditional(test, yes, no), losses: asked.losses }
-  }
-
-  if_yes = @fit(yes, position, edit budget)
-  if_no = @fit(no, position, edit budget)
-  Split {
-    kept: conditional(asked.kept, if_yes.kept, if_no.kept),
-    rest: conditional(test, if_yes.rest, if_no.rest),
-    losses: if_yes.losses + if_no.losses,
-  }
 }
 
 // Writes out the definitions that `whole` refers to directly, if the limits allow, and fits that.

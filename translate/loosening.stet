@@ -30,10 +30,10 @@ fn Fitter.consequences(
   for guess in guessed {
     invariant every each in found { @is_allowed(each) and @reasoner.entails(whole, each, true) }
 
-    if not @allows(guess) { continue }
+    spelled = @spelled(guess) else continue
     if not @reasoner.implies(whole, guess) or @reasoner.implies(so_far, guess) { continue }
 
-    found.push(guess)
+    found.push(spelled)
     if edit so_far is :all_of(parts) { parts.push(guess) }
   }
 

@@ -3,7 +3,7 @@
 
 part listing
 
-import /model/constraint { Constraint, nothing }
+import /model/constraint { Constraint, anything, nothing }
 import /model/meaning { Context, extends, holds }
 import /model/rule { Bound, Side }
 import /model/value { Kind, Value }
@@ -179,7 +179,8 @@ fn Reasoner.states(
       and @settles(known, asked, true, hops)
     :all_of(parts) => parts.any(part => @states(kind, part, goal, verdict, hops))
     :any_of(parts) | :one_of(parts) => parts.all(part => @states(kind, part, goal, verdict, hops))
-    :negation(inner) => not verdict and inner == goal
+    :negation(inner) =>
+      (not verdict and inner == goal) or @derives(kind, anything(), inner, true, hops)
     :conditional(_, yes, no) =>
       @states(kind, yes, goal, verdict, hops) and @states(kind, no, goal, verdict, hops)
     :reference(index) => hops > 0 and @states(kind, @definitions[index], goal, verdict, hops - 1)

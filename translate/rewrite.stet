@@ -1,8 +1,11 @@
 // Other ways to say the same thing. Each of these accepts exactly what it replaces.
 
-import /model/constraint { Constraint }
+import /model/combine { all_of, any_of, inside, negation }
+import /model/constraint { Constraint, nothing }
 import /model/meaning { Context, extends, holds }
+import /model/rule { Measure, Rule, Type, covers, satisfies }
 import /model/value { Value }
+import ./rule_logic
 
 // Replaces each direct reference with its definition.
 // allow(may-not-terminate): it walks a tree.
@@ -36,4 +39,80 @@ fn each_inlined(definitions: [Constraint], parts: [Constraint]) -> List<Constrai
   }
 
   parts.map(part => inlined(definitions, part))
+}
+
+// Returns the opposite of `inner`, with the negation moved a level inward or gone altogether.
+pub fn opposite(inner: Constraint) -> Constraint? {
+  claim if result is some(found) {
+    every context: Context, value: Value {
+      holds(context, found, value) == not holds(context, inner, value)
+    }
+  }
+
+  match inner {
+    :rule(rule) => opposite_of_rule(rule)
+    :inside(:property(name), part) =>
+      only(:object, [:rule(:required(name)), inside(:property(name), negation(part))])
+    :inside(:item(at), part) =>
+      only(:array, [:rule(:at_least(:items, at + 1)), inside(:item(at), negation(part))])
+    :all_of(parts) => any_of(parts.map(part => negation(part)))
+    :any_of(parts) => all_of(parts.map(part => negation(part)))
+    :negation(twice) => twice
+    :conditional(test, yes, no) => Constraint.conditional(test, negation(yes), negation(no))
+    :text(_) | :inside(_, _) | :one_of(_) | :reference(_) => none
+  }
+}
+
+fn opposite_of_rule(rule: Rule) -> Constraint? {
+  claim if result is some(found) {
+    every context: Context, value: Value {
+      holds(context, found, value) == not satisfies(value, rule)
+    }
+  }
+
+  match rule {
+    :types(types) => {
+      // No type names just the numbers that aren't integers.
+      if types.has(:integer) and not types.has(:number) { return none }
+
+      others = Type.all.filter(other => other != :integer and not types.has(other))
+      if others.is_empty() { nothing() } else { Constraint.rule(:types(others)) }
+    }
+    :bound(bound) => only(:number, [:rule(:bound(rule_logic.opposite(bound)))])
+    :at_least(measure, count) if count > 0 =>
+      only(type_of(measure), [:rule(:at_most(measure, count - 1))])
+    :at_most(measure, count) =>
+      only(type_of(measure), [:rule(:at_least(measure, try count.checked_add(1)))])
+    :required(name) => only(:object, [:inside(:property(name), nothing())])
+    else => none
+  }
+}
+
+// A constraint lets other kinds of value pass, so its opposite has to keep them out.
+fn only(declared: Type, take parts: List<Constraint>) -> Constraint {
+  claim every context: Context, value: Value {
+    holds(context, result, value)
+      == (covers(declared, value.kind())
+        and every part in old parts { holds(context, part, value) })
+  }
+
+  parts.insert(0, :rule(:types([declared])))
+  all_of(parts)
+}
+
+table type_of(measure: Measure) -> Type {
+  :characters => :string
+  :items      => :array
+  :properties => :object
+}
+
+pub fn conditional_as_choice(test: Constraint, yes: Constraint, no: Constraint) -> Constraint {
+  claim every context: Context, value: Value {
+    holds(context, result, value) == holds(context, :conditional(test, yes, no), value)
+  }
+
+  if no.is_anything() { return any_of([negation(test), yes]) }
+  if yes.is_anything() { return any_of([test, no]) }
+
+  any_of([all_of([test, yes]), all_of([negation(test), no])])
 }

@@ -1,0 +1,153 @@
+// Fits the constraints that combine others: choices, negations and conditionals.
+
+part of fit
+
+// Once a branch is loosened, the target can't tell which branch a value really meets. So the whole
+// choice is left over.
+fn Fitter.fit_any(
+  self,
+  branches: List<Constraint>,
+  position: Position,
+  edit budget: Budget,
+) -> Split {
+  claim @is_fit(result, :any_of(branches))
+
+  whole: Constraint = :any_of(branches)
+  if not @has(:alternatives) and not @can_deny() {
+    return @loosened(whole, @own_loss(whole, position))
+  }
+
+  splits = @fit_each(branches, position, edit budget)
+  choice = any_of(splits.map(split => split.kept))
+  kept = if @reasoner.implies(anything(), choice) {
+    anything()
+  } else {
+    @spelled(choice) else return @loosened(whole, @own_loss(whole, position))
+  }
+
+  if splits.all(split => split.is_exact()) { return Split.exact(kept) }
+
+  Split { kept, rest: whole, losses: splits.flat_map(split => split.losses) }
+}
+
+fn Fitter.fit_one(
+  self,
+  branches: List<Constraint>,
+  position: Position,
+  edit budget: Budget,
+) -> Split {
+  claim @is_fit(result, :one_of(branches))
+
+  whole: Constraint = :one_of(branches)
+  if not @has(:exclusive_alternatives) { return @loosened(whole, @own_loss(whole, position)) }
+
+  splits = @fit_each(branches, position, edit budget)
+  if splits.all(split => split.is_exact()) {
+    return Split.exact(:one_of(splits.map(split => split.kept)))
+  }
+
+  @loosened(whole, splits.flat_map(split => split.losses))
+}
+
+// Loosening what's inside a negation would reject more values, so only an exact fit will do there.
+// Failing that, the negation is moved inward, where less has to be given up.
+fn Fitter.fit_negation(self, inner: Constraint, position: Position, edit budget: Budget) -> Split {
+  claim @is_fit(result, :negation(inner))
+
+  whole: Constraint = :negation(inner)
+  opposite = rewrite.opposite(inner)
+  var losses = @own_loss(whole, position)
+  if @has(:negation) or (opposite is none and @can_deny()) {
+    split = @fit(inner, position, edit budget)
+    if split.is_exact() and @spelled(negation(split.kept)) is some(kept) {
+      return Split.exact(kept)
+    }
+
+    if not split.is_exact() { losses = split.losses }
+  }
+
+  if opposite is some(substitute) {
+    return @fit_instead(whole, substitute, losses, position, edit budget)
+  }
+
+  if inner is :reference(_) { return @fit_inlined(whole, position, edit budget) }
+
+  @loosened(whole, losses)
+}
+
+// The branches may be loosened in place, but only if the test is exact.
+fn Fitter.fit_conditional(
+  self,
+  test: Constraint,
+  yes: Constraint,
+  no: Constraint,
+  position: Position,
+  edit budget: Budget,
+) -> Split {
+  claim @is_fit(result, :conditional(test, yes, no))
+
+  whole: Constraint = :conditional(test, yes, no)
+  var losses = @own_loss(whole, position)
+  if @has(:conditionals) {
+    asked = @fit(test, position, edit budget)
+    if asked.is_exact() {
+      if_yes = @fit(yes, position, edit budget)
+      if_no = @fit(no, position, edit budget)
+      return Split {
+        kept: conditional(asked.kept, if_yes.kept, if_no.kept),
+        rest: conditional(test, if_yes.rest, if_no.rest),
+        losses: if_yes.losses + if_no.losses,
+      }
+    }
+
+    losses = asked.losses
+  }
+
+  @fit_instead(whole, rewrite.conditional_as_choice(test, yes, no), losses, position, edit budget)
+}
+
+// Fits a substitute for `whole`. `losses` say why `whole` couldn't be kept as it was.
+fn Fitter.fit_instead(
+  self,
+  whole: Constraint,
+  substitute: Constraint,
+  losses: [Loss],
+  position: Position,
+  edit budget: Budget,
+) -> Split {
+  proved require @is_same(substitute, whole)
+  claim @is_fit(result, whole)
+
+  if not budget.spend(substitute.size(), position) {
+    return @left_over(whole, :too_large, position)
+  }
+
+  split = @fit(substitute, Position { ..position, depth: position.depth + 1 }, edit budget)
+  @restated(split, whole, losses)
+}
+
+// Words the split of a substitute in terms of `whole`, which is what the schema's author wrote.
+fn Fitter.restated(self, take split: Split, whole: Constraint, losses: [Loss]) -> Split {
+  proved require @is_fit(split, whole)
+  claim @is_fit(result, whole)
+
+  if split.is_exact() { return split }
+  if @reasoner.implies(split.kept, whole) { return Split.exact(split.kept) }
+
+  if whole.size() <= split.rest.size() { split.rest = whole }
+  if not losses.is_empty() and split.losses.any(is_about_logic) {
+    split.losses = losses + split.losses.filter(loss => not is_about_logic(loss))
+  }
+
+  split
+}
+
+fn is_about_logic(loss: Loss) -> Bool {
+  loss.cause is :missing(:alternatives | :negation | :conditionals)
+}
+
+// Returns a loss for `whole` if the target lacks its keyword.
+fn Fitter.own_loss(self, whole: Constraint, position: Position) -> List<Loss> {
+  feature = missing_for(@target, whole) else return []
+  [Loss { path: position.path, constraint: whole, cause: :missing(feature) }]
+}

@@ -1,0 +1,60 @@
+// Says a constraint with other keywords, where the target has everything that's inside it.
+
+part of fit
+
+// Returns a constraint that the target can take and that means the same, if one is at hand.
+fn Fitter.spelled(self, whole: Constraint) -> Constraint? {
+  claim if result is some(found) { @is_allowed(found) and @is_same(found, whole) }
+
+  if @allows(whole) { return whole }
+
+  respelled = match whole {
+    :negation(inner) => @denial(inner)
+    :any_of(branches) => @choice(branches)
+    :rule(:types(types)) if types.size > 1 => @choice(one_for_each(types))
+    :rule(_) => @denial(try rewrite.opposite(whole))
+    else => return none
+  }
+
+  if @allows(respelled) { respelled } else { none }
+}
+
+fn one_for_each(types: List<Type>) -> List<Constraint> {
+  claim every context: Context, value: Value {
+    (any branch in result { holds(context, branch, value) })
+      == holds(context, :rule(:types(types)), value)
+  }
+
+  types.map(declared => Constraint.rule(:types([declared])))
+}
+
+fn Fitter.has(self, feature: Feature) -> Bool { @target.features.has(feature) }
+
+// Any of three keywords can reject what a constraint accepts. With that, a choice can be made too.
+fn Fitter.can_deny(self) -> Bool {
+  @has(:negation) or @has(:conditionals) or @has(:exclusive_alternatives)
+}
+
+fn Fitter.denial(self, take inner: Constraint) -> Constraint {
+  claim every context: Context, value: Value {
+    holds(context, result, value) == not holds(context, old inner, value)
+  }
+
+  if @has(:negation) or inner.is_anything() or inner.is_nothing() or inner is :negation(_) {
+    return negation(inner)
+  }
+
+  if @has(:conditionals) {
+    :conditional(inner, nothing(), anything())
+  } else {
+    :one_of([inner, anything()])
+  }
+}
+
+fn Fitter.choice(self, branches: List<Constraint>) -> Constraint {
+  claim @is_same(result, :any_of(branches))
+
+  if @has(:alternatives) { return :any_of(branches) }
+
+  @denial(all_of(branches.map(branch => @denial(branch))))
+}
