@@ -1,6 +1,6 @@
 // Fits one constraint to a target: keeps what the target can check, and leaves the rest over.
 
-part logic, loosening, spelling
+part choices, logic, loosening, spelling
 
 import /model/combine { all_of, any_of, conditional, inside, negation }
 import /model/constraint { Constraint, Place, anything, nothing }
@@ -32,6 +32,8 @@ fn Budget.spend(edit self, size: Int, position: Position) -> Bool {
   @left -= cost
   true
 }
+
+fn Position.deeper(self) -> Position { Position { ..self, depth: @depth + 1 } }
 
 fn Position.at(self, place: Place) -> Position { Position { ..self, path: path_to(@path, place) } }
 
@@ -139,7 +141,7 @@ fn Fitter.fit_inlined(self, whole: Constraint, position: Position, edit budget: 
   size = whole.size() + references.sum(index => @reasoner.definitions[index].size())
   if not budget.spend(size, position) { return @left_over(whole, :too_large, position) }
 
-  deeper = Position { path: position.path, depth: position.depth + 1, unrolled }
+  deeper = Position { ..position.deeper(), unrolled }
   @fit(rewrite.inlined(@reasoner.definitions, whole), deeper, edit budget)
 }
 

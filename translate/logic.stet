@@ -1,53 +1,6 @@
-// Fits the constraints that combine others: choices, negations and conditionals.
+// Fits negations and conditionals.
 
 part of fit
-
-// Once a branch is loosened, the target can't tell which branch a value really meets. So the whole
-// choice is left over.
-fn Fitter.fit_any(
-  self,
-  branches: List<Constraint>,
-  position: Position,
-  edit budget: Budget,
-) -> Split {
-  claim @is_fit(result, :any_of(branches))
-
-  whole: Constraint = :any_of(branches)
-  if not @has(:alternatives) and not @can_deny() {
-    return @loosened(whole, @own_loss(whole, position))
-  }
-
-  splits = @fit_each(branches, position, edit budget)
-  choice = any_of(splits.map(split => split.kept))
-  kept = if @reasoner.implies(anything(), choice) {
-    anything()
-  } else {
-    @spelled(choice) else return @loosened(whole, @own_loss(whole, position))
-  }
-
-  if splits.all(split => split.is_exact()) { return Split.exact(kept) }
-
-  Split { kept, rest: whole, losses: splits.flat_map(split => split.losses) }
-}
-
-fn Fitter.fit_one(
-  self,
-  branches: List<Constraint>,
-  position: Position,
-  edit budget: Budget,
-) -> Split {
-  claim @is_fit(result, :one_of(branches))
-
-  whole: Constraint = :one_of(branches)
-  if not @has(:exclusive_alternatives) { return @loosened(whole, @own_loss(whole, position)) }
-
-  splits = @fit_each(branches, position, edit budget)
-  if splits.all(split => split.is_exact()) {
-    return Split.exact(:one_of(splits.map(split => split.kept)))
-  }
-
-  @loosened(whole, splits.flat_map(split => split.losses))
-}
 
 // Loosening what's inside a negation would reject more values, so only an exact fit will do there.
 // Failing that, the negation is moved inward, where less has to be given up.
@@ -122,7 +75,7 @@ fn Fitter.fit_instead(
     return @left_over(whole, :too_large, position)
   }
 
-  split = @fit(substitute, Position { ..position, depth: position.depth + 1 }, edit budget)
+  split = @fit(substitute, position.deeper(), edit budget)
   @restated(split, whole, losses)
 }
 

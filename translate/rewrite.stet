@@ -5,6 +5,7 @@ import /model/constraint { Constraint, nothing }
 import /model/meaning { Context, extends, holds }
 import /model/rule { Measure, Rule, Type, covers, satisfies }
 import /model/value { Value }
+import ./reasoner { Reasoner }
 import ./rule_logic
 
 // Replaces each direct reference with its definition.
@@ -115,4 +116,55 @@ pub fn conditional_as_choice(test: Constraint, yes: Constraint, no: Constraint) 
   if yes.is_anything() { return any_of([test, no]) }
 
   any_of([all_of([test, yes]), all_of([negation(test), no])])
+}
+
+// Returns a constraint that accepts what passes two or more of the branches, or none if its size
+// would be over the limit. It's `nothing` if the branches are known to be apart.
+pub fn overlap(reasoner: Reasoner, branches: [Constraint], max_size: Int) -> Constraint? {
+  claim if result is some(found) {
+    every context: Context, value: Value {
+      if extends(context, reasoner.definitions) {
+        holds(context, found, value) == any later in 0..branches.size {
+          holds(context, branches[later], value)
+            and any earlier in 0..later { holds(context, branches[earlier], value) }
+        }
+      }
+    }
+  }
+
+  var clashes = List<Constraint>(), size = 0
+  for at, branch in branches {
+    invariant every context: Context, value: Value {
+      if extends(context, reasoner.definitions) {
+        (any clash in clashes { holds(context, clash, value) }) == any later in 0..at {
+          holds(context, branches[later], value)
+            and any earlier in 0..later { holds(context, branches[earlier], value) }
+        }
+      }
+    }
+
+    clash = clash_with(reasoner, branch, branches[..at])
+    if clash.is_nothing() { continue }
+
+    size += clash.size()
+    if size > max_size { return none }
+    clashes.push(clash)
+  }
+
+  any_of(clashes)
+}
+
+// Returns a constraint that accepts what passes `branch` and one of the others.
+fn clash_with(reasoner: Reasoner, branch: Constraint, others: [Constraint]) -> Constraint {
+  claim every context: Context, value: Value {
+    if extends(context, reasoner.definitions) {
+      holds(context, result, value)
+        == (holds(context, branch, value) and any other in others { holds(context, other, value) })
+    }
+  }
+
+  rivals = others.filter(
+    other => not reasoner.excludes(branch, other) and not reasoner.excludes(other, branch)
+  )
+  if rivals.is_empty() { nothing() } else { all_of([branch, any_of(rivals)]) }
 }

@@ -55,6 +55,11 @@ fn Fitter.choice(self, branches: List<Constraint>) -> Constraint {
   claim @is_same(result, :any_of(branches))
 
   if @has(:alternatives) { return :any_of(branches) }
+  if @has(:exclusive_alternatives)
+      and rewrite.overlap(@reasoner, branches, 0) is some(found)
+      and found.is_nothing() {
+    return :one_of(branches)
+  }
 
   @denial(all_of(branches.map(branch => @denial(branch))))
 }

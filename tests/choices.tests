@@ -1,0 +1,37 @@
+import schemafit { Target }
+
+import ./helpers { exactly, translated }
+
+const cat = `{"type":"object","required":["kind"],"properties":{"kind":{"enum":["cat"]}}}`
+const dog = `{"type":"object","required":["kind"],"properties":{"kind":{"enum":["dog"]}}}`
+
+test "oneOf and anyOf stand in for each other where the branches are apart" {
+  one = "\{\"oneOf\":[{cat},{dog}]}"
+  either = "\{\"anyOf\":[{cat},{dog}]}"
+  expect exactly(one, Target.without([:exclusive_alternatives])) == either
+  expect exactly(either, Target.without([:alternatives])) == one
+}
+
+test "where they overlap, the overlap is ruled out or left over" {
+  source = `{"oneOf":[{"minimum":1},{"maximum":5}]}`
+  either = `"anyOf":[{"minimum":1},{"maximum":5}]`
+  expect exactly(source, Target.without([:exclusive_alternatives]))
+    == "\{{either},\"not\":\{\"maximum\":5,\"minimum\":1}}"
+
+  (kept, residual, notes) = translated(source, Target { features: [:ranges, :alternatives] })
+  expect kept == "\{{either}}" and residual == source
+  expect notes == ["$: {source} needs exclusive_alternatives"]
+}
+
+test "branches that are loosened until they overlap don't stay in a oneOf" {
+  source = `{"oneOf":[{"minLength":1,"pattern":"a"},{"maxLength":9,"pattern":"b"}]}`
+  (kept, residual, notes) = translated(source, Target.without([:patterns]))
+  expect kept == `{"anyOf":[{"minLength":1},{"maxLength":9}]}` and residual == source
+  expect notes == [`$: {"pattern":"a"} needs patterns`, `$: {"pattern":"b"} needs patterns`]
+}
+
+test "an overlap that's too large to write is left over" {
+  source = `{"oneOf":[{"minimum":1},{"maximum":5}]}`
+  target = Target { features: [:ranges, :alternatives, :negation], max_growth: 0 }
+  expect translated(source, target).2 == ["$: {source} needs a larger max_growth"]
+}
