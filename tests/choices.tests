@@ -35,3 +35,22 @@ test "an overlap that's too large to write is left over" {
   target = Target { features: [:ranges, :alternatives, :negation], max_growth: 0 }
   expect translated(source, target).2 == ["$: {source} needs a larger max_growth"]
 }
+
+test "a choice of values becomes one enum, however many were written" {
+  target = Target { features: [:enums], max_listed: 2 }
+  expect exactly(`{"oneOf":[{"const":"a"},{"enum":["b","c","d"]},{"const":"d"}]}`, target)
+    == `{"enum":["a","b","c"]}`
+  expect exactly(`{"anyOf":[{"type":"null"},{"const":"a"}]}`, target) == `{"enum":[null,"a"]}`
+}
+
+test "a choice between types becomes one schema" {
+  source = `{"anyOf":[{"type":"string","maxLength":9,"pattern":"a"},{"type":"null"}]}`
+  (kept, residual, notes) = translated(source, Target { features: [:types, :type_lists, :lengths] })
+  expect kept == `{"type":["null","string"],"maxLength":9}` and residual == `{"pattern":"a"}`
+  expect notes == [`$: {"pattern":"a"} needs patterns`]
+}
+
+test "an enum with gaps becomes a choice of ranges" {
+  expect exactly(`{"enum":[8,1,2,9]}`, Target.without([:enums]))
+    == `{"anyOf":[{"type":"integer","minimum":1,"maximum":2},{"type":"integer","minimum":8,"maximum":9}]}`
+}

@@ -11,8 +11,15 @@ fn Fitter.fit_any(
   claim @is_fit(result, :any_of(branches))
 
   whole: Constraint = :any_of(branches)
-  if not @has(:alternatives) and not @can_deny() {
-    return @loosened(whole, @own_loss(whole, position))
+  if not @has(:alternatives) {
+    if @listed(whole) is some(kept) { return Split.exact(kept) }
+
+    merged = guesses.merged(@reasoner, whole)
+    if @agree(merged, whole) {
+      return @fit_instead(whole, merged, [], position, edit budget)
+    }
+
+    if not @can_deny() { return @loosened(whole, @own_loss(whole, position)) }
   }
 
   @joined(branches, @fit_each(branches, position, edit budget), position)
@@ -51,6 +58,8 @@ fn Fitter.fit_one(
   whole: Constraint = :one_of(branches)
   own_loss = @own_loss(whole, position)
   if not @has(:exclusive_alternatives) {
+    if @listed(whole) is some(kept) { return Split.exact(kept) }
+
     choice = @fit_any(branches, position, edit budget)
     return @made_exclusive(branches, choice, own_loss, position, edit budget)
   }

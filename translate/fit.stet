@@ -80,7 +80,9 @@ fn Fitter.fit_plain(self, whole: Constraint, position: Position) -> Split {
   claim @is_fit(result, whole)
 
   split = @loosened(whole, @own_loss(whole, position))
-  if not split.is_exact() and @spelled(whole) is some(kept) { Split.exact(kept) } else { split }
+  if split.is_exact() { return split }
+
+  Split.exact(@spelled(whole) else @as_ranges(whole) else return split)
 }
 
 fn Fitter.fit_each(

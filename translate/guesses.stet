@@ -1,6 +1,7 @@
 // Proposes simple constraints that may follow from a richer one. Nothing here has to be right,
 // since the reasoner checks each guess before it's used.
 
+import /model/combine { all_of, any_of }
 import /model/constraint { Constraint, nothing }
 import /model/number { Number }
 import /model/rule { Bound, Measure, Rule, Type, covers }
@@ -36,18 +37,53 @@ pub fn in_context(reasoner: Reasoner, whole: Constraint, max_listed: Size) -> Li
   guesses
 }
 
-// Returns an enum of the values that may pass. It can be longer than `max_listed` only if the
+// Returns an enum that has every value that passes. It can be longer than `max_listed` only if the
 // schema itself lists as many.
 pub fn listing(reasoner: Reasoner, whole: Constraint, max_listed: Size) -> Constraint? {
-  values = try reasoner.passing_values(whole)
+  claim if result is some(listed) { reasoner.entails(whole, listed, true) }
+
   written = pieces(reasoner, whole)
     .sum(piece => if piece is :rule(:values(listed)) { listed.size } else { 0 })
-  if values.size > max(max_listed, written) { return none }
-
+  values = try reasoner.passing_values(whole, max(max_listed, written))
   if values.is_empty() { nothing() } else { :rule(:values(values)) }
 }
 
-pub fn possible_types(reasoner: Reasoner, whole: Constraint) -> Constraint {
+// Joins branches that are of different types, such as a string and null, into one schema. That
+// works because a constraint on one type lets the others pass.
+pub fn merged(reasoner: Reasoner, choice: Constraint) -> Constraint {
+  var parts: List<Constraint> = [possible_types(reasoner, choice)]
+  for branch in choice.parts() {
+    for part in branch.conjuncts() {
+      if part is not :rule(:types(_) | :values(_)) { parts.push(part) }
+    }
+  }
+
+  all_of(parts)
+}
+
+// Returns a choice with a range for each run of integers, and a branch for null and the booleans.
+pub fn runs(values: [Value]) -> Constraint {
+  var ranges = List<(Int, Int)>()
+  for number in sorted_numbers(values) {
+    :int(whole) = number else continue
+    if edit ranges.last() is some(range) and range.1.checked_add(1) == whole {
+      range.1 = whole
+    } else {
+      ranges.push((whole, whole))
+    }
+  }
+
+  var branches = ranges.map(((low, high)) => all_of([
+    :rule(:types([:integer])),
+    :rule(:bound(Bound { side: :lower, limit: :int(low) })),
+    :rule(:bound(Bound { side: :upper, limit: :int(high) })),
+  ]))
+  if values.has(:null) { branches.push(:rule(:types([:null]))) }
+  if values.has(:boolean(true)) { branches.push(:rule(:types([:boolean]))) }
+  any_of(branches)
+}
+
+fn possible_types(reasoner: Reasoner, whole: Constraint) -> Constraint {
   kinds = Kind.all.filter(kind => not reasoner.rules_out(whole, kind))
   var types = Type.all.filter(declared => kinds.any(kind => covers(declared, kind)))
   needless: Type = if kinds.has(:fraction) { :integer } else { :number }

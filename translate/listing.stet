@@ -2,14 +2,30 @@
 
 part of reasoner
 
-// Returns a list that has every value that passes, or none if there may be too many. It leaves out
-// each value that's known to fail.
-pub fn Reasoner.passing_values(self, given: Constraint) -> List<Value>? {
+// Returns a list that has every value that passes, or none if there may be more than `max_count`.
+// It leaves out each value that's known to fail.
+pub fn Reasoner.passing_values(self, given: Constraint, max_count: Int) -> List<Value>? {
+  claim if result is some(values) {
+    every kind: Kind { @is_listed(kind, given, values) }
+  }
+
+  var tried = List<Value>()
+  for at, kind in Kind.all {
+    invariant every earlier in Kind.all[..at] { @is_listed(earlier, given, tried) }
+
+    tried.append(try @candidates(kind, given, max_hops))
+  }
+
   var found = Set<Value>()
-  for kind in Kind.all {
-    for value in try @candidates(kind, given, max_hops) {
-      if not @judges(value, given, false) { found.add(value) }
+  for at, value in tried {
+    invariant every context: Context {
+      every earlier in tried[..at] {
+        if extends(context, @definitions) and holds(context, given, earlier) { found.has(earlier) }
+      }
     }
+
+    if not @judges(value, given, false) { found.add(value) }
+    if found.size > max_count { return none }
   }
 
   found.keys()
@@ -63,7 +79,7 @@ fn Reasoner.judges(
 }
 
 // The list has every value of this kind that passes `given`.
-spec fn Reasoner.is_listed(self, kind: Kind, given: Constraint, values: [Value]) -> Bool {
+pub spec fn Reasoner.is_listed(self, kind: Kind, given: Constraint, values: [Value]) -> Bool {
   every context: Context, value: Value {
     if extends(context, @definitions) and value.kind() == kind and holds(context, given, value) {
       values.has(value)
@@ -89,11 +105,14 @@ fn Reasoner.candidates(self, kind: Kind, given: Constraint, hops: Int) -> List<V
       if kind == :integer { @integers_in_range(given, hops) } else { none }
     }
     :any_of(branches) | :one_of(branches) => {
+      // Many short ranges add up to a long one, but whatever is written out may be tried.
+      limit = @max_scanned + given.size()
       var values = List<Value>()
       for at, branch in branches {
         invariant every earlier in 0..at { @is_listed(kind, branches[earlier], values) }
 
         values.append(try @candidates(kind, branch, hops))
+        if values.size > limit { return none }
       }
 
       values

@@ -112,7 +112,9 @@ fn Reasoner.derives(
     :all_of(parts) => parts.any(part => @follows(kind, given, part, false, hops))
     :any_of(parts) if verdict => parts.any(part => @follows(kind, given, part, true, hops))
     :one_of(parts) if verdict => @selects_one(kind, given, parts, hops)
-    :any_of(parts) | :one_of(parts) => parts.all(part => @follows(kind, given, part, false, hops))
+    :any_of(parts) => parts.all(part => @follows(kind, given, part, false, hops))
+    :one_of(parts) => parts.all(part => @follows(kind, given, part, false, hops))
+      or @selects_two(kind, given, parts, hops)
     :negation(inner) => @follows(kind, given, inner, not verdict, hops)
     :conditional(test, yes, no) => (@follows(kind, given, yes, verdict, hops)
         or @follows(kind, given, test, false, hops))
@@ -140,6 +142,23 @@ fn Reasoner.selects_one(
   }
 
   true
+}
+
+fn Reasoner.selects_two(
+  self,
+  kind: Kind,
+  given: Constraint,
+  parts: List<Constraint>,
+  hops: Int,
+) -> Bool {
+  claim if result { @entails_for(kind, given, :one_of(parts), false) }
+
+  first = parts.find_where(part => @follows(kind, given, part, true, hops)) else return false
+  for later in first + 1..parts.size {
+    if @follows(kind, given, parts[later], true, hops) { return true }
+  }
+
+  false
 }
 
 fn Reasoner.follows(

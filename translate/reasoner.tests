@@ -44,6 +44,6 @@ test "a range is only tried if it's short" {
   source = `{"type": "integer", "minimum": 1, "maximum": 4, "not": {"const": 3}}`
   root = reader.read(json.parse(source).tree()).root
   listed: List<Value> = [:number(:int(1)), :number(:int(2)), :number(:int(4))]
-  expect Reasoner { definitions: [], max_scanned: 4 }.passing_values(root) == listed
-  expect Reasoner { definitions: [], max_scanned: 3 }.passing_values(root) is none
+  expect Reasoner { definitions: [], max_scanned: 4 }.passing_values(root, 3) == listed
+  expect Reasoner { definitions: [], max_scanned: 3 }.passing_values(root, 3) is none
 }

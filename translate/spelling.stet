@@ -63,3 +63,26 @@ fn Fitter.choice(self, branches: List<Constraint>) -> Constraint {
 
   @denial(all_of(branches.map(branch => @denial(branch))))
 }
+
+// Returns an enum of just the values that pass, if there are few enough.
+fn Fitter.listed(self, whole: Constraint) -> Constraint? {
+  claim if result is some(found) { @is_allowed(found) and @is_same(found, whole) }
+
+  guess = try guesses.listing(@reasoner, whole, @target.max_listed)
+  if @allows(guess) and @reasoner.implies(guess, whole) { guess } else { none }
+}
+
+// Returns an enum of integers as a choice of ranges.
+fn Fitter.as_ranges(self, whole: Constraint) -> Constraint? {
+  claim if result is some(found) { @is_allowed(found) and @is_same(found, whole) }
+
+  :rule(:values(values)) = whole else return none
+  guess = guesses.runs(values)
+  if @agree(guess, whole) { @spelled(guess) } else { none }
+}
+
+fn Fitter.agree(self, guess: Constraint, whole: Constraint) -> Bool {
+  claim if result { @is_same(guess, whole) }
+
+  @reasoner.implies(whole, guess) and @reasoner.implies(guess, whole)
+}
