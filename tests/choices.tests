@@ -54,3 +54,37 @@ test "an enum with gaps becomes a choice of ranges" {
   expect exactly(`{"enum":[8,1,2,9]}`, Target.without([:enums]))
     == `{"anyOf":[{"type":"integer","minimum":1,"maximum":2},{"type":"integer","minimum":8,"maximum":9}]}`
 }
+
+test "a choice between objects is flattened into one" {
+  source = `
+    {
+      "oneOf": [{"$ref": "#/$defs/card"}, {"$ref": "#/$defs/cash"}],
+      "$defs": {
+        "card": {
+          "type": "object",
+          "required": ["kind", "digits"],
+          "properties": {"kind": {"const": "card"}, "cents": {"maximum": 900}, "digits": {"maxLength": 4}}
+        },
+        "cash": {
+          "type": "object",
+          "required": ["kind"],
+          "properties": {"kind": {"const": "cash"}, "cents": {"maximum": 500}},
+          "additionalProperties": false
+        }
+      }
+    }
+    `
+  table_like = Target { features: [:types, :enums, :ranges, :lengths, :properties, :required] }
+  (kept, _, notes) = translated(source, table_like)
+  expect kept
+    == `{"type":"object","required":["kind"],"properties":{"kind":{"enum":["card","cash"]},"cents":{"maximum":900},"digits":{"maxLength":4}}}`
+  expect notes == [
+    `$: {"oneOf":[{"$ref":"#/$defs/card"},{"$ref":"#/$defs/cash"}]} needs exclusive_alternatives`,
+  ]
+}
+
+test "a definition that may be null is written out, so that the two can merge" {
+  source = `{"anyOf":[{"$ref":"#/$defs/a"},{"type":"null"}],"$defs":{"a":{"type":"object","required":["x"]}}}`
+  expect exactly(source, Target { features: [:types, :type_lists, :required] })
+    == `{"type":["null","object"],"required":["x"]}`
+}

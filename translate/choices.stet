@@ -19,15 +19,21 @@ fn Fitter.fit_any(
       return @fit_instead(whole, merged, [], position, edit budget)
     }
 
-    if not @can_deny() { return @loosened(whole, @own_loss(whole, position)) }
+    if not @can_deny() { return @flattened(whole, position, edit budget) }
   }
 
-  @joined(branches, @fit_each(branches, position, edit budget), position)
+  @joined(branches, @fit_each(branches, position, edit budget), position, edit budget)
 }
 
 // Once a branch is loosened, the target can't tell which branch a value really meets. So the whole
 // choice is left over.
-fn Fitter.joined(self, branches: List<Constraint>, splits: [Split], position: Position) -> Split {
+fn Fitter.joined(
+  self,
+  branches: List<Constraint>,
+  splits: [Split],
+  position: Position,
+  edit budget: Budget,
+) -> Split {
   proved require splits.size == branches.size
   proved require every at in 0..branches.size { @is_fit(splits[at], branches[at]) }
   claim @is_fit(result, :any_of(branches))
@@ -37,7 +43,7 @@ fn Fitter.joined(self, branches: List<Constraint>, splits: [Split], position: Po
   kept = if @reasoner.implies(anything(), choice) {
     anything()
   } else {
-    @spelled(choice) else return @loosened(whole, @own_loss(whole, position))
+    @spelled(choice) else return @flattened(whole, position, edit budget)
   }
 
   if splits.all(split => split.is_exact()) { return Split.exact(kept) }
@@ -69,7 +75,7 @@ fn Fitter.fit_one(
     return Split.exact(:one_of(splits.map(split => split.kept)))
   }
 
-  choice = @joined(branches, splits, position)
+  choice = @joined(branches, splits, position, edit budget)
   @made_exclusive(branches, choice, splits.flat_map(split => split.losses), position, edit budget)
 }
 

@@ -1,10 +1,10 @@
 // Fits one constraint to a target: keeps what the target can check, and leaves the rest over.
 
-part choices, logic, loosening, spelling
+part choices, flattening, logic, loosening, spelling
 
 import /model/combine { all_of, any_of, conditional, inside, negation }
 import /model/constraint { Constraint, Place, anything, nothing }
-import /model/meaning { Context, extends, holds }
+import /model/meaning { Context, extends, found_at, holds }
 import /model/rule { Type }
 import /model/target {
   Feature, Target, feature_of, is_supported, missing_at, missing_for, supports,
@@ -13,6 +13,7 @@ import /model/value { Value }
 import ./guesses
 import ./reasoner { Reasoner }
 import ./rewrite
+import ./rule_logic { verdict_by_kind }
 import ./split { Cause, Loss, Split, divides, path_to }
 
 pub data Fitter { target: read Target, reasoner: Reasoner, is_recursive: [Bool] }

@@ -2,7 +2,7 @@
 // since the reasoner checks each guess before it's used.
 
 import /model/combine { all_of, any_of }
-import /model/constraint { Constraint, nothing }
+import /model/constraint { Constraint, Place, nothing }
 import /model/number { Number }
 import /model/rule { Bound, Measure, Rule, Type, covers }
 import /model/value { Kind, Value }
@@ -89,6 +89,14 @@ fn possible_types(reasoner: Reasoner, whole: Constraint) -> Constraint {
   needless: Type = if kinds.has(:fraction) { :integer } else { :number }
   types.retain(declared => declared != needless)
   if types.is_empty() { nothing() } else { :rule(:types(types)) }
+}
+
+// Returns the places inside a value that `whole` says something about.
+// allow(may-not-terminate): it walks a tree.
+pub fn places(whole: Constraint) -> List<Place> {
+  if whole is :inside(place, _) { return [place] }
+
+  Set.of(whole.parts().flat_map(part => places(part))).keys()
 }
 
 // Returns the plain constraints that `whole` may ask the value itself to pass.
