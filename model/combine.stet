@@ -1,6 +1,6 @@
 // Builds constraints from others, and leaves out the parts that say nothing.
 
-import ./constraint { Constraint, Place, anything, nothing }
+import ./constraint { Constraint, Place, anything, is_monotone, nothing }
 import ./meaning { Context, found_at, holds }
 import ./target { Target, is_supported }
 import ./value { Value }
@@ -16,8 +16,18 @@ pub fn all_of(take parts: List<Constraint>) -> Constraint {
     }
   }
 
+  claim every exact: List<Bool> {
+    if every part in old parts { is_monotone(part, exact) } { is_monotone(result, exact) }
+  }
+
   var kept = List<Constraint>()
   for at, part in take parts {
+    invariant every exact: List<Bool> {
+      if every done in old parts { is_monotone(done, exact) } {
+        every item in kept { is_monotone(item, exact) }
+      }
+    }
+
     invariant every target: Target, limit: Size {
       if every done in old parts { is_supported(target, limit, done) } {
         every item in kept { is_supported(target, limit, item) }
@@ -51,8 +61,18 @@ pub fn any_of(take parts: List<Constraint>) -> Constraint {
     }
   }
 
+  claim every exact: List<Bool> {
+    if every part in old parts { is_monotone(part, exact) } { is_monotone(result, exact) }
+  }
+
   var kept = List<Constraint>()
   for at, part in take parts {
+    invariant every exact: List<Bool> {
+      if every done in old parts { is_monotone(done, exact) } {
+        every item in kept { is_monotone(item, exact) }
+      }
+    }
+
     invariant every target: Target, limit: Size {
       if every done in old parts { is_supported(target, limit, done) } {
         every item in kept { is_supported(target, limit, item) }

@@ -149,6 +149,35 @@ pub spec fn refers_within(constraint: Constraint, allowed: [Bool]) -> Bool {
   }
 }
 
+// Says whether loosening the definitions that `exact` doesn't mark could only make this accept
+// more. That's so if none is inside a `not`, a `oneOf` or an `if`, and no reference is to a missing
+// one.
+pub fn Constraint.negates_only(self, exact: [Bool]) -> Bool {
+  claim result == is_monotone(self, exact)
+
+  match self {
+    :rule(_) | :text(_) => true
+    :inside(_, inner) => inner.negates_only(exact)
+    :all_of(parts) | :any_of(parts) => parts.all(part => part.negates_only(exact))
+    :one_of(_) | :negation(_) => @refers_only_to(exact)
+    :conditional(test, yes, no) =>
+      test.refers_only_to(exact) and yes.negates_only(exact) and no.negates_only(exact)
+    :reference(index) => index < exact.size
+  }
+}
+
+pub spec fn is_monotone(constraint: Constraint, exact: [Bool]) -> Bool {
+  match constraint {
+    :rule(_) | :text(_) => true
+    :inside(_, inner) => is_monotone(inner, exact)
+    :all_of(parts) | :any_of(parts) => every part in parts { is_monotone(part, exact) }
+    :one_of(_) | :negation(_) => refers_within(constraint, exact)
+    :conditional(test, yes, no) =>
+      refers_within(test, exact) and is_monotone(yes, exact) and is_monotone(no, exact)
+    :reference(index) => index < exact.size
+  }
+}
+
 // One more than the last definition that's applied to the value itself, or 0 if there's none.
 pub spec fn rank(constraint: Constraint) -> Int {
   claim result >= 0

@@ -1,6 +1,6 @@
 import schemafit { Schema, Target }
 
-import ./helpers { exactly, translated }
+import ./helpers { exactly, passes, translated }
 
 const chain = `{"properties":{"next":{"$ref":"#"}},"required":["id"]}`
 
@@ -34,4 +34,37 @@ test "definitions that double at every level stop at the limit" {
   translation = Schema.parse(source).translate(Target { features: [:properties], max_growth: 2000 })
   expect translation.target.json().size < 20_000
   expect not translation.is_exact() and translation.notes.all(note => note.cause == :too_large)
+}
+
+test "a target that has recursion keeps it" {
+  source = `{"$ref":"#/$defs/n","$defs":{"n":{"not":{"items":{"$ref":"#/$defs/n"}}}}}`
+  expect exactly(source, Target.without([:ranges])) == source
+}
+
+test "only what was lost of a recursive definition is left over" {
+  source = `{"required":["id"],"properties":{"id":{"pattern":"a"},"next":{"$ref":"#"}}}`
+  (target, residual, notes) = translated(source, Target.without([:patterns]))
+  expect target
+    == `{"$ref":"#/$defs/root","$defs":{"root":{"required":["id"],"properties":{"next":{"$ref":"#/$defs/root"}}}}}`
+  expect residual
+    == `{"$ref":"#/$defs/root_leftover","$defs":{"root_leftover":{"properties":{"id":{"pattern":"a"},"next":{"$ref":"#/$defs/root_leftover"}}}}}`
+  expect notes == [`$.id in root: {"pattern":"a"} needs patterns`]
+}
+
+test "a target with references but no recursion keeps the others" {
+  source =
+    `{"properties":{"id":{"$ref":"#/$defs/id"},"next":{"$ref":"#"}},"$defs":{"id":{"minimum":1}}}`
+  (target, _, notes) =
+    translated(source, Target { ..Target.without([:recursion]), max_unrolling: 0 })
+  expect target
+    == `{"$ref":"#/$defs/root","$defs":{"id":{"minimum":1},"root":{"properties":{"id":{"$ref":"#/$defs/id"}}}}}`
+  expect notes == [`$.next in root: {"$ref":"#/$defs/root"} needs recursion`]
+}
+
+test "a loosened definition is never negated" {
+  source =
+    `{"$ref":"#/$defs/b","$defs":{"a":{"pattern":"a"},"b":{"not":{"items":{"$ref":"#/$defs/a"}}}}}`
+  translation = Schema.parse(source).translate(Target.without([:patterns]))
+  expect passes(translation.target, `["b"]`) and not passes(translation.residual, `["a"]`)
+  expect translation.notes.map(note => note.cause) == [:loosened_definition]
 }

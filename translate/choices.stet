@@ -71,12 +71,12 @@ fn Fitter.fit_one(
   }
 
   splits = @fit_each(branches, position, edit budget)
-  if splits.all(split => split.is_exact()) {
-    return Split.exact(:one_of(splits.map(split => split.kept)))
-  }
+  kept: Constraint = :one_of(splits.map(split => split.kept))
+  if splits.all(split => split.is_exact()) and @allows(kept) { return Split.exact(kept) }
 
   choice = @joined(branches, splits, position, edit budget)
-  @made_exclusive(branches, choice, splits.flat_map(split => split.losses), position, edit budget)
+  losses = obstacles(whole, splits.flat_map(split => split.losses), position)
+  @made_exclusive(branches, choice, losses, position, edit budget)
 }
 
 // Turns the split of an anyOf into that of a oneOf. `losses` say why the oneOf couldn't be kept.
@@ -100,7 +100,7 @@ fn Fitter.made_exclusive(
     if apart.is_exact() { return Split.exact(all_of([choice.kept, apart.kept])) }
   }
 
-  too_large = Loss { path: position.path, constraint: whole, cause: :too_large }
+  too_large = position.loss(whole, :too_large)
   is_stopped_by_size = overlap is none and choice.is_exact() and @can_deny()
   @restated(
     Split {

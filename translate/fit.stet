@@ -3,7 +3,7 @@
 part choices, flattening, logic, loosening, spelling
 
 import /model/combine { all_of, any_of, conditional, inside, negation }
-import /model/constraint { Constraint, Place, anything, nothing }
+import /model/constraint { Constraint, Place, anything, is_monotone, nothing }
 import /model/meaning { Context, extends, found_at, holds }
 import /model/rule { Type }
 import /model/target {
@@ -16,11 +16,19 @@ import ./rewrite
 import ./rule_logic { verdict_by_kind }
 import ./split { Cause, Loss, Split, divides, path_to }
 
-pub data Fitter { target: read Target, reasoner: Reasoner, is_recursive: [Bool] }
+// The target may refer to the first `reference_limit` definitions, and negate those in
+// `may_negate`.
+pub data Fitter {
+  target: read Target,
+  reasoner: Reasoner,
+  is_recursive: [Bool],
+  may_negate: [Bool],
+  reference_limit: Size,
+}
 
 // Where the fitting has got to. `depth` counts the substitutes that it's inside, and `unrolled`
 // counts those that wrote out a recursive definition.
-pub data Position { path: Text = "", depth: Int = 0, unrolled: Int = 0 }
+pub data Position { path: Text = "$", depth: Int = 0, unrolled: Int = 0 }
 
 // How many more constraints the substitutes may have, in all.
 pub data Budget { left: Int }
@@ -34,15 +42,21 @@ fn Budget.spend(edit self, size: Int, position: Position) -> Bool {
   true
 }
 
+fn Position.loss(self, constraint: Constraint, cause: Cause) -> Loss {
+  Loss { path: @path, constraint, cause }
+}
+
 fn Position.deeper(self) -> Position { Position { ..self, depth: @depth + 1 } }
 
 fn Position.at(self, place: Place) -> Position { Position { ..self, path: path_to(@path, place) } }
 
 pub spec fn Fitter.is_allowed(self, constraint: Constraint) -> Bool {
-  is_supported(@target, 0, constraint)
+  is_supported(@target, @reference_limit, constraint) and is_monotone(constraint, @may_negate)
 }
 
-fn Fitter.allows(self, constraint: Constraint) -> Bool { supports(@target, 0, constraint) }
+fn Fitter.allows(self, constraint: Constraint) -> Bool {
+  supports(@target, @reference_limit, constraint) and constraint.negates_only(@may_negate)
+}
 
 spec fn Fitter.is_same(self, one: Constraint, other: Constraint) -> Bool {
   every context: Context, value: Value {
@@ -73,7 +87,10 @@ pub fn Fitter.fit(self, whole: Constraint, position: Position, edit budget: Budg
     :one_of(branches) => @fit_one(branches, position, edit budget)
     :negation(inner) => @fit_negation(inner, position, edit budget)
     :conditional(test, yes, no) => @fit_conditional(test, yes, no, position, edit budget)
-    :reference(_) => @fit_inlined(whole, position, edit budget)
+    :reference(_) => {
+      lacking: Feature = if @has(:recursion) { :references } else { :recursion }
+      @fit_inlined(whole, [position.loss(whole, :missing(lacking))], position, edit budget)
+    }
   }
 }
 
@@ -133,13 +150,20 @@ fn Fitter.fit_inside(
   Split { kept: inside(place, kept), rest: inside(place, rest), losses }
 }
 
-// Writes out the definitions that `whole` refers to directly, if the limits allow, and fits that.
-fn Fitter.fit_inlined(self, whole: Constraint, position: Position, edit budget: Budget) -> Split {
+// Writes out the definitions that `whole` refers to directly, and fits that. If recursion has been
+// written out as far as it may be, `losses` say why it had to be.
+fn Fitter.fit_inlined(
+  self,
+  whole: Constraint,
+  losses: [Loss],
+  position: Position,
+  edit budget: Budget,
+) -> Split {
   claim @is_fit(result, whole)
 
   references = whole.direct_references()
   unrolled = position.unrolled + if references.any(index => @is_recursive[index]) { 1 } else { 0 }
-  if unrolled > @target.max_unrolling { return @left_over(whole, :missing(:recursion), position) }
+  if unrolled > @target.max_unrolling { return @loosened(whole, losses) }
 
   size = whole.size() + references.sum(index => @reasoner.definitions[index].size())
   if not budget.spend(size, position) { return @left_over(whole, :too_large, position) }
@@ -151,5 +175,5 @@ fn Fitter.fit_inlined(self, whole: Constraint, position: Position, edit budget: 
 fn Fitter.left_over(self, whole: Constraint, cause: Cause, position: Position) -> Split {
   claim @is_fit(result, whole)
 
-  @loosened(whole, [Loss { path: position.path, constraint: whole, cause }])
+  @loosened(whole, [position.loss(whole, cause)])
 }

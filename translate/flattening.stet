@@ -8,7 +8,7 @@ fn Fitter.flattened(self, whole: Constraint, position: Position, edit budget: Bu
 
   losses = @own_loss(whole, position)
   if not whole.direct_references().is_empty() {
-    return @restated(@fit_inlined(whole, position, edit budget), whole, losses)
+    return @restated(@fit_inlined(whole, losses, position, edit budget), whole, losses)
   }
 
   outline = @loosened(whole, losses)

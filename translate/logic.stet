@@ -16,14 +16,14 @@ fn Fitter.fit_negation(self, inner: Constraint, position: Position, edit budget:
       return Split.exact(kept)
     }
 
-    if not split.is_exact() { losses = split.losses }
+    losses = obstacles(whole, split.losses, position)
   }
 
   if opposite is some(substitute) {
     return @fit_instead(whole, substitute, losses, position, edit budget)
   }
 
-  if inner is :reference(_) { return @fit_inlined(whole, position, edit budget) }
+  if inner is :reference(_) { return @fit_inlined(whole, losses, position, edit budget) }
 
   @loosened(whole, losses)
 }
@@ -43,7 +43,7 @@ fn Fitter.fit_conditional(
   var losses = @own_loss(whole, position)
   if @has(:conditionals) {
     asked = @fit(test, position, edit budget)
-    if asked.is_exact() {
+    if asked.is_exact() and asked.kept.refers_only_to(@may_negate) {
       if_yes = @fit(yes, position, edit budget)
       if_no = @fit(no, position, edit budget)
       return Split {
@@ -53,7 +53,7 @@ fn Fitter.fit_conditional(
       }
     }
 
-    losses = asked.losses
+    losses = obstacles(whole, asked.losses, position)
   }
 
   @fit_instead(whole, rewrite.conditional_as_choice(test, yes, no), losses, position, edit budget)
@@ -102,5 +102,11 @@ fn is_about_logic(loss: Loss) -> Bool {
 // Returns a loss for `whole` if the target lacks its keyword.
 fn Fitter.own_loss(self, whole: Constraint, position: Position) -> List<Loss> {
   feature = missing_for(@target, whole) else return []
-  [Loss { path: position.path, constraint: whole, cause: :missing(feature) }]
+  [position.loss(whole, :missing(feature))]
+}
+
+// Says why a keyword that needs its parts to be exact couldn't be kept. If they lost nothing
+// themselves, one of them refers to a definition that did.
+fn obstacles(whole: Constraint, take inner_losses: List<Loss>, position: Position) -> List<Loss> {
+  if inner_losses.is_empty() { [position.loss(whole, :loosened_definition)] } else { inner_losses }
 }

@@ -13,7 +13,10 @@ pub data Split { kept: Constraint, rest: Constraint, losses: List<Loss> }
 pub data Loss { path: Text, constraint: Constraint, cause: Cause }
 
 // A substitute would have gone past the target's max_growth.
-pub type Cause = missing(Feature) | too_large
+pub type Cause =
+  | missing(Feature)
+  | too_large            // A substitute would have gone past the target's max_growth.
+  | loosened_definition  // It's a `not`, a `oneOf` or an `if` that needs a definition to be exact.
 
 // A value passes both halves exactly when it passes the whole.
 pub spec fn divides(split: Split, whole: Constraint, context: Context, value: Value) -> Bool {
