@@ -9,9 +9,9 @@ import ./json_schema/reader
 import ./json_schema/writer
 import ./model/constraint { Constraint }
 import ./model/document { Document }
-import ./model/meaning { Context, is_ordered }
+import ./model/meaning { Context, Matcher, is_ordered }
 import ./model/target as targets
-import ./model/value
+import ./model/value { Value }
 import ./translate/split
 import ./translate/translation
 
@@ -46,6 +46,30 @@ pub fn Translation.is_exact(self) -> Bool { @residual.document.root.is_anything(
 
 // Rewrites the schema using only the target's features.
 pub fn Schema.translate(self, target: Target) -> Translation {
+  // The target schema uses only what the target supports.
+  claim result.target.document.suits(target)
+
+  // It accepts everything that the original does.
+  claim every json_value: Value, matcher: Matcher {
+    if @document.passes(json_value, matcher) { result.target.document.passes(json_value, matcher) }
+  }
+
+  // A value passes both schemas exactly when it passes the original.
+  claim every json_value: Value, matcher: Matcher {
+    @document.passes(json_value, matcher)
+      == (result.target.document.passes(json_value, matcher)
+        and result.residual.document.passes(json_value, matcher))
+  }
+
+  // If it's called exact, there's nothing left to check, and the target lets no bad value in.
+  claim every json_value: Value, matcher: Matcher {
+    if result.is_exact() {
+      result.residual.document.passes(json_value, matcher)
+        and result.target.document.passes(json_value, matcher)
+          == @document.passes(json_value, matcher)
+    }
+  }
+
   outcome = translation.translate(@document, target)
   Translation {
     target: Schema { document: outcome.target },
@@ -85,7 +109,7 @@ fn matches_nothing(_check: TextCheck, _text: Str) -> Bool { false }
 // Returns a validator that asks `matches` whether a string meets a pattern or a format.
 pub fn Schema.validator_with(self, take matches: fn(TextCheck, Str) -> Bool) -> Validator {
   Validator {
-    context: Context { definitions: @document.definitions, matches },
+    context: Context { definitions: @document.definitions, matcher: Matcher { matches } },
     root: @document.root,
   }
 }

@@ -3,7 +3,9 @@
 import graph
 
 import ./constraint { Constraint, refers_within }
-import ./meaning { is_ordered }
+import ./meaning { Context, Matcher, holds, is_ordered }
+import ./target { Target, is_supported }
+import ./value { Value }
 
 pub type Document {
   pub readonly root: Constraint,
@@ -17,6 +19,20 @@ pub type Document {
 pub spec fn is_complete(root: Constraint, definitions: [Constraint]) -> Bool {
   defined = definitions.map(_ => true)
   refers_within(root, defined) and every body in definitions { refers_within(body, defined) }
+}
+
+// Whether a value passes, given some meaning for patterns and formats.
+pub spec fn Document.passes(self, value: Value, matcher: Matcher) -> Bool {
+  holds(Context { definitions: @definitions, matcher }, @root, value)
+}
+
+// The target has every keyword that the document uses. If it lacks recursion, each definition
+// refers only to earlier ones, so none can lead back to itself.
+pub spec fn Document.suits(self, target: Target) -> Bool {
+  count = @definitions.size
+  is_supported(target, count, @root) and every index, body in @definitions {
+    is_supported(target, if target.features.has(:recursion) { count } else { index }, body)
+  }
 }
 
 // Whoever calls this has put the definitions in order, so a flaw here is a bug of ours.

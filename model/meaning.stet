@@ -4,15 +4,18 @@ import ./constraint { Constraint, Place, TextCheck, height, rank }
 import ./rule { satisfies }
 import ./value { Member, Value, weight }
 
+// Says whether a string meets a pattern or a format.
+pub data Matcher { matches: fn(TextCheck, Str) -> Bool }
+
 // What gives references, patterns and formats their meaning.
-pub data Context { definitions: List<Constraint>, matches: fn(TextCheck, Str) -> Bool }
+pub data Context { definitions: List<Constraint>, matcher: Matcher }
 
 pub spec fn holds(context: Context, constraint: Constraint, value: Value) -> Bool {
   decreases (weight(value), rank(constraint), height(constraint))
 
   match constraint {
     :rule(rule) => satisfies(value, rule)
-    :text(check) => if value is :string(text) { context.matches(check, text) } else { true }
+    :text(check) => if value is :string(text) { context.matcher.matches(check, text) } else { true }
     :inside(place, inner) => every child in found_at(place, value) { holds(context, inner, child) }
     :all_of(parts) => every part in parts { holds(context, part, value) }
     :any_of(parts) => any part in parts { holds(context, part, value) }
@@ -81,7 +84,7 @@ pub fn Context.accepts(self, constraint: Constraint, value: Value) -> Bool {
 
   match constraint {
     :rule(rule) => rule.accepts(value)
-    :text(check) => if value is :string(text) { @matches(check, text) } else { true }
+    :text(check) => if value is :string(text) { @matcher.matches(check, text) } else { true }
     :inside(place, inner) => @accepts_at(place, inner, value)
     :all_of(parts) => parts.all(part => @accepts(part, value))
     :any_of(parts) => parts.any(part => @accepts(part, value))

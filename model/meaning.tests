@@ -12,7 +12,11 @@ fn integer() -> Constraint { :rule(:types([:integer])) }
 // The only definition is an integer, or an array of such things.
 fn passes(constraint: Constraint, source: Str) -> Bool {
   nested: Constraint = :all_of([:rule(:types([:array])), :inside(:items_from(0), :reference(0))])
-  context = Context { definitions: [:any_of([integer(), nested])], matches: has_prefix }
+  context = Context {
+    definitions: [:any_of([integer(), nested])],
+    matcher: Matcher { matches: has_prefix },
+  }
+
   context.accepts(constraint, read(json.parse(source).root()))
 }
 

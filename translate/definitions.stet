@@ -3,21 +3,42 @@
 // Fitting treats a reference as exact, though in the target it leads to the definition's kept half.
 // That is safe as long as a loosened definition is never negated, and the residual makes up for it.
 
+part linking
+
 import /model/combine { all_of, conditional, inside }
-import /model/constraint { Constraint, anything }
-import /model/target { Target }
+import /model/constraint { Constraint, anything, height, is_monotone, rank, refers_within }
+import /model/document { is_complete }
+import /model/meaning { Context, extends, found_at, holds, is_ordered }
+import /model/target { Target, is_supported }
+import /model/value { Value, weight }
 import ./fit { Budget, Fitter, Position }
 import ./reasoner { Reasoner }
-import ./split { Split }
+import ./split { Split, divides }
 
 // A definition is exact if its own split is, and so is every definition that it leads to.
 pub data Fitted { splits: List<Split>, is_exact: List<Bool> }
 
 // How many definitions the one at `index` may refer to. The root counts as coming last.
 pub fn reference_limit(target: Target, index: Size, count: Size) -> Size {
-  if not target.features.has(:references) { return 0 }
-
   if target.features.has(:recursion) { count } else { index }
+}
+
+// The target can take the kept half of the definition at `index`, and nothing of it is lost.
+pub spec fn is_fit_definition(
+  target: Target,
+  bodies: [Constraint],
+  index: Size,
+  split: Split,
+) -> Bool {
+  index < bodies.size
+    and is_supported(
+      target,
+      if target.features.has(:recursion) { bodies.size } else { index },
+      split.kept,
+    )
+    and every context: Context, value: Value {
+      if extends(context, bodies) { divides(split, bodies[index], context, value) }
+    }
 }
 
 pub fn fit_definitions(
@@ -26,6 +47,13 @@ pub fn fit_definitions(
   is_recursive: [Bool],
   edit budget: Budget,
 ) -> Fitted {
+  claim result.splits.size == reasoner.definitions.size
+    and is_closed(result.splits, result.is_exact)
+  claim every index, split in result.splits {
+    is_fit_definition(target, reasoner.definitions, index, split)
+      and is_monotone(split.kept, result.is_exact)
+  }
+
   bodies = reasoner.definitions
   if not target.features.has(:references) {
     return Fitted {
@@ -39,16 +67,25 @@ pub fn fit_definitions(
   var may_negate = List.filled(bodies.size, true)
   var splits = List<Split>()
   for index in 0..bodies.size {
+    invariant splits.size == index
+      and every at, split in splits { is_fit_definition(target, bodies, at, split) }
+
     splits.push(fit_definition(target, reasoner, is_recursive, may_negate, index, edit budget))
   }
 
   // allow(may-not-terminate): a split only goes stale again if `may_negate` has lost a definition.
   loop {
+    invariant splits.size == bodies.size
+      and every at, split in splits { is_fit_definition(target, bodies, at, split) }
+
     is_exact = exact_definitions(splits)
     if splits.all(split => split.kept.negates_only(is_exact)) { return Fitted { splits, is_exact } }
 
     for index, is_so in is_exact { may_negate[index] = may_negate[index] and is_so }
     for index in 0..bodies.size {
+      invariant splits.size == bodies.size
+        and every at, split in splits { is_fit_definition(target, bodies, at, split) }
+
       if splits[index].kept.negates_only(is_exact) { continue }
       splits[index] = fit_definition(target, reasoner, is_recursive, may_negate, index, edit budget)
     }
@@ -63,18 +100,36 @@ fn fit_definition(
   index: Size,
   edit budget: Budget,
 ) -> Split {
+  claim is_fit_definition(target, reasoner.definitions, index, result)
+
   limit = reference_limit(target, index, reasoner.definitions.size)
   fitter = Fitter { target, reasoner, is_recursive, may_negate, reference_limit: limit }
   fitter.fit(reasoner.definitions[index], Position {}, edit budget)
 }
 
 fn exact_definitions(splits: [Split]) -> List<Bool> {
+  claim is_closed(splits, result)
+
   var is_exact = splits.map(split => split.is_exact())
 
   // allow(may-not-terminate): each pass but the last clears a mark.
   loop {
+    invariant is_exact.size == splits.size and every at in 0..splits.size {
+      if is_exact[at] { splits[at].is_exact() }
+    }
+
     var is_settled = true
     for index, split in splits {
+      invariant is_exact.size == splits.size and every at in 0..splits.size {
+        if is_exact[at] { splits[at].is_exact() }
+      }
+
+      invariant if is_settled {
+        every at in 0..index {
+          if is_exact[at] { refers_within(splits[at].kept, is_exact) }
+        }
+      }
+
       if is_exact[index] and not split.kept.refers_only_to(is_exact) {
         is_exact[index] = false
         is_settled = false
@@ -87,6 +142,13 @@ fn exact_definitions(splits: [Split]) -> List<Bool> {
 
 // Returns all that the residual has to check for a split.
 pub fn residual_of(split: Split, is_exact: [Bool]) -> Constraint {
+  claim every full: Context, value: Value {
+    if has_leftovers(full, is_exact) {
+      holds(full, result, value)
+        == (holds(full, split.rest, value) and fills_gap(full, is_exact, split.kept, value))
+    }
+  }
+
   all_of([split.rest, gap(split.kept, is_exact)])
 }
 
@@ -94,10 +156,16 @@ pub fn residual_of(split: Split, is_exact: [Bool]) -> Constraint {
 // original definitions come first, and then what's left over of each.
 // allow(may-not-terminate): it walks a tree.
 fn gap(kept: Constraint, is_exact: [Bool]) -> Constraint {
+  claim every full: Context, value: Value {
+    if has_leftovers(full, is_exact) {
+      holds(full, result, value) == fills_gap(full, is_exact, kept, value)
+    }
+  }
+
   match kept {
     :rule(_) | :text(_) | :one_of(_) | :negation(_) => anything()
     :inside(place, inner) => inside(place, gap(inner, is_exact))
-    :all_of(parts) => all_of(parts.map(part => gap(part, is_exact)))
+    :all_of(parts) => all_of(gaps(parts, is_exact))
     :any_of(_) => if kept.refers_only_to(is_exact) { anything() } else { kept }
     :conditional(test, yes, no) => conditional(test, gap(yes, is_exact), gap(no, is_exact))
     :reference(index) => if is_exact[index] {
@@ -106,4 +174,17 @@ fn gap(kept: Constraint, is_exact: [Bool]) -> Constraint {
       :reference(is_exact.size + index)
     }
   }
+}
+
+fn gaps(parts: [Constraint], is_exact: [Bool]) -> List<Constraint> {
+  claim result.size == parts.size
+  claim every full: Context, value: Value {
+    if has_leftovers(full, is_exact) {
+      every at in 0..parts.size {
+        holds(full, result[at], value) == fills_gap(full, is_exact, parts[at], value)
+      }
+    }
+  }
+
+  parts.map(part => gap(part, is_exact))
 }

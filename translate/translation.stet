@@ -2,8 +2,12 @@
 
 import /json_schema/writer
 import /model/document { Document, unique_names }
+import /model/meaning { Context, Matcher, extends }
 import /model/target { Target }
-import ./definitions { Fitted, fit_definitions, reference_limit, residual_of }
+import /model/value { Value }
+import ./definitions {
+  fit_definitions, gap_is_exact, has_leftovers, more_change_nothing, reference_limit, residual_of,
+}
 import ./fit { Budget, Fitter, Position }
 import ./reasoner { Reasoner }
 import ./split { Cause, Loss, Split }
@@ -29,6 +33,12 @@ pub Note is Shown {
 pub data Outcome { target: Document, residual: Document, notes: List<Note> }
 
 pub fn translate(document: Document, target: Target) -> Outcome {
+  claim result.target.suits(target)
+  claim every value: Value, matcher: Matcher {
+    document.passes(value, matcher)
+      == (result.target.passes(value, matcher) and result.residual.passes(value, matcher))
+  }
+
   reasoner = Reasoner {
     definitions: document.definitions,
     max_scanned: scanned_per_listed * target.max_listed,
@@ -56,6 +66,18 @@ pub fn translate(document: Document, target: Target) -> Outcome {
     document.definitions + fitted.splits.map(split => residual_of(split, fitted.is_exact)),
     unique_names(document.names + document.names.map(name => "{name}_leftover")),
   )
+  prove every value: Value, matcher: Matcher {
+    document.passes(value, matcher)
+      == (weaker.passes(value, matcher) and residual.passes(value, matcher))
+  } by {
+    own = Context { definitions: document.definitions, matcher }
+    weak = Context { definitions: weaker.definitions, matcher }
+    full = Context { definitions: residual.definitions, matcher }
+    prove extends(full, document.definitions) and has_leftovers(full, fitted.is_exact)
+    more_change_nothing(own, full, document.root, value)
+    gap_is_exact(weak, full, fitted.splits, fitted.is_exact, root.kept, value)
+  }
+
   notes = notes_on(weaker, root, fitted.splits)
   Outcome { target: weaker, residual, notes }
 }
