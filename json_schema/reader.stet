@@ -199,9 +199,7 @@ fn Reader.keyword(
       has_none = inside(:items_from(0), negation(@schema(argument, pointer)))
       negation(all_of([:rule(:types([:array])), has_none]))
     }
-    "properties" => each_member(argument, pointer, (name, member, member_pointer) => {
-      inside(:property(name), @schema(member, member_pointer))
-    })
+    "properties" | "dependentRequired" | "dependentSchemas" => @by_name(keyword, argument, pointer)
     "additionalProperties" => {
       names: List<Text> = if parent.get("properties") is some(:object(listed)) {
         listed.names
@@ -211,12 +209,6 @@ fn Reader.keyword(
 
       inside(:other_properties(names), @schema(argument, pointer))
     }
-    "dependentRequired" => each_member(argument, pointer, (name, member, member_pointer) => {
-      if_present(name, required(member, member_pointer))
-    })
-    "dependentSchemas" => each_member(argument, pointer, (name, member, member_pointer) => {
-      if_present(name, @schema(member, member_pointer))
-    })
     "$ref" => @reference(text_of(argument, pointer), parent, pointer)
     "allOf" => all_of(@schemas(argument, pointer))
     "anyOf" => any_of(@schemas(argument, pointer))
@@ -245,17 +237,18 @@ fn Reader.branch(edit self, keyword: Str, parent: Tree, parent_pointer: Str) -> 
   @schema(parent.get(keyword) else return anything(), below(parent_pointer, keyword))
 }
 
-// Joins the constraints that `read_member` makes of each member's name, value and pointer.
-// allow(may-not-terminate): it walks a JSON tree, whose depth the parser has limited.
-fn each_member(
-  node: Tree,
-  pointer: Str,
-  read_member: fn(Str, Tree, Str) -> Constraint fails InvalidSchema,
-) -> Constraint {
-  :object(fields) = node else fail invalid(pointer, "must be an object")
+// Reads a keyword that says something for each of several properties.
+fn Reader.by_name(edit self, keyword: Str, argument: Tree, keyword_pointer: Str) -> Constraint {
+  :object(fields) = argument else fail invalid(keyword_pointer, "must be an object")
   var parts = List<Constraint>()
   for at, name in fields.names {
-    parts.push(read_member(name, fields.values[at], below(pointer, name)))
+    member = fields.values[at]
+    pointer = below(keyword_pointer, name)
+    parts.push(match keyword {
+      "dependentRequired" => if_present(name, required(member, pointer))
+      "dependentSchemas" => if_present(name, @schema(member, pointer))
+      else => inside(:property(name), @schema(member, pointer))
+    })
   }
 
   all_of(parts)
