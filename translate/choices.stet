@@ -100,15 +100,12 @@ fn Fitter.made_exclusive(
     if apart.is_exact() { return Split.exact(all_of([choice.kept, apart.kept])) }
   }
 
-  too_large = position.loss(whole, :too_large)
   is_stopped_by_size = overlap is none and choice.is_exact() and @can_deny()
-  @restated(
-    Split {
-      kept: choice.kept,
-      rest: whole,
-      losses: if is_stopped_by_size { [too_large] } else { losses + choice.losses },
-    },
-    whole,
-    losses,
-  )
+  reasons = if is_stopped_by_size {
+    [position.loss(whole, :too_large)]
+  } else {
+    union(losses, choice.losses)
+  }
+
+  @restated(Split { kept: choice.kept, rest: whole, losses: reasons }, whole, losses)
 }

@@ -89,11 +89,14 @@ fn Fitter.restated(self, take split: Split, whole: Constraint, losses: [Loss]) -
 
   if whole.size() <= split.rest.size() { split.rest = whole }
   if not losses.is_empty() and split.losses.any(is_about_logic) {
-    split.losses = losses + split.losses.filter(loss => not is_about_logic(loss))
+    split.losses = union(losses, split.losses.filter(loss => not is_about_logic(loss)))
   }
 
   split
 }
+
+// The two often share losses, and keeping both copies would double them at each level of nesting.
+fn union(first: [Loss], second: [Loss]) -> List<Loss> { Set.of(first + second).keys() }
 
 fn is_about_logic(loss: Loss) -> Bool {
   loss.cause is :missing(:alternatives | :negation | :conditionals)
