@@ -5,7 +5,7 @@ import graph
 import json { Tree }
 
 import /model/combine { all_of, any_of, inside, negation }
-import /model/constraint { Constraint, anything, nothing }
+import /model/constraint { Constraint, Place, anything, nothing }
 import /model/document { Document, unique_names }
 import /model/number { Number }
 import /model/rule { Bound, Measure, Side, Type }
@@ -199,16 +199,14 @@ fn Reader.keyword(
       has_none = inside(:items_from(0), negation(@schema(argument, pointer)))
       negation(all_of([:rule(:types([:array])), has_none]))
     }
-    "properties" | "dependentRequired" | "dependentSchemas" => @by_name(keyword, argument, pointer)
+    "properties" | "patternProperties" | "dependentRequired" | "dependentSchemas" =>
+      @by_name(keyword, argument, pointer)
     "additionalProperties" => {
-      names: List<Text> = if parent.get("properties") is some(:object(listed)) {
-        listed.names
-      } else {
-        []
-      }
-
-      inside(:other_properties(names), @schema(argument, pointer))
+      others: Place =
+        :other_properties(names_in(parent, "properties"), names_in(parent, "patternProperties"))
+      inside(others, @schema(argument, pointer))
     }
+    "propertyNames" => inside(:names, @schema(argument, pointer))
     "$ref" => @reference(text_of(argument, pointer), parent, pointer)
     "allOf" => all_of(@schemas(argument, pointer))
     "anyOf" => any_of(@schemas(argument, pointer))
@@ -247,11 +245,16 @@ fn Reader.by_name(edit self, keyword: Str, argument: Tree, keyword_pointer: Str)
     parts.push(match keyword {
       "dependentRequired" => if_present(name, required(member, pointer))
       "dependentSchemas" => if_present(name, @schema(member, pointer))
+      "patternProperties" => inside(:matching(name), @schema(member, pointer))
       else => inside(:property(name), @schema(member, pointer))
     })
   }
 
   all_of(parts)
+}
+
+fn names_in(parent: Tree, keyword: Str) -> List<Text> {
+  if parent.get(keyword) is some(:object(listed)) { listed.names } else { [] }
 }
 
 fn bound(side: Side, is_exclusive: Bool, limit: Tree, pointer: Str) -> Constraint {

@@ -62,7 +62,7 @@ fn keywords(constraint: Constraint, names: [Text]) -> List<Keyword> {
 // Two groups of one family would clash in an object, or change each other's meaning.
 fn family_of(name: Str) -> Text {
   match name {
-    "additionalProperties" => "properties"
+    "patternProperties" | "additionalProperties" => "properties"
     "prefixItems" => "items"
     else => name
   }
@@ -108,23 +108,25 @@ fn place_groups(take places: Places, names: [Text]) -> List<Group> {
         prefix_items(edit places, start, names)
           + [keyword("items", take_place(edit places, place, names))]
       )
-      :other_properties(listed) => groups.push(
-        properties(edit places, listed, names)
+      :other_properties(listed, patterns) => groups.push(
+        properties(edit places, listed, patterns, names)
           + [keyword("additionalProperties", take_place(edit places, place, names))]
       )
-      :item(_) | :property(_) => {}
+      :names => groups.push([keyword("propertyNames", take_place(edit places, place, names))])
+      :item(_) | :property(_) | :matching(_) => {}
     }
   }
 
-  var item_count: Size = 0, property_names = List<Text>()
+  var item_count: Size = 0, listed = List<Text>(), patterns = List<Text>()
   for place, constraints in places {
     if constraints.is_empty() { continue }
     if place is :item(at) { item_count = max(item_count, at + 1) }
-    if place is :property(name) { property_names.push(name) }
+    if place is :property(name) { listed.push(name) }
+    if place is :matching(pattern) { patterns.push(pattern) }
   }
 
   groups.push(prefix_items(edit places, item_count, names))
-  groups.push(properties(edit places, property_names, names))
+  groups.push(properties(edit places, listed, patterns, names))
   groups.retain(group => not group.is_empty())
   groups
 }
@@ -140,11 +142,15 @@ fn prefix_items(edit places: Places, count: Size, names: [Text]) -> Group {
   ]
 }
 
-fn properties(edit places: Places, listed: [Text], names: [Text]) -> Group {
-  if listed.is_empty() { return [] }
+fn properties(edit places: Places, listed: [Text], patterns: [Text], names: [Text]) -> Group {
+  by_name = listed.map(name => keyword(name, take_place(edit places, :property(name), names)))
+  by_pattern =
+    patterns.map(pattern => keyword(pattern, take_place(edit places, :matching(pattern), names)))
 
-  members = listed.map(name => keyword(name, take_place(edit places, :property(name), names)))
-  [keyword("properties", object(members))]
+  var group = Group()
+  if not by_name.is_empty() { group.push(keyword("properties", object(by_name))) }
+  if not by_pattern.is_empty() { group.push(keyword("patternProperties", object(by_pattern))) }
+  group
 }
 
 // Writes the constraints on a place, and clears them so that they aren't written twice.

@@ -110,7 +110,7 @@ pub fn negation(take inner: Constraint) -> Constraint {
 pub fn inside(place: Place, take inner: Constraint) -> Constraint {
   claim every context: Context, value: Value {
     holds(context, result, value)
-      == every child in found_at(place, value) { holds(context, old inner, child) }
+      == every child in found_at(context.matcher, place, value) { holds(context, old inner, child) }
   }
 
   if inner.is_anything() { anything() } else { :inside(place, inner) }

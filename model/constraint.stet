@@ -21,13 +21,15 @@ pub type Place =
   | item(Size)
   | items_from(Size)
   | property(Text)
-  | other_properties(List<Text>)  // Those that have none of these names.
+  | matching(Text)                            // The properties whose names match this pattern.
+  | other_properties(List<Text>, List<Text>)  // Those that have none of these names and patterns.
+  | names                                     // The names of the properties, as strings.
 
 // The kind of value that can have something at this place.
 pub fn Place.kind(self) -> Kind {
   match self {
     :item(_) | :items_from(_) => :array
-    :property(_) | :other_properties(_) => :object
+    :property(_) | :matching(_) | :other_properties(_, _) | :names => :object
   }
 }
 
@@ -83,6 +85,10 @@ pub fn Constraint.size(self) -> Int {
 // allow(may-not-terminate): it walks a tree.
 pub fn Constraint.first_text_check(self) -> TextCheck? {
   if self is :text(check) { return check }
+  if self is :inside(:matching(pattern) | :other_properties(_, [pattern, ..]), _) {
+    return :pattern(pattern)
+  }
+
   for part in @parts() {
     if part.first_text_check() is some(check) { return check }
   }

@@ -16,7 +16,9 @@ pub spec fn holds(context: Context, constraint: Constraint, value: Value) -> Boo
   match constraint {
     :rule(rule) => satisfies(value, rule)
     :text(check) => if value is :string(text) { context.matcher.matches(check, text) } else { true }
-    :inside(place, inner) => every child in found_at(place, value) { holds(context, inner, child) }
+    :inside(place, inner) => every child in found_at(context.matcher, place, value) {
+      holds(context, inner, child)
+    }
     :all_of(parts) => every part in parts { holds(context, part, value) }
     :any_of(parts) => any part in parts { holds(context, part, value) }
     :one_of(parts) => (any part in parts { holds(context, part, value) })
@@ -37,7 +39,7 @@ pub spec fn holds(context: Context, constraint: Constraint, value: Value) -> Boo
   }
 }
 
-pub spec fn found_at(place: Place, value: Value) -> [Value] {
+pub spec fn found_at(matcher: Matcher, place: Place, value: Value) -> [Value] {
   claim every child in result { weight(child) < weight(value) }
 
   match (place, value) {
@@ -47,21 +49,36 @@ pub spec fn found_at(place: Place, value: Value) -> [Value] {
       at = members.find_where(member => member.name == name) else return []
       [members[at].value]
     }
-    (:other_properties(names), :object(members)) => values_except(names, members)
+    (:names, :object(members)) => members.map(member => Value.string(member.name))
+    (_, :object(members)) => selected_values(matcher, place, members)
     else => []
   }
 }
 
-spec fn values_except(names: [Text], members: [Member]) -> [Value] {
+spec fn selected_values(matcher: Matcher, place: Place, members: [Member]) -> [Value] {
   claim every child in result {
-    any member in members { member.value == child and not names.has(member.name) }
+    any member in members {
+      member.value == child and is_selected(matcher, place, member.name)
+    }
   }
 
-  claim every member in members { names.has(member.name) or result.has(member.value) }
+  claim every member in members {
+    if is_selected(matcher, place, member.name) { result.has(member.value) }
+  }
 
   last = members.last() else return []
-  earlier = values_except(names, members[..members.size - 1])
-  if names.has(last.name) { earlier } else { earlier + [last.value] }
+  earlier = selected_values(matcher, place, members[..members.size - 1])
+  if is_selected(matcher, place, last.name) { earlier + [last.value] } else { earlier }
+}
+
+// Whether a place that stands for many properties has the one of this name.
+spec fn is_selected(matcher: Matcher, place: Place, name: Text) -> Bool {
+  match place {
+    :matching(pattern) => matcher.matches(:pattern(pattern), name)
+    :other_properties(names, patterns) => not names.has(name)
+      and every pattern in patterns { not matcher.matches(:pattern(pattern), name) }
+    else => false
+  }
 }
 
 // A definition may lead back to itself only by way of an item or a property. So that this is easy
@@ -122,7 +139,7 @@ fn Context.accepts_by_one(self, parts: List<Constraint>, value: Value) -> Bool {
 
 fn Context.accepts_at(self, place: Place, inner: Constraint, value: Value) -> Bool {
   proved require is_ordered(@definitions)
-  claim result == every child in found_at(place, value) { holds(self, inner, child) }
+  claim result == every child in found_at(@matcher, place, value) { holds(self, inner, child) }
 
   match (place, value) {
     (:item(at), :array(items)) if at < items.size => @accepts(inner, items[at])
@@ -132,17 +149,29 @@ fn Context.accepts_at(self, place: Place, inner: Constraint, value: Value) -> Bo
       at = members.find_where(member => member.name == name) else return true
       @accepts(inner, members[at].value)
     }
-    (:other_properties(names), :object(members)) => {
+    (:names, :object(members)) => members.all(member => @accepts(inner, :string(member.name)))
+    (_, :object(members)) => {
       for at, member in members {
         invariant every earlier in members[..at] {
-          names.has(earlier.name) or holds(self, inner, earlier.value)
+          if is_selected(@matcher, place, earlier.name) { holds(self, inner, earlier.value) }
         }
 
-        if not names.has(member.name) and not @accepts(inner, member.value) { return false }
+        if @selects(place, member.name) and not @accepts(inner, member.value) { return false }
       }
 
       true
     }
     else => true
+  }
+}
+
+fn Context.selects(self, place: Place, name: Text) -> Bool {
+  claim result == is_selected(@matcher, place, name)
+
+  match place {
+    :matching(pattern) => @matcher.matches(:pattern(pattern), name)
+    :other_properties(names, patterns) =>
+      not names.has(name) and not patterns.any(pattern => @matcher.matches(:pattern(pattern), name))
+    :item(_) | :items_from(_) | :property(_) | :names => false
   }
 }

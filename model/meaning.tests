@@ -30,9 +30,9 @@ test "exactly one alternative has to pass" {
 }
 
 test "a place that a value doesn't have is no obstacle" {
-  place = each<Place>(:item(1), :items_from(1), :property("b"), :other_properties(["a"]))
+  place = each<Place>(:item(1), :items_from(1), :property("b"), :other_properties(["a"], []))
   expect passes(:inside(place, nothing()), each("[0]", `{"a": 0}`, "7"))
 }
 
 expect not passes(:inside(:items_from(1), integer()), "[null, 1, null]")
-expect not passes(:inside(:other_properties(["a"]), integer()), `{"a": 1, "b": null}`)
+expect not passes(:inside(:other_properties(["a"], []), integer()), `{"a": 1, "b": null}`)

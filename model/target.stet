@@ -20,6 +20,8 @@ pub type Feature =
   | properties
   | required
   | additional_properties
+  | pattern_properties
+  | property_names
   | property_counts
   | alternatives            // anyOf
   | exclusive_alternatives  // oneOf
@@ -72,9 +74,13 @@ pub fn missing_at(target: Target, place: Place) -> Feature? {
     :items_from(0) => missing(target, :items)
     :items_from(_) => missing(target, :items) else missing(target, :tuples)
     :property(_) => missing(target, :properties)
-    :other_properties([]) => missing(target, :additional_properties)
-    :other_properties(_) =>
-      missing(target, :additional_properties) else missing(target, :properties)
+    :matching(_) => missing(target, :pattern_properties)
+    :other_properties(names, patterns) => {
+      for_names = if names.is_empty() { none } else { missing(target, :properties) }
+      for_patterns = if patterns.is_empty() { none } else { missing(target, :pattern_properties) }
+      missing(target, :additional_properties) else for_names else for_patterns
+    }
+    :names => missing(target, :property_names)
   }
 }
 

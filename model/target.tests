@@ -27,6 +27,11 @@ test "each keyword needs its own features, and no others" {
       `{"properties": {"a": true}, "additionalProperties": false}`,
       [:properties, :additional_properties],
     ),
+    (
+      `{"patternProperties": {"a": true}, "additionalProperties": false}`,
+      [:pattern_properties, :additional_properties],
+    ),
+    (`{"propertyNames": {"maxLength": 1}}`, [:property_names, :lengths]),
     (`{"minProperties": 1}`, [:property_counts]),
     (`{"anyOf": [{"const": 1}, {"const": 2}]}`, [:alternatives, :enums]),
     (`{"oneOf": [true, false]}`, [:exclusive_alternatives]),

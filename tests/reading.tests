@@ -27,6 +27,9 @@ test "each keyword accepts and rejects what JSON Schema says" {
     (`{"required": ["a", "b"]}`, `{"a": 0, "b": 0}`, `{"a": 0}`),
     (`{"properties": {"a": false}}`, `{"b": 0}`, `{"a": 0}`),
     (`{"additionalProperties": false, "properties": {"a": true}}`, `{"a": 0}`, `{"b": 0}`),
+    (`{"patternProperties": {"a": {"const": 1}}}`, `{"ab": 1, "b": 0}`, `{"ab": 0}`),
+    (`{"patternProperties": {"a": true}, "additionalProperties": false}`, `{"ab": 0}`, `{"b": 0}`),
+    (`{"propertyNames": {"maxLength": 1}}`, `{"a": "long"}`, `{"ab": 0}`),
     (`{"dependentRequired": {"a": ["b"]}}`, `{"c": 0}`, `{"a": 0}`),
     (`{"dependentSchemas": {"a": false}}`, "1", `{"a": 0}`),
     (`{"allOf": [{"minimum": 1}, {"maximum": 2}]}`, "2", "3"),
@@ -104,5 +107,6 @@ expect Schema.parse("\{") fails json.Error { .. }
 
 test "a pattern is never skipped for want of a matcher" {
   expect Schema.parse(`{"items": {"pattern": "a"}}`).validator() fails NeedsMatcher { .. }
+  expect Schema.parse(`{"patternProperties": {"a": false}}`).validator() fails NeedsMatcher { .. }
   expect Schema.parse(`{"minimum": 1}`).validator().accepts("1")
 }

@@ -106,7 +106,7 @@ fn add_plain(edit members: Map<Text, Text>, edit rng: Rng) {
 }
 
 fn add_nested(edit members: Map<Text, Text>, edit rng: Rng, depth: Int, reachable: Int) {
-  match rng.below(10) {
+  match rng.below(11) {
     0..=3 => {
       keyword = pick(edit rng, ["allOf", "anyOf", "anyOf", "oneOf"])
       members[keyword] =
@@ -126,8 +126,14 @@ fn add_nested(edit members: Map<Text, Text>, edit rng: Rng, depth: Int, reachabl
       }
     }
     8 => members["prefixItems"] = array([part(edit rng, depth, definition_count)])
+    9 => {
+      members["patternProperties"] =
+        object(["{pick(edit rng, names)}:{part(edit rng, depth, definition_count)}"])
+      if rng.chance(0.5) { members["additionalProperties"] = "false" }
+    }
     else => {
-      keyword = pick(edit rng, ["items", "items", "additionalProperties", "contains"])
+      keyword =
+        pick(edit rng, ["items", "items", "additionalProperties", "contains", "propertyNames"])
       members[keyword] = part(edit rng, depth, definition_count)
     }
   }

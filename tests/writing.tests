@@ -11,6 +11,7 @@ test "a schema in the usual form is written as it was read" {
     `{"uniqueItems":true,"prefixItems":[true,{"enum":[1]}],"items":false}`,
     `{"required":["a"],"properties":{"a":true,"b":false},"additionalProperties":false}`,
     `{"anyOf":[{"minItems":1},{"maxProperties":1}],"oneOf":[true,false],"not":{"enum":[{}]}}`,
+    `{"patternProperties":{"^x":true},"additionalProperties":false,"propertyNames":{"minLength":1}}`,
     `{"if":{"minimum":1},"else":false}`,
     `{"$ref":"#/$defs/a~1b%20c","$defs":{"a/b c":{"items":{"$ref":"#/$defs/a~1b%20c"}}}}`,
   )

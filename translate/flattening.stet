@@ -66,18 +66,20 @@ fn projected(whole: Constraint, place: Place) -> Constraint {
 spec fn is_projection(inner: Constraint, whole: Constraint, place: Place) -> Bool {
   every context: Context, value: Value {
     if holds(context, whole, value) {
-      every child in found_at(place, value) { holds(context, inner, child) }
+      every child in found_at(context.matcher, place, value) { holds(context, inner, child) }
     }
   }
 }
 
 fn includes(wide: Place, narrow: Place) -> Bool {
   claim if result {
-    every value: Value {
-      every child in found_at(narrow, value) { found_at(wide, value).has(child) }
+    every context: Context, value: Value {
+      every child in found_at(context.matcher, narrow, value) {
+        found_at(context.matcher, wide, value).has(child)
+      }
     }
   }
 
   wide == narrow
-    or (wide is :other_properties(names) and narrow is :property(name) and not names.has(name))
+    or (wide is :other_properties(names, []) and narrow is :property(name) and not names.has(name))
 }

@@ -21,7 +21,7 @@ pub spec fn fills_gap(full: Context, is_exact: [Bool], kept: Constraint, value: 
 
   match kept {
     :rule(_) | :text(_) | :one_of(_) | :negation(_) => true
-    :inside(place, inner) => every child in found_at(place, value) {
+    :inside(place, inner) => every child in found_at(full.matcher, place, value) {
       fills_gap(full, is_exact, inner, child)
     }
     :all_of(parts) => every part in parts { fills_gap(full, is_exact, part, value) }
@@ -78,7 +78,7 @@ pub proof fn gap_is_exact(
   match kept {
     :rule(_) | :text(_) => {}
     :inside(place, inner) => {
-      prove every child in found_at(place, value) {
+      prove every child in found_at(full.matcher, place, value) {
         holds(full, inner, child)
           == (holds(weak, inner, child) and fills_gap(full, is_exact, inner, child))
       } by {
@@ -118,7 +118,7 @@ pub proof fn more_change_nothing(
   match constraint {
     :rule(_) | :text(_) => {}
     :inside(place, inner) => {
-      prove every child in found_at(place, value) {
+      prove every child in found_at(full.matcher, place, value) {
         holds(full, inner, child) == holds(own, inner, child)
       } by {
         more_change_nothing(own, full, inner, child)

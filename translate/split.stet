@@ -28,7 +28,8 @@ pub fn Split.exact(take kept: Constraint) -> Split { Split { kept, rest: anythin
 
 pub fn Split.is_exact(self) -> Bool { @rest.is_anything() }
 
-// Extends a path in the style of JSONPath, as in .lines[*].price.
+// Extends a path in the style of JSONPath, as in $.lines[*].price. A final ~ means a property's
+// name.
 pub fn path_to(path: Str, place: Place) -> Text {
   match place {
     :item(at) => "{path}[{at}]"
@@ -36,7 +37,8 @@ pub fn path_to(path: Str, place: Place) -> Text {
     :items_from(start) => "{path}[{start}:]"
     :property(name) if is_plain(name) => "{path}.{name}"
     :property(name) => "{path}[{json.quote(name)}]"
-    :other_properties(_) => "{path}.*"
+    :matching(_) | :other_properties(_, _) => "{path}.*"
+    :names => "{path}.*~"
   }
 }
 

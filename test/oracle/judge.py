@@ -24,6 +24,8 @@ KEYWORDS = {
     "properties": "properties",
     "required": "required",
     "additional_properties": "additionalProperties",
+    "pattern_properties": "patternProperties",
+    "property_names": "propertyNames",
     "property_counts": "minProperties maxProperties",
     "alternatives": "anyOf",
     "exclusive_alternatives": "oneOf",
@@ -40,11 +42,11 @@ def subschemas(schema):
         return
     yield schema
     for keyword, argument in schema.items():
-        if keyword in ("properties", "$defs"):
+        if keyword in ("properties", "patternProperties", "$defs"):
             parts = argument.values()
         elif keyword in ("allOf", "anyOf", "oneOf", "prefixItems"):
             parts = argument
-        elif keyword in ("items", "additionalProperties", "not", "if", "then", "else"):
+        elif keyword in ("items", "additionalProperties", "propertyNames", "not", "if", "then", "else"):
             parts = [argument]
         else:
             parts = []
