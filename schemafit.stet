@@ -32,7 +32,14 @@ pub type Schema { document: Document }
 // Reads a JSON Schema, of draft 2020-12 or draft 7.
 pub fn Schema.parse(source: Str, max_depth: Int = default_max_depth) -> Schema
     fails json.Error | InvalidSchema {
-  Schema { document: reader.read(json.parse_with(source, json.Options { max_depth }).tree()) }
+  tree = json.parse_with(source, json.Options { max_depth }).tree()
+
+  // The parser would read it as U+FFFD, which would change a pattern or a value without a word.
+  if json.has_lone_surrogate(source) {
+    fail InvalidSchema { pointer: "#", reason: "has an escape for half of a surrogate pair" }
+  }
+
+  Schema { document: reader.read(tree) }
 }
 
 // Returns the schema as JSON on one line, in draft 2020-12.

@@ -89,7 +89,7 @@ fn Reader.reference(edit self, uri: Str, parent: Tree, pointer: Str) -> Constrai
   }
 
   target = uri.percent_decode() else fail invalid(pointer, "has a malformed % escape")
-  if find(@source, target) is none { fail invalid(pointer, "points to nothing") }
+  if find(@source, target) is none { fail invalid(pointer, "points to nothing in this schema") }
   :reference(@position_of(target))
 }
 
@@ -111,6 +111,9 @@ fn find(source: Tree, pointer: Str) -> read Tree? {
       :list(items) => try items.get(try step.to_int())
       else => try node.get(unescaped(step))
     }
+
+    // An `$id` begins another schema, in which # means something else.
+    if node.get("$id") is some(:text(_)) { return none }
   }
 
   node

@@ -79,6 +79,8 @@ test "what isn't understood is refused, with its place" {
     (`{"properties": {"a/b": {"minimun": 1}}}`, "#/properties/a~1b/minimun"),
     (`{"unevaluatedProperties": false}`, "#/unevaluatedProperties"),
     (`{"anyOf": [true, {"type": "int"}]}`, "#/anyOf/1/type"),
+    (`{"pattern": "[\ud800-\udbff]"}`, "#"),
+    (`{"$ref": "#/$defs/a/items", "$defs": {"a": {"$id": "a", "items": {"$ref": "#"}}}}`, "#/$ref"),
     (`{"anyOf": []}`, "#/anyOf"),
     (`{"exclusiveMinimum": true}`, "#/exclusiveMinimum"),
     (`{"multipleOf": 0}`, "#/multipleOf"),
