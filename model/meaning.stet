@@ -49,11 +49,13 @@ pub spec fn found_at(matcher: Matcher, place: Place, value: Value) -> [Value] {
       at = members.find_where(member => member.name == name) else return []
       [members[at].value]
     }
-    (:names, :object(members)) => members.map(member => Value.string(member.name))
+    (:names, :object(members)) => names_of(members)
     (_, :object(members)) => selected_values(matcher, place, members)
     else => []
   }
 }
+
+spec fn names_of(members: [Member]) -> [Value] { members.map(member => Value.string(member.name)) }
 
 spec fn selected_values(matcher: Matcher, place: Place, members: [Member]) -> [Value] {
   claim every child in result {
@@ -149,20 +151,39 @@ fn Context.accepts_at(self, place: Place, inner: Constraint, value: Value) -> Bo
       at = members.find_where(member => member.name == name) else return true
       @accepts(inner, members[at].value)
     }
-    (:names, :object(members)) => members.all(member => @accepts(inner, :string(member.name)))
-    (_, :object(members)) => {
-      for at, member in members {
-        invariant every earlier in members[..at] {
-          if is_selected(@matcher, place, earlier.name) { holds(self, inner, earlier.value) }
-        }
-
-        if @selects(place, member.name) and not @accepts(inner, member.value) { return false }
-      }
-
-      true
-    }
+    (:names, :object(members)) => @accepts_names(inner, members)
+    (_, :object(members)) => @accepts_selected(place, inner, members)
     else => true
   }
+}
+
+fn Context.accepts_names(self, inner: Constraint, members: [Member]) -> Bool {
+  proved require is_ordered(@definitions)
+  claim result == every child in names_of(members) { holds(self, inner, child) }
+
+  for at, member in members {
+    invariant every earlier in 0..at { holds(self, inner, names_of(members)[earlier]) }
+
+    if not @accepts(inner, :string(member.name)) { return false }
+  }
+
+  true
+}
+
+fn Context.accepts_selected(self, place: Place, inner: Constraint, members: [Member]) -> Bool {
+  proved require is_ordered(@definitions)
+  claim result
+    == every child in selected_values(@matcher, place, members) { holds(self, inner, child) }
+
+  for at, member in members {
+    invariant every earlier in members[..at] {
+      if is_selected(@matcher, place, earlier.name) { holds(self, inner, earlier.value) }
+    }
+
+    if @selects(place, member.name) and not @accepts(inner, member.value) { return false }
+  }
+
+  true
 }
 
 fn Context.selects(self, place: Place, name: Text) -> Bool {
