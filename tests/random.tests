@@ -1,5 +1,5 @@
 import random
-import schemafit { Schema }
+import schemafit { Schema, Target }
 
 import ./samples { matches }
 
@@ -17,5 +17,28 @@ test "the written schemas keep the rules" (seed: Int) {
   for _ in 0..20 {
     value = samples.value(edit rng)
     expect whole.accepts(value) == (target.accepts(value) and residual.accepts(value))
+  }
+}
+
+// The rules alone would allow a translation that left everything over.
+test "a target that has every feature gets the schema as it is" (seed: Int) {
+  var rng = random.new(seed)
+  original = Schema.parse(samples.schema(edit rng))
+  translation = original.translate(Target.without([]))
+  expect translation.is_exact() and translation.target.json() == original.json()
+}
+
+test "a target schema needs no more weakening" (seed: Int) {
+  var rng = random.new(seed)
+  abilities = samples.target(edit rng)
+  written = Schema.parse(samples.schema(edit rng)).translate(abilities).target.json()
+  expect Schema.parse(written).translate(abilities).is_exact()
+}
+
+test "a note blames only a feature that the target lacks" (seed: Int) {
+  var rng = random.new(seed)
+  abilities = samples.target(edit rng)
+  for note in Schema.parse(samples.schema(edit rng)).translate(abilities).notes {
+    expect not (note.cause is :missing(feature) and abilities.features.has(feature))
   }
 }
