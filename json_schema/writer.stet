@@ -2,10 +2,10 @@
 
 import json
 
-import /model/combine { all_of }
-import /model/constraint { Constraint, Place }
-import /model/document { Document }
-import /model/rule { Measure, Rule, Side }
+import ../model/combine { all_of }
+import ../model/constraint { Constraint, Place }
+import ../model/document { Document }
+import ../model/rule { Measure, Rule, Side }
 
 // A member of a JSON object. Its value is already JSON.
 data Keyword { name: Text, json: Text }

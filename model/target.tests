@@ -1,6 +1,6 @@
 import json
 
-import /json_schema/reader
+import ../json_schema/reader
 
 fn takes(target: Target, source: Str) -> Bool {
   document = reader.read(json.parse(source).tree())

@@ -5,12 +5,12 @@
 
 part linking
 
-import /model/combine { all_of, conditional, inside }
-import /model/constraint { Constraint, anything, height, is_monotone, rank, refers_within }
-import /model/document { is_complete }
-import /model/meaning { Context, extends, found_at, holds, is_ordered }
-import /model/target { Target, is_supported }
-import /model/value { Value, weight }
+import ../model/combine { all_of, conditional, inside }
+import ../model/constraint { Constraint, anything, height, is_monotone, rank, refers_within }
+import ../model/document { is_complete }
+import ../model/meaning { Context, extends, found_at, holds, is_ordered }
+import ../model/target { Target, is_supported }
+import ../model/value { Value, weight }
 import ./fit { Budget, Fitter, Position }
 import ./reasoner { Reasoner }
 import ./split { Split, divides }

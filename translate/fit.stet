@@ -2,14 +2,14 @@
 
 part choices, flattening, logic, loosening, spelling
 
-import /model/combine { all_of, any_of, conditional, inside, negation }
-import /model/constraint { Constraint, Place, anything, is_monotone, nothing }
-import /model/meaning { Context, extends, found_at, holds }
-import /model/rule { Type }
-import /model/target {
+import ../model/combine { all_of, any_of, conditional, inside, negation }
+import ../model/constraint { Constraint, Place, anything, is_monotone, nothing }
+import ../model/meaning { Context, extends, found_at, holds }
+import ../model/rule { Type }
+import ../model/target {
   Feature, Target, feature_of, is_supported, missing_at, missing_for, supports,
 }
-import /model/value { Value }
+import ../model/value { Value }
 import ./guesses
 import ./reasoner { Reasoner }
 import ./rewrite

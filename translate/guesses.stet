@@ -1,11 +1,11 @@
 // Proposes simple constraints that may follow from a richer one. Nothing here has to be right,
 // since the reasoner checks each guess before it's used.
 
-import /model/combine { all_of, any_of }
-import /model/constraint { Constraint, Place, nothing }
-import /model/number { Number }
-import /model/rule { Bound, Measure, Rule, Type, covers }
-import /model/value { Kind, Value }
+import ../model/combine { all_of, any_of }
+import ../model/constraint { Constraint, Place, nothing }
+import ../model/number { Number }
+import ../model/rule { Bound, Measure, Rule, Type, covers }
+import ../model/value { Kind, Value }
 import ./reasoner { Reasoner }
 import ./rule_logic { for_integers }
 

@@ -3,10 +3,10 @@
 
 part listing
 
-import /model/constraint { Constraint, anything, nothing }
-import /model/meaning { Context, extends, holds }
-import /model/rule { Bound, Side }
-import /model/value { Kind, Value }
+import ../model/constraint { Constraint, anything, nothing }
+import ../model/meaning { Context, extends, holds }
+import ../model/rule { Bound, Side }
+import ../model/value { Kind, Value }
 import ./rule_logic { for_integers, verdict_by_kind }
 
 // Following references without end would be slow, or on a recursive schema endless.

@@ -1,6 +1,6 @@
 import json
 
-import /json_schema/reader
+import ../json_schema/reader
 
 // Reads two schemas as one document, so that they can refer to its definitions.
 fn settled(given: Str, goal: Str, verdict: Bool) -> Bool {

@@ -1,10 +1,10 @@
 // Other ways to say the same thing. Each of these accepts exactly what it replaces.
 
-import /model/combine { all_of, any_of, inside, negation }
-import /model/constraint { Constraint, nothing }
-import /model/meaning { Context, extends, holds }
-import /model/rule { Measure, Rule, Type, covers, satisfies }
-import /model/value { Value }
+import ../model/combine { all_of, any_of, inside, negation }
+import ../model/constraint { Constraint, nothing }
+import ../model/meaning { Context, extends, holds }
+import ../model/rule { Measure, Rule, Type, covers, satisfies }
+import ../model/value { Value }
 import ./reasoner { Reasoner }
 import ./rule_logic
 

@@ -1,8 +1,8 @@
 // What one rule says about another.
 
-import /model/number { Number }
-import /model/rule { Bound, Rule, covers, is_within, satisfies }
-import /model/value { Kind, Value }
+import ../model/number { Number }
+import ../model/rule { Bound, Rule, covers, is_within, satisfies }
+import ../model/value { Kind, Value }
 
 // Returns the verdict that a rule gives on every value of a kind, if the kind alone decides it.
 pub fn verdict_by_kind(rule: Rule, kind: Kind) -> Bool? {

@@ -2,10 +2,10 @@
 
 import json
 
-import /model/constraint { Constraint, Place, anything }
-import /model/meaning { Context, holds }
-import /model/target { Feature }
-import /model/value { Value }
+import ../model/constraint { Constraint, Place, anything }
+import ../model/meaning { Context, holds }
+import ../model/target { Feature }
+import ../model/value { Value }
 
 pub data Split { kept: Constraint, rest: Constraint, losses: List<Loss> }
 

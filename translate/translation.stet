@@ -1,10 +1,10 @@
 // Fits a whole document to a target.
 
-import /json_schema/writer
-import /model/document { Document, unique_names }
-import /model/meaning { Context, Matcher, extends }
-import /model/target { Target }
-import /model/value { Value }
+import ../json_schema/writer
+import ../model/document { Document, unique_names }
+import ../model/meaning { Context, Matcher, extends }
+import ../model/target { Target }
+import ../model/value { Value }
 import ./definitions {
   fit_definitions, gap_is_exact, has_leftovers, more_change_nothing, reference_limit, residual_of,
 }
