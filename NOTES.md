@@ -2,7 +2,7 @@
 
 ## Open questions about the spec
 - **Which schema language?** The spec names none. Schemas are read and written as JSON Schema (2020-12), since most validators take some subset of it.
-- **What can every target do?** It's assumed to take `true`, `false`, and several constraints at once. Everything else is a feature that a target may lack.
+- **What can every target do?** It's assumed to take `true`, `false`, and several constraints at once. Those share one object where they can, but a keyword that's needed twice, or a `$ref` with others beside it, goes in an `allOf`. A validator with no `allOf` can't be described yet.
 - **May the residual schema use any feature?** Yes. It runs elsewhere, on a full validator.
 - **Does an exact substitute get a note?** No. A note marks a place that was weakened, so an exact translation has none.
 
@@ -12,3 +12,15 @@
 3. A value passes both the target and the residual schema exactly when it passes my schema.
 4. If a translation is called exact, I have nothing left to check.
 5. Nothing is weakened silently: each weakened place has a note, and a keyword that the package doesn't understand is refused.
+
+## Other rules
+- `format` is a constraint, and not just an annotation as in draft 2020-12.
+- Numbers are exact decimals, so 0.07 is a multiple of 0.01, and 1.0 is an integer. One whose exponent doesn't fit in 32 bits is refused, as is a length or a count beyond 64 bits.
+- A string's length is its number of code points.
+- A schema is refused if it has a `$ref` that loops without entering an item or a property, an `$id` below its root, or an escape for half a surrogate pair.
+- In a schema that says it's draft 7, a `$ref` with constraints beside it is refused, since the drafts disagree on what that means. Draft 7's `dependencies`, `additionalItems` and list of `items` are refused too.
+- Definitions that nothing refers to aren't read or written. Nor is `$schema` written.
+- A definition is named after the last step of its `$ref`, and `#` is named `root`. In the residual, NAME_leftover is what the target's NAME misses. A name that's taken gets a number.
+- If any branch of a choice is loosened, the whole choice is in the residual.
+- An `enum` that's made from values that the schema already lists may be longer than `max_listed`.
+- A range of more than 100 times `max_listed` integers isn't listed, however few of them pass.
