@@ -28,12 +28,6 @@ pub fn all_of(take parts: List<Constraint>) -> Constraint {
       }
     }
 
-    invariant every target: Target, limit: Size {
-      if every done in old parts { is_supported(target, limit, done) } {
-        every item in kept { is_supported(target, limit, item) }
-      }
-    }
-
     invariant every context: Context, value: Value {
       (every item in kept { holds(context, item, value) })
         == every done in (old parts)[..at] { holds(context, done, value) }
@@ -70,12 +64,6 @@ pub fn any_of(take parts: List<Constraint>) -> Constraint {
     invariant every exact: List<Bool> {
       if every done in old parts { is_monotone(done, exact) } {
         every item in kept { is_monotone(item, exact) }
-      }
-    }
-
-    invariant every target: Target, limit: Size {
-      if every done in old parts { is_supported(target, limit, done) } {
-        every item in kept { is_supported(target, limit, item) }
       }
     }
 

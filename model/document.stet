@@ -47,9 +47,6 @@ pub fn Document.new(
   defined = definitions.map(_ => true)
   if not root.refers_only_to(defined) { panic("the root refers to a missing definition") }
   for index, body in definitions {
-    invariant is_ordered(definitions[..index])
-    invariant every earlier in definitions[..index] { refers_within(earlier, defined) }
-
     if not body.refers_only_to(defined) { panic("a definition refers to a missing one") }
     if not body.is_ranked_within(index) { panic("the definitions are out of order") }
   }

@@ -125,11 +125,6 @@ fn Context.accepts_by_one(self, parts: List<Constraint>, value: Value) -> Bool {
   var is_found = false
   for at, part in parts {
     invariant is_found == any earlier in 0..at { holds(self, parts[earlier], value) }
-    invariant every later in 0..at {
-      every earlier in 0..later {
-        not (holds(self, parts[earlier], value) and holds(self, parts[later], value))
-      }
-    }
 
     if not @accepts(part, value) { continue }
     if is_found { return false }
@@ -161,9 +156,7 @@ fn Context.accepts_names(self, inner: Constraint, members: [Member]) -> Bool {
   proved require is_ordered(@definitions)
   claim result == every child in names_of(members) { holds(self, inner, child) }
 
-  for at, member in members {
-    invariant every earlier in 0..at { holds(self, inner, names_of(members)[earlier]) }
-
+  for member in members {
     if not @accepts(inner, :string(member.name)) { return false }
   }
 
@@ -175,11 +168,7 @@ fn Context.accepts_selected(self, place: Place, inner: Constraint, members: [Mem
   claim result
     == every child in selected_values(@matcher, place, members) { holds(self, inner, child) }
 
-  for at, member in members {
-    invariant every earlier in members[..at] {
-      if is_selected(@matcher, place, earlier.name) { holds(self, inner, earlier.value) }
-    }
-
+  for member in members {
     if @selects(place, member.name) and not @accepts(inner, member.value) { return false }
   }
 

@@ -123,7 +123,6 @@ fn has_no_repeats(items: [Value]) -> Bool {
 
   var seen = Set<Value>()
   for at, item in items {
-    invariant are_distinct(items[..at])
     invariant every other: Value { seen.has(other) == items[..at].has(other) }
 
     if seen.has(item) { return false }

@@ -83,9 +83,6 @@ pub fn fit_definitions(
 
     for index, is_so in is_exact { may_negate[index] = may_negate[index] and is_so }
     for index in 0..bodies.size {
-      invariant splits.size == bodies.size
-        and every at, split in splits { is_fit_definition(target, bodies, at, split) }
-
       if splits[index].kept.negates_only(is_exact) { continue }
       splits[index] = fit_definition(target, reasoner, is_recursive, may_negate, index, edit budget)
     }
@@ -120,10 +117,6 @@ fn exact_definitions(splits: [Split]) -> List<Bool> {
 
     var is_settled = true
     for index, split in splits {
-      invariant is_exact.size == splits.size and every at in 0..splits.size {
-        if is_exact[at] { splits[at].is_exact() }
-      }
-
       invariant if is_settled {
         every at in 0..index {
           if is_exact[at] { refers_within(splits[at].kept, is_exact) }

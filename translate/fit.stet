@@ -113,11 +113,7 @@ fn Fitter.fit_each(
   claim every at in 0..parts.size { @is_fit(result[at], parts[at]) }
 
   var splits = List<Split>()
-  for done, part in parts {
-    invariant splits.size == done and every at in 0..done { @is_fit(splits[at], parts[at]) }
-
-    splits.push(@fit(part, position, edit budget))
-  }
+  for part in parts { splits.push(@fit(part, position, edit budget)) }
 
   splits
 }

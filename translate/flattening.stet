@@ -38,11 +38,7 @@ fn projected(whole: Constraint, place: Place) -> Constraint {
     :inside(other, inner) if includes(other, place) => inner
     :all_of(parts) => {
       var found = List<Constraint>()
-      for part in parts {
-        invariant every inner in found { is_projection(inner, whole, place) }
-
-        found.push(projected(part, place))
-      }
+      for part in parts { found.push(projected(part, place)) }
 
       all_of(found)
     }

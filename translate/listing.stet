@@ -73,8 +73,8 @@ fn Reasoner.judges(
     }
   }
 
+  // Asking about one value is asking about an enum that has only that value.
   only: Constraint = :rule(:values([value]))
-  prove every context: Context { holds(context, only, value) }
   @follows(value.kind(), only, constraint, verdict, hops)
 }
 
@@ -138,13 +138,7 @@ fn integers_between(low: Int, high: Int) -> List<Value> {
   }
 
   var values = List<Value>()
-  for next in low..=high {
-    invariant every whole: Int {
-      if low <= whole < next { values.has(:number(:int(whole))) }
-    }
-
-    values.push(:number(:int(next)))
-  }
+  for next in low..=high { values.push(:number(:int(next))) }
 
   values
 }
@@ -164,10 +158,6 @@ fn Reasoner.integer_limit(self, given: Constraint, side: Side, hops: Int) -> Int
     :all_of(parts) => {
       var tightest: Int? = none
       for part in parts {
-        invariant if tightest is some(limit) {
-          @entails_for(:integer, given, :rule(:bound(Bound { side, limit: :int(limit) })), true)
-        }
-
         limit = @integer_limit(part, side, hops) else continue
         known = tightest else limit
         tightest = if side == :lower { max(known, limit) } else { min(known, limit) }

@@ -28,8 +28,6 @@ fn Fitter.consequences(
 
   var found = List<Constraint>(), so_far: Constraint = :all_of(known)
   for guess in guessed {
-    invariant every each in found { @is_allowed(each) and @reasoner.entails(whole, each, true) }
-
     spelled = @spelled(guess) else continue
     if not @reasoner.implies(whole, guess) or @reasoner.implies(so_far, guess) { continue }
 

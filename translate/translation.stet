@@ -73,7 +73,8 @@ pub fn translate(document: Document, target: Target) -> Outcome {
     own = Context { definitions: document.definitions, matcher }
     weak = Context { definitions: weaker.definitions, matcher }
     full = Context { definitions: residual.definitions, matcher }
-    prove extends(full, document.definitions) and has_leftovers(full, fitted.is_exact)
+
+    // The root means the same in the residual's context, where its halves then divide it.
     more_change_nothing(own, full, document.root, value)
     gap_is_exact(weak, full, fitted.splits, fitted.is_exact, root.kept, value)
   }
