@@ -1,0 +1,28 @@
+import random
+import schemafit { Schema }
+
+import ./samples
+
+test "the features are read from the keywords, and not from names or values" {
+  (written, features) = each<(Str, List<Feature>)>(
+    (`{"allOf":[true,false]}`, []),
+    (`{"properties":{"not":{"enum":[{"oneOf":1}]}}}`, [:properties, :enums]),
+    (`{"items":{"type":["null"]}}`, [:items, :types, :type_lists]),
+    (`{"$ref":"#/$defs/a","$defs":{"a":{"$ref":"#/$defs/b~1"},"b/":true}}`, [:references]),
+    (
+      `{"$ref":"#/$defs/a","$defs":{"a":{"items":{"$ref":"#/$defs/a"}}}}`,
+      [:references, :items, :recursion],
+    ),
+  )
+  expect features_in(json.parse(written).tree()) == Set.of(features)
+}
+
+test "the written target schema has only the target's keywords" (seed: Int) {
+  var rng = random.new(seed)
+  original = Schema.parse(samples.schema(edit rng))
+  for _ in 0..10 {
+    target = samples.target(edit rng)
+    used = features_in(json.parse(original.translate(target).target.json()).tree())
+    expect used.difference(Set.of(target.features)).keys() == []
+  }
+}
