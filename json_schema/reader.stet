@@ -161,6 +161,13 @@ fn Reader.keyword(
   parent_pointer: Str,
 ) -> Constraint {
   pointer = below(parent_pointer, keyword)
+
+  // To check one of these would reject values that a validator of draft 7 accepts, and to skip it
+  // could let through what the author meant to reject.
+  if @is_draft_7 and keyword is "prefixItems" | "dependentRequired" | "dependentSchemas" {
+    fail invalid(pointer, "is from a later draft, and draft 7 ignores it")
+  }
+
   match keyword {
     "type" => :rule(:types(types_of(argument, pointer)))
     "const" => :rule(:values([value_of(argument, pointer)]))

@@ -105,6 +105,17 @@ test "what isn't understood is refused, with its place" {
   expect false
 }
 
+// By draft 7, the first of these accepts [0] and rejects ["a"], and the others accept everything.
+test "a keyword that draft 7 doesn't have is refused there, and not given its later meaning" {
+  (keywords, place) = each(
+    (`"prefixItems": [{"type": "string"}], "items": {"type": "integer"}`, "#/prefixItems"),
+    (`"dependentRequired": {"a": ["b"]}`, "#/dependentRequired"),
+    (`"items": {"dependentSchemas": {"a": false}}`, "#/items/dependentSchemas"),
+  )
+  source = `{"$schema": "http://json-schema.org/draft-07/schema#", ` + keywords + "}"
+  expect Schema.parse(source) fails InvalidSchema { pointer: place, .. }
+}
+
 expect Schema.parse("\{") fails json.Error { .. }
 
 test "a pattern is never skipped for want of a matcher" {
