@@ -4,10 +4,9 @@
 import exec
 import io
 import json { Json }
-import random
 import schemafit { Schema }
 
-import /tests/samples
+import /tests/samples { Sampler }
 
 const case_count = 1500
 const values_per_case = 25
@@ -25,13 +24,13 @@ data Case is Json {
 }
 
 fn make_case(seed: Int) -> Case {
-  var rng = random.new(seed)
-  original = samples.schema(edit rng)
-  target = samples.target(edit rng)
+  var sampler = Sampler(seed)
+  original = sampler.schema()
+  target = sampler.target()
   schema = Schema.parse(original)
   translation = schema.translate(target)
   validator = schema.validator_with(samples.matches)
-  values = List.filled_by(values_per_case, _ => samples.value(edit rng))
+  values = List.filled_by(values_per_case, _ => sampler.value())
   Case {
     original,
     features: target.features.map(feature => "{feature.name}"),

@@ -1,7 +1,6 @@
-import random
 import schemafit { Schema }
 
-import ./samples
+import ./samples { Sampler }
 
 test "the features are read from the keywords, and not from names or values" {
   (written, features) = each<(Str, List<Feature>)>(
@@ -18,10 +17,10 @@ test "the features are read from the keywords, and not from names or values" {
 }
 
 test "the written target schema has only the target's keywords" (seed: Int) {
-  var rng = random.new(seed)
-  original = Schema.parse(samples.schema(edit rng))
+  var sampler = Sampler(seed)
+  original = Schema.parse(sampler.schema())
   for _ in 0..10 {
-    target = samples.target(edit rng)
+    target = sampler.target()
     used = features_in(json.parse(original.translate(target).target.json()).tree())
     expect used.difference(Set.of(target.features)).keys() == []
   }

@@ -1,12 +1,11 @@
-import random
 import schemafit { Schema, Target }
 
-import ./samples { matches }
+import ./samples { Sampler, matches }
 
 test "the written schemas keep the rules" (seed: Int) {
-  var rng = random.new(seed)
-  original = Schema.parse(samples.schema(edit rng))
-  abilities = samples.target(edit rng)
+  var sampler = Sampler(seed)
+  original = Schema.parse(sampler.schema())
+  abilities = sampler.target()
   translation = original.translate(abilities)
   expect translation.is_exact() == translation.notes.is_empty()
   expect translation.is_exact() == (translation.residual.json() == "true")
@@ -15,30 +14,30 @@ test "the written schemas keep the rules" (seed: Int) {
   target = Schema.parse(translation.target.json()).validator_with(matches)
   residual = Schema.parse(translation.residual.json()).validator_with(matches)
   for _ in 0..20 {
-    value = samples.value(edit rng)
+    value = sampler.value()
     expect whole.accepts(value) == (target.accepts(value) and residual.accepts(value))
   }
 }
 
 // The rules alone would allow a translation that left everything over.
 test "a target that has every feature gets the schema as it is" (seed: Int) {
-  var rng = random.new(seed)
-  original = Schema.parse(samples.schema(edit rng))
+  var sampler = Sampler(seed)
+  original = Schema.parse(sampler.schema())
   translation = original.translate(Target.without([]))
   expect translation.is_exact() and translation.target.json() == original.json()
 }
 
 test "a target schema needs no more weakening" (seed: Int) {
-  var rng = random.new(seed)
-  abilities = samples.target(edit rng)
-  written = Schema.parse(samples.schema(edit rng)).translate(abilities).target.json()
+  var sampler = Sampler(seed)
+  abilities = sampler.target()
+  written = Schema.parse(sampler.schema()).translate(abilities).target.json()
   expect Schema.parse(written).translate(abilities).is_exact()
 }
 
 test "a note blames only a feature that the target lacks" (seed: Int) {
-  var rng = random.new(seed)
-  abilities = samples.target(edit rng)
-  for note in Schema.parse(samples.schema(edit rng)).translate(abilities).notes {
+  var sampler = Sampler(seed)
+  abilities = sampler.target()
+  for note in Schema.parse(sampler.schema()).translate(abilities).notes {
     expect not (note.cause is :missing(feature) and abilities.features.has(feature))
   }
 }

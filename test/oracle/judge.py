@@ -2,9 +2,12 @@
 
 import json
 import sys
+from fractions import Fraction
+from urllib.parse import unquote
 
 try:
     from jsonschema import Draft202012Validator, FormatChecker
+    from jsonschema.validators import validator_for
 except ImportError:
     sys.exit(77)
 
@@ -36,6 +39,20 @@ KEYWORDS = {
 FEATURE_OF = {word: feature for feature, words in KEYWORDS.items() for word in words.split()}
 
 
+def exact_number(text):
+    number = Fraction(text)
+    return int(number) if number.denominator == 1 else number
+
+
+def load(text):
+    """Reads JSON without rounding its numbers."""
+    return json.loads(text, parse_float=exact_number)
+
+
+def definition_named_by(uri):
+    return unquote(uri).split("/")[-1].replace("~1", "/").replace("~0", "~")
+
+
 def subschemas(schema):
     """Yields a schema and all those in it, apart from true and false."""
     if isinstance(schema, bool):
@@ -57,7 +74,7 @@ def subschemas(schema):
 def is_recursive(schema):
     definitions = {} if isinstance(schema, bool) else schema.get("$defs", {})
     waiting = {
-        name: {part["$ref"].split("/")[-1] for part in subschemas(body) if "$ref" in part}
+        name: {definition_named_by(part["$ref"]) for part in subschemas(body) if "$ref" in part}
         for name, body in definitions.items()
     }
     while finished := [name for name, needs in waiting.items() if not needs & waiting.keys()]:
@@ -76,7 +93,7 @@ def features_in(schema):
 
 
 def problem_with(case):
-    schemas = [json.loads(case[name]) for name in ("original", "target", "residual")]
+    schemas = [load(case[name]) for name in ("original", "target", "residual")]
     for schema in schemas[1:]:
         Draft202012Validator.check_schema(schema)
     if extra := features_in(schemas[1]) - set(case["features"]):
@@ -84,9 +101,10 @@ def problem_with(case):
     if case["is_exact"] and schemas[2] is not True:
         return "it's called exact, but has leftover checks"
 
-    validators = [Draft202012Validator(s, format_checker=FormatChecker(["email"])) for s in schemas]
+    formats = FormatChecker(["email"])
+    validators = [validator_for(s, Draft202012Validator)(s, format_checker=formats) for s in schemas]
     for text, verdict in case["verdicts"]:
-        original, target, residual = (v.is_valid(json.loads(text)) for v in validators)
+        original, target, residual = (v.is_valid(load(text)) for v in validators)
         if original != verdict:
             return f"our validator is wrong about {text}"
         if original != (target and residual):
