@@ -1,6 +1,19 @@
-// Translates large and awkward schemas, each of which should take no more than seconds.
+// Translates large and awkward schemas within a time limit, and checks values against the JSON that
+// comes out.
 
 import schemafit { Feature, Schema, Target }
+import tasks
+
+import /tests/keywords { features_in }
+import /tests/plain { tree_of }
+import /tests/samples { matches }
+
+// The deepest schema that's written, and the deepest value, are within this.
+const max_depth = 10_000
+
+// The limit is on processor time, so a busy machine doesn't count against it. Each is about ten
+// times what was measured, or more.
+data Case { name: Text, source: Text, good: List<Text>, bad: List<Text>, limit: Duration = 3s }
 
 // Joins `count` copies of the template, in which THIS is the copy's number and NEXT the one after.
 fn repeated(count: Size, template: Str) -> Text {
@@ -17,42 +30,114 @@ fn nested(depth: Size, opening: Str, closing: Str) -> Text {
   opening.repeat(depth) + `{"pattern":"a","minimum":1}` + closing.repeat(depth)
 }
 
-fn schemas() -> List<(Text, Text)> {
-  linked =
-    `{"$ref":"#/$defs/0","$defs":{LIST,"COUNT":{"pattern":"a","items":{"$ref":"#/$defs/0"}}}}`
+fn in_arrays(depth: Size, value: Str) -> Text { "[".repeat(depth) + value + "]".repeat(depth) }
+
+fn wide_cases() -> List<Case> {
+  property = `"pTHIS":{"type":"integer","minimum":1,"exclusiveMaximum":9}`
+  range = `{"type":"integer","minimum":NEXT000,"maximum":NEXT900}`
   tagged = `{"type":"object","required":["kind"],"properties":{"kind":{"const":THIS},"pTHIS":{"pattern":"a"}}}`
   [
-    (
-      "wide",
-      with_list(
-        `{"properties":{LIST}}`,
-        5000,
-        `"pTHIS":{"type":"integer","minimum":1,"exclusiveMaximum":9}`,
-      ),
-    ),
-    ("enum", with_list(`{"enum":[LIST],"multipleOf":3}`, 5000, "THIS")),
-    ("constants", with_list(`{"oneOf":[LIST]}`, 1000, `{"const":"cTHIS"}`)),
-    (
-      "ranges",
-      with_list(`{"anyOf":[LIST]}`, 300, `{"type":"integer","minimum":NEXT000,"maximum":NEXT900}`),
-    ),
-    ("tagged", with_list(`{"oneOf":[LIST]}`, 300, tagged)),
-    ("overlapping", with_list(`{"oneOf":[LIST]}`, 300, `{"required":["pTHIS"]}`)),
-    ("chain", with_list(linked, 5000, `"THIS":{"items":{"$ref":"#/$defs/NEXT"}}`)),
-    ("aliases", with_list(linked, 5000, `"THIS":{"$ref":"#/$defs/NEXT"}`)),
-    ("negations", with_list(linked, 300, `"THIS":{"not":{"$ref":"#/$defs/NEXT"}}`)),
-    (
-      "doubling",
-      with_list(
-        linked,
-        60,
-        `"THIS":{"oneOf":[{"$ref":"#/$defs/NEXT"},{"items":{"$ref":"#/$defs/NEXT"}}]}`,
-      ),
-    ),
-    ("deep items", nested(990, `{"items":`, "}")),
-    ("deep choices", nested(200, `{"oneOf":[{"type":"null"},{"maxItems":3,"items":`, "}]}")),
-    ("deep negations", nested(300, `{"maximum":9,"not":`, "}")),
-    ("deep tests", nested(300, `{"then":{"maximum":9},"else":{"minLength":1},"if":`, "}")),
+    Case {
+      name: "wide",
+      source: with_list(`{"properties":{LIST}}`, 5000, property),
+      good: [`{"p0":1,"p4999":8}`],
+      bad: [`{"p4999":9}`, `{"p2500":0}`, `{"p0":1.5}`],
+    },
+    Case {
+      name: "enum",
+      source: with_list(`{"enum":[LIST],"multipleOf":3}`, 5000, "THIS"),
+      good: ["0", "4998"],
+      bad: ["4999", "5001", "null"],
+    },
+    Case {
+      name: "constants",
+      source: with_list(`{"oneOf":[LIST]}`, 1000, `{"const":"cTHIS"}`),
+      good: [`"c0"`, `"c999"`],
+      bad: [`"c1000"`],
+    },
+    Case {
+      name: "ranges",
+      source: with_list(`{"anyOf":[LIST]}`, 300, range),
+      good: ["1000", "300900"],
+      bad: ["1000.5", "299950", "300901"],
+    },
+    Case {
+      name: "tagged",
+      source: with_list(`{"oneOf":[LIST]}`, 300, tagged),
+      good: [`{"kind":299,"p299":"a","p0":"b"}`],
+      bad: [`{"kind":299,"p299":"b"}`, `{"kind":300}`, `{}`],
+    },
+    Case {
+      name: "overlapping",
+      source: with_list(`{"oneOf":[LIST]}`, 300, `{"required":["pTHIS"]}`),
+      good: [`{"p0":0}`, `{"p299":0}`],
+      bad: [`{"p298":0,"p299":0}`, `{}`, "1"],
+    },
+  ]
+}
+
+// Each definition leads to the next, and the last has a pattern and leads back to the first.
+fn linked(count: Size, body: Str) -> Text {
+  frame = `{"$ref":"#/$defs/0","$defs":{LIST,"COUNT":{"pattern":"a","items":{"$ref":"#/$defs/0"}}}}`
+  with_list(frame, count, `"THIS":` + body)
+}
+
+fn linked_cases() -> List<Case> {
+  [
+    Case {
+      name: "chain",
+      source: linked(5000, `{"items":{"$ref":"#/$defs/NEXT"}}`),
+      good: [in_arrays(5000, `"a"`), in_arrays(4999, `"b"`)],
+      bad: [in_arrays(5000, `"b"`)],
+    },
+    Case {
+      name: "aliases",
+      source: linked(5000, `{"$ref":"#/$defs/NEXT"}`),
+      good: [`"a"`, `["a"]`],
+      bad: [`"b"`, `["b"]`],
+    },
+    Case {
+      name: "negations",
+      source: linked(300, `{"not":{"$ref":"#/$defs/NEXT"}}`),
+      good: [`"a"`, `["a"]`],
+      bad: [`"b"`, `["b"]`],
+    },
+    Case {
+      name: "doubling",
+      source: linked(60, `{"oneOf":[{"$ref":"#/$defs/NEXT"},{"items":{"$ref":"#/$defs/NEXT"}}]}`),
+      good: [`"a"`],
+      bad: [`"b"`],
+    },
+  ]
+}
+
+fn deep_cases() -> List<Case> {
+  [
+    Case {
+      name: "deep items",
+      source: nested(990, `{"items":`, "}"),
+      good: [in_arrays(990, `"a",1`), in_arrays(989, "0")],
+      bad: [in_arrays(990, `"b"`), in_arrays(990, "0")],
+    },
+    Case {
+      name: "deep choices",
+      source: nested(200, `{"oneOf":[{"type":"null"},{"maxItems":3,"items":`, "}]}"),
+      good: [in_arrays(200, `"a"`)],
+      bad: [in_arrays(200, `"b"`), in_arrays(199, "null"), in_arrays(200, "1,1,1,1")],
+      limit: 50s,
+    },
+    Case {
+      name: "deep negations",
+      source: nested(300, `{"maximum":9,"not":`, "}"),
+      good: [`"a"`, "5"],
+      bad: [`"b"`, "0", "10"],
+    },
+    Case {
+      name: "deep tests",
+      source: nested(300, `{"then":{"maximum":9},"else":{"minLength":1},"if":`, "}"),
+      good: ["5", "10", `"b"`],
+      bad: [`""`],
+    },
   ]
 }
 
@@ -67,18 +152,41 @@ fn targets() -> List<Target> {
   ]
 }
 
+fn passes(source: Str, values: [Text]) -> List<Bool> {
+  validator = Schema.parse(source, max_depth).validator_with(matches)
+  values.map(value => validator.accepts(value, max_depth))
+}
+
+fn check(case: Case, target: Target) {
+  started = Clock.monotonic()
+  (kept, residual) = tasks.isolated(limits: tasks.Limits { cpu: :total(case.limit) }, () => {
+    translation = Schema.parse(case.source).translate(target)
+    if translation.is_exact() != translation.notes.is_empty() { panic("a loss has no note") }
+    (translation.target.json(), translation.residual.json())
+  })
+
+  Console.print("  {kept.size + residual.size} bytes in {(Clock.monotonic() - started).ms()} ms")
+
+  if not Set.of(target.features).has_all(features_in(tree_of(kept))) {
+    panic("the target schema has a keyword that the target lacks")
+  }
+
+  if (passes(kept, case.good) + passes(residual, case.good)).has(false) {
+    panic("a good value is rejected")
+  }
+
+  in_residual = passes(residual, case.bad)
+  for at, is_in_target in passes(kept, case.bad) {
+    if is_in_target and in_residual[at] { panic("a bad value passes both schemas") }
+  }
+}
+
 fn main() {
-  for (name, source) in schemas() {
-    schema = Schema.parse(source)
-    for number, target in targets() {
-      started = Clock.monotonic()
-      translation = schema.translate(target)
-      written = translation.target.json().size + translation.residual.json().size
-      Console.print(
-        "{name}, target {number}: {written} bytes in {(Clock.monotonic() - started).ms()} ms"
-      )
+  for case in wide_cases() + linked_cases() + deep_cases() {
+    Console.print(case.name)
+    for target in targets() {
       _ = Stdout.flush()
-      if translation.is_exact() != translation.notes.is_empty() { panic("a loss has no note") }
+      check(case, target)
     }
   }
 }
