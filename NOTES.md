@@ -21,6 +21,7 @@
 - In a schema that says it's draft 7, a `$ref` with constraints beside it is refused, and so are `prefixItems`, `dependentRequired` and `dependentSchemas`, since the drafts disagree on what those mean. Draft 7's `dependencies`, `additionalItems` and list of `items` are refused too.
 - Definitions that nothing refers to aren't read or written. Nor is `$schema` written.
 - A definition is named after the last step of its `$ref`, and `#` is named `root`. In the residual, NAME_leftover is what the target's NAME misses. A name that's taken gets a number.
+- A `not`, a `oneOf` or an `if` that's given up because something inside it was loosened may get a note of its own, beside the notes on what's inside. It has the cause of the first of those.
 - If any branch of a choice is loosened, the whole choice is in the residual.
 - An `enum` that's made from values that the schema already lists may be longer than `max_listed`.
 - A range of more than 100 times `max_listed` integers isn't listed, however few of them pass.

@@ -124,7 +124,7 @@ fn deep_cases() -> List<Case> {
       source: nested(200, `{"oneOf":[{"type":"null"},{"maxItems":3,"items":`, "}]}"),
       good: [in_arrays(200, `"a"`)],
       bad: [in_arrays(200, `"b"`), in_arrays(199, "null"), in_arrays(200, "1,1,1,1")],
-      limit: 50s,
+      limit: 10s,
     },
     Case {
       name: "deep negations",

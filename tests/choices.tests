@@ -27,7 +27,11 @@ test "branches that are loosened until they overlap don't stay in a oneOf" {
   source = `{"oneOf":[{"minLength":1,"pattern":"a"},{"maxLength":9,"pattern":"b"}]}`
   (kept, residual, notes) = translated(source, Target.without([:patterns]))
   expect kept == `{"anyOf":[{"minLength":1},{"maxLength":9}]}` and residual == source
-  expect notes == [`$: {"pattern":"a"} needs patterns`, `$: {"pattern":"b"} needs patterns`]
+  expect notes == [
+    `$: {"pattern":"a"} needs patterns`,
+    `$: {"pattern":"b"} needs patterns`,
+    "$: {source} needs patterns",
+  ]
 }
 
 test "an overlap that's too large to write is left over" {

@@ -21,7 +21,7 @@ test "the part of a negation that can be checked is kept" {
   source = `{"not":{"anyOf":[{"const":"root"},{"type":"string","pattern":"x"}]}}`
   (kept, _, notes) = translated(source, Target.without([:patterns]))
   expect kept == `{"not":{"enum":["root"]}}`
-  expect notes == [`$: {"pattern":"x"} needs patterns`]
+  expect notes == [`$: {"pattern":"x"} needs patterns`, `$: {"not":{"pattern":"x"}} needs patterns`]
 }
 
 test "a conditional becomes a choice" {

@@ -1,6 +1,11 @@
-import json
+import json { Tree }
 import random { Rng }
 import schemafit { Note, Schema, Target }
+
+import ./helpers { translated }
+import ./keywords { definition_named_by }
+import ./plain { Plain, items, members, tree_of }
+import ./samples { Sampler }
 
 // Builds a schema with patterns in random places, and the note that each one should get.
 type Planter {
@@ -78,4 +83,79 @@ test "one check that's lost in several places has a note for each" {
   notes = Schema.parse(source).translate(Target.without([:patterns])).notes
   expect notes.map(note => (note.definition else "", note.path))
     == [("", "$"), ("", "$[*]"), ("b", "$"), ("c", "$")]
+}
+
+// Returns the parts of a value that the rest of a note's path, after its $, leads to.
+// allow(may-not-terminate): it walks a tree.
+fn found_at(path: Str, value: Tree) -> List<Tree> {
+  if path.is_empty() { return [value] }
+
+  var steps = List<(Text, Tree)>()
+  for at, item in items(value) {
+    for step in ["[{at}]", "[*]"] { steps.push((step, item)) }
+    for start in 1..=at { steps.push(("[{start}:]", item)) }
+  }
+
+  for (name, member) in members(value) {
+    for step in [".{name}", "[{json.quote(name)}]", ".*"] { steps.push((step, member)) }
+    steps.push((".*~", :text(name)))
+  }
+
+  steps.flat_map(((step, part)) => found_at(path.strip_prefix(step) else return [], part))
+}
+
+// Returns each definition that a written schema applies to a part of the value, with that part.
+// allow(may-not-terminate): the schemas that it's given have no empty loops.
+fn applied(written: Plain, schema: Tree, value: Tree) -> List<(Text?, Tree)> {
+  var found = List<(Text?, Tree)>()
+  for (keyword, argument) in members(schema) {
+    match keyword {
+      "$ref" => {
+        found.push((definition_named_by(argument.as_text() else ""), value))
+        found.append(applied(written, written.resolve(argument), value))
+      }
+      "allOf" | "anyOf" => for part in items(argument) {
+        found.append(applied(written, part, value))
+      }
+      "then" | "else" => found.append(applied(written, argument, value))
+      else => for check in written.checks_inside(keyword, schema, value) {
+        found.append(applied(written, check.schema, check.value))
+      }
+    }
+  }
+
+  found
+}
+
+test "a bad value that the target lets through fails some note's check, at its place" (seed: Int) {
+  var sampler = Sampler(seed)
+  schema = Schema.parse(sampler.schema())
+  original = Plain.of(schema.json())
+  for _ in 0..5 {
+    translation = schema.translate(sampler.target())
+    target = Plain.of(translation.target.json())
+    for _ in 0..30 {
+      value = tree_of(sampler.value())
+      if original.passes(original.root, value) or not target.passes(target.root, value) { continue }
+
+      var starts = applied(target, target.root, value)
+      starts.push((none, value))
+      expect translation.notes.any(note => starts.any(((definition, start)) => {
+        definition == note.definition
+          and found_at(note.path[1..], start)
+            .any(part => not original.passes(tree_of(note.check), part))
+      }))
+    }
+  }
+}
+
+// Each of these lets through a value that has no property a, so a note on $.a isn't enough.
+test "a keyword that's given up because of something inside it has a note of its own" {
+  source = each(
+    `{"oneOf":[{"properties":{"a":{"pattern":"x"}}},{"required":["b"]}]}`,
+    `{"not":{"oneOf":[{"properties":{"a":{"pattern":"x"}}},{"required":["b"]}]}}`,
+  )
+  notes = translated(source, Target.without([:patterns])).2
+  expect notes.has(`$.a: {"pattern":"x"} needs patterns`)
+    and notes.has("$: {source} needs patterns")
 }

@@ -43,7 +43,7 @@ fn Budget.spend(edit self, size: Int, position: Position) -> Bool {
 }
 
 fn Position.loss(self, constraint: Constraint, cause: Cause) -> Loss {
-  Loss { path: @path, constraint, cause }
+  Loss { path: @path, constraint: Frozen.of(constraint), cause }
 }
 
 fn Position.deeper(self) -> Position { Position { ..self, depth: @depth + 1 } }

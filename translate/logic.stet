@@ -109,7 +109,10 @@ fn Fitter.own_loss(self, whole: Constraint, position: Position) -> List<Loss> {
 }
 
 // Says why a keyword that needs its parts to be exact couldn't be kept. If they lost nothing
-// themselves, one of them refers to a definition that did.
-fn obstacles(whole: Constraint, take inner_losses: List<Loss>, position: Position) -> List<Loss> {
-  if inner_losses.is_empty() { [position.loss(whole, :loosened_definition)] } else { inner_losses }
+// themselves, one of them refers to a definition that did. The keyword gets a loss of its own,
+// since giving it up can let through a value that passes every check that its parts lost.
+fn obstacles(whole: Constraint, take losses: List<Loss>, position: Position) -> List<Loss> {
+  cause: Cause = losses.first()?.cause else :loosened_definition
+  losses.push(position.loss(whole, cause))
+  losses
 }

@@ -10,9 +10,9 @@ import ../model/value { Value }
 pub data Split { kept: Constraint, rest: Constraint, losses: List<Loss> }
 
 // A constraint that the target won't fully check. `path` leads to the values that it applies to.
-pub data Loss { path: Text, constraint: Constraint, cause: Cause }
+// The constraint is shared, since each choice that a loss is in passes a copy of it on.
+pub data Loss { path: Text, constraint: Frozen<Constraint>, cause: Cause }
 
-// A substitute would have gone past the target's max_growth.
 pub type Cause =
   | missing(Feature)
   | too_large            // A substitute would have gone past the target's max_growth.
