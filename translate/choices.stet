@@ -62,7 +62,7 @@ fn Fitter.fit_one(
   claim @is_fit(result, :one_of(branches))
 
   whole: Constraint = :one_of(branches)
-  own_loss = @own_loss(whole, position)
+  own_loss = @own_loss(whole)
   if not @has(:exclusive_alternatives) {
     if @listed(whole) is some(kept) { return Split.exact(kept) }
 
@@ -75,7 +75,7 @@ fn Fitter.fit_one(
   if splits.all(split => split.is_exact()) and @allows(kept) { return Split.exact(kept) }
 
   choice = @joined(branches, splits, position, edit budget)
-  losses = obstacles(whole, splits.flat_map(split => split.losses), position)
+  losses = obstacles(whole, splits.flat_map(split => split.losses))
   @made_exclusive(branches, choice, losses, position, edit budget)
 }
 
@@ -102,7 +102,7 @@ fn Fitter.made_exclusive(
 
   is_stopped_by_size = overlap is none and choice.is_exact() and @can_deny()
   reasons = if is_stopped_by_size {
-    [position.loss(whole, :too_large)]
+    [Loss.here(whole, :too_large)]
   } else {
     union(losses, choice.losses)
   }

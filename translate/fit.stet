@@ -14,7 +14,7 @@ import ./guesses
 import ./reasoner { Reasoner }
 import ./rewrite
 import ./rule_logic { verdict_by_kind }
-import ./split { Cause, Loss, Split, divides, path_to }
+import ./split { Cause, Loss, Split, divides, from_outside }
 
 // The target may refer to the first `reference_limit` definitions, and negate those in
 // `may_negate`.
@@ -28,7 +28,7 @@ pub data Fitter {
 
 // Where the fitting has got to. `depth` counts the substitutes that it's inside, and `unrolled`
 // counts those that wrote out a recursive definition.
-pub data Position { path: Text = "$", depth: Int = 0, unrolled: Int = 0 }
+pub data Position { depth: Int = 0, unrolled: Int = 0 }
 
 // How many more constraints the substitutes may have, in all.
 pub data Budget { left: Int }
@@ -42,13 +42,7 @@ fn Budget.spend(edit self, size: Int, position: Position) -> Bool {
   true
 }
 
-fn Position.loss(self, constraint: Constraint, cause: Cause) -> Loss {
-  Loss { path: @path, constraint: Frozen.of(constraint), cause }
-}
-
 fn Position.deeper(self) -> Position { Position { ..self, depth: @depth + 1 } }
-
-fn Position.at(self, place: Place) -> Position { Position { ..self, path: path_to(@path, place) } }
 
 pub spec fn Fitter.is_allowed(self, constraint: Constraint) -> Bool {
   is_supported(@target, @reference_limit, constraint) and is_monotone(constraint, @may_negate)
@@ -80,7 +74,7 @@ pub fn Fitter.fit(self, whole: Constraint, position: Position, edit budget: Budg
   if @allows(whole) { return Split.exact(whole) }
 
   match whole {
-    :rule(_) | :text(_) => @fit_plain(whole, position)
+    :rule(_) | :text(_) => @fit_plain(whole)
     :inside(place, inner) => @fit_inside(place, inner, position, edit budget)
     :all_of(parts) => @fit_all(parts, position, edit budget)
     :any_of(branches) => @fit_any(branches, position, edit budget)
@@ -89,15 +83,15 @@ pub fn Fitter.fit(self, whole: Constraint, position: Position, edit budget: Budg
     :conditional(test, yes, no) => @fit_conditional(test, yes, no, position, edit budget)
     :reference(_) => {
       lacking: Feature = if @has(:recursion) { :references } else { :recursion }
-      @fit_inlined(whole, [position.loss(whole, :missing(lacking))], position, edit budget)
+      @fit_inlined(whole, [Loss.here(whole, :missing(lacking))], position, edit budget)
     }
   }
 }
 
-fn Fitter.fit_plain(self, whole: Constraint, position: Position) -> Split {
+fn Fitter.fit_plain(self, whole: Constraint) -> Split {
   claim @is_fit(result, whole)
 
-  split = @loosened(whole, @own_loss(whole, position))
+  split = @loosened(whole, @own_loss(whole))
   if split.is_exact() { return split }
 
   Split.exact(@spelled(whole) else @as_ranges(whole) else return split)
@@ -139,11 +133,15 @@ fn Fitter.fit_inside(
   claim @is_fit(result, :inside(place, inner))
 
   if missing_at(@target, place) is some(feature) {
-    return @left_over(:inside(place, inner), :missing(feature), position)
+    return @left_over(:inside(place, inner), :missing(feature))
   }
 
-  Split { kept, rest, losses } = @fit(inner, position.at(place), edit budget)
-  Split { kept: inside(place, kept), rest: inside(place, rest), losses }
+  Split { kept, rest, losses } = @fit(inner, position, edit budget)
+  Split {
+    kept: inside(place, kept),
+    rest: inside(place, rest),
+    losses: from_outside(place, losses),
+  }
 }
 
 // Writes out the definitions that `whole` refers to directly, and fits that. If recursion has been
@@ -162,14 +160,14 @@ fn Fitter.fit_inlined(
   if unrolled > @target.max_unrolling { return @loosened(whole, losses) }
 
   size = whole.size() + references.sum(index => @reasoner.definitions[index].size())
-  if not budget.spend(size, position) { return @left_over(whole, :too_large, position) }
+  if not budget.spend(size, position) { return @left_over(whole, :too_large) }
 
   deeper = Position { ..position.deeper(), unrolled }
   @fit(rewrite.inlined(@reasoner.definitions, whole), deeper, edit budget)
 }
 
-fn Fitter.left_over(self, whole: Constraint, cause: Cause, position: Position) -> Split {
+fn Fitter.left_over(self, whole: Constraint, cause: Cause) -> Split {
   claim @is_fit(result, whole)
 
-  @loosened(whole, [position.loss(whole, cause)])
+  @loosened(whole, [Loss.here(whole, cause)])
 }

@@ -6,7 +6,7 @@ part of fit
 fn Fitter.flattened(self, whole: Constraint, position: Position, edit budget: Budget) -> Split {
   claim @is_fit(result, whole)
 
-  losses = @own_loss(whole, position)
+  losses = @own_loss(whole)
   if not whole.direct_references().is_empty() {
     return @restated(@fit_inlined(whole, losses, position, edit budget), whole, losses)
   }
@@ -22,7 +22,7 @@ fn Fitter.flattened(self, whole: Constraint, position: Position, edit budget: Bu
 
     inner = projected(whole, place)
     if inner.is_anything() or not budget.spend(inner.size(), position) { continue }
-    kept.push(inside(place, @fit(inner, position.at(place).deeper(), edit budget).kept))
+    kept.push(inside(place, @fit(inner, position.deeper(), edit budget).kept))
   }
 
   @restated(Split { kept: all_of(kept), rest: whole, losses: outline.losses }, whole, [])

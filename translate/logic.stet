@@ -9,14 +9,14 @@ fn Fitter.fit_negation(self, inner: Constraint, position: Position, edit budget:
 
   whole: Constraint = :negation(inner)
   opposite = rewrite.opposite(inner)
-  var losses = @own_loss(whole, position)
+  var losses = @own_loss(whole)
   if @has(:negation) or (opposite is none and @can_deny()) {
     split = @fit(inner, position, edit budget)
     if split.is_exact() and @spelled(negation(split.kept)) is some(kept) {
       return Split.exact(kept)
     }
 
-    losses = obstacles(whole, split.losses, position)
+    losses = obstacles(whole, split.losses)
   }
 
   if opposite is some(substitute) {
@@ -40,7 +40,7 @@ fn Fitter.fit_conditional(
   claim @is_fit(result, :conditional(test, yes, no))
 
   whole: Constraint = :conditional(test, yes, no)
-  var losses = @own_loss(whole, position)
+  var losses = @own_loss(whole)
   if @has(:conditionals) {
     asked = @fit(test, position, edit budget)
     if asked.is_exact() and asked.kept.refers_only_to(@may_negate) {
@@ -53,7 +53,7 @@ fn Fitter.fit_conditional(
       }
     }
 
-    losses = obstacles(whole, asked.losses, position)
+    losses = obstacles(whole, asked.losses)
   }
 
   @fit_instead(whole, rewrite.conditional_as_choice(test, yes, no), losses, position, edit budget)
@@ -71,9 +71,7 @@ fn Fitter.fit_instead(
   proved require @is_same(substitute, whole)
   claim @is_fit(result, whole)
 
-  if not budget.spend(substitute.size(), position) {
-    return @left_over(whole, :too_large, position)
-  }
+  if not budget.spend(substitute.size(), position) { return @left_over(whole, :too_large) }
 
   split = @fit(substitute, position.deeper(), edit budget)
   @restated(split, whole, losses)
@@ -103,16 +101,16 @@ fn is_about_logic(loss: Loss) -> Bool {
 }
 
 // Returns a loss for `whole` if the target lacks its keyword.
-fn Fitter.own_loss(self, whole: Constraint, position: Position) -> List<Loss> {
+fn Fitter.own_loss(self, whole: Constraint) -> List<Loss> {
   feature = missing_for(@target, whole) else return []
-  [position.loss(whole, :missing(feature))]
+  [Loss.here(whole, :missing(feature))]
 }
 
 // Says why a keyword that needs its parts to be exact couldn't be kept. If they lost nothing
 // themselves, one of them refers to a definition that did. The keyword gets a loss of its own,
 // since giving it up can let through a value that passes every check that its parts lost.
-fn obstacles(whole: Constraint, take losses: List<Loss>, position: Position) -> List<Loss> {
+fn obstacles(whole: Constraint, take losses: List<Loss>) -> List<Loss> {
   cause: Cause = losses.first()?.cause else :loosened_definition
-  losses.push(position.loss(whole, cause))
+  losses.push(Loss.here(whole, cause))
   losses
 }

@@ -9,9 +9,10 @@ import ../model/value { Value }
 
 pub data Split { kept: Constraint, rest: Constraint, losses: List<Loss> }
 
-// A constraint that the target won't fully check. `path` leads to the values that it applies to.
-// The constraint is shared, since each choice that a loss is in passes a copy of it on.
-pub data Loss { path: Text, constraint: Frozen<Constraint>, cause: Cause }
+// A constraint that the target won't fully check. `path` leads to the values that it applies to,
+// from the one that the split is about. The constraint is shared, since each choice that a loss is
+// in passes a copy of it on.
+pub data Loss { path: List<Place>, constraint: Frozen<Constraint>, cause: Cause }
 
 pub type Cause =
   | missing(Feature)
@@ -24,21 +25,34 @@ pub spec fn divides(split: Split, whole: Constraint, context: Context, value: Va
     == (holds(context, split.kept, value) and holds(context, split.rest, value))
 }
 
+// Returns a loss on the value itself.
+pub fn Loss.here(take constraint: Constraint, cause: Cause) -> Loss {
+  Loss { path: [], constraint: Frozen.of(constraint), cause }
+}
+
+// Returns the losses as they're seen from the value that has this place.
+pub fn from_outside(place: Place, take losses: List<Loss>) -> List<Loss> {
+  for edit loss in losses { loss.path.insert(0, place) }
+  losses
+}
+
 pub fn Split.exact(take kept: Constraint) -> Split { Split { kept, rest: anything(), losses: [] } }
 
 pub fn Split.is_exact(self) -> Bool { @rest.is_anything() }
 
-// Extends a path in the style of JSONPath, as in $.lines[*].price. A final ~ means a property's
+// Writes a path in the style of JSONPath, as in $.lines[*].price. A final ~ means a property's
 // name.
-pub fn path_to(path: Str, place: Place) -> Text {
+pub fn write_path(path: [Place]) -> Text { "$" + path.map(write_step).join("") }
+
+fn write_step(place: Place) -> Text {
   match place {
-    :item(at) => "{path}[{at}]"
-    :items_from(0) => "{path}[*]"
-    :items_from(start) => "{path}[{start}:]"
-    :property(name) if is_plain(name) => "{path}.{name}"
-    :property(name) => "{path}[{json.quote(name)}]"
-    :matching(_) | :other_properties(_, _) => "{path}.*"
-    :names => "{path}.*~"
+    :item(at) => "[{at}]"
+    :items_from(0) => "[*]"
+    :items_from(start) => "[{start}:]"
+    :property(name) if is_plain(name) => ".{name}"
+    :property(name) => "[{json.quote(name)}]"
+    :matching(_) | :other_properties(_, _) => ".*"
+    :names => ".*~"
   }
 }
 

@@ -10,7 +10,7 @@ import ./definitions {
 }
 import ./fit { Budget, Fitter, Position }
 import ./reasoner { Reasoner }
-import ./split { Cause, Loss, Split }
+import ./split { Cause, Loss, Split, write_path }
 
 // A range may be this many times longer than a list of its values, since `multipleOf` thins it out.
 const scanned_per_listed = 100
@@ -99,7 +99,7 @@ fn notes_on(weaker: Document, root: Split, definitions: [Split]) -> List<Note> {
 fn note_for(loss: Loss, take definition: Text?, names: [Text]) -> Note {
   Note {
     definition,
-    path: loss.path,
+    path: write_path(loss.path),
     check: writer.write_part(loss.constraint, names),
     cause: loss.cause,
   }
