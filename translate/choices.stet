@@ -89,6 +89,7 @@ fn Fitter.made_exclusive(
   edit budget: Budget,
 ) -> Split {
   proved require @is_fit(choice, :any_of(branches))
+  proved require gives_up(losses, :one_of(branches))
   claim @is_fit(result, :one_of(branches))
 
   whole: Constraint = :one_of(branches)

@@ -14,7 +14,7 @@ import ./guesses
 import ./reasoner { Reasoner }
 import ./rewrite
 import ./rule_logic { verdict_by_kind }
-import ./split { Cause, Loss, Split, divides, from_outside }
+import ./split { Cause, Loss, Split, divides, from_outside, gives_up, is_caught, reports }
 
 // The target may refer to the first `reference_limit` definitions, and negate those in
 // `may_negate`.
@@ -60,10 +60,13 @@ spec fn Fitter.is_same(self, one: Constraint, other: Constraint) -> Bool {
   }
 }
 
-// What every way of fitting promises: the target can take the kept half, and nothing is lost.
+// What every way of fitting promises: the target can take the kept half, nothing is lost, and
+// nothing is weakened silently.
 pub spec fn Fitter.is_fit(self, split: Split, whole: Constraint) -> Bool {
   @is_allowed(split.kept) and every context: Context, value: Value {
-    if extends(context, @reasoner.definitions) { divides(split, whole, context, value) }
+    if extends(context, @reasoner.definitions) {
+      divides(split, whole, context, value) and reports(split, whole, context, value)
+    }
   }
 }
 
@@ -89,6 +92,7 @@ pub fn Fitter.fit(self, whole: Constraint, position: Position, edit budget: Budg
 }
 
 fn Fitter.fit_plain(self, whole: Constraint) -> Split {
+  proved require missing_for(@target, whole) is not none
   claim @is_fit(result, whole)
 
   split = @loosened(whole, @own_loss(whole))
@@ -153,6 +157,7 @@ fn Fitter.fit_inlined(
   position: Position,
   edit budget: Budget,
 ) -> Split {
+  proved require gives_up(losses, whole)
   claim @is_fit(result, whole)
 
   references = whole.direct_references()

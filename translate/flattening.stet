@@ -6,7 +6,7 @@ part of fit
 fn Fitter.flattened(self, whole: Constraint, position: Position, edit budget: Budget) -> Split {
   claim @is_fit(result, whole)
 
-  losses = @own_loss(whole)
+  losses = [Loss.here(whole, :missing(:alternatives))]
   if not whole.direct_references().is_empty() {
     return @restated(@fit_inlined(whole, losses, position, edit budget), whole, losses)
   }

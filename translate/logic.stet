@@ -69,6 +69,7 @@ fn Fitter.fit_instead(
   edit budget: Budget,
 ) -> Split {
   proved require @is_same(substitute, whole)
+  proved require losses.is_empty() or gives_up(losses, whole)
   claim @is_fit(result, whole)
 
   if not budget.spend(substitute.size(), position) { return @left_over(whole, :too_large) }
@@ -80,6 +81,7 @@ fn Fitter.fit_instead(
 // Words the split of a substitute in terms of `whole`, which is what the schema's author wrote.
 fn Fitter.restated(self, take split: Split, whole: Constraint, losses: [Loss]) -> Split {
   proved require @is_fit(split, whole)
+  proved require losses.is_empty() or gives_up(losses, whole)
   claim @is_fit(result, whole)
 
   if split.is_exact() { return split }
@@ -94,7 +96,11 @@ fn Fitter.restated(self, take split: Split, whole: Constraint, losses: [Loss]) -
 }
 
 // The two often share losses, and keeping both copies would double them at each level of nesting.
-fn union(first: [Loss], second: [Loss]) -> List<Loss> { Set.of(first + second).keys() }
+fn union(first: [Loss], second: [Loss]) -> List<Loss> {
+  claim every loss in first { result.has(loss) }
+
+  Set.of(first + second).keys()
+}
 
 fn is_about_logic(loss: Loss) -> Bool {
   loss.cause is :missing(:alternatives | :negation | :conditionals)
@@ -102,6 +108,8 @@ fn is_about_logic(loss: Loss) -> Bool {
 
 // Returns a loss for `whole` if the target lacks its keyword.
 fn Fitter.own_loss(self, whole: Constraint) -> List<Loss> {
+  claim if missing_for(@target, whole) is not none { gives_up(result, whole) }
+
   feature = missing_for(@target, whole) else return []
   [Loss.here(whole, :missing(feature))]
 }
@@ -110,6 +118,8 @@ fn Fitter.own_loss(self, whole: Constraint) -> List<Loss> {
 // themselves, one of them refers to a definition that did. The keyword gets a loss of its own,
 // since giving it up can let through a value that passes every check that its parts lost.
 fn obstacles(whole: Constraint, take losses: List<Loss>) -> List<Loss> {
+  claim gives_up(result, whole)
+
   cause: Cause = losses.first()?.cause else :loosened_definition
   losses.push(Loss.here(whole, cause))
   losses

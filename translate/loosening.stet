@@ -5,6 +5,7 @@ part of fit
 
 // Keeps what's known to follow from `whole`, and leaves `whole` over unless that says all of it.
 fn Fitter.loosened(self, whole: Constraint, take losses: List<Loss>) -> Split {
+  proved require gives_up(losses, whole)
   claim @is_fit(result, whole)
 
   guessed = guesses.outline(@reasoner, whole, @target.max_listed)

@@ -3,7 +3,7 @@
 import json
 
 import ../model/constraint { Constraint, Place, anything }
-import ../model/meaning { Context, holds }
+import ../model/meaning { Context, found_at, holds }
 import ../model/target { Feature }
 import ../model/value { Value }
 
@@ -25,6 +25,33 @@ pub spec fn divides(split: Split, whole: Constraint, context: Context, value: Va
     == (holds(context, split.kept, value) and holds(context, split.rest, value))
 }
 
+// If the kept half lets a bad value through, one of the losses says what's wrong with it.
+pub spec fn reports(split: Split, whole: Constraint, context: Context, value: Value) -> Bool {
+  holds(context, whole, value)
+    or not holds(context, split.kept, value)
+    or is_caught(context, split.losses, value)
+}
+
+pub spec fn is_caught(context: Context, losses: [Loss], value: Value) -> Bool {
+  any loss in losses { fails_at(context, loss.path, loss.constraint, value) }
+}
+
+// The path leads to a part of the value that fails the check.
+pub spec fn fails_at(context: Context, path: [Place], check: Constraint, value: Value) -> Bool {
+  decreases path.size
+
+  if path.size == 0 { return not holds(context, check, value) }
+
+  any child in found_at(context.matcher, path[0], value) {
+    fails_at(context, path[1..], check, child)
+  }
+}
+
+// One of the losses is of all of `whole`, and so catches any value that fails it.
+pub spec fn gives_up(losses: [Loss], whole: Constraint) -> Bool {
+  any loss in losses { loss.path.size == 0 and loss.constraint.value == whole }
+}
+
 // Returns a loss on the value itself.
 pub fn Loss.here(take constraint: Constraint, cause: Cause) -> Loss {
   Loss { path: [], constraint: Frozen.of(constraint), cause }
@@ -32,6 +59,12 @@ pub fn Loss.here(take constraint: Constraint, cause: Cause) -> Loss {
 
 // Returns the losses as they're seen from the value that has this place.
 pub fn from_outside(place: Place, take losses: List<Loss>) -> List<Loss> {
+  claim every context: Context, value: Value {
+    every child in found_at(context.matcher, place, value) {
+      if is_caught(context, old losses, child) { is_caught(context, result, value) }
+    }
+  }
+
   for edit loss in losses { loss.path.insert(0, place) }
   losses
 }
