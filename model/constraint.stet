@@ -99,7 +99,34 @@ pub fn Constraint.first_text_check(self) -> TextCheck? {
 // Returns the definitions that this refers to, at any depth.
 // allow(may-not-terminate): it walks a tree.
 pub fn Constraint.references(self) -> List<Int> {
-  if self is :reference(index) { [index] } else { @parts().flat_map(part => part.references()) }
+  claim every index: Size {
+    if refers_to(self, index) { result.has(index) }
+  }
+
+  match self {
+    :rule(_) | :text(_) => []
+    :inside(_, inner) | :negation(inner) => inner.references()
+    :all_of(parts) | :any_of(parts) | :one_of(parts) => {
+      var found = List<Int>()
+      for part in parts { found.append(part.references()) }
+      found
+    }
+    :conditional(test, yes, no) => test.references() + yes.references() + no.references()
+    :reference(index) => [index]
+  }
+}
+
+pub spec fn refers_to(constraint: Constraint, definition: Int) -> Bool {
+  match constraint {
+    :rule(_) | :text(_) => false
+    :inside(_, inner) | :negation(inner) => refers_to(inner, definition)
+    :all_of(parts) | :any_of(parts) | :one_of(parts) => any part in parts {
+      refers_to(part, definition)
+    }
+    :conditional(test, yes, no) =>
+      refers_to(test, definition) or refers_to(yes, definition) or refers_to(no, definition)
+    :reference(index) => index == definition
+  }
 }
 
 // Returns the definitions that this applies to the value itself, and not to something inside it.

@@ -2,7 +2,7 @@
 
 import graph
 
-import ./constraint { Constraint, refers_within }
+import ./constraint { Constraint, refers_to, refers_within }
 import ./meaning { Context, Matcher, holds, is_ordered }
 import ./target { Target, is_supported }
 import ./value { Value }
@@ -42,7 +42,9 @@ pub fn Document.new(
   take names: List<Text>,
 ) -> Document {
   require names.size == definitions.size
-  claim result.root == old root and result.definitions == old definitions
+  claim result.root == old root
+    and result.definitions == old definitions
+    and result.names == old names
 
   defined = definitions.map(_ => true)
   if not root.refers_only_to(defined) { panic("the root refers to a missing definition") }
@@ -56,17 +58,52 @@ pub fn Document.new(
 
 // Marks the definitions that the root leads to.
 pub fn Document.used_definitions(self) -> List<Bool> {
-  // allow(slow-guard): it looks at each of the root's references once.
-  @reference_graph().reached(@root.references())
+  claim @is_enough(result)
+
+  var is_used = List.filled(@definitions.size, false), waiting = @root.references()
+
+  // allow(may-not-terminate): each definition adds to `waiting` at most once.
+  while waiting.pop() is some(next) {
+    invariant is_used.size == @definitions.size
+    invariant every index in 0..is_used.size {
+      if refers_to(@root, index) { is_used[index] or waiting.has(index) }
+    }
+
+    invariant every user in 0..is_used.size {
+      every index in 0..is_used.size {
+        if is_used[user] and refers_to(@definitions[user], index) {
+          is_used[index] or waiting.has(index)
+        }
+      }
+    }
+
+    if is_used[next] { continue }
+    is_used[next] = true
+    waiting.append(@definitions[next].references())
+  }
+
+  is_used
+}
+
+// Neither the root nor a marked definition refers to one that isn't marked.
+pub spec fn Document.is_enough(self, is_used: [Bool]) -> Bool {
+  is_used.size == @definitions.size
+    and avoids_unmarked(@root, is_used)
+    and every index in 0..is_used.size {
+      if is_used[index] { avoids_unmarked(@definitions[index], is_used) }
+    }
+}
+
+pub spec fn avoids_unmarked(constraint: Constraint, is_used: [Bool]) -> Bool {
+  every index in 0..is_used.size {
+    if refers_to(constraint, index) { is_used[index] }
+  }
 }
 
 // Marks the definitions that lead back to themselves.
 pub fn Document.recursive_definitions(self) -> List<Bool> {
-  @reference_graph().cycles().map(cycle => cycle is not none)
-}
-
-fn Document.reference_graph(self) -> graph.Graph {
-  graph.Graph.of_lists(@definitions.map(body => body.references()))
+  references = graph.Graph.of_lists(@definitions.map(body => body.references()))
+  references.cycles().map(cycle => cycle is not none)
 }
 
 // Adds a number to each name that an earlier one already has.
