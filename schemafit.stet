@@ -12,12 +12,13 @@ import ./model/document { Document }
 import ./model/meaning { Context, Matcher, is_ordered }
 import ./model/target as targets
 import ./model/value { Value }
+import ./translate/notes { explains }
 import ./translate/split
 import ./translate/translation
 
 pub type Target = targets.Target
 pub type Feature = targets.Feature
-pub type Note = translation.Note
+pub type Note = notes.Note
 pub type Cause = split.Cause
 pub type InvalidSchema = reader.InvalidSchema
 
@@ -74,6 +75,15 @@ pub fn Schema.translate(self, target: Target) -> Translation {
       result.residual.document.passes(json_value, matcher)
         and result.target.document.passes(json_value, matcher)
           == @document.passes(json_value, matcher)
+    }
+  }
+
+  // If the target lets a bad value through, a note leads to a part of it that fails the note's
+  // check.
+  claim every json_value: Value, matcher: Matcher {
+    if result.target.document.passes(json_value, matcher)
+        and not @document.passes(json_value, matcher) {
+      explains(result.notes, @document, result.target.document, matcher, json_value)
     }
   }
 

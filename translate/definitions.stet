@@ -13,7 +13,7 @@ import ../model/target { Target, is_supported }
 import ../model/value { Value, weight }
 import ./fit { Budget, Fitter, Position }
 import ./reasoner { Reasoner }
-import ./split { Split, divides }
+import ./split { Loss, Split, divides, reports }
 
 // A definition is exact if its own split is, and so is every definition that it leads to.
 pub data Fitted { splits: List<Split>, is_exact: List<Bool> }
@@ -23,7 +23,8 @@ pub fn reference_limit(target: Target, index: Size, count: Size) -> Size {
   if target.features.has(:recursion) { count } else { index }
 }
 
-// The target can take the kept half of the definition at `index`, and nothing of it is lost.
+// The target can take the kept half of the definition at `index`, and nothing of it is lost, or
+// weakened silently.
 pub spec fn is_fit_definition(
   target: Target,
   bodies: [Constraint],
@@ -37,7 +38,10 @@ pub spec fn is_fit_definition(
       split.kept,
     )
     and every context: Context, value: Value {
-      if extends(context, bodies) { divides(split, bodies[index], context, value) }
+      if extends(context, bodies) {
+        divides(split, bodies[index], context, value)
+          and reports(split, bodies[index], context, value)
+      }
     }
 }
 
@@ -57,7 +61,11 @@ pub fn fit_definitions(
   bodies = reasoner.definitions
   if not target.features.has(:references) {
     return Fitted {
-      splits: bodies.map(body => Split { kept: anything(), rest: body, losses: [] }),
+      splits: bodies.map(body => Split {
+        kept: anything(),
+        rest: body,
+        losses: [Loss.here(body, :missing(:references))],
+      }),
       is_exact: List.filled(bodies.size, false),
     }
   }

@@ -1,6 +1,5 @@
 // Fits a whole document to a target.
 
-import ../json_schema/writer
 import ../model/document { Document, unique_names }
 import ../model/meaning { Context, Matcher, extends }
 import ../model/target { Target }
@@ -9,26 +8,11 @@ import ./definitions {
   fit_definitions, gap_is_exact, has_leftovers, more_change_nothing, reference_limit, residual_of,
 }
 import ./fit { Budget, Fitter, Position }
+import ./notes { Note, explains, gap_is_noted, notes_on }
 import ./reasoner { Reasoner }
-import ./split { Cause, Loss, Split, write_path }
 
 // A range may be this many times longer than a list of its values, since `multipleOf` thins it out.
 const scanned_per_listed = 100
-
-// A place that was weakened. `path` leads to the values there, from the root or from a definition
-// of the target schema, and `check` is the JSON Schema that the target no longer fully checks.
-pub data Note { definition: Text?, path: Text, check: Text, cause: Cause }
-
-pub Note is Shown {
-  fn text(self) -> Text {
-    place = if @definition is some(name) { "{@path} in {name}" } else { @path }
-    match @cause {
-      :missing(feature) => "{place}: {@check} needs {feature.name}"
-      :too_large => "{place}: {@check} needs a larger max_growth"
-      :loosened_definition => "{place}: {@check} depends on a definition that was loosened"
-    }
-  }
-}
 
 pub data Outcome { target: Document, residual: Document, notes: List<Note> }
 
@@ -37,6 +21,12 @@ pub fn translate(document: Document, target: Target) -> Outcome {
   claim every value: Value, matcher: Matcher {
     document.passes(value, matcher)
       == (result.target.passes(value, matcher) and result.residual.passes(value, matcher))
+  }
+
+  claim every value: Value, matcher: Matcher {
+    if result.target.passes(value, matcher) and not document.passes(value, matcher) {
+      explains(result.notes, document, result.target, matcher, value)
+    }
   }
 
   reasoner = Reasoner {
@@ -79,28 +69,17 @@ pub fn translate(document: Document, target: Target) -> Outcome {
     gap_is_exact(weak, full, fitted.splits, fitted.is_exact, root.kept, value)
   }
 
-  notes = notes_on(weaker, root, fitted.splits)
-  Outcome { target: weaker, residual, notes }
-}
-
-// A substitute can repeat a constraint, so one place may have the same loss twice.
-fn notes_on(weaker: Document, root: Split, definitions: [Split]) -> List<Note> {
-  var notes = Set.of(root.losses.map(loss => note_for(loss, none, weaker.names)))
-  for index, is_used in weaker.used_definitions() {
-    if not is_used { continue }
-    for loss in definitions[index].losses {
-      notes.add(note_for(loss, weaker.names[index], weaker.names))
+  is_used = weaker.used_definitions()
+  notes = notes_on(root, fitted.splits, is_used, document.names)
+  prove every value: Value, matcher: Matcher {
+    if weaker.passes(value, matcher) and not document.passes(value, matcher) {
+      explains(notes, document, weaker, matcher, value)
     }
+  } by {
+    own = Context { definitions: document.definitions, matcher }
+    weak = Context { definitions: weaker.definitions, matcher }
+    gap_is_noted(notes, document.names, weak, own, fitted, is_used, root.kept, value)
   }
 
-  notes.keys()
-}
-
-fn note_for(loss: Loss, take definition: Text?, names: [Text]) -> Note {
-  Note {
-    definition,
-    path: write_path(loss.path),
-    check: writer.write_part(loss.constraint, names),
-    cause: loss.cause,
-  }
+  Outcome { target: weaker, residual, notes }
 }
