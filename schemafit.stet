@@ -113,9 +113,7 @@ pub NeedsMatcher is Shown {
 
 // Returns a validator for a schema that has no patterns or formats.
 pub fn Schema.validator(self) -> Validator fails NeedsMatcher {
-  for body in [@document.root] + @document.definitions {
-    if body.first_text_check() is some(check) { fail NeedsMatcher { check } }
-  }
+  if @document.first_text_check() is some(check) { fail NeedsMatcher { check } }
 
   @validator_with(matches_nothing)
 }

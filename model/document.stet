@@ -2,7 +2,7 @@
 
 import graph
 
-import ./constraint { Constraint, refers_to, refers_within }
+import ./constraint { Constraint, TextCheck, refers_to, refers_within }
 import ./meaning { Context, Matcher, holds, is_ordered }
 import ./target { Target, is_supported }
 import ./value { Value }
@@ -98,6 +98,17 @@ pub spec fn avoids_unmarked(constraint: Constraint, is_used: [Bool]) -> Bool {
   every index in 0..is_used.size {
     if refers_to(constraint, index) { is_used[index] }
   }
+}
+
+// Returns the first pattern or format that the root leads to. A residual carries all of the
+// original's definitions, whether or not it uses them.
+pub fn Document.first_text_check(self) -> TextCheck? {
+  if @root.first_text_check() is some(check) { return check }
+  for index, is_used in @used_definitions() {
+    if is_used and @definitions[index].first_text_check() is some(check) { return check }
+  }
+
+  none
 }
 
 // Marks the definitions that lead back to themselves.

@@ -1,5 +1,5 @@
 import json
-import schemafit { InvalidSchema, NeedsMatcher, Schema }
+import schemafit { InvalidSchema, NeedsMatcher, Schema, Target }
 
 import ./helpers { passes }
 
@@ -122,4 +122,14 @@ test "a pattern is never skipped for want of a matcher" {
   expect Schema.parse(`{"items": {"pattern": "a"}}`).validator() fails NeedsMatcher { .. }
   expect Schema.parse(`{"patternProperties": {"a": false}}`).validator() fails NeedsMatcher { .. }
   expect Schema.parse(`{"minimum": 1}`).validator().accepts("1")
+}
+
+test "a matcher is needed for the definitions that are used, and only for those" {
+  schema = Schema.parse(`{"maxLength": 1, "$ref": "#/$defs/a", "$defs": {"a": {"pattern": "a"}}}`)
+  translation = schema.translate(Target.without([:lengths]))
+  expect translation.target.validator() fails NeedsMatcher { check: :pattern("a") }
+  expect translation.residual.json() == `{"maxLength":1}`
+
+  residual = translation.residual.validator()
+  expect residual.accepts(`"b"`) and not residual.accepts(`"ab"`)
 }
