@@ -9,7 +9,7 @@ import ./json_schema/reader
 import ./json_schema/writer
 import ./model/constraint { Constraint }
 import ./model/document { Document }
-import ./model/meaning { Context, Matcher, is_ordered }
+import ./model/meaning { Context, Matcher, holds, is_ordered }
 import ./model/target as targets
 import ./model/value { Value }
 import ./translate/notes { explains }
@@ -99,6 +99,8 @@ pub fn Schema.translate(self, target: Target) -> Translation {
 pub type Validator { context: Context, root: Constraint }
   claim is_ordered(@context.definitions)
 
+spec fn Validator.passes(self, json_value: Value) -> Bool { holds(@context, @root, json_value) }
+
 // The schema has a pattern or a format, so it needs `validator_with`.
 pub data NeedsMatcher { check: TextCheck }
 
@@ -113,6 +115,15 @@ pub NeedsMatcher is Shown {
 
 // Returns a validator for a schema that has no patterns or formats.
 pub fn Schema.validator(self) -> Validator fails NeedsMatcher {
+  claim if fails { @document.has_text_check() }
+
+  // It gives the schema's own verdict, whatever patterns and formats mean. So none is skipped.
+  claim if succeeds {
+    every json_value: Value, matcher: Matcher {
+      result.passes(json_value) == @document.passes(json_value, matcher)
+    }
+  }
+
   if @document.first_text_check() is some(check) { fail NeedsMatcher { check } }
 
   @validator_with(matches_nothing)
@@ -123,6 +134,10 @@ fn matches_nothing(_check: TextCheck, _text: Str) -> Bool { false }
 
 // Returns a validator that asks `matches` whether a string meets a pattern or a format.
 pub fn Schema.validator_with(self, take matches: fn(TextCheck, Str) -> Bool) -> Validator {
+  claim every json_value: Value {
+    result.passes(json_value) == @document.passes(json_value, Matcher { matches: old matches })
+  }
+
   Validator {
     context: Context { definitions: @document.definitions, matcher: Matcher { matches } },
     root: @document.root,
@@ -132,5 +147,15 @@ pub fn Schema.validator_with(self, take matches: fn(TextCheck, Str) -> Bool) -> 
 // Says whether the value in a JSON text passes.
 pub fn Validator.accepts(self, source: Str, max_depth: Int = default_max_depth) -> Bool
     fails json.Error {
-  @context.accepts(@root, value.read(json.parse_with(source, json.Options { max_depth }).root()))
+  claim if parse_value(source, max_depth) returns json_value {
+    succeeds and result == @passes(json_value)
+  } else {
+    fails
+  }
+
+  @context.accepts(@root, parse_value(source, max_depth))
+}
+
+fn parse_value(source: Str, max_depth: Int) -> Value fails json.Error {
+  value.read(json.parse_with(source, json.Options { max_depth }).root())
 }

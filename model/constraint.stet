@@ -84,16 +84,34 @@ pub fn Constraint.size(self) -> Int {
 // Returns the first pattern or format in this constraint. References aren't followed.
 // allow(may-not-terminate): it walks a tree.
 pub fn Constraint.first_text_check(self) -> TextCheck? {
-  if self is :text(check) { return check }
-  if self is :inside(:matching(pattern) | :other_properties(_, [pattern, ..]), _) {
-    return :pattern(pattern)
-  }
+  claim (result is not none) == has_text_check(self)
 
-  for part in @parts() {
-    if part.first_text_check() is some(check) { return check }
-  }
+  match self {
+    :rule(_) | :reference(_) => none
+    :text(check) => check
+    :inside(:matching(pattern) | :other_properties(_, [pattern, ..]), _) => :pattern(pattern)
+    :inside(_, inner) | :negation(inner) => inner.first_text_check()
+    :all_of(parts) | :any_of(parts) | :one_of(parts) => {
+      for part in parts {
+        if part.first_text_check() is some(check) { return check }
+      }
 
-  none
+      none
+    }
+    :conditional(test, yes, no) =>
+      test.first_text_check() else yes.first_text_check() else no.first_text_check()
+  }
+}
+
+pub spec fn has_text_check(constraint: Constraint) -> Bool {
+  match constraint {
+    :rule(_) | :reference(_) => false
+    :text(_) | :inside(:matching(_), _) => true
+    :inside(:other_properties(_, patterns), inner) => patterns.size > 0 or has_text_check(inner)
+    :inside(_, inner) | :negation(inner) => has_text_check(inner)
+    :all_of(parts) | :any_of(parts) | :one_of(parts) => any part in parts { has_text_check(part) }
+    :conditional(test, yes, no) => has_text_check(test) or has_text_check(yes) or has_text_check(no)
+  }
 }
 
 // Returns the definitions that this refers to, at any depth.

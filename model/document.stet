@@ -2,10 +2,12 @@
 
 import graph
 
-import ./constraint { Constraint, TextCheck, refers_to, refers_within }
-import ./meaning { Context, Matcher, holds, is_ordered }
+import ./constraint {
+  Constraint, TextCheck, has_text_check, height, rank, refers_to, refers_within,
+}
+import ./meaning { Context, Matcher, found_at, holds, is_ordered }
 import ./target { Target, is_supported }
-import ./value { Value }
+import ./value { Value, weight }
 
 pub type Document {
   pub readonly root: Constraint,
@@ -103,12 +105,81 @@ pub spec fn avoids_unmarked(constraint: Constraint, is_used: [Bool]) -> Bool {
 // Returns the first pattern or format that the root leads to. A residual carries all of the
 // original's definitions, whether or not it uses them.
 pub fn Document.first_text_check(self) -> TextCheck? {
+  claim if result is not none { @has_text_check() }
+  claim if result is none {
+    every value: Value, one: Matcher, other: Matcher {
+      @passes(value, one) == @passes(value, other)
+    }
+  }
+
   if @root.first_text_check() is some(check) { return check }
-  for index, is_used in @used_definitions() {
-    if is_used and @definitions[index].first_text_check() is some(check) { return check }
+
+  is_used = @used_definitions()
+  for index, body in @definitions {
+    if is_used[index] and body.first_text_check() is some(check) { return check }
+  }
+
+  prove every value: Value, one: Matcher, other: Matcher {
+    @passes(value, one) == @passes(value, other)
+  } by {
+    matcher_is_unasked(
+      Context { definitions: @definitions, matcher: one },
+      Context { definitions: @definitions, matcher: other },
+      is_used,
+      @root,
+      value,
+    )
   }
 
   none
+}
+
+pub spec fn Document.has_text_check(self) -> Bool {
+  has_text_check(@root) or any body in @definitions { has_text_check(body) }
+}
+
+// Where there's no pattern or format to judge, it doesn't matter what they mean.
+proof fn matcher_is_unasked(
+  one: Context,
+  other: Context,
+  is_used: [Bool],
+  constraint: Constraint,
+  value: Value,
+) {
+  require one.definitions == other.definitions and is_used.size == one.definitions.size
+  require every index, body in one.definitions {
+    if is_used[index] { avoids_unmarked(body, is_used) and not has_text_check(body) }
+  }
+
+  require avoids_unmarked(constraint, is_used) and not has_text_check(constraint)
+  claim holds(one, constraint, value) == holds(other, constraint, value)
+  decreases (weight(value), rank(constraint), height(constraint))
+
+  match constraint {
+    :rule(_) | :text(_) => {}
+    :inside(place, inner) => {
+      prove every child in found_at(one.matcher, place, value)
+          + found_at(other.matcher, place, value) {
+        holds(one, inner, child) == holds(other, inner, child)
+      } by {
+        matcher_is_unasked(one, other, is_used, inner, child)
+      }
+    }
+    :all_of(parts) | :any_of(parts) | :one_of(parts) => {
+      prove every part in parts { holds(one, part, value) == holds(other, part, value) } by {
+        matcher_is_unasked(one, other, is_used, part, value)
+      }
+    }
+    :negation(inner) => matcher_is_unasked(one, other, is_used, inner, value)
+    :conditional(test, yes, no) => {
+      matcher_is_unasked(one, other, is_used, test, value)
+      matcher_is_unasked(one, other, is_used, yes, value)
+      matcher_is_unasked(one, other, is_used, no, value)
+    }
+    :reference(index) => if index < is_used.size and rank(one.definitions[index]) <= index {
+      matcher_is_unasked(one, other, is_used, one.definitions[index], value)
+    }
+  }
 }
 
 // Marks the definitions that lead back to themselves.

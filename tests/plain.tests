@@ -27,3 +27,16 @@ test "a plain validator finds that the written schemas keep the rules" (seed: In
     }
   }
 }
+
+test "a translated schema's own validator agrees with its JSON" (seed: Int) {
+  var sampler = Sampler(seed)
+  translation = Schema.parse(sampler.schema()).translate(sampler.target())
+  for schema in [translation.target, translation.residual] {
+    validator = schema.validator() catch _ { schema.validator_with(matches) }
+    written = Plain.of(schema.json())
+    for _ in 0..30 {
+      value = sampler.value()
+      expect validator.accepts(value) == written.accepts(value)
+    }
+  }
+}

@@ -133,3 +133,19 @@ test "a matcher is needed for the definitions that are used, and only for those"
   residual = translation.residual.validator()
   expect residual.accepts(`"b"`) and not residual.accepts(`"ab"`)
 }
+
+test "a value that can't be read gets no verdict" {
+  source = each("", "[1", "1 2", `{"a": 1, "a": 2}`, "1e99999999999")
+  expect Schema.parse("true").validator().accepts(source) fails json.Error { .. }
+}
+
+test "JSON may be 1,000 levels deep, unless the caller says otherwise" {
+  validator = Schema.parse("true").validator()
+  value = "[".repeat(1000) + "]".repeat(1000)
+  expect validator.accepts(value) and validator.accepts("[{value}]", max_depth: 1001)
+  expect validator.accepts("[{value}]") fails json.Error { .. }
+
+  source = `{"not":`.repeat(1001) + "true" + "}".repeat(1001)
+  expect Schema.parse(source) fails json.Error { .. }
+  expect Schema.parse(source, max_depth: 1001).json() == "false"
+}
