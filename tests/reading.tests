@@ -85,6 +85,8 @@ test "what isn't understood is refused, with its place" {
     (`{"exclusiveMinimum": true}`, "#/exclusiveMinimum"),
     (`{"multipleOf": 0}`, "#/multipleOf"),
     (`{"maxLength": -1}`, "#/maxLength"),
+    (`{"maxLength": 1e19}`, "#/maxLength"),
+    (`{"minimum": 1e2147483648}`, "#/minimum"),
     (`{"items": [true]}`, "#/items"),
     (`{"items": {"$id": "a"}}`, "#/items/$id"),
     (`{"$ref": "other.json"}`, "#/$ref"),
@@ -103,6 +105,39 @@ test "what isn't understood is refused, with its place" {
   }
 
   expect false
+}
+
+test "an unknown keyword is refused wherever a schema is read" {
+  (frame, place) = each(
+    (`{"properties": {"a": HERE}}`, "properties/a"),
+    (`{"patternProperties": {"a": HERE}}`, "patternProperties/a"),
+    (`{"additionalProperties": HERE}`, "additionalProperties"),
+    (`{"propertyNames": HERE}`, "propertyNames"),
+    (`{"dependentSchemas": {"a": HERE}}`, "dependentSchemas/a"),
+    (`{"prefixItems": [true, HERE]}`, "prefixItems/1"),
+    (`{"items": HERE}`, "items"),
+    (`{"contains": HERE}`, "contains"),
+    (`{"allOf": [false, HERE]}`, "allOf/1"),
+    (`{"anyOf": [true, HERE]}`, "anyOf/1"),
+    (`{"oneOf": [HERE]}`, "oneOf/0"),
+    (`{"not": HERE}`, "not"),
+    (`{"if": HERE}`, "if"),
+    (`{"if": true, "then": HERE}`, "then"),
+    (`{"if": true, "else": HERE}`, "else"),
+    (`{"$ref": "#/definitions/a", "definitions": {"a": HERE}}`, "definitions/a"),
+  )
+  keywords: List<Text> = [
+    "minContains", "maxContains", "unevaluatedItems", "unevaluatedProperties", "dependencies",
+    "additionalItems", "$anchor", "$dynamicRef", "$schema", "nullable", "Type", "x",
+  ]
+  for keyword in keywords {
+    source = frame.replace("HERE", `{"KEYWORD": false}`.replace("KEYWORD", keyword))
+    pointer = "#/{place}/{keyword}"
+    expect Schema.parse(source) fails InvalidSchema {
+      pointer,
+      reason: "isn't a keyword that this package understands",
+    }
+  }
 }
 
 // By draft 7, the first of these accepts [0] and rejects ["a"], and the others accept everything.

@@ -40,6 +40,13 @@ test "other constraints thin a list out" {
   expect exactly(`{"type":"integer","minimum":2,"maximum":1}`, target) == "false"
 }
 
+test "a range is only thinned out if it's at most 100 times the limit" {
+  target = Target { features: [:enums], max_listed: 2 }
+  source = `{"type":"integer","minimum":1,"maximum":LAST,"multipleOf":150}`
+  expect exactly(source.replace("LAST", "200"), target) == `{"enum":[150]}`
+  expect translated(source.replace("LAST", "201"), target).0 == "true"
+}
+
 test "a run of values becomes a range" {
   expect exactly(`{"enum":[3,1,2]}`, Target { features: [:types, :ranges] })
     == `{"type":"integer","minimum":1,"maximum":3}`
