@@ -1,17 +1,70 @@
 // Chooses the keywords that a constraint is written with.
 
-import ../model/combine { all_of }
-import ../model/constraint { Constraint, Place }
+import ../model/combine { all_of, conjuncts }
+import ../model/constraint { Constraint, Place, refers_to }
 import ../model/document { Document }
-import ./layout { Group, Layout, Named, Object, Outline }
+import ../model/target { Target, is_supported, missing_at }
+import ./layout { Group, Layout, Named, Object, Outline, all_use_only, group_uses_only, uses_only }
 
 // The constraints on each place inside a value that have yet to be laid out.
 type Places = Map<Place, List<Constraint>>
 
+spec fn are_supported(target: Target, limit: Int, places: Places) -> Bool {
+  every place, constraints in places {
+    missing_at(target, place) is none
+      and every each in constraints { is_supported(target, limit, each) }
+  }
+}
+
+// The layout needs nothing of a target that the constraint doesn't.
+spec fn stands_for(layout: Layout, constraint: Constraint) -> Bool {
+  every target: Target, limit: Size {
+    if is_supported(target, limit, constraint) { uses_only(target, limit, layout) }
+  }
+}
+
+proof fn reference_needs_feature(target: Target, limit: Int, constraint: Constraint, index: Int) {
+  claim if is_supported(target, limit, constraint) and refers_to(constraint, index) {
+    target.features.has(:references)
+  }
+
+  match constraint {
+    :rule(_) | :text(_) | :reference(_) => {}
+    :inside(_, inner) | :negation(inner) => reference_needs_feature(target, limit, inner, index)
+    :all_of(parts) | :any_of(parts) | :one_of(parts) => if parts.first_where(
+      part => refers_to(part, index)
+    ) is some(part) {
+      reference_needs_feature(target, limit, part, index)
+    }
+    :conditional(test, yes, no) => {
+      reference_needs_feature(target, limit, test, index)
+      reference_needs_feature(target, limit, yes, index)
+      reference_needs_feature(target, limit, no, index)
+    }
+  }
+}
+
 // Definitions that the root doesn't lead to are left out.
 pub fn outline(document: Document) -> Outline {
+  claim every target: Target {
+    if document.suits(target) { result.suits(target) }
+  }
+
+  prove every target: Target, index: Int {
+    if document.suits(target) and refers_to(document.root, index) {
+      target.features.has(:references)
+    }
+  } by {
+    reference_needs_feature(target, document.definitions.size, document.root, index)
+  }
+
   var definitions = List<Layout?>()
-  for index, is_used in document.used_definitions() {
+  marks = document.used_definitions()
+  for index, is_used in marks {
+    invariant definitions.size == index and every at in 0..index {
+      if definitions[at] is some(body) { marks[at] and stands_for(body, document.definitions[at]) }
+    }
+
     definitions.push(if is_used { lay_out(document.definitions[index]) } else { none })
   }
 
@@ -20,10 +73,20 @@ pub fn outline(document: Document) -> Outline {
 
 // allow(may-not-terminate): it walks a tree.
 pub fn lay_out(constraint: Constraint) -> Layout {
+  claim stands_for(result, constraint)
+
   if constraint.is_anything() { return :boolean(true) }
 
   var groups = List<Group>(), required = Set<Text>(), places = Places()
-  for part in constraint.conjuncts() {
+  for part in conjuncts(constraint) {
+    invariant every target: Target, limit: Size {
+      if is_supported(target, limit, constraint) {
+        all_use_only(target, limit, groups)
+          and are_supported(target, limit, places)
+          and (required.size == 0 or target.features.has(:required))
+      }
+    }
+
     match part {
       :rule(:required(name)) => required.add(name)
       :inside(place, inner) => places.get_or_insert(place, []).push(inner)
@@ -41,6 +104,11 @@ pub fn lay_out(constraint: Constraint) -> Layout {
 }
 
 fn group_of(part: Constraint) -> Group {
+  proved require part is not :any_of([])
+  claim every target: Target, limit: Size {
+    if is_supported(target, limit, part) { group_uses_only(target, limit, result) }
+  }
+
   match part {
     :rule(rule) => :rule(rule)
     :text(check) => :text(check)
@@ -53,17 +121,36 @@ fn group_of(part: Constraint) -> Group {
   }
 }
 
-fn each_laid_out(parts: [Constraint]) -> List<Layout> { parts.map(part => lay_out(part)) }
+fn each_laid_out(parts: [Constraint]) -> List<Layout> {
+  claim result.size == parts.size
+    and every at in 0..parts.size { stands_for(result[at], parts[at]) }
+
+  parts.map(part => lay_out(part))
+}
 
 fn branch(constraint: Constraint) -> Layout? {
+  claim if result is some(layout) { stands_for(layout, constraint) }
+
   if constraint.is_anything() { none } else { lay_out(constraint) }
 }
 
 // `items` and `additionalProperties` apply to what the keyword beside them doesn't list. So each
 // gets exactly the list that it was read with, and any other place is left for `open_groups`.
 fn closed_groups(edit places: Places) -> List<Group> {
+  claim every target: Target, limit: Size {
+    if are_supported(target, limit, old places) {
+      are_supported(target, limit, places) and all_use_only(target, limit, result)
+    }
+  }
+
   var groups = List<Group>()
   for place in places.keys() {
+    invariant every target: Target, limit: Size {
+      if are_supported(target, limit, old places) {
+        are_supported(target, limit, places) and all_use_only(target, limit, groups)
+      }
+    }
+
     if closed_group(edit places, place) is some(group) { groups.push(group) }
   }
 
@@ -71,6 +158,13 @@ fn closed_groups(edit places: Places) -> List<Group> {
 }
 
 fn closed_group(edit places: Places, place: Place) -> Group? {
+  claim every target: Target, limit: Size {
+    if are_supported(target, limit, old places) and missing_at(target, place) is none {
+      are_supported(target, limit, places)
+        and if result is some(group) { group_uses_only(target, limit, group) } else { true }
+    }
+  }
+
   match place {
     :items_from(start) => {
       prefix = take_places(edit places, first_items(start))
@@ -86,8 +180,20 @@ fn closed_group(edit places: Places, place: Place) -> Group? {
 }
 
 fn open_groups(take places: Places) -> List<Group> {
+  claim every target: Target, limit: Size {
+    if are_supported(target, limit, old places) { all_use_only(target, limit, result) }
+  }
+
   var item_count: Size = 0, names = List<Text>(), patterns = List<Text>()
   for place, constraints in places {
+    invariant every target: Target, limit: Size {
+      if are_supported(target, limit, places) {
+        (item_count == 0 or target.features.has(:tuples))
+          and (names.size == 0 or target.features.has(:properties))
+          and (patterns.size == 0 or target.features.has(:pattern_properties))
+      }
+    }
+
     if constraints.is_empty() { continue }
     if place is :item(at) { item_count = max(item_count, at + 1) }
     if place is :property(name) { names.push(name) }
@@ -110,12 +216,29 @@ fn open_groups(take places: Places) -> List<Group> {
 fn first_items(count: Size) -> List<Place> { List.filled_by(count, at => Place.item(at)) }
 
 fn take_properties(edit places: Places, names: List<Text>, patterns: List<Text>) -> (Named, Named) {
+  claim result.0.names == names and result.1.names == patterns
+  claim every target: Target, limit: Size {
+    if are_supported(target, limit, old places) {
+      are_supported(target, limit, places)
+        and (every each in result.0.schemas { uses_only(target, limit, each) })
+        and every each in result.1.schemas { uses_only(target, limit, each) }
+    }
+  }
+
   by_name = take_places(edit places, names.map(name => Place.property(name)))
   by_pattern = take_places(edit places, patterns.map(pattern => Place.matching(pattern)))
   (Named { names, schemas: by_name }, Named { names: patterns, schemas: by_pattern })
 }
 
 fn take_places(edit places: Places, wanted: [Place]) -> List<Layout> {
+  claim result.size == wanted.size
+  claim every target: Target, limit: Size {
+    if are_supported(target, limit, old places) {
+      are_supported(target, limit, places)
+        and every each in result { uses_only(target, limit, each) }
+    }
+  }
+
   var schemas = List<Layout>()
   for place in wanted { schemas.push(take_place(edit places, place)) }
   schemas
@@ -123,6 +246,12 @@ fn take_places(edit places: Places, wanted: [Place]) -> List<Layout> {
 
 // Lays out the constraints on a place, and clears them so that they aren't written twice.
 fn take_place(edit places: Places, place: Place) -> Layout {
+  claim every target: Target, limit: Size {
+    if are_supported(target, limit, old places) {
+      are_supported(target, limit, places) and uses_only(target, limit, result)
+    }
+  }
+
   edit constraints = places.get(place) else return :boolean(true)
   lay_out(all_of(replace(edit constraints, [])))
 }

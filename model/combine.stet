@@ -43,6 +43,25 @@ pub fn all_of(take parts: List<Constraint>) -> Constraint {
   if kept.size == 1 { kept.remove(0) } else { :all_of(kept) }
 }
 
+// Returns the constraints that must all pass for `whole` to. None of them is an `all_of`.
+// allow(may-not-terminate): it walks a tree.
+pub fn conjuncts(whole: Constraint) -> List<read Constraint> {
+  claim every target: Target, limit: Size {
+    if is_supported(target, limit, whole) {
+      every part in result { is_supported(target, limit, part) }
+    }
+  }
+
+  var found = List<read Constraint>()
+  if whole is :all_of(parts) {
+    for part in parts { found.append(conjuncts(part)) }
+  } else {
+    found.push(whole)
+  }
+
+  found
+}
+
 pub fn any_of(take parts: List<Constraint>) -> Constraint {
   claim every context: Context, value: Value {
     holds(context, result, value) == any part in old parts { holds(context, part, value) }

@@ -58,19 +58,6 @@ pub fn Constraint.parts(self) -> List<read Constraint> {
   parts
 }
 
-// Returns the constraints that must all pass for this one to. None of them is an `all_of`.
-// allow(may-not-terminate): it walks a tree.
-pub fn Constraint.conjuncts(self) -> List<read Constraint> {
-  var found = List<read Constraint>()
-  if self is :all_of(parts) {
-    for part in parts { found.append(part.conjuncts()) }
-  } else {
-    found.push(self)
-  }
-
-  found
-}
-
 // Counts the constraints in this one, and the values that they list.
 // allow(may-not-terminate): it walks a tree.
 pub fn Constraint.size(self) -> Int {
@@ -117,9 +104,7 @@ pub spec fn has_text_check(constraint: Constraint) -> Bool {
 // Returns the definitions that this refers to, at any depth.
 // allow(may-not-terminate): it walks a tree.
 pub fn Constraint.references(self) -> List<Int> {
-  claim every index: Size {
-    if refers_to(self, index) { result.has(index) }
-  }
+  claim every index: Int { result.has(index) == refers_to(self, index) }
 
   match self {
     :rule(_) | :text(_) => []

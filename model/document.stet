@@ -61,12 +61,19 @@ pub fn Document.new(
 // Marks the definitions that the root leads to.
 pub fn Document.used_definitions(self) -> List<Bool> {
   claim @is_enough(result)
+  claim if result.has(true) {
+    any index: Int { refers_to(@root, index) }
+  }
 
   var is_used = List.filled(@definitions.size, false), waiting = @root.references()
 
   // allow(may-not-terminate): each definition adds to `waiting` at most once.
   while waiting.pop() is some(next) {
     invariant is_used.size == @definitions.size
+    invariant if is_used.has(true) or waiting.size > 0 {
+      any index: Int { refers_to(@root, index) }
+    }
+
     invariant every index in 0..is_used.size {
       if refers_to(@root, index) { is_used[index] or waiting.has(index) }
     }

@@ -1,7 +1,7 @@
 // Proposes simple constraints that may follow from a richer one. Nothing here has to be right,
 // since the reasoner checks each guess before it's used.
 
-import ../model/combine { all_of, any_of }
+import ../model/combine { all_of, any_of, conjuncts }
 import ../model/constraint { Constraint, Place, nothing }
 import ../model/number { Number }
 import ../model/rule { Bound, Measure, Rule, Type, covers }
@@ -53,7 +53,7 @@ pub fn listing(reasoner: Reasoner, whole: Constraint, max_listed: Size) -> Const
 pub fn merged(reasoner: Reasoner, choice: Constraint) -> Constraint {
   var parts: List<Constraint> = [possible_types(reasoner, choice)]
   for branch in choice.parts() {
-    for part in branch.conjuncts() {
+    for part in conjuncts(branch) {
       if part is not :rule(:types(_) | :values(_)) { parts.push(part) }
     }
   }
