@@ -3,8 +3,14 @@
 import ../model/combine { all_of, conjuncts }
 import ../model/constraint { Constraint, Place, refers_to }
 import ../model/document { Document }
+import ../model/meaning { Context, found_at, holds }
+import ../model/rule { satisfies }
+import ../model/value { Value }
 import ../model/target { Target, is_supported, missing_at }
-import ./layout { Group, Layout, Named, Object, Outline, all_use_only, group_uses_only, uses_only }
+import ./layout {
+  Group, Layout, Named, Object, Outline, accepts, accepts_at, all_accept, all_use_only,
+  group_accepts, group_uses_only, uses_only,
+}
 
 // The constraints on each place inside a value that have yet to be laid out.
 type Places = Map<Place, List<Constraint>>
@@ -16,11 +22,28 @@ spec fn are_supported(target: Target, limit: Int, places: Places) -> Bool {
   }
 }
 
-// The layout needs nothing of a target that the constraint doesn't.
-spec fn stands_for(layout: Layout, constraint: Constraint) -> Bool {
-  every target: Target, limit: Size {
-    if is_supported(target, limit, constraint) { uses_only(target, limit, layout) }
+spec fn all_hold(context: Context, places: Places, value: Value) -> Bool {
+  every place, constraints in places { hold_at(context, place, constraints, value) }
+}
+
+spec fn hold_at(context: Context, place: Place, constraints: [Constraint], value: Value) -> Bool {
+  every child in found_at(context.matcher, place, value) {
+    every each in constraints { holds(context, each, child) }
   }
+}
+
+spec fn is_waiting(places: Places, place: Place) -> Bool {
+  places.get(place) is some(constraints) and constraints.size > 0
+}
+
+// The layout accepts just what the constraint does, and needs no more of a target.
+pub spec fn stands_for(layout: Layout, constraint: Constraint) -> Bool {
+  (every context: Context, value: Value {
+    accepts(context, layout, value) == holds(context, constraint, value)
+  })
+    and every target: Target, limit: Size {
+      if is_supported(target, limit, constraint) { uses_only(target, limit, layout) }
+    }
 }
 
 proof fn reference_needs_feature(target: Target, limit: Int, constraint: Constraint, index: Int) {
@@ -46,6 +69,12 @@ proof fn reference_needs_feature(target: Target, limit: Int, constraint: Constra
 
 // Definitions that the root doesn't lead to are left out.
 pub fn outline(document: Document) -> Outline {
+  claim stands_for(result.root, document.root)
+    and result.definitions.size == document.definitions.size
+  claim every index, written in result.definitions {
+    if written is some(body) { stands_for(body, document.definitions[index]) }
+  }
+
   claim every target: Target {
     if document.suits(target) { result.suits(target) }
   }
@@ -78,7 +107,15 @@ pub fn lay_out(constraint: Constraint) -> Layout {
   if constraint.is_anything() { return :boolean(true) }
 
   var groups = List<Group>(), required = Set<Text>(), places = Places()
-  for part in conjuncts(constraint) {
+  parts = conjuncts(constraint)
+  for at, part in parts {
+    invariant every context: Context, value: Value {
+      (every done in parts[..at] { holds(context, done, value) })
+        == (all_accept(context, groups, value)
+          and all_hold(context, places, value)
+          and every name in required { satisfies(value, :required(name)) })
+    }
+
     invariant every target: Target, limit: Size {
       if is_supported(target, limit, constraint) {
         all_use_only(target, limit, groups)
@@ -104,7 +141,11 @@ pub fn lay_out(constraint: Constraint) -> Layout {
 }
 
 fn group_of(part: Constraint) -> Group {
-  proved require part is not :any_of([])
+  proved require part is not :any_of([]) | :one_of([])
+  claim every context: Context, value: Value {
+    group_accepts(context, result, value) == holds(context, part, value)
+  }
+
   claim every target: Target, limit: Size {
     if is_supported(target, limit, part) { group_uses_only(target, limit, result) }
   }
@@ -129,7 +170,11 @@ fn each_laid_out(parts: [Constraint]) -> List<Layout> {
 }
 
 fn branch(constraint: Constraint) -> Layout? {
-  claim if result is some(layout) { stands_for(layout, constraint) }
+  claim if result is some(layout) {
+    stands_for(layout, constraint)
+  } else {
+    constraint.is_anything()
+  }
 
   if constraint.is_anything() { none } else { lay_out(constraint) }
 }
@@ -137,6 +182,15 @@ fn branch(constraint: Constraint) -> Layout? {
 // `items` and `additionalProperties` apply to what the keyword beside them doesn't list. So each
 // gets exactly the list that it was read with, and any other place is left for `open_groups`.
 fn closed_groups(edit places: Places) -> List<Group> {
+  claim every place: Place {
+    if is_waiting(places, place) { place is :item(_) | :property(_) | :matching(_) }
+  }
+
+  claim every context: Context, value: Value {
+    all_hold(context, old places, value)
+      == (all_hold(context, places, value) and all_accept(context, result, value))
+  }
+
   claim every target: Target, limit: Size {
     if are_supported(target, limit, old places) {
       are_supported(target, limit, places) and all_use_only(target, limit, result)
@@ -144,7 +198,19 @@ fn closed_groups(edit places: Places) -> List<Group> {
   }
 
   var groups = List<Group>()
-  for place in places.keys() {
+  keys = places.keys()
+  for at, place in keys {
+    invariant every other: Place {
+      if is_waiting(places, other) {
+        other is :item(_) | :property(_) | :matching(_) or keys[at..].has(other)
+      }
+    }
+
+    invariant every context: Context, value: Value {
+      all_hold(context, old places, value)
+        == (all_hold(context, places, value) and all_accept(context, groups, value))
+    }
+
     invariant every target: Target, limit: Size {
       if are_supported(target, limit, old places) {
         are_supported(target, limit, places) and all_use_only(target, limit, groups)
@@ -158,6 +224,17 @@ fn closed_groups(edit places: Places) -> List<Group> {
 }
 
 fn closed_group(edit places: Places, place: Place) -> Group? {
+  claim result is none or not is_waiting(places, place)
+  claim every other: Place {
+    is_waiting(old places, other) or not is_waiting(places, other)
+  }
+
+  claim every context: Context, value: Value {
+    all_hold(context, old places, value)
+      == (all_hold(context, places, value)
+        and if result is some(group) { group_accepts(context, group, value) } else { true })
+  }
+
   claim every target: Target, limit: Size {
     if are_supported(target, limit, old places) and missing_at(target, place) is none {
       are_supported(target, limit, places)
@@ -180,12 +257,28 @@ fn closed_group(edit places: Places, place: Place) -> Group? {
 }
 
 fn open_groups(take places: Places) -> List<Group> {
+  proved require every place: Place {
+    if is_waiting(places, place) { place is :item(_) | :property(_) | :matching(_) }
+  }
+
+  claim every context: Context, value: Value {
+    all_accept(context, result, value) == all_hold(context, old places, value)
+  }
+
   claim every target: Target, limit: Size {
     if are_supported(target, limit, old places) { all_use_only(target, limit, result) }
   }
 
   var item_count: Size = 0, names = List<Text>(), patterns = List<Text>()
   for place, constraints in places {
+    invariant every done: Place {
+      if is_waiting(places, done) and not _rest.has(done) {
+        (done is :item(at) and at < item_count)
+          or (done is :property(name) and names.has(name))
+          or (done is :matching(pattern) and patterns.has(pattern))
+      }
+    }
+
     invariant every target: Target, limit: Size {
       if are_supported(target, limit, places) {
         (item_count == 0 or target.features.has(:tuples))
@@ -210,12 +303,34 @@ fn open_groups(take places: Places) -> List<Group> {
     groups.push(:properties(by_name, by_pattern, none))
   }
 
+  prove every place: Place { not is_waiting(places, place) }
+  prove every context: Context, value: Value { all_hold(context, places, value) }
   groups
 }
 
-fn first_items(count: Size) -> List<Place> { List.filled_by(count, at => Place.item(at)) }
+fn first_items(count: Size) -> List<Place> {
+  claim every place: Place { result.has(place) == (place is :item(at) and at < count) }
+
+  items = List.filled_by(count, at => Place.item(at))
+  prove every at in 0..count { items[at] == :item(at) }
+  items
+}
 
 fn take_properties(edit places: Places, names: List<Text>, patterns: List<Text>) -> (Named, Named) {
+  claim every other: Place {
+    if is_waiting(places, other) {
+      is_waiting(old places, other)
+        and not (other is :property(name) and names.has(name))
+        and not (other is :matching(pattern) and patterns.has(pattern))
+    }
+  }
+
+  claim every context: Context, value: Value {
+    all_hold(context, old places, value)
+      == (all_hold(context, places, value)
+        and group_accepts(context, :properties(result.0, result.1, none), value))
+  }
+
   claim result.0.names == names and result.1.names == patterns
   claim every target: Target, limit: Size {
     if are_supported(target, limit, old places) {
@@ -231,6 +346,16 @@ fn take_properties(edit places: Places, names: List<Text>, patterns: List<Text>)
 }
 
 fn take_places(edit places: Places, wanted: [Place]) -> List<Layout> {
+  claim every other: Place {
+    is_waiting(places, other) == (is_waiting(old places, other) and not wanted.has(other))
+  }
+
+  claim every context: Context, value: Value {
+    all_hold(context, old places, value)
+      == (all_hold(context, places, value)
+        and every at in 0..wanted.size { accepts_at(context, wanted[at], result[at], value) })
+  }
+
   claim result.size == wanted.size
   claim every target: Target, limit: Size {
     if are_supported(target, limit, old places) {
@@ -240,12 +365,35 @@ fn take_places(edit places: Places, wanted: [Place]) -> List<Layout> {
   }
 
   var schemas = List<Layout>()
-  for place in wanted { schemas.push(take_place(edit places, place)) }
+  for done, place in wanted {
+    invariant schemas.size == done
+    invariant every other: Place {
+      is_waiting(places, other) == (is_waiting(old places, other) and not wanted[..done].has(other))
+    }
+
+    invariant every context: Context, value: Value {
+      all_hold(context, old places, value)
+        == (all_hold(context, places, value)
+          and every at in 0..done { accepts_at(context, wanted[at], schemas[at], value) })
+    }
+
+    schemas.push(take_place(edit places, place))
+  }
+
   schemas
 }
 
 // Lays out the constraints on a place, and clears them so that they aren't written twice.
 fn take_place(edit places: Places, place: Place) -> Layout {
+  claim every other: Place {
+    is_waiting(places, other) == (is_waiting(old places, other) and other != place)
+  }
+
+  claim every context: Context, value: Value {
+    all_hold(context, old places, value)
+      == (all_hold(context, places, value) and accepts_at(context, place, result, value))
+  }
+
   claim every target: Target, limit: Size {
     if are_supported(target, limit, old places) {
       are_supported(target, limit, places) and uses_only(target, limit, result)

@@ -1,8 +1,10 @@
 // A schema as it will be written: which keywords there are, and which object each one is in.
 
-import ../model/constraint { TextCheck }
-import ../model/rule { Measure, Rule, Side }
-import ../model/target { Target, missing_for }
+import ../model/constraint { Place, TextCheck }
+import ../model/meaning { Context, found_at, holds }
+import ../model/rule { Measure, Rule, Side, satisfies }
+import ../model/target { Feature, Target, missing_for }
+import ../model/value { Value }
 
 pub type Layout = boolean(Bool) | object(Object)
 
@@ -61,34 +63,36 @@ pub spec fn group_uses_only(target: Target, limit: Int, group: Group) -> Bool {
     :required(_) => features.has(:required)
     :text(:pattern(_)) => features.has(:patterns)
     :text(:format(_)) => features.has(:formats)
-    :items(prefix, rest) => (prefix.size == 0 or features.has(:tuples))
-      and (every part in prefix { uses_only(target, limit, part) })
-      and (if rest is some(part) {
-        features.has(:items) and uses_only(target, limit, part)
-      } else {
-        true
-      })
-    :properties(by_name, by_pattern, rest) => (by_name.names.size == 0 or features.has(:properties))
-      and (by_pattern.names.size == 0 or features.has(:pattern_properties))
-      and (every part in by_name.schemas { uses_only(target, limit, part) })
-      and (every part in by_pattern.schemas { uses_only(target, limit, part) })
-      and (if rest is some(part) {
-        features.has(:additional_properties) and uses_only(target, limit, part)
-      } else {
-        true
-      })
+    :items(prefix, rest) => list_uses_only(target, limit, :tuples, prefix)
+      and optional_uses_only(target, limit, :items, rest)
+    :properties(by_name, by_pattern, rest) => list_uses_only(
+      target, limit, :properties, by_name.schemas,
+    )
+      and list_uses_only(target, limit, :pattern_properties, by_pattern.schemas)
+      and optional_uses_only(target, limit, :additional_properties, rest)
     :property_names(inner) => features.has(:property_names) and uses_only(target, limit, inner)
     :all_of(parts) => every part in parts { uses_only(target, limit, part) }
-    :any_of(parts) => features.has(:alternatives)
-      and every part in parts { uses_only(target, limit, part) }
-    :one_of(parts) => features.has(:exclusive_alternatives)
-      and every part in parts { uses_only(target, limit, part) }
+    :any_of(parts) => list_uses_only(target, limit, :alternatives, parts)
+    :one_of(parts) => list_uses_only(target, limit, :exclusive_alternatives, parts)
     :negation(inner) => features.has(:negation) and uses_only(target, limit, inner)
     :conditional(test, yes, no) => features.has(:conditionals)
       and uses_only(target, limit, test)
-      and (if yes is some(part) { uses_only(target, limit, part) } else { true })
-      and (if no is some(part) { uses_only(target, limit, part) } else { true })
+      and optional_uses_only(target, limit, :conditionals, yes)
+      and optional_uses_only(target, limit, :conditionals, no)
     :reference(index) => features.has(:references) and index < limit
+  }
+}
+
+spec fn list_uses_only(target: Target, limit: Int, needed: Feature, parts: [Layout]) -> Bool {
+  (parts.size == 0 or target.features.has(needed))
+    and every part in parts { uses_only(target, limit, part) }
+}
+
+spec fn optional_uses_only(target: Target, limit: Int, needed: Feature, layout: Layout?) -> Bool {
+  if layout is some(given) {
+    target.features.has(needed) and uses_only(target, limit, given)
+  } else {
+    true
   }
 }
 
@@ -96,15 +100,85 @@ pub spec fn all_use_only(target: Target, limit: Int, groups: [Group]) -> Bool {
   every group in groups { group_uses_only(target, limit, group) }
 }
 
+// What JSON Schema says that these keywords accept. The context gives each `$ref` its meaning.
+pub spec fn accepts(context: Context, layout: Layout, value: Value) -> Bool {
+  match layout {
+    :boolean(verdict) => verdict
+    :object(written) => every group in written.groups { group_accepts(context, group, value) }
+  }
+}
+
+pub spec fn group_accepts(context: Context, group: Group, value: Value) -> Bool {
+  match group {
+    :rule(rule) => satisfies(value, rule)
+    :required(names) => every name in names { satisfies(value, :required(name)) }
+    :text(check) => holds(context, :text(check), value)
+    :items(prefix, rest) => {
+      if rest is some(part) and not accepts_at(context, :items_from(prefix.size), part, value) {
+        return false
+      }
+
+      every at in 0..prefix.size { accepts_at(context, :item(at), prefix[at], value) }
+    }
+    :properties(by_name, by_pattern, rest) => {
+      others: Place = :other_properties(by_name.names, by_pattern.names)
+      if rest is some(part) and not accepts_at(context, others, part, value) { return false }
+
+      named = every at, name in by_name.names {
+        accepts_at(context, :property(name), by_name.schemas[at], value)
+      }
+
+      named and every at, pattern in by_pattern.names {
+        accepts_at(context, :matching(pattern), by_pattern.schemas[at], value)
+      }
+    }
+    :property_names(inner) => accepts_at(context, :names, inner, value)
+    :all_of(parts) => every part in parts { accepts(context, part, value) }
+    :any_of([]) | :one_of([]) => true  // These aren't written.
+    :any_of(parts) => any part in parts { accepts(context, part, value) }
+    :one_of(parts) => (any part in parts { accepts(context, part, value) })
+      and every later in 0..parts.size {
+        every earlier in 0..later {
+          not (accepts(context, parts[earlier], value) and accepts(context, parts[later], value))
+        }
+      }
+    :negation(inner) => not accepts(context, inner, value)
+    :conditional(test, yes, no) => if accepts(context, test, value) {
+      if yes is some(part) { accepts(context, part, value) } else { true }
+    } else {
+      if no is some(part) { accepts(context, part, value) } else { true }
+    }
+    :reference(index) => holds(context, :reference(index), value)
+  }
+}
+
+pub spec fn accepts_at(context: Context, place: Place, layout: Layout, value: Value) -> Bool {
+  every child in found_at(context.matcher, place, value) { accepts(context, layout, child) }
+}
+
+pub spec fn all_accept(context: Context, groups: [Group], value: Value) -> Bool {
+  every group in groups { group_accepts(context, group, value) }
+}
+
 // Puts as many groups as it can in one object, and the others in its `allOf`.
 pub fn Object.new(take groups: List<Group>) -> Object {
+  claim every context: Context, value: Value {
+    all_accept(context, result.groups, value) == all_accept(context, old groups, value)
+  }
+
   claim every target: Target, limit: Size {
     if all_use_only(target, limit, old groups) { all_use_only(target, limit, result.groups) }
   }
 
   is_crowded = groups.size > 1
   var shared = List<Group>(), families = Set<Text>(), apart = List<Layout>()
-  for group in take groups {
+  for at, group in take groups {
+    invariant every context: Context, value: Value {
+      all_accept(context, (old groups)[..at], value)
+        == (all_accept(context, shared, value)
+          and every part in apart { accepts(context, part, value) })
+    }
+
     invariant every each in shared { families.has(each.family()) and each.family() != "allOf" }
     invariant every later in 0..shared.size {
       every earlier in 0..later { shared[earlier].family() != shared[later].family() }

@@ -46,6 +46,10 @@ pub fn all_of(take parts: List<Constraint>) -> Constraint {
 // Returns the constraints that must all pass for `whole` to. None of them is an `all_of`.
 // allow(may-not-terminate): it walks a tree.
 pub fn conjuncts(whole: Constraint) -> List<read Constraint> {
+  claim every context: Context, value: Value {
+    holds(context, whole, value) == every part in result { holds(context, part, value) }
+  }
+
   claim every target: Target, limit: Size {
     if is_supported(target, limit, whole) {
       every part in result { is_supported(target, limit, part) }
@@ -54,7 +58,14 @@ pub fn conjuncts(whole: Constraint) -> List<read Constraint> {
 
   var found = List<read Constraint>()
   if whole is :all_of(parts) {
-    for part in parts { found.append(conjuncts(part)) }
+    for at, part in parts {
+      invariant every context: Context, value: Value {
+        (every each in found { holds(context, each, value) })
+          == every done in parts[..at] { holds(context, done, value) }
+      }
+
+      found.append(conjuncts(part))
+    }
   } else {
     found.push(whole)
   }
