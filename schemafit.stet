@@ -5,6 +5,7 @@ pub module
 
 import json
 
+import ./json_schema/arrange
 import ./json_schema/reader
 import ./json_schema/writer
 import ./model/constraint { Constraint }
@@ -54,8 +55,9 @@ pub fn Translation.is_exact(self) -> Bool { @residual.document.root.is_anything(
 
 // Rewrites the schema using only the target's features.
 pub fn Schema.translate(self, target: Target) -> Translation {
-  // The target schema uses only what the target supports.
+  // The target schema uses only what the target supports, and so do the keywords it's written with.
   claim result.target.document.suits(target)
+  claim if arrange.outline(result.target.document) returns written { written.suits(target) }
 
   // It accepts everything that the original does.
   claim every json_value: Value, matcher: Matcher {

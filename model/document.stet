@@ -12,10 +12,18 @@ import ./value { Value, weight }
 pub type Document {
   pub readonly root: Constraint,
   pub readonly definitions: List<Constraint>,
-  pub readonly names: List<Text>,  // Each definition has a different one.
+  pub readonly names: List<Text>,
 } where names.size == definitions.size
   claim is_ordered(@definitions)
   claim is_complete(@root, @definitions)
+  claim are_different(@names)
+
+// A written `$ref` and a note both give a definition by its name.
+pub spec fn are_different(names: [Text]) -> Bool {
+  every later in 0..names.size {
+    every earlier in 0..later { names[earlier] != names[later] }
+  }
+}
 
 // No reference points past the last definition.
 pub spec fn is_complete(root: Constraint, definitions: [Constraint]) -> Bool {
@@ -44,6 +52,7 @@ pub fn Document.new(
   take names: List<Text>,
 ) -> Document {
   require names.size == definitions.size
+  proved require are_different(names)
   claim result.root == old root
     and result.definitions == old definitions
     and result.names == old names
@@ -197,6 +206,8 @@ pub fn Document.recursive_definitions(self) -> List<Bool> {
 
 // Adds a number to each name that an earlier one already has.
 pub fn unique_names(wanted: [Text]) -> List<Text> {
+  claim result.size == wanted.size and are_different(result)
+
   var taken = Set<Text>(), repeats = 0
   for stem in wanted {
     var name = stem

@@ -81,9 +81,11 @@ fn subschemas(schema: Tree) -> List<read json.Fields> {
 
 // Crosses off each definition that refers only to ones that are crossed off, and sees what's left.
 fn is_recursive(root: Tree) -> Bool {
-  some(:object(definitions)) = root.get("$defs") else return false
   var waiting = Map<Text, List<Text>>()
-  for at, name in definitions.names { waiting[name] = referred_to(definitions.values[at]) }
+  if root.get("$defs") is some(:object(definitions)) {
+    for at, name in definitions.names { waiting[name] = referred_to(definitions.values[at]) }
+  }
+
   if not referred_to(root).all(name => waiting.has(name)) { panic("a $ref leads nowhere") }
 
   // allow(may-not-terminate): each pass but the last crosses one off.
