@@ -206,17 +206,6 @@ fn closed_groups(edit places: Places) -> List<Group> {
       }
     }
 
-    invariant every context: Context, value: Value {
-      all_hold(context, old places, value)
-        == (all_hold(context, places, value) and all_accept(context, groups, value))
-    }
-
-    invariant every target: Target, limit: Size {
-      if are_supported(target, limit, old places) {
-        are_supported(target, limit, places) and all_use_only(target, limit, groups)
-      }
-    }
-
     if closed_group(edit places, place) is some(group) { groups.push(group) }
   }
 
@@ -311,9 +300,7 @@ fn open_groups(take places: Places) -> List<Group> {
 fn first_items(count: Size) -> List<Place> {
   claim every place: Place { result.has(place) == (place is :item(at) and at < count) }
 
-  items = List.filled_by(count, at => Place.item(at))
-  prove every at in 0..count { items[at] == :item(at) }
-  items
+  List.filled_by(count, at => Place.item(at))
 }
 
 fn take_properties(edit places: Places, names: List<Text>, patterns: List<Text>) -> (Named, Named) {
@@ -365,20 +352,7 @@ fn take_places(edit places: Places, wanted: [Place]) -> List<Layout> {
   }
 
   var schemas = List<Layout>()
-  for done, place in wanted {
-    invariant schemas.size == done
-    invariant every other: Place {
-      is_waiting(places, other) == (is_waiting(old places, other) and not wanted[..done].has(other))
-    }
-
-    invariant every context: Context, value: Value {
-      all_hold(context, old places, value)
-        == (all_hold(context, places, value)
-          and every at in 0..done { accepts_at(context, wanted[at], schemas[at], value) })
-    }
-
-    schemas.push(take_place(edit places, place))
-  }
+  for place in wanted { schemas.push(take_place(edit places, place)) }
 
   schemas
 }

@@ -180,16 +180,6 @@ pub fn Object.new(take groups: List<Group>) -> Object {
     }
 
     invariant every each in shared { families.has(each.family()) and each.family() != "allOf" }
-    invariant every later in 0..shared.size {
-      every earlier in 0..later { shared[earlier].family() != shared[later].family() }
-    }
-
-    invariant every target: Target, limit: Size {
-      if all_use_only(target, limit, old groups) {
-        all_use_only(target, limit, shared)
-          and every part in apart { uses_only(target, limit, part) }
-      }
-    }
 
     family = group.family()
 

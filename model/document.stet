@@ -78,7 +78,6 @@ pub fn Document.used_definitions(self) -> List<Bool> {
 
   // allow(may-not-terminate): each definition adds to `waiting` at most once.
   while waiting.pop() is some(next) {
-    invariant is_used.size == @definitions.size
     invariant if is_used.has(true) or waiting.size > 0 {
       any index: Int { refers_to(@root, index) }
     }

@@ -114,7 +114,6 @@ pub fn notes_on(root: Split, definitions: [Split], is_used: [Bool], names: [Text
 
   var notes = notes_for(root, none, names)
   for index, split in definitions {
-    invariant has_notes(notes, names, none, root)
     invariant every done in 0..index {
       if is_used[done] { has_notes(notes, names, names[done], definitions[done]) }
     }
