@@ -5,23 +5,24 @@
 - **What can every target do?** It's assumed to take `true`, `false`, and several constraints at once. Those share one object where they can, but a keyword that's needed twice, or a `$ref` with others beside it, goes in an `allOf`. A validator with no `allOf` can't be described yet.
 - **May the residual schema use any feature?** Yes. It runs elsewhere, on a full validator.
 - **Does an exact substitute get a note?** No. A note marks a place that was weakened, so an exact translation has none.
+- **Which place is weakened when a `not`, a `oneOf` or an `if` is given up for something inside it?** Both: the inner check has a note, and so has the keyword, or the part of its substitute that was given up. The second note has the cause of the first note inside it.
 
 ## Rules that must always hold
 1. My target validator is never given a feature that it doesn't support.
 2. The target schema never rejects a value that my schema accepts.
 3. A value passes both the target and the residual schema exactly when it passes my schema.
 4. If a translation is called exact, I have nothing left to check.
-5. Nothing is weakened silently: each weakened place has a note, and a keyword that the package doesn't understand is refused.
+5. Nothing is weakened silently: each weakened place has a note, and a keyword that the package doesn't understand is refused. So if the target schema accepts a bad value, some note leads to a part of it that fails the note's check.
+6. A validator gives the verdict of the schema that it was made from, and never skips a pattern or a format.
 
 ## Other rules
 - `format` is a constraint, and not just an annotation as in draft 2020-12.
 - Numbers are exact decimals, so 0.07 is a multiple of 0.01, and 1.0 is an integer. One whose exponent doesn't fit in 32 bits is refused, as is a length or a count beyond 64 bits.
-- A string's length is its number of code points.
+- A string's length is its number of code points. In a value, an escape for half a surrogate pair is read as U+FFFD.
 - A schema is refused if it has a `$ref` that loops without entering an item or a property, an `$id` below its root, or an escape for half a surrogate pair.
 - In a schema that says it's draft 7, a `$ref` with constraints beside it is refused, and so are `prefixItems`, `dependentRequired` and `dependentSchemas`, since the drafts disagree on what those mean. Draft 7's `dependencies`, `additionalItems` and list of `items` are refused too.
 - Definitions that nothing refers to aren't read or written. Nor is `$schema` written.
 - A definition is named after the last step of its `$ref`, and `#` is named `root`. In the residual, NAME_leftover is what the target's NAME misses. A name that's taken gets a number.
-- A `not`, a `oneOf` or an `if` that's given up because something inside it was loosened may get a note of its own, beside the notes on what's inside. It has the cause of the first of those.
 - If any branch of a choice is loosened, the whole choice is in the residual.
 - An `enum` that's made from values that the schema already lists may be longer than `max_listed`.
 - A range of more than 100 times `max_listed` integers isn't listed, however few of them pass.

@@ -43,7 +43,7 @@ Give the first schema to the target, and run the second wherever you have a full
 | `schema.validator().accepts(text)` | Checks a JSON value. It fails if the schema has a pattern or a format. |
 | `schema.validator_with(matches).accepts(text)` | The same, with your own function to judge patterns and formats. The package has no regular expressions. |
 
-A note has the `path` to the weakened values, the `definition` that the path starts from if it isn't the root, the `check` that was weakened, and its `cause`.
+A note has the `path` to the weakened values, the `definition` that the path starts from if it isn't the root, the `check` that was weakened, and its `cause`. A `$ref` in a check is to the definition in `schema.json()`.
 
 ## Describing a target
 Write `Target { features: [...] }`, or `Target.without([...])`. **Every target is taken to support `true`, `false` and `allOf`.**
@@ -89,18 +89,30 @@ A Target also has three limits. Reaching one loosens the schema, and leaves a no
 It may miss an exact substitute that exists. The translation is then still right, but has a leftover check.
 
 ## What's proved
-These hold for every parsed schema, target and value, whenever `translate` returns. Patterns and formats may mean anything, as long as both validators agree on them.
+These hold for every parsed schema, target and value, whenever the call returns. Patterns and formats may mean anything, as long as both validators agree on them.
+
+**Translating**
 - The target schema uses only the target's features, and has no recursion unless the target does.
 - It accepts every value that the original accepts.
 - A value passes both the target and the residual schema exactly when it passes the original.
 - If a translation is called exact, its residual accepts everything, and its target schema accepts just what the original does.
+- If the target schema accepts a value that the original rejects, some note's path leads to a part of that value that fails the note's check. The path starts at the root, or where the target schema applies the note's definition.
 
-"Accepts" is defined in model/meaning.stet and model/rule.stet, and the validator's check of a parsed value is proved to agree with that.
+**Writing.** `json()` first chooses the keywords and the object that each is in, and then spells them out as text. The proofs cover the first step.
+- The keywords that are chosen for a target schema are all ones that the target has.
+- Those for a schema's root, and for each definition that's written, accept just what that part of the schema does. No object has a keyword twice, and no two definitions have one name.
+
+**Validating**
+- `accepts` fails only if its text can't be read as a value. Otherwise it gives the verdict of the schema that the validator was made from.
+- `validator()` only succeeds if the verdicts don't depend on what patterns and formats mean. It always succeeds if there are none, counting those in unused definitions. That it ignores the unused ones is only tested.
+
+The proofs take as given what a schema accepts (model/meaning.stet and model/rule.stet), what written keywords accept (json_schema/layout.stet), and which feature a keyword needs (model/target.stet and json_schema/layout.stet).
 
 ## What's only tested
-- Reading and writing JSON, the arithmetic of numbers, and which feature each keyword needs. The proofs are about the schemas in between. Python's jsonschema package also checks the four rules on the JSON of 1,500 random translations, if it's installed.
-- That substitutes are found and the residual is small. The four rules would allow leaving everything over.
-- That each weakened place has a note.
-- That `translate` ends, and does so within seconds on schemas with thousands of parts or hundreds of levels.
+- Reading JSON, including that an unknown keyword is refused. Spelling out keywords, values, references and a note's path. The arithmetic of numbers, and the definitions that the proofs take as given. Random translations are judged from their JSON alone, by a plain validator and a list of keywords that share no code with the package. Python's jsonschema package judges 1,500 more, if it's installed.
+- That substitutes are found and the residual is small. The proofs would allow leaving everything over.
+- That a note points at the check itself and has the right cause, and that an exact translation has none. The proofs would allow one note on the whole schema.
+- That `translate` ends. Fourteen schemas with thousands of parts or hundreds of levels each have to be read, translated and written in 3 seconds of processor time, or 10 for the slowest, and then judge some values rightly. Other schemas may take longer.
+- That the package works inside another program, which runs the example above.
 
 That a schema's references all lead somewhere, and that none loops without entering an item or a property, is checked whenever one is made.

@@ -159,3 +159,9 @@ test "a keyword that's given up because of something inside it has a note of its
   expect notes.has(`$.a: {"pattern":"x"} needs patterns`)
     and notes.has("$: {source} needs patterns")
 }
+
+test "such a note has the cause of the first note inside it" {
+  source = `{"oneOf":[{"format":"email"},{"pattern":"x"}]}`
+  expect translated(source, Target.without([:patterns, :formats])).2.last()
+    == "$: {source} needs formats"
+}

@@ -184,3 +184,5 @@ test "JSON may be 1,000 levels deep, unless the caller says otherwise" {
   expect Schema.parse(source) fails json.Error { .. }
   expect Schema.parse(source, max_depth: 1001).json() == "false"
 }
+
+expect Schema.parse(`{"const": "\ufffd"}`).validator().accepts(`"\ud800"`)
