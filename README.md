@@ -100,7 +100,7 @@ These hold for every parsed schema, target and value, whenever the call returns.
 
 **Writing.** `json()` first chooses the keywords and the object that each is in, and then spells them out as text. The proofs cover the first step.
 - The keywords that are chosen for a target schema are all ones that the target has.
-- Those for a schema's root, and for each definition that's written, accept just what that part of the schema does. No object has a keyword twice, and no two definitions have one name.
+- Those for a schema's root, and for each definition that's written, accept just what that part of the schema does, if each `$ref` means the definition that it stands for. No object has a keyword twice, and no two definitions have one name.
 
 **Validating**
 - `accepts` fails only if its text can't be read as a value. Otherwise it gives the verdict of the schema that the validator was made from.
@@ -109,7 +109,7 @@ These hold for every parsed schema, target and value, whenever the call returns.
 The proofs take as given what a schema accepts (model/meaning.stet and model/rule.stet), what written keywords accept (json_schema/layout.stet), and which feature a keyword needs (model/target.stet and json_schema/layout.stet).
 
 ## What's only tested
-- Reading JSON, including that an unknown keyword is refused. Spelling out keywords, values, references and a note's path. The arithmetic of numbers, and the definitions that the proofs take as given. Random translations are judged from their JSON alone, by a plain validator and a list of keywords that share no code with the package. Python's jsonschema package judges 1,500 more, if it's installed.
+- Reading JSON, including that an unknown keyword is refused. Spelling out keywords, values and a note's path, and that each written `$ref` finds its definition. The arithmetic of numbers, and the definitions that the proofs take as given. Random translations are judged from their JSON alone, by a plain validator and a list of keywords that share no code with the package. Python's jsonschema package judges 1,500 more, if it's installed.
 - That substitutes are found and the residual is small. The proofs would allow leaving everything over.
 - That a note points at the check itself and has the right cause, and that an exact translation has none. The proofs would allow one note on the whole schema.
 - That `translate` ends. Fourteen schemas with thousands of parts or hundreds of levels each have to be read, translated and written in 3 seconds of processor time, or 10 for the slowest, and then judge some values rightly. Other schemas may take longer.
