@@ -1,0 +1,26 @@
+import schemafit { Schema, Target }
+
+import ./helpers { passes, translated }
+
+test "a oneOf that's nested 40 deep is translated" {
+  source =
+    `{"oneOf":[`.repeat(40) + `{"type":"null"}` + `,{"type":"object","required":["a"]}]}`.repeat(40)
+  translation = Schema.parse(source).translate(Target { features: [:types] })
+  expect passes(translation.target, "null") and passes(translation.residual, "null")
+  expect not passes(translation.residual, `{}`)
+}
+
+test "a choice of 100 kinds of object that contain it is flattened" {
+  node = `"nN":{"type":"object","properties":{"kind":{"const":N},"left":{"$ref":"#"},"right":{"$ref":"#"}}}`
+  source = `{"oneOf":[CHOICES],"$defs":{NODES}}`
+    .replace("CHOICES", numbered(100, `{"$ref":"#/$defs/nN"}`))
+    .replace("NODES", numbered(100, node))
+  target = Target { features: [:types, :enums, :properties] }
+  expect translated(source, target).0
+    .starts_with(`{"type":"object","properties":{"kind":{"enum":[` + numbered(100, "N") + "]}")
+}
+
+// Joins `count` copies of the template, in which N is the copy's number.
+fn numbered(count: Size, template: Str) -> Text {
+  List.filled_by(count, at => template.replace("N", "{at}")).join(",")
+}
