@@ -26,3 +26,4 @@
 - If any branch of a choice is loosened, the whole choice is in the residual.
 - An `enum` that's made from values that the schema already lists may be longer than `max_listed`.
 - A range of more than 100 times `max_listed` integers isn't listed, however few of them pass.
+- In looking for an exact substitute, the package follows at most four `$ref`s in a row, and looks into at most five `oneOf`s or `if`s inside one another.

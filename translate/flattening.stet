@@ -53,7 +53,9 @@ fn projected(whole: Constraint, place: Place) -> Constraint {
         found.push(inner)
       }
 
-      any_of(found)
+      // Branches often say the same of a place. If that's a reference to the choice itself, keeping
+      // each copy would multiply the branches at every level that's written out.
+      any_of(Set.of(found).keys())
     }
     else => anything()
   }

@@ -13,7 +13,7 @@ pub fn Reasoner.passing_values(self, given: Constraint, max_count: Int) -> List<
   for at, kind in Kind.all {
     invariant every earlier in Kind.all[..at] { @is_listed(earlier, given, tried) }
 
-    tried.append(try @candidates(kind, given, max_hops))
+    tried.append(try @candidates(kind, given, Reach {}))
   }
 
   var found = Set<Value>()
@@ -37,11 +37,11 @@ fn Reasoner.settles_each(
   given: Constraint,
   goal: Constraint,
   verdict: Bool,
-  hops: Int,
+  reach: Reach,
 ) -> Bool {
   claim if result { @entails_for(kind, given, goal, verdict) }
 
-  values = @candidates(kind, given, hops) else return false
+  values = @candidates(kind, given, reach) else return false
   for at, value in values {
     invariant every context: Context {
       every earlier in values[..at] {
@@ -51,7 +51,7 @@ fn Reasoner.settles_each(
       }
     }
 
-    if not (@judges(value, goal, verdict, hops) or @judges(value, given, false, hops)) {
+    if not (@judges(value, goal, verdict, reach) or @judges(value, given, false, reach)) {
       return false
     }
   }
@@ -65,7 +65,7 @@ fn Reasoner.judges(
   value: Value,
   constraint: Constraint,
   verdict: Bool,
-  hops: Int = max_hops,
+  reach: Reach = Reach {},
 ) -> Bool {
   claim if result {
     every context: Context {
@@ -75,7 +75,7 @@ fn Reasoner.judges(
 
   // Asking about one value is asking about an enum that has only that value.
   only: Constraint = :rule(:values([value]))
-  @follows(value.kind(), only, constraint, verdict, hops)
+  @follows(value.kind(), only, constraint, verdict, reach)
 }
 
 // The list has every value of this kind that passes `given`.
@@ -88,7 +88,7 @@ pub spec fn Reasoner.is_listed(self, kind: Kind, given: Constraint, values: [Val
 }
 
 // allow(may-not-terminate): each call has a smaller constraint, or fewer hops left.
-fn Reasoner.candidates(self, kind: Kind, given: Constraint, hops: Int) -> List<Value>? {
+fn Reasoner.candidates(self, kind: Kind, given: Constraint, reach: Reach) -> List<Value>? {
   claim if result is some(values) { @is_listed(kind, given, values) }
 
   if kind == :null { return [:null] }
@@ -99,10 +99,10 @@ fn Reasoner.candidates(self, kind: Kind, given: Constraint, hops: Int) -> List<V
     :rule(rule) if verdict_by_kind(rule, kind) == false => List<Value>()
     :all_of(parts) => {
       for part in parts {
-        if @candidates(kind, part, hops) is some(values) { return values }
+        if @candidates(kind, part, reach) is some(values) { return values }
       }
 
-      if kind == :integer { @integers_in_range(given, hops) } else { none }
+      if kind == :integer { @integers_in_range(given, reach) } else { none }
     }
     :any_of(branches) | :one_of(branches) => {
       // Many short ranges add up to a long one, but whatever is written out may be tried.
@@ -111,22 +111,22 @@ fn Reasoner.candidates(self, kind: Kind, given: Constraint, hops: Int) -> List<V
       for at, branch in branches {
         invariant every earlier in 0..at { @is_listed(kind, branches[earlier], values) }
 
-        values.append(try @candidates(kind, branch, hops))
+        values.append(try @candidates(kind, branch, reach))
         if values.size > limit { return none }
       }
 
       values
     }
-    :reference(index) if hops > 0 => @candidates(kind, @definitions[index], hops - 1)
+    :reference(index) if reach.hops > 0 => @candidates(kind, @definitions[index], reach.after_hop())
     else => none
   }
 }
 
-fn Reasoner.integers_in_range(self, given: Constraint, hops: Int) -> List<Value>? {
+fn Reasoner.integers_in_range(self, given: Constraint, reach: Reach) -> List<Value>? {
   claim if result is some(values) { @is_listed(:integer, given, values) }
 
-  low = try @integer_limit(given, :lower, hops)
-  high = try @integer_limit(given, :upper, hops)
+  low = try @integer_limit(given, :lower, reach)
+  high = try @integer_limit(given, :upper, reach)
   if i128(high) - low >= @max_scanned { return none }
 
   integers_between(low, high)
@@ -145,7 +145,7 @@ fn integers_between(low: Int, high: Int) -> List<Value> {
 
 // Returns an inclusive limit on the integers that pass.
 // allow(may-not-terminate): each call has a smaller constraint, or fewer hops left.
-fn Reasoner.integer_limit(self, given: Constraint, side: Side, hops: Int) -> Int? {
+fn Reasoner.integer_limit(self, given: Constraint, side: Side, reach: Reach) -> Int? {
   claim if result is some(limit) {
     @entails_for(:integer, given, :rule(:bound(Bound { side, limit: :int(limit) })), true)
   }
@@ -158,14 +158,15 @@ fn Reasoner.integer_limit(self, given: Constraint, side: Side, hops: Int) -> Int
     :all_of(parts) => {
       var tightest: Int? = none
       for part in parts {
-        limit = @integer_limit(part, side, hops) else continue
+        limit = @integer_limit(part, side, reach) else continue
         known = tightest else limit
         tightest = if side == :lower { max(known, limit) } else { min(known, limit) }
       }
 
       tightest
     }
-    :reference(index) if hops > 0 => @integer_limit(@definitions[index], side, hops - 1)
+    :reference(index) if reach.hops > 0 =>
+      @integer_limit(@definitions[index], side, reach.after_hop())
     else => none
   }
 }

@@ -9,8 +9,19 @@ import ../model/rule { Bound, Side }
 import ../model/value { Kind, Value }
 import ./rule_logic { for_integers, verdict_by_kind }
 
-// Following references without end would be slow, or on a recursive schema endless.
-const max_hops = 4
+// How much further a question may go before it's given up.
+data Reach {
+  // Following references without end would be slow, or on a recursive schema endless.
+  hops: Int = 4,
+
+  // The branches of a oneOf and the test of an `if` are asked about twice, so each of these that's
+  // inside another doubles the time.
+  forks: Int = 5,
+}
+
+fn Reach.after_hop(self) -> Reach { Reach { ..self, hops: @hops - 1 } }
+
+fn Reach.after_fork(self) -> Reach { Reach { ..self, forks: @forks - 1 } }
 
 // A range of up to `max_scanned` integers may be tried one by one.
 pub data Reasoner { definitions: [Constraint], max_scanned: Int }
@@ -42,29 +53,35 @@ pub spec fn Reasoner.entails_for(
 pub fn Reasoner.implies(self, given: Constraint, goal: Constraint) -> Bool {
   claim if result { @entails(given, goal, true) }
 
-  @settles(given, goal, true, max_hops)
+  @settles(given, goal, true, Reach {})
 }
 
 // Returns true only if no value passes both.
 pub fn Reasoner.excludes(self, given: Constraint, goal: Constraint) -> Bool {
   claim if result { @entails(given, goal, false) }
 
-  @settles(given, goal, false, max_hops)
+  @settles(given, goal, false, Reach {})
 }
 
 // Returns true only if no value of this kind passes.
 pub fn Reasoner.rules_out(self, given: Constraint, kind: Kind) -> Bool {
   claim if result { @entails_for(kind, given, nothing(), true) }
 
-  @settles_for(kind, given, nothing(), true, max_hops)
+  @settles_for(kind, given, nothing(), true, Reach {})
 }
 
 // Taking one kind at a time turns every `type` into a plain true or false.
 // allow(may-not-terminate): each call has smaller constraints, or fewer hops left.
-fn Reasoner.settles(self, given: Constraint, goal: Constraint, verdict: Bool, hops: Int) -> Bool {
+fn Reasoner.settles(
+  self,
+  given: Constraint,
+  goal: Constraint,
+  verdict: Bool,
+  reach: Reach,
+) -> Bool {
   claim if result { @entails(given, goal, verdict) }
 
-  Kind.all.all(kind => @settles_for(kind, given, goal, verdict, hops))
+  Kind.all.all(kind => @settles_for(kind, given, goal, verdict, reach))
 }
 
 fn Reasoner.settles_for(
@@ -73,7 +90,7 @@ fn Reasoner.settles_for(
   given: Constraint,
   goal: Constraint,
   verdict: Bool,
-  hops: Int,
+  reach: Reach,
 ) -> Bool {
   claim if result { @entails_for(kind, given, goal, verdict) }
 
@@ -81,11 +98,11 @@ fn Reasoner.settles_for(
 
   match given {
     :any_of(branches) | :one_of(branches) =>
-      branches.all(branch => @settles_for(kind, branch, goal, verdict, hops))
-    :reference(index) if hops > 0 =>
-      @settles_for(kind, @definitions[index], goal, verdict, hops - 1)
-    else =>
-      @follows(kind, given, goal, verdict, hops) or @settles_each(kind, given, goal, verdict, hops)
+      branches.all(branch => @settles_for(kind, branch, goal, verdict, reach))
+    :reference(index) if reach.hops > 0 =>
+      @settles_for(kind, @definitions[index], goal, verdict, reach.after_hop())
+    else => @follows(kind, given, goal, verdict, reach)
+      or @settles_each(kind, given, goal, verdict, reach)
   }
 }
 
@@ -96,7 +113,7 @@ fn Reasoner.derives(
   given: Constraint,
   goal: Constraint,
   verdict: Bool,
-  hops: Int,
+  reach: Reach,
 ) -> Bool {
   claim if result { @entails_for(kind, given, goal, verdict) }
 
@@ -105,21 +122,24 @@ fn Reasoner.derives(
     :text(_) => verdict and kind != :string
     :inside(place, _) if verdict => kind != place.kind()
     :inside(:property(name), inner) => kind == :object
-      and @states(kind, given, :rule(:required(name)), true, hops)
-      and @states(kind, given, :inside(:property(name), :negation(inner)), true, hops)
+      and @states(kind, given, :rule(:required(name)), true, reach)
+      and @states(kind, given, :inside(:property(name), :negation(inner)), true, reach)
     :inside(_, _) => false
-    :all_of(parts) if verdict => parts.all(part => @follows(kind, given, part, true, hops))
-    :all_of(parts) => parts.any(part => @follows(kind, given, part, false, hops))
-    :any_of(parts) if verdict => parts.any(part => @follows(kind, given, part, true, hops))
-    :one_of(parts) if verdict => @selects_one(kind, given, parts, hops)
-    :any_of(parts) => parts.all(part => @follows(kind, given, part, false, hops))
-    :one_of(parts) => parts.all(part => @follows(kind, given, part, false, hops))
-      or @selects_two(kind, given, parts, hops)
-    :negation(inner) => @follows(kind, given, inner, not verdict, hops)
-    :conditional(test, yes, no) => (@follows(kind, given, yes, verdict, hops)
-        or @follows(kind, given, test, false, hops))
-      and (@follows(kind, given, no, verdict, hops) or @follows(kind, given, test, true, hops))
-    :reference(index) => hops > 0 and @follows(kind, given, @definitions[index], verdict, hops - 1)
+    :all_of(parts) if verdict => parts.all(part => @follows(kind, given, part, true, reach))
+    :all_of(parts) => parts.any(part => @follows(kind, given, part, false, reach))
+    :any_of(parts) if verdict => parts.any(part => @follows(kind, given, part, true, reach))
+    :any_of(parts) => parts.all(part => @follows(kind, given, part, false, reach))
+    :one_of(_) | :conditional(_, _, _) if reach.forks == 0 => false
+    :one_of(parts) if verdict => @selects_one(kind, given, parts, reach.after_fork())
+    :one_of(parts) => parts.all(part => @follows(kind, given, part, false, reach.after_fork()))
+      or @selects_two(kind, given, parts, reach.after_fork())
+    :negation(inner) => @follows(kind, given, inner, not verdict, reach)
+    :conditional(test, yes, no) => (@follows(kind, given, yes, verdict, reach)
+        or @follows(kind, given, test, false, reach.after_fork()))
+      and (@follows(kind, given, no, verdict, reach)
+        or @follows(kind, given, test, true, reach.after_fork()))
+    :reference(index) =>
+      reach.hops > 0 and @follows(kind, given, @definitions[index], verdict, reach.after_hop())
   }
 }
 
@@ -128,17 +148,17 @@ fn Reasoner.selects_one(
   kind: Kind,
   given: Constraint,
   parts: List<Constraint>,
-  hops: Int,
+  reach: Reach,
 ) -> Bool {
   claim if result { @entails_for(kind, given, :one_of(parts), true) }
 
-  chosen = parts.find_where(part => @follows(kind, given, part, true, hops)) else return false
+  chosen = parts.find_where(part => @follows(kind, given, part, true, reach)) else return false
   for at, part in parts {
     invariant every other in 0..at {
       other == chosen or @entails_for(kind, given, parts[other], false)
     }
 
-    if at != chosen and not @follows(kind, given, part, false, hops) { return false }
+    if at != chosen and not @follows(kind, given, part, false, reach) { return false }
   }
 
   true
@@ -149,13 +169,13 @@ fn Reasoner.selects_two(
   kind: Kind,
   given: Constraint,
   parts: List<Constraint>,
-  hops: Int,
+  reach: Reach,
 ) -> Bool {
   claim if result { @entails_for(kind, given, :one_of(parts), false) }
 
-  first = parts.find_where(part => @follows(kind, given, part, true, hops)) else return false
+  first = parts.find_where(part => @follows(kind, given, part, true, reach)) else return false
   for later in first + 1..parts.size {
-    if @follows(kind, given, parts[later], true, hops) { return true }
+    if @follows(kind, given, parts[later], true, reach) { return true }
   }
 
   false
@@ -167,11 +187,11 @@ fn Reasoner.follows(
   given: Constraint,
   goal: Constraint,
   verdict: Bool,
-  hops: Int,
+  reach: Reach,
 ) -> Bool {
   claim if result { @entails_for(kind, given, goal, verdict) }
 
-  @derives(kind, given, goal, verdict, hops) or @states(kind, given, goal, verdict, hops)
+  @derives(kind, given, goal, verdict, reach) or @states(kind, given, goal, verdict, reach)
 }
 
 // Takes what's given apart, and looks for a piece that settles the goal as it stands.
@@ -181,7 +201,7 @@ fn Reasoner.states(
   given: Constraint,
   goal: Constraint,
   verdict: Bool,
-  hops: Int,
+  reach: Reach,
 ) -> Bool {
   claim if result { @entails_for(kind, given, goal, verdict) }
 
@@ -195,13 +215,14 @@ fn Reasoner.states(
       and kind == place.kind()
       and goal is :inside(asked_place, asked)
       and place == asked_place
-      and @settles(known, asked, true, hops)
-    :all_of(parts) => parts.any(part => @states(kind, part, goal, verdict, hops))
-    :any_of(parts) | :one_of(parts) => parts.all(part => @states(kind, part, goal, verdict, hops))
+      and @settles(known, asked, true, reach)
+    :all_of(parts) => parts.any(part => @states(kind, part, goal, verdict, reach))
+    :any_of(parts) | :one_of(parts) => parts.all(part => @states(kind, part, goal, verdict, reach))
     :negation(inner) =>
-      (not verdict and inner == goal) or @derives(kind, anything(), inner, true, hops)
+      (not verdict and inner == goal) or @derives(kind, anything(), inner, true, reach)
     :conditional(_, yes, no) =>
-      @states(kind, yes, goal, verdict, hops) and @states(kind, no, goal, verdict, hops)
-    :reference(index) => hops > 0 and @states(kind, @definitions[index], goal, verdict, hops - 1)
+      @states(kind, yes, goal, verdict, reach) and @states(kind, no, goal, verdict, reach)
+    :reference(index) =>
+      reach.hops > 0 and @states(kind, @definitions[index], goal, verdict, reach.after_hop())
   }
 }
