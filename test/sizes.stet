@@ -108,6 +108,17 @@ fn linked_cases() -> List<Case> {
       good: [`"a"`],
       bad: [`"b"`],
     },
+    Case {
+      name: "deep chain",
+      source: with_list(
+        `{"type":"array","$ref":"#/$defs/0","$defs":{LIST,"COUNT":{"pattern":"a"}}}`,
+        100,
+        `"THIS":` + `{"items":`.repeat(900) + `{"$ref":"#/$defs/NEXT"}` + "}".repeat(900),
+      ),
+      good: [in_arrays(2000, "")],
+      bad: ["0"],
+      limit: 40s,
+    },
   ]
 }
 
