@@ -1,6 +1,7 @@
 // Translates schemas that repeat a random shape many times, each within a limit on processor time.
 // Work that doubles with each level, or multiplies with each branch, doesn't show on the small
-// schemas that the other random tests draw.
+// schemas that the other random tests draw. Nor does depth that adds up from one definition to the
+// next.
 
 import random { Rng }
 import schemafit { Feature, Schema, Target }
@@ -12,6 +13,7 @@ const tower_count = 1000
 const tower_height = 40
 const choice_count = 20
 const choice_width = 100
+const chain_count = 20
 
 // The slowest takes a tenth of this, or less.
 const time_limit = 10s
@@ -92,6 +94,31 @@ fn syntax_tree(edit rng: Rng) -> Text {
   with_definitions(choice.replace("ALL", List.filled_by(nodes.size, reference).join(",")), nodes)
 }
 
+// Forty definitions of up to 100 levels each, which would add up if they were all written out.
+fn chain(edit rng: Rng) -> Text {
+  places: List<Text> = [
+    `{"items":HERE}`,
+    `{"prefixItems":[HERE]}`,
+    `{"properties":{"a":HERE}}`,
+    `{"additionalProperties":HERE}`,
+  ]
+  links = List.filled_by(40, at => {
+    var body = reference(at + 1)
+    for _ in 0..rng.between(1, 100) { body = pick(edit rng, places).replace("HERE", body) }
+    body
+  })
+
+  with_definitions(reference(0), links + [pick(edit rng, leaves)])
+}
+
+// A definition is only written out in the first 1,000 levels, each of which is one or two of JSON.
+fn check_depth(source: Str) {
+  translation = Schema.parse(source).translate(Target.without([:references]))
+  for schema in [translation.target, translation.residual] {
+    _ = Schema.parse(schema.json(), max_depth: 2 * (1000 + 100))
+  }
+}
+
 fn check(source: Str, target: Target) {
   _ = tasks.isolated(limits: tasks.Limits { cpu: :total(time_limit) }, () => {
     Schema.parse(source).translate(target).is_exact()
@@ -113,5 +140,10 @@ fn main() {
     var rng = random.new(seed), sampler = Sampler(seed)
     features = sampler.target().features.filter(feature => not choosing.has(feature))
     check(syntax_tree(edit rng), Target { features })
+  }
+
+  for seed in 0..chain_count {
+    var rng = random.new(seed)
+    check_depth(chain(edit rng))
   }
 }
