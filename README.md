@@ -66,13 +66,14 @@ Write `Target { features: [...] }`, or `Target.without([...])`. **Every target i
 
 `const`, `contains`, `dependentRequired` and `dependentSchemas` are read too, and rewritten with these. Annotations such as `title`, and keywords that begin with `x-`, are dropped. Any other keyword is refused, and so is a `$ref` to another document.
 
-A Target also has three limits. Reaching one loosens the schema, and leaves a note.
+A Target also has four limits. Reaching one loosens the schema, and leaves a note.
 
 | Field | Default | It limits |
 |-|-|-|
 | `max_listed` | 32 | the values that a range is turned into |
 | `max_unrolling` | 3 | the levels of a recursive definition that are written out |
 | `max_growth` | 100,000 | roughly, the constraints in all the substitutes together |
+| `max_nesting` | 1,000 | how many constraints deep a definition is written out |
 
 ## What it does without a feature
 | The schema has | An exact substitute | Otherwise the target gets |
@@ -112,7 +113,7 @@ The proofs take as given what a schema accepts (model/meaning.stet and model/rul
 - Reading JSON, including that an unknown keyword is refused. Spelling out keywords, values and a note's path, and that each written `$ref` finds its definition. The arithmetic of numbers, and the definitions that the proofs take as given. Random translations are judged from their JSON alone, by a plain validator and a list of keywords that share no code with the package. Python's jsonschema package judges 1,500 more, if it's installed.
 - That substitutes are found and the residual is small. The proofs would allow leaving everything over.
 - That a note points at the check itself and has the right cause, and that an exact translation has none. The proofs would allow one note on the whole schema.
-- That `translate` ends. Fourteen schemas with thousands of parts or hundreds of levels each have to be read, translated and written in 3 seconds of processor time, or 10 for the slowest, and then judge some values rightly. A thousand random ones, most of them 40 levels deep, each have to be translated in 10 seconds.
+- That `translate` ends. Fifteen schemas with thousands of parts or hundreds of levels each have to be read, translated and written in 3 seconds of processor time, or 10 and 40 for the two slowest, and then judge some values rightly. A thousand random ones, most of them 40 levels deep, each have to be translated in 10 seconds.
 - That the package works inside another program, which runs the example above.
 
 That a schema's references all lead somewhere, and that none loops without entering an item or a property, is checked whenever one is made.

@@ -42,6 +42,10 @@ pub data Target {
   // Roughly how many constraints all the substitutes together may have. Writing definitions out
   // can double a schema at every level, so past this it's loosened instead.
   max_growth: Size = 100_000,
+
+  // How many constraints deep a definition may be written out. A chain of definitions can add up to
+  // a far deeper schema than any that could be read, and so fill the stack.
+  max_nesting: Size = 1000,
 }
 
 // Returns a target that has every feature but these.

@@ -1,6 +1,6 @@
 import schemafit { Schema, Target }
 
-import ./helpers { passes, translated }
+import ./helpers { exactly, passes, translated }
 
 test "a oneOf that's nested 40 deep is translated" {
   source =
@@ -18,6 +18,14 @@ test "a choice of 100 kinds of object that contain it is flattened" {
   target = Target { features: [:types, :enums, :properties] }
   expect translated(source, target).0
     .starts_with(`{"type":"object","properties":{"kind":{"enum":[` + numbered(100, "N") + "]}")
+}
+
+test "a definition is only written out down to max_nesting" {
+  source = `{"items":{"$ref":"#/$defs/a"},"$defs":{"a":{"items":{"$ref":"#/$defs/b"}},"b":{"items":false}}}`
+  expect exactly(source, Target { features: [:items], max_nesting: 4 })
+    == `{"items":{"items":{"items":false}}}`
+  expect translated(source, Target { features: [:items], max_nesting: 3 }).2
+    == [`$[*][*]: {"$ref":"#/$defs/b"} needs a larger max_nesting`]
 }
 
 // Joins `count` copies of the template, in which N is the copy's number.

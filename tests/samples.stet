@@ -148,6 +148,7 @@ pub fn Sampler.target(edit self) -> Target {
     max_listed: [0, 3, 32][@rng.below(3)],
     max_unrolling: [0, 1, 2][@rng.below(3)],
     max_growth: [0, 30, 1000, 1000][@rng.below(4)],
+    max_nesting: if @rng.chance(0.2) { 2 } else { 1000 },
   }
 }
 

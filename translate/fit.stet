@@ -26,14 +26,14 @@ pub data Fitter {
   reference_limit: Size,
 }
 
-// Where the fitting has got to. `depth` counts the substitutes that it's inside, and `unrolled`
-// counts those that wrote out a recursive definition.
-pub data Position { depth: Int = 0, unrolled: Int = 0 }
+// Where the fitting has got to. `nesting` counts the constraints that it's inside, `depth` counts
+// the substitutes among them, and `unrolled` counts those that wrote out a recursive definition.
+pub data Position { nesting: Int = 0, depth: Int = 0, unrolled: Int = 0 }
 
 // How many more constraints the substitutes may have, in all.
 pub data Budget { left: Int }
 
-// A deeper substitute costs more, which keeps a long chain of them from filling the stack.
+// A deeper substitute costs more, since each one that it's inside goes over it again.
 fn Budget.spend(edit self, size: Int, position: Position) -> Bool {
   cost = size + position.depth
   if cost > @left { return false }
@@ -71,11 +71,12 @@ pub spec fn Fitter.is_fit(self, split: Split, whole: Constraint) -> Bool {
 }
 
 // allow(may-not-terminate): it walks a tree, apart from substitutes, which use up the budget.
-pub fn Fitter.fit(self, whole: Constraint, position: Position, edit budget: Budget) -> Split {
+pub fn Fitter.fit(self, whole: Constraint, outer: Position, edit budget: Budget) -> Split {
   claim @is_fit(result, whole)
 
   if @allows(whole) { return Split.exact(whole) }
 
+  position = Position { ..outer, nesting: outer.nesting + 1 }
   match whole {
     :rule(_) | :text(_) => @fit_plain(whole)
     :inside(place, inner) => @fit_inside(place, inner, position, edit budget)
@@ -163,6 +164,7 @@ fn Fitter.fit_inlined(
   references = whole.direct_references()
   unrolled = position.unrolled + if references.any(index => @is_recursive[index]) { 1 } else { 0 }
   if unrolled > @target.max_unrolling { return @loosened(whole, losses) }
+  if position.nesting > @target.max_nesting { return @left_over(whole, :too_deep) }
 
   size = whole.size() + references.sum(index => @reasoner.definitions[index].size())
   if not budget.spend(size, position) { return @left_over(whole, :too_large) }

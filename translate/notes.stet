@@ -18,6 +18,7 @@ pub Note is Shown {
     match @cause {
       :missing(feature) => "{place}: {@check} needs {feature.name}"
       :too_large => "{place}: {@check} needs a larger max_growth"
+      :too_deep => "{place}: {@check} needs a larger max_nesting"
       :loosened_definition => "{place}: {@check} depends on a definition that was loosened"
     }
   }
