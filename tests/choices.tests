@@ -47,6 +47,12 @@ test "a choice of values becomes one enum, however many were written" {
   expect exactly(`{"anyOf":[{"type":"null"},{"const":"a"}]}`, target) == `{"enum":[null,"a"]}`
 }
 
+test "a long enum that may be null stays an enum" {
+  target = Target { features: [:enums], max_listed: 2 }
+  expect exactly(`{"anyOf":[{"enum":["a","b","c"]},{"type":"null"}]}`, target)
+    == `{"enum":[null,"a","b","c"]}`
+}
+
 test "a choice between types becomes one schema" {
   source = `{"anyOf":[{"type":"string","maxLength":9,"pattern":"a"},{"type":"null"}]}`
   (kept, residual, notes) = translated(source, Target { features: [:types, :type_lists, :lengths] })

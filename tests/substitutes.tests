@@ -16,6 +16,12 @@ test "a range one longer than the limit is left over" {
   expect kept == `{"type":"integer"}` and residual == `{"minimum":1,"maximum":4}`
 }
 
+test "an enum elsewhere doesn't let a longer range be listed" {
+  target = Target { features: [:types, :enums], max_listed: 2 }
+  source = `{"type":"integer","minimum":1,"maximum":3,"if":{"enum":[7,8,9]},"then":false}`
+  expect not translated(source, target).0.contains("enum")
+}
+
 test "a range is only listed if it's of integers" {
   (kept, _, notes) =
     translated(`{"type":"number","minimum":1,"maximum":2}`, Target { features: [:types, :enums] })
