@@ -1,4 +1,4 @@
-import schemafit { Target }
+import schemafit { Schema, Target }
 
 import ./helpers { exactly, translated }
 
@@ -20,6 +20,31 @@ test "an enum elsewhere doesn't let a longer range be listed" {
   target = Target { features: [:types, :enums], max_listed: 2 }
   source = `{"type":"integer","minimum":1,"maximum":3,"if":{"enum":[7,8,9]},"then":false}`
   expect not translated(source, target).0.contains("enum")
+}
+
+type Few = Int where 0 <= it <= 8
+
+test "a choice becomes one enum just when its range is short, whatever else it lists" (
+  max_listed: Few,
+  range_size: Few,
+  name_count: Few,
+  number_count: Few,
+  has_null: Bool,
+  has_booleans: Bool,
+) {
+  written =
+    List.filled_by(name_count, at => "\"c{at}\"") + List.filled_by(number_count, at => "{-at}")
+  var branches: List<Text> = [`{"enum":[ALL]}`.replace("ALL", written.join(","))]
+  if range_size > 0 {
+    branches.push(`{"type":"integer","minimum":1,"maximum":LAST}`.replace("LAST", "{range_size}"))
+  }
+
+  if has_null { branches.push(`{"type":"null"}`) }
+  if has_booleans { branches.push(`{"type":"boolean"}`) }
+
+  schema = Schema.parse(`{"anyOf":[ALL]}`.replace("ALL", branches.join(",")))
+  translation = schema.translate(Target { features: [:enums], max_listed })
+  expect translation.is_exact() == (range_size <= max_listed)
 }
 
 test "a range is only listed if it's of integers" {
