@@ -24,6 +24,6 @@
 - Definitions that nothing refers to aren't read or written. Nor is `$schema` written.
 - A definition is named after the last step of its `$ref`, and `#` is named `root`. In the residual, NAME_leftover is what the target's NAME misses. A name that's taken gets a number.
 - If any branch of a choice is loosened, the whole choice is in the residual.
-- An `enum` that's made from values that the schema already lists may be longer than `max_listed`.
+- `max_listed` only counts the integers that come from ranges. An `enum` may be longer, with null, the booleans and the values that the schema already lists.
 - A range of more than 100 times `max_listed` integers isn't listed, however few of them pass.
 - In looking for an exact substitute, the package follows at most four `$ref`s in a row, and looks into at most five `oneOf`s or `if`s inside one another.

@@ -37,14 +37,19 @@ pub fn in_context(reasoner: Reasoner, whole: Constraint, max_listed: Size) -> Li
   guesses
 }
 
-// Returns an enum that has every value that passes. It can be longer than `max_listed` only if the
-// schema itself lists as many.
+// Returns an enum that has every value that passes, if at most `max_listed` of them come from
+// ranges.
 pub fn listing(reasoner: Reasoner, whole: Constraint, max_listed: Size) -> Constraint? {
   claim if result is some(listed) { reasoner.entails(whole, listed, true) }
 
-  written = pieces(reasoner, whole)
-    .sum(piece => if piece is :rule(:values(listed)) { listed.size } else { 0 })
-  values = try reasoner.passing_values(whole, max(max_listed, written))
+  var not_ranged = Set<Value>.of([:null, :boolean(false), :boolean(true)])
+  for piece in pieces(reasoner, whole) {
+    if piece is :rule(:values(written)) { not_ranged.extend(written) }
+  }
+
+  values = try reasoner.passing_values(whole, not_ranged.size + max_listed)
+  if values.count(value => not not_ranged.has(value)) > max_listed { return none }
+
   if values.is_empty() { nothing() } else { :rule(:values(values)) }
 }
 
