@@ -28,6 +28,22 @@ test "a definition is only written out down to max_nesting" {
     == [`$[*][*]: {"$ref":"#/$defs/b"} needs a larger max_nesting`]
 }
 
+// Has `use` at each of several properties, and a definition named codes with a long enum.
+fn with_codes(code_count: Size, use_count: Size, use: Str) -> Text {
+  `{"properties":{USES},"$defs":{"codes":{"enum":[CODES]}}}`
+    .replace("USES", numbered(use_count, `"pN":` + use))
+    .replace("CODES", numbered(code_count, `"codeN"`))
+}
+
+test "a long enum isn't copied to each reference once max_growth is used up" {
+  source = with_codes(100, 50, `{"$ref":"#/$defs/codes"}`)
+  target = Target { features: [:types, :enums, :properties], max_growth: 250 }
+  (kept, _, notes) = translated(source, target)
+  expect kept.count(`"code0"`) == 2 and kept.ends_with(`"p49":{"type":"string"}}}`)
+  expect notes.size == 48
+    and notes.last() == `$.p49: {"$ref":"#/$defs/codes"} needs a larger max_growth`
+}
+
 // Joins `count` copies of the template, in which N is the copy's number.
 fn numbered(count: Size, template: Str) -> Text {
   List.filled_by(count, at => template.replace("N", "{at}")).join(",")
