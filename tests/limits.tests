@@ -1,6 +1,7 @@
 import schemafit { Schema, Target }
 
 import ./helpers { exactly, passes, translated }
+import ./samples { Sampler }
 
 test "a oneOf that's nested 40 deep is translated" {
   source =
@@ -42,6 +43,22 @@ test "a long enum isn't copied to each reference once max_growth is used up" {
   expect kept.count(`"code0"`) == 2 and kept.ends_with(`"p49":{"type":"string"}}}`)
   expect notes.size == 48
     and notes.last() == `$.p49: {"$ref":"#/$defs/codes"} needs a larger max_growth`
+}
+
+test "however a definition is used, its copies stay within max_growth" (seed: Int, max_growth: u8) {
+  use = each(
+    `{"$ref":"#/$defs/codes"}`,
+    `{"$ref":"#/$defs/codes","maxLength":9,"pattern":"c"}`,
+    `{"anyOf":[{"$ref":"#/$defs/codes"},{"type":"null"}]}`,
+    `{"oneOf":[{"$ref":"#/$defs/codes"},{"const":0}]}`,
+    `{"not":{"$ref":"#/$defs/codes"}}`,
+    `{"if":{"type":"string"},"then":{"$ref":"#/$defs/codes"},"else":false}`,
+  )
+  var sampler = Sampler(seed)
+  kept = translated(with_codes(40, 10, use), Target { ..sampler.target(), max_growth }).0
+
+  // The definition itself isn't a copy.
+  expect 40 * (kept.count(`"code0"`) - 1) <= max_growth
 }
 
 // Joins `count` copies of the template, in which N is the copy's number.
