@@ -12,7 +12,7 @@ fn Fitter.fit_any(
 
   whole: Constraint = :any_of(branches)
   if not @has(:alternatives) {
-    if @listed(whole) is some(kept) { return Split.exact(kept) }
+    if @listed(whole, edit budget) is some(kept) { return Split.exact(kept) }
 
     merged = guesses.merged(@reasoner, whole)
     if @agree(merged, whole) {
@@ -64,7 +64,7 @@ fn Fitter.fit_one(
   whole: Constraint = :one_of(branches)
   own_loss = @own_loss(whole)
   if not @has(:exclusive_alternatives) {
-    if @listed(whole) is some(kept) { return Split.exact(kept) }
+    if @listed(whole, edit budget) is some(kept) { return Split.exact(kept) }
 
     choice = @fit_any(branches, position, edit budget)
     return @made_exclusive(branches, choice, own_loss, position, edit budget)

@@ -78,7 +78,7 @@ pub fn Fitter.fit(self, whole: Constraint, outer: Position, edit budget: Budget)
 
   position = Position { ..outer, nesting: outer.nesting + 1 }
   match whole {
-    :rule(_) | :text(_) => @fit_plain(whole)
+    :rule(_) | :text(_) => @fit_plain(whole, edit budget)
     :inside(place, inner) => @fit_inside(place, inner, position, edit budget)
     :all_of(parts) => @fit_all(parts, position, edit budget)
     :any_of(branches) => @fit_any(branches, position, edit budget)
@@ -92,11 +92,11 @@ pub fn Fitter.fit(self, whole: Constraint, outer: Position, edit budget: Budget)
   }
 }
 
-fn Fitter.fit_plain(self, whole: Constraint) -> Split {
+fn Fitter.fit_plain(self, whole: Constraint, edit budget: Budget) -> Split {
   proved require missing_for(@target, whole) is not none
   claim @is_fit(result, whole)
 
-  split = @loosened(whole, @own_loss(whole))
+  split = @loosened(whole, @own_loss(whole), edit budget)
   if split.is_exact() { return split }
 
   Split.exact(@spelled(whole) else @as_ranges(whole) else return split)
@@ -120,7 +120,7 @@ fn Fitter.fit_each(
 fn Fitter.fit_all(self, parts: List<Constraint>, position: Position, edit budget: Budget) -> Split {
   claim @is_fit(result, :all_of(parts))
 
-  splits = @fit_each(@without_needless(@enriched(parts)), position, edit budget)
+  splits = @fit_each(@without_needless(@enriched(parts, edit budget)), position, edit budget)
   Split {
     kept: @pruned(all_of(splits.map(split => split.kept))),
     rest: all_of(splits.map(split => split.rest)),
@@ -138,7 +138,7 @@ fn Fitter.fit_inside(
   claim @is_fit(result, :inside(place, inner))
 
   if missing_at(@target, place) is some(feature) {
-    return @left_over(:inside(place, inner), :missing(feature))
+    return @left_over(:inside(place, inner), :missing(feature), edit budget)
   }
 
   Split { kept, rest, losses } = @fit(inner, position, edit budget)
@@ -163,18 +163,18 @@ fn Fitter.fit_inlined(
 
   references = whole.direct_references()
   unrolled = position.unrolled + if references.any(index => @is_recursive[index]) { 1 } else { 0 }
-  if unrolled > @target.max_unrolling { return @loosened(whole, losses) }
-  if position.nesting > @target.max_nesting { return @left_over(whole, :too_deep) }
+  if unrolled > @target.max_unrolling { return @loosened(whole, losses, edit budget) }
+  if position.nesting > @target.max_nesting { return @left_over(whole, :too_deep, edit budget) }
 
   size = whole.size() + references.sum(index => @reasoner.definitions[index].size())
-  if not budget.spend(size, position) { return @left_over(whole, :too_large) }
+  if not budget.spend(size, position) { return @left_over(whole, :too_large, edit budget) }
 
   deeper = Position { ..position.deeper(), unrolled }
   @fit(rewrite.inlined(@reasoner.definitions, whole), deeper, edit budget)
 }
 
-fn Fitter.left_over(self, whole: Constraint, cause: Cause) -> Split {
+fn Fitter.left_over(self, whole: Constraint, cause: Cause, edit budget: Budget) -> Split {
   claim @is_fit(result, whole)
 
-  @loosened(whole, [Loss.here(whole, cause)])
+  @loosened(whole, [Loss.here(whole, cause)], edit budget)
 }

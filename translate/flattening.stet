@@ -11,7 +11,7 @@ fn Fitter.flattened(self, whole: Constraint, position: Position, edit budget: Bu
     return @restated(@fit_inlined(whole, losses, position, edit budget), whole, losses)
   }
 
-  outline = @loosened(whole, losses)
+  outline = @loosened(whole, losses, edit budget)
   if outline.is_exact() { return outline }
 
   var kept: List<Constraint> = [outline.kept]

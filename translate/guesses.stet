@@ -88,7 +88,7 @@ pub fn runs(values: [Value]) -> Constraint {
   any_of(branches)
 }
 
-fn possible_types(reasoner: Reasoner, whole: Constraint) -> Constraint {
+pub fn possible_types(reasoner: Reasoner, whole: Constraint) -> Constraint {
   kinds = Kind.all.filter(kind => not reasoner.rules_out(whole, kind))
   var types = Type.all.filter(declared => kinds.any(kind => covers(declared, kind)))
   needless: Type = if kinds.has(:fraction) { :integer } else { :number }
@@ -104,9 +104,22 @@ pub fn places(whole: Constraint) -> List<Place> {
   Set.of(whole.parts().flat_map(part => places(part))).keys()
 }
 
-// Returns the plain constraints that `whole` may ask the value itself to pass.
+// Returns roughly how much the guesses about `whole` may copy from definitions.
+pub fn copied_size(reasoner: Reasoner, whole: Constraint) -> Int {
+  if whole.direct_references().is_empty() { return 0 }
+
+  plain_parts(reasoner, whole).sum(part => part.size())
+}
+
 fn pieces(reasoner: Reasoner, whole: Constraint) -> List<Constraint> {
-  var found = Set<Constraint>(), seen = Set<Size>()
+  var found = Set<Constraint>()
+  for part in plain_parts(reasoner, whole) { found.add(part) }
+  found.keys()
+}
+
+// Returns the plain constraints that `whole` may ask the value itself to pass.
+fn plain_parts(reasoner: Reasoner, whole: Constraint) -> List<read Constraint> {
+  var found = List<read Constraint>(), seen = Set<Size>()
   var waiting: List<read Constraint> = [whole]
   var done: Size = 0
 
@@ -114,7 +127,7 @@ fn pieces(reasoner: Reasoner, whole: Constraint) -> List<Constraint> {
   while waiting.get(done) is some(next) {
     done += 1
     match next {
-      :rule(_) | :text(_) => found.add(next)
+      :rule(_) | :text(_) => found.push(next)
       :inside(_, _) | :negation(_) => {}
       :reference(index) => if not seen.has(index) {
         seen.add(index)
@@ -124,7 +137,7 @@ fn pieces(reasoner: Reasoner, whole: Constraint) -> List<Constraint> {
     }
   }
 
-  found.keys()
+  found
 }
 
 // Returns the tightest range and sizes that all of these values have.

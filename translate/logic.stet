@@ -25,7 +25,7 @@ fn Fitter.fit_negation(self, inner: Constraint, position: Position, edit budget:
 
   if inner is :reference(_) { return @fit_inlined(whole, losses, position, edit budget) }
 
-  @loosened(whole, losses)
+  @loosened(whole, losses, edit budget)
 }
 
 // The branches may be loosened in place, but only if the test is exact.
@@ -72,7 +72,9 @@ fn Fitter.fit_instead(
   proved require losses.is_empty() or gives_up(losses, whole)
   claim @is_fit(result, whole)
 
-  if not budget.spend(substitute.size(), position) { return @left_over(whole, :too_large) }
+  if not budget.spend(substitute.size(), position) {
+    return @left_over(whole, :too_large, edit budget)
+  }
 
   split = @fit(substitute, position.deeper(), edit budget)
   @restated(split, whole, losses)

@@ -4,17 +4,27 @@
 part of fit
 
 // Keeps what's known to follow from `whole`, and leaves `whole` over unless that says all of it.
-fn Fitter.loosened(self, whole: Constraint, take losses: List<Loss>) -> Split {
+fn Fitter.loosened(self, whole: Constraint, take losses: List<Loss>, edit budget: Budget) -> Split {
   proved require gives_up(losses, whole)
   claim @is_fit(result, whole)
 
-  guessed = guesses.outline(@reasoner, whole, @target.max_listed)
+  guessed: List<Constraint> = if @pays_for_guesses(whole, edit budget) {
+    guesses.outline(@reasoner, whole, @target.max_listed)
+  } else {
+    [guesses.possible_types(@reasoner, whole)]
+  }
+
   kept = @pruned(all_of(@consequences(whole, guessed, [])))
   if @reasoner.implies(kept, whole) {
     Split.exact(kept)
   } else {
     Split { kept, rest: whole, losses }
   }
+}
+
+// A guess may be a copy of what a definition says, which is as much growth as writing that out.
+fn Fitter.pays_for_guesses(self, whole: Constraint, edit budget: Budget) -> Bool {
+  budget.spend(guesses.copied_size(@reasoner, whole), Position {})
 }
 
 // Returns the guesses that follow from `whole`, that the target can take, and that say more than
@@ -40,10 +50,12 @@ fn Fitter.consequences(
 }
 
 // Adds what the parts mean together, such as the values of a short range of integers.
-fn Fitter.enriched(self, parts: List<Constraint>) -> List<Constraint> {
+fn Fitter.enriched(self, parts: List<Constraint>, edit budget: Budget) -> List<Constraint> {
   claim @is_same(:all_of(result), :all_of(parts))
 
   whole: Constraint = :all_of(parts)
+  if not @pays_for_guesses(whole, edit budget) { return parts }
+
   guessed = guesses.in_context(@reasoner, whole, @target.max_listed)
   parts + @consequences(whole, guessed, parts.filter(part => @allows(part)))
 }

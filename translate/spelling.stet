@@ -65,8 +65,10 @@ fn Fitter.choice(self, branches: List<Constraint>) -> Constraint {
 }
 
 // Returns an enum of just the values that pass, if there are few enough.
-fn Fitter.listed(self, whole: Constraint) -> Constraint? {
+fn Fitter.listed(self, whole: Constraint, edit budget: Budget) -> Constraint? {
   claim if result is some(found) { @is_allowed(found) and @is_same(found, whole) }
+
+  if not @pays_for_guesses(whole, edit budget) { return none }
 
   guess = try guesses.listing(@reasoner, whole, @target.max_listed)
   if @allows(guess) and @reasoner.implies(guess, whole) { guess } else { none }
