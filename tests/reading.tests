@@ -185,4 +185,11 @@ test "JSON may be 1,000 levels deep, unless the caller says otherwise" {
   expect Schema.parse(source, max_depth: 1001).json() == "false"
 }
 
-expect Schema.parse(`{"const": "\ufffd"}`).validator().accepts(`"\ud800"`)
+// To read each half as U+FFFD would accept the first of these values, and reject the second.
+test "a value with half a surrogate pair gets no verdict" {
+  (source, value) =
+    each((`{"const": "\ufffd"}`, `"\ud800"`), (`{"uniqueItems": true}`, `["\ud800", "\ud801"]`))
+  expect Schema.parse(source).validator().accepts(value) fails json.Error { .. }
+}
+
+expect Schema.parse(`{"const": "😀"}`).validator().accepts(`"\ud83d\ude00"`)
