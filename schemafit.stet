@@ -159,5 +159,12 @@ pub fn Validator.accepts(self, source: Str, max_depth: Int = default_max_depth) 
 }
 
 fn parse_value(source: Str, max_depth: Int) -> Value fails json.Error {
-  value.read(json.parse_with(source, json.Options { max_depth }).root())
+  parsed = json.parse_with(source, json.Options { max_depth })
+
+  // The parser would read it as U+FFFD, and the verdict would be on some other value.
+  if json.has_lone_surrogate(source) {
+    fail parsed.root().error("has an escape for half of a surrogate pair")
+  }
+
+  value.read(parsed.root())
 }
