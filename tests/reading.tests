@@ -87,6 +87,7 @@ test "what isn't understood is refused, with its place" {
     (`{"maxLength": -1}`, "#/maxLength"),
     (`{"maxLength": 1e19}`, "#/maxLength"),
     (`{"minimum": 1e2147483648}`, "#/minimum"),
+    (`{"minimum": 10e2147483647}`, "#/minimum"),
     (`{"items": [true]}`, "#/items"),
     (`{"items": {"$id": "a"}}`, "#/items/$id"),
     (`{"$ref": "other.json"}`, "#/$ref"),
