@@ -36,3 +36,11 @@ test "order and equality agree with the JSON library" (a: (Int, i8), b: (Int, i8
   expect (number(left) == number(right)) == (order == 0)
   expect number(number(left).json()) == number(left)
 }
+
+test "a number that's read can be written and read again" (digits: i16, margin: u8) {
+  limit = each(Int(i32.max_value()) - margin % 8, Int(i32.min_value()) + margin % 8)
+  read = parse(each("{digits}e{limit}", "0.00{Int(digits).abs()}e{limit}")) else return
+  expect parse(read.json()) == read
+}
+
+expect parse("1e2147483647") is not none and parse("1e-2147483648") is not none
