@@ -17,7 +17,7 @@
 
 ## Other rules
 - `format` is a constraint, and not just an annotation as in draft 2020-12.
-- Numbers are exact decimals, so 0.07 is a multiple of 0.01, and 1.0 is an integer. One whose exponent doesn't fit in 32 bits is refused, as is a length or a count beyond 64 bits.
+- Numbers are exact decimals, so 0.07 is a multiple of 0.01, and 1.0 is an integer. One whose exponent doesn't fit in 32 bits, as given or with one digit before the point, is refused. So is a length or a count beyond 64 bits.
 - A string's length is its number of code points.
 - `accepts` fails on a value that has an escape for half a surrogate pair, or an object that repeats a name.
 - A schema is refused if it has a `$ref` that loops without entering an item or a property, an `$id` below its root, or an escape for half a surrogate pair.

@@ -14,7 +14,8 @@ pub data Decimal { is_negative: Bool, digits: Text, exponent: Int }
 // Past this many zeros, a number is written with an exponent.
 const max_written_zeros = 20
 
-// Reads a number in JSON's syntax. Returns none if its exponent doesn't fit in 32 bits.
+// Reads a number in JSON's syntax. Returns none if its exponent doesn't fit in 32 bits, either as
+// it's given or as `json` would write it.
 pub fn parse(source: Str) -> Number? {
   if source.to_int() is some(whole) { return :int(whole) }
 
@@ -24,10 +25,13 @@ pub fn parse(source: Str) -> Number? {
   (whole, fraction) = mantissa.trim_prefix("-").cut('.')
   written = whole + (fraction else "")
   leading_zeros = written.bytes.find_where(digit => digit != '0') else return :int(0)
+  exponent = whole.size - leading_zeros + Int(shift)
+  if i32.of(exponent - 1) is none { return none }
+
   Decimal {
     is_negative: source.starts_with("-"),
     digits: written.trim_chars("0"),
-    exponent: whole.size - leading_zeros + Int(shift),
+    exponent,
   }.number()
 }
 
