@@ -50,6 +50,8 @@ pub data Target {
 
 // Returns a target that has every feature but these.
 pub fn Target.without(lacking: [Feature]) -> Target {
+  claim every feature: Feature { result.features.has(feature) == not lacking.has(feature) }
+
   Target { features: Feature.all.filter(feature => not lacking.has(feature)) }
 }
 
