@@ -43,7 +43,7 @@ Give the first schema to the target, and run the second wherever you have a full
 | `schema.validator().accepts(text)` | Checks a JSON value. It fails if the schema has a pattern or a format. |
 | `schema.validator_with(matches).accepts(text)` | The same, with your own function to judge patterns and formats. The package has no regular expressions. |
 
-A note has the `path` to the weakened values, the `definition` that the path starts from if it isn't the root, the `check` that was weakened, and its `cause`. A `$ref` in a check is to the definition in `schema.json()`.
+A note has the `path` to the weakened values, the `definition` that the path starts from if it isn't the root, the `check` that was weakened, and its `cause`. In a path, `.*` is the properties that a `patternProperties` or an `additionalProperties` applies to, which needn't be all of them. A `$ref` in a check is to the definition in `schema.json()`.
 
 ## Describing a target
 Write `Target { features: [...] }`, or `Target.without([...])`. **Every target is taken to support `true`, `false` and `allOf`.**
@@ -70,8 +70,8 @@ A Target also has four limits. Reaching one loosens the schema, and leaves a not
 
 | Field | Default | It limits |
 |-|-|-|
-| `max_listed` | 32 | the values that a range is turned into |
-| `max_unrolling` | 3 | the levels of a recursive definition that are written out |
+| `max_listed` | 32 | the values that ranges are turned into, in one `enum` |
+| `max_unrolling` | 3 | the recursive definitions that are written out inside one another, whether or not they're the same one |
 | `max_growth` | 100,000 | roughly, the constraints in all the substitutes together |
 | `max_nesting` | 1,000 | how many constraints deep a definition is written out |
 
@@ -89,8 +89,13 @@ A Target also has four limits. Reaching one loosens the schema, and leaves a not
 
 It may miss an exact substitute that exists. The translation is then still right, but has a leftover check.
 
+## Time and depth
+Some schemas are slow to translate. The time can grow with the square of `max_growth` or of a choice's branches, and faster for choices between large choices. A `oneOf` of 20,000 constants takes about 25 seconds, and some schemas of a few kilobytes take a minute unless `max_growth` is lowered.
+
+A validator follows a `$ref` again each time that it meets it. So a schema that applies a definition twice at each level takes twice as long for each, and one with a loop of 1,000 references overflows the stack on a value that's 1,000 levels deep. If schemas come from strangers, use `tasks.isolated` with a limit.
+
 ## What's proved
-These hold for every parsed schema, target and value, whenever the call returns. Patterns and formats may mean anything, as long as both validators agree on them.
+These hold for every parsed schema, target and value, whenever the call returns. Patterns and formats may accept any strings, as long as both validators agree on them. **They're taken to let every other value pass,** so a format for numbers, such as OpenAPI's `int32`, isn't covered.
 
 **Translating**
 - The target schema uses only the target's features, and has no recursion unless the target does.
@@ -113,7 +118,8 @@ The proofs take as given what a schema accepts (model/meaning.stet and model/rul
 - Reading JSON, including that an unknown keyword is refused. Spelling out keywords, values and a note's path, and that each written `$ref` finds its definition. The arithmetic of numbers, and the definitions that the proofs take as given. Random translations are judged from their JSON alone, by a plain validator and a list of keywords that share no code with the package. Python's jsonschema package judges 1,500 more, if it's installed.
 - That substitutes are found and the residual is small. The proofs would allow leaving everything over.
 - That a note points at the check itself and has the right cause, and that an exact translation has none. The proofs would allow one note on the whole schema.
-- That `translate` ends. Fifteen schemas with thousands of parts or hundreds of levels each have to be read, translated and written in 3 seconds of processor time, or 10 and 40 for the two slowest, and then judge some values rightly. A thousand random ones, most of them 40 levels deep, each have to be translated in 10 seconds.
+- That the limits of a Target are kept.
+- That `translate` ends. Fifteen schemas with thousands of parts or hundreds of levels each have to be read, translated and written in 3 seconds of processor time, or 10 and 40 for the two slowest, and then judge some values rightly. A thousand random ones, most of them 40 levels deep, each have to be translated in 10 seconds, the deep ones with a small `max_growth`.
 - That the package works inside another program, which runs the example above.
 
 That a schema's references all lead somewhere, and that none loops without entering an item or a property, is checked whenever one is made.

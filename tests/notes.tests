@@ -85,6 +85,12 @@ test "one check that's lost in several places has a note for each" {
     == [("", "$"), ("", "$[*]"), ("b", "$"), ("c", "$")]
 }
 
+test "patterns that lose the same check share a note" {
+  source = `{"patternProperties":{"a":{"format":"email"},"b":{"format":"email"}}}`
+  expect translated(source, Target.without([:formats])).2
+    == [`$.*: {"format":"email"} needs formats`]
+}
+
 // Returns the parts of a value that the rest of a note's path, after its $, leads to.
 // allow(may-not-terminate): it walks a tree.
 fn found_at(path: Str, value: Tree) -> List<Tree> {
