@@ -1,14 +1,9 @@
 # Notes
 
 ## Open questions about the spec
-- **Which schema language?** The spec names none. Schemas are read and written as JSON Schema (2020-12), since most validators take some subset of it.
 - **What can every target do?** It's assumed to take `true`, `false`, and several constraints at once. Those share one object where they can, but a keyword that's needed twice, or a `$ref` with others beside it, goes in an `allOf`. So a target can get an `allOf` or a `false` that the original didn't have, and a validator without them can't be described. The alternative is a feature for each, which every `Target { features: [...] }` would then have to list.
 - **May a `format` be about something other than a string?** It's taken not to be, as none of JSON Schema's own are. So OpenAPI's `{"type": "integer", "format": "int32"}` loses its format with no note, and the matcher isn't asked. The alternatives are to refuse such formats, or to read them as ranges.
-- **Should an exact substitute be used if it's far slower to check?** It is. Without `conditionals`, a recursive `if` becomes a choice that has its test twice, so checking a value can take twice as long for each level: 3 seconds at 26 levels, where the original takes no time. The alternative is to leave such an `if` over.
 - **How fine is a "place"?** It's a path into the value, in which `.*` stands for any `patternProperties` or `additionalProperties`. So if several of those lose the same check, they share one note, which doesn't say which properties it means. The alternative is a path with the pattern in it.
-- **May the residual schema use any feature?** Yes. It runs elsewhere, on a full validator.
-- **Does an exact substitute get a note?** No. A note marks a place that was weakened, so an exact translation has none.
-- **Which place is weakened when a `not`, a `oneOf` or an `if` is given up for something inside it?** Both: the inner check has a note, and so has the keyword, or the part of its substitute that was given up. The second note has the cause of the first note inside it.
 
 ## Rules that must always hold
 1. My target validator is never given a feature that it doesn't support.
@@ -19,6 +14,10 @@
 6. A validator gives the verdict of the schema that it was made from, and never skips a pattern or a format.
 
 ## Other rules
+- Schemas are JSON Schema, and are written in draft 2020-12.
+- The residual schema may use any feature, since it runs on a full validator.
+- An exact substitute gets no note, and is used even if it's slower to check than the original. Without `conditionals`, an `if` becomes a choice that has its test twice.
+- When a `not`, a `oneOf` or an `if` is given up for something inside it, the inner check has a note, and so has the keyword, or the part of its substitute that was given up. The second note has the cause of the first note inside it.
 - `format` is a constraint, and not just an annotation as in draft 2020-12. Like `pattern`, it lets anything but a string pass.
 - Numbers are exact decimals, so 0.07 is a multiple of 0.01, and 1.0 is an integer. One whose exponent doesn't fit in 32 bits, as given or with one digit before the point, is refused. So is a length or a count beyond 64 bits.
 - A string's length is its number of code points.
