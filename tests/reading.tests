@@ -1,7 +1,7 @@
 import json
 import schemafit { InvalidSchema, NeedsMatcher, Schema, Target }
 
-import ./helpers { exactly, passes }
+import ./helpers { passes }
 
 test "each keyword accepts and rejects what JSON Schema says" {
   (source, good, bad) = each(
@@ -158,12 +158,6 @@ test "a pattern is never skipped for want of a matcher" {
   expect Schema.parse(`{"items": {"pattern": "a"}}`).validator() fails NeedsMatcher { .. }
   expect Schema.parse(`{"patternProperties": {"a": false}}`).validator() fails NeedsMatcher { .. }
   expect Schema.parse(`{"minimum": 1}`).validator().accepts("1")
-}
-
-test "a format lets anything but a string pass" {
-  source = `{"type":"integer","format":"int32"}`
-  expect passes(Schema.parse(source), "1e20")
-  expect exactly(source, Target { features: [:types] }) == `{"type":"integer"}`
 }
 
 test "a matcher is needed for the definitions that are used, and only for those" {

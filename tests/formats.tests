@@ -1,0 +1,51 @@
+import schemafit { Schema, Target, TextCheck }
+
+import ./helpers { exactly, passes, translated }
+
+const int32 = `{"type":"integer","format":"int32"}`
+
+fn says_no(_check: TextCheck, _text: Str) -> Bool { false }
+
+test "an integer format becomes a range" {
+  expect exactly(int32, Target { features: [:types, :ranges] })
+    == `{"type":"integer","minimum":-2147483648,"maximum":2147483647}`
+}
+
+test "a target that has formats isn't trusted with the range" {
+  translation = Schema.parse(int32).translate(Target { features: [:types, :formats] })
+  expect not translation.is_exact()
+  expect translation.notes.map(note => "{note}")
+    == [`$: {"minimum":-2147483648} needs ranges`, `$: {"maximum":2147483647} needs ranges`]
+
+  residual = translation.residual.validator()
+  expect residual.accepts("2147483647") and residual.accepts("-2147483648")
+  expect not residual.accepts("2147483648") and not residual.accepts("-2147483649")
+}
+
+test "an integer format's range can be listed" {
+  source = `{"type":"integer","format":"uint8","maximum":3}`
+  expect exactly(source, Target { features: [:types, :enums] })
+    == `{"type":"integer","enum":[0,1,2,3]}`
+}
+
+test "the matcher isn't asked about a number" {
+  validator = Schema.parse(`{"format":"uint64"}`).validator_with(says_no)
+  expect validator.accepts(each("0", "1.0", "18446744073709551615", "null"))
+  expect not validator.accepts(each("-1", "1.5", "18446744073709551616", `"7"`))
+}
+
+test "an integer format can be negated" {
+  validator = Schema.parse(`{"not":{"format":"int8"}}`).validator_with(says_no)
+  expect validator.accepts("128") and not validator.accepts("127")
+}
+
+test "on a string, an integer format is like any other" {
+  (kept, _, notes) = translated(`{"type":"string","format":"int64"}`, Target { features: [:types] })
+  expect kept == `{"type":"string"}` and notes == [`$: {"format":"int64"} needs formats`]
+}
+
+test "any other format lets anything but a string pass" {
+  source = `{"type":"number","format":"double"}`
+  expect passes(Schema.parse(source), "1e400")
+  expect exactly(source, Target { features: [:types] }) == `{"type":"number"}`
+}
