@@ -6,8 +6,8 @@ import json { Tree }
 
 import ./samples { matches }
 
-// References are followed in `root`.
-pub data Plain { root: Tree }
+// References are followed in `root`. Many validators apply a format such as int32 to strings alone.
+pub data Plain { root: Tree, knows_integer_formats: Bool = true }
 
 // A schema, and a value that it's applied to.
 pub data Check { schema: Tree, value: Tree }
@@ -55,6 +55,7 @@ fn Plain.meets(self, keyword: Str, argument: Tree, schema: Tree, value: Tree) ->
       branch = if @passes(argument, value) { "then" } else { "else" }
       @passes(schema.get(branch) else return true, value)
     }
+    ("format", :number(_)) => not @knows_integer_formats or fits(value, text(argument))
     ("contains", :list(found)) => found.any(item => @passes(argument, item))
     ("dependentSchemas", :object(_)) =>
       members(argument).all(((name, then)) => value.get(name) is none or @passes(then, value))
@@ -131,6 +132,17 @@ fn meets_plain(keyword: Str, argument: Tree, value: Tree) -> Bool {
       members(argument).all(((name, needed)) => value.get(name) is none or has_all(value, needed))
     else => true
   }
+}
+
+// Says whether a number meets a format, going by the sign and the bits in its name.
+fn fits(value: Tree, format: Str) -> Bool {
+  digits = format.trim_prefix("u").strip_prefix("int") else return true
+  bits = [8, 16, 32, 64].first_where(each => "{each}" == digits) else return true
+  count = i128(1) << bits
+  first = if format.starts_with("u") { 0 } else { -count / 2 }
+  has_type(value, "integer")
+    and order(value, tree_of("{first}")) >= 0
+    and order(value, tree_of("{first + count}")) < 0
 }
 
 fn has_type(value: Tree, name: Str) -> Bool {

@@ -5,13 +5,20 @@ import json
 import random { Rng }
 import schemafit { Feature, Target, TextCheck }
 
-// Nine numbers in rising order, and some steps that divide a few of them.
-data Numbers { values: List<Text>, steps: List<Text> }
+// Nine numbers in rising order, some steps that divide a few of them, and the integer formats that
+// end among them.
+data Numbers { values: List<Text>, steps: List<Text>, formats: List<Text> }
 
 const number_sets: List<Numbers> = [
   Numbers {
     values: ["-1", "0", "0.5", "1", "1.5", "2", "3", "4", "6"],
     steps: ["0.5", "1.5", "2"],
+    formats: ["uint8", "uint32"],
+  },
+  Numbers {
+    values: ["-129", "-128", "-1", "0", "126.5", "127", "128", "255", "256"],
+    steps: ["0.5", "2", "127"],
+    formats: ["int8", "uint8"],
   },
   // These two straddle the ends of a 64-bit integer.
   Numbers {
@@ -21,6 +28,7 @@ const number_sets: List<Numbers> = [
       "9223372036854775808", "9.223372036854775809e18", "1e19",
     ],
     steps: ["0.5", "3", "9223372036854775807", "4611686018427387904"],
+    formats: ["int64"],
   },
   Numbers {
     values: [
@@ -29,6 +37,7 @@ const number_sets: List<Numbers> = [
       "-9223372036854775806", "-92233720368547758050e-1",
     ],
     steps: ["0.5", "2", "9223372036854775808"],
+    formats: ["int64"],
   },
   // A float would round several of these, and of the next, to one number.
   Numbers {
@@ -37,6 +46,7 @@ const number_sets: List<Numbers> = [
       "0.99999999999999999999", "1.0", "1.00000000000000000001",
     ],
     steps: ["1e-400", "0.1", "1e-20", "3e-20"],
+    formats: ["uint16"],
   },
   Numbers {
     values: [
@@ -44,6 +54,7 @@ const number_sets: List<Numbers> = [
       "1.5e21", "1e400", "3e400",
     ],
     steps: ["3", "1e20", "1.5e400", "0.5"],
+    formats: ["int32", "uint64"],
   },
 ]
 
@@ -112,11 +123,12 @@ const definition_count = 3
 // Inside an item or a property, a `$ref` may lead to any definition, or to the root after them.
 const everywhere = definition_count + 1
 
-// Stands in for a regular expression engine. A pattern matches any text that contains it.
+// Stands in for a regular expression engine. A pattern matches any text that contains it, and a
+// format any that has an @.
 pub fn matches(check: TextCheck, text: Str) -> Bool {
   match check {
     :pattern(pattern) => text.contains(pattern)
-    :format(format) => format == "email" and text.contains("@")
+    :format(_) => text.contains("@")
   }
 }
 
@@ -212,7 +224,7 @@ fn Sampler.uri(self, index: Int) -> Text {
 }
 
 fn Sampler.add_plain(edit self, edit members: Map<Text, Text>) {
-  match @rng.below(13) {
+  match @rng.below(15) {
     0 | 1 => members["type"] = @pick(types)
     2 => members["type"] = array(@some_of(types[1..]) + [types[0]])
     3 => members["enum"] = array(List.filled_by(@rng.between(1, 4), _ => @value(@rng.below(2))))
@@ -233,6 +245,10 @@ fn Sampler.add_plain(edit self, edit members: Map<Text, Text>) {
     10 => members["required"] = array(@some_of(@words.names))
     11 => members["dependentRequired"] =
       object(@some_of(@words.names).map(name => "{name}:{array(@some_of(@words.names))}"))
+    12 | 13 => {
+      members["format"] = json.quote(@pick(@numbers.formats))
+      if @rng.chance(0.5) { members["type"] = @pick(types[..3]) }
+    }
     else => if @rng.chance(0.5) {
       members["format"] = `"email"`
     } else {

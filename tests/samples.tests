@@ -5,6 +5,8 @@ test "the samples have the awkward cases" {
     "dependentRequired",
     "dependentSchemas",
     "draft-07",
+    `"int8"`,
+    `"uint64"`,
     `"$ref":"#"`,
     `"#/definitions/a"`,
     `"#/$defs/root"`,

@@ -3,6 +3,7 @@
 import json
 import sys
 from fractions import Fraction
+from functools import partial
 from urllib.parse import unquote
 
 try:
@@ -92,6 +93,20 @@ def features_in(schema):
     return used
 
 
+def fits(value, first, count):
+    if isinstance(value, str):
+        return "@" in value
+    if isinstance(value, bool) or not isinstance(value, (int, Fraction)):
+        return True
+    return isinstance(value, int) and first <= value < first + count
+
+
+FORMATS = FormatChecker(["email"])
+for bits in (8, 16, 32, 64):
+    FORMATS.checks(f"int{bits}")(partial(fits, first=-(2 ** (bits - 1)), count=2**bits))
+    FORMATS.checks(f"uint{bits}")(partial(fits, first=0, count=2**bits))
+
+
 def problem_with(case):
     schemas = [load(case[name]) for name in ("original", "target", "residual")]
     for schema in schemas[1:]:
@@ -101,8 +116,7 @@ def problem_with(case):
     if case["is_exact"] and schemas[2] is not True:
         return "it's called exact, but has leftover checks"
 
-    formats = FormatChecker(["email"])
-    validators = [validator_for(s, Draft202012Validator)(s, format_checker=formats) for s in schemas]
+    validators = [validator_for(s, Draft202012Validator)(s, format_checker=FORMATS) for s in schemas]
     for text, verdict in case["verdicts"]:
         original, target, residual = (v.is_valid(load(text)) for v in validators)
         if original != verdict:
