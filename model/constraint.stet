@@ -14,7 +14,8 @@ pub type Constraint =
   | conditional(Constraint, Constraint, Constraint)  // These are its if, then and else.
   | reference(Size)                                  // This is the position of a definition.
 
-// A check on a string. Validators differ on what these mean, so the caller decides.
+// A check on a string. Validators differ on what these mean, so the caller decides. The formats in
+// format.stet apply to numbers too.
 pub type TextCheck = pattern(Text) | format(Text)
 
 pub type Place =

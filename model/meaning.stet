@@ -1,11 +1,13 @@
 // What a constraint means. Every claim about accepted values is stated in terms of `holds`.
 
 import ./constraint { Constraint, Place, TextCheck, height, rank }
+import ./format { number_rules }
 import ./rule { satisfies }
 import ./value { Member, Value, weight }
 
-// Says whether a string meets a pattern or a format.
-pub data Matcher { matches: fn(TextCheck, Str) -> Bool }
+// What a validator makes of patterns and formats. `matches` says whether a string meets one. Ours
+// also applies an integer format to a number, but a target may not, so the claims cover both.
+pub data Matcher { matches: fn(TextCheck, Str) -> Bool, checks_numbers: Bool = true }
 
 // What gives references, patterns and formats their meaning.
 pub data Context { definitions: List<Constraint>, matcher: Matcher }
@@ -15,7 +17,13 @@ pub spec fn holds(context: Context, constraint: Constraint, value: Value) -> Boo
 
   match constraint {
     :rule(rule) => satisfies(value, rule)
-    :text(check) => if value is :string(text) { context.matcher.matches(check, text) } else { true }
+    :text(check) => match value {
+      :string(text) => context.matcher.matches(check, text)
+      :number(_) if context.matcher.checks_numbers => every rule in number_rules(check) {
+        satisfies(value, rule)
+      }
+      else => true
+    }
     :inside(place, inner) => every child in found_at(context.matcher, place, value) {
       holds(context, inner, child)
     }
