@@ -2,13 +2,12 @@
 
 ## Open questions about the spec
 - **What can every target do?** It's assumed to take `true`, `false`, and several constraints at once. Those share one object where they can, but a keyword that's needed twice, or a `$ref` with others beside it, goes in an `allOf`. So a target can get an `allOf` or a `false` that the original didn't have, and a validator without them can't be described. The alternative is a feature for each, which every `Target { features: [...] }` would then have to list.
-- **May a `format` be about something other than a string?** It's taken not to be, as none of JSON Schema's own are. So OpenAPI's `{"type": "integer", "format": "int32"}` loses its format with no note, and the matcher isn't asked. The alternatives are to refuse such formats, or to read them as ranges.
 - **How fine is a "place"?** It's a path into the value, in which `.*` stands for any `patternProperties` or `additionalProperties`. So if several of those lose the same check, they share one note, which doesn't say which properties it means. The alternative is a path with the pattern in it.
 
 ## Rules that must always hold
 1. My target validator is never given a feature that it doesn't support.
 2. The target schema never rejects a value that my schema accepts.
-3. A value passes both the target and the residual schema exactly when it passes my schema.
+3. A value passes both the target and the residual schema exactly when it passes my schema, and also once those two are written out and read back. That holds whether or not my target applies integer formats to numbers.
 4. If a translation is called exact, I have nothing left to check.
 5. Nothing is weakened silently: each weakened place has a note, and a keyword that the package doesn't understand is refused. So if the target schema accepts a bad value, some note leads to a part of it that fails the note's check.
 6. A validator gives the verdict of the schema that it was made from, and never skips a pattern or a format.
@@ -18,7 +17,10 @@
 - The residual schema may use any feature, since it runs on a full validator.
 - An exact substitute gets no note, and is used even if it's slower to check than the original. Without `conditionals`, an `if` becomes a choice that has its test twice.
 - When a `not`, a `oneOf` or an `if` is given up for something inside it, the inner check has a note, and so has the keyword, or the part of its substitute that was given up. The second note has the cause of the first note inside it.
-- `format` is a constraint, and not just an annotation as in draft 2020-12. Like `pattern`, it lets anything but a string pass.
+- `format` is a constraint, and not just an annotation as in draft 2020-12. Like `pattern`, it lets anything but a string pass, unless it's one of the eight integer formats.
+- An integer format's range is added to the schema as it's read, so `json()` writes it too: as `minimum`, `maximum` and a `type` without fractions. A part is left out if a `type`, an `enum` or a bound beside the format or around it already covers that part, but a `$ref` isn't followed to find one.
+- A target that has `formats` keeps an integer format, for strings, and gets as much of the range as it can take. If that target schema is read again, its format asks for the whole range again.
+- `validator()` fails on an integer format, as on any other, even if no string can get to it.
 - Numbers are exact decimals, so 0.07 is a multiple of 0.01, and 1.0 is an integer. One whose exponent doesn't fit in 32 bits, as given or with one digit before the point, is refused. So is a length or a count beyond 64 bits.
 - A string's length is its number of code points.
 - `accepts` fails on a value that has an escape for half a surrogate pair, or an object that repeats a name.

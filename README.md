@@ -66,6 +66,8 @@ Write `Target { features: [...] }`, or `Target.without([...])`. **Every target i
 
 `const`, `contains`, `dependentRequired` and `dependentSchemas` are read too, and rewritten with these. Annotations such as `title`, and keywords that begin with `x-`, are dropped. Any other keyword is refused, and so is a `$ref` to another document.
 
+The formats `int8`, `int16`, `int32`, `int64`, `uint8`, `uint16`, `uint32` and `uint64` apply to numbers too. A number must be whole, and within that type's range. That's checked, translated and noted like any other range, so your matcher isn't asked about it, and a target that has `formats` isn't trusted with it. **Every other format, such as `double`, is about strings alone, and lets any number pass.**
+
 A Target also has four limits. Reaching one loosens the schema, and leaves a note.
 
 | Field | Default | It limits |
@@ -95,7 +97,7 @@ Some schemas are slow to translate. The time can grow with the square of `max_gr
 A validator follows a `$ref` again each time that it meets it. So a schema that applies a definition twice at each level takes twice as long for each, and one with a loop of 1,000 references overflows the stack on a value that's 1,000 levels deep. If schemas come from strangers, use `tasks.isolated` with a limit.
 
 ## What's proved
-These hold for every parsed schema, target and value, whenever the call returns. Patterns and formats may accept any strings, as long as both validators agree on them. **They're taken to let every other value pass,** so a format for numbers, such as OpenAPI's `int32`, isn't covered.
+These hold for every parsed schema, target and value, whenever the call returns. Patterns and formats may accept any strings, as long as both validators agree on them. They're taken to let every other value pass, except that an integer format may reject a number that's outside its range. The rules for translating hold if the validators all do that, and also if none does.
 
 **Translating**
 - The target schema uses only the target's features, and has no recursion unless the target does.
@@ -116,6 +118,7 @@ The proofs take as given what a schema accepts (model/meaning.stet and model/rul
 
 ## What's only tested
 - Reading JSON, including that an unknown keyword is refused. Spelling out keywords, values and a note's path, and that each written `$ref` finds its definition. The arithmetic of numbers, and the definitions that the proofs take as given. Random translations are judged from their JSON alone, by a plain validator and a list of keywords that share no code with the package. Python's jsonschema package judges 1,500 more, if it's installed.
+- That an integer format has the right range, and that the range is put beside it as it's read. So it's only tested that a target that ignores these formats on numbers, with a residual's validator that doesn't, gives the original's verdict.
 - That substitutes are found and the residual is small. The proofs would allow leaving everything over.
 - That a note points at the check itself and has the right cause, and that an exact translation has none. The proofs would allow one note on the whole schema.
 - That the limits of a Target are kept.

@@ -10,6 +10,7 @@ import ../model/document { Document, unique_names }
 import ../model/number { Number }
 import ../model/rule { Bound, Measure, Side, Type }
 import ../model/value { Value }
+import ./formats { with_ranges }
 
 // `pointer` is the place in the schema, as in #/properties/age/minimum.
 pub data InvalidSchema { pointer: Text, reason: Text }
@@ -46,7 +47,8 @@ pub fn read(source: Tree) -> Document fails InvalidSchema {
     reader.schema(source, "#")
   }
 
-  Document.new(root, reader.definitions(), unique_names(reader.pointers.map(name_of)))
+  definitions = reader.definitions().map(body => with_ranges(body))
+  Document.new(with_ranges(root), definitions, unique_names(reader.pointers.map(name_of)))
 }
 
 fn Reader.definitions(edit self) -> List<Constraint> {

@@ -1,6 +1,6 @@
 // The formats that apply to numbers as well as strings.
 
-import ./constraint { TextCheck }
+import ./constraint { Constraint, TextCheck }
 import ./number
 import ./rule { Bound, Rule, Type }
 
@@ -19,6 +19,10 @@ const integer_formats: Map<Text, List<Rule>> = Map.of_pairs([
 // these rules lets any other kind of value pass.
 pub fn number_rules(check: TextCheck) -> [Rule] {
   if check is :format(name) and integer_formats.get(name) is some(rules) { rules } else { [] }
+}
+
+pub fn is_integer_format(constraint: Constraint) -> Bool {
+  constraint is :text(check) and not number_rules(check).is_empty()
 }
 
 fn whole_between(first: Str, last: Str) -> List<Rule> {

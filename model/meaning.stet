@@ -111,7 +111,7 @@ pub fn Context.accepts(self, constraint: Constraint, value: Value) -> Bool {
 
   match constraint {
     :rule(rule) => rule.accepts(value)
-    :text(check) => if value is :string(text) { @matcher.matches(check, text) } else { true }
+    :text(check) => @matcher.accepts(check, value)
     :inside(place, inner) => @accepts_at(place, inner, value)
     :all_of(parts) => parts.all(part => @accepts(part, value))
     :any_of(parts) => parts.any(part => @accepts(part, value))
@@ -123,6 +123,14 @@ pub fn Context.accepts(self, constraint: Constraint, value: Value) -> Bool {
       @accepts(no, value)
     }
     :reference(index) => index < @definitions.size and @accepts(@definitions[index], value)
+  }
+}
+
+fn Matcher.accepts(self, check: TextCheck, value: Value) -> Bool {
+  match value {
+    :string(text) => @matches(check, text)
+    :number(_) if @checks_numbers => number_rules(check).all(rule => rule.accepts(value))
+    else => true
   }
 }
 

@@ -1,4 +1,4 @@
-import schemafit { Schema, Target, TextCheck }
+import schemafit { Feature, Schema, Target, TextCheck }
 
 import ./helpers { exactly, passes, translated }
 
@@ -48,4 +48,47 @@ test "any other format lets anything but a string pass" {
   source = `{"type":"number","format":"double"}`
   expect passes(Schema.parse(source), "1e400")
   expect exactly(source, Target { features: [:types] }) == `{"type":"number"}`
+}
+
+test "a target that has neither ranges nor formats gets notes on the range alone" {
+  source = each(int32, `{"allOf":[{"format":"int32"},{"type":"number"}]}`)
+  (kept, residual, notes) = translated(source, Target { features: [:types] })
+  expect kept == `{"type":"integer"}` and residual == `{"minimum":-2147483648,"maximum":2147483647}`
+  expect notes
+    == [`$: {"minimum":-2147483648} needs ranges`, `$: {"maximum":2147483647} needs ranges`]
+}
+
+test "a format is written with as much of its range as the schema doesn't already have" {
+  (source, written) = each(
+    (
+      `{"type":"number","format":"uint8"}`,
+      `{"type":"integer","format":"uint8","minimum":0,"maximum":255}`,
+    ),
+    (
+      `{"type":"integer","format":"uint8","maximum":3}`,
+      `{"type":"integer","format":"uint8","minimum":0,"maximum":3}`,
+    ),
+    (
+      `{"format":"uint8"}`,
+      `{"format":"uint8","type":["null","boolean","integer","string","array","object"],"minimum":0,"maximum":255}`,
+    ),
+  )
+  expect Schema.parse(source).json() == written and Schema.parse(written).json() == written
+}
+
+test "where only strings are checked, a target needs no ranges" {
+  source = each(
+    `{"type":["string","null"],"format":"int64"}`,
+    `{"type":"string","anyOf":[{"format":"int64"},{"format":"email"}]}`,
+    `{"propertyNames":{"format":"int64"}}`,
+  )
+  expect exactly(source, Target.without([:ranges])) == source
+}
+
+// Merged into one schema, these would put the format beside the numbers, and reject 1000.
+test "a format for strings isn't moved to where it would limit numbers" {
+  source = `{"anyOf":[{"type":"string","format":"int8"},{"type":"number"}]}`
+  features = each<List<Feature>>([:types, :type_lists], [:types, :type_lists, :formats])
+  (kept, residual, _) = translated(source, Target { features })
+  expect passes(Schema.parse(kept), "1000") and passes(Schema.parse(residual), "1000")
 }

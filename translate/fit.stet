@@ -4,6 +4,7 @@ part choices, flattening, logic, loosening, spelling
 
 import ../model/combine { all_of, any_of, conditional, inside, negation }
 import ../model/constraint { Constraint, Place, anything, is_monotone, nothing }
+import ../model/format { is_integer_format }
 import ../model/meaning { Context, extends, found_at, holds }
 import ../model/rule { Type }
 import ../model/target {
@@ -120,7 +121,8 @@ fn Fitter.fit_each(
 fn Fitter.fit_all(self, parts: List<Constraint>, position: Position, edit budget: Budget) -> Split {
   claim @is_fit(result, :all_of(parts))
 
-  splits = @fit_each(@without_needless(@enriched(parts, edit budget)), position, edit budget)
+  needed = @without_needless(@without_idle_formats(@enriched(parts, edit budget)))
+  splits = @fit_each(needed, position, edit budget)
   Split {
     kept: @pruned(all_of(splits.map(split => split.kept))),
     rest: all_of(splits.map(split => split.rest)),

@@ -4,6 +4,7 @@
 part listing
 
 import ../model/constraint { Constraint, anything, nothing }
+import ../model/format { number_rules }
 import ../model/meaning { Context, extends, holds }
 import ../model/rule { Bound, Side }
 import ../model/value { Kind, Value }
@@ -119,7 +120,9 @@ fn Reasoner.derives(
 
   match goal {
     :rule(rule) => verdict_by_kind(rule, kind) == verdict
-    :text(_) => verdict and kind != :string
+    :text(check) => verdict
+      and kind != :string
+      and number_rules(check).all(rule => @follows(kind, given, :rule(rule), true, reach))
     :inside(place, _) if verdict => kind != place.kind()
     :inside(:property(name), inner) => kind == :object
       and @states(kind, given, :rule(:required(name)), true, reach)
