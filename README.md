@@ -94,7 +94,7 @@ It may miss an exact substitute that exists. The translation is then still right
 ## Time and depth
 Some schemas are slow to translate. The time can grow with the square of `max_growth` or of a choice's branches, and faster for choices between large choices. A `oneOf` of 20,000 constants takes about 25 seconds, and some schemas of a few kilobytes take a minute unless `max_growth` is lowered.
 
-A validator follows a `$ref` again each time that it meets it. So a schema that applies a definition twice at each level takes twice as long for each, and one with a loop of 1,000 references overflows the stack on a value that's 1,000 levels deep. If schemas come from strangers, use `tasks.isolated` with a limit.
+The time to check a value grows at worst with the size of the schema times the size of the value. If schemas come from strangers, use `tasks.isolated` with a limit.
 
 ## What's proved
 These hold for every parsed schema, target and value, whenever the call returns. Patterns and formats may accept any strings, as long as both validators agree on them. They're taken to let every other value pass, except that an integer format may reject a number that's outside its range. The rules for translating hold if the validators all do that, and also if none does.
@@ -123,6 +123,7 @@ The proofs take as given what a schema accepts (model/meaning.stet and model/rul
 - That a note points at the check itself and has the right cause, and that an exact translation has none. The proofs would allow one note on the whole schema.
 - That the limits of a Target are kept.
 - That `translate` ends. Fifteen schemas with thousands of parts or hundreds of levels each have to be read, translated and written in 3 seconds of processor time, or 10 and 40 for the two slowest, and then judge some values rightly. A thousand random ones, most of them 40 levels deep, each have to be translated in 10 seconds, the deep ones with a small `max_growth`.
+- That checks are quick. Schemas that apply a definition twice at each of 200 levels, of the value or of their definitions, each have to give a verdict in a second of processor time.
 - That the package works inside another program, which runs the example above.
 
 That a schema's references all lead somewhere, and that none loops without entering an item or a property, is checked whenever one is made.

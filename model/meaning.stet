@@ -1,5 +1,7 @@
 // What a constraint means. Every claim about accepted values is stated in terms of `holds`.
 
+part checking
+
 import ./constraint { Constraint, Place, TextCheck, height, rank }
 import ./format { number_rules }
 import ./rule { satisfies }
@@ -101,103 +103,5 @@ pub spec fn is_ordered(definitions: [Constraint]) -> Bool {
 pub spec fn extends(context: Context, definitions: [Constraint]) -> Bool {
   definitions.size <= context.definitions.size and every index in 0..definitions.size {
     context.definitions[index] == definitions[index] and rank(definitions[index]) <= index
-  }
-}
-
-// allow(may-not-terminate): it recurses as `holds` does, which is proved to end.
-pub fn Context.accepts(self, constraint: Constraint, value: Value) -> Bool {
-  proved require is_ordered(@definitions)
-  claim result == holds(self, constraint, value)
-
-  match constraint {
-    :rule(rule) => rule.accepts(value)
-    :text(check) => @matcher.accepts(check, value)
-    :inside(place, inner) => @accepts_at(place, inner, value)
-    :all_of(parts) => parts.all(part => @accepts(part, value))
-    :any_of(parts) => parts.any(part => @accepts(part, value))
-    :one_of(parts) => @accepts_by_one(parts, value)
-    :negation(inner) => not @accepts(inner, value)
-    :conditional(test, yes, no) => if @accepts(test, value) {
-      @accepts(yes, value)
-    } else {
-      @accepts(no, value)
-    }
-    :reference(index) => index < @definitions.size and @accepts(@definitions[index], value)
-  }
-}
-
-fn Matcher.accepts(self, check: TextCheck, value: Value) -> Bool {
-  match value {
-    :string(text) => @matches(check, text)
-    :number(_) if @checks_numbers => number_rules(check).all(rule => rule.accepts(value))
-    else => true
-  }
-}
-
-fn Context.accepts_by_one(self, parts: List<Constraint>, value: Value) -> Bool {
-  proved require is_ordered(@definitions)
-  claim result == holds(self, :one_of(parts), value)
-
-  var is_found = false
-  for at, part in parts {
-    invariant is_found == any earlier in 0..at { holds(self, parts[earlier], value) }
-
-    if not @accepts(part, value) { continue }
-    if is_found { return false }
-    is_found = true
-  }
-
-  is_found
-}
-
-fn Context.accepts_at(self, place: Place, inner: Constraint, value: Value) -> Bool {
-  proved require is_ordered(@definitions)
-  claim result == every child in found_at(@matcher, place, value) { holds(self, inner, child) }
-
-  match (place, value) {
-    (:item(at), :array(items)) if at < items.size => @accepts(inner, items[at])
-    (:items_from(start), :array(items)) if start < items.size =>
-      items[start..].all(item => @accepts(inner, item))
-    (:property(name), :object(members)) => {
-      at = members.find_where(member => member.name == name) else return true
-      @accepts(inner, members[at].value)
-    }
-    (:names, :object(members)) => @accepts_names(inner, members)
-    (_, :object(members)) => @accepts_selected(place, inner, members)
-    else => true
-  }
-}
-
-fn Context.accepts_names(self, inner: Constraint, members: [Member]) -> Bool {
-  proved require is_ordered(@definitions)
-  claim result == every child in names_of(members) { holds(self, inner, child) }
-
-  for member in members {
-    if not @accepts(inner, :string(member.name)) { return false }
-  }
-
-  true
-}
-
-fn Context.accepts_selected(self, place: Place, inner: Constraint, members: [Member]) -> Bool {
-  proved require is_ordered(@definitions)
-  claim result
-    == every child in selected_values(@matcher, place, members) { holds(self, inner, child) }
-
-  for member in members {
-    if @selects(place, member.name) and not @accepts(inner, member.value) { return false }
-  }
-
-  true
-}
-
-fn Context.selects(self, place: Place, name: Text) -> Bool {
-  claim result == is_selected(@matcher, place, name)
-
-  match place {
-    :matching(pattern) => @matcher.matches(:pattern(pattern), name)
-    :other_properties(names, patterns) =>
-      not names.has(name) and not patterns.any(pattern => @matcher.matches(:pattern(pattern), name))
-    :item(_) | :items_from(_) | :property(_) | :names => false
   }
 }
