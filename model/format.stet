@@ -4,21 +4,30 @@ import ./constraint { Constraint, TextCheck }
 import ./number
 import ./rule { Bound, Rule, Type }
 
-const integer_formats: Map<Text, List<Rule>> = Map.of_pairs([
-  ("int8", whole_between("-128", "127")),
-  ("int16", whole_between("-32768", "32767")),
-  ("int32", whole_between("-2147483648", "2147483647")),
-  ("int64", whole_between("-9223372036854775808", "9223372036854775807")),
-  ("uint8", whole_between("0", "255")),
-  ("uint16", whole_between("0", "65535")),
-  ("uint32", whole_between("0", "4294967295")),
-  ("uint64", whole_between("0", "18446744073709551615")),
-])
+const int8 = whole_between("-128", "127")
+const int16 = whole_between("-32768", "32767")
+const int32 = whole_between("-2147483648", "2147483647")
+const int64 = whole_between("-9223372036854775808", "9223372036854775807")
+const uint8 = whole_between("0", "255")
+const uint16 = whole_between("0", "65535")
+const uint32 = whole_between("0", "4294967295")
+const uint64 = whole_between("0", "18446744073709551615")
 
 // Returns what a check asks of a number, which is nothing unless it's an integer format. Each of
 // these rules lets any other kind of value pass.
 pub fn number_rules(check: TextCheck) -> [Rule] {
-  if check is :format(name) and integer_formats.get(name) is some(rules) { rules } else { [] }
+  :format(name) = check else return []
+  match name {
+    "int8" => int8
+    "int16" => int16
+    "int32" => int32
+    "int64" => int64
+    "uint8" => uint8
+    "uint16" => uint16
+    "uint32" => uint32
+    "uint64" => uint64
+    else => []
+  }
 }
 
 pub fn is_integer_format(constraint: Constraint) -> Bool {
