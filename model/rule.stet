@@ -1,7 +1,7 @@
 // The constraints that look at one value, and at no other schema.
 
 import ./number { Number }
-import ./value { Kind, Value }
+import ./value { Kind, Value, find_largest }
 
 // As in JSON Schema, a rule about one kind of value lets every other kind pass.
 pub type Rule =
@@ -118,14 +118,22 @@ pub fn Measure.of(self, value: Value) -> Int? {
   }
 }
 
+// Hashing an item takes as long as the item is large, which would add up over the levels of a deep
+// value. So the largest is only compared with the others, which stops at the end of the smaller.
 fn has_no_repeats(items: [Value]) -> Bool {
   claim result == are_distinct(items)
 
+  largest = find_largest(items) else return true
   var seen = Set<Value>()
   for at, item in items {
-    invariant every other: Value { seen.has(other) == items[..at].has(other) }
+    invariant every other: Value {
+      seen.has(other) == any earlier in 0..at { earlier != largest and items[earlier] == other }
+    }
 
-    if seen.has(item) { return false }
+    invariant every earlier in 0..at { earlier == largest or items[earlier] != items[largest] }
+
+    if at == largest { continue }
+    if item == items[largest] or seen.has(item) { return false }
     seen.add(item)
   }
 

@@ -47,6 +47,46 @@ pub spec fn weight(value: Value) -> Int {
   }
 }
 
+// Returns the position of a value that's at least half as large as any other. It doesn't go through
+// much more of that one than of the next largest.
+pub fn find_largest(values: [Value]) -> Size? {
+  claim if result is some(at) { at < values.size } else { values.is_empty() }
+
+  if values.is_empty() { return none }
+
+  var rivals = List.filled_by(values.size, at => Size(at)), largest: Size = 0, limit = 1
+
+  // allow(may-not-terminate): the limit doubles until no value is over it.
+  while rivals.size > 1 {
+    rivals.retain(at => values[at].size_up_to(limit) > limit)
+    largest = rivals.first() else largest
+    limit *= 2
+  }
+
+  largest
+}
+
+// Counts the values and the bytes of text in this one, but stops once the count is over the limit.
+// allow(may-not-terminate): it walks a tree.
+fn Value.size_up_to(self, limit: Int) -> Int {
+  var size = 1
+  match self {
+    :null | :boolean(_) | :number(:int(_)) => {}
+    :number(:fraction(_, decimal) | :huge(decimal)) => size += decimal.digits.size
+    :string(text) => size += text.size
+    :array(items) => for item in items {
+      if size > limit { break }
+      size += item.size_up_to(limit - size)
+    }
+    :object(members) => for member in members {
+      if size > limit { break }
+      size += member.name.size + member.value.size_up_to(limit - size)
+    }
+  }
+
+  size
+}
+
 // allow(may-not-terminate): it walks JSON, whose depth the parser has limited.
 pub fn read(node: json.Node) -> Value fails json.Error {
   match node.value() {
