@@ -94,7 +94,7 @@ It may miss an exact substitute that exists. The translation is then still right
 ## Time and depth
 Some schemas are slow to translate. The time can grow with the square of `max_growth` or of a choice's branches, and faster for choices between large choices. A `oneOf` of 20,000 constants takes about 25 seconds, and some schemas of a few kilobytes take a minute unless `max_growth` is lowered.
 
-The time to check a value grows at worst roughly with the size of the schema times the size of the value. If schemas come from strangers, use `tasks.isolated` with a limit.
+The time to check a value grows at worst roughly with the size of the schema times the size of the value. The stack that it takes depends only on the value's depth, so even a loop of 1,000 references can check a value that's 1,000 levels deep. If schemas come from strangers, use `tasks.isolated` with a limit.
 
 ## What's proved
 These hold for every parsed schema, target and value, whenever the call returns. Patterns and formats may accept any strings, as long as both validators agree on them. They're taken to let every other value pass, except that an integer format may reject a number that's outside its range. The rules for translating hold if the validators all do that, and also if none does.

@@ -123,10 +123,10 @@ fn check_large_and_deep() {
   }
 }
 
-// Whatever makes the checks above fast mustn't take more of the stack.
+// This is over a million references deep, which is more than would fit on the stack.
 fn check_long_loop() {
   check(
-    linked("FIRST", 700, "NEXT", `{"items":FIRST,"minimum":0}`),
+    linked("FIRST", 1100, "NEXT", `{"items":FIRST,"minimum":0}`),
     good: wrapped(1000, "[", "0", "]"),
     bad: wrapped(1000, "[", "-1", "]"),
   )
