@@ -38,7 +38,54 @@ fn check_labeled_codes(numbers: [Int]) {
   )
 }
 
+// A schema with the choice as CHOICE, its branches as BRANCHES and its keyword as KEYWORD, and
+// what that becomes, with the codes as CODES.
+const settings: List<(Text, Text)> = [
+  (`{"type":"string",CHOICE}`, `{"type":"string","enum":[CODES]}`),
+  (`{"maxLength":9,CHOICE}`, `{"enum":[CODES]}`),
+  (`{"properties":{"a":{CHOICE}}}`, `{"properties":{"a":{"enum":[CODES]}}}`),
+  (`{"KEYWORD":[BRANCHES,{"type":"null"}]}`, `{"enum":[null,CODES]}`),
+  (`{"KEYWORD":[BRANCHES,{"type":"integer","minimum":1,"maximum":2}]}`, `{"enum":[1,2,CODES]}`),
+  (`{"oneOf":[{CHOICE},{"type":"null"}]}`, `{"enum":[null,CODES]}`),
+  (`{"$ref":"#/$defs/a","$defs":{"a":{CHOICE}}}`, `{"enum":[CODES]}`),
+  (
+    `{"anyOf":[{"$ref":"#/$defs/a"},{"const":null}],"$defs":{"a":{CHOICE}}}`,
+    `{"enum":[null,CODES]}`,
+  ),
+]
+
+// A way to write a branch, and the value that it stands for.
+const spellings: List<(Text, Text)> = [
+  (`{"const":N}`, "N"),
+  (`{"const":N.5}`, "N.5"),
+  (`{"const":{"id":N}}`, `{"id":N}`),
+  (`{"type":"string","enum":["aN","bN"]}`, `"aN","bN"`),
+  (`{"oneOf":[{"const":"aN"},{"const":"bN"}]}`, `"aN","bN"`),
+]
+
+fn check_other_forms(numbers: [Int], keyword: Str) {
+  target = Target { features: [:types, :enums, :properties] }
+  for (setting, expected) in settings {
+    source = setting.replace("CHOICE", `"KEYWORD":[BRANCHES]`).replace("KEYWORD", keyword)
+    check(
+      source.replace("BRANCHES", numbered(numbers, `{"const":"cN"}`)),
+      target,
+      expected.replace("CODES", numbered(numbers, `"cN"`)),
+    )
+  }
+
+  for (branch, value) in spellings {
+    source = `{"KEYWORD":[ALL]}`.replace("KEYWORD", keyword)
+    check(
+      source.replace("ALL", numbered(numbers, branch)),
+      target,
+      `{"enum":[ALL]}`.replace("ALL", numbered(numbers, value)),
+    )
+  }
+}
+
 fn main() {
   numbers = List.filled_by(code_count, at => at)
   check_labeled_codes(numbers)
+  for keyword in ["oneOf", "anyOf"] { check_other_forms(numbers, keyword) }
 }

@@ -1,3 +1,4 @@
+import random
 import schemafit { Target }
 
 import ./helpers { exactly, translated }
@@ -97,4 +98,33 @@ test "a definition that may be null is written out, so that the two can merge" {
   source = `{"anyOf":[{"$ref":"#/$defs/a"},{"type":"null"}],"$defs":{"a":{"type":"object","required":["x"]}}}`
   expect exactly(source, Target { features: [:types, :type_lists, :required] })
     == `{"type":["null","object"],"required":["x"]}`
+}
+
+// These are in the order that an enum is written in, which is by kind.
+const kinds_of_constant: List<Text> = ["N", "N.5", `"cN"`, "[N]", `{"a":N}`]
+
+test "a long choice of constants becomes the values that it accepts, as they first appear" (
+  seed: Int,
+  is_exclusive: Bool,
+) {
+  var rng = random.new(seed)
+  branches = List.filled_by(rng.between(1, 150), _ => {
+    List.filled_by(rng.between(1, 2), _ => (rng.below(kinds_of_constant.size), rng.below(60)))
+  })
+
+  passing = Set.of(branches.flat_map(branch => branch))
+    .keys()
+    .filter(constant => not is_exclusive or branches.count(branch => branch.has(constant)) == 1)
+  source = `{"KEYWORD":[ALL]}`
+    .replace("KEYWORD", if is_exclusive { "oneOf" } else { "anyOf" })
+    .replace("ALL", branches.map(branch => enum_of(branch)).join(","))
+  expect exactly(source, Target { features: [:enums] })
+    == enum_of(passing.sorted_by(constant => constant.0))
+}
+
+fn enum_of(constants: [(Int, Int)]) -> Text {
+  if constants.is_empty() { return "false" }
+
+  values = constants.map(((kind, number)) => kinds_of_constant[kind].replace("N", "{number}"))
+  `{"enum":[ALL]}`.replace("ALL", values.join(","))
 }
