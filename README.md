@@ -92,7 +92,7 @@ A Target also has four limits. Reaching one loosens the schema, and leaves a not
 It may miss an exact substitute that exists. The translation is then still right, but has a leftover check.
 
 ## Time and depth
-Some schemas are slow to translate. The time can grow with the square of `max_growth` or of a choice's branches, and faster for choices between large choices. A `oneOf` of 20,000 constants takes about 25 seconds, and some schemas of a few kilobytes take a minute unless `max_growth` is lowered.
+A choice of constants becomes an `enum` in time that grows roughly in step with their number, which is a fifth of a second for 20,000. Other schemas can be slow to translate. The time can grow with the square of `max_growth` or of a choice's branches, as when the target lacks `enums` or one branch has too many values to list, and faster for choices between large choices. Some schemas of a few kilobytes take a minute unless `max_growth` is lowered.
 
 The time to check a value grows at worst roughly with the size of the schema times the size of the value. The stack that it takes depends only on the value's depth, so even a loop of 1,000 references can check a value that's 1,000 levels deep. If schemas come from strangers, use `tasks.isolated` with a limit.
 
@@ -123,6 +123,7 @@ The proofs take as given what a schema accepts (model/meaning.stet and model/rul
 - That a note points at the check itself and has the right cause, and that an exact translation has none. The proofs would allow one note on the whole schema.
 - That the limits of a Target are kept.
 - That `translate` ends. Fifteen schemas with thousands of parts or hundreds of levels each have to be read, translated and written in 3 seconds of processor time, or 10 and 40 for the two slowest, and then judge some values rightly. A thousand random ones, most of them 40 levels deep, each have to be translated in 10 seconds, the deep ones with a small `max_growth`.
+- That a choice of 20,000 constants, in each of about thirty forms, becomes an `enum` in 2 seconds of processor time.
 - That checks are quick. Schemas that apply a definition twice at each of 200 levels, of the value or of their definitions, each have to give a verdict in a second of processor time.
 - That the package works inside another program, which runs the example above.
 

@@ -112,6 +112,15 @@ pub fn any_of(take parts: List<Constraint>) -> Constraint {
   if kept.size == 1 { kept.remove(0) } else { :any_of(kept) }
 }
 
+pub fn one_of(take parts: List<Constraint>) -> Constraint {
+  claim every context: Context, value: Value {
+    holds(context, result, value) == holds(context, :one_of(old parts), value)
+  }
+
+  parts.retain(part => not part.is_nothing())
+  if parts.is_empty() { nothing() } else { :one_of(parts) }
+}
+
 pub fn negation(take inner: Constraint) -> Constraint {
   claim every context: Context, value: Value {
     holds(context, result, value) == not holds(context, old inner, value)

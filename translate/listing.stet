@@ -16,6 +16,11 @@ pub fn Reasoner.passing_values(self, given: Constraint, max_count: Int) -> List<
     tried.append(try @candidates(kind, given, Reach {}))
   }
 
+  if @is_long(given) {
+    left = @unjudged(tried, given, false, Reach {})
+    return if left.size > max_count { none } else { left }
+  }
+
   var found = Set<Value>()
   for at, value in tried {
     invariant every context: Context {

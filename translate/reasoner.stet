@@ -1,13 +1,15 @@
 // Decides whether one constraint follows from another. It may miss that one does, but it never
 // says so wrongly, so other modules can guess freely and have their guesses checked here.
 
-part listing
+part listing, narrowing
 
+import ../model/combine { all_of, any_of, one_of }
 import ../model/constraint { Constraint, anything, nothing }
 import ../model/format { number_rules }
 import ../model/meaning { Context, extends, holds }
 import ../model/rule { Bound, Side }
 import ../model/value { Kind, Value }
+import ./rewrite { inlined }
 import ./rule_logic { for_integers, verdict_by_kind }
 
 // How much further a question may go before it's given up.
@@ -96,10 +98,14 @@ fn Reasoner.settles_for(
   claim if result { @entails_for(kind, given, goal, verdict) }
 
   if verdict and given == goal { return true }
+  if @settles_long(kind, given, goal, verdict, reach) { return true }
 
   match given {
-    :any_of(branches) | :one_of(branches) =>
-      branches.all(branch => @settles_for(kind, branch, goal, verdict, reach))
+    // A branch for another kind is passed over first, without going through all of the goal.
+    :any_of(branches) | :one_of(branches) => branches.all(branch => {
+      @states(kind, branch, nothing(), true, reach)
+        or @settles_for(kind, branch, goal, verdict, reach)
+    })
     :reference(index) if reach.hops > 0 =>
       @settles_for(kind, @definitions[index], goal, verdict, reach.after_hop())
     else => @follows(kind, given, goal, verdict, reach)
