@@ -85,10 +85,14 @@ test "one check that's lost in several places has a note for each" {
     == [("", "$"), ("", "$[*]"), ("b", "$"), ("c", "$")]
 }
 
-test "patterns that lose the same check share a note" {
-  source = `{"patternProperties":{"a":{"format":"email"},"b":{"format":"email"}}}`
-  expect translated(source, Target.without([:formats])).2
-    == [`$.*: {"format":"email"} needs formats`]
+test "each pattern, and the other properties, have a note of their own" {
+  source = `{"patternProperties":{"^a":{"maxLength":3},"^b":{"maxLength":3},"^c":{"maxLength":5}},"additionalProperties":{"maxLength":3}}`
+  expect translated(source, Target.without([:lengths])).2 == [
+    `$.*("^a"): {"maxLength":3} needs lengths`,
+    `$.*("^b"): {"maxLength":3} needs lengths`,
+    `$.*("^c"): {"maxLength":5} needs lengths`,
+    `$.*: {"maxLength":3} needs lengths`,
+  ]
 }
 
 // Returns the parts of a value that the rest of a note's path, after its $, leads to.
