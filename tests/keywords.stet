@@ -52,7 +52,7 @@ fn feature_of(keyword: Str) -> Feature {
 
 // Returns the schema and all those in it, apart from true and false.
 // allow(may-not-terminate): it walks a tree.
-fn subschemas(schema: Tree) -> List<read json.Fields> {
+pub fn subschemas(schema: Tree) -> List<read json.Fields> {
   var found = List<read json.Fields>()
   if schema is :bool(_) { return found }
 

@@ -3,9 +3,9 @@ import random { Rng }
 import schemafit { Note, Schema, Target }
 
 import ./helpers { translated }
-import ./keywords { definition_named_by }
+import ./keywords { definition_named_by, subschemas }
 import ./plain { Plain, items, members, tree_of }
-import ./samples { Sampler }
+import ./samples { Sampler, matches }
 
 // Builds a schema with patterns in random places, and the note that each one should get.
 type Planter {
@@ -21,7 +21,8 @@ const wrappers: List<(Text, Text)> = [
   (`{"properties":{"a_1":INNER}}`, ".a_1"),
   (`{"properties":{"é.b":INNER}}`, `["é.b"]`),
   (`{"properties":{"":INNER}}`, `[""]`),
-  (`{"patternProperties":{"x":INNER}}`, ".*"),
+  (`{"patternProperties":{"x":INNER}}`, `.*("x")`),
+  (`{"patternProperties":{"\\.\")":INNER}}`, `.*("\\.\")")`),
   (`{"properties":{"a":true},"additionalProperties":INNER}`, ".*"),
   (`{"propertyNames":INNER}`, ".*~"),
   (`{"items":INNER}`, "[*]"),
@@ -95,9 +96,36 @@ test "each pattern, and the other properties, have a note of their own" {
   ]
 }
 
+test "any two places that lose the same check each have their path in a note" {
+  one = each(0..wrappers.size)
+  two = each(0..wrappers.size)
+  both = [one, two].map(at => wrappers[at].0.replace("INNER", `{"pattern":"p"}`))
+  source = `{"allOf":[BOTH]}`.replace("BOTH", both.join(","))
+  notes = Schema.parse(source).translate(Target.without([:patterns])).notes
+  expect Set.of(notes.map(note => note.path)) == Set.of([one, two].map(at => "${wrappers[at].1}"))
+}
+
+// Returns each step that a path in this schema could take to a property of this name.
+fn steps_to(name: Text, root: Tree) -> List<Text> {
+  var steps: List<Text> = [".{name}", "[{json.quote(name)}]"]
+  for fields in subschemas(root) {
+    schema = Tree.object(Box.of(fields))
+    patterns = members(schema.get("patternProperties") else :null)
+      .filter(((pattern, _)) => matches(:pattern(pattern), name))
+    for (pattern, _) in patterns { steps.push_unique(".*({json.quote(pattern)})") }
+
+    is_named = members(schema.get("properties") else :null).any(((listed, _)) => listed == name)
+    if fields.names.has("additionalProperties") and not is_named and patterns.is_empty() {
+      steps.push_unique(".*")
+    }
+  }
+
+  steps
+}
+
 // Returns the parts of a value that the rest of a note's path, after its $, leads to.
 // allow(may-not-terminate): it walks a tree.
-fn found_at(path: Str, value: Tree) -> List<Tree> {
+fn found_at(path: Str, value: Tree, root: Tree) -> List<Tree> {
   if path.is_empty() { return [value] }
 
   var steps = List<(Text, Tree)>()
@@ -107,11 +135,11 @@ fn found_at(path: Str, value: Tree) -> List<Tree> {
   }
 
   for (name, member) in members(value) {
-    for step in [".{name}", "[{json.quote(name)}]", ".*"] { steps.push((step, member)) }
+    for step in steps_to(name, root) { steps.push((step, member)) }
     steps.push((".*~", :text(name)))
   }
 
-  steps.flat_map(((step, part)) => found_at(path.strip_prefix(step) else return [], part))
+  steps.flat_map(((step, part)) => found_at(path.strip_prefix(step) else return [], part, root))
 }
 
 // Returns each definition that a written schema applies to a part of the value, with that part.
@@ -152,7 +180,7 @@ test "a bad value that the target lets through fails some note's check, at its p
       starts.push((none, value))
       expect translation.notes.any(note => starts.any(((definition, start)) => {
         definition == note.definition
-          and found_at(note.path[1..], start)
+          and found_at(note.path[1..], start, original.root)
             .any(part => not original.passes(tree_of(note.check), part))
       }))
     }
