@@ -2,7 +2,6 @@
 
 ## Open questions about the spec
 - **What can every target do?** It's assumed to take `true`, `false`, and several constraints at once. Those share one object where they can, but a keyword that's needed twice, or a `$ref` with others beside it, goes in an `allOf`. So a target can get an `allOf` or a `false` that the original didn't have, and a validator without them can't be described. The alternative is a feature for each, which every `Target { features: [...] }` would then have to list.
-- **How fine is a "place"?** It's a path into the value, in which `.*` stands for any `patternProperties` or `additionalProperties`. So if several of those lose the same check, they share one note, which doesn't say which properties it means. The alternative is a path with the pattern in it.
 
 ## Rules that must always hold
 1. My target validator is never given a feature that it doesn't support.
@@ -11,10 +10,12 @@
 4. If a translation is called exact, I have nothing left to check.
 5. Nothing is weakened silently: each weakened place has a note, and a keyword that the package doesn't understand is refused. So if the target schema accepts a bad value, some note leads to a part of it that fails the note's check.
 6. A validator gives the verdict of the schema that it was made from, and never skips a pattern or a format.
+7. The time to check a value never multiplies with each level of the value or of the schema's definitions.
 
 ## Other rules
 - Schemas are JSON Schema, and are written in draft 2020-12.
 - The residual schema may use any feature, since it runs on a full validator.
+- A place is a path into the value. So if two `additionalProperties` for one object, as in an `allOf`, lose the same check, they share a note at `.*`.
 - An exact substitute gets no note, and is used even if it's slower to check than the original. Without `conditionals`, an `if` becomes a choice that has its test twice.
 - When a `not`, a `oneOf` or an `if` is given up for something inside it, the inner check has a note, and so has the keyword, or the part of its substitute that was given up. The second note has the cause of the first note inside it.
 - `format` is a constraint, and not just an annotation as in draft 2020-12. Like `pattern`, it lets anything but a string pass, unless it's one of the eight integer formats.

@@ -43,7 +43,7 @@ Give the first schema to the target, and run the second wherever you have a full
 | `schema.validator().accepts(text)` | Checks a JSON value. It fails if the schema has a pattern or a format. |
 | `schema.validator_with(matches).accepts(text)` | The same, with your own function to judge patterns and formats. The package has no regular expressions. |
 
-A note has the `path` to the weakened values, the `definition` that the path starts from if it isn't the root, the `check` that was weakened, and its `cause`. In a path, `.*` is the properties that a `patternProperties` or an `additionalProperties` applies to, which needn't be all of them. A `$ref` in a check is to the definition in `schema.json()`.
+A note has the `path` to the weakened values, the `definition` that the path starts from if it isn't the root, the `check` that was weakened, and its `cause`. In a path, `.*("PATTERN")` is the properties that match a pattern, which is quoted as a JSON string. A bare `.*` is those that an `additionalProperties` applies to. A `$ref` in a check is to the definition in `schema.json()`.
 
 ## Describing a target
 Write `Target { features: [...] }`, or `Target.without([...])`. **Every target is taken to support `true`, `false` and `allOf`.**

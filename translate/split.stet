@@ -85,7 +85,8 @@ fn write_step(place: Place) -> Text {
     :items_from(start) => "[{start}:]"
     :property(name) if is_plain(name) => ".{name}"
     :property(name) => "[{json.quote(name)}]"
-    :matching(_) | :other_properties(_, _) => ".*"
+    :matching(pattern) => ".*({json.quote(pattern)})"
+    :other_properties(_, _) => ".*"
     :names => ".*~"
   }
 }
