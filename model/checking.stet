@@ -5,7 +5,7 @@ part of meaning
 
 // Remembering every verdict would nearly double the time of an ordinary check. One that took less
 // work than this is found again, which can only add a constant factor.
-const min_remembered_work = 256
+const min_remembered_work = 64
 
 // Comparing a value with this many in an enum is about as much work as another constraint.
 const listed_per_constraint = 4
