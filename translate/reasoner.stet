@@ -101,16 +101,27 @@ fn Reasoner.settles_for(
   if @settles_long(kind, given, goal, verdict, reach) { return true }
 
   match given {
-    // A branch for another kind is passed over first, without going through all of the goal.
-    :any_of(branches) | :one_of(branches) => branches.all(branch => {
-      @states(kind, branch, nothing(), true, reach)
-        or @settles_for(kind, branch, goal, verdict, reach)
-    })
+    :any_of(branches) | :one_of(branches) =>
+      branches.all(branch => @settles_branch(kind, branch, goal, verdict, reach))
     :reference(index) if reach.hops > 0 =>
       @settles_for(kind, @definitions[index], goal, verdict, reach.after_hop())
     else => @follows(kind, given, goal, verdict, reach)
       or @settles_each(kind, given, goal, verdict, reach)
   }
+}
+
+// A branch for another kind is passed over first, without going through all of a long goal.
+fn Reasoner.settles_branch(
+  self,
+  kind: Kind,
+  branch: Constraint,
+  goal: Constraint,
+  verdict: Bool,
+  reach: Reach,
+) -> Bool {
+  claim if result { @entails_for(kind, branch, goal, verdict) }
+
+  @states(kind, branch, nothing(), true, reach) or @settles_for(kind, branch, goal, verdict, reach)
 }
 
 // Takes the goal apart, and looks for its pieces in what's given.
