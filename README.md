@@ -114,7 +114,7 @@ These hold for every parsed schema, target and value, whenever the call returns.
 - `accepts` fails only if its text can't be read as a value. Otherwise it gives the verdict of the schema that the validator was made from.
 - `validator()` only succeeds if the verdicts don't depend on what patterns and formats mean. It always succeeds if there are none, counting those in unused definitions. That it ignores the unused ones is only tested.
 
-The proofs take as given what a schema accepts (model/meaning.stet and model/rule.stet), what written keywords accept (json_schema/layout.stet), and which feature a keyword needs (model/target.stet and json_schema/layout.stet).
+The proofs take as given what a schema accepts (model/meaning.stet, model/rule.stet and model/format.stet), what written keywords accept (json_schema/layout.stet), and which feature a keyword needs (model/target.stet and json_schema/layout.stet).
 
 ## What's only tested
 - Reading JSON, including that an unknown keyword is refused. Spelling out keywords, values and a note's path, and that each written `$ref` finds its definition. The arithmetic of numbers, and the definitions that the proofs take as given. Random translations are judged from their JSON alone, by a plain validator and a list of keywords that share no code with the package. Python's jsonschema package judges 1,500 more, if it's installed.
