@@ -118,8 +118,11 @@ test "a long choice of constants becomes the values that it accepts, as they fir
   source = `{"KEYWORD":[ALL]}`
     .replace("KEYWORD", if is_exclusive { "oneOf" } else { "anyOf" })
     .replace("ALL", branches.map(branch => enum_of(branch)).join(","))
+
+  // An anyOf of one branch is read as that branch, which the target takes as it is.
+  is_one_enum = branches.size == 1 and not is_exclusive
   expect exactly(source, Target { features: [:enums] })
-    == enum_of(passing.sorted_by(constant => constant.0))
+    == enum_of(if is_one_enum { passing } else { passing.sorted_by(constant => constant.0) })
 }
 
 fn enum_of(constants: [(Int, Int)]) -> Text {
