@@ -123,7 +123,7 @@ The proofs take as given what a schema accepts (model/meaning.stet, model/rule.s
 - That a note points at the check itself and has the right cause, and that an exact translation has none. The proofs would allow one note on the whole schema.
 - That the limits of a Target are kept.
 - That `translate` ends. Fifteen schemas with thousands of parts or hundreds of levels each have to be read, translated and written in 3 seconds of processor time, or 10 and 40 for the two slowest, and then judge some values rightly. A thousand random ones, most of them 40 levels deep, each have to be translated in 10 seconds, the deep ones with a small `max_growth`.
-- That a choice of 20,000 constants, in each of about thirty forms, becomes an `enum` in 2 seconds of processor time.
+- That a choice of 20,000 constants, each with a title, becomes an `enum` in 2 seconds of processor time, and in 26 other forms in 6.
 - That checks are quick. Schemas that apply a definition twice at each of 200 levels, of the value or of their definitions, each have to give a verdict in a second of processor time.
 - That the package works inside another program, which runs the example above.
 

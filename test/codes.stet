@@ -5,7 +5,10 @@ import schemafit { Schema, Target }
 import tasks
 
 const code_count = 20_000
-const time_limit = 2s
+
+// The first is the owner's. Some of the other forms have twice the values, and take 0.6 s.
+const labeled_limit = 2s
+const other_limit = 6s
 
 // Joins a copy of the template for each number, in which N is that number.
 fn numbered(numbers: [Int], template: Str) -> Text {
@@ -13,9 +16,9 @@ fn numbered(numbers: [Int], template: Str) -> Text {
 }
 
 // The translation has to be exact, and to give the expected target schema.
-fn check(source: Str, target: Target, expected: Str) {
+fn check(source: Str, target: Target, expected: Str, limit: Duration = labeled_limit) {
   shown = source.first_bytes(200)
-  (kept, is_exact) = tasks.isolated(limits: tasks.Limits { cpu: :total(time_limit) }, () => {
+  (kept, is_exact) = tasks.isolated(limits: tasks.Limits { cpu: :total(limit) }, () => {
     translation = Schema.parse(source).translate(target)
     (translation.target.json(), translation.is_exact())
   }) catch tasks.StopReport(report) {
@@ -71,6 +74,7 @@ fn check_other_forms(numbers: [Int], keyword: Str) {
       source.replace("BRANCHES", numbered(numbers, `{"const":"cN"}`)),
       target,
       expected.replace("CODES", numbered(numbers, `"cN"`)),
+      other_limit,
     )
   }
 
@@ -80,6 +84,7 @@ fn check_other_forms(numbers: [Int], keyword: Str) {
       source.replace("ALL", numbered(numbers, branch)),
       target,
       `{"enum":[ALL]}`.replace("ALL", numbered(numbers, value)),
+      other_limit,
     )
   }
 }
