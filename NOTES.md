@@ -1,11 +1,11 @@
 # Notes
 
 ## Open questions about the spec
-- **What can every target do?** It's assumed to take `true`, `false`, and several constraints at once. Those share one object where they can, but a keyword that's needed twice, or a `$ref` with others beside it, goes in an `allOf`. So a target can get an `allOf` or a `false` that the original didn't have, and a validator without them can't be described. The alternative is a feature for each, which every `Target { features: [...] }` would then have to list.
+None.
 
 ## Rules that must always hold
-1. My target validator is never given a feature that it doesn't support.
-2. The target schema never rejects a value that my schema accepts.
+1. My target validator is never given a feature that it doesn't support. Without `conjunctions`, that's an `allOf`, or a keyword beside a `$ref` other than the root's `$defs`. Without `boolean_schemas`, it's `true` or `false` as a schema, other than `"additionalProperties":false`. That holds in the JSON as it's written, whatever limit was reached.
+2. The target schema never rejects a value that my schema accepts, however its constraints were merged.
 3. A value passes both the target and the residual schema exactly when it passes my schema, and also once those two are written out and read back. That holds whether or not my target applies integer formats to numbers.
 4. If a translation is called exact, I have nothing left to check.
 5. Nothing is weakened silently: each weakened place has a note, and a keyword that the package doesn't understand is refused. So if the target schema accepts a bad value, some note leads to a part of it that fails the note's check.
@@ -20,6 +20,7 @@
 - When a `not`, a `oneOf` or an `if` is given up for something inside it, the inner check has a note, and so has the keyword, or the part of its substitute that was given up. The second note has the cause of the first note inside it.
 - `format` is a constraint, and not just an annotation as in draft 2020-12. Like `pattern`, it lets anything but a string pass, unless it's one of the eight integer formats.
 - An integer format's range is added to the schema as it's read, so `json()` writes it too: as `minimum`, `maximum` and a `type` without fractions. A part is left out if a `type`, an `enum` or a bound beside the format or around it already covers that part, but a `$ref` isn't followed to find one.
+- A translation does follow a `$ref` to see that an integer format gets no numbers, and then leaves no range over. If the format is in the definition, that's written out there.
 - A target that has `formats` keeps an integer format, for strings, and gets as much of the range as it can take. If that target schema is read again, its format asks for the whole range again.
 - `validator()` fails on an integer format, as on any other, even if no string can get to it.
 - Numbers are exact decimals, so 0.07 is a multiple of 0.01, and 1.0 is an integer. One whose exponent doesn't fit in 32 bits, as given or with one digit before the point, is refused. So is a length or a count beyond 64 bits.
@@ -33,3 +34,7 @@
 - `max_listed` only counts the integers that come from ranges. An `enum` may be longer, with null, the booleans and the values that the schema already lists.
 - A range of more than 100 times `max_listed` integers isn't listed, however few of them pass.
 - In looking for an exact substitute, the package follows at most four `$ref`s in a row, and looks into at most five `oneOf`s or `if`s inside one another.
+- Without `conjunctions`, merged `required` names and properties are in order of first appearance. A property whose schema is `true` only counts as appearing if it's beside an `additionalProperties`.
+- Without `conjunctions`, the first of the checks that can't be merged stays, and each of the others has a note that it needs `conjunctions`. A check that the target couldn't take anyway keeps its usual note.
+- The definitions that are merged into one object count as one level of `max_unrolling`. At any limit, it's the `$ref` that's left over, and not what's beside it.
+- Without `boolean_schemas`, a `false` that has no exact substitute is left over, with a note that it needs `boolean_schemas`.
