@@ -29,7 +29,8 @@ pub type TextCheck = constraint.TextCheck
 // How deeply JSON may be nested, unless the caller says otherwise.
 pub const default_max_depth = 1000
 
-pub type Schema { document: Document }
+// A schema for a target that lacks `boolean_schemas` is written with `{}` in place of `true`.
+pub type Schema { document: Document, may_write_true: Bool = true }
 
 // Reads a JSON Schema, of draft 2020-12 or draft 7.
 pub fn Schema.parse(source: Str, max_depth: Int = default_max_depth) -> Schema
@@ -45,7 +46,7 @@ pub fn Schema.parse(source: Str, max_depth: Int = default_max_depth) -> Schema
 }
 
 // Returns the schema as JSON on one line, in draft 2020-12.
-pub fn Schema.json(self) -> Text { writer.write(@document) }
+pub fn Schema.json(self) -> Text { writer.write(@document, @may_write_true) }
 
 // A value passes the original schema exactly when it passes both `target` and `residual`.
 pub data Translation { target: Schema, residual: Schema, notes: List<Note> }
@@ -91,7 +92,10 @@ pub fn Schema.translate(self, target: Target) -> Translation {
 
   outcome = translation.translate(@document, target)
   Translation {
-    target: Schema { document: outcome.target },
+    target: Schema {
+      document: outcome.target,
+      may_write_true: target.features.has(:boolean_schemas),
+    },
     residual: Schema { document: outcome.residual },
     notes: outcome.notes,
   }

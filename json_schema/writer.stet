@@ -8,74 +8,79 @@ import ../model/rule { Rule }
 import ./arrange
 import ./layout { Group, Layout, Named, Object }
 
-pub fn write(document: Document) -> Text {
+// `names` are those of the definitions.
+data Style { names: [Text], may_write_true: Bool = true }
+
+pub fn write(document: Document, may_write_true: Bool) -> Text {
+  style = Style { names: document.names, may_write_true }
   outline = arrange.outline(document)
   var definitions = List<Text>()
   for index, written in outline.definitions {
     if written is some(body) {
-      definitions.push(member(document.names[index], schema(body, document.names)))
+      definitions.push(member(document.names[index], schema(body, style)))
     }
   }
 
   if outline.root is :object(root) and not definitions.is_empty() {
-    object(keywords(root, document.names) + [member("$defs", object(definitions))])
+    object(keywords(root, style) + [member("$defs", object(definitions))])
   } else {
-    schema(outline.root, document.names)
+    schema(outline.root, style)
   }
 }
 
 // Writes one constraint, given the names of its document's definitions.
 pub fn write_part(constraint: Constraint, names: [Text]) -> Text {
-  schema(arrange.lay_out(constraint), names)
+  schema(arrange.lay_out(constraint), Style { names })
 }
 
 // allow(may-not-terminate): it walks a tree.
-fn schema(layout: Layout, names: [Text]) -> Text {
+fn schema(layout: Layout, style: Style) -> Text {
   match layout {
+    :boolean(true) if not style.may_write_true => object([])
     :boolean(verdict) => "{verdict}"
-    :object(written) => object(keywords(written, names))
+    :object(written) => object(keywords(written, style))
   }
 }
 
-fn keywords(written: Object, names: [Text]) -> List<Text> {
-  written.groups.flat_map(group => members(group, names))
+fn keywords(written: Object, style: Style) -> List<Text> {
+  written.groups.flat_map(group => members(group, style))
 }
 
-fn members(group: Group, names: [Text]) -> List<Text> {
+fn members(group: Group, style: Style) -> List<Text> {
   keyword = group.family()
   match group {
     :rule(rule) => [member(keyword, argument_of(rule))]
     :required(listed) => [member(keyword, json.encode(listed))]
     :text(:pattern(text) | :format(text)) => [member(keyword, json.quote(text))]
-    :items(prefix, rest) => list("prefixItems", prefix, names) + optional(keyword, rest, names)
-    :properties(by_name, by_pattern, rest) => named(keyword, by_name, names)
-      + named("patternProperties", by_pattern, names)
-      + optional("additionalProperties", rest, names)
-    :property_names(inner) | :negation(inner) => [member(keyword, schema(inner, names))]
-    :all_of(parts) | :any_of(parts) | :one_of(parts) => list(keyword, parts, names)
-    :conditional(test, yes, no) => [member(keyword, schema(test, names))]
-      + optional("then", yes, names)
-      + optional("else", no, names)
-    :reference(index) => [member(keyword, json.quote(uri_of(names[index])))]
+    :items(prefix, rest) => list("prefixItems", prefix, style) + optional(keyword, rest, style)
+    :properties(by_name, by_pattern, rest) => named(keyword, by_name, style)
+      + named("patternProperties", by_pattern, style)
+      + optional("additionalProperties", rest, style)
+    :property_names(inner) | :negation(inner) => [member(keyword, schema(inner, style))]
+    :all_of(parts) | :any_of(parts) | :one_of(parts) => list(keyword, parts, style)
+    :conditional(test, yes, no) => [member(keyword, schema(test, style))]
+      + optional("then", yes, style)
+      + optional("else", no, style)
+    :reference(index) => [member(keyword, json.quote(uri_of(style.names[index])))]
   }
 }
 
-fn optional(keyword: Str, layout: Layout?, names: [Text]) -> List<Text> {
-  if layout is some(given) { [member(keyword, schema(given, names))] } else { [] }
+fn optional(keyword: Str, layout: Layout?, style: Style) -> List<Text> {
+  if layout is some(given) { [member(keyword, schema(given, style))] } else { [] }
 }
 
-fn list(keyword: Str, parts: [Layout], names: [Text]) -> List<Text> {
+fn list(keyword: Str, parts: [Layout], style: Style) -> List<Text> {
   if parts.is_empty() { return [] }
 
-  [member(keyword, array(parts.map(part => schema(part, names))))]
+  [member(keyword, array(parts.map(part => schema(part, style))))]
 }
 
-fn named(keyword: Str, parts: Named, names: [Text]) -> List<Text> {
+fn named(keyword: Str, parts: Named, style: Style) -> List<Text> {
   if parts.names.is_empty() { return [] }
 
   written = List.filled_by(
     parts.names.size,
-    at => member(parts.names[at], schema(parts.schemas[at], names)),
+    at => member(parts.names[at], schema(parts.schemas[at], style)),
   )
   [member(keyword, object(written))]
 }

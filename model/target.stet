@@ -27,8 +27,9 @@ pub type Feature =
   | exclusive_alternatives  // oneOf
   | negation
   | conditionals
-  | references  // $ref
-  | recursion   // a $ref that leads back to itself
+  | references       // $ref
+  | recursion        // a $ref that leads back to itself
+  | boolean_schemas  // true and false, as schemas
 
 pub data Target {
   features: List<Feature>,
@@ -56,6 +57,7 @@ pub fn Target.without(lacking: [Feature]) -> Target {
 }
 
 // Returns a feature that the constraint's own keyword needs and the target lacks, if there is one.
+// shape.stet covers the features that don't belong to one keyword.
 pub fn missing_for(target: Target, constraint: Constraint) -> Feature? {
   match constraint {
     :rule(:types(types)) if types.size > 1 =>

@@ -121,7 +121,7 @@ test "a long choice of constants becomes the values that it accepts, as they fir
 
   // An anyOf of one branch is read as that branch, which the target takes as it is.
   is_one_enum = branches.size == 1 and not is_exclusive
-  expect exactly(source, Target { features: [:enums] })
+  expect exactly(source, Target { features: [:enums, :boolean_schemas] })
     == enum_of(if is_one_enum { passing } else { passing.sorted_by(constant => constant.0) })
 }
 

@@ -18,7 +18,18 @@ pub fn features_in(root: Tree) -> Set<Feature> {
   }
 
   if is_recursive(root) { used.add(:recursion) }
+  if root is :bool(_) or subschemas(root).any(has_boolean_schema) { used.add(:boolean_schemas) }
   used
+}
+
+fn has_boolean_schema(fields: json.Fields) -> Bool {
+  for at, keyword in fields.names {
+    argument = fields.values[at]
+    if keyword == "additionalProperties" and argument == :bool(false) { continue }
+    if schemas_in(keyword, argument).any(schema => schema is :bool(_)) { return true }
+  }
+
+  false
 }
 
 fn feature_of(keyword: Str) -> Feature {
@@ -59,21 +70,29 @@ pub fn subschemas(schema: Tree) -> List<read json.Fields> {
   :object(fields) = schema else panic("a schema is an object, true or false")
   found.push(fields)
   for at, keyword in fields.names {
-    argument = fields.values[at]
-    match keyword {
-      "properties" | "patternProperties" | "$defs" => {
-        :object(named) = argument else panic("{keyword} takes an object")
-        for part in named.values { found.append(subschemas(part)) }
-      }
-      "allOf" | "anyOf" | "oneOf" | "prefixItems" => {
-        :list(parts) = argument else panic("{keyword} takes an array")
-        if parts.is_empty() { panic("{keyword} needs a schema") }
-        for part in parts { found.append(subschemas(part)) }
-      }
-      "items" | "additionalProperties" | "propertyNames" | "not" | "if" | "then" | "else" =>
-        found.append(subschemas(argument))
-      else => {}
+    for part in schemas_in(keyword, fields.values[at]) { found.append(subschemas(part)) }
+  }
+
+  found
+}
+
+fn schemas_in(keyword: Str, argument: Tree) -> List<read Tree> {
+  from argument
+
+  var found = List<read Tree>()
+  match keyword {
+    "properties" | "patternProperties" | "$defs" => {
+      :object(named) = argument else panic("{keyword} takes an object")
+      for part in named.values { found.push(part) }
     }
+    "allOf" | "anyOf" | "oneOf" | "prefixItems" => {
+      :list(parts) = argument else panic("{keyword} takes an array")
+      if parts.is_empty() { panic("{keyword} needs a schema") }
+      for part in parts { found.push(part) }
+    }
+    "items" | "additionalProperties" | "propertyNames" | "not" | "if" | "then" | "else" =>
+      found.push(argument)
+    else => {}
   }
 
   found

@@ -4,10 +4,13 @@ import ./samples { Sampler }
 
 test "the features are read from the keywords, and not from names or values" {
   (written, features) = each<(Str, List<Feature>)>(
-    (`{"allOf":[true,false]}`, []),
+    (`{"allOf":[true,false]}`, [:boolean_schemas]),
+    ("true", [:boolean_schemas]),
+    (`{"additionalProperties":true}`, [:additional_properties, :boolean_schemas]),
+    (`{"additionalProperties":false,"enum":[true]}`, [:additional_properties, :enums]),
     (`{"properties":{"not":{"enum":[{"oneOf":1}]}}}`, [:properties, :enums]),
     (`{"items":{"type":["null"]}}`, [:items, :types, :type_lists]),
-    (`{"$ref":"#/$defs/a","$defs":{"a":{"$ref":"#/$defs/b~1"},"b/":true}}`, [:references]),
+    (`{"$ref":"#/$defs/a","$defs":{"a":{"$ref":"#/$defs/b~1"},"b/":{}}}`, [:references]),
     (
       `{"$ref":"#/$defs/a","$defs":{"a":{"items":{"$ref":"#/$defs/a"}}}}`,
       [:references, :items, :recursion],

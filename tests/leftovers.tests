@@ -27,11 +27,11 @@ test "a choice with a loosened branch is checked again in full" {
 
 test "loosening inside a negation doesn't reject more" {
   source = `{"not":{"pattern":"a"}}`
-  (target, residual, _) = translated(source, Target { features: [:negation] })
+  (target, residual, _) = translated(source, Target { features: [:negation, :boolean_schemas] })
   expect target == "true" and residual == source
 }
 
 test "a target with no features checks nothing" {
   translation = Schema.parse(`{"type":"string"}`).translate(Target { features: [] })
-  expect translation.target.json() == "true" and not translation.is_exact()
+  expect translation.target.json() == `{}` and not translation.is_exact()
 }

@@ -23,9 +23,9 @@ test "a choice of 100 kinds of object that contain it is flattened" {
 
 test "a definition is only written out down to max_nesting" {
   source = `{"items":{"$ref":"#/$defs/a"},"$defs":{"a":{"items":{"$ref":"#/$defs/b"}},"b":{"items":false}}}`
-  expect exactly(source, Target { features: [:items], max_nesting: 4 })
+  expect exactly(source, Target { features: [:items, :boolean_schemas], max_nesting: 4 })
     == `{"items":{"items":{"items":false}}}`
-  expect translated(source, Target { features: [:items], max_nesting: 3 }).2
+  expect translated(source, Target { features: [:items, :boolean_schemas], max_nesting: 3 }).2
     == [`$[*][*]: {"$ref":"#/$defs/b"} needs a larger max_nesting`]
 }
 

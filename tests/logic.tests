@@ -48,10 +48,14 @@ test "one keyword stands in for another" {
     features: [:ranges, :negation],
   }) == `{"not":{"not":{"minimum":3},"allOf":[{"not":{"maximum":1}}]}}`
 
-  expect exactly(`{"not":{"const":0}}`, Target { features: [:enums, :conditionals] })
-    == `{"if":{"enum":[0]},"then":false}`
-  expect exactly(`{"not":{"const":0}}`, Target { features: [:enums, :exclusive_alternatives] })
-    == `{"oneOf":[{"enum":[0]},true]}`
+  expect exactly(`{"not":{"const":0}}`, Target {
+    features: [:enums, :conditionals, :boolean_schemas],
+  }) == `{"if":{"enum":[0]},"then":false}`
+
+  expect exactly(`{"not":{"const":0}}`, Target {
+    features: [:enums, :exclusive_alternatives, :boolean_schemas],
+  }) == `{"oneOf":[{"enum":[0]},true]}`
+
   expect exactly(`{"type":["null","string"]}`, Target.without([:type_lists]))
     == `{"anyOf":[{"type":"null"},{"type":"string"}]}`
   expect exactly(`{"exclusiveMinimum":0}`, Target.without([:exclusive_ranges]))

@@ -31,7 +31,8 @@ test "definitions that double at every level stop at the limit" {
   })
 
   source = `{"$ref":"#/$defs/0","$defs":{ALL,"40":false}}`.replace("ALL", definitions.join(","))
-  translation = Schema.parse(source).translate(Target { features: [:properties], max_growth: 2000 })
+  target = Target { features: [:properties, :boolean_schemas], max_growth: 2000 }
+  translation = Schema.parse(source).translate(target)
   expect translation.target.json().size < 20_000
   expect not translation.is_exact() and translation.notes.all(note => note.cause == :too_large)
 }

@@ -43,7 +43,7 @@ test "a choice becomes one enum just when its range is short, whatever else it l
   if has_booleans { branches.push(`{"type":"boolean"}`) }
 
   schema = Schema.parse(`{"anyOf":[ALL]}`.replace("ALL", branches.join(",")))
-  translation = schema.translate(Target { features: [:enums], max_listed })
+  translation = schema.translate(Target { features: [:enums, :boolean_schemas], max_listed })
   expect translation.is_exact() == (range_size <= max_listed)
 }
 
@@ -54,7 +54,7 @@ test "a range is only listed if it's of integers" {
 }
 
 test "ranges at the ends of the integers don't overflow" {
-  target = Target { features: [:enums] }
+  target = Target { features: [:enums, :boolean_schemas] }
   expect exactly(
     `{"type":"integer","exclusiveMinimum":9223372036854775806,"maximum":9223372036854775807}`,
     target,
@@ -64,7 +64,7 @@ test "ranges at the ends of the integers don't overflow" {
 }
 
 test "other constraints thin a list out" {
-  target = Target { features: [:enums] }
+  target = Target { features: [:enums, :boolean_schemas] }
   expect exactly(`{"type":"integer","minimum":0,"maximum":100,"multipleOf":25}`, target)
     == `{"enum":[0,25,50,75,100]}`
   expect exactly(`{"enum":["a","abc",7],"maxLength":2}`, target) == `{"enum":[7,"a"]}`
@@ -72,7 +72,7 @@ test "other constraints thin a list out" {
 }
 
 test "a range is only thinned out if it's at most 100 times the limit" {
-  target = Target { features: [:enums], max_listed: 2 }
+  target = Target { features: [:enums, :boolean_schemas], max_listed: 2 }
   source = `{"type":"integer","minimum":1,"maximum":LAST,"multipleOf":150}`
   expect exactly(source.replace("LAST", "200"), target) == `{"enum":[150]}`
   expect translated(source.replace("LAST", "201"), target).0 == "true"

@@ -22,7 +22,24 @@ fn Fitter.fit_any(
     if not @can_deny() { return @flattened(whole, position, edit budget) }
   }
 
-  @joined(branches, @fit_each(branches, position, edit budget), position, edit budget)
+  @joined(branches, @fit_branches(branches, position, edit budget), position, edit budget)
+}
+
+fn Fitter.fit_branches(
+  self,
+  branches: [Constraint],
+  position: Position,
+  edit budget: Budget,
+) -> List<Split> {
+  claim result.size == branches.size
+  claim every at in 0..branches.size { @is_fit(result[at], branches[at]) }
+
+  var splits = List<Split>()
+  for branch in branches {
+    splits.push(@fit_unless_false(branch, position, edit budget))
+  }
+
+  splits
 }
 
 // Once a branch is loosened, the target can't tell which branch a value really meets. So the whole
@@ -70,8 +87,9 @@ fn Fitter.fit_one(
     return @made_exclusive(branches, choice, own_loss, position, edit budget)
   }
 
-  splits = @fit_each(branches, position, edit budget)
-  kept: Constraint = :one_of(splits.map(split => split.kept))
+  splits = @fit_branches(branches, position, edit budget)
+  fitted = splits.map(split => @false_spelled(split.kept))
+  kept: Constraint = if @can_say_false() { :one_of(fitted) } else { one_of(fitted) }
   if splits.all(split => split.is_exact()) and @allows(kept) { return Split.exact(kept) }
 
   choice = @joined(branches, splits, position, edit budget)

@@ -109,7 +109,7 @@ fn fit_definition(
 
   limit = reference_limit(target, index, reasoner.definitions.size)
   fitter = Fitter { target, reasoner, is_recursive, may_negate, reference_limit: limit }
-  fitter.fit(reasoner.definitions[index], Position {}, edit budget)
+  fitter.fit_schema(reasoner.definitions[index], Position {}, edit budget)
 }
 
 fn exact_definitions(splits: [Split]) -> List<Bool> {

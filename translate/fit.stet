@@ -1,12 +1,13 @@
 // Fits one constraint to a target: keeps what the target can check, and leaves the rest over.
 
-part choices, flattening, logic, loosening, spelling
+part booleans, choices, flattening, logic, loosening, shaping, spelling
 
-import ../model/combine { all_of, any_of, conditional, inside, negation }
+import ../model/combine { all_of, any_of, conditional, conjuncts, inside, negation, one_of }
 import ../model/constraint { Constraint, Place, anything, is_monotone, nothing }
 import ../model/format { is_integer_format }
 import ../model/meaning { Context, extends, found_at, holds }
 import ../model/rule { Type }
+import ../model/shape { can_write_within, is_writable, is_writable_within }
 import ../model/target {
   Feature, Target, feature_of, is_supported, missing_at, missing_for, supports,
 }
@@ -53,6 +54,11 @@ fn Fitter.allows(self, constraint: Constraint) -> Bool {
   supports(@target, @reference_limit, constraint) and constraint.negates_only(@may_negate)
 }
 
+// Says whether it needs no more work, unless it's false.
+fn Fitter.takes(self, constraint: Constraint) -> Bool {
+  @allows(constraint) and can_write_within(@target, constraint)
+}
+
 spec fn Fitter.is_same(self, one: Constraint, other: Constraint) -> Bool {
   every context: Context, value: Value {
     if extends(context, @reasoner.definitions) {
@@ -71,11 +77,12 @@ pub spec fn Fitter.is_fit(self, split: Split, whole: Constraint) -> Bool {
   }
 }
 
+// The kept half may be joined to others, and has yet to be finished as in shaping.stet.
 // allow(may-not-terminate): it walks a tree, apart from substitutes, which use up the budget.
-pub fn Fitter.fit(self, whole: Constraint, outer: Position, edit budget: Budget) -> Split {
+fn Fitter.fit(self, whole: Constraint, outer: Position, edit budget: Budget) -> Split {
   claim @is_fit(result, whole)
 
-  if @allows(whole) { return Split.exact(whole) }
+  if @takes(whole) { return Split.exact(whole) }
 
   position = Position { ..outer, nesting: outer.nesting + 1 }
   match whole {
@@ -139,11 +146,14 @@ fn Fitter.fit_inside(
 ) -> Split {
   claim @is_fit(result, :inside(place, inner))
 
+  if @as_item_count(place, inner) is some(count) { return Split.exact(count) }
   if missing_at(@target, place) is some(feature) {
     return @left_over(:inside(place, inner), :missing(feature), edit budget)
   }
 
-  Split { kept, rest, losses } = @fit(inner, position, edit budget)
+  Split { kept, rest, losses } = @fit_unless_false(inner, position, edit budget)
+  if @as_item_count(place, kept) is some(count) { return Split.exact(count) }
+
   Split {
     kept: inside(place, kept),
     rest: inside(place, rest),

@@ -22,7 +22,7 @@ fn Fitter.flattened(self, whole: Constraint, position: Position, edit budget: Bu
 
     inner = projected(whole, place)
     if inner.is_anything() or not budget.spend(inner.size(), position) { continue }
-    kept.push(inside(place, @fit(inner, position.deeper(), edit budget).kept))
+    kept.push(inside(place, @fit_unless_false(inner, position.deeper(), edit budget).kept))
   }
 
   @restated(Split { kept: all_of(kept), rest: whole, losses: outline.losses }, whole, [])

@@ -11,7 +11,7 @@ fn Fitter.fit_negation(self, inner: Constraint, position: Position, edit budget:
   opposite = rewrite.opposite(inner)
   var losses = @own_loss(whole)
   if @has(:negation) or (opposite is none and @can_deny()) {
-    split = @fit(inner, position, edit budget)
+    split = @fit_unless_false(inner, position, edit budget)
     if split.is_exact() and @spelled(negation(split.kept)) is some(kept) {
       return Split.exact(kept)
     }
@@ -42,10 +42,17 @@ fn Fitter.fit_conditional(
   whole: Constraint = :conditional(test, yes, no)
   var losses = @own_loss(whole)
   if @has(:conditionals) {
-    asked = @fit(test, position, edit budget)
+    // A choice has no need of a false branch.
+    if (yes.is_nothing() or no.is_nothing()) and not @can_say_false() {
+      choice = rewrite.conditional_as_choice(test, yes, no)
+      split = @fit_instead(whole, choice, [], position, edit budget)
+      if split.is_exact() { return split }
+    }
+
+    asked = @fit_schema(test, position, edit budget)
     if asked.is_exact() and asked.kept.refers_only_to(@may_negate) {
-      if_yes = @fit(yes, position, edit budget)
-      if_no = @fit(no, position, edit budget)
+      if_yes = @fit_schema(yes, position, edit budget)
+      if_no = @fit_schema(no, position, edit budget)
       return Split {
         kept: conditional(asked.kept, if_yes.kept, if_no.kept),
         rest: conditional(test, if_yes.rest, if_no.rest),

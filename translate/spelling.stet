@@ -6,17 +6,17 @@ part of fit
 fn Fitter.spelled(self, whole: Constraint) -> Constraint? {
   claim if result is some(found) { @is_allowed(found) and @is_same(found, whole) }
 
-  if @allows(whole) { return whole }
+  if @takes(whole) { return whole }
 
   respelled = match whole {
     :negation(inner) => @denial(inner)
     :any_of(branches) => @choice(branches)
     :rule(:types(types)) if types.size > 1 => @choice(one_for_each(types))
-    :rule(_) => @denial(try rewrite.opposite(whole))
+    :rule(_) => @denial(@without_false_parts(try rewrite.opposite(whole)))
     else => return none
   }
 
-  if @allows(respelled) { respelled } else { none }
+  if @takes(respelled) { respelled } else { none }
 }
 
 fn one_for_each(types: List<Type>) -> List<Constraint> {
@@ -32,8 +32,10 @@ fn Fitter.has(self, feature: Feature) -> Bool { @target.features.has(feature) }
 
 // Any of three keywords can reject what a constraint accepts. With that, a choice can be made too.
 fn Fitter.can_deny(self) -> Bool {
-  @has(:negation) or @has(:conditionals) or @has(:exclusive_alternatives)
+  @has(:negation) or @can_deny_with_if() or @has(:exclusive_alternatives)
 }
+
+fn Fitter.can_deny_with_if(self) -> Bool { @has(:conditionals) and @has(:boolean_schemas) }
 
 fn Fitter.denial(self, take inner: Constraint) -> Constraint {
   claim every context: Context, value: Value {
@@ -44,7 +46,7 @@ fn Fitter.denial(self, take inner: Constraint) -> Constraint {
     return negation(inner)
   }
 
-  if @has(:conditionals) {
+  if @can_deny_with_if() {
     :conditional(inner, nothing(), anything())
   } else {
     :one_of([inner, anything()])

@@ -2,6 +2,7 @@
 
 import json
 
+import ../model/combine { all_of }
 import ../model/constraint { Constraint, Place, anything }
 import ../model/meaning { Context, found_at, holds }
 import ../model/target { Feature }
@@ -71,6 +72,15 @@ pub fn from_outside(place: Place, take losses: List<Loss>) -> List<Loss> {
 }
 
 pub fn Split.exact(take kept: Constraint) -> Split { Split { kept, rest: anything(), losses: [] } }
+
+pub fn Split.left_over(whole: Constraint, cause: Cause) -> Split {
+  Split { kept: anything(), rest: whole, losses: [Loss.here(whole, cause)] }
+}
+
+// Divides the kept half again, as `next` does.
+pub fn Split.then(take self, take next: Split) -> Split {
+  Split { kept: next.kept, rest: all_of([@rest, next.rest]), losses: @losses + next.losses }
+}
 
 pub fn Split.is_exact(self) -> Bool { @rest.is_anything() }
 

@@ -48,7 +48,7 @@ pub fn translate(document: Document, target: Target) -> Outcome {
     reference_limit: limit,
   }
 
-  root = fitter.fit(document.root, Position {}, edit budget)
+  root = fitter.fit_schema(document.root, Position {}, edit budget)
 
   weaker = Document.new(root.kept, fitted.splits.map(split => split.kept), document.names)
   residual = Document.new(

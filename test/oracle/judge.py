@@ -54,11 +54,8 @@ def definition_named_by(uri):
     return unquote(uri).split("/")[-1].replace("~1", "/").replace("~0", "~")
 
 
-def subschemas(schema):
-    """Yields a schema and all those in it, apart from true and false."""
-    if isinstance(schema, bool):
-        return
-    yield schema
+def children(schema):
+    """Yields each schema that's directly in this one, with its keyword."""
     for keyword, argument in schema.items():
         if keyword in ("properties", "patternProperties", "$defs"):
             parts = argument.values()
@@ -69,7 +66,16 @@ def subschemas(schema):
         else:
             parts = []
         for part in parts:
-            yield from subschemas(part)
+            yield keyword, part
+
+
+def subschemas(schema):
+    """Yields a schema and all those in it, apart from true and false."""
+    if isinstance(schema, bool):
+        return
+    yield schema
+    for _, part in children(schema):
+        yield from subschemas(part)
 
 
 def is_recursive(schema):
@@ -86,7 +92,12 @@ def is_recursive(schema):
 
 def features_in(schema):
     used = {"recursion"} if is_recursive(schema) else set()
+    if isinstance(schema, bool):
+        used.add("boolean_schemas")
     for part in subschemas(schema):
+        for keyword, child in children(part):
+            if child is True or (child is False and keyword != "additionalProperties"):
+                used.add("boolean_schemas")
         used |= {FEATURE_OF[keyword] for keyword in part if keyword != "allOf"}
         if isinstance(part.get("type"), list):
             used.add("type_lists")

@@ -1,0 +1,51 @@
+// Whether a constraint can be written without `false`, for a target that lacks it. Unlike the other
+// features, that depends on where each constraint stands, and not just on its keyword.
+
+import ./constraint { Constraint }
+import ./target { Target }
+
+pub spec fn is_false(constraint: Constraint) -> Bool { constraint is :any_of([]) | :one_of([]) }
+
+// It can be written as a schema of its own.
+pub spec fn is_writable(target: Target, constraint: Constraint) -> Bool {
+  (target.features.has(:boolean_schemas) or not is_false(constraint))
+    and is_writable_within(target, constraint)
+}
+
+// The same, except that it may itself be false. What to do about that depends on what it's in.
+pub spec fn is_writable_within(target: Target, constraint: Constraint) -> Bool {
+  if target.features.has(:boolean_schemas) { return true }
+
+  match constraint {
+    :rule(_) | :text(_) | :reference(_) => true
+    :inside(:other_properties(_, _), inner) => is_writable_within(target, inner)
+    :inside(_, inner) | :negation(inner) => is_writable(target, inner)
+    :all_of(parts) | :any_of(parts) | :one_of(parts) => every part in parts {
+      is_writable(target, part)
+    }
+    :conditional(test, yes, no) =>
+      is_writable(target, test) and is_writable(target, yes) and is_writable(target, no)
+  }
+}
+
+pub fn can_write(target: Target, constraint: Constraint) -> Bool {
+  claim result == is_writable(target, constraint)
+
+  (target.features.has(:boolean_schemas) or constraint is not :any_of([]) | :one_of([]))
+    and can_write_within(target, constraint)
+}
+
+pub fn can_write_within(target: Target, constraint: Constraint) -> Bool {
+  claim result == is_writable_within(target, constraint)
+
+  if target.features.has(:boolean_schemas) { return true }
+
+  match constraint {
+    :rule(_) | :text(_) | :reference(_) => true
+    :inside(:other_properties(_, _), inner) => can_write_within(target, inner)
+    :inside(_, inner) | :negation(inner) => can_write(target, inner)
+    :all_of(parts) | :any_of(parts) | :one_of(parts) => parts.all(part => can_write(target, part))
+    :conditional(test, yes, no) =>
+      can_write(target, test) and can_write(target, yes) and can_write(target, no)
+  }
+}
