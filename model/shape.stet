@@ -1,7 +1,8 @@
-// Whether a constraint can be written without `false`, for a target that lacks it. Unlike the other
-// features, that depends on where each constraint stands, and not just on its keyword.
+// Whether a constraint can be written without `allOf` or `false`, for a target that lacks them.
+// Unlike the other features, that depends on where each part stands, and not just on its keyword.
 
 import ./constraint { Constraint }
+import ./sharing { are_sharing, can_share }
 import ./target { Target }
 
 pub spec fn is_false(constraint: Constraint) -> Bool { constraint is :any_of([]) | :one_of([]) }
@@ -14,7 +15,9 @@ pub spec fn is_writable(target: Target, constraint: Constraint) -> Bool {
 
 // The same, except that it may itself be false. What to do about that depends on what it's in.
 pub spec fn is_writable_within(target: Target, constraint: Constraint) -> Bool {
-  if target.features.has(:boolean_schemas) { return true }
+  has_conjunctions = target.features.has(:conjunctions)
+  if has_conjunctions and target.features.has(:boolean_schemas) { return true }
+  if not has_conjunctions and constraint is :all_of(parts) and not can_share(parts) { return false }
 
   match constraint {
     :rule(_) | :text(_) | :reference(_) => true
@@ -29,16 +32,20 @@ pub spec fn is_writable_within(target: Target, constraint: Constraint) -> Bool {
 }
 
 pub fn can_write(target: Target, constraint: Constraint) -> Bool {
-  claim result == is_writable(target, constraint)
+  claim if result { is_writable(target, constraint) }
 
   (target.features.has(:boolean_schemas) or constraint is not :any_of([]) | :one_of([]))
     and can_write_within(target, constraint)
 }
 
 pub fn can_write_within(target: Target, constraint: Constraint) -> Bool {
-  claim result == is_writable_within(target, constraint)
+  claim if result { is_writable_within(target, constraint) }
 
-  if target.features.has(:boolean_schemas) { return true }
+  has_conjunctions = target.features.has(:conjunctions)
+  if has_conjunctions and target.features.has(:boolean_schemas) { return true }
+  if not has_conjunctions and constraint is :all_of(parts) and not are_sharing(parts) {
+    return false
+  }
 
   match constraint {
     :rule(_) | :text(_) | :reference(_) => true

@@ -29,6 +29,7 @@ pub type Feature =
   | conditionals
   | references       // $ref
   | recursion        // a $ref that leads back to itself
+  | conjunctions     // allOf, and keywords beside a $ref
   | boolean_schemas  // true and false, as schemas
 
 pub data Target {

@@ -9,7 +9,7 @@ pub fn features_in(root: Tree) -> Set<Feature> {
   var used = Set<Feature>()
   for fields in subschemas(root) {
     for at, keyword in fields.names {
-      if keyword != "allOf" { used.add(feature_of(keyword)) }
+      used.add(feature_of(keyword))
       if keyword == "type" and fields.values[at] is :list(_) { used.add(:type_lists) }
       if keyword == "$ref" and fields.names.any(other => other is not "$ref" | "$defs") {
         panic("older validators ignore what's beside a $ref")
@@ -52,6 +52,7 @@ fn feature_of(keyword: Str) -> Feature {
     "patternProperties" => :pattern_properties
     "propertyNames" => :property_names
     "minProperties" | "maxProperties" => :property_counts
+    "allOf" => :conjunctions
     "anyOf" => :alternatives
     "oneOf" => :exclusive_alternatives
     "not" => :negation

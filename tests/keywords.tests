@@ -4,7 +4,7 @@ import ./samples { Sampler }
 
 test "the features are read from the keywords, and not from names or values" {
   (written, features) = each<(Str, List<Feature>)>(
-    (`{"allOf":[true,false]}`, [:boolean_schemas]),
+    (`{"allOf":[true,false]}`, [:conjunctions, :boolean_schemas]),
     ("true", [:boolean_schemas]),
     (`{"additionalProperties":true}`, [:additional_properties, :boolean_schemas]),
     (`{"additionalProperties":false,"enum":[true]}`, [:additional_properties, :enums]),

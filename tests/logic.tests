@@ -45,7 +45,7 @@ test "a note names what was written, and not its substitute" {
 
 test "one keyword stands in for another" {
   expect exactly(`{"anyOf":[{"minimum":3},{"maximum":1}]}`, Target {
-    features: [:ranges, :negation],
+    features: [:ranges, :negation, :conjunctions],
   }) == `{"not":{"not":{"minimum":3},"allOf":[{"not":{"maximum":1}}]}}`
 
   expect exactly(`{"not":{"const":0}}`, Target {

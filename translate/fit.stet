@@ -8,6 +8,7 @@ import ../model/format { is_integer_format }
 import ../model/meaning { Context, extends, found_at, holds }
 import ../model/rule { Type }
 import ../model/shape { can_write_within, is_writable, is_writable_within }
+import ../model/sharing { Room, Slot, slot_of }
 import ../model/target {
   Feature, Target, feature_of, is_supported, missing_at, missing_for, supports,
 }
@@ -129,7 +130,7 @@ fn Fitter.fit_all(self, parts: List<Constraint>, position: Position, edit budget
   claim @is_fit(result, :all_of(parts))
 
   needed = @without_needless(@without_idle_formats(@enriched(parts, edit budget)))
-  splits = @fit_each(needed, position, edit budget)
+  splits = @without_rival_spellings(needed, @fit_each(needed, position, edit budget))
   Split {
     kept: @pruned(all_of(splits.map(split => split.kept))),
     rest: all_of(splits.map(split => split.rest)),

@@ -30,22 +30,55 @@ fn Fitter.fit_unless_false(
   split.then(@settled(@without_false_parts(split.kept)))
 }
 
-// Keeps the parts that can be written, and leaves over those of the others that say more.
+// Keeps each part that can be written beside the ones before it, and leaves over those of the
+// others that say more.
 fn Fitter.settled(self, whole: Constraint) -> Split {
   claim @is_fit(result, whole) and is_writable_within(@target, result.kept)
 
-  var written = List<Constraint>(), unwritten = List<Constraint>()
+  var room = Room(), written = List<Constraint>(), unwritten = List<Constraint>()
   for part in conjuncts(whole) {
-    if @takes(part) { written.push(part) } else { unwritten.push(part) }
+    if @takes(part) and (@has(:conjunctions) or room.admit(part)) {
+      written.push(part)
+    } else {
+      unwritten.push(part)
+    }
   }
 
   kept = all_of(written)
   unwritten.retain(part => not @reasoner.implies(kept, part))
-  Split { kept, rest: all_of(unwritten), losses: unwritten.map(loss_of_unwritten) }
+  Split { kept, rest: all_of(unwritten), losses: unwritten.map(part => @loss_of_unwritten(part)) }
 }
 
-fn loss_of_unwritten(part: Constraint) -> Loss {
-  cause: Cause = :missing(:boolean_schemas)
-  :inside(place, inner) = part else return Loss.here(part, cause)
-  Loss { ..Loss.here(inner, cause), path: [place] }
+fn Fitter.loss_of_unwritten(self, part: Constraint) -> Loss {
+  if part is :inside(place, inner) and inner.is_nothing() and not @takes(part) {
+    Loss { ..Loss.here(inner, :missing(:boolean_schemas)), path: [place] }
+  } else {
+    Loss.here(part, :missing(:conjunctions))
+  }
+}
+
+// Several rules may each have been spelled as a `not`, say, and only `alternatives` could combine
+// those. Here the later ones can still be loosened, and noted, as the rules that they were.
+fn Fitter.without_rival_spellings(
+  self,
+  parts: [Constraint],
+  take splits: List<Split>,
+) -> List<Split> {
+  if @has(:conjunctions) or @has(:alternatives) { return splits }
+
+  var taken = Set<Slot>()
+  for at, part in parts {
+    slot = slot_of(splits[at].kept)
+    if slot is not :negation | :conditional | :one_of { continue }
+
+    if taken.has(slot) and part is :rule(_) {
+      guessed = guesses.outline(@reasoner, part, @target.max_listed).filter(guess => @takes(guess))
+      kept = @pruned(all_of(@consequences(part, guessed, [])))
+      splits[at] = Split { ..Split.left_over(part, :missing(:conjunctions)), kept }
+    }
+
+    taken.add(slot)
+  }
+
+  splits
 }

@@ -31,6 +31,7 @@ KEYWORDS = {
     "pattern_properties": "patternProperties",
     "property_names": "propertyNames",
     "property_counts": "minProperties maxProperties",
+    "conjunctions": "allOf",
     "alternatives": "anyOf",
     "exclusive_alternatives": "oneOf",
     "negation": "not",
@@ -98,7 +99,9 @@ def features_in(schema):
         for keyword, child in children(part):
             if child is True or (child is False and keyword != "additionalProperties"):
                 used.add("boolean_schemas")
-        used |= {FEATURE_OF[keyword] for keyword in part if keyword != "allOf"}
+        used |= {FEATURE_OF[keyword] for keyword in part}
+        if "$ref" in part and part.keys() - {"$ref", "$defs"}:
+            used.add("conjunctions")
         if isinstance(part.get("type"), list):
             used.add("type_lists")
     return used

@@ -1,0 +1,122 @@
+// Which constraints can be written in one object, with no `allOf`.
+
+import ./constraint { Constraint, Place }
+import ./rule { Measure, Side }
+import ./value { Kind }
+
+// An object has room for one constraint in each slot.
+pub type Slot =
+  | types
+  | values
+  | bound(Side)  // An inclusive and an exclusive bound could both be written, but one says it all.
+  | multiple
+  | size(Side, Measure)
+  | unique_items
+  | required(Text)
+  | pattern
+  | format
+  | place(Place)
+  | rest(Kind)  // items or additionalProperties
+  | all_of
+  | any_of
+  | one_of
+  | negation
+  | conditional
+  | reference
+
+pub fn slot_of(constraint: Constraint) -> Slot {
+  match constraint {
+    :rule(:types(_)) => :types
+    :rule(:values(_)) => :values
+    :rule(:bound(bound)) => :bound(bound.side)
+    :rule(:multiple_of(_)) => :multiple
+    :rule(:at_least(measure, _)) => :size(:lower, measure)
+    :rule(:at_most(measure, _)) => :size(:upper, measure)
+    :rule(:unique_items) => :unique_items
+    :rule(:required(name)) => :required(name)
+    :text(:pattern(_)) => :pattern
+    :text(:format(_)) => :format
+    :inside(place, _) => if is_rest(place) { :rest(place.kind()) } else { :place(place) }
+    :all_of(_) => :all_of
+    :any_of(_) => :any_of
+    :one_of(_) => :one_of
+    :negation(_) => :negation
+    :conditional(_, _, _) => :conditional
+    :reference(_) => :reference
+  }
+}
+
+pub fn is_rest(place: Place) -> Bool { place is :items_from(_) | :other_properties(_, _) }
+
+// Writing `named` beside `rest` would take it out of what `rest` applies to.
+pub spec fn is_unlisted(named: Place, rest: Place) -> Bool {
+  match (named, rest) {
+    (:item(at), :items_from(start)) => at >= start
+    (:property(name), :other_properties(names, _)) => not names.has(name)
+    (:matching(pattern), :other_properties(_, patterns)) => not patterns.has(pattern)
+    else => false
+  }
+}
+
+pub spec fn crowds(one: Constraint, other: Constraint) -> Bool {
+  slot_of(one) == slot_of(other)
+    or one is :reference(_)
+    or (one is :inside(named, _) and other is :inside(rest, _) and is_unlisted(named, rest))
+}
+
+pub spec fn can_share(parts: [Constraint]) -> Bool {
+  (every part in parts { part is not :all_of(_) }) and every one in 0..parts.size {
+    every other in 0..parts.size { one == other or not crowds(parts[one], parts[other]) }
+  }
+}
+
+pub fn are_sharing(parts: [Constraint]) -> Bool {
+  claim if result { can_share(parts) }
+
+  var room = Room()
+  for part in parts {
+    if not room.admit(part) { return false }
+  }
+
+  true
+}
+
+// An object that's being filled. `named` has its items, properties and patterns, and `listed` has
+// those that its `items` and its `additionalProperties` leave out.
+pub type Room { slots: Set<Slot>, named: List<Place>, listed: Set<Place> }
+
+pub fn Room.new() -> Room { Room { slots: Set(), named: [], listed: Set() } }
+
+// Adds a constraint, unless it can't share the object with those that are there.
+pub fn Room.admit(edit self, part: Constraint) -> Bool {
+  slot = slot_of(part)
+  if slot == :all_of or @slots.has(slot) or @slots.has(:reference) { return false }
+  if slot == :reference and not @slots.is_empty() { return false }
+
+  if part is :inside(place, _) and place != :names {
+    if is_rest(place) {
+      listed = Set.of(listed_by(place))
+      if @named.any(named => named.kind() == place.kind() and not listed.has(named)) {
+        return false
+      }
+
+      @listed.add_all(listed)
+    } else {
+      if @slots.has(:rest(place.kind())) and not @listed.has(place) { return false }
+      @named.push(place)
+    }
+  }
+
+  @slots.add(slot)
+  true
+}
+
+// Returns the places that come before "the rest".
+pub fn listed_by(rest: Place) -> List<Place> {
+  match rest {
+    :items_from(start) => List.filled_by(start, at => Place.item(at))
+    :other_properties(names, patterns) =>
+      names.map(name => Place.property(name)) + patterns.map(pattern => Place.matching(pattern))
+    else => []
+  }
+}
