@@ -203,7 +203,7 @@ pub fn Group.family(self) -> Str {
     :rule(:types(_)) => "type"
     :rule(:values(_)) => "enum"
     :rule(:bound(bound)) => bound_name(bound.side, bound.is_exclusive)
-    :rule(:multiple_of(_)) => "multipleOf"
+    :rule(:multiple_of(_) | :multiple_of_all(_, _)) => "multipleOf"
     :rule(:at_least(measure, _)) => size_name(:lower, measure)
     :rule(:at_most(measure, _)) => size_name(:upper, measure)
     :rule(:unique_items) => "uniqueItems"

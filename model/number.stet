@@ -95,6 +95,23 @@ pub fn Number.is_multiple_of(self, step: Number) -> Bool {
   @decimal().is_multiple_of(step.decimal())
 }
 
+// Both have to be above zero. Returns none if `parse` would refuse the answer for its exponent.
+pub fn Number.least_common_multiple(self, other: Number) -> Number? {
+  one = @decimal()
+  two = other.decimal()
+  (coarse, fine) = if one.last_place() >= two.last_place() { (one, two) } else { (two, one) }
+
+  // The answer is `coarse`, times the factors of `fine` that it lacks.
+  step = natural(fine.digits)
+  shared = coarse.in_units_of(fine).gcd(step)
+  lacking = step.div_rem(shared) else panic("the steps aren't zero")
+  digits = natural(coarse.digits).mul(lacking.quotient).decimal()
+  exponent = coarse.last_place() + digits.size
+  if i32.of(exponent - 1) is none { return none }
+
+  Decimal { is_negative: false, digits: digits.trim_chars("0"), exponent }.number()
+}
+
 // Returns the number in JSON's syntax.
 pub fn Number.json(self) -> Text {
   match self {
@@ -134,13 +151,19 @@ fn Decimal.last_place(self) -> Int { @exponent - @digits.size }
 
 fn Decimal.is_multiple_of(self, step: Decimal) -> Bool {
   // No multiple has a digit to the right of the step's last one.
-  zeros = Size.of(@last_place() - step.last_place()) else return false
+  if @last_place() < step.last_place() { return false }
+
+  division = @in_units_of(step).div_rem(natural(step.digits)) else panic("the step isn't zero")
+  division.remainder.is_zero()
+}
+
+// Counts in units of the step's last digit, as far as that affects which factors the two share.
+fn Decimal.in_units_of(self, step: Decimal) -> big.Nat {
+  zeros = Size(@last_place() - step.last_place())
 
   // Zeros only supply twos and fives, and the step has fewer than four of either for each digit.
   // So more zeros than that change nothing, and 1e999999999 needn't be written out.
-  dividend = natural(@digits + "0".repeat(min(zeros, 4 * step.digits.size)))
-  division = dividend.div_rem(natural(step.digits)) else panic("the step isn't zero")
-  division.remainder.is_zero()
+  natural(@digits + "0".repeat(min(zeros, 4 * step.digits.size)))
 }
 
 fn natural(digits: Str) -> big.Nat {

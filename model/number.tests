@@ -28,6 +28,20 @@ test "multiples agree with integer arithmetic" (hundredths: i16, step: u8) {
   expect number("{hundredths}e-2").is_multiple_of(number("{step}e-2")) == expected
 }
 
+test "a least common multiple agrees with integer arithmetic" (a: (u8, u8), b: (u8, u8)) {
+  one = (Int(a.0) + 1) * 10.pow(a.1 % 7)
+  other = (Int(b.0) + 1) * 10.pow(b.1 % 7)
+  power = each(-400, -3, 0, 15)
+  expect number("{one}e{power}").least_common_multiple(number("{other}e{power}"))
+    == number("{one / one.gcd(other) * other}e{power}")
+}
+
+test "a least common multiple may be far from a step, but has to be readable" {
+  expect number("1.5e-2147483648").least_common_multiple(number("2e2147483647"))
+    == number("6e2147483647")
+  expect number("7e2147483647").least_common_multiple(number("3")) is none
+}
+
 test "order and equality agree with the JSON library" (a: (Int, i8), b: (Int, i8)) {
   left = "{a.0}e{a.1}"
   right = "{b.0}e{b.1}"

@@ -9,6 +9,7 @@ pub type Rule =
   | values(List<Value>)
   | bound(Bound)
   | multiple_of(Number)
+  | multiple_of_all(List<Number>, Number)  // It's written as the last, their least common multiple.
   | at_least(Measure, Int)
   | at_most(Measure, Int)
   | unique_items
@@ -41,6 +42,9 @@ pub spec fn satisfies(value: Value, rule: Rule) -> Bool {
     :values(values) => values.has(value)
     :bound(bound) => if value is :number(amount) { is_within(amount, bound) } else { true }
     :multiple_of(step) => if value is :number(amount) { is_multiple(amount, step) } else { true }
+    :multiple_of_all(steps, _) => every step in steps {
+      if value is :number(amount) { is_multiple(amount, step) } else { true }
+    }
     :at_least(measure, count) => if measure.of(value) is some(size) { size >= count } else { true }
     :at_most(measure, count) => if measure.of(value) is some(size) { size <= count } else { true }
     :unique_items => if value is :array(items) { are_distinct(items) } else { true }
@@ -81,6 +85,7 @@ pub fn Rule.accepts(self, value: Value) -> Bool {
     (:values(values), _) => values.has(value)
     (:bound(bound), :number(amount)) => bound.admits(amount)
     (:multiple_of(step), :number(amount)) => amount.is_multiple_of(step)
+    (:multiple_of_all(steps, _), :number(amount)) => steps.all(step => amount.is_multiple_of(step))
     (:at_least(measure, count), _) => not (measure.of(value) is some(size) and size < count)
     (:at_most(measure, count), _) => not (measure.of(value) is some(size) and size > count)
     (:unique_items, :array(items)) => has_no_repeats(items)

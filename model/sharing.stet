@@ -29,7 +29,7 @@ pub fn slot_of(constraint: Constraint) -> Slot {
     :rule(:types(_)) => :types
     :rule(:values(_)) => :values
     :rule(:bound(bound)) => :bound(bound.side)
-    :rule(:multiple_of(_)) => :multiple
+    :rule(:multiple_of(_) | :multiple_of_all(_, _)) => :multiple
     :rule(:at_least(measure, _)) => :size(:lower, measure)
     :rule(:at_most(measure, _)) => :size(:upper, measure)
     :rule(:unique_items) => :unique_items

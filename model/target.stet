@@ -102,7 +102,7 @@ pub fn feature_of(rule: Rule) -> Feature {
     :types(_) => :types
     :values(_) => :enums
     :bound(bound) => if bound.is_exclusive { :exclusive_ranges } else { :ranges }
-    :multiple_of(_) => :multiples
+    :multiple_of(_) | :multiple_of_all(_, _) => :multiples
     :at_least(measure, _) | :at_most(measure, _) => match measure {
       :characters => :lengths
       :items => :item_counts

@@ -47,7 +47,7 @@ test "a property that may or may not match a pattern can't join a closed object"
   closed = `{"patternProperties":{"x":true},"additionalProperties":false}`
   other = `{"properties":{"a":{"minimum":1}}}`
   (first, second) = each((closed, other), (other, closed))
-  (kept, residual, notes) = translated("\{\"allOf\":[{first},{second}]}", no_conjunctions)
+  (kept, residual, notes) = translated(both(first, second), no_conjunctions)
   expect kept == first and residual == second and notes == ["$: {second} needs conjunctions"]
 }
 
@@ -59,4 +59,55 @@ test "a bound whose substitute has no room is loosened as usual" {
       `{"exclusiveMaximum":1}`,
       [`$: {"exclusiveMaximum":1} needs conjunctions`],
     )
+}
+
+fn both(one: Str, other: Str) -> Text { "\{\"allOf\":[{one},{other}]}" }
+
+test "numbers are merged" {
+  source = both(
+    `{"type":["number","string"],"multipleOf":0.4,"minimum":0}`,
+    `{"type":["null","number"],"multipleOf":0.06,"minimum":2}`,
+  )
+  expect exactly(source, Target { features: [:types, :ranges, :multiples] })
+    == `{"type":"number","multipleOf":1.2,"minimum":2}`
+}
+
+test "what two rules share is kept" {
+  (one, other, expected) = each(
+    (`{"type":["null","number"]}`, `{"type":["null","integer"]}`, `{"type":["null","integer"]}`),
+    (`{"type":"null"}`, `{"type":"string"}`, "false"),
+    (`{"enum":[1,"a",[2]]}`, `{"enum":[1.0,[2],null]}`, `{"enum":[1,[2]]}`),
+    (`{"const":1}`, `{"const":2}`, "false"),
+    (`{"minimum":1}`, `{"exclusiveMinimum":1}`, `{"exclusiveMinimum":1}`),
+    (`{"maximum":1}`, `{"exclusiveMaximum":2}`, `{"maximum":1}`),
+    (
+      `{"minLength":1,"maxItems":2}`,
+      `{"minLength":3,"maxItems":4}`,
+      `{"minLength":3,"maxItems":2}`,
+    ),
+    (`{"multipleOf":4}`, both(`{"multipleOf":6}`, `{"multipleOf":0.5}`), `{"multipleOf":12}`),
+  )
+  expect exactly(each(both(one, other), both(other, one)), no_conjunctions) == expected
+}
+
+test "the merged rule gets the usual substitutes" {
+  expect exactly(both(`{"enum":[1,2,"a"]}`, `{"enum":[1,2,"b"]}`), Target {
+    features: [:types, :ranges],
+  }) == `{"type":"integer","minimum":1,"maximum":2}`
+}
+
+test "a substitute is merged with what's beside it" {
+  source = `{"type":["null","string"],"not":{"maxLength":3},"minLength":2}`
+  expect exactly(source, Target { features: [:types, :type_lists, :lengths] })
+    == `{"type":"string","minLength":4}`
+}
+
+test "steps whose common multiple couldn't be read back aren't merged" {
+  expect translated(both(`{"multipleOf":7e2147483647}`, `{"multipleOf":3}`), no_conjunctions).2
+    == [`$: {"multipleOf":3} needs conjunctions`]
+}
+
+test "rules that the target couldn't take anyway keep their notes" {
+  expect translated(both(`{"multipleOf":4}`, `{"multipleOf":6}`), Target { features: [] }).2
+    == [`$: {"multipleOf":4} needs multiples`, `$: {"multipleOf":6} needs multiples`]
 }

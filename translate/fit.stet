@@ -1,6 +1,6 @@
 // Fits one constraint to a target: keeps what the target can check, and leaves the rest over.
 
-part booleans, choices, flattening, logic, loosening, shaping, spelling
+part booleans, choices, flattening, logic, loosening, merging, shaping, spelling
 
 import ../model/combine { all_of, any_of, conditional, conjuncts, inside, negation, one_of }
 import ../model/constraint { Constraint, Place, anything, is_monotone, nothing }
@@ -89,6 +89,7 @@ fn Fitter.fit(self, whole: Constraint, outer: Position, edit budget: Budget) -> 
   match whole {
     :rule(_) | :text(_) => @fit_plain(whole, edit budget)
     :inside(place, inner) => @fit_inside(place, inner, position, edit budget)
+    :all_of(_) if not @has(:conjunctions) => @fit_merged(whole, position, edit budget)
     :all_of(parts) => @fit_all(parts, position, edit budget)
     :any_of(branches) => @fit_any(branches, position, edit budget)
     :one_of(branches) => @fit_one(branches, position, edit budget)

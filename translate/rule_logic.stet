@@ -1,7 +1,7 @@
 // What one rule says about another.
 
 import ../model/number { Number }
-import ../model/rule { Bound, Rule, covers, is_within, satisfies }
+import ../model/rule { Bound, Rule, Type, covers, is_within, satisfies }
 import ../model/value { Kind, Value }
 
 // Returns the verdict that a rule gives on every value of a kind, if the kind alone decides it.
@@ -15,7 +15,7 @@ pub fn verdict_by_kind(rule: Rule, kind: Kind) -> Bool? {
   is_about_kind = match rule {
     :types(types) => return types.any(declared => covers(declared, kind))
     :values(values) => return if values.any(value => value.kind() == kind) { none } else { false }
-    :bound(_) | :multiple_of(_) => kind is :integer | :fraction
+    :bound(_) | :multiple_of(_) | :multiple_of_all(_, _) => kind is :integer | :fraction
     :at_least(measure, _) | :at_most(measure, _) => kind == measure.kind()
     :unique_items => kind == :array
     :required(_) => kind == :object
@@ -53,6 +53,56 @@ pub fn settles(kind: Kind, given: Rule, goal: Rule, verdict: Bool) -> Bool {
       | (:at_most(measure, most), :at_least(asked, least)) =>
         measure == asked and kind == measure.kind() and not verdict and least > most
     else => false
+  }
+}
+
+// Returns one rule that says what two of the same sort do. Its list may be empty.
+pub fn both(first: Rule, second: Rule) -> Rule? {
+  claim if result is some(rule) {
+    every value: Value {
+      satisfies(value, rule) == (satisfies(value, first) and satisfies(value, second))
+    }
+  }
+
+  match (first, second) {
+    (:types(one), :types(other)) => Rule.types(shared_types(one, other))
+    (:values(one), :values(other)) => {
+      allowed = Set.of(other)
+      Rule.values(one.filter(value => allowed.has(value)))
+    }
+    (:bound(one), :bound(other)) if is_as_tight(one, other) => first
+    (:bound(one), :bound(other)) if is_as_tight(other, one) => second
+    (:at_least(measure, one), :at_least(same, other)) if measure == same =>
+      Rule.at_least(measure, max(one, other))
+    (:at_most(measure, one), :at_most(same, other)) if measure == same =>
+      Rule.at_most(measure, min(one, other))
+    else => {
+      (steps, least) = try steps_of(first)
+      (other_steps, other_least) = try steps_of(second)
+      Rule.multiple_of_all(steps + other_steps, try least.least_common_multiple(other_least))
+    }
+  }
+}
+
+fn shared_types(one: [Type], other: [Type]) -> List<Type> {
+  claim every kind: Kind {
+    (any declared in result { covers(declared, kind) })
+      == ((any declared in one { covers(declared, kind) })
+        and any declared in other { covers(declared, kind) })
+  }
+
+  var shared = one.filter(declared => other.has(declared))
+  has_integers = [one, other].all(types => types.has(:integer) or types.has(:number))
+  if has_integers and not shared.has(:number) { shared.push_unique(:integer) }
+  shared
+}
+
+// Returns what a rule asks a number to be a multiple of, and the one step that it's written with.
+fn steps_of(rule: Rule) -> (List<Number>, Number)? {
+  match rule {
+    :multiple_of(step) => some(([step], step))
+    :multiple_of_all(steps, least) => some((steps, least))
+    else => none
   }
 }
 

@@ -3,6 +3,10 @@
 
 part of fit
 
+// The substitutes for several parts may have to be merged in their turn, and so may any that are
+// found for the result. What still clashes after that is left over.
+const max_refits = 2
+
 // Fits a constraint that has a schema to itself.
 pub fn Fitter.fit_schema(
   self,
@@ -24,8 +28,14 @@ fn Fitter.fit_unless_false(
 ) -> Split {
   claim @is_fit(result, whole) and is_writable_within(@target, result.kept)
 
-  split = @fit(whole, position, edit budget)
-  if can_write_within(@target, split.kept) { return split }
+  var split = @fit(whole, position, edit budget)
+  for _ in 0..max_refits {
+    if can_write_within(@target, split.kept) { return split }
+
+    again = @fit(split.kept, position, edit budget)
+    if again.kept == split.kept { break }
+    split = split.then(again)
+  }
 
   split.then(@settled(@without_false_parts(split.kept)))
 }
