@@ -111,3 +111,84 @@ test "rules that the target couldn't take anyway keep their notes" {
   expect translated(both(`{"multipleOf":4}`, `{"multipleOf":6}`), Target { features: [] }).2
     == [`$: {"multipleOf":4} needs multiples`, `$: {"multipleOf":6} needs multiples`]
 }
+
+const lacks_both = Target.without([:conjunctions, :boolean_schemas])
+
+test "additionalProperties applies to what only another part names" {
+  source = both(
+    `{"properties":{"a":{"type":"string"},"b":{"minimum":0}},"additionalProperties":false}`,
+    `{"properties":{"b":{"type":"integer"},"c":{"type":"integer"}}}`,
+  )
+  expect exactly(source, lacks_both)
+    == `{"properties":{"a":{"type":"string"},"b":{"minimum":0,"type":"integer"}},"additionalProperties":false}`
+  expect exactly(source.replace("false", `{"maximum":9}`), lacks_both)
+    == `{"properties":{"a":{"type":"string"},"b":{"minimum":0,"type":"integer"},"c":{"maximum":9,"type":"integer"}},"additionalProperties":{"maximum":9}}`
+}
+
+test "places are merged one by one" {
+  (one, other, expected) = each(
+    (
+      `{"prefixItems":[{"minimum":1}],"items":{"minimum":2}}`,
+      `{"prefixItems":[true,{"maximum":3}],"items":{"maximum":4}}`,
+      `{"prefixItems":[{"minimum":1},{"minimum":2,"maximum":3}],"items":{"minimum":2,"maximum":4}}`,
+    ),
+    (
+      `{"prefixItems":[{"type":"null"}],"items":false}`,
+      `{"prefixItems":[true,{"type":"null"}],"maxItems":7}`,
+      `{"maxItems":1,"prefixItems":[{"type":"null"}]}`,
+    ),
+    (
+      `{"properties":{"a":true,"b":true},"additionalProperties":false}`,
+      `{"properties":{"c":true,"b":true},"additionalProperties":false}`,
+      `{"properties":{"b":{}},"additionalProperties":false}`,
+    ),
+    (
+      `{"additionalProperties":{"minimum":1}}`,
+      `{"patternProperties":{"x":{"maximum":2}}}`,
+      `{"patternProperties":{"x":{"minimum":1,"maximum":2}},"additionalProperties":{"minimum":1}}`,
+    ),
+    (
+      `{"patternProperties":{"x":{"minimum":1},"y":true},"additionalProperties":{"minimum":2}}`,
+      `{"patternProperties":{"y":true,"x":{"minimum":3}},"additionalProperties":false}`,
+      `{"patternProperties":{"x":{"minimum":3},"y":{}},"additionalProperties":false}`,
+    ),
+    (
+      `{"propertyNames":{"minLength":1}}`,
+      `{"propertyNames":{"minLength":2}}`,
+      `{"propertyNames":{"minLength":2}}`,
+    ),
+  )
+  expect exactly(both(one, other), lacks_both) == expected
+}
+
+test "names are in order of first appearance" {
+  source = both(
+    `{"required":["d","b"],"properties":{"d":{"minimum":1}}}`,
+    `{"required":["a","d"],"properties":{"c":true,"b":{"minimum":2}},"additionalProperties":{"minimum":0}}`,
+  )
+  expect exactly(source, lacks_both)
+    == `{"required":["d","b","a"],"properties":{"d":{"minimum":1},"c":{},"b":{"minimum":2}},"additionalProperties":{"minimum":0}}`
+}
+
+test "merged places get the usual substitutes, at any depth" {
+  frame = `{"properties":{"a":{"items":INNER}}}`
+  source = both(
+    frame.replace("INNER", `{"type":"integer","minimum":1}`),
+    frame.replace("INNER", `{"maximum":2}`),
+  )
+  expect exactly(source, Target { features: [:enums, :properties, :items] })
+    == frame.replace("INNER", `{"enum":[1,2]}`)
+}
+
+test "copies of an additionalProperties count toward max_growth" {
+  rest = `{"additionalProperties":{"minimum":1}}`
+  named = `{"properties":{"a":{"maximum":2}}}`
+  expect translated(both(rest, named), Target { ..lacks_both, max_growth: 0 })
+    == (named, rest, ["$: {rest} needs a larger max_growth"])
+}
+
+test "a target that can't close an object isn't given that in pieces" {
+  source = both(`{"additionalProperties":false}`, `{"properties":{"a":{"type":"null"}}}`)
+  expect translated(source, Target { features: [:types, :properties] }).2
+    == [`$: {"additionalProperties":false} needs additional_properties`]
+}

@@ -18,6 +18,7 @@ import ./reasoner { Reasoner }
 import ./rewrite
 import ./rule_logic { verdict_by_kind }
 import ./split { Cause, Loss, Split, divides, from_outside, gives_up, is_caught, reports }
+import ./widening { Named }
 
 // The target may refer to the first `reference_limit` definitions, and negate those in
 // `may_negate`.
@@ -132,11 +133,8 @@ fn Fitter.fit_all(self, parts: List<Constraint>, position: Position, edit budget
 
   needed = @without_needless(@without_idle_formats(@enriched(parts, edit budget)))
   splits = @without_rival_spellings(needed, @fit_each(needed, position, edit budget))
-  Split {
-    kept: @pruned(all_of(splits.map(split => split.kept))),
-    rest: all_of(splits.map(split => split.rest)),
-    losses: splits.flat_map(split => split.losses),
-  }
+  Split { kept, rest, losses } = Split.all(splits)
+  Split { kept: @pruned(kept), rest, losses }
 }
 
 fn Fitter.fit_inside(

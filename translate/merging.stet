@@ -6,7 +6,8 @@ part of fit
 fn Fitter.fit_merged(self, whole: Constraint, position: Position, edit budget: Budget) -> Split {
   claim @is_fit(result, whole)
 
-  @fit_all(parts_of(@merged(whole)), position, edit budget)
+  split = @widened(whole, position, edit budget)
+  split.then(@fit_all(parts_of(@merged(split.kept)), position, edit budget))
 }
 
 fn parts_of(whole: Constraint) -> List<Constraint> {
@@ -15,6 +16,40 @@ fn parts_of(whole: Constraint) -> List<Constraint> {
   }
 
   conjuncts(whole).map(part => part)
+}
+
+// Applies each `items` and `additionalProperties` to the places that only the other parts name.
+fn Fitter.widened(self, whole: Constraint, position: Position, edit budget: Budget) -> Split {
+  parts = conjuncts(whole)
+  named = widening.named_in(parts.filter_map(part => @supported_place(part)))
+  var splits = List<Split>()
+  for part in parts {
+    splits.push(@widened_part(part, named, position, edit budget))
+  }
+
+  Split.all(splits)
+}
+
+fn Fitter.widened_part(
+  self,
+  part: Constraint,
+  named: Named,
+  position: Position,
+  edit budget: Budget,
+) -> Split {
+  :inside(place, inner) = part else return Split.exact(part)
+  if missing_at(@target, place) is not none { return Split.exact(part) }
+
+  places = widening.spread(place, named)
+  if places.size > 1 and not budget.spend((places.size - 1) * inner.size(), position) {
+    return Split.left_over(part, :too_large)
+  }
+
+  Split.exact(:all_of(places.map(each => Constraint.inside(each, inner))))
+}
+
+fn Fitter.supported_place(self, part: Constraint) -> Place? {
+  if part is :inside(place, _) and missing_at(@target, place) is none { place } else { none }
 }
 
 // Adds each part to the first one in its slot, where one keyword can say both.
@@ -40,7 +75,7 @@ fn Fitter.is_worth_merging(self, part: Constraint) -> Bool {
   match part {
     :rule(:types(_) | :values(_)) => true
     :rule(_) => @spelled(part) is not none
-    else => false
+    else => @supported_place(part) is not none
   }
 }
 
@@ -52,6 +87,14 @@ fn absorb(edit first: Constraint, second: Constraint) -> Bool {
   }
 
   if first == second { return true }
+
+  if edit first is :inside(place, inner) {
+    :inside(same, more) = second else return false
+    if same != place { return false }
+
+    inner = all_of([replace(edit inner, anything()), more])
+    return true
+  }
 
   (:rule(one), :rule(other)) = (first, second) else return false
   both = rule_logic.both(one, other) else return false

@@ -77,6 +77,15 @@ pub fn Split.left_over(whole: Constraint, cause: Cause) -> Split {
   Split { kept: anything(), rest: whole, losses: [Loss.here(whole, cause)] }
 }
 
+// Joins the splits of several constraints that must all pass.
+pub fn Split.all(splits: [Split]) -> Split {
+  Split {
+    kept: all_of(splits.map(split => split.kept)),
+    rest: all_of(splits.map(split => split.rest)),
+    losses: splits.flat_map(split => split.losses),
+  }
+}
+
 // Divides the kept half again, as `next` does.
 pub fn Split.then(take self, take next: Split) -> Split {
   Split { kept: next.kept, rest: all_of([@rest, next.rest]), losses: @losses + next.losses }
