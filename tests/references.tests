@@ -69,3 +69,63 @@ test "a loosened definition is never negated" {
   expect passes(translation.target, `["b"]`) and not passes(translation.residual, `["a"]`)
   expect translation.notes.map(note => note.cause) == [:loosened_definition]
 }
+
+const no_conjunctions = Target.without([:conjunctions])
+
+test "a model is merged with the base that it extends" {
+  source = `{"allOf":[{"$ref":"#/$defs/Base"},{"type":"object","required":["name"],"properties":{"name":{"type":"string"},"n":{"type":"integer","maximum":5}}}],"$defs":{"Base":{"type":"object","required":["id"],"properties":{"id":{"type":"string"},"n":{"type":"integer","minimum":1}}}}}`
+  target = Target { features: [:types, :enums, :properties, :required, :references] }
+  expect exactly(source, target)
+    == `{"type":"object","required":["id","name"],"properties":{"id":{"type":"string"},"n":{"type":"integer","enum":[1,2,3,4,5]},"name":{"type":"string"}}}`
+}
+
+test "only a reference that has constraints beside it is written out" {
+  definitions = `"$defs":{"N":{"type":"object","properties":{"next":{"$ref":"#/$defs/N"}}}}`
+  expect exactly(`{"$ref":"#/$defs/N","required":["id"],` + definitions + "}", no_conjunctions)
+    == `{"type":"object","required":["id"],"properties":{"next":{"$ref":"#/$defs/N"}},`
+      + definitions
+      + "}"
+  expect exactly(
+    `{"$ref":"#/$defs/N","allOf":[{"$ref":"#/$defs/N"}],` + definitions + "}",
+    no_conjunctions,
+  ) == `{"$ref":"#/$defs/N",` + definitions + "}"
+}
+
+const endless = `{"$ref":"#/$defs/N","$defs":{"N":{"type":"object","properties":{"next":{"$ref":"#/$defs/N","required":["id"]}}}}}`
+
+test "a recursive reference with constraints beside it is written out to a depth" {
+  translation = Schema.parse(endless).translate(no_conjunctions)
+  expect not passes(translation.target, `{"next":{}}`)
+  expect translation.notes.map(note => "{note}")
+    == [`$.next.next.next.next in N: {"$ref":"#/$defs/N"} needs conjunctions`]
+
+  (innermost, is_good) = each((`{"id":1}`, true), (`{}`, false))
+  value = `{"id":1,"next":`.repeat(20) + innermost + "}".repeat(20)
+  expect (passes(translation.target, value) and passes(translation.residual, value)) == is_good
+}
+
+test "at a limit, the reference is left over and what's beside it stays" {
+  (target, lacking) = each(
+    (Target { ..no_conjunctions, max_unrolling: 0 }, "conjunctions"),
+    (Target { ..Target.without([:conjunctions, :recursion]), max_unrolling: 0 }, "recursion"),
+    (Target { ..no_conjunctions, max_growth: 0 }, "a larger max_growth"),
+    (Target { ..no_conjunctions, max_nesting: 0 }, "a larger max_nesting"),
+  )
+  (kept, _, notes) = translated(endless, target)
+  expect kept.ends_with(`"properties":{"next":{"type":"object","required":["id"]}}}}}`)
+  expect notes == [`$.next in N: {"$ref":"#/$defs/N"} needs ` + lacking]
+}
+
+test "a base that's reached in many ways is written out once" {
+  models = List.filled_by(30, level => {
+    both = `{"required":["pTHIS"],"allOf":[{"$ref":"#/$defs/aNEXT"},{"$ref":"#/$defs/bNEXT"}]}`
+    `"aTHIS":BOTH,"bTHIS":BOTH`
+      .replace("BOTH", both)
+      .replace("THIS", "{level}")
+      .replace("NEXT", "{level + 1}")
+  })
+
+  source = `{"$ref":"#/$defs/a0","$defs":{ALL,"a30":{"items":{"$ref":"#/$defs/a0"}},"b30":true}}`
+  kept = exactly(source.replace("ALL", models.join(",")), no_conjunctions)
+  expect kept.count(`"p29"`) == 1
+}

@@ -97,10 +97,15 @@ fn Fitter.fit(self, whole: Constraint, outer: Position, edit budget: Budget) -> 
     :negation(inner) => @fit_negation(inner, position, edit budget)
     :conditional(test, yes, no) => @fit_conditional(test, yes, no, position, edit budget)
     :reference(_) => {
-      lacking: Feature = if @has(:recursion) { :references } else { :recursion }
-      @fit_inlined(whole, [Loss.here(whole, :missing(lacking))], position, edit budget)
+      losses = [Loss.here(whole, :missing(@lacking_for_reference()))]
+      @fit_inlined(whole, losses, position, edit budget)
     }
   }
+}
+
+// Says why the target can't take a recursive reference.
+fn Fitter.lacking_for_reference(self) -> Feature {
+  if @has(:recursion) { :references } else { :recursion }
 }
 
 fn Fitter.fit_plain(self, whole: Constraint, edit budget: Budget) -> Split {

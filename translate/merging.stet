@@ -6,8 +6,66 @@ part of fit
 fn Fitter.fit_merged(self, whole: Constraint, position: Position, edit budget: Budget) -> Split {
   claim @is_fit(result, whole)
 
-  split = @widened(whole, position, edit budget)
-  split.then(@fit_all(parts_of(@merged(split.kept)), position, edit budget))
+  var split = Split.exact(without_repeated_references(whole)), inner = position
+
+  // allow(may-not-terminate): no reference leads back to itself directly.
+  while split.kept is :all_of(parts) and parts.any(part => part is :reference(_)) {
+    is_unrolled = parts.any(part => part is :reference(index) and @is_recursive[index])
+    var splits = List<Split>()
+    for part in parts {
+      splits.push(@written_out(part, position.unrolled, inner, edit budget))
+    }
+
+    split = split.then(Split.all(splits))
+    split.kept = without_repeated_references(split.kept)
+    inner = Position {
+      nesting: inner.nesting + 1,
+      depth: position.depth + 1,
+      unrolled: if is_unrolled { position.unrolled + 1 } else { inner.unrolled },
+    }
+  }
+
+  split = split.then(@widened(split.kept, inner, edit budget))
+  split.then(@fit_all(parts_of(@merged(split.kept)), inner, edit budget))
+}
+
+// Replaces a reference that has constraints beside it with its definition, if the limits allow.
+fn Fitter.written_out(
+  self,
+  part: Constraint,
+  unrolled: Int,
+  position: Position,
+  edit budget: Budget,
+) -> Split {
+  :reference(index) = part else return Split.exact(part)
+  if @is_recursive[index] and unrolled >= @target.max_unrolling {
+    lacking: Feature = if @allows(part) { :conjunctions } else { @lacking_for_reference() }
+    return @left_over(part, :missing(lacking), edit budget)
+  }
+
+  if position.nesting > @target.max_nesting { return @left_over(part, :too_deep, edit budget) }
+
+  body = @reasoner.definitions[index]
+  if budget.spend(body.size(), position) {
+    Split.exact(body)
+  } else {
+    @left_over(part, :too_large, edit budget)
+  }
+}
+
+// Two models often share a base, or refer to one definition at the same place.
+fn without_repeated_references(whole: Constraint) -> Constraint {
+  var parts = List<Constraint>(), seen = Set<Size>()
+  for part in conjuncts(whole) {
+    if part is :reference(index) {
+      if seen.has(index) { continue }
+      seen.add(index)
+    }
+
+    parts.push(part)
+  }
+
+  all_of(parts)
 }
 
 fn parts_of(whole: Constraint) -> List<Constraint> {
