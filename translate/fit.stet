@@ -1,6 +1,6 @@
 // Fits one constraint to a target: keeps what the target can check, and leaves the rest over.
 
-part booleans, choices, flattening, logic, loosening, merging, shaping, spelling
+part booleans, choices, combining, flattening, logic, loosening, merging, shaping, spelling
 
 import ../model/combine { all_of, any_of, conditional, conjuncts, inside, negation, one_of }
 import ../model/constraint { Constraint, Place, anything, is_monotone, nothing }
@@ -8,7 +8,7 @@ import ../model/format { is_integer_format }
 import ../model/meaning { Context, extends, found_at, holds }
 import ../model/rule { Type }
 import ../model/shape { can_write_within, is_writable, is_writable_within }
-import ../model/sharing { Room, Slot, slot_of }
+import ../model/sharing { Room, Slot, are_sharing, slot_of }
 import ../model/target {
   Feature, Target, feature_of, is_supported, missing_at, missing_for, supports,
 }

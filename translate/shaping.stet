@@ -37,6 +37,7 @@ fn Fitter.fit_unless_false(
     split = split.then(again)
   }
 
+  split = split.then(@combined(split.kept, position, edit budget))
   split.then(@settled(@without_false_parts(split.kept)))
 }
 
@@ -79,7 +80,7 @@ fn Fitter.without_rival_spellings(
   var taken = Set<Slot>()
   for at, part in parts {
     slot = slot_of(splits[at].kept)
-    if slot is not :negation | :conditional | :one_of { continue }
+    if not logic_slots.has(slot) { continue }
 
     if taken.has(slot) and part is :rule(_) {
       guessed = guesses.outline(@reasoner, part, @target.max_listed).filter(guess => @takes(guess))
