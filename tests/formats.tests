@@ -1,6 +1,7 @@
 import schemafit { Feature, Schema, Target, TextCheck }
 
 import ./helpers { exactly, passes, translated }
+import ./plain { Plain }
 
 const int32 = `{"type":"integer","format":"int32"}`
 
@@ -91,4 +92,39 @@ test "a format for strings isn't moved to where it would limit numbers" {
   features = each<List<Feature>>([:types, :type_lists], [:types, :type_lists, :formats])
   (kept, residual, _) = translated(source, Target { features })
   expect passes(Schema.parse(kept), "1000") and passes(Schema.parse(residual), "1000")
+}
+
+const for_strings: List<Feature> = [:types, :formats, :conjunctions, :boolean_schemas]
+
+test "a string leaves no range over, though its type is behind a reference" {
+  source = `{"format":"int64","$ref":"#/$defs/S","$defs":{"S":{"type":"string"}}}`
+  expect exactly(source, Target { features: for_strings }) == `{"format":"int64","type":"string"}`
+}
+
+test "nor does it if the format is, or both are, whatever else the target has" {
+  use = each(
+    `{"format":"int64","$ref":"#/$defs/S"}`,
+    `{"type":"string","$ref":"#/$defs/F"}`,
+    `{"type":"string","$ref":"#/$defs/Alias"}`,
+    `{"allOf":[{"$ref":"#/$defs/S"},{"$ref":"#/$defs/F"}]}`,
+    `{"type":"string","anyOf":[{"$ref":"#/$defs/F"},{"format":"email"}]}`,
+  )
+  source = `{"items":{"$ref":"#/$defs/Use"},"$defs":{"Use":USE,"S":{"type":"string"},"F":{"format":"int64"},"Alias":{"$ref":"#/$defs/F"}}}`
+  more = each<List<Feature>>([], [:conjunctions], [:references], [:conjunctions, :references])
+  target = Target { features: more + [:types, :formats, :items, :alternatives] }
+  expect exactly(source.replace("USE", use), target).contains(`"format":"int64"`)
+}
+
+test "numbers that share the definition still get the range" {
+  source = `{"properties":{"text":{"type":"string","$ref":"#/$defs/F"},"count":{"type":"integer","$ref":"#/$defs/F"}},"$defs":{"F":{"format":"uint8"}}}`
+  target = Target { features: for_strings + [:properties, :type_lists] }
+  expect translated(source, target).2
+    == [`$.count: {"minimum":0} needs ranges`, `$.count: {"maximum":255} needs ranges`]
+}
+
+test "a range that's the only thing to keep numbers out isn't dropped" {
+  source = `{"format":"int8","$ref":"#/$defs/Large","$defs":{"Large":{"enum":[1000,"@"]}}}`
+  translation = Schema.parse(source).translate(Target { features: for_strings + [:enums] })
+  target = Plain { ..Plain.of(translation.target.json()), knows_integer_formats: false }
+  expect not (target.accepts("1000") and passes(translation.residual, "1000"))
 }

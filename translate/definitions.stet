@@ -11,7 +11,7 @@ import ../model/document { is_complete }
 import ../model/meaning { Context, extends, found_at, holds, is_ordered }
 import ../model/target { Target, is_supported }
 import ../model/value { Value, weight }
-import ./fit { Budget, Fitter, Position }
+import ./fit { Budget, Fitter }
 import ./reasoner { Reasoner }
 import ./split { Loss, Split, divides, reports }
 
@@ -49,6 +49,7 @@ pub fn fit_definitions(
   target: Target,
   reasoner: Reasoner,
   is_recursive: [Bool],
+  has_lost_range: [Bool],
   edit budget: Budget,
 ) -> Fitted {
   claim result.splits.size == reasoner.definitions.size
@@ -78,7 +79,9 @@ pub fn fit_definitions(
     invariant splits.size == index
       and every at, split in splits { is_fit_definition(target, bodies, at, split) }
 
-    splits.push(fit_definition(target, reasoner, is_recursive, may_negate, index, edit budget))
+    splits.push(
+      fit_definition(target, reasoner, is_recursive, has_lost_range, may_negate, index, edit budget)
+    )
   }
 
   // allow(may-not-terminate): a split only goes stale again if `may_negate` has lost a definition.
@@ -92,7 +95,15 @@ pub fn fit_definitions(
     for index, is_so in is_exact { may_negate[index] = may_negate[index] and is_so }
     for index in 0..bodies.size {
       if splits[index].kept.negates_only(is_exact) { continue }
-      splits[index] = fit_definition(target, reasoner, is_recursive, may_negate, index, edit budget)
+      splits[index] = fit_definition(
+        target,
+        reasoner,
+        is_recursive,
+        has_lost_range,
+        may_negate,
+        index,
+        edit budget,
+      )
     }
   }
 }
@@ -101,6 +112,7 @@ fn fit_definition(
   target: Target,
   reasoner: Reasoner,
   is_recursive: [Bool],
+  has_lost_range: [Bool],
   may_negate: [Bool],
   index: Size,
   edit budget: Budget,
@@ -108,8 +120,16 @@ fn fit_definition(
   claim is_fit_definition(target, reasoner.definitions, index, result)
 
   limit = reference_limit(target, index, reasoner.definitions.size)
-  fitter = Fitter { target, reasoner, is_recursive, may_negate, reference_limit: limit }
-  fitter.fit_schema(reasoner.definitions[index], Position {}, edit budget)
+  fitter = Fitter {
+    target,
+    reasoner,
+    is_recursive,
+    has_lost_range,
+    may_negate,
+    reference_limit: limit,
+  }
+
+  fitter.fit_body(reasoner.definitions[index], edit budget)
 }
 
 fn exact_definitions(splits: [Split]) -> List<Bool> {

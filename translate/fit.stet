@@ -1,10 +1,10 @@
 // Fits one constraint to a target: keeps what the target can check, and leaves the rest over.
 
-part booleans, choices, combining, flattening, logic, loosening, merging, shaping, spelling
+part booleans, choices, combining, flattening, logic, loosening, merging, ranges, shaping, spelling
 
 import ../model/combine { all_of, any_of, conditional, conjuncts, inside, negation, one_of }
 import ../model/constraint { Constraint, Place, anything, is_monotone, nothing }
-import ../model/format { is_integer_format }
+import ../model/format { is_integer_format, number_rules }
 import ../model/meaning { Context, extends, found_at, holds }
 import ../model/rule { Type }
 import ../model/shape { can_write_within, is_writable, is_writable_within }
@@ -26,6 +26,7 @@ pub data Fitter {
   target: read Target,
   reasoner: Reasoner,
   is_recursive: [Bool],
+  has_lost_range: [Bool],
   may_negate: [Bool],
   reference_limit: Size,
 }
@@ -187,7 +188,8 @@ fn Fitter.fit_inlined(
   if not budget.spend(size, position) { return @left_over(whole, :too_large, edit budget) }
 
   deeper = Position { ..position.deeper(), unrolled }
-  @fit(rewrite.inlined(@reasoner.definitions, whole), deeper, edit budget)
+  inlined = rewrite.inlined(@reasoner.definitions, whole)
+  @fit(@without_idle_ranges(inlined, deeper, edit budget), deeper, edit budget)
 }
 
 fn Fitter.left_over(self, whole: Constraint, cause: Cause, edit budget: Budget) -> Split {

@@ -7,13 +7,15 @@ part of fit
 // found for the result. What still clashes after that is left over.
 const max_refits = 2
 
+// Fits a document's root, or one of its definitions.
+pub fn Fitter.fit_body(self, whole: Constraint, edit budget: Budget) -> Split {
+  claim @is_fit(result, whole) and is_writable(@target, result.kept)
+
+  @fit_schema(@without_idle_ranges(whole, Position {}, edit budget), Position {}, edit budget)
+}
+
 // Fits a constraint that has a schema to itself.
-pub fn Fitter.fit_schema(
-  self,
-  whole: Constraint,
-  position: Position,
-  edit budget: Budget,
-) -> Split {
+fn Fitter.fit_schema(self, whole: Constraint, position: Position, edit budget: Budget) -> Split {
   claim @is_fit(result, whole) and is_writable(@target, result.kept)
 
   @as_schema(@fit_unless_false(whole, position, edit budget))

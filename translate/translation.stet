@@ -7,7 +7,7 @@ import ../model/value { Value }
 import ./definitions {
   fit_definitions, gap_is_exact, has_leftovers, more_change_nothing, reference_limit, residual_of,
 }
-import ./fit { Budget, Fitter, Position }
+import ./fit { Budget, Fitter, definitions_with_lost_ranges }
 import ./notes { Note, explains, gap_is_noted, notes_on }
 import ./reasoner { Reasoner }
 
@@ -35,8 +35,9 @@ pub fn translate(document: Document, target: Target) -> Outcome {
   }
 
   is_recursive = document.recursive_definitions()
+  has_lost_range = definitions_with_lost_ranges(target, document.definitions)
   var budget = Budget { left: target.max_growth }
-  fitted = fit_definitions(target, reasoner, is_recursive, edit budget)
+  fitted = fit_definitions(target, reasoner, is_recursive, has_lost_range, edit budget)
 
   count = document.definitions.size
   limit = reference_limit(target, count, count)
@@ -44,11 +45,12 @@ pub fn translate(document: Document, target: Target) -> Outcome {
     target,
     reasoner,
     is_recursive,
+    has_lost_range,
     may_negate: fitted.is_exact,
     reference_limit: limit,
   }
 
-  root = fitter.fit_schema(document.root, Position {}, edit budget)
+  root = fitter.fit_body(document.root, edit budget)
 
   weaker = Document.new(root.kept, fitted.splits.map(split => split.kept), document.names)
   residual = Document.new(

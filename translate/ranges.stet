@@ -1,0 +1,114 @@
+// The reader puts an integer format's range beside it, and can't tell that a `type` on the other
+// side of a `$ref` lets no number through. Such a range is dropped here, if the target lacks it.
+
+part of fit
+
+// Marks the definitions that apply a range like that to the value itself.
+pub fn definitions_with_lost_ranges(target: Target, definitions: [Constraint]) -> List<Bool> {
+  var marks = List<Bool>()
+  for body in definitions { marks.push(has_lost_range(target, marks, body)) }
+
+  marks
+}
+
+// allow(may-not-terminate): it walks a tree.
+fn has_lost_range(target: Target, marks: [Bool], whole: Constraint) -> Bool {
+  match whole {
+    :rule(_) | :text(_) | :inside(_, _) => false
+    :reference(index) => marks[index]
+    :all_of(parts) if not lost_range(target, parts).is_empty() => true
+    else => whole.parts().any(part => has_lost_range(target, marks, part))
+  }
+}
+
+// Returns the parts that an integer format among them asks for, and that the target lacks.
+fn lost_range(target: Target, parts: [Constraint]) -> List<Constraint> {
+  var lost = Set<Constraint>()
+  for part in parts {
+    :text(check) = part else continue
+    for rule in number_rules(check) { lost.add(:rule(rule)) }
+  }
+
+  lost.keys().filter(rule => missing_for(target, rule) is not none and parts.has(rule))
+}
+
+fn Fitter.without_idle_ranges(
+  self,
+  take whole: Constraint,
+  position: Position,
+  edit budget: Budget,
+) -> Constraint {
+  claim @is_same(result, old whole)
+
+  if @reasoner.definitions.is_empty() { return whole }
+
+  @trimmed(whole, false, position, edit budget)
+}
+
+// If it `has_no_numbers`, the result need only mean the same for other values. A definition is
+// written out to lose its range, since numbers may get to it from elsewhere.
+// allow(may-not-terminate): it walks a tree, and writes out no recursive definition.
+fn Fitter.trimmed(
+  self,
+  whole: Constraint,
+  has_no_numbers: Bool,
+  outer: Position,
+  edit budget: Budget,
+) -> Constraint {
+  position = Position { ..outer, nesting: outer.nesting + 1 }
+  match whole {
+    :rule(_) | :text(_) => whole
+    :inside(place, inner) => :inside(place, @trimmed(inner, false, position, edit budget))
+    :all_of(parts) if has_no_numbers => {
+      lost = lost_range(@target, parts)
+      all_of(@each_trimmed(parts.filter(part => not lost.has(part)), true, position, edit budget))
+    }
+    :all_of(parts) => {
+      if has_lost_range(@target, @has_lost_range, whole)
+          and not whole.direct_references().is_empty()
+          and @rules_out_numbers(whole) {
+        shorter = @trimmed(whole, true, outer, edit budget)
+        if @rules_out_numbers(shorter) { return shorter }
+      }
+
+      :all_of(@each_trimmed(parts, false, position, edit budget))
+    }
+    :any_of(parts) => :any_of(@each_trimmed(parts, has_no_numbers, position, edit budget))
+    :one_of(parts) => :one_of(@each_trimmed(parts, has_no_numbers, position, edit budget))
+    :negation(inner) => :negation(@trimmed(inner, has_no_numbers, position, edit budget))
+    :conditional(test, yes, no) => :conditional(
+      @trimmed(test, has_no_numbers, position, edit budget),
+      @trimmed(yes, has_no_numbers, position, edit budget),
+      @trimmed(no, has_no_numbers, position, edit budget),
+    )
+    :reference(index) => {
+      if not has_no_numbers or not @has_lost_range[index] or @is_recursive[index] { return whole }
+
+      body = @reasoner.definitions[index]
+      if position.nesting > @target.max_nesting or not budget.spend(body.size(), position) {
+        return whole
+      }
+
+      @trimmed(body, true, position, edit budget)
+    }
+  }
+}
+
+fn Fitter.each_trimmed(
+  self,
+  parts: [Constraint],
+  has_no_numbers: Bool,
+  position: Position,
+  edit budget: Budget,
+) -> List<Constraint> {
+  var trimmed = List<Constraint>()
+  for part in parts {
+    trimmed.push(@trimmed(part, has_no_numbers, position, edit budget))
+  }
+
+  trimmed
+}
+
+fn Fitter.rules_out_numbers(self, whole: Constraint) -> Bool {
+  @reasoner.rules_out(whole, :integer) and @reasoner.rules_out(whole, :fraction)
+}
