@@ -158,8 +158,12 @@ fn targets() -> List<Target> {
     Target.without([:patterns]),
     Target.without([:patterns, :references, :exclusive_alternatives, :conditionals]),
     Target.without([:enums, :alternatives, :negation, :recursion]),
+    Target { features: plain + [:enums, :conjunctions, :boolean_schemas] },
+    Target {
+      features: plain + [:ranges, :references, :recursion, :conjunctions, :boolean_schemas],
+    },
     Target { features: plain + [:enums] },
-    Target { features: plain + [:ranges, :references, :recursion] },
+    Target.without([:conjunctions, :boolean_schemas, :exclusive_alternatives, :conditionals]),
   ]
 }
 

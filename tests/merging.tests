@@ -1,6 +1,9 @@
 import schemafit { Schema, Target }
 
 import ./helpers { exactly, passes, translated }
+import ./keywords { features_in }
+import ./plain { Plain, tree_of }
+import ./samples { Sampler }
 
 const no_conjunctions = Target.without([:conjunctions])
 
@@ -191,4 +194,25 @@ test "a target that can't close an object isn't given that in pieces" {
   source = both(`{"additionalProperties":false}`, `{"properties":{"a":{"type":"null"}}}`)
   expect translated(source, Target { features: [:types, :properties] }).2
     == [`$: {"additionalProperties":false} needs additional_properties`]
+}
+
+// With one part at the root, as in the other random tests, constraints seldom meet at one place.
+test "a plain validator finds that merged schemas keep the rules" (seed: Int) {
+  var sampler = Sampler(seed)
+  source = sampler.schema(each(2, 4))
+  original = Plain.of(source)
+  sampled = sampler.target()
+  features = sampled.features.filter(feature => feature != :conjunctions)
+  for abilities in [lacks_both, Target { ..sampled, features }] {
+    (kept, rest, notes) = translated(source, abilities)
+    expect Set.of(abilities.features).has_all(features_in(tree_of(kept)))
+    expect notes.is_empty() == (rest == "true")
+
+    target = Plain.of(kept)
+    residual = Plain.of(rest)
+    for _ in 0..30 {
+      value = sampler.value()
+      expect original.accepts(value) == (target.accepts(value) and residual.accepts(value))
+    }
+  }
 }

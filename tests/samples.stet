@@ -175,7 +175,8 @@ pub fn Sampler.value(edit self, depth: Int = 3) -> Text {
   }
 }
 
-pub fn Sampler.schema(edit self) -> Text {
+// Its root has `part_count` parts, which all have to pass.
+pub fn Sampler.schema(edit self, part_count: Size = 1) -> Text {
   var folders = Map<Text, List<Text>>()
   for index, definition in copy @definitions {
     body = @part(2, index)
@@ -183,7 +184,7 @@ pub fn Sampler.schema(edit self) -> Text {
   }
 
   var members = folders.map((folder, bodies) => "{json.quote(folder)}:{object(bodies)}")
-  members.push(`"allOf":` + array([@part(3, definition_count)]))
+  members.push(`"allOf":` + array(List.filled_by(part_count, _ => @part(3, definition_count))))
   if @is_draft_7 {
     members.push(`"$schema":"http://json-schema.org/draft-07/schema#"`)
   }
