@@ -5,7 +5,7 @@ part of fit
 
 const logic_slots: List<Slot> = [:conditional, :one_of, :negation]
 
-fn Fitter.combined(self, whole: Constraint, position: Position, edit budget: Budget) -> Split {
+fn Fitter.combined(self, take whole: Constraint, position: Position, edit budget: Budget) -> Split {
   if @has(:conjunctions) or not @has(:alternatives) { return Split.exact(whole) }
 
   var plain = List<Constraint>(), logic = List<Constraint>(), choices = List<Constraint>()

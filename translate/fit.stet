@@ -14,7 +14,7 @@ import ../model/target {
 }
 import ../model/value { Value }
 import ./guesses
-import ./reasoner { Reasoner }
+import ./reasoner { Reasoner, max_hops }
 import ./rewrite
 import ./rule_logic { verdict_by_kind }
 import ./split { Cause, Loss, Split, divides, from_outside, gives_up, is_caught, reports }

@@ -57,16 +57,14 @@ fn Fitter.trimmed(
 ) -> Constraint {
   position = Position { ..outer, nesting: outer.nesting + 1 }
   match whole {
-    :rule(_) | :text(_) => whole
-    :inside(place, inner) => :inside(place, @trimmed(inner, false, position, edit budget))
+    :rule(_) | :text(_) => copy whole
+    :inside(place, inner) => :inside(copy place, @trimmed(inner, false, position, edit budget))
     :all_of(parts) if has_no_numbers => {
-      lost = lost_range(@target, parts)
-      all_of(@each_trimmed(parts.filter(part => not lost.has(part)), true, position, edit budget))
+      lost = lost_range(@target, parts).filter(rule => @spelled(rule) is none)
+      :all_of(@each_trimmed(parts.filter(part => not lost.has(part)), true, position, edit budget))
     }
     :all_of(parts) => {
-      if has_lost_range(@target, @has_lost_range, whole)
-          and not whole.direct_references().is_empty()
-          and @rules_out_numbers(whole) {
+      if @has_idle_range(whole) and @rules_out_numbers(whole) {
         shorter = @trimmed(whole, true, outer, edit budget)
         if @rules_out_numbers(shorter) { return shorter }
       }
@@ -82,14 +80,17 @@ fn Fitter.trimmed(
       @trimmed(no, has_no_numbers, position, edit budget),
     )
     :reference(index) => {
-      if not has_no_numbers or not @has_lost_range[index] or @is_recursive[index] { return whole }
+      if not has_no_numbers or not @has_lost_range[index] or @is_recursive[index] {
+        return copy whole
+      }
 
       body = @reasoner.definitions[index]
       if position.nesting > @target.max_nesting or not budget.spend(body.size(), position) {
-        return whole
+        return copy whole
       }
 
-      @trimmed(body, true, position, edit budget)
+      shorter = @trimmed(body, true, position, edit budget)
+      if shorter == body { copy whole } else { shorter }
     }
   }
 }
@@ -107,6 +108,26 @@ fn Fitter.each_trimmed(
   }
 
   trimmed
+}
+
+fn Fitter.has_idle_range(self, whole: Constraint) -> Bool {
+  has_lost_range(@target, @has_lost_range, whole)
+    and not whole.direct_references().is_empty()
+    and @has_type_without_numbers(whole)
+    and not @reasoner.rules_out(whole, :string)
+}
+
+// It follows as many references as the reasoner does.
+// allow(may-not-terminate): each call has a smaller constraint, or fewer hops left.
+fn Fitter.has_type_without_numbers(self, whole: Constraint, hops: Int = max_hops) -> Bool {
+  match whole {
+    :rule(:types(types)) => not types.has(:integer) and not types.has(:number)
+    :all_of(parts) => parts.any(part => @has_type_without_numbers(part, hops))
+    :any_of(parts) | :one_of(parts) => parts.all(part => @has_type_without_numbers(part, hops))
+    :reference(index) =>
+      hops > 0 and @has_type_without_numbers(@reasoner.definitions[index], hops - 1)
+    else => false
+  }
 }
 
 fn Fitter.rules_out_numbers(self, whole: Constraint) -> Bool {

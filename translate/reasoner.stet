@@ -12,10 +12,12 @@ import ../model/value { Kind, Value }
 import ./rewrite { inlined }
 import ./rule_logic { for_integers, verdict_by_kind }
 
+pub const max_hops = 4
+
 // How much further a question may go before it's given up.
 data Reach {
   // Following references without end would be slow, or on a recursive schema endless.
-  hops: Int = 4,
+  hops: Int = max_hops,
 
   // The branches of a oneOf and the test of an `if` are asked about twice, so each of these that's
   // inside another doubles the time.
