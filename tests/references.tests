@@ -129,3 +129,10 @@ test "a base that's reached in many ways is written out once" {
   kept = exactly(source.replace("ALL", models.join(",")), no_conjunctions)
   expect kept.count(`"p29"`) == 1
 }
+
+// What the oneOf says of a.b only meets the reference there once `a` has been written out.
+test "merging a substitute doesn't unroll recursion past the limit" {
+  source = `{"properties":{"a":{"$ref":"#","required":["x"]},"b":{"$ref":"#"}},"oneOf":[{"properties":{"a":{"properties":{"b":{"required":["y"]}}}}}]}`
+  target = Target { features: [:properties, :required, :references, :recursion], max_unrolling: 1 }
+  expect translated(source, target).0.count(`"x"`) == 2
+}

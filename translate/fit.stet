@@ -35,8 +35,9 @@ pub data Fitter {
 // the substitutes among them, and `unrolled` counts those that wrote out a recursive definition.
 pub data Position { nesting: Int = 0, depth: Int = 0, unrolled: Int = 0 }
 
-// How many more constraints the substitutes may have, in all.
-pub data Budget { left: Int }
+// How many more constraints the substitutes may have, in all. `most_unrolled` is the furthest that
+// recursion was written out in the schema that's being fitted.
+pub data Budget { left: Int, most_unrolled: Int = 0 }
 
 // A deeper substitute costs more, since each one that it's inside goes over it again.
 fn Budget.spend(edit self, size: Int, position: Position) -> Bool {
@@ -85,6 +86,7 @@ pub spec fn Fitter.is_fit(self, split: Split, whole: Constraint) -> Bool {
 fn Fitter.fit(self, whole: Constraint, outer: Position, edit budget: Budget) -> Split {
   claim @is_fit(result, whole)
 
+  budget.most_unrolled = max(budget.most_unrolled, outer.unrolled)
   if @takes(whole) { return Split.exact(whole) }
 
   position = Position { ..outer, nesting: outer.nesting + 1 }

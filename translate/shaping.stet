@@ -30,17 +30,29 @@ fn Fitter.fit_unless_false(
 ) -> Split {
   claim @is_fit(result, whole) and is_writable_within(@target, result.kept)
 
-  var split = @fit(whole, position, edit budget)
+  elsewhere = replace(edit budget.most_unrolled, 0)
+  split = @finished(@fit(whole, position, edit budget), position, edit budget)
+  budget.most_unrolled = max(budget.most_unrolled, elsewhere)
+  split
+}
+
+fn Fitter.finished(self, take split: Split, position: Position, edit budget: Budget) -> Split {
   for _ in 0..max_refits {
     if can_write_within(@target, split.kept) { return split }
 
-    again = @fit(split.kept, position, edit budget)
+    again = @fit(split.kept, position.after(budget), edit budget)
     if again.kept == split.kept { break }
     split = split.then(again)
   }
 
-  split = split.then(@combined(split.kept, position, edit budget))
-  split.then(@settled(@without_false_parts(split.kept)))
+  combined = @combined(split.kept, position.after(budget), edit budget)
+  split.then(combined.then(@settled(@without_false_parts(combined.kept))))
+}
+
+// A kept half doesn't show where recursion was written out in it. If fitting it again started the
+// count over, each level could unroll the ones below it further.
+fn Position.after(self, budget: Budget) -> Position {
+  Position { ..self, unrolled: budget.most_unrolled }
 }
 
 // Keeps each part that can be written beside the ones before it, and leaves over those of the
