@@ -59,6 +59,7 @@ pub fn Schema.translate(self, target: Target) -> Translation {
   // The target schema uses only what the target supports, and so do the keywords it's written with.
   claim result.target.document.suits(target)
   claim if arrange.outline(result.target.document) returns written { written.suits(target) }
+  claim result.target.may_write_true == target.features.has(:boolean_schemas)
 
   // It accepts everything that the original does.
   claim every json_value: Value, matcher: Matcher {

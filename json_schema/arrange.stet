@@ -5,20 +5,48 @@ import ../model/constraint { Constraint, Place, refers_to }
 import ../model/document { Document }
 import ../model/meaning { Context, found_at, holds }
 import ../model/rule { satisfies }
+import ../model/shape { is_writable }
+import ../model/sharing { can_share, is_rest, is_unlisted, slot_of }
 import ../model/value { Value }
 import ../model/target { Target, is_supported, missing_at }
 import ./layout {
   Group, Layout, Named, Object, Outline, accepts, accepts_at, all_accept, all_use_only,
-  group_accepts, group_uses_only, uses_only,
+  are_in_different_slots, group_accepts, group_uses_only, need_no_all_of, uses_only,
 }
 
 // The constraints on each place inside a value that have yet to be laid out.
 type Places = Map<Place, List<Constraint>>
 
+spec fn suits(target: Target, limit: Int, constraint: Constraint) -> Bool {
+  is_supported(target, limit, constraint) and is_writable(target, constraint)
+}
+
 spec fn are_supported(target: Target, limit: Int, places: Places) -> Bool {
   every place, constraints in places {
     missing_at(target, place) is none
-      and every each in constraints { is_supported(target, limit, each) }
+      and (target.features.has(:conjunctions) or constraints.size <= 1)
+      and every each in constraints {
+        suits(target, limit, each) or (place is :other_properties(_, _) and each.is_nothing())
+      }
+  }
+}
+
+// One `items` and one `properties` can hold them all.
+spec fn are_listed(places: Places) -> Bool {
+  every one: Place, other: Place {
+    if places.has(one) and places.has(other) and is_rest(other) {
+      not is_unlisted(one, other)
+        and (one == other or not is_rest(one) or one.kind() != other.kind())
+    }
+  }
+}
+
+// The group has the keyword for this place.
+spec fn is_for(group: Group, place: Place) -> Bool {
+  match place {
+    :item(_) | :items_from(_) => group is :items(_, _)
+    :property(_) | :matching(_) | :other_properties(_, _) => group is :properties(_, _, _)
+    :names => group is :property_names(_)
   }
 }
 
@@ -42,7 +70,7 @@ pub spec fn stands_for(layout: Layout, constraint: Constraint) -> Bool {
     accepts(context, layout, value) == holds(context, constraint, value)
   })
     and every target: Target, limit: Size {
-      if is_supported(target, limit, constraint) { uses_only(target, limit, layout) }
+      if suits(target, limit, constraint) { uses_only(target, limit, layout) }
     }
 }
 
@@ -103,6 +131,7 @@ pub fn outline(document: Document) -> Outline {
 // allow(may-not-terminate): it walks a tree.
 pub fn lay_out(constraint: Constraint) -> Layout {
   claim stands_for(result, constraint)
+  claim if constraint.is_nothing() { result is :boolean(false) }
 
   if constraint.is_anything() { return :boolean(true) }
 
@@ -117,12 +146,35 @@ pub fn lay_out(constraint: Constraint) -> Layout {
     }
 
     invariant every target: Target, limit: Size {
-      if is_supported(target, limit, constraint) {
+      if suits(target, limit, constraint) {
         all_use_only(target, limit, groups)
           and are_supported(target, limit, places)
           and (required.size == 0 or target.features.has(:required))
       }
     }
+
+    invariant every group in groups {
+      group.slot() is not :all_of | :required(_) | :rest(_) | :place(_)
+        and any done in 0..at { slot_of(parts[done]) == group.slot() }
+    }
+
+    invariant every place: Place {
+      if places.has(place) {
+        any done in 0..at { parts[done] is :inside(same, _) and same == place }
+      }
+    }
+
+    invariant if can_share(parts) {
+      are_in_different_slots(groups)
+        and are_listed(places)
+        and (every _, constraints in places { constraints.size <= 1 })
+        and every group in groups {
+          group is not :reference(_)
+            or (groups.size == 1 and required.size == 0 and places.size == 0)
+        }
+    }
+
+    invariant at > 0 or (groups.size == 0 and required.size == 0 and places.size == 0)
 
     match part {
       :rule(:required(name)) => required.add(name)
@@ -135,9 +187,29 @@ pub fn lay_out(constraint: Constraint) -> Layout {
   }
 
   if required.size > 0 { groups.push(:required(required.keys())) }
-  groups.append(closed_groups(edit places))
-  groups.append(open_groups(places))
+  groups.append(place_groups(places))
+  prove if can_share(parts) { need_no_all_of(groups) }
   :object(Object(groups))
+}
+
+fn place_groups(take places: Places) -> List<Group> {
+  claim every context: Context, value: Value {
+    all_accept(context, result, value) == all_hold(context, old places, value)
+  }
+
+  claim every target: Target, limit: Size {
+    if are_supported(target, limit, old places) { all_use_only(target, limit, result) }
+  }
+
+  claim every group in result {
+    group is :items(_, _) | :properties(_, _, _) | :property_names(_)
+  }
+
+  claim (old places).size > 0 or result.size == 0
+  claim if are_listed(old places) { are_in_different_slots(result) }
+
+  closed = closed_groups(edit places)
+  closed + open_groups(places)
 }
 
 fn group_of(part: Constraint) -> Group {
@@ -147,8 +219,10 @@ fn group_of(part: Constraint) -> Group {
   }
 
   claim every target: Target, limit: Size {
-    if is_supported(target, limit, part) { group_uses_only(target, limit, result) }
+    if suits(target, limit, part) { group_uses_only(target, limit, result) }
   }
+
+  claim part is :rule(:required(_)) or result.slot() == slot_of(part)
 
   match part {
     :rule(rule) => :rule(rule)
@@ -197,12 +271,42 @@ fn closed_groups(edit places: Places) -> List<Group> {
     }
   }
 
+  claim every place: Place {
+    is_waiting(old places, place) or not is_waiting(places, place)
+  }
+
+  claim every group in result {
+    any place: Place { (old places).has(place) and is_for(group, place) }
+  }
+
+  claim if are_listed(old places) {
+    are_in_different_slots(result) and every group in result {
+      every place: Place { not (is_waiting(places, place) and is_for(group, place)) }
+    }
+  }
+
   var groups = List<Group>()
   keys = places.keys()
   for at, place in keys {
     invariant every other: Place {
       if is_waiting(places, other) {
         other is :item(_) | :property(_) | :matching(_) or keys[at..].has(other)
+      }
+    }
+
+    invariant every other: Place {
+      is_waiting(old places, other) or not is_waiting(places, other)
+    }
+
+    invariant every group in groups {
+      any done in 0..at {
+        is_for(group, keys[done]) and (is_rest(keys[done]) or keys[done] == :names)
+      }
+    }
+
+    invariant if are_listed(old places) {
+      are_in_different_slots(groups) and every group in groups {
+        every other: Place { not (is_waiting(places, other) and is_for(group, other)) }
       }
     }
 
@@ -214,6 +318,14 @@ fn closed_groups(edit places: Places) -> List<Group> {
 
 fn closed_group(edit places: Places, place: Place) -> Group? {
   claim result is none or not is_waiting(places, place)
+  claim if result is some(group) {
+    is_for(group, place) and (is_rest(place) or place == :names) and every other: Place {
+      if is_waiting(places, other) and is_for(group, other) {
+        is_rest(other) or is_unlisted(other, place)
+      }
+    }
+  }
+
   claim every other: Place {
     is_waiting(old places, other) or not is_waiting(places, other)
   }
@@ -258,6 +370,11 @@ fn open_groups(take places: Places) -> List<Group> {
     if are_supported(target, limit, old places) { all_use_only(target, limit, result) }
   }
 
+  claim are_in_different_slots(result)
+  claim every group in result {
+    any place: Place { is_waiting(old places, place) and is_for(group, place) }
+  }
+
   var item_count: Size = 0, names = List<Text>(), patterns = List<Text>()
   for place, constraints in places {
     invariant every done: Place {
@@ -274,6 +391,11 @@ fn open_groups(take places: Places) -> List<Group> {
           and (names.size == 0 or target.features.has(:properties))
           and (patterns.size == 0 or target.features.has(:pattern_properties))
       }
+    }
+
+    invariant item_count == 0 or any done: Place { is_waiting(places, done) and done is :item(_) }
+    invariant names.size + patterns.size == 0 or any done: Place {
+      is_waiting(places, done) and done is :property(_) | :matching(_)
     }
 
     if constraints.is_empty() { continue }
@@ -333,6 +455,7 @@ fn take_properties(edit places: Places, names: List<Text>, patterns: List<Text>)
 }
 
 fn take_places(edit places: Places, wanted: [Place]) -> List<Layout> {
+  proved require every place in wanted { place is not :other_properties(_, _) }
   claim every other: Place {
     is_waiting(places, other) == (is_waiting(old places, other) and not wanted.has(other))
   }
@@ -370,7 +493,9 @@ fn take_place(edit places: Places, place: Place) -> Layout {
 
   claim every target: Target, limit: Size {
     if are_supported(target, limit, old places) {
-      are_supported(target, limit, places) and uses_only(target, limit, result)
+      are_supported(target, limit, places)
+        and (uses_only(target, limit, result)
+          or (place is :other_properties(_, _) and result is :boolean(false)))
     }
   }
 

@@ -3,6 +3,7 @@
 import ../model/constraint { Place, TextCheck }
 import ../model/meaning { Context, found_at, holds }
 import ../model/rule { Measure, Rule, Side, satisfies }
+import ../model/sharing { Slot, slot_of }
 import ../model/target { Feature, Target, missing_for }
 import ../model/value { Value }
 
@@ -13,6 +14,9 @@ pub type Object { pub readonly groups: List<Group> }
   claim every later in 0..@groups.size {
     every earlier in 0..later { @groups[earlier].family() != @groups[later].family() }
   }
+
+  // Validators of older drafts ignore whatever stands beside a `$ref`.
+  claim @groups.size <= 1 or every group in @groups { group is not :reference(_) }
 
 // Keywords that are read together, as `if` is with `then`, and so have to share an object. One
 // whose list is empty, or whose schema is none, isn't written.
@@ -48,10 +52,11 @@ pub spec fn Outline.suits(self, target: Target) -> Bool {
   }
 }
 
-// The target has every keyword, and each `$ref` is to one of the first `limit` definitions.
+// The target has every keyword, and each `$ref` is to one of the first `limit` definitions. Any
+// target can take `true`, since the writer spells that `{}` if it has to.
 pub spec fn uses_only(target: Target, limit: Int, layout: Layout) -> Bool {
   match layout {
-    :boolean(_) => true
+    :boolean(verdict) => verdict or target.features.has(:boolean_schemas)
     :object(written) => every group in written.groups { group_uses_only(target, limit, group) }
   }
 }
@@ -69,9 +74,10 @@ pub spec fn group_uses_only(target: Target, limit: Int, group: Group) -> Bool {
       target, limit, :properties, by_name.schemas,
     )
       and list_uses_only(target, limit, :pattern_properties, by_pattern.schemas)
-      and optional_uses_only(target, limit, :additional_properties, rest)
+      and (optional_uses_only(target, limit, :additional_properties, rest)
+        or (rest is some(:boolean(false)) and features.has(:additional_properties)))
     :property_names(inner) => features.has(:property_names) and uses_only(target, limit, inner)
-    :all_of(parts) => every part in parts { uses_only(target, limit, part) }
+    :all_of(parts) => list_uses_only(target, limit, :conjunctions, parts)
     :any_of(parts) => list_uses_only(target, limit, :alternatives, parts)
     :one_of(parts) => list_uses_only(target, limit, :exclusive_alternatives, parts)
     :negation(inner) => features.has(:negation) and uses_only(target, limit, inner)
@@ -160,6 +166,36 @@ pub spec fn all_accept(context: Context, groups: [Group], value: Value) -> Bool 
   every group in groups { group_accepts(context, group, value) }
 }
 
+// Groups of one family are in one slot.
+pub spec fn Group.slot(self) -> Slot {
+  match self {
+    :rule(:required(_)) | :required(_) => :required("")
+    :rule(rule) => slot_of(:rule(rule))
+    :text(check) => slot_of(:text(check))
+    :items(_, _) => :rest(:array)
+    :properties(_, _, _) => :rest(:object)
+    :property_names(_) => :place(:names)
+    :all_of(_) => :all_of
+    :any_of(_) => :any_of
+    :one_of(_) => :one_of
+    :negation(_) => :negation
+    :conditional(_, _, _) => :conditional
+    :reference(_) => :reference
+  }
+}
+
+pub spec fn are_in_different_slots(groups: [Group]) -> Bool {
+  every later in 0..groups.size {
+    every earlier in 0..later { groups[earlier].slot() != groups[later].slot() }
+  }
+}
+
+pub spec fn need_no_all_of(groups: [Group]) -> Bool {
+  are_in_different_slots(groups) and every group in groups {
+    group is not :all_of(_) and (group is not :reference(_) or groups.size == 1)
+  }
+}
+
 // Puts as many groups as it can in one object, and the others in its `allOf`.
 pub fn Object.new(take groups: List<Group>) -> Object {
   claim every context: Context, value: Value {
@@ -167,7 +203,10 @@ pub fn Object.new(take groups: List<Group>) -> Object {
   }
 
   claim every target: Target, limit: Size {
-    if all_use_only(target, limit, old groups) { all_use_only(target, limit, result.groups) }
+    if all_use_only(target, limit, old groups)
+        and (target.features.has(:conjunctions) or need_no_all_of(old groups)) {
+      all_use_only(target, limit, result.groups)
+    }
   }
 
   is_crowded = groups.size > 1
@@ -181,9 +220,19 @@ pub fn Object.new(take groups: List<Group>) -> Object {
 
     invariant every each in shared { families.has(each.family()) and each.family() != "allOf" }
 
+    invariant shared.size + apart.size == at
+    invariant if is_crowded {
+      every each in shared { each is not :reference(_) }
+    }
+
+    invariant every name in families {
+      any done in 0..at { (old groups)[done].family() == name }
+    }
+
+    invariant if need_no_all_of(old groups) { apart.size == 0 }
+
     family = group.family()
 
-    // Validators of older drafts ignore whatever stands beside a `$ref`.
     if families.has(family) or family == "allOf" or (group is :reference(_) and is_crowded) {
       apart.push(:object(Object { groups: [group] }))
     } else {

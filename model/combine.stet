@@ -2,6 +2,8 @@
 
 import ./constraint { Constraint, Place, anything, is_monotone, nothing }
 import ./meaning { Context, found_at, holds }
+import ./shape { is_writable, is_writable_within }
+import ./sharing { can_share }
 import ./target { Target, is_supported }
 import ./value { Value }
 
@@ -20,6 +22,14 @@ pub fn all_of(take parts: List<Constraint>) -> Constraint {
     if every part in old parts { is_monotone(part, exact) } { is_monotone(result, exact) }
   }
 
+  claim every target: Target {
+    if (target.features.has(:conjunctions) or (old parts).size <= 1 or can_share(old parts))
+        and every part in old parts { is_writable_within(target, part) } {
+      is_writable_within(target, result)
+        and (is_writable(target, result) or any part in old parts { part.is_nothing() })
+    }
+  }
+
   var kept = List<Constraint>()
   for at, part in take parts {
     invariant every exact: List<Bool> {
@@ -28,6 +38,14 @@ pub fn all_of(take parts: List<Constraint>) -> Constraint {
       }
     }
 
+    invariant every target: Target {
+      if every done in old parts { is_writable_within(target, done) } {
+        (every item in kept { is_writable(target, item) })
+          and (target.features.has(:conjunctions) or at > 1 or can_share(kept))
+      }
+    }
+
+    invariant if at == 0 or can_share(old parts) { kept == (old parts)[..at] }
     invariant every context: Context, value: Value {
       (every item in kept { holds(context, item, value) })
         == every done in (old parts)[..at] { holds(context, done, value) }
@@ -56,12 +74,28 @@ pub fn conjuncts(whole: Constraint) -> List<read Constraint> {
     }
   }
 
+  claim every part in result { part is not :all_of(_) }
+  claim every target: Target {
+    if is_writable(target, whole) {
+      every part in result { is_writable(target, part) }
+    }
+  }
+
+  claim whole is :all_of(_) or (result.size == 1 and result[0] == whole)
+  claim if whole is :all_of(parts) and can_share(parts) {
+    result.size == parts.size and every at in 0..parts.size { result[at] == parts[at] }
+  }
+
   var found = List<read Constraint>()
   if whole is :all_of(parts) {
     for at, part in parts {
       invariant every context: Context, value: Value {
         (every each in found { holds(context, each, value) })
           == every done in parts[..at] { holds(context, done, value) }
+      }
+
+      invariant if can_share(parts) {
+        found.size == at and every done in 0..at { found[done] == parts[done] }
       }
 
       found.append(conjuncts(part))

@@ -6,6 +6,7 @@ import ./constraint {
   Constraint, TextCheck, has_text_check, height, rank, refers_to, refers_within,
 }
 import ./meaning { Context, Matcher, found_at, holds, is_ordered }
+import ./shape { is_writable }
 import ./target { Target, is_supported }
 import ./value { Value, weight }
 
@@ -36,13 +37,16 @@ pub spec fn Document.passes(self, value: Value, matcher: Matcher) -> Bool {
   holds(Context { definitions: @definitions, matcher }, @root, value)
 }
 
-// The target has every keyword that the document uses. If it lacks recursion, each definition
-// refers only to earlier ones, so none can lead back to itself.
+// The target has every keyword that the document uses, and can take them where they stand. If it
+// lacks recursion, each definition refers only to earlier ones, so none can lead back to itself.
 pub spec fn Document.suits(self, target: Target) -> Bool {
   count = @definitions.size
-  is_supported(target, count, @root) and every index, body in @definitions {
-    is_supported(target, if target.features.has(:recursion) { count } else { index }, body)
-  }
+  is_supported(target, count, @root)
+    and is_writable(target, @root)
+    and every index, body in @definitions {
+      is_supported(target, if target.features.has(:recursion) { count } else { index }, body)
+        and is_writable(target, body)
+    }
 }
 
 // Whoever calls this has put the definitions in order, so a flaw here is a bug of ours.

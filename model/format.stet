@@ -2,7 +2,8 @@
 
 import ./constraint { Constraint, TextCheck }
 import ./number
-import ./rule { Bound, Rule, Type }
+import ./rule { Bound, Rule, Type, satisfies }
+import ./value { Value }
 
 const int8 = whole_between("-128", "127")
 const int16 = whole_between("-32768", "32767")
@@ -16,6 +17,10 @@ const uint64 = whole_between("0", "18446744073709551615")
 // Returns what a check asks of a number, which is nothing unless it's an integer format. Each of
 // these rules lets any other kind of value pass.
 pub fn number_rules(check: TextCheck) -> [Rule] {
+  claim every rule in result {
+    every value: Value { value is :number(_) or satisfies(value, rule) }
+  }
+
   :format(name) = check else return []
   match name {
     "int8" => int8

@@ -93,6 +93,25 @@ spec fn is_selected(matcher: Matcher, place: Place, name: Text) -> Bool {
   }
 }
 
+// Whether a place has the property of this name.
+pub spec fn has_name(matcher: Matcher, place: Place, name: Text) -> Bool {
+  place == :property(name) or is_selected(matcher, place, name)
+}
+
+pub spec fn is_by_name(place: Place) -> Bool {
+  place is :property(_) | :matching(_) | :other_properties(_, _)
+}
+
+pub proof fn found_by_name(matcher: Matcher, place: Place, value: Value) {
+  require is_by_name(place)
+  claim every child: Value {
+    found_at(matcher, place, value).has(child)
+      == (value is :object(members) and any member in members {
+        member.value == child and has_name(matcher, place, member.name)
+      })
+  }
+}
+
 // A definition may lead back to itself only by way of an item or a property. So that this is easy
 // to see, those that it applies to the value itself come before it.
 pub spec fn is_ordered(definitions: [Constraint]) -> Bool {

@@ -5,11 +5,9 @@ import ./constraint { Constraint }
 import ./sharing { are_sharing, can_share }
 import ./target { Target }
 
-pub spec fn is_false(constraint: Constraint) -> Bool { constraint is :any_of([]) | :one_of([]) }
-
 // It can be written as a schema of its own.
 pub spec fn is_writable(target: Target, constraint: Constraint) -> Bool {
-  (target.features.has(:boolean_schemas) or not is_false(constraint))
+  (target.features.has(:boolean_schemas) or not constraint.is_nothing())
     and is_writable_within(target, constraint)
 }
 
@@ -23,6 +21,7 @@ pub spec fn is_writable_within(target: Target, constraint: Constraint) -> Bool {
     :rule(_) | :text(_) | :reference(_) => true
     :inside(:other_properties(_, _), inner) => is_writable_within(target, inner)
     :inside(_, inner) | :negation(inner) => is_writable(target, inner)
+    :one_of([]) => false  // It would be written as false.
     :all_of(parts) | :any_of(parts) | :one_of(parts) => every part in parts {
       is_writable(target, part)
     }
@@ -34,12 +33,13 @@ pub spec fn is_writable_within(target: Target, constraint: Constraint) -> Bool {
 pub fn can_write(target: Target, constraint: Constraint) -> Bool {
   claim if result { is_writable(target, constraint) }
 
-  (target.features.has(:boolean_schemas) or constraint is not :any_of([]) | :one_of([]))
+  (target.features.has(:boolean_schemas) or not constraint.is_nothing())
     and can_write_within(target, constraint)
 }
 
 pub fn can_write_within(target: Target, constraint: Constraint) -> Bool {
   claim if result { is_writable_within(target, constraint) }
+  claim result or constraint is not :rule(_) | :text(_)
 
   has_conjunctions = target.features.has(:conjunctions)
   if has_conjunctions and target.features.has(:boolean_schemas) { return true }
@@ -51,6 +51,7 @@ pub fn can_write_within(target: Target, constraint: Constraint) -> Bool {
     :rule(_) | :text(_) | :reference(_) => true
     :inside(:other_properties(_, _), inner) => can_write_within(target, inner)
     :inside(_, inner) | :negation(inner) => can_write(target, inner)
+    :one_of([]) => false
     :all_of(parts) | :any_of(parts) | :one_of(parts) => parts.all(part => can_write(target, part))
     :conditional(test, yes, no) =>
       can_write(target, test) and can_write(target, yes) and can_write(target, no)

@@ -74,7 +74,9 @@ pub fn are_sharing(parts: [Constraint]) -> Bool {
   claim if result { can_share(parts) }
 
   var room = Room()
-  for part in parts {
+  for at, part in parts {
+    invariant can_share(parts[..at]) and every done in parts[..at] { room.has(done) }
+
     if not room.admit(part) { return false }
   }
 
@@ -84,11 +86,35 @@ pub fn are_sharing(parts: [Constraint]) -> Bool {
 // An object that's being filled. `named` has its items, properties and patterns, and `listed` has
 // those that its `items` and its `additionalProperties` leave out.
 pub type Room { slots: Set<Slot>, named: List<Place>, listed: Set<Place> }
+  claim every place: Place {
+    if @listed.has(place) { @slots.has(:rest(place.kind())) }
+  }
+
+// The room has what it needs to turn away whatever would crowd this constraint.
+pub spec fn Room.has(self, part: Constraint) -> Bool {
+  @slots.has(slot_of(part))
+    and if part is :inside(place, _) and place != :names {
+      if is_rest(place) {
+        every named: Place { not (@listed.has(named) and is_unlisted(named, place)) }
+      } else {
+        @named.has(place)
+      }
+    } else {
+      true
+    }
+}
 
 pub fn Room.new() -> Room { Room { slots: Set(), named: [], listed: Set() } }
 
 // Adds a constraint, unless it can't share the object with those that are there.
 pub fn Room.admit(edit self, part: Constraint) -> Bool {
+  claim if result { @has(part) and part is not :all_of(_) }
+  claim every other: Constraint {
+    if (old self).has(other) {
+      @has(other) and not (result and (crowds(part, other) or crowds(other, part)))
+    }
+  }
+
   slot = slot_of(part)
   if slot == :all_of or @slots.has(slot) or @slots.has(:reference) { return false }
   if slot == :reference and not @slots.is_empty() { return false }
@@ -112,7 +138,9 @@ pub fn Room.admit(edit self, part: Constraint) -> Bool {
 }
 
 // Returns the places that come before "the rest".
-pub fn listed_by(rest: Place) -> List<Place> {
+fn listed_by(rest: Place) -> List<Place> {
+  claim every place in result { place.kind() == rest.kind() and not is_unlisted(place, rest) }
+
   match rest {
     :items_from(start) => List.filled_by(start, at => Place.item(at))
     :other_properties(names, patterns) =>

@@ -4,16 +4,33 @@ import json
 
 import ./number { Number }
 
-// An object's members are sorted by name, so `==` is JSON's own equality.
 pub type Value =
   | null
   | boolean(Bool)
   | number(Number)
   | string(Text)
   | array(List<Value>)
-  | object(List<Member>)
+  | object(Members)
 
 pub data Member { name: Text, value: Value }
+
+// They're sorted by name, so `==` is JSON's own equality. No name is repeated, so a property is the
+// same whether `properties` or `additionalProperties` finds it.
+pub type Members = List<Member> where have_rising_names(it)
+
+fn have_rising_names(members: [Member]) -> Bool {
+  claim if result {
+    every later in 0..members.size {
+      every earlier in 0..later { members[earlier].name < members[later].name }
+    }
+  }
+
+  for at in 1..members.size {
+    if not (members[at - 1].name < members[at].name) { return false }
+  }
+
+  true
+}
 
 // Every value is of exactly one kind.
 pub type Kind = null | boolean | integer | fraction | string | array | object

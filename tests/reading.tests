@@ -194,3 +194,10 @@ test "a value with half a surrogate pair gets no verdict" {
 }
 
 expect Schema.parse(`{"const": "😀"}`).validator().accepts(`"\ud83d\ude00"`)
+
+// Merging properties relies on this.
+test "an object that repeats a name is refused, in a schema or as a value" {
+  repeated = each(`{"a":1,"a":2}`, `[{"a":1,"b":1,"\u0061":1}]`)
+  expect Schema.parse(`{"const":VALUE}`.replace("VALUE", repeated)) fails json.Error { .. }
+  expect Schema.parse("true").validator().accepts(repeated) fails json.Error { .. }
+}

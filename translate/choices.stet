@@ -88,9 +88,12 @@ fn Fitter.fit_one(
   }
 
   splits = @fit_branches(branches, position, edit budget)
-  fitted = splits.map(split => @false_spelled(split.kept))
-  kept: Constraint = if @can_say_false() { :one_of(fitted) } else { one_of(fitted) }
-  if splits.all(split => split.is_exact()) and @allows(kept) { return Split.exact(kept) }
+  kept = @exactly_one(splits.map(split => split.kept))
+  if splits.all(split => split.is_exact()) and @allows(kept) {
+    prove every at in 0..branches.size { @is_same(splits[at].kept, branches[at]) }
+    prove @is_same(kept, whole)
+    return Split.exact(kept)
+  }
 
   choice = @joined(branches, splits, position, edit budget)
   losses = obstacles(whole, splits.flat_map(split => split.losses))

@@ -9,6 +9,7 @@ import ../model/combine { all_of, conditional, inside }
 import ../model/constraint { Constraint, anything, height, is_monotone, rank, refers_within }
 import ../model/document { is_complete }
 import ../model/meaning { Context, extends, found_at, holds, is_ordered }
+import ../model/shape { is_writable }
 import ../model/target { Target, is_supported }
 import ../model/value { Value, weight }
 import ./fit { Budget, Fitter }
@@ -37,6 +38,7 @@ pub spec fn is_fit_definition(
       if target.features.has(:recursion) { bodies.size } else { index },
       split.kept,
     )
+    and is_writable(target, split.kept)
     and every context: Context, value: Value {
       if extends(context, bodies) {
         divides(split, bodies[index], context, value)

@@ -8,7 +8,7 @@ import ../model/format { is_integer_format, number_rules }
 import ../model/meaning { Context, extends, found_at, holds }
 import ../model/rule { Type }
 import ../model/shape { can_write_within, is_writable, is_writable_within }
-import ../model/sharing { Room, Slot, are_sharing, slot_of }
+import ../model/sharing { Room, Slot, are_sharing, can_share, slot_of }
 import ../model/target {
   Feature, Target, feature_of, is_supported, missing_at, missing_for, supports,
 }
@@ -17,7 +17,9 @@ import ./guesses
 import ./reasoner { Reasoner, max_hops }
 import ./rewrite
 import ./rule_logic { verdict_by_kind }
-import ./split { Cause, Loss, Split, divides, from_outside, gives_up, is_caught, reports }
+import ./split {
+  Cause, Loss, Split, divides, fails_at, from_outside, gives_up, is_caught, is_sound, reports,
+}
 import ./widening { Named }
 
 // The target may refer to the first `reference_limit` definitions, and negate those in
@@ -74,10 +76,13 @@ spec fn Fitter.is_same(self, one: Constraint, other: Constraint) -> Bool {
 // What every way of fitting promises: the target can take the kept half, nothing is lost, and
 // nothing is weakened silently.
 pub spec fn Fitter.is_fit(self, split: Split, whole: Constraint) -> Bool {
-  @is_allowed(split.kept) and every context: Context, value: Value {
-    if extends(context, @reasoner.definitions) {
-      divides(split, whole, context, value) and reports(split, whole, context, value)
-    }
+  @is_allowed(split.kept) and @is_split_of(split, whole)
+}
+
+// The same, except that the kept half may need more work.
+pub spec fn Fitter.is_split_of(self, split: Split, whole: Constraint) -> Bool {
+  every context: Context, value: Value {
+    if extends(context, @reasoner.definitions) { is_sound(split, whole, context, value) }
   }
 }
 

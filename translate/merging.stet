@@ -10,13 +10,10 @@ fn Fitter.fit_merged(self, whole: Constraint, position: Position, edit budget: B
 
   // allow(may-not-terminate): no reference leads back to itself directly.
   while split.kept is :all_of(parts) and parts.any(part => part is :reference(_)) {
-    is_unrolled = parts.any(part => part is :reference(index) and @is_recursive[index])
-    var splits = List<Split>()
-    for part in parts {
-      splits.push(@written_out(part, position.unrolled, inner, edit budget))
-    }
+    invariant @is_split_of(split, whole)
 
-    split = split.then(Split.all(splits))
+    is_unrolled = parts.any(part => part is :reference(index) and @is_recursive[index])
+    split = split.then(@each_written_out(parts, position.unrolled, inner, edit budget))
     split.kept = without_repeated_references(split.kept)
     inner = Position {
       nesting: inner.nesting + 1,
@@ -29,6 +26,25 @@ fn Fitter.fit_merged(self, whole: Constraint, position: Position, edit budget: B
   split.then(@fit_all(parts_of(@merged(split.kept)), inner, edit budget))
 }
 
+fn Fitter.each_written_out(
+  self,
+  parts: List<Constraint>,
+  unrolled: Int,
+  position: Position,
+  edit budget: Budget,
+) -> Split {
+  claim @is_split_of(result, :all_of(parts))
+
+  var splits = List<Split>()
+  for done, part in parts {
+    invariant splits.size == done and every at in 0..done { @is_split_of(splits[at], parts[at]) }
+
+    splits.push(@written_out(part, unrolled, position, edit budget))
+  }
+
+  Split.all(splits)
+}
+
 // Replaces a reference that has constraints beside it with its definition, if the limits allow.
 fn Fitter.written_out(
   self,
@@ -37,6 +53,8 @@ fn Fitter.written_out(
   position: Position,
   edit budget: Budget,
 ) -> Split {
+  claim @is_split_of(result, part)
+
   :reference(index) = part else return Split.exact(part)
   if @is_recursive[index] and unrolled >= @target.max_unrolling {
     lacking: Feature = if @allows(part) { :conjunctions } else { @lacking_for_reference() }
@@ -55,8 +73,19 @@ fn Fitter.written_out(
 
 // Two models often share a base, or refer to one definition at the same place.
 fn without_repeated_references(whole: Constraint) -> Constraint {
+  claim every context: Context, value: Value {
+    holds(context, result, value) == holds(context, whole, value)
+  }
+
   var parts = List<Constraint>(), seen = Set<Size>()
-  for part in conjuncts(whole) {
+  given = conjuncts(whole)
+  for at, part in given {
+    invariant every index in seen { parts.has(:reference(index)) }
+    invariant every context: Context, value: Value {
+      (every each in parts { holds(context, each, value) })
+        == every done in given[..at] { holds(context, done, value) }
+    }
+
     if part is :reference(index) {
       if seen.has(index) { continue }
       seen.add(index)
@@ -78,10 +107,14 @@ fn parts_of(whole: Constraint) -> List<Constraint> {
 
 // Applies each `items` and `additionalProperties` to the places that only the other parts name.
 fn Fitter.widened(self, whole: Constraint, position: Position, edit budget: Budget) -> Split {
+  claim @is_split_of(result, whole)
+
   parts = conjuncts(whole)
   named = widening.named_in(parts.filter_map(part => @supported_place(part)))
   var splits = List<Split>()
-  for part in parts {
+  for done, part in parts {
+    invariant splits.size == done and every at in 0..done { @is_split_of(splits[at], parts[at]) }
+
     splits.push(@widened_part(part, named, position, edit budget))
   }
 
@@ -95,6 +128,8 @@ fn Fitter.widened_part(
   position: Position,
   edit budget: Budget,
 ) -> Split {
+  claim @is_split_of(result, part)
+
   :inside(place, inner) = part else return Split.exact(part)
   if missing_at(@target, place) is not none { return Split.exact(part) }
 
@@ -115,7 +150,13 @@ fn Fitter.merged(self, whole: Constraint) -> Constraint {
   claim @is_same(result, whole)
 
   var merged = List<Constraint>(), positions = Map<Slot, Size>()
-  for part in conjuncts(whole) {
+  parts = conjuncts(whole)
+  for at, part in parts {
+    invariant every context: Context, value: Value {
+      (every each in merged { holds(context, each, value) })
+        == every done in parts[..at] { holds(context, done, value) }
+    }
+
     if @is_worth_merging(part) {
       first = positions.get_or_insert(slot_of(part), merged.size)
       if first < merged.size and absorb(edit merged[first], part) { continue }

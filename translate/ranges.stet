@@ -23,6 +23,10 @@ fn has_lost_range(target: Target, marks: [Bool], whole: Constraint) -> Bool {
 
 // Returns the parts that an integer format among them asks for, and that the target lacks.
 fn lost_range(target: Target, parts: [Constraint]) -> List<Constraint> {
+  claim every part in result {
+    every context: Context, value: Value { value is :number(_) or holds(context, part, value) }
+  }
+
   var lost = Set<Constraint>()
   for part in parts {
     :text(check) = part else continue
@@ -45,8 +49,16 @@ fn Fitter.without_idle_ranges(
   @trimmed(whole, false, position, edit budget)
 }
 
-// If it `has_no_numbers`, the result need only mean the same for other values. A definition is
-// written out to lose its range, since numbers may get to it from elsewhere.
+// They mean the same, except perhaps for numbers if it `has_no_numbers`.
+spec fn Fitter.is_alike(self, one: Constraint, other: Constraint, has_no_numbers: Bool) -> Bool {
+  every context: Context, value: Value {
+    if extends(context, @reasoner.definitions) and not (has_no_numbers and value is :number(_)) {
+      holds(context, one, value) == holds(context, other, value)
+    }
+  }
+}
+
+// A definition is written out to lose its range, since numbers may get to it from elsewhere.
 // allow(may-not-terminate): it walks a tree, and writes out no recursive definition.
 fn Fitter.trimmed(
   self,
@@ -55,6 +67,8 @@ fn Fitter.trimmed(
   outer: Position,
   edit budget: Budget,
 ) -> Constraint {
+  claim @is_alike(result, whole, has_no_numbers)
+
   position = Position { ..outer, nesting: outer.nesting + 1 }
   match whole {
     :rule(_) | :text(_) => copy whole
@@ -102,6 +116,9 @@ fn Fitter.each_trimmed(
   position: Position,
   edit budget: Budget,
 ) -> List<Constraint> {
+  claim result.size == parts.size
+  claim every at in 0..parts.size { @is_alike(result[at], parts[at], has_no_numbers) }
+
   var trimmed = List<Constraint>()
   for part in parts {
     trimmed.push(@trimmed(part, has_no_numbers, position, edit budget))

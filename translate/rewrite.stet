@@ -118,6 +118,16 @@ pub fn conditional_as_choice(test: Constraint, yes: Constraint, no: Constraint) 
   any_of([all_of([test, yes]), all_of([negation(test), no])])
 }
 
+pub fn in_each_branch(shared: Constraint, branches: [Constraint]) -> Constraint {
+  claim every context: Context, value: Value {
+    holds(context, result, value)
+      == (holds(context, shared, value)
+        and any branch in branches { holds(context, branch, value) })
+  }
+
+  any_of(branches.map(branch => all_of([shared, branch])))
+}
+
 // Returns a constraint that accepts what passes two or more of the branches, or none if its size
 // would be over the limit. It's `nothing` if the branches are known to be apart.
 pub fn overlap(reasoner: Reasoner, branches: [Constraint], max_size: Int) -> Constraint? {

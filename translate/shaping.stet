@@ -37,7 +37,18 @@ fn Fitter.fit_unless_false(
 }
 
 fn Fitter.finished(self, take split: Split, position: Position, edit budget: Budget) -> Split {
+  proved require @is_allowed(split.kept)
+  claim @is_allowed(result.kept) and is_writable_within(@target, result.kept)
+  claim every whole: Constraint {
+    if @is_split_of(old split, whole) { @is_split_of(result, whole) }
+  }
+
   for _ in 0..max_refits {
+    invariant @is_allowed(split.kept)
+    invariant every whole: Constraint {
+      if @is_split_of(old split, whole) { @is_split_of(split, whole) }
+    }
+
     if can_write_within(@target, split.kept) { return split }
 
     again = @fit(split.kept, position.after(budget), edit budget)
@@ -61,7 +72,17 @@ fn Fitter.settled(self, whole: Constraint) -> Split {
   claim @is_fit(result, whole) and is_writable_within(@target, result.kept)
 
   var room = Room(), written = List<Constraint>(), unwritten = List<Constraint>()
-  for part in conjuncts(whole) {
+  parts = conjuncts(whole)
+  for at, part in parts {
+    invariant every each in written { @is_allowed(each) and is_writable_within(@target, each) }
+    invariant @has(:conjunctions)
+      or (can_share(written) and every each in written { room.has(each) })
+    invariant every context: Context, value: Value {
+      ((every each in written { holds(context, each, value) })
+          and every each in unwritten { holds(context, each, value) })
+        == every done in parts[..at] { holds(context, done, value) }
+    }
+
     if @takes(part) and (@has(:conjunctions) or room.admit(part)) {
       written.push(part)
     } else {
@@ -75,6 +96,10 @@ fn Fitter.settled(self, whole: Constraint) -> Split {
 }
 
 fn Fitter.loss_of_unwritten(self, part: Constraint) -> Loss {
+  claim every context: Context, value: Value {
+    holds(context, part, value) or fails_at(context, result.path, result.constraint, value)
+  }
+
   if part is :inside(place, inner) and inner.is_nothing() and not @takes(part) {
     Loss { ..Loss.here(inner, :missing(:boolean_schemas)), path: [place] }
   } else {
@@ -89,6 +114,11 @@ fn Fitter.without_rival_spellings(
   parts: [Constraint],
   take splits: List<Split>,
 ) -> List<Split> {
+  proved require splits.size == parts.size
+  proved require every at in 0..parts.size { @is_fit(splits[at], parts[at]) }
+  claim result.size == parts.size
+  claim every at in 0..parts.size { @is_fit(result[at], parts[at]) }
+
   if @has(:conjunctions) or @has(:alternatives) { return splits }
 
   var taken = Set<Slot>()

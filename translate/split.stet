@@ -34,6 +34,10 @@ pub spec fn reports(split: Split, whole: Constraint, context: Context, value: Va
     or is_caught(context, split.losses, value)
 }
 
+pub spec fn is_sound(split: Split, whole: Constraint, context: Context, value: Value) -> Bool {
+  divides(split, whole, context, value) and reports(split, whole, context, value)
+}
+
 pub spec fn is_caught(context: Context, losses: [Loss], value: Value) -> Bool {
   any loss in losses { fails_at(context, loss.path, loss.constraint, value) }
 }
@@ -74,6 +78,8 @@ pub fn from_outside(place: Place, take losses: List<Loss>) -> List<Loss> {
 pub fn Split.exact(take kept: Constraint) -> Split { Split { kept, rest: anything(), losses: [] } }
 
 pub fn Split.left_over(whole: Constraint, cause: Cause) -> Split {
+  claim result.kept == anything() and result.rest == whole and gives_up(result.losses, whole)
+
   Split { kept: anything(), rest: whole, losses: [Loss.here(whole, cause)] }
 }
 
@@ -88,6 +94,14 @@ pub fn Split.all(splits: [Split]) -> Split {
 
 // Divides the kept half again, as `next` does.
 pub fn Split.then(take self, take next: Split) -> Split {
+  claim result.kept == (old next).kept
+  claim every whole: Constraint, context: Context, value: Value {
+    if is_sound(old self, whole, context, value)
+        and is_sound(old next, (old self).kept, context, value) {
+      is_sound(result, whole, context, value)
+    }
+  }
+
   Split { kept: next.kept, rest: all_of([@rest, next.rest]), losses: @losses + next.losses }
 }
 

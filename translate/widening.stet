@@ -2,7 +2,7 @@
 // object with the places that other parts name, it has to be applied to those as well.
 
 import ../model/constraint { Place }
-import ../model/meaning { Matcher, found_at }
+import ../model/meaning { Matcher, found_at, found_by_name, has_name, is_by_name }
 import ../model/value { Value }
 
 // What an object's parts name between them, in order of first appearance.
@@ -41,21 +41,55 @@ pub fn spread(place: Place, named: Named) -> List<Place> {
   }
 
   match place {
-    :items_from(start) if start < named.item_count => List.filled_by(
-      named.item_count - start,
-      at => Place.item(start + at),
-    ) + [Place.items_from(named.item_count)]
-    :other_properties(names, []) => {
-      own = Set.of(names)
-      patterns: List<Text> = if names.is_empty() { named.patterns } else { [] }
-      named.names.filter(name => not own.has(name)).map(name => Place.property(name))
-        + patterns.map(pattern => Place.matching(pattern))
-        + [Place.other_properties(Set.of(named.names + names).keys(), patterns)]
+    :items_from(start) if start < named.item_count => spread_items(start, named.item_count)
+    :other_properties(names, patterns) => {
+      places = spread_properties(names, patterns, named)
+      prove every matcher: Matcher, value: Value, each: Place, child: Value {
+        if each == place or places.has(each) {
+          found_at(matcher, each, value).has(child)
+            == (value is :object(members) and any member in members {
+              member.value == child and has_name(matcher, each, member.name)
+            })
+        }
+      } by {
+        found_by_name(matcher, each, value)
+      }
+
+      places
     }
-    :other_properties(names, patterns)
-      if Set.of(names) == Set.of(named.names) and Set.of(patterns) == Set.of(named.patterns) => [
-        Place.other_properties(named.names, named.patterns),
-      ]
     else => [place]
   }
+}
+
+fn spread_items(start: Size, end: Size) -> List<Place> {
+  proved require start < end
+  claim every matcher: Matcher, value: Value, child: Value {
+    found_at(matcher, :items_from(start), value).has(child)
+      == any each in result { found_at(matcher, each, value).has(child) }
+  }
+
+  List.filled_by(end - start, at => Place.item(start + at)) + [Place.items_from(end)]
+}
+
+fn spread_properties(names: List<Text>, patterns: List<Text>, named: Named) -> List<Place> {
+  claim every each in result { is_by_name(each) }
+  claim every matcher: Matcher, name: Text {
+    has_name(matcher, :other_properties(names, patterns), name)
+      == any each in result { has_name(matcher, each, name) }
+  }
+
+  own = Set.of(names)
+  if not patterns.is_empty() {
+    is_reordered = own == Set.of(named.names) and Set.of(patterns) == Set.of(named.patterns)
+    return if is_reordered {
+      [:other_properties(named.names, named.patterns)]
+    } else {
+      [:other_properties(names, patterns)]
+    }
+  }
+
+  more_patterns: List<Text> = if names.is_empty() { named.patterns } else { [] }
+  named.names.filter(name => not own.has(name)).map(name => Place.property(name))
+    + more_patterns.map(pattern => Place.matching(pattern))
+    + [Place.other_properties(Set.of(named.names + names).keys(), more_patterns)]
 }
