@@ -216,3 +216,12 @@ test "a plain validator finds that merged schemas keep the rules" (seed: Int) {
     }
   }
 }
+
+test "what a substitute leaves over is merged with what the other parts do" {
+  target = Target { features: [:types, :type_lists, :enums] }
+  nullable = `{"anyOf":[{"type":"integer","minimum":1},{"type":"null"}]}`
+  expect exactly(both(nullable, `{"maximum":3}`), target)
+    == `{"type":["null","integer"],"enum":[null,1,2,3]}`
+  expect exactly(`{"type":"integer","minimum":1,"not":{"minimum":3}}`, target)
+    == `{"type":"integer","enum":[1,2]}`
+}

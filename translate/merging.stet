@@ -23,7 +23,32 @@ fn Fitter.fit_merged(self, whole: Constraint, position: Position, edit budget: B
   }
 
   split = split.then(@widened(split.kept, inner, edit budget))
-  split.then(@fit_all(parts_of(@merged(split.kept)), inner, edit budget))
+  merged = parts_of(@merged(split.kept))
+  fitted = @fit_all(merged, inner, edit budget)
+  if fitted.is_exact() or not merged.any(part => @needs_logic(part)) { return split.then(fitted) }
+
+  split.then(@rejoined(fitted, inner, edit budget))
+}
+
+fn Fitter.needs_logic(self, part: Constraint) -> Bool {
+  missing_for(@target, part)
+    is some(:alternatives | :exclusive_alternatives | :negation | :conditionals)
+}
+
+// The substitute for a choice or a `not` is fitted apart from the other parts. If they leave only
+// plain checks over, such as the two ends of a range, those may have a substitute together.
+fn Fitter.rejoined(self, take split: Split, position: Position, edit budget: Budget) -> Split {
+  claim every whole: Constraint {
+    if @is_fit(old split, whole) { @is_fit(result, whole) }
+  }
+
+  if not conjuncts(split.rest).all(part => part is :rule(_) | :inside(_, _)) { return split }
+
+  both: Constraint = :all_of([split.kept, split.rest])
+  if not budget.spend(both.size(), position) { return split }
+
+  again = @fit(both, position.after(budget).deeper(), edit budget)
+  if again.is_exact() { again } else { split }
 }
 
 fn Fitter.each_written_out(
