@@ -91,7 +91,8 @@ fn argument_of(rule: Rule) -> Text {
     :types(types) => array(types.map(declared => json.quote(declared.name)))
     :values(values) => array(values.map(value => value.json()))
     :bound(bound) => bound.limit.json()
-    :multiple_of(step) | :multiple_of_all(_, step) => step.json()
+    :multiple_of(step) => step.json()
+    :multiple_of_all(_, least) => least.json()
     :at_least(_, count) | :at_most(_, count) => "{count}"
     :unique_items => "true"
     :required(name) => array([json.quote(name)])

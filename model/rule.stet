@@ -9,7 +9,7 @@ pub type Rule =
   | values(List<Value>)
   | bound(Bound)
   | multiple_of(Number)
-  | multiple_of_all(List<Number>, Number)  // It's written as the last, their least common multiple.
+  | multiple_of_all(List<Number>, Frozen<Number>)  // It's written as their least common multiple.
   | at_least(Measure, Int)
   | at_most(Measure, Int)
   | unique_items

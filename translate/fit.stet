@@ -4,6 +4,7 @@ part booleans, choices, combining, flattening, logic, loosening, merging, ranges
 
 import ../model/combine { all_of, any_of, conditional, conjuncts, inside, negation, one_of }
 import ../model/constraint { Constraint, Place, anything, is_monotone, nothing }
+import ../model/document { Document }
 import ../model/format { is_integer_format, number_rules }
 import ../model/meaning { Context, extends, found_at, holds }
 import ../model/rule { Type }

@@ -3,12 +3,22 @@
 
 part of fit
 
-// Marks the definitions that apply a range like that to the value itself.
-pub fn definitions_with_lost_ranges(target: Target, definitions: [Constraint]) -> List<Bool> {
+// Marks the definitions that apply a range like that to the value itself. The list is empty if
+// there's no need to look for one anywhere.
+pub fn definitions_with_lost_ranges(target: Target, document: Document) -> List<Bool> {
+  if not (has_integer_format(document.root) or document.definitions.any(has_integer_format)) {
+    return []
+  }
+
   var marks = List<Bool>()
-  for body in definitions { marks.push(has_lost_range(target, marks, body)) }
+  for body in document.definitions { marks.push(has_lost_range(target, marks, body)) }
 
   marks
+}
+
+// allow(may-not-terminate): it walks a tree.
+fn has_integer_format(whole: Constraint) -> Bool {
+  is_integer_format(whole) or whole.parts().any(part => has_integer_format(part))
 }
 
 // allow(may-not-terminate): it walks a tree.
@@ -44,7 +54,7 @@ fn Fitter.without_idle_ranges(
 ) -> Constraint {
   claim @is_same(result, old whole)
 
-  if @reasoner.definitions.is_empty() { return whole }
+  if @has_lost_range.is_empty() { return whole }
 
   @trimmed(whole, false, position, edit budget)
 }

@@ -79,7 +79,8 @@ pub fn both(first: Rule, second: Rule) -> Rule? {
     else => {
       (steps, least) = try steps_of(first)
       (other_steps, other_least) = try steps_of(second)
-      Rule.multiple_of_all(steps + other_steps, try least.least_common_multiple(other_least))
+      common = try least.least_common_multiple(other_least)
+      Rule.multiple_of_all(steps + other_steps, Frozen.of(common))
     }
   }
 }
@@ -101,7 +102,7 @@ fn shared_types(one: [Type], other: [Type]) -> List<Type> {
 fn steps_of(rule: Rule) -> (List<Number>, Number)? {
   match rule {
     :multiple_of(step) => some(([step], step))
-    :multiple_of_all(steps, least) => some((steps, least))
+    :multiple_of_all(steps, least) => some((steps, least.value))
     else => none
   }
 }

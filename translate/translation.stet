@@ -35,7 +35,7 @@ pub fn translate(document: Document, target: Target) -> Outcome {
   }
 
   is_recursive = document.recursive_definitions()
-  has_lost_range = definitions_with_lost_ranges(target, document.definitions)
+  has_lost_range = definitions_with_lost_ranges(target, document)
   var budget = Budget { left: target.max_growth }
   fitted = fit_definitions(target, reasoner, is_recursive, has_lost_range, edit budget)
 
