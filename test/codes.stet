@@ -15,8 +15,15 @@ fn numbered(numbers: [Int], template: Str) -> Text {
   numbers.map(number => template.replace("N", "{number}")).join(",")
 }
 
-// The translation has to be exact, and to give the expected target schema.
+// A target that lacks conjunctions has the choice merged with what's beside it, which is more work.
 fn check(source: Str, target: Target, expected: Str, limit: Duration = labeled_limit) {
+  check_one(source, target, expected, limit)
+  features = target.features + [:conjunctions, :boolean_schemas]
+  check_one(source, Target { features }, expected, limit)
+}
+
+// The translation has to be exact, and to give the expected target schema.
+fn check_one(source: Str, target: Target, expected: Str, limit: Duration) {
   shown = source.first_bytes(200)
   (kept, is_exact) = tasks.isolated(limits: tasks.Limits { cpu: :total(limit) }, () => {
     translation = Schema.parse(source).translate(target)

@@ -63,7 +63,12 @@ fn other_cases() -> List<Case> {
   objects: List<Feature> = [:types, :properties, :required, :additional_properties, :references]
   next = `{"$ref":"#/$defs/NEXT"}`
   [
-    Case { ..choices(), features: choices().features + [:negation], is_exact: true },
+    Case {
+      ..choices(),
+      name: "30 choices, with negation",
+      features: choices().features + [:negation],
+      is_exact: true,
+    },
     Case {
       name: "5,000 conditionals",
       source: with_list(`{"dependentRequired":{LIST}}`, 5000, `"aTHIS":["bTHIS"]`),
