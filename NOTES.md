@@ -20,7 +20,7 @@ None.
 - When a `not`, a `oneOf` or an `if` is given up for something inside it, the inner check has a note, and so has the keyword, or the part of its substitute that was given up. The second note has the cause of the first note inside it.
 - `format` is a constraint, and not just an annotation as in draft 2020-12. Like `pattern`, it lets anything but a string pass, unless it's one of the eight integer formats.
 - An integer format's range is added to the schema as it's read, so `json()` writes it too: as `minimum`, `maximum` and a `type` without fractions. A part is left out if a `type`, an `enum` or a bound beside the format or around it already covers that part, but a `$ref` isn't followed to find one.
-- A translation does follow a `$ref` to see that an integer format gets no numbers, and then leaves no range over. If the format is in the definition, that's written out there.
+- A translation does follow a `$ref` between a string's `type` and its integer format, and leaves no range over. If the format is in a definition, that's written out at that place, unless it's recursive or a limit is reached.
 - A target that has `formats` keeps an integer format, for strings, and gets as much of the range as it can take. If that target schema is read again, its format asks for the whole range again.
 - `validator()` fails on an integer format, as on any other, even if no string can get to it.
 - Numbers are exact decimals, so 0.07 is a multiple of 0.01, and 1.0 is an integer. One whose exponent doesn't fit in 32 bits, as given or with one digit before the point, is refused. So is a length or a count beyond 64 bits.
@@ -34,7 +34,8 @@ None.
 - `max_listed` only counts the integers that come from ranges. An `enum` may be longer, with null, the booleans and the values that the schema already lists.
 - A range of more than 100 times `max_listed` integers isn't listed, however few of them pass.
 - In looking for an exact substitute, the package follows at most four `$ref`s in a row, and looks into at most five `oneOf`s or `if`s inside one another.
-- Without `conjunctions`, merged `required` names and properties are in order of first appearance. A property whose schema is `true` only counts as appearing if it's beside an `additionalProperties`.
-- Without `conjunctions`, the first of the checks that can't be merged stays, and each of the others has a note that it needs `conjunctions`. A check that the target couldn't take anyway keeps its usual note.
-- The definitions that are merged into one object count as one level of `max_unrolling`. At any limit, it's the `$ref` that's left over, and not what's beside it.
-- Without `boolean_schemas`, a `false` that has no exact substitute is left over, with a note that it needs `boolean_schemas`.
+- In the order of merged properties, one whose schema is `true` only counts as appearing if it's beside an `additionalProperties`.
+- Without `conjunctions`, an object keeps only the tighter of an inclusive and an exclusive bound, though it could hold both.
+- If the substitutes for two rules clash, as two `not`s for exclusive bounds do without `alternatives`, the later rule is loosened as usual, and its note says that it needs `conjunctions`.
+- The definitions that are merged into one object count as one level of `max_unrolling`. At any limit, it's the `$ref` that's left over, and not what's beside it. At `max_unrolling`, its note says that it needs `conjunctions`, unless the target couldn't take it alone either.
+- A `false` that's left over has a note that it needs `boolean_schemas`, even if it comes from constraints that contradict each other.

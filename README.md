@@ -46,7 +46,7 @@ Give the first schema to the target, and run the second wherever you have a full
 A note has the `path` to the weakened values, the `definition` that the path starts from if it isn't the root, the `check` that was weakened, and its `cause`. In a path, `.*("PATTERN")` is the properties that match a pattern, which is quoted as a JSON string. A bare `.*` is those that an `additionalProperties` applies to. A `$ref` in a check is to the definition in `schema.json()`.
 
 ## Describing a target
-Write `Target { features: [...] }`, or `Target.without([...])`. **Every target is taken to support `true`, `false` and `allOf`.**
+Write `Target { features: [...] }`, or `Target.without([...])`. A target that's given as a list has only the features that it lists, and that includes `conjunctions` and `boolean_schemas`.
 
 | Feature | Keywords | Feature | Keywords |
 |-|-|-|-|
@@ -62,7 +62,8 @@ Write `Target { features: [...] }`, or `Target.without([...])`. **Every target i
 | `items` | `items` | `conditionals` | `if`, `then`, `else` |
 | `tuples` | `prefixItems` | `references` | `$ref`, `$defs` |
 | `item_counts` | `minItems`, `maxItems` | `recursion` | a `$ref` that leads back to itself |
-| `unique_items` | `uniqueItems` | | |
+| `unique_items` | `uniqueItems` | `conjunctions` | `allOf`, and any keyword beside a `$ref` but the root's `$defs` |
+| | | `boolean_schemas` | `true` and `false` as schemas, apart from `"additionalProperties":false` |
 
 `const`, `contains`, `dependentRequired` and `dependentSchemas` are read too, and rewritten with these. Annotations such as `title`, and keywords that begin with `x-`, are dropped. Any other keyword is refused, and so is a `$ref` to another document.
 
@@ -88,8 +89,26 @@ A Target also has four limits. Reaching one loosens the schema, and leaves a not
 | A `not` | The opposite constraints, an `if` or a `oneOf` | The part of the opposite that it can check |
 | An `if` | An `anyOf` | What the branches have in common |
 | A `$ref` | The definition, written out | Its first few levels |
+| An `allOf`, or a keyword beside a `$ref` | One object, merged as below | The first of the checks that clash |
+| `true` | `{}` | |
+| A forbidden item, or `"items":false` | `maxItems`, or `{"not":{}}` | No check |
+| A forbidden property | Leaving it out of a closed object that has no `patternProperties`, or `{"not":{}}` | No check |
+| Any other `false` | `{"not":{}}`, or a choice that doesn't need it | No check |
 
 It may miss an exact substitute that exists. The translation is then still right, but has a leftover check.
+
+### Merging
+Without `conjunctions`, all the constraints on one value are merged into one object, at any depth. That includes the package's own substitutes, and the result gets the usual substitutes in its turn.
+- Types and enums keep what they share. The tightest bounds, lengths and counts win, and several `multipleOf`s become their least common multiple. `required` names and properties are joined, in order of first appearance.
+- Properties and items are merged place by place. One part's `additionalProperties` or `items` is copied to the places that only another part names, within `max_growth`.
+- A `$ref` that has constraints beside it is written out, within the limits. One that stands alone stays.
+- Several `anyOf`s, `oneOf`s, `not`s or `if`s are put inside one another, if the target has `alternatives`. If it also has `conditionals`, `exclusive_alternatives` or `negation`, that usually copies nothing, and can give an `anyOf` or a `oneOf` of one branch, an `if` of `{}` or a double `not`. Otherwise one `anyOf` is copied into each branch of the next, within `max_growth`.
+
+**These can't be merged.** The first stays, and each of the others is left over with a note that it needs `conjunctions`, unless it's seen to add nothing. A check that the target couldn't take anyway keeps its usual note.
+- Two different patterns, or two different formats.
+- Several `oneOf`s, `not`s or `if`s, for a target that lacks `alternatives`.
+- An `additionalProperties` that has `patternProperties` beside it, and a property or a pattern that only another part has. The package can't tell which names a pattern matches. The same goes for one that has `properties` beside it, and another part's pattern.
+- Steps whose least common multiple has an exponent that doesn't fit in 32 bits.
 
 ## Time and depth
 A choice of constants becomes an `enum` in time that grows roughly in step with their number, which is a fifth of a second for 20,000. Other schemas can be slow to translate. The time can grow with the square of `max_growth` or of a choice's branches, as when the target lacks `enums` or one branch has too many values to list, and faster for choices between large choices. Some schemas of a few kilobytes take a minute unless `max_growth` is lowered.
@@ -107,7 +126,7 @@ These hold for every parsed schema, target and value, whenever the call returns.
 - If the target schema accepts a value that the original rejects, some note's path leads to a part of that value that fails the note's check. The path starts at the root, or where the target schema applies the note's definition.
 
 **Writing.** `json()` first chooses the keywords and the object that each is in, and then spells them out as text. The proofs cover the first step.
-- The keywords that are chosen for a target schema are all ones that the target has.
+- The keywords that are chosen for a target schema are all ones that the target has. Without `conjunctions` there's no `allOf` and nothing beside a `$ref`, and without `boolean_schemas` there's no `false` but an `additionalProperties`, whatever limit was reached.
 - Those for a schema's root, and for each definition that's written, accept just what that part of the schema does, if each `$ref` means the definition that it stands for. No object has a keyword twice, and no two definitions have one name.
 
 **Validating**
@@ -117,13 +136,14 @@ These hold for every parsed schema, target and value, whenever the call returns.
 The proofs take as given what a schema accepts (model/meaning.stet, model/rule.stet and model/format.stet), what written keywords accept (json_schema/layout.stet), and which feature a keyword needs (model/target.stet and json_schema/layout.stet).
 
 ## What's only tested
-- Reading JSON, including that an unknown keyword is refused. Spelling out keywords, values and a note's path, and that each written `$ref` finds its definition. The arithmetic of numbers, and the definitions that the proofs take as given. Random translations are judged from their JSON alone, by a plain validator and a list of keywords that share no code with the package. Python's jsonschema package judges 1,500 more, if it's installed.
+- Reading JSON, including that an unknown keyword is refused. Spelling out keywords, values and a note's path, including `{}` for `true`, and that each written `$ref` finds its definition. The arithmetic of numbers, including the least common multiple that's written for several `multipleOf`s, which the proofs see as a list. The definitions that the proofs take as given. Random translations are judged from their JSON alone, by a plain validator and a list of keywords that share no code with the package. Python's jsonschema package judges 1,500 more, if it's installed.
 - That an integer format has the right range, and that the range is put beside it as it's read. So it's only tested that a target that ignores these formats on numbers, with a residual's validator that doesn't, gives the original's verdict.
-- That substitutes are found and the residual is small. The proofs would allow leaving everything over.
+- That substitutes are found, that constraints are merged and in what order, and that the residual is small. The proofs would allow leaving everything over.
 - That a note points at the check itself and has the right cause, and that an exact translation has none. The proofs would allow one note on the whole schema.
 - That the limits of a Target are kept.
 - That `translate` ends. Fifteen schemas with thousands of parts or hundreds of levels each have to be read, translated and written in 3 seconds of processor time, or 10 and 40 for the two slowest, and then judge some values rightly. A thousand random ones, most of them 40 levels deep, each have to be translated in 10 seconds, the deep ones with a small `max_growth`.
 - That a choice of 20,000 constants, each with a title, becomes an `enum` in 2 seconds of processor time, and in 26 other forms in 6.
+- That merging is quick. 200 models that extend one base have to be exact in 2 seconds of processor time. Ten other large merges, such as one of 30 choices, have 10 seconds each.
 - That checks are quick. Schemas that apply a definition twice at each of 200 levels, of the value or of their definitions, each have to give a verdict in a second of processor time.
 - That the package works inside another program, which runs the example above.
 
