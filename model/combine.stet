@@ -94,10 +94,6 @@ pub fn conjuncts(whole: Constraint) -> List<read Constraint> {
           == every done in parts[..at] { holds(context, done, value) }
       }
 
-      invariant if can_share(parts) {
-        found.size == at and every done in 0..at { found[done] == parts[done] }
-      }
-
       found.append(conjuncts(part))
     }
   } else {

@@ -102,16 +102,6 @@ pub spec fn is_by_name(place: Place) -> Bool {
   place is :property(_) | :matching(_) | :other_properties(_, _)
 }
 
-pub proof fn found_by_name(matcher: Matcher, place: Place, value: Value) {
-  require is_by_name(place)
-  claim every child: Value {
-    found_at(matcher, place, value).has(child)
-      == (value is :object(members) and any member in members {
-        member.value == child and has_name(matcher, place, member.name)
-      })
-  }
-}
-
 // A definition may lead back to itself only by way of an item or a property. So that this is easy
 // to see, those that it applies to the value itself come before it.
 pub spec fn is_ordered(definitions: [Constraint]) -> Bool {

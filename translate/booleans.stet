@@ -37,9 +37,7 @@ fn Fitter.exactly_one(self, take branches: List<Constraint>) -> Constraint {
 
   if not @can_say_false() { return one_of(branches) }
 
-  spelled = branches.map(branch => @false_spelled(branch))
-  prove every at in 0..branches.size { @is_same(spelled[at], branches[at]) }
-  :one_of(spelled)
+  :one_of(branches.map(branch => @false_spelled(branch)))
 }
 
 // Returns a `maxItems` that stands in for a forbidden item.

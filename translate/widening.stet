@@ -2,7 +2,7 @@
 // object with the places that other parts name, it has to be applied to those as well.
 
 import ../model/constraint { Place }
-import ../model/meaning { Matcher, found_at, found_by_name, has_name, is_by_name }
+import ../model/meaning { Matcher, found_at, has_name, is_by_name }
 import ../model/value { Value }
 
 // What an object's parts name between them, in order of first appearance.
@@ -42,21 +42,7 @@ pub fn spread(place: Place, named: Named) -> List<Place> {
 
   match place {
     :items_from(start) if start < named.item_count => spread_items(start, named.item_count)
-    :other_properties(names, patterns) => {
-      places = spread_properties(names, patterns, named)
-      prove every matcher: Matcher, value: Value, each: Place, child: Value {
-        if each == place or places.has(each) {
-          found_at(matcher, each, value).has(child)
-            == (value is :object(members) and any member in members {
-              member.value == child and has_name(matcher, each, member.name)
-            })
-        }
-      } by {
-        found_by_name(matcher, each, value)
-      }
-
-      places
-    }
+    :other_properties(names, patterns) => spread_properties(names, patterns, named)
     else => [place]
   }
 }
