@@ -1,16 +1,18 @@
 # Notes
 
 ## Open questions about the spec
-None.
+- Where should a title go if the target schema would be only a `$ref`, and the target lacks `conjunctions`? Rule 1 allows nothing beside that `$ref`. For now the definition is written out at the root, whatever the limits, as README.md describes. If that definition is `false`, so is the target schema, and the title is lost.
 
 ## Rules that must always hold
-1. My target validator is never given a feature that it doesn't support. Without `conjunctions`, that's an `allOf`, or a keyword beside a `$ref` other than the root's `$defs`. Without `boolean_schemas`, it's `true` or `false` as a schema, other than `"additionalProperties":false`. That holds in the JSON as it's written, whatever limit was reached.
+1. My target validator is never given a feature that it doesn't support. Without `conjunctions`, that's an `allOf`, or a keyword beside a `$ref` other than the root's `$defs`. Without `boolean_schemas`, it's `true` or `false` as a schema, other than `"additionalProperties":false`. Without `titles`, it's a `title` or a `description`. That holds in the JSON as it's written, whatever limit was reached.
 2. The target schema never rejects a value that my schema accepts, however its constraints were merged.
 3. A value passes both the target and the residual schema exactly when it passes my schema, and also once those two are written out and read back. That holds whether or not my target applies integer formats to numbers.
 4. If a translation is called exact, I have nothing left to check.
 5. Nothing is weakened silently: each weakened place has a note, and a keyword that the package doesn't understand is refused. So if the target schema accepts a bad value, some note leads to a part of it that fails the note's check.
 6. A validator gives the verdict of the schema that it was made from, and never skips a pattern or a format.
 7. The time to check a value never multiplies with each level of the value or of the schema's definitions.
+8. A title or a description never changes which values pass the target and the residual schema together.
+9. A target that lacks `titles` gets the same answers whether or not my schema has a title or a description. A schema whose root has neither gets the same answers whether or not the target has `titles`.
 
 ## Other rules
 - Schemas are JSON Schema, and are written in draft 2020-12.
@@ -39,3 +41,5 @@ None.
 - If the substitutes for two rules clash, as two `not`s for exclusive bounds do without `alternatives`, the later rule is loosened as usual, and its note says that it needs `conjunctions`.
 - The definitions that are merged into one object count as one level of `max_unrolling`. At any limit, it's the `$ref` that's left over, and not what's beside it. At `max_unrolling`, its note says that it needs `conjunctions`, unless the target couldn't take it alone either.
 - A `false` that's left over has a note that it needs `boolean_schemas`, even if it comes from constraints that contradict each other.
+- A title or a description beside the root's `$ref` is the root's own, even in draft 7. One in the definition that it points to isn't.
+- A target schema that's translated again still has the title and the description that it was given.
