@@ -10,6 +10,7 @@ import ./json_schema/reader
 import ./json_schema/writer
 import ./model/constraint { Constraint }
 import ./model/document { Document }
+import ./model/heading { Heading }
 import ./model/meaning { Context, Matcher, holds, is_ordered }
 import ./model/target as targets
 import ./model/value { Value }
@@ -30,7 +31,17 @@ pub type TextCheck = constraint.TextCheck
 pub const default_max_depth = 1000
 
 // A schema for a target that lacks `boolean_schemas` is written with `{}` in place of `true`.
-pub type Schema { document: Document, may_write_true: Bool = true }
+// Only a target schema is written with its heading.
+pub type Schema {
+  document: Document,
+  heading: Heading = Heading {},
+  may_write_true: Bool = true,
+  may_write_heading: Bool = false,
+}
+
+fn Schema.written_heading(self) -> Heading {
+  if @may_write_heading { @heading } else { Heading {} }
+}
 
 // Reads a JSON Schema, of draft 2020-12 or draft 7.
 pub fn Schema.parse(source: Str, max_depth: Int = default_max_depth) -> Schema
@@ -42,11 +53,11 @@ pub fn Schema.parse(source: Str, max_depth: Int = default_max_depth) -> Schema
     fail InvalidSchema { pointer: "#", reason: "has an escape for half of a surrogate pair" }
   }
 
-  Schema { document: reader.read(tree) }
+  Schema { document: reader.read(tree), heading: reader.read_heading(tree) }
 }
 
 // Returns the schema as JSON on one line, in draft 2020-12.
-pub fn Schema.json(self) -> Text { writer.write(@document, @may_write_true) }
+pub fn Schema.json(self) -> Text { writer.write(@document, @written_heading(), @may_write_true) }
 
 // A value passes the original schema exactly when it passes both `target` and `residual`.
 pub data Translation { target: Schema, residual: Schema, notes: List<Note> }
@@ -58,7 +69,13 @@ pub fn Translation.is_exact(self) -> Bool { @residual.document.root.is_anything(
 pub fn Schema.translate(self, target: Target) -> Translation {
   // The target schema uses only what the target supports, and so do the keywords it's written with.
   claim result.target.document.suits(target)
-  claim if arrange.outline(result.target.document) returns written { written.suits(target) }
+  claim if arrange.outline(
+    result.target.document,
+    result.target.written_heading(),
+  ) returns written {
+    written.suits(target)
+  }
+
   claim result.target.may_write_true == target.features.has(:boolean_schemas)
 
   // It accepts everything that the original does.
@@ -91,11 +108,14 @@ pub fn Schema.translate(self, target: Target) -> Translation {
     }
   }
 
+  heading = if target.features.has(:titles) { @heading } else { Heading {} }
   outcome = translation.translate(@document, target)
   Translation {
     target: Schema {
       document: outcome.target,
+      heading,
       may_write_true: target.features.has(:boolean_schemas),
+      may_write_heading: true,
     },
     residual: Schema { document: outcome.residual },
     notes: outcome.notes,

@@ -3,6 +3,7 @@
 import ../model/combine { all_of, conjuncts }
 import ../model/constraint { Constraint, Place, refers_to }
 import ../model/document { Document }
+import ../model/heading { Heading }
 import ../model/meaning { Context, found_at, holds }
 import ../model/rule { satisfies }
 import ../model/shape { is_writable }
@@ -96,7 +97,7 @@ proof fn reference_needs_feature(target: Target, limit: Int, constraint: Constra
 }
 
 // Definitions that the root doesn't lead to are left out.
-pub fn outline(document: Document) -> Outline {
+pub fn outline(document: Document, heading: Heading) -> Outline {
   claim stands_for(result.root, document.root)
     and result.definitions.size == document.definitions.size
   claim every index, written in result.definitions {
@@ -125,7 +126,12 @@ pub fn outline(document: Document) -> Outline {
     definitions.push(if is_used { lay_out(document.definitions[index]) } else { none })
   }
 
-  Outline { root: lay_out(document.root), definitions }
+  root = lay_out(document.root)
+  if not heading.is_empty() and root.with_room_for_heading() is some(roomy) {
+    return Outline { heading, root: roomy, definitions }
+  }
+
+  Outline { heading: Heading {}, root, definitions }
 }
 
 // allow(may-not-terminate): it walks a tree.

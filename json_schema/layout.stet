@@ -1,6 +1,7 @@
 // A schema as it will be written: which keywords there are, and which object each one is in.
 
 import ../model/constraint { Place, TextCheck }
+import ../model/heading { Heading }
 import ../model/meaning { Context, found_at, holds }
 import ../model/rule { Measure, Rule, Side, satisfies }
 import ../model/sharing { Slot, slot_of }
@@ -38,7 +39,7 @@ pub type Group =
 pub data Named { names: List<Text>, schemas: List<Layout> } where names.size == schemas.size
 
 // A whole schema. A definition that isn't written is none.
-pub data Outline { root: Layout, definitions: List<Layout?> }
+pub data Outline { heading: Heading, root: Layout, definitions: List<Layout?> }
 
 // The target has every keyword that's written, `$defs` too. If it lacks recursion, each definition
 // refers only to earlier ones.
@@ -243,6 +244,21 @@ pub fn Object.new(take groups: List<Group>) -> Object {
 
   if not apart.is_empty() { shared.push(:all_of(apart)) }
   Object { groups: shared }
+}
+
+// Says whether it's an object with a `$ref`, which nothing may stand beside.
+pub fn Layout.is_reference(self) -> Bool {
+  self is :object(written) and written.groups is [:reference(_)]
+}
+
+// Returns a layout that accepts the same and can have a heading, if there is one.
+pub fn Layout.with_room_for_heading(take self) -> Layout? {
+  match self {
+    :boolean(false) => none
+    :boolean(true) => :object(Object { groups: [] })
+    :object(_) if @is_reference() => none
+    :object(_) => self
+  }
 }
 
 // Two groups of one family would clash in an object, or change each other's meaning. A family is

@@ -7,6 +7,7 @@ import json { Tree }
 import ../model/combine { all_of, any_of, inside, negation }
 import ../model/constraint { Constraint, Place, anything, nothing }
 import ../model/document { Document, unique_names }
+import ../model/heading { Heading }
 import ../model/number { Number }
 import ../model/rule { Bound, Measure, Side, Type }
 import ../model/value { Value }
@@ -49,6 +50,14 @@ pub fn read(source: Tree) -> Document fails InvalidSchema {
 
   definitions = reader.definitions().map(body => with_ranges(body))
   Document.new(with_ranges(root), definitions, unique_names(reader.pointers.map(name_of)))
+}
+
+// A title or a description that isn't a string is dropped.
+pub fn read_heading(source: Tree) -> Heading {
+  Heading {
+    title: source.get("title")?.as_text(),
+    description: source.get("description")?.as_text(),
+  }
 }
 
 fn Reader.definitions(edit self) -> List<Constraint> {

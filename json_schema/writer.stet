@@ -4,6 +4,7 @@ import json
 
 import ../model/constraint { Constraint }
 import ../model/document { Document }
+import ../model/heading { Heading }
 import ../model/rule { Rule }
 import ./arrange
 import ./layout { Group, Layout, Named, Object }
@@ -11,9 +12,11 @@ import ./layout { Group, Layout, Named, Object }
 // `names` are those of the definitions.
 data Style { names: [Text], may_write_true: Bool = true }
 
-pub fn write(document: Document, may_write_true: Bool) -> Text {
+pub fn write(document: Document, heading: Heading, may_write_true: Bool) -> Text {
   style = Style { names: document.names, may_write_true }
-  outline = arrange.outline(document)
+  outline = arrange.outline(document, heading)
+  :object(root) = outline.root else return schema(outline.root, style)
+
   var definitions = List<Text>()
   for index, written in outline.definitions {
     if written is some(body) {
@@ -21,11 +24,11 @@ pub fn write(document: Document, may_write_true: Bool) -> Text {
     }
   }
 
-  if outline.root is :object(root) and not definitions.is_empty() {
-    object(keywords(root, style) + [member("$defs", object(definitions))])
-  } else {
-    schema(outline.root, style)
-  }
+  var written = optional_text("title", outline.heading.title)
+    + optional_text("description", outline.heading.description)
+    + keywords(root, style)
+  if not definitions.is_empty() { written.push(member("$defs", object(definitions))) }
+  object(written)
 }
 
 // Writes one constraint, given the names of its document's definitions.
@@ -67,6 +70,10 @@ fn members(group: Group, style: Style) -> List<Text> {
 
 fn optional(keyword: Str, layout: Layout?, style: Style) -> List<Text> {
   if layout is some(given) { [member(keyword, schema(given, style))] } else { [] }
+}
+
+fn optional_text(keyword: Str, text: Text?) -> List<Text> {
+  if text is some(given) { [member(keyword, json.quote(given))] } else { [] }
 }
 
 fn list(keyword: Str, parts: [Layout], style: Style) -> List<Text> {

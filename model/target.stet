@@ -31,6 +31,7 @@ pub type Feature =
   | recursion        // a $ref that leads back to itself
   | conjunctions     // allOf, and keywords beside a $ref
   | boolean_schemas  // true and false, as schemas
+  | titles           // title and description, at the root
 
 pub data Target {
   features: List<Feature>,
