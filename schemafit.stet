@@ -109,7 +109,7 @@ pub fn Schema.translate(self, target: Target) -> Translation {
   }
 
   heading = if target.features.has(:titles) { @heading } else { Heading {} }
-  outcome = translation.translate(@document, target)
+  outcome = translation.translate(@document, target, not heading.is_empty())
   Translation {
     target: Schema {
       document: outcome.target,

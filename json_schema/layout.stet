@@ -256,7 +256,7 @@ pub fn Layout.with_room_for_heading(take self) -> Layout? {
   match self {
     :boolean(false) => none
     :boolean(true) => :object(Object { groups: [] })
-    :object(_) if @is_reference() => none
+    :object(_) if @is_reference() => :object(Object { groups: [:all_of([self])] })
     :object(_) => self
   }
 }

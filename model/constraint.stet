@@ -42,6 +42,11 @@ pub fn Constraint.is_anything(self) -> Bool { self is :all_of(parts) and parts.i
 
 pub fn Constraint.is_nothing(self) -> Bool { self is :any_of(parts) and parts.is_empty() }
 
+// Returns the definition that this refers to, if it's nothing but that reference.
+pub fn Constraint.lone_reference(self) -> Size? {
+  if self is :reference(index) | :all_of([:reference(index)]) { index } else { none }
+}
+
 // Returns the constraints that this one is made of.
 pub fn Constraint.parts(self) -> List<read Constraint> {
   var parts = List<read Constraint>()

@@ -72,3 +72,70 @@ test "a target schema that's translated again has the heading that it was given"
   expect schema.translate(Target { features: [:types] }).target.translate(full).target.json()
     == `{"type":"string"}`
 }
+
+const no_conjunctions = Target.without([:conjunctions])
+
+test "a heading isn't put beside a reference" {
+  source = `{"title":"Code","$ref":"#/$defs/a","$defs":{"a":{"title":"A","minLength":1}}}`
+  expect exactly(source, full)
+    == `{"title":"Code","allOf":[{"$ref":"#/$defs/a"}],"$defs":{"a":{"minLength":1}}}`
+  expect exactly(source, no_conjunctions) == `{"title":"Code","minLength":1}`
+  expect exactly(source, Target.without([:conjunctions, :titles]))
+    == `{"$ref":"#/$defs/a","$defs":{"a":{"minLength":1}}}`
+}
+
+test "a reference at the root stays if there's no heading to make room for" {
+  source = `{"$ref":"#/$defs/a","$defs":{"a":{"minLength":1}}}`
+  expect exactly(source, no_conjunctions) == source
+}
+
+test "draft 7 keeps a title that's beside the root's reference" {
+  source = `{"$schema":"http://json-schema.org/draft-07/schema#","$ref":"#/definitions/a","title":"Code","definitions":{"a":{"minLength":1}}}`
+  expect exactly(source, no_conjunctions) == `{"title":"Code","minLength":1}`
+}
+
+test "a chain of references at the root is followed to its end" {
+  source =
+    `{"title":"T","$ref":"#/$defs/a","$defs":{"a":{"$ref":"#/$defs/b"},"b":END,"c":{"minimum":1}}}`
+  (end, written) = each(
+    (
+      `{"items":{"$ref":"#/$defs/c"}}`,
+      `{"title":"T","items":{"$ref":"#/$defs/c"},"$defs":{"c":{"minimum":1}}}`,
+    ),
+    ("true", `{"title":"T"}`),
+    ("false", "false"),
+  )
+  expect exactly(source.replace("END", end), no_conjunctions) == written
+}
+
+test "a root that refers to itself has its heading once, whatever the limits" {
+  target = each(no_conjunctions, Target {
+    ..no_conjunctions,
+    max_unrolling: 0,
+    max_growth: 0,
+    max_nesting: 0,
+  })
+
+  expect exactly(`{"title":"Tree","items":{"$ref":"#"}}`, target)
+    == `{"title":"Tree","items":{"$ref":"#/$defs/root"},"$defs":{"root":{"items":{"$ref":"#/$defs/root"}}}}`
+}
+
+test "the notes on a definition that's written out at the root start from the root" {
+  target = Target.without([:conjunctions, :patterns])
+  (kept, _, notes) = translated(
+    `{"title":"Code","$ref":"#/$defs/a","$defs":{"a":{"type":"string","pattern":"x"}}}`,
+    target,
+  )
+  expect kept == `{"title":"Code","type":"string"}`
+  expect notes == [`$: {"pattern":"x"} needs patterns`]
+  expect translated(`{"title":"Tree","pattern":"x","items":{"$ref":"#"}}`, target).2
+    == [`$: {"pattern":"x"} needs patterns`, `$ in root: {"pattern":"x"} needs patterns`]
+}
+
+test "a root whose substitute is only a reference has room for its heading too" {
+  source = `{"title":"T","not":{"not":{"$ref":"#/$defs/a"}},"$defs":{"a":{"type":"string"}}}`
+  expect exactly(source, Target { features: [:types, :references] })
+    == `{"$ref":"#/$defs/a","$defs":{"a":{"type":"string"}}}`
+  expect exactly(source, Target { features: [:types, :references, :titles] })
+    == `{"title":"T","type":"string"}`
+}

@@ -163,6 +163,17 @@ fn exact_definitions(splits: [Split]) -> List<Bool> {
   }
 }
 
+// While the kept half is only a reference, puts that definition's kept half in its place, and takes
+// on its losses. At most one definition is copied, so no limit is asked.
+pub fn without_lone_reference(root: Split, splits: [Split]) -> Split {
+  var split = root
+
+  // allow(may-not-terminate): a definition that's only a reference leads to an earlier one.
+  while split.kept.lone_reference() is some(index) { split = split.then(splits[index]) }
+
+  split
+}
+
 // Returns all that the residual has to check for a split.
 pub fn residual_of(split: Split, is_exact: [Bool]) -> Constraint {
   claim every full: Context, value: Value {

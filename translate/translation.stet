@@ -6,6 +6,7 @@ import ../model/target { Target }
 import ../model/value { Value }
 import ./definitions {
   fit_definitions, gap_is_exact, has_leftovers, more_change_nothing, reference_limit, residual_of,
+  without_lone_reference,
 }
 import ./fit { Budget, Fitter, definitions_with_lost_ranges }
 import ./notes { Note, explains, gap_is_noted, notes_on }
@@ -16,7 +17,8 @@ const scanned_per_listed = 100
 
 pub data Outcome { target: Document, residual: Document, notes: List<Note> }
 
-pub fn translate(document: Document, target: Target) -> Outcome {
+// `has_heading` says whether the target schema will be written with a title or a description.
+pub fn translate(document: Document, target: Target, has_heading: Bool) -> Outcome {
   claim result.target.suits(target)
   claim every value: Value, matcher: Matcher {
     document.passes(value, matcher)
@@ -52,7 +54,11 @@ pub fn translate(document: Document, target: Target) -> Outcome {
 
   root = fitter.fit_body(document.root, edit budget)
 
-  weaker = Document.new(root.kept, fitted.splits.map(split => split.kept), document.names)
+  // Without conjunctions, a heading can't stand beside a `$ref`, or above an `allOf` of one.
+  needs_room = has_heading and not target.features.has(:conjunctions)
+  top = if needs_room { without_lone_reference(root, fitted.splits) } else { root }
+
+  weaker = Document.new(top.kept, fitted.splits.map(split => split.kept), document.names)
   residual = Document.new(
     residual_of(root, fitted.is_exact),
     document.definitions + fitted.splits.map(split => residual_of(split, fitted.is_exact)),
@@ -72,7 +78,7 @@ pub fn translate(document: Document, target: Target) -> Outcome {
   }
 
   is_used = weaker.used_definitions()
-  notes = notes_on(root, fitted.splits, is_used, document.names)
+  notes = notes_on(top, fitted.splits, is_used, document.names)
   prove every value: Value, matcher: Matcher {
     if weaker.passes(value, matcher) and not document.passes(value, matcher) {
       explains(notes, document, weaker, matcher, value)
@@ -80,7 +86,7 @@ pub fn translate(document: Document, target: Target) -> Outcome {
   } by {
     own = Context { definitions: document.definitions, matcher }
     weak = Context { definitions: weaker.definitions, matcher }
-    gap_is_noted(notes, document.names, weak, own, fitted, is_used, root.kept, value)
+    gap_is_noted(notes, document.names, weak, own, fitted, is_used, top.kept, value)
   }
 
   Outcome { target: weaker, residual, notes }
