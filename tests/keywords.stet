@@ -58,6 +58,7 @@ fn feature_of(keyword: Str) -> Feature {
     "not" => :negation
     "if" | "then" | "else" => :conditionals
     "$ref" | "$defs" => :references
+    "title" | "description" => :titles
     else => panic("no feature has the keyword {keyword}")
   }
 }

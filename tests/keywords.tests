@@ -6,6 +6,7 @@ test "the features are read from the keywords, and not from names or values" {
   (written, features) = each<(Str, List<Feature>)>(
     (`{"allOf":[true,false]}`, [:conjunctions, :boolean_schemas]),
     ("true", [:boolean_schemas]),
+    (`{"title":"a","description":"b"}`, [:titles]),
     (`{"additionalProperties":true}`, [:additional_properties, :boolean_schemas]),
     (`{"additionalProperties":false,"enum":[true]}`, [:additional_properties, :enums]),
     (`{"properties":{"not":{"enum":[{"oneOf":1}]}}}`, [:properties, :enums]),

@@ -20,10 +20,10 @@ test "the written schemas keep the rules" (seed: Int) {
 }
 
 // The rules alone would allow a translation that left everything over.
-test "a target that has every feature gets the schema as it is" (seed: Int) {
+test "a target that has every feature but titles gets the schema as it is" (seed: Int) {
   var sampler = Sampler(seed)
   original = Schema.parse(sampler.schema())
-  translation = original.translate(Target.without([]))
+  translation = original.translate(Target.without([:titles]))
   expect translation.is_exact() and translation.target.json() == original.json()
 }
 

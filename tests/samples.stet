@@ -185,6 +185,12 @@ pub fn Sampler.schema(edit self, part_count: Size = 1) -> Text {
 
   var members = folders.map((folder, bodies) => "{json.quote(folder)}:{object(bodies)}")
   members.push(`"allOf":` + array(List.filled_by(part_count, _ => @part(3, definition_count))))
+  for keyword in ["description", "title"] {
+    if @rng.chance(0.3) {
+      members.push("{json.quote(keyword)}:{@pick(@words.strings + ["5"])}")
+    }
+  }
+
   if @is_draft_7 {
     members.push(`"$schema":"http://json-schema.org/draft-07/schema#"`)
   }

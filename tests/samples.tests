@@ -5,6 +5,8 @@ test "the samples have the awkward cases" {
     "dependentRequired",
     "dependentSchemas",
     "draft-07",
+    `"title":""`,
+    `"description":5`,
     `"int8"`,
     `"uint64"`,
     `"$ref":"#"`,

@@ -1,6 +1,10 @@
+import json { Tree }
 import schemafit { Schema, Target }
 
 import ./helpers { exactly, translated }
+import ./keywords { subschemas }
+import ./plain { Plain, members, tree_of }
+import ./samples { Sampler }
 
 const full = Target.without([])
 const typed = Target { features: [:types, :titles] }
@@ -138,4 +142,58 @@ test "a root whose substitute is only a reference has room for its heading too" 
     == `{"$ref":"#/$defs/a","$defs":{"a":{"type":"string"}}}`
   expect exactly(source, Target { features: [:types, :references, :titles] })
     == `{"title":"T","type":"string"}`
+}
+
+fn without_heading(source: Text) -> Text {
+  var root = tree_of(source)
+  for keyword in ["title", "description"] { _ = root.remove(keyword) }
+  root.json()
+}
+
+// Returns the members that the target schema has to begin with.
+fn heading_of(source: Text) -> List<(Text, Tree)> {
+  given = members(tree_of(source)).filter(((_, argument)) => argument is :text(_))
+  given.filter(member => member.0 == "title") + given.filter(member => member.0 == "description")
+}
+
+fn with_titles(target: Target) -> Target {
+  Target { ..target, features: target.features + [:titles] }
+}
+
+test "titles and a heading each change nothing without the other" (seed: Int) {
+  var sampler = Sampler(seed)
+  source = sampler.schema()
+  bare = without_heading(source)
+  sampled = sampler.target()
+  lacking = Target { ..sampled, features: sampled.features.filter(feature => feature != :titles) }
+  expected = translated(bare, lacking)
+  expect translated(source, lacking) == expected
+  expect translated(bare, with_titles(lacking)) == expected
+  expect Schema.parse(source).json() == Schema.parse(bare).json()
+}
+
+test "a heading comes first, is written once, and changes no verdict" (seed: Int) {
+  var sampler = Sampler(seed)
+  source = sampler.schema()
+  heading = heading_of(source)
+  for _ in 0..5 {
+    target = with_titles(sampler.target())
+    (kept, residual, _) = translated(source, target)
+    (bare_kept, bare_residual, _) = translated(without_heading(source), target)
+    expect residual == bare_residual
+
+    written = Plain.of(kept)
+    if kept != "false" {
+      expect members(written.root).first_items(heading.size) == heading
+      expect subschemas(written.root)
+          .sum(fields => fields.names.count(name => name is "title" | "description"))
+        == heading.size
+    }
+
+    bare = Plain.of(bare_kept)
+    for _ in 0..10 {
+      value = sampler.value()
+      expect written.accepts(value) == bare.accepts(value)
+    }
+  }
 }

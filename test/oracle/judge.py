@@ -37,6 +37,7 @@ KEYWORDS = {
     "negation": "not",
     "conditionals": "if then else",
     "references": "$ref $defs",
+    "titles": "title description",
 }
 FEATURE_OF = {word: feature for feature, words in KEYWORDS.items() for word in words.split()}
 
