@@ -97,6 +97,13 @@ fn linked_cases() -> List<Case> {
       bad: [`"b"`, `["b"]`],
     },
     Case {
+      name: "aliases with a heading",
+      source: `{"title":"TEXT","description":"TEXT",`.replace("TEXT", "a".repeat(1_000_000))
+        + linked(5000, `{"$ref":"#/$defs/NEXT"}`).trim_prefix("\{"),
+      good: [`"a"`, `["a"]`],
+      bad: [`"b"`, `["b"]`],
+    },
+    Case {
       name: "negations",
       source: linked(300, `{"not":{"$ref":"#/$defs/NEXT"}}`),
       good: [`"a"`, `["a"]`],
