@@ -46,6 +46,8 @@ fn Schema.written_heading(self) -> Heading {
 // Reads a JSON Schema, of draft 2020-12 or draft 7.
 pub fn Schema.parse(source: Str, max_depth: Int = default_max_depth) -> Schema
     fails json.Error | InvalidSchema {
+  claim if succeeds { result.written_heading().is_empty() }
+
   tree = json.parse_with(source, json.Options { max_depth }).tree()
 
   // The parser would read it as U+FFFD, which would change a pattern or a value without a word.
@@ -77,6 +79,11 @@ pub fn Schema.translate(self, target: Target) -> Translation {
   }
 
   claim result.target.may_write_true == target.features.has(:boolean_schemas)
+
+  // It has the schema's own heading if the target has titles, and the residual never has one.
+  claim result.target.written_heading()
+    == if target.features.has(:titles) { @heading } else { Heading {} }
+  claim result.residual.written_heading().is_empty()
 
   // It accepts everything that the original does.
   claim every json_value: Value, matcher: Matcher {

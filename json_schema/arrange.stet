@@ -98,14 +98,30 @@ proof fn reference_needs_feature(target: Target, limit: Int, constraint: Constra
 
 // Definitions that the root doesn't lead to are left out.
 pub fn outline(document: Document, heading: Heading) -> Outline {
-  claim stands_for(result.root, document.root)
-    and result.definitions.size == document.definitions.size
+  // A heading changes no verdict, and only false goes without it.
+  claim every context: Context, value: Value {
+    accepts(context, result.root, value) == holds(context, document.root, value)
+  }
+
+  claim if result.root is :object(_) {
+    result.heading == heading
+  } else {
+    result.heading.is_empty() and (heading.is_empty() or result.root is :boolean(false))
+  }
+
+  claim every target: Target, limit: Size {
+    if suits(target, limit, document.root) and document.can_have(heading, target) {
+      uses_only(target, limit, result.root)
+    }
+  }
+
+  claim result.definitions.size == document.definitions.size
   claim every index, written in result.definitions {
     if written is some(body) { stands_for(body, document.definitions[index]) }
   }
 
   claim every target: Target {
-    if document.suits(target) { result.suits(target) }
+    if document.suits(target) and document.can_have(heading, target) { result.suits(target) }
   }
 
   prove every target: Target, index: Int {
@@ -138,6 +154,11 @@ pub fn outline(document: Document, heading: Heading) -> Outline {
 pub fn lay_out(constraint: Constraint) -> Layout {
   claim stands_for(result, constraint)
   claim if constraint.is_nothing() { result is :boolean(false) }
+  claim every target: Target {
+    if result.is_reference() and is_writable(target, constraint) {
+      target.features.has(:conjunctions) or constraint.lone_reference() is not none
+    }
+  }
 
   if constraint.is_anything() { return :boolean(true) }
 

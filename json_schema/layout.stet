@@ -42,8 +42,12 @@ pub data Named { names: List<Text>, schemas: List<Layout> } where names.size == 
 pub data Outline { heading: Heading, root: Layout, definitions: List<Layout?> }
 
 // The target has every keyword that's written, `$defs` too. If it lacks recursion, each definition
-// refers only to earlier ones.
+// refers only to earlier ones. A heading needs `titles`, and isn't beside a `$ref`.
 pub spec fn Outline.suits(self, target: Target) -> Bool {
+  if not @heading.is_empty() and (not target.features.has(:titles) or @root.is_reference()) {
+    return false
+  }
+
   count = @definitions.size
   uses_only(target, count, @root) and every index, written in @definitions {
     if written is some(body) {
@@ -210,6 +214,8 @@ pub fn Object.new(take groups: List<Group>) -> Object {
     }
   }
 
+  claim if result.groups is [:reference(_)] { (old groups) is [:reference(_)] }
+
   is_crowded = groups.size > 1
   var shared = List<Group>(), families = Set<Text>(), apart = List<Layout>()
   for at, group in take groups {
@@ -252,7 +258,22 @@ pub fn Layout.is_reference(self) -> Bool {
 }
 
 // Returns a layout that accepts the same and can have a heading, if there is one.
-pub fn Layout.with_room_for_heading(take self) -> Layout? {
+pub fn Layout.with_room_for_heading(self) -> Layout? {
+  claim (result is none) == (self is :boolean(false))
+  claim if result is some(roomy) {
+    roomy is :object(_)
+      and not roomy.is_reference()
+      and (every context: Context, value: Value {
+        accepts(context, roomy, value) == accepts(context, self, value)
+      })
+      and every target: Target, limit: Size {
+        if uses_only(target, limit, self)
+            and (target.features.has(:conjunctions) or not @is_reference()) {
+          uses_only(target, limit, roomy)
+        }
+      }
+  }
+
   match self {
     :boolean(false) => none
     :boolean(true) => :object(Object { groups: [] })

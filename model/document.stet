@@ -5,6 +5,7 @@ import graph
 import ./constraint {
   Constraint, TextCheck, has_text_check, height, rank, refers_to, refers_within,
 }
+import ./heading { Heading }
 import ./meaning { Context, Matcher, found_at, holds, is_ordered }
 import ./shape { is_writable }
 import ./target { Target, is_supported }
@@ -47,6 +48,13 @@ pub spec fn Document.suits(self, target: Target) -> Bool {
       is_supported(target, if target.features.has(:recursion) { count } else { index }, body)
         and is_writable(target, body)
     }
+}
+
+// The target can take this heading on the root. Over a lone reference, that takes an `allOf`.
+pub spec fn Document.can_have(self, heading: Heading, target: Target) -> Bool {
+  heading.is_empty()
+    or (target.features.has(:titles)
+      and (target.features.has(:conjunctions) or @root.lone_reference() is none))
 }
 
 // Whoever calls this has put the definitions in order, so a flaw here is a bug of ours.

@@ -132,6 +132,33 @@ pub spec fn is_supported(target: Target, reference_limit: Int, constraint: Const
   }
 }
 
+// What may refer to fewer definitions may refer to more.
+pub proof fn higher_limit_is_supported(
+  target: Target,
+  low: Int,
+  high: Int,
+  constraint: Constraint,
+) {
+  claim if is_supported(target, low, constraint) and low <= high {
+    is_supported(target, high, constraint)
+  }
+
+  match constraint {
+    :rule(_) | :text(_) | :reference(_) => {}
+    :inside(_, inner) | :negation(inner) => higher_limit_is_supported(target, low, high, inner)
+    :all_of(parts) | :any_of(parts) | :one_of(parts) => if parts.first_where(
+      part => not is_supported(target, high, part)
+    ) is some(part) {
+      higher_limit_is_supported(target, low, high, part)
+    }
+    :conditional(test, yes, no) => {
+      higher_limit_is_supported(target, low, high, test)
+      higher_limit_is_supported(target, low, high, yes)
+      higher_limit_is_supported(target, low, high, no)
+    }
+  }
+}
+
 pub fn supports(target: Target, reference_limit: Size, constraint: Constraint) -> Bool {
   claim result == is_supported(target, reference_limit, constraint)
 

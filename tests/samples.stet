@@ -185,10 +185,9 @@ pub fn Sampler.schema(edit self, part_count: Size = 1) -> Text {
 
   var members = folders.map((folder, bodies) => "{json.quote(folder)}:{object(bodies)}")
   members.push(`"allOf":` + array(List.filled_by(part_count, _ => @part(3, definition_count))))
+  texts = @words.strings + ["5"]
   for keyword in ["description", "title"] {
-    if @rng.chance(0.3) {
-      members.push("{json.quote(keyword)}:{@pick(@words.strings + ["5"])}")
-    }
+    if @rng.chance(0.3) { members.push("{json.quote(keyword)}:{@pick(texts)}") }
   }
 
   if @is_draft_7 {

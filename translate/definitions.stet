@@ -14,7 +14,7 @@ import ../model/target { Target, is_supported }
 import ../model/value { Value, weight }
 import ./fit { Budget, Fitter }
 import ./reasoner { Reasoner }
-import ./split { Loss, Split, divides, reports }
+import ./split { Loss, Split, divides, is_sound, reports }
 
 // A definition is exact if its own split is, and so is every definition that it leads to.
 pub data Fitted { splits: List<Split>, is_exact: List<Bool> }
@@ -165,13 +165,57 @@ fn exact_definitions(splits: [Split]) -> List<Bool> {
 
 // While the kept half is only a reference, puts that definition's kept half in its place, and takes
 // on its losses. At most one definition is copied, so no limit is asked.
-pub fn without_lone_reference(root: Split, splits: [Split]) -> Split {
+pub fn without_lone_reference(take root: Split, splits: [Split]) -> Split {
+  claim result.kept.lone_reference() is none
+  claim result.kept == (old root).kept or any each in splits { result.kept == each.kept }
+
+  // The target schema accepts what it did.
+  claim every weak: Context, value: Value {
+    if has_kept_halves(weak, splits) {
+      holds(weak, result.kept, value) == holds(weak, (old root).kept, value)
+    }
+  }
+
+  // The losses still account for what it lets through.
+  claim every own: Context, whole: Constraint, value: Value {
+    if is_sound(old root, whole, own, value) and are_sound(splits, own, value) {
+      is_sound(result, whole, own, value)
+    }
+  }
+
   var split = root
 
   // allow(may-not-terminate): a definition that's only a reference leads to an earlier one.
-  while split.kept.lone_reference() is some(index) { split = split.then(splits[index]) }
+  while split.kept.lone_reference() is some(index) {
+    invariant split.kept == (old root).kept or any each in splits { split.kept == each.kept }
+    invariant every weak: Context, value: Value {
+      if has_kept_halves(weak, splits) {
+        holds(weak, split.kept, value) == holds(weak, (old root).kept, value)
+      }
+    }
+
+    invariant every own: Context, whole: Constraint, value: Value {
+      if is_sound(old root, whole, own, value) and are_sound(splits, own, value) {
+        is_sound(split, whole, own, value)
+      }
+    }
+
+    split = split.then(splits[index])
+  }
 
   split
+}
+
+pub spec fn has_kept_halves(weak: Context, splits: [Split]) -> Bool {
+  weak.definitions.size == splits.size
+    and is_ordered(weak.definitions)
+    and every index, split in splits { weak.definitions[index] == split.kept }
+}
+
+pub spec fn are_sound(splits: [Split], own: Context, value: Value) -> Bool {
+  own.definitions.size == splits.size
+    and is_ordered(own.definitions)
+    and every index, split in splits { is_sound(split, own.definitions[index], own, value) }
 }
 
 // Returns all that the residual has to check for a split.

@@ -1,8 +1,8 @@
 // Fits a whole document to a target.
 
 import ../model/document { Document, unique_names }
-import ../model/meaning { Context, Matcher, extends }
-import ../model/target { Target }
+import ../model/meaning { Context, Matcher, extends, holds }
+import ../model/target { Target, higher_limit_is_supported, is_supported }
 import ../model/value { Value }
 import ./definitions {
   fit_definitions, gap_is_exact, has_leftovers, more_change_nothing, reference_limit, residual_of,
@@ -20,6 +20,10 @@ pub data Outcome { target: Document, residual: Document, notes: List<Note> }
 // `has_heading` says whether the target schema will be written with a title or a description.
 pub fn translate(document: Document, target: Target, has_heading: Bool) -> Outcome {
   claim result.target.suits(target)
+  claim if has_heading and not target.features.has(:conjunctions) {
+    result.target.root.lone_reference() is none
+  }
+
   claim every value: Value, matcher: Matcher {
     document.passes(value, matcher)
       == (result.target.passes(value, matcher) and result.residual.passes(value, matcher))
@@ -53,17 +57,24 @@ pub fn translate(document: Document, target: Target, has_heading: Bool) -> Outco
   }
 
   root = fitter.fit_body(document.root, edit budget)
-
-  // Without conjunctions, a heading can't stand beside a `$ref`, or above an `allOf` of one.
-  needs_room = has_heading and not target.features.has(:conjunctions)
-  top = if needs_room { without_lone_reference(root, fitted.splits) } else { root }
-
-  weaker = Document.new(top.kept, fitted.splits.map(split => split.kept), document.names)
   residual = Document.new(
     residual_of(root, fitted.is_exact),
     document.definitions + fitted.splits.map(split => residual_of(split, fitted.is_exact)),
     unique_names(document.names + document.names.map(name => "{name}_leftover")),
   )
+
+  // Without conjunctions, a heading can't stand beside a `$ref`, or above an `allOf` of one.
+  spec before = root
+  needs_room = has_heading and not target.features.has(:conjunctions)
+  top = if needs_room { without_lone_reference(root, fitted.splits) } else { root }
+
+  prove is_supported(target, count, top.kept) by {
+    prove every index, split in fitted.splits { is_supported(target, count, split.kept) } by {
+      higher_limit_is_supported(target, index, count, split.kept)
+    }
+  }
+
+  weaker = Document.new(top.kept, fitted.splits.map(split => split.kept), document.names)
   prove every value: Value, matcher: Matcher {
     document.passes(value, matcher)
       == (weaker.passes(value, matcher) and residual.passes(value, matcher))
@@ -74,7 +85,8 @@ pub fn translate(document: Document, target: Target, has_heading: Bool) -> Outco
 
     // The root means the same in the residual's context, where its halves then divide it.
     more_change_nothing(own, full, document.root, value)
-    gap_is_exact(weak, full, fitted.splits, fitted.is_exact, root.kept, value)
+    gap_is_exact(weak, full, fitted.splits, fitted.is_exact, before.kept, value)
+    prove holds(weak, top.kept, value) == holds(weak, before.kept, value)
   }
 
   is_used = weaker.used_definitions()
