@@ -39,14 +39,14 @@ Give the first schema to the target, and run the second wherever you have a full
 |-|-|
 | `Schema.parse(text)` | Reads draft 2020-12 or draft 7, or fails and says where. JSON may be 1,000 levels deep, unless you pass a `max_depth`. |
 | `schema.translate(target)` | Returns the `target` schema, the `residual` schema and the `notes`. It doesn't fail. |
-| `schema.json()` | Writes a schema in draft 2020-12. |
+| `schema.json()` | Writes a schema in draft 2020-12. Only a target schema is written with a title or a description. |
 | `schema.validator().accepts(text)` | Checks a JSON value. It fails if the schema has a pattern or a format. |
 | `schema.validator_with(matches).accepts(text)` | The same, with your own function to judge patterns and formats. The package has no regular expressions. |
 
 A note has the `path` to the weakened values, the `definition` that the path starts from if it isn't the root, the `check` that was weakened, and its `cause`. In a path, `.*("PATTERN")` is the properties that match a pattern, which is quoted as a JSON string. A bare `.*` is those that an `additionalProperties` applies to. A `$ref` in a check is to the definition in `schema.json()`.
 
 ## Describing a target
-Write `Target { features: [...] }`, or `Target.without([...])`. A target that's given as a list has only the features that it lists, and that includes `conjunctions` and `boolean_schemas`.
+Write `Target { features: [...] }`, or `Target.without([...])`. A target that's given as a list has only the features that it lists, and that includes `conjunctions`, `boolean_schemas` and `titles`.
 
 | Feature | Keywords | Feature | Keywords |
 |-|-|-|-|
@@ -63,9 +63,9 @@ Write `Target { features: [...] }`, or `Target.without([...])`. A target that's 
 | `tuples` | `prefixItems` | `references` | `$ref`, `$defs` |
 | `item_counts` | `minItems`, `maxItems` | `recursion` | a `$ref` that leads back to itself |
 | `unique_items` | `uniqueItems` | `conjunctions` | `allOf`, and any keyword beside a `$ref` but the root's `$defs` |
-| | | `boolean_schemas` | `true` and `false` as schemas, apart from `"additionalProperties":false` |
+| `titles` | `title` and `description`, at the root | `boolean_schemas` | `true` and `false` as schemas, apart from `"additionalProperties":false` |
 
-`const`, `contains`, `dependentRequired` and `dependentSchemas` are read too, and rewritten with these. Annotations such as `title`, and keywords that begin with `x-`, are dropped. Any other keyword is refused, and so is a `$ref` to another document.
+`const`, `contains`, `dependentRequired` and `dependentSchemas` are read too, and rewritten with these. These annotations are dropped: `default`, `examples`, `deprecated`, `readOnly`, `writeOnly`, `contentEncoding`, `contentMediaType`, `$comment`, keywords that begin with `x-`, and any `title` or `description` below the root, even in an `allOf` or a definition. Any other keyword is refused, and so is a `$ref` to another document.
 
 The formats `int8`, `int16`, `int32`, `int64`, `uint8`, `uint16`, `uint32` and `uint64` apply to numbers too. A number must be whole, and within that type's range. That's checked, translated and noted like any other range, so your matcher isn't asked about it, and a target that has `formats` isn't trusted with it. **Every other format, such as `double`, is about strings alone, and lets any number pass.**
 
@@ -77,6 +77,12 @@ A Target also has four limits. Reaching one loosens the schema, and leaves a not
 | `max_unrolling` | 3 | the recursive definitions that are written out inside one another, whether or not they're the same one |
 | `max_growth` | 100,000 | roughly, the constraints in all the substitutes together |
 | `max_nesting` | 1,000 | how many constraints deep a definition is written out |
+
+### Titles
+A target that has `titles` gets the `title` and the `description` from the root of your schema, in that order, at the start of the target schema. Their text is unchanged, even if it's empty, and one that isn't a string is dropped. They check nothing, so a target that lacks `titles` gets no note about them, and they're never in the residual or in a note's check.
+- A target schema that would be `true` or `{}` has just these. One that would be `false` stays `false`.
+- They're never put beside a `$ref`. If the target schema would be only a `$ref`, that goes in an `allOf`.
+- Without `conjunctions`, that `$ref`'s definition is written out at the root instead, and its notes start from there. That copies at most one definition and loosens nothing, so it's done whatever the limits. If the definition is `false`, so is the target schema.
 
 ## What it does without a feature
 | The schema has | An exact substitute | Otherwise the target gets |
@@ -127,7 +133,8 @@ These hold for every parsed schema, target and value, whenever the call returns.
 
 **Writing.** `json()` first chooses the keywords and the object that each is in, and then spells them out as text. The proofs cover the first step.
 - The keywords that are chosen for a target schema are all ones that the target has. Without `conjunctions` there's no `allOf` and nothing beside a `$ref`, and without `boolean_schemas` there's no `false` but an `additionalProperties`, whatever limit was reached.
-- Those for a schema's root, and for each definition that's written, accept just what that part of the schema does, if each `$ref` means the definition that it stands for. No object has a keyword twice, and no two definitions have one name.
+- The title and the description that were read are chosen for the target schema's root if the target has `titles`, unless that root is `false`. They're never chosen for another target, for a residual or for a parsed schema, and never beside a `$ref`.
+- The keywords for a schema's root, with or without a title, and for each definition that's written, accept just what that part of the schema does, if each `$ref` means the definition that it stands for. No object has a keyword twice, and no two definitions have one name.
 
 **Validating**
 - `accepts` fails only if its text can't be read as a value. Otherwise it gives the verdict of the schema that the validator was made from.
@@ -137,11 +144,12 @@ The proofs take as given what a schema accepts (model/meaning.stet, model/rule.s
 
 ## What's only tested
 - Reading JSON, including that an unknown keyword is refused. Spelling out keywords, values and a note's path, including `{}` for `true`, and that each written `$ref` finds its definition. The arithmetic of numbers, including the least common multiple that's written for several `multipleOf`s, which the proofs see as a list. The definitions that the proofs take as given. Random translations are judged from their JSON alone, by a plain validator and a list of keywords that share no code with the package. Python's jsonschema package judges 1,500 more, if it's installed.
+- Reading the root's title and description, and spelling them out first, with their text unchanged. That they leave the residual as it is, and that they and `titles` each change nothing without the other.
 - That an integer format has the right range, and that the range is put beside it as it's read. So it's only tested that a target that ignores these formats on numbers, with a residual's validator that doesn't, gives the original's verdict.
 - That substitutes are found, that constraints are merged and in what order, and that the residual is small. The proofs would allow leaving everything over.
 - That a note points at the check itself and has the right cause, and that an exact translation has none. The proofs would allow one note on the whole schema.
 - That the limits of a Target are kept.
-- That `translate` ends. Fifteen schemas with thousands of parts or hundreds of levels each have to be read, translated and written in 3 seconds of processor time, or 10 and 40 for the two slowest, and then judge some values rightly. A thousand random ones, most of them 40 levels deep, each have to be translated in 10 seconds, the deep ones with a small `max_growth`.
+- That `translate` ends. Sixteen schemas with thousands of parts or hundreds of levels each have to be read, translated and written in 3 seconds of processor time, or 10 and 40 for the two slowest, and then judge some values rightly. A thousand random ones, most of them 40 levels deep, each have to be translated in 10 seconds, the deep ones with a small `max_growth`.
 - That a choice of 20,000 constants, each with a title, becomes an `enum` in 2 seconds of processor time, and in 26 other forms in 6.
 - That merging is quick. 200 models that extend one base have to be exact in 2 seconds of processor time. Ten other large merges, such as one of 30 choices, have 10 seconds each.
 - That checks are quick. Schemas that apply a definition twice at each of 200 levels, of the value or of their definitions, each have to give a verdict in a second of processor time.
