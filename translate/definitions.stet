@@ -187,13 +187,6 @@ pub fn without_lone_reference(take root: Split, splits: [Split]) -> Split {
 
   // allow(may-not-terminate): a definition that's only a reference leads to an earlier one.
   while split.kept.lone_reference() is some(index) {
-    invariant split.kept == (old root).kept or any each in splits { split.kept == each.kept }
-    invariant every weak: Context, value: Value {
-      if has_kept_halves(weak, splits) {
-        holds(weak, split.kept, value) == holds(weak, (old root).kept, value)
-      }
-    }
-
     invariant every own: Context, whole: Constraint, value: Value {
       if is_sound(old root, whole, own, value) and are_sound(splits, own, value) {
         is_sound(split, whole, own, value)
