@@ -122,7 +122,14 @@ A choice of constants becomes an `enum` in time that grows roughly in step with 
 The time to check a value grows at worst roughly with the size of the schema times the size of the value. The stack that it takes depends only on the value's depth, so even a loop of 1,000 references can check a value that's 1,000 levels deep. If schemas come from strangers, use `tasks.isolated` with a limit.
 
 ## What's proved
-These hold for every parsed schema, target and value, whenever the call returns. Patterns and formats may accept any strings, as long as both validators agree on them. They're taken to let every other value pass, except that an integer format may reject a number that's outside its range. The rules for translating hold if the validators all do that, and also if none does.
+These hold for every schema, target and value, whenever the call returns.
+
+The proofs start once a schema or a value has been read, and stop before anything is spelled out as text. So it's only tested that your JSON is read as you meant it, and that the JSON and the notes that you get back say what was chosen. That includes the one `multipleOf` that's written for several.
+
+The proofs assume this of the validators that you use:
+- They agree on which strings meet each pattern and format.
+- A pattern or a format lets anything but a string pass, apart from the eight integer formats.
+- Either all of them apply the integer formats to numbers, or none does. A mix is only tested.
 
 **Translating**
 - The target schema uses only the target's features, and has no recursion unless the target does.
@@ -131,14 +138,15 @@ These hold for every parsed schema, target and value, whenever the call returns.
 - If a translation is called exact, its residual accepts everything, and its target schema accepts just what the original does.
 - If the target schema accepts a value that the original rejects, some note's path leads to a part of that value that fails the note's check. The path starts at the root, or where the target schema applies the note's definition.
 
-**Writing.** `json()` first chooses the keywords and the object that each is in, and then spells them out as text. The proofs cover the first step.
-- The keywords that are chosen for a target schema are all ones that the target has. Without `conjunctions` there's no `allOf` and nothing beside a `$ref`, and without `boolean_schemas` there's no `false` but an `additionalProperties`, whatever limit was reached.
-- The title and the description that were read are chosen for the target schema's root if the target has `titles`, unless that root is `false`. They're never chosen for another target, for a residual or for a parsed schema, and never beside a `$ref`.
-- The keywords for a schema's root, with or without a title, and for each definition that's written, accept just what that part of the schema does, if each `$ref` means the definition that it stands for. No object has a keyword twice, and no two definitions have one name.
+**Choosing the keywords that `json()` writes**
+- A target schema gets only keywords that the target has, whatever limit was reached. Without `conjunctions`, it has no `allOf`, and nothing beside a `$ref` but the root's `$defs`. Without `boolean_schemas`, its only `false` schema is `"additionalProperties":false`. Writing `{}` for `true` is only tested.
+- If the target has `titles`, the target schema gets your title and description at its root, unless it's `false`. No other schema gets them, and they're never beside a `$ref`.
+- The keywords accept just what the schema does, with or without a title. That each written `$ref` finds its definition is only tested.
+- No object has a keyword twice, and no two definitions have the same name.
 
 **Validating**
-- `accepts` fails only if its text can't be read as a value. Otherwise it gives the verdict of the schema that the validator was made from.
-- `validator()` only succeeds if the verdicts don't depend on what patterns and formats mean. It always succeeds if there are none, counting those in unused definitions. That it ignores the unused ones is only tested.
+- `accepts` gives the verdict of the schema that the validator was made from, and fails only if it can't read the value. Which texts it can read is only tested. It refuses some valid JSON, such as an object that repeats a name.
+- `validator()` never skips a pattern or a format: it fails if one could change a verdict. It succeeds if the schema has none. A residual also carries your schema's definitions, and it's only tested that a pattern or a format in one that it doesn't use is ignored.
 
 The proofs take as given what a schema accepts (model/meaning.stet, model/rule.stet and model/format.stet), what written keywords accept (json_schema/layout.stet), and which feature a keyword needs (model/target.stet and json_schema/layout.stet).
 
