@@ -1,5 +1,34 @@
 # Reviews
 
+## 2027-01-09, of b1a101e
+I found two bugs: one about time, and a small one about integer formats. I found no panic. The code is the same as in the review below, so that one's bug is still open.
+
+### What I tried
+I looked where that review didn't, through an optimized caller that isn't committed.
+- About 50 shapes, such as syntax trees, filter languages, inherited models, chains of `if`s and long enums. Most were tried at several sizes, and each for 10 to 14 targets. For the slowest I changed one thing at a time: a feature, a limit or the order of the properties.
+- 30,000 random chains of three translations, each of the last one's target or residual, judged by Python's jsonschema. They had clashing names for definitions, and no integer formats. None was wrong.
+- 60,000 random translations for a target that applies integer formats to numbers, with a residual's validator that doesn't. None was wrong.
+- By hand: integer formats translated twice, byte-order marks, odd exponents, nullable fields, tuples, and schemas and values 990 levels deep inside `tasks.isolated`.
+
+### Bugs
+**1. A recursive `oneOf` of a few kilobytes takes minutes, unless each branch's tag is its first property.**
+- **Input.** An expression with 50 operators, 7.9 KB: `{"oneOf":[B0,…,B49,{"type":"number"}]}`. Each Bn is `{"type":"object","properties":{"left":{"$ref":"#"},"right":{"$ref":"#"},"op":{"const":"on"}},"required":["left","right","op"],"additionalProperties":false}`, with its own number for the n in `"on"`. The target is `Target.without([:recursion])`, with the default limits.
+- **Right answer.** The same translation, within seconds. With `op` moved to the front of `properties` and `required`, the call takes 0.15 s, and gives the same target, residual and notes, apart from their order. With `anyOf` in place of `oneOf`, it takes 0.14 s.
+- **What it did.** It took 126 s, and 166 s on a second run. The time grows with about the fifth power of the branches: 1.5 s for 20, 13 s for 30, 47 s for 40, and **15 minutes for 70**, which is 11 KB and takes 0.17 s with `op` first.
+- **Alphabetical order is slow too.** 40 branches take 61 s with `left`, `op` and `right`, and 54 s with an array `args` before `op`.
+- **So is SPEC.md's own example,** a target that has ranges but no alternatives or recursion. For `Target.without([:alternatives, :exclusive_alternatives, :negation, :conditionals, :recursion])`, 50 branches take 245 s, and I stopped 60 after 400 s.
+- **README.md's warning doesn't cover this.** It speaks of "a minute unless `max_growth` is lowered". For the first target with `max_growth: 10_000`, 40 branches still take 45 s. With 1,000 they're quick, but the target schema is a seventh of the size, and checks less.
+
+**2. A target schema that's translated again is called exact, though only its integer format stands for the range.**
+- **Input.** `{"type":"integer","format":"uint8"}`, translated for `Target { features: [:types, :formats] }`. Then that translation's `target` is translated, without being written out, for `Target { features: [:types, :formats, :ranges] }`.
+- **Right answer.** `{"type":"integer","format":"uint8","minimum":0,"maximum":255}`, which is what the same schema gives if it's written out and parsed in between. README.md says that a target that has `formats` isn't trusted with the range. NOTES.md's rule 3 holds "whether or not my target applies integer formats to numbers".
+- **What it did.** It gave `{"type":"integer","format":"uint8"}`, exact, with the residual `true` and no notes. The schema that it was given rejects 300, by its own `validator_with`. But in a target that ignores the format, as Python's jsonschema does, 300 passes both of the new schemas. Someone who still runs the first translation's residual isn't hurt.
+
+### For the owner to decide
+1. **A property that has nothing left to check vanishes from an open object.** `{"type":"object","properties":{"id":{"type":"string"},"payload":{"description":"Any JSON"}},"required":["id","payload"]}`, for a target that lacks nothing, is exact, and has only `id` in `properties`. A nullable string, `{"type":["string","null"]}`, vanishes too for a target that has no type lists, choices or `not`, though that gets a note. The verdicts are right, but a form that's drawn from `properties` would have no field for a required value. Should it stay, as `{}`?
+2. **One recursive field can use up `max_growth`, and the plain fields after it then lose their checks.** Take an object with a `filter`, which refers to an `anyOf` of 12 operators like those above, and then an `address`, which refers to an object of two required strings. That's 2.4 KB. For a target with types, enums, properties, `required` and alternatives but no references, `filter` gets about 240 KB and `address` only `{"type":"object"}`, with a note about `max_growth`. If `address` comes first, it keeps its fields. Should plain definitions be written out before recursion is?
+3. **A `$ref` to a definition that has an `$id` is refused with the wrong reason.** `{"properties":{"b":{"$ref":"#/$defs/a"}},"$defs":{"a":{"$id":"a.json","type":"array"}}}` fails with `points to nothing in this schema`. NOTES.md says to refuse it, but the definition is there, and nothing mentions the `$id`.
+
 ## 2027-01-09, of fc37fcb
 I found one bug, which is about time. I found no wrong verdict and no panic.
 
