@@ -128,3 +128,28 @@ test "a range that's the only thing to keep numbers out isn't dropped" {
   target = Plain { ..Plain.of(translation.target.json()), knows_integer_formats: false }
   expect not (target.accepts("1000") and passes(translation.residual, "1000"))
 }
+
+const bare_uint8 = `{"type":"integer","format":"uint8"}`
+
+test "a target schema that's translated again has its format's range translated" {
+  no_ranges = Target { features: [:types, :formats] }
+  first = Schema.parse(bare_uint8).translate(no_ranges).target
+
+  with_ranges = first.translate(Target { features: [:types, :formats, :ranges] })
+  expect with_ranges.target.json()
+    == `{"type":"integer","format":"uint8","minimum":0,"maximum":255}`
+  expect with_ranges.is_exact()
+
+  again = first.translate(no_ranges)
+  expect again.target.json() == bare_uint8
+    and again.residual.json() == `{"minimum":0,"maximum":255}`
+  expect again.notes.map(note => "{note}")
+    == [`$: {"minimum":0} needs ranges`, `$: {"maximum":255} needs ranges`]
+}
+
+test "so does a residual schema" {
+  source = Schema.parse(`{"format":"uint8"}`)
+  residual = source.translate(Target.without([:formats])).residual
+  expect residual.json() == `{"format":"uint8"}`
+  expect residual.translate(Target.without([])).target.json() == source.json()
+}
