@@ -43,6 +43,11 @@ fn Schema.written_heading(self) -> Heading {
   if @may_write_heading { @heading } else { Heading {} }
 }
 
+// The verdict of the schema's own validator, which applies the integer formats to numbers.
+spec fn Schema.passes(self, json_value: Value, matcher: Matcher) -> Bool {
+  @document.passes(json_value, Matcher { matches: matcher.matches })
+}
+
 // Reads a JSON Schema, of draft 2020-12 or draft 7.
 pub fn Schema.parse(source: Str, max_depth: Int = default_max_depth) -> Schema
     fails json.Error | InvalidSchema {
@@ -85,14 +90,15 @@ pub fn Schema.translate(self, target: Target) -> Translation {
     == if target.features.has(:titles) { @heading } else { Heading {} }
   claim result.residual.written_heading().is_empty()
 
-  // It accepts everything that the original does.
+  // It accepts everything that the original does. Here and below, the original's integer formats
+  // apply to numbers, whether or not the validators of the two new schemas know that.
   claim every json_value: Value, matcher: Matcher {
-    if @document.passes(json_value, matcher) { result.target.document.passes(json_value, matcher) }
+    if @passes(json_value, matcher) { result.target.document.passes(json_value, matcher) }
   }
 
   // A value passes both schemas exactly when it passes the original.
   claim every json_value: Value, matcher: Matcher {
-    @document.passes(json_value, matcher)
+    @passes(json_value, matcher)
       == (result.target.document.passes(json_value, matcher)
         and result.residual.document.passes(json_value, matcher))
   }
@@ -102,7 +108,7 @@ pub fn Schema.translate(self, target: Target) -> Translation {
     if result.is_exact() {
       result.residual.document.passes(json_value, matcher)
         and result.target.document.passes(json_value, matcher)
-          == @document.passes(json_value, matcher)
+          == @passes(json_value, matcher)
     }
   }
 
@@ -110,7 +116,7 @@ pub fn Schema.translate(self, target: Target) -> Translation {
   // check.
   claim every json_value: Value, matcher: Matcher {
     if result.target.document.passes(json_value, matcher)
-        and not @document.passes(json_value, matcher) {
+        and not @passes(json_value, matcher) {
       explains(result.notes, @document, result.target.document, matcher, json_value)
     }
   }

@@ -56,3 +56,18 @@ test "the validator agrees with a plain one at the ends of each format" {
     }
   }
 }
+
+test "a schema that came from a translation keeps the rules in its turn" (seed: Int) {
+  var sampler = Sampler(seed)
+  first = Schema.parse(sampler.schema()).translate(sampler.target())
+  for schema in [first.target, first.residual] {
+    original = Plain.of(schema.json())
+    second = schema.translate(sampler.target())
+    lax_target = Plain { ..Plain.of(second.target.json()), knows_integer_formats: false }
+    residual = Plain.of(second.residual.json())
+    for _ in 0..50 {
+      value = sampler.value()
+      expect original.accepts(value) == (lax_target.accepts(value) and residual.accepts(value))
+    }
+  }
+}
