@@ -6,7 +6,7 @@
 ## Rules that must always hold
 1. My target validator is never given a feature that it doesn't support. Without `conjunctions`, that's an `allOf`, or a keyword beside a `$ref` other than the root's `$defs`. Without `boolean_schemas`, it's `true` or `false` as a schema, other than `"additionalProperties":false`. Without `titles`, it's a `title` or a `description`. That holds in the JSON as it's written, whatever limit was reached.
 2. The target schema never rejects a value that my schema accepts, however its constraints were merged.
-3. A value passes both the target and the residual schema exactly when it passes my schema, and also once those two are written out and read back. That holds whether or not my target applies integer formats to numbers.
+3. A value passes both the target and the residual schema exactly when it passes my schema, and also once those two are written out and read back. That holds whether or not my target applies integer formats to numbers, and also if my schema came from an earlier translation.
 4. If a translation is called exact, I have nothing left to check.
 5. Nothing is weakened silently: each weakened place has a note, and a keyword that the package doesn't understand is refused. So if the target schema accepts a bad value, some note leads to a part of it that fails the note's check.
 6. A validator gives the verdict of the schema that it was made from, and never skips a pattern or a format.
@@ -23,7 +23,7 @@
 - `format` is a constraint, and not just an annotation as in draft 2020-12. Like `pattern`, it lets anything but a string pass, unless it's one of the eight integer formats.
 - An integer format's range is added to the schema as it's read, so `json()` writes it too: as `minimum`, `maximum` and a `type` without fractions. A part is left out if a `type`, an `enum` or a bound beside the format or around it already covers that part, but a `$ref` isn't followed to find one.
 - A translation does follow a `$ref` between a string's `type` and its integer format, and leaves no range over. If the format is in a definition, that's written out at that place, unless it's recursive or a limit is reached.
-- A target that has `formats` keeps an integer format, for strings, and gets as much of the range as it can take. If that target schema is read again, its format asks for the whole range again.
+- A target that has `formats` keeps an integer format, for strings, and gets as much of the range as it can take. If a target or a residual schema is read or translated again, its format asks for the whole range again.
 - `validator()` fails on an integer format, as on any other, even if no string can get to it.
 - Numbers are exact decimals, so 0.07 is a multiple of 0.01, and 1.0 is an integer. One whose exponent doesn't fit in 32 bits, as given or with one digit before the point, is refused. So is a length or a count beyond 64 bits.
 - A string's length is its number of code points.

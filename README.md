@@ -129,12 +129,12 @@ The proofs start once a schema or a value has been read, and stop before anythin
 The proofs assume this of the validators that you use:
 - They agree on which strings meet each pattern and format.
 - A pattern or a format lets anything but a string pass, apart from the eight integer formats.
-- Either all of them apply the integer formats to numbers, or none does. A mix is only tested.
+- Either the target's and the residual's validators both apply the integer formats to numbers, or neither does. A mix is only tested. What the original accepts is always judged with those formats applied.
 
 **Translating**
 - The target schema uses only the target's features, and has no recursion unless the target does.
 - It accepts every value that the original accepts.
-- A value passes both the target and the residual schema exactly when it passes the original.
+- A value passes both the target and the residual schema exactly when it passes the original, even if that came from an earlier translation.
 - If a translation is called exact, its residual accepts everything, and its target schema accepts just what the original does.
 - If the target schema accepts a value that the original rejects, some note's path leads to a part of that value that fails the note's check. The path starts at the root, or where the target schema applies the note's definition.
 
@@ -153,7 +153,7 @@ The proofs take as given what a schema accepts (model/meaning.stet, model/rule.s
 ## What's only tested
 - Reading JSON, including that an unknown keyword is refused. Spelling out keywords, values and a note's path, including `{}` for `true`, and that each written `$ref` finds its definition. The arithmetic of numbers, including the least common multiple that's written for several `multipleOf`s, which the proofs see as a list. The definitions that the proofs take as given. Random translations are judged from their JSON alone, by a plain validator and a list of keywords that share no code with the package. Python's jsonschema package judges 1,500 more, if it's installed.
 - Reading the root's title and description, and spelling them out first, with their text unchanged. That they leave the residual as it is, and that they and `titles` each change nothing without the other.
-- That an integer format has the right range, and that the range is put beside it as it's read. So it's only tested that a target that ignores these formats on numbers, with a residual's validator that doesn't, gives the original's verdict.
+- That an integer format has the right range, and that a target that ignores these formats on numbers, with a residual's validator that doesn't, gives the original's verdict.
 - That substitutes are found, that constraints are merged and in what order, and that the residual is small. The proofs would allow leaving everything over.
 - That a note points at the check itself and has the right cause, and that an exact translation has none. The proofs would allow one note on the whole schema.
 - That the limits of a Target are kept.

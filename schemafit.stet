@@ -6,6 +6,7 @@ pub module
 import json
 
 import ./json_schema/arrange
+import ./json_schema/formats { with_all_ranges }
 import ./json_schema/reader
 import ./json_schema/writer
 import ./model/constraint { Constraint }
@@ -72,6 +73,16 @@ pub data Translation { target: Schema, residual: Schema, notes: List<Note> }
 // Says whether the target schema is all that's needed.
 pub fn Translation.is_exact(self) -> Bool { @residual.document.root.is_anything() }
 
+// Returns what a translation has to keep or leave over. One that made this schema may have parted
+// an integer format from its range.
+fn Schema.checks(self) -> Document {
+  claim every json_value: Value, matcher: Matcher {
+    result.passes(json_value, matcher) == @passes(json_value, matcher)
+  }
+
+  with_all_ranges(@document)
+}
+
 // Rewrites the schema using only the target's features.
 pub fn Schema.translate(self, target: Target) -> Translation {
   // The target schema uses only what the target supports, and so do the keywords it's written with.
@@ -107,22 +118,22 @@ pub fn Schema.translate(self, target: Target) -> Translation {
   claim every json_value: Value, matcher: Matcher {
     if result.is_exact() {
       result.residual.document.passes(json_value, matcher)
-        and result.target.document.passes(json_value, matcher)
-          == @passes(json_value, matcher)
+        and result.target.document.passes(json_value, matcher) == @passes(json_value, matcher)
     }
   }
 
   // If the target lets a bad value through, a note leads to a part of it that fails the note's
   // check.
   claim every json_value: Value, matcher: Matcher {
-    if result.target.document.passes(json_value, matcher)
-        and not @passes(json_value, matcher) {
-      explains(result.notes, @document, result.target.document, matcher, json_value)
+    if @checks() returns checks {
+      if result.target.document.passes(json_value, matcher) and not @passes(json_value, matcher) {
+        explains(result.notes, checks, result.target.document, matcher, json_value)
+      }
     }
   }
 
   heading = if target.features.has(:titles) { @heading } else { Heading {} }
-  outcome = translation.translate(@document, target, not heading.is_empty())
+  outcome = translation.translate(@checks(), target, not heading.is_empty())
   Translation {
     target: Schema {
       document: outcome.target,

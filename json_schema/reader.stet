@@ -11,7 +11,7 @@ import ../model/heading { Heading }
 import ../model/number { Number }
 import ../model/rule { Bound, Measure, Side, Type }
 import ../model/value { Value }
-import ./formats { with_ranges }
+import ./formats { with_all_ranges }
 
 // `pointer` is the place in the schema, as in #/properties/age/minimum.
 pub data InvalidSchema { pointer: Text, reason: Text }
@@ -48,8 +48,8 @@ pub fn read(source: Tree) -> Document fails InvalidSchema {
     reader.schema(source, "#")
   }
 
-  definitions = reader.definitions().map(body => with_ranges(body))
-  Document.new(with_ranges(root), definitions, unique_names(reader.pointers.map(name_of)))
+  definitions = reader.definitions()
+  with_all_ranges(Document.new(root, definitions, unique_names(reader.pointers.map(name_of))))
 }
 
 // A title or a description that isn't a string is dropped.
