@@ -1,18 +1,20 @@
+import json { Tree }
+import random { Rng }
 import schemafit { Feature, Schema, Target }
 
 import ./helpers { exactly, translated }
+import ./plain { Plain, items, members }
+import ./samples { Sampler }
 
 const form: List<Feature> = [:types, :properties, :required]
 
 test "a property that has nothing left to check stays listed" {
   source = `{"type":"object","properties":{"id":{"type":"string"},"payload":{"description":"Any JSON"},"nick":{"type":["string","null"]}},"required":["id","payload"]}`
-  (more, empty) = each<(List<Feature>, Str)>(([], `{}`), ([:boolean_schemas], "true"))
+  (more, spelling) = each<(List<Feature>, Str)>(([], `{}`), ([:boolean_schemas], "true"))
+  kept = `{"type":"object","required":["id","payload"],"properties":{"id":{"type":"string"},"payload":ANY,"nick":ANY}}`
   expect translated(source, Target { features: form + more })
     == (
-      `{"type":"object","required":["id","payload"],"properties":{"id":{"type":"string"},"payload":ANY,"nick":ANY}}`.replace(
-        "ANY",
-        empty,
-      ),
+      kept.replace("ANY", spelling),
       `{"properties":{"nick":{"type":["string","null"]}}}`,
       [`$.nick: {"type":["string","null"]} needs type_lists`],
     )
@@ -40,4 +42,128 @@ test "a forbidden property isn't listed" {
 test "a target that lacks properties loses nothing by that" {
   expect exactly(`{"type":"object","properties":{"b":{}}}`, Target { features: [:types] })
     == `{"type":"object"}`
+}
+
+// A schema, and the same one without the properties that check nothing.
+data Draft { full: Text, bare: Text }
+
+const empty = `{}`
+const leaves: List<Text> = [empty, empty, `{"maxLength":3}`, `{"type":["string","null"]}`]
+
+fn framed(frame: Str, drafts: [Draft]) -> Draft {
+  checks = drafts.filter(draft => draft.bare != empty).map(draft => draft.bare)
+  Draft {
+    full: frame.replace("HERE", drafts.map(draft => draft.full).join(",")),
+    bare: if checks.is_empty() { empty } else { frame.replace("HERE", checks.join(",")) },
+  }
+}
+
+// It forbids no property, and refers only to the first `reachable` definitions.
+// allow(may-not-terminate): the depth falls.
+fn draft(edit rng: Rng, depth: Int, reachable: Int) -> Draft {
+  if depth == 0 or rng.chance(0.2) {
+    leaf = if reachable > 0 and rng.chance(0.4) {
+      `{"$ref":"#/$defs/N"}`.replace("N", "{rng.below(reachable)}")
+    } else {
+      leaves[rng.below(leaves.size)]
+    }
+
+    return Draft { full: leaf, bare: leaf }
+  }
+
+  parts = List.filled_by(rng.between(1, 3), _ => draft(edit rng, depth - 1, reachable))
+  match rng.below(8) {
+    0..=2 => framed(`{"allOf":[HERE]}`, parts)
+    3 => framed(`{"items":HERE}`, parts[..1])
+    4 => framed(`{"additionalProperties":HERE}`, parts[..1])
+    else => {
+      names = rng.sample(["a", "b", "c", "d"], parts.size)
+      named = List.filled_by(parts.size, at => framed("\"{names[at]}\":HERE", parts[at..at + 1]))
+      framed(`{"properties":{HERE}}`, named)
+    }
+  }
+}
+
+fn drafted(seed: Int) -> Draft {
+  var rng = random.new(seed)
+  bodies = List.filled_by(3, at => draft(edit rng, 2, at))
+  root = draft(edit rng, 4, bodies.size)
+  frame = `{"allOf":[ROOT],"$defs":{"0":ZERO,"1":ONE,"2":TWO}}`
+  var full = frame.replace("ROOT", root.full), bare = frame.replace("ROOT", root.bare)
+  for at, name in ["ZERO", "ONE", "TWO"] {
+    full = full.replace(name, bodies[at].full)
+    bare = bare.replace(name, bodies[at].bare)
+  }
+
+  Draft { full, bare }
+}
+
+// Returns the arguments of a keyword in these schemas, and in what their allOfs and references
+// have.
+// allow(may-not-terminate): the drafts aren't recursive.
+fn arguments(written: Plain, schemas: [Tree], wanted: Str) -> List<Tree> {
+  schemas.flat_map(members).flat_map(((keyword, argument)) => match keyword {
+    "allOf" => arguments(written, items(argument), wanted)
+    "$ref" => arguments(written, [written.resolve(argument)], wanted)
+    else => if keyword == wanted { [argument] } else { List<Tree>() }
+  })
+}
+
+// Follows one place in a schema and in its target schema, as a form would.
+// allow(may-not-terminate): the drafts aren't recursive.
+fn expect_fields(own: Plain, given: [Tree], target: Plain, kept: [Tree], is_ordered: Bool) {
+  wanted = arguments(own, given, "properties").flat_map(members)
+  found = arguments(target, kept, "properties").flat_map(members)
+  names = Set.of(wanted.map(field => field.0))
+  listed = Set.of(found.map(field => field.0))
+  expect listed.has_all(names)
+  if is_ordered {
+    expect listed.keys().filter(name => names.has(name)) == names.keys()
+  }
+
+  // Merging gives a property the fields of another part's additionalProperties too.
+  is_open = arguments(own, given, "additionalProperties").is_empty()
+  for name in names {
+    inner = wanted.filter(field => field.0 == name).map(field => field.1)
+    inner_kept = found.filter(field => field.0 == name).map(field => field.1)
+    expect_fields(own, inner, target, inner_kept, is_ordered and is_open)
+  }
+
+  for keyword in ["items", "additionalProperties"] {
+    inner = arguments(own, given, keyword)
+    if inner.is_empty() { continue }
+    expect_fields(own, inner, target, arguments(target, kept, keyword), is_ordered)
+  }
+}
+
+test "every name stays listed, at any depth" (seed: Int) {
+  source = drafted(seed).full
+  own = Plain.of(source)
+  var sampler = Sampler(seed)
+  for _ in 0..10 {
+    features = sampler.target().features + [:properties, :items, :additional_properties]
+    first = Schema.parse(source).translate(Target { features }).target
+    for schema in [first, first.translate(Target { features }).target] {
+      target = Plain.of(schema.json())
+
+      // An allOf that's kept is written after the properties beside it.
+      expect_fields(own, [own.root], target, [target.root], not features.has(:conjunctions))
+    }
+  }
+}
+
+test "listing them adds no note and no leftover check, whatever the limits" (seed: Int) {
+  Draft { full, bare } = drafted(seed)
+  var sampler = Sampler(seed)
+  for _ in 0..10 {
+    target = sampler.target()
+    (_, residual, notes) = translated(full, target)
+    (_, bare_residual, bare_notes) = translated(bare, target)
+    expect (residual == "true") == (bare_residual == "true")
+
+    // To make room for a name, a definition may be written out, and then its notes start elsewhere.
+    if target.features.has(:conjunctions) or not target.features.has(:references) {
+      expect notes == bare_notes and residual == bare_residual
+    }
+  }
 }
