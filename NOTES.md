@@ -1,7 +1,7 @@
 # Notes
 
 ## Open questions about the spec
-- Where should a title go if the target schema would be only a `$ref`, and the target lacks `conjunctions`? Rule 1 allows nothing beside that `$ref`. For now the definition is written out at the root, whatever the limits, as README.md describes. If that definition is `false`, so is the target schema, and the title is lost.
+- Without `conjunctions`, a name that has nothing to check can only be listed beside a `$ref` by writing its definition out there. If that definition was loosened, rule 5 then needs its notes at that place, so they move, or are repeated if the definition is still used elsewhere. Does that count as adding a note, under rule 10? For now the name is listed, since no new check is lost and the residual is the same.
 
 ## Rules that must always hold
 1. My target validator is never given a feature that it doesn't support. Without `conjunctions`, that's an `allOf`, or a keyword beside a `$ref` other than the root's `$defs`. Without `boolean_schemas`, it's `true` or `false` as a schema, other than `"additionalProperties":false`. Without `titles`, it's a `title` or a `description`. That holds in the JSON as it's written, whatever limit was reached.
@@ -13,6 +13,7 @@
 7. The time to check a value never multiplies with each level of the value or of the schema's definitions.
 8. A title or a description never changes which values pass the target and the residual schema together.
 9. A target that lacks `titles` gets the same answers whether or not my schema has a title or a description. A schema whose root has neither gets the same answers whether or not the target has `titles`.
+10. Listing a property that has nothing to check never changes which values pass, and adds no note and no leftover check.
 
 ## Other rules
 - Schemas are JSON Schema, and are written in draft 2020-12.
@@ -36,7 +37,9 @@
 - `max_listed` only counts the integers that come from ranges. An `enum` may be longer, with null, the booleans and the values that the schema already lists.
 - A range of more than 100 times `max_listed` integers isn't listed, however few of them pass.
 - In looking for an exact substitute, the package follows at most four `$ref`s in a row, and looks into at most five `oneOf`s or `if`s inside one another.
-- In the order of merged properties, one whose schema is `true` only counts as appearing if it's beside an `additionalProperties`.
+- A property that's forbidden, by `false` or by checks that contradict each other, isn't listed as one that has nothing to check. Nor is a name inside a `propertyNames`, a `contains` or a `dependentSchemas`.
+- The names that are copied from definitions have an allowance of their own, as large as `max_growth`. Where a `$ref` is left over at a limit, its definition's names aren't listed.
+- If an `additionalProperties` or an `items` has nothing to check but names, it's written to list them. So `json()` writes it too.
 - Without `conjunctions`, an object keeps only the tighter of an inclusive and an exclusive bound, though it could hold both.
 - If the substitutes for two rules clash, as two `not`s for exclusive bounds do without `alternatives`, the later rule is loosened as usual, and its note says that it needs `conjunctions`.
 - The definitions that are merged into one object count as one level of `max_unrolling`. At any limit, it's the `$ref` that's left over, and not what's beside it. At `max_unrolling`, its note says that it needs `conjunctions`, unless the target couldn't take it alone either.

@@ -69,7 +69,7 @@ Write `Target { features: [...] }`, or `Target.without([...])`. A target that's 
 
 The formats `int8`, `int16`, `int32`, `int64`, `uint8`, `uint16`, `uint32` and `uint64` apply to numbers too. A number must be whole, and within that type's range. That's checked, translated and noted like any other range, so your matcher isn't asked about it, and a target that has `formats` isn't trusted with it. **Every other format, such as `double`, is about strings alone, and lets any number pass.**
 
-A Target also has four limits. Reaching one loosens the schema, and leaves a note.
+A Target also has four limits. Reaching one loosens the schema, and leaves a note, unless all that's lost is a name with nothing to check.
 
 | Field | Default | It limits |
 |-|-|-|
@@ -77,6 +77,16 @@ A Target also has four limits. Reaching one loosens the schema, and leaves a not
 | `max_unrolling` | 3 | the recursive definitions that are written out inside one another, whether or not they're the same one |
 | `max_growth` | 100,000 | roughly, the constraints in all the substitutes together |
 | `max_nesting` | 1,000 | how many constraints deep a definition is written out |
+
+### Fields
+A form is drawn from `properties`. So a target that has `properties` gets each name in yours, at any depth that the target schema describes, also through an `allOf` or a `$ref`. They're in order of first appearance. One that has nothing left to check is `true`, or `{}` without `boolean_schemas`, and adds no note and no leftover check. Your own schema's `json()` lists them too.
+
+**These names may still go,** with no note:
+- Those inside a choice, a `not` or an `if`.
+- Those beyond a limit.
+- Those whose listing would change a verdict, as when another part closes the object.
+
+A forbidden property is listed only if the target can forbid it that way. Without `conjunctions`, a name beside a `$ref` has that definition written out, and the definition's notes then start from there.
 
 ### Titles
 A target that has `titles` gets the `title` and the `description` from the root of your schema, in that order, at the start of the target schema. Their text is unchanged, even if it's empty, and one that isn't a string is dropped. They check nothing, so a target that lacks `titles` gets no note about them, and they're never in the residual or in a note's check.
@@ -156,6 +166,7 @@ The proofs take as given what a schema accepts (model/meaning.stet, model/rule.s
 - That an integer format has the right range, and that a target that ignores these formats on numbers, with a residual's validator that doesn't, gives the original's verdict.
 - That substitutes are found, that constraints are merged and in what order, and that the residual is small. The proofs would allow leaving everything over.
 - That a note points at the check itself and has the right cause, and that an exact translation has none. The proofs would allow one note on the whole schema.
+- That every name in `properties` stays listed, in order, and that this leaves the notes and the residual as they were. It's proved that it changes no verdict.
 - That the limits of a Target are kept.
 - That `translate` ends. Sixteen schemas with thousands of parts or hundreds of levels each have to be read, translated and written in 3 seconds of processor time, or 10 and 40 for the two slowest, and then judge some values rightly. A thousand random ones, most of them 40 levels deep, each have to be translated in 10 seconds, the deep ones with a small `max_growth`.
 - That a choice of 20,000 constants, each with a title, becomes an `enum` in 2 seconds of processor time, and in 26 other forms in 6.

@@ -80,7 +80,7 @@ fn Schema.checks(self) -> Document {
     result.passes(json_value, matcher) == @passes(json_value, matcher)
   }
 
-  with_all_ranges(@document)
+  with_all_ranges(@document.without_empty_fields())
 }
 
 // Rewrites the schema using only the target's features.
@@ -133,7 +133,7 @@ pub fn Schema.translate(self, target: Target) -> Translation {
   }
 
   heading = if target.features.has(:titles) { @heading } else { Heading {} }
-  outcome = translation.translate(@checks(), target, not heading.is_empty())
+  outcome = translation.translate(@checks(), @document, target, not heading.is_empty())
   Translation {
     target: Schema {
       document: outcome.target,
@@ -175,7 +175,11 @@ pub fn Schema.validator(self) -> Validator fails NeedsMatcher {
     }
   }
 
-  if @document.first_text_check() is some(check) { fail NeedsMatcher { check } }
+  // A `patternProperties` that only lists empty fields has no say in a verdict.
+  if @document.first_text_check() is not none
+      and @document.without_empty_fields().first_text_check() is some(check) {
+    fail NeedsMatcher { check }
+  }
 
   @validator_with(matches_nothing)
 }
@@ -189,9 +193,10 @@ pub fn Schema.validator_with(self, take matches: fn(TextCheck, Str) -> Bool) -> 
     result.passes(json_value) == @document.passes(json_value, Matcher { matches: old matches })
   }
 
+  bare = @document.without_empty_fields()
   Validator {
-    context: Context { definitions: @document.definitions, matcher: Matcher { matches } },
-    root: @document.root,
+    context: Context { definitions: bare.definitions, matcher: Matcher { matches } },
+    root: bare.root,
   }
 }
 

@@ -4,7 +4,9 @@
 import graph
 import json { Tree }
 
-import ../model/combine { all_of, any_of, inside, negation }
+import ../model/combine {
+  all_of, any_of, each_without_empty_fields, inside, negation, without_empty_fields,
+}
 import ../model/constraint { Constraint, Place, anything, nothing }
 import ../model/document { Document, unique_names }
 import ../model/heading { Heading }
@@ -217,7 +219,7 @@ fn Reader.keyword(
       inside(:items_from(start), @schema(argument, pointer))
     }
     "contains" => {
-      has_none = inside(:items_from(0), negation(@schema(argument, pointer)))
+      has_none = inside(:items_from(0), negation(@checks(argument, pointer)))
       negation(all_of([:rule(:types([:array])), has_none]))
     }
     "properties" | "patternProperties" | "dependentRequired" | "dependentSchemas" =>
@@ -227,20 +229,25 @@ fn Reader.keyword(
         :other_properties(names_in(parent, "properties"), names_in(parent, "patternProperties"))
       inside(others, @schema(argument, pointer))
     }
-    "propertyNames" => inside(:names, @schema(argument, pointer))
+    "propertyNames" => inside(:names, @checks(argument, pointer))
     "$ref" => @reference(text_of(argument, pointer), parent, pointer)
     "allOf" => all_of(@schemas(argument, pointer))
-    "anyOf" => any_of(@schemas(argument, pointer))
-    "oneOf" => :one_of(@schemas(argument, pointer))
-    "not" => negation(@schema(argument, pointer))
+    "anyOf" => any_of(each_without_empty_fields(@schemas(argument, pointer)))
+    "oneOf" => :one_of(each_without_empty_fields(@schemas(argument, pointer)))
+    "not" => negation(@checks(argument, pointer))
     "if" => :conditional(
-      @schema(argument, pointer),
+      @checks(argument, pointer),
       @branch("then", parent, parent_pointer),
       @branch("else", parent, parent_pointer),
     )
     "then" | "else" => anything()  // These are read with their `if`, and mean nothing without one.
     else => fail invalid(pointer, "isn't a keyword that this package understands")
   }
+}
+
+// Reads a schema that only gives a verdict, and that no form is drawn from.
+fn Reader.checks(edit self, node: Tree, pointer: Str) -> Constraint {
+  without_empty_fields(@schema(node, pointer))
 }
 
 fn Reader.schemas(edit self, list: Tree, pointer: Str) -> List<Constraint> {
@@ -253,7 +260,7 @@ fn Reader.schemas(edit self, list: Tree, pointer: Str) -> List<Constraint> {
 }
 
 fn Reader.branch(edit self, keyword: Str, parent: Tree, parent_pointer: Str) -> Constraint {
-  @schema(parent.get(keyword) else return anything(), below(parent_pointer, keyword))
+  @checks(parent.get(keyword) else return anything(), below(parent_pointer, keyword))
 }
 
 // Reads a keyword that says something for each of several properties.
@@ -265,9 +272,9 @@ fn Reader.by_name(edit self, keyword: Str, argument: Tree, keyword_pointer: Str)
     pointer = below(keyword_pointer, name)
     parts.push(match keyword {
       "dependentRequired" => if_present(name, required(member, pointer))
-      "dependentSchemas" => if_present(name, @schema(member, pointer))
+      "dependentSchemas" => if_present(name, @checks(member, pointer))
       "patternProperties" => inside(:matching(name), @schema(member, pointer))
-      else => inside(:property(name), @schema(member, pointer))
+      else => :inside(:property(name), @schema(member, pointer))  // Even if it checks nothing.
     })
   }
 

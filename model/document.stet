@@ -2,6 +2,7 @@
 
 import graph
 
+import ./combine { each_without_empty_fields, without_empty_fields }
 import ./constraint {
   Constraint, TextCheck, has_text_check, height, rank, refers_to, refers_within,
 }
@@ -77,6 +78,71 @@ pub fn Document.new(
   }
 
   Document { root, definitions, names }
+}
+
+// Leaves out the properties that check nothing.
+pub fn Document.without_empty_fields(self) -> Document {
+  claim every value: Value, matcher: Matcher {
+    result.passes(value, matcher) == @passes(value, matcher)
+  }
+
+  bare = Document.new(without_empty_fields(@root), each_without_empty_fields(@definitions), @names)
+  prove every value: Value, matcher: Matcher {
+    bare.passes(value, matcher) == @passes(value, matcher)
+  } by {
+    equal_definitions_change_nothing(
+      Context { definitions: @definitions, matcher },
+      Context { definitions: bare.definitions, matcher },
+      @root,
+      value,
+    )
+  }
+
+  bare
+}
+
+// A definition may be swapped for one that accepts the same.
+pub proof fn equal_definitions_change_nothing(
+  one: Context,
+  other: Context,
+  constraint: Constraint,
+  value: Value,
+) {
+  require identical(one.matcher, other.matcher) and one.definitions.size == other.definitions.size
+  require is_ordered(one.definitions) and is_ordered(other.definitions)
+  require every index, body in one.definitions {
+    every each: Value {
+      holds(other, body, each) == holds(other, other.definitions[index], each)
+    }
+  }
+
+  claim holds(one, constraint, value) == holds(other, constraint, value)
+  decreases (weight(value), rank(constraint), height(constraint))
+
+  match constraint {
+    :rule(_) | :text(_) => {}
+    :inside(place, inner) => {
+      prove every child in found_at(one.matcher, place, value) {
+        holds(one, inner, child) == holds(other, inner, child)
+      } by {
+        equal_definitions_change_nothing(one, other, inner, child)
+      }
+    }
+    :all_of(parts) | :any_of(parts) | :one_of(parts) => {
+      prove every part in parts { holds(one, part, value) == holds(other, part, value) } by {
+        equal_definitions_change_nothing(one, other, part, value)
+      }
+    }
+    :negation(inner) => equal_definitions_change_nothing(one, other, inner, value)
+    :conditional(test, yes, no) => {
+      equal_definitions_change_nothing(one, other, test, value)
+      equal_definitions_change_nothing(one, other, yes, value)
+      equal_definitions_change_nothing(one, other, no, value)
+    }
+    :reference(index) => if index < one.definitions.size {
+      equal_definitions_change_nothing(one, other, one.definitions[index], value)
+    }
+  }
 }
 
 // Marks the definitions that the root leads to.

@@ -44,6 +44,92 @@ test "a target that lacks properties loses nothing by that" {
     == `{"type":"object"}`
 }
 
+const with_references: List<Feature> = form + [:references, :recursion]
+
+test "a definition is written out to make room for a name beside its reference" {
+  source = `{"$ref":"#/$defs/base","properties":{"x":{}},"$defs":{"base":{"properties":{"id":{"maxLength":3}}}}}`
+  (kept, residual, notes) = translated(source, Target { features: with_references })
+  expect kept == `{"properties":{"id":{},"x":{}}}`
+  expect notes == [`$.id: {"maxLength":3} needs lengths`]
+  expect residual.starts_with(`{"$ref":"#/$defs/base_leftover",`)
+}
+
+test "at a limit, the reference stays and the name beside it goes" {
+  source = `{"properties":{"next":{"$ref":"#","properties":{"x":{}}}}}`
+  target = each(
+    Target { features: with_references, max_unrolling: 0 },
+    Target { features: with_references, max_growth: 0 },
+    Target { features: with_references, max_nesting: 0 },
+  )
+  expect exactly(source, target)
+    == `{"$ref":"#/$defs/root","$defs":{"root":{"properties":{"next":{"$ref":"#/$defs/root"}}}}}`
+}
+
+test "a definition that's left over has no names listed" {
+  source = `{"properties":{"x":{},"next":{"$ref":"#"}}}`
+  expect translated(source, Target { features: form, max_unrolling: 2 }).0
+    == `{"properties":{"x":{},"next":{"properties":{"x":{},"next":{}}}}}`
+}
+
+test "a name is merged with what another part says of the other properties" {
+  (rest, expected) = each(
+    (
+      `{"maximum":9}`,
+      `{"properties":{"b":{},"c":{"maximum":9},"a":{}},"additionalProperties":{"maximum":9}}`,
+    ),
+    ("false", `{"properties":{"b":{},"a":{}},"additionalProperties":false}`),
+    (
+      `{"properties":{"q":{}}}`,
+      `{"properties":{"b":{},"c":{"properties":{"q":{}}},"a":{}},"additionalProperties":{"properties":{"q":{}}}}`,
+    ),
+  )
+  source = `{"allOf":[{"properties":{"b":{},"c":{}}},{"properties":{"a":{},"b":{}},"additionalProperties":REST}]}`
+  target = Target { features: form + [:ranges, :additional_properties] }
+  expect exactly(source.replace("REST", rest), target) == expected
+}
+
+test "a name goes if listing it would change a verdict" {
+  closed = `{"patternProperties":{"x":true},"additionalProperties":false}`
+  source = `{"allOf":[CLOSED,{"properties":{"a":{}}}]}`.replace("CLOSED", closed)
+  expect exactly(source, Target.without([:conjunctions])) == closed
+}
+
+test "a property is only taken as forbidden if it always is" {
+  source = `{"properties":{"card":{},"a":{}},"dependentRequired":{"card":["b"]},"allOf":[{"properties":{"a":false}}]}`
+  expect translated(source, Target { features: form }).0 == `{"properties":{"card":{}}}`
+}
+
+test "a name that's left out of a closed object to forbid it isn't listed beside it" {
+  source = `{"properties":{"a":{"$ref":"#/$defs/no"},"b":{}},"additionalProperties":false,"$defs":{"no":false}}`
+  features = form + [:additional_properties] + each<List<Feature>>([], [:conjunctions])
+  expect exactly(source, Target { features })
+    == `{"properties":{"b":{}},"additionalProperties":false}`
+}
+
+test "the names from a flattened choice stay where it was" {
+  choice = `"anyOf":[{"properties":{"k":{"const":1}}},{"properties":{"k":{"const":2}}}]`
+  source = `{"properties":{"a":{}},CHOICE,"allOf":[{"properties":{"z":{}}}]}`
+  expect translated(source.replace("CHOICE", choice), Target { features: form }).0
+    == `{"properties":{"a":{},"k":{"type":"integer"},"z":{}}}`
+}
+
+test "a pattern that only leads to empty fields needs no matcher" {
+  schema = Schema.parse(`{"patternProperties":{"x":{"properties":{"a":{}}}}}`)
+  expect schema.validator().accepts(`{"x":{"a":1}}`)
+}
+
+test "the copies of a definition's names stay within max_growth" {
+  names = List.filled_by(100, at => "\"n{at}\":true").join(",")
+  uses = List.filled_by(50, at => `"pN":{"$ref":"#/$defs/a"}`.replace("N", "{at}")).join(",")
+  source = `{"properties":{USES},"$defs":{"a":{"properties":{NAMES}}}}`
+  kept = exactly(source.replace("USES", uses).replace("NAMES", names), Target {
+    features: form,
+    max_growth: 500,
+  })
+
+  expect kept.count(`"n0"`) == 2 and kept.ends_with(`"p49":{}}}`)
+}
+
 // A schema, and the same one without the properties that check nothing.
 data Draft { full: Text, bare: Text }
 
@@ -159,11 +245,11 @@ test "listing them adds no note and no leftover check, whatever the limits" (see
     target = sampler.target()
     (_, residual, notes) = translated(full, target)
     (_, bare_residual, bare_notes) = translated(bare, target)
-    expect (residual == "true") == (bare_residual == "true")
+    expect residual == bare_residual and notes.is_empty() == bare_notes.is_empty()
 
     // To make room for a name, a definition may be written out, and then its notes start elsewhere.
     if target.features.has(:conjunctions) or not target.features.has(:references) {
-      expect notes == bare_notes and residual == bare_residual
+      expect notes == bare_notes
     }
   }
 }

@@ -11,7 +11,7 @@ test "only the unsupported constraints are left over, each with a note" {
   source = `{"properties":{"tags":{"items":{"maxLength":5,"pattern":"a"}},"a b":{"minimum":1}}}`
   (target, residual, notes) =
     translated(source, Target { features: [:properties, :items, :lengths] })
-  expect target == `{"properties":{"tags":{"items":{"maxLength":5}}}}`
+  expect target == `{"properties":{"tags":{"items":{"maxLength":5}},"a b":{}}}`
   expect residual == `{"properties":{"tags":{"items":{"pattern":"a"}},"a b":{"minimum":1}}}`
   expect notes
     == [`$.tags[*]: {"pattern":"a"} needs patterns`, `$["a b"]: {"minimum":1} needs ranges`]

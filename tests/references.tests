@@ -46,7 +46,7 @@ test "only what was lost of a recursive definition is left over" {
   source = `{"required":["id"],"properties":{"id":{"pattern":"a"},"next":{"$ref":"#"}}}`
   (target, residual, notes) = translated(source, Target.without([:patterns]))
   expect target
-    == `{"$ref":"#/$defs/root","$defs":{"root":{"required":["id"],"properties":{"next":{"$ref":"#/$defs/root"}}}}}`
+    == `{"$ref":"#/$defs/root","$defs":{"root":{"required":["id"],"properties":{"id":true,"next":{"$ref":"#/$defs/root"}}}}}`
   expect residual
     == `{"$ref":"#/$defs/root_leftover","$defs":{"root_leftover":{"properties":{"id":{"pattern":"a"},"next":{"$ref":"#/$defs/root_leftover"}}}}}`
   expect notes == [`$.id in root: {"pattern":"a"} needs patterns`]
@@ -58,7 +58,7 @@ test "a target with references but no recursion keeps the others" {
   (target, _, notes) =
     translated(source, Target { ..Target.without([:recursion]), max_unrolling: 0 })
   expect target
-    == `{"$ref":"#/$defs/root","$defs":{"id":{"minimum":1},"root":{"properties":{"id":{"$ref":"#/$defs/id"}}}}}`
+    == `{"$ref":"#/$defs/root","$defs":{"id":{"minimum":1},"root":{"properties":{"id":{"$ref":"#/$defs/id"},"next":true}}}}`
   expect notes == [`$.next in root: {"$ref":"#/$defs/root"} needs recursion`]
 }
 

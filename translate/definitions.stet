@@ -12,9 +12,9 @@ import ../model/meaning { Context, extends, found_at, holds, is_ordered }
 import ../model/shape { is_writable }
 import ../model/target { Target, is_supported }
 import ../model/value { Value, weight }
-import ./fit { Budget, Fitter }
+import ./fit { Budget, Fitter, Lister }
 import ./reasoner { Reasoner }
-import ./split { Loss, Split, divides, is_sound, reports }
+import ./split { Loss, Split, divides, has_kept_halves, is_sound, reports }
 
 // A definition is exact if its own split is, and so is every definition that it leads to.
 pub data Fitted { splits: List<Split>, is_exact: List<Bool> }
@@ -134,6 +134,44 @@ fn fit_definition(
   fitter.fit_body(reasoner.definitions[index], edit budget)
 }
 
+// Lists each definition's fields in its kept half. `lister` is the root's.
+pub fn definitions_with_fields(lister: Lister, fitted: Fitted, edit budget: Budget) -> Fitted {
+  proved require lister.is_ready() and fitted.splits == lister.splits
+  proved require is_closed(fitted.splits, fitted.is_exact)
+    and lister.fitter.may_negate == fitted.is_exact
+  proved require every index, split in fitted.splits {
+    is_fit_definition(lister.fitter.target, lister.fitter.reasoner.definitions, index, split)
+      and is_monotone(split.kept, fitted.is_exact)
+  }
+
+  claim every index, split in result.splits {
+    lister.is_unchanged(split.kept, fitted.splits[index].kept)
+  }
+
+  claim result.splits.size == fitted.splits.size
+  claim result.is_exact == fitted.is_exact and is_closed(result.splits, result.is_exact)
+  claim every index, split in result.splits {
+    is_fit_definition(lister.fitter.target, lister.fitter.reasoner.definitions, index, split)
+      and is_monotone(split.kept, result.is_exact)
+  }
+
+  target = lister.fitter.target
+  if not target.features.has(:references) { return fitted }
+
+  var splits = fitted.splits
+  for index, split in fitted.splits {
+    limit = reference_limit(target, index, fitted.splits.size)
+    own = Lister { ..lister, fitter: Fitter { ..lister.fitter, reference_limit: limit } }
+    listed = own.with_fields(split, lister.written[index], edit budget)
+    if not fitted.is_exact[index]
+        or (listed.is_exact() and listed.kept.refers_only_to(fitted.is_exact)) {
+      splits[index] = listed
+    }
+  }
+
+  Fitted { splits, is_exact: fitted.is_exact }
+}
+
 fn exact_definitions(splits: [Split]) -> List<Bool> {
   claim is_closed(splits, result)
 
@@ -197,12 +235,6 @@ pub fn without_lone_reference(take root: Split, splits: [Split]) -> Split {
   }
 
   split
-}
-
-pub spec fn has_kept_halves(weak: Context, splits: [Split]) -> Bool {
-  weak.definitions.size == splits.size
-    and is_ordered(weak.definitions)
-    and every index, split in splits { weak.definitions[index] == split.kept }
 }
 
 pub spec fn are_sound(splits: [Split], own: Context, value: Value) -> Bool {

@@ -1,15 +1,25 @@
 // Fits one constraint to a target: keeps what the target can check, and leaves the rest over.
 
-part booleans, choices, combining, flattening, logic, loosening, merging, ranges, shaping, spelling
+part booleans
+part choices
+part combining
+part fields
+part flattening
+part logic
+part loosening
+part merging
+part ranges
+part shaping
+part spelling
 
 import ../model/combine { all_of, any_of, conditional, conjuncts, inside, negation, one_of }
 import ../model/constraint { Constraint, Place, anything, is_monotone, nothing }
 import ../model/document { Document }
 import ../model/format { is_integer_format, number_rules }
-import ../model/meaning { Context, extends, found_at, holds }
+import ../model/meaning { Context, Matcher, extends, found_at, holds }
 import ../model/rule { Type }
 import ../model/shape { can_write_within, is_writable, is_writable_within }
-import ../model/sharing { Room, Slot, are_sharing, can_share, slot_of }
+import ../model/sharing { Room, Slot, are_sharing, can_share, is_rest, slot_of }
 import ../model/target {
   Feature, Target, feature_of, is_supported, missing_at, missing_for, supports,
 }
@@ -19,7 +29,8 @@ import ./reasoner { Reasoner, max_hops }
 import ./rewrite
 import ./rule_logic { verdict_by_kind }
 import ./split {
-  Cause, Loss, Split, divides, fails_at, from_outside, gives_up, is_caught, is_sound, reports,
+  Cause, Loss, Split, divides, fails_at, from_outside, gives_up, has_kept_halves, is_caught,
+  is_sound, reports,
 }
 import ./widening { Named }
 

@@ -4,7 +4,7 @@ import json
 
 import ../model/combine { all_of }
 import ../model/constraint { Constraint, Place, anything }
-import ../model/meaning { Context, found_at, holds }
+import ../model/meaning { Context, found_at, holds, is_ordered }
 import ../model/target { Feature }
 import ../model/value { Value }
 
@@ -56,6 +56,13 @@ pub spec fn fails_at(context: Context, path: [Place], check: Constraint, value: 
 // One of the losses is of all of `whole`, and so catches any value that fails it.
 pub spec fn gives_up(losses: [Loss], whole: Constraint) -> Bool {
   any loss in losses { loss.path.size == 0 and loss.constraint.value == whole }
+}
+
+// The context is the target schema's, given the splits of the definitions.
+pub spec fn has_kept_halves(weak: Context, splits: [Split]) -> Bool {
+  weak.definitions.size == splits.size
+    and is_ordered(weak.definitions)
+    and every index, split in splits { weak.definitions[index] == split.kept }
 }
 
 // Returns a loss on the value itself.

@@ -1,24 +1,31 @@
 // Fits a whole document to a target.
 
-import ../model/document { Document, unique_names }
+import ../model/document { Document, equal_definitions_change_nothing, unique_names }
 import ../model/meaning { Context, Matcher, extends, holds }
 import ../model/target { Target, higher_limit_is_supported, is_supported }
 import ../model/value { Value }
 import ./definitions {
-  fit_definitions, gap_is_exact, has_leftovers, more_change_nothing, reference_limit, residual_of,
-  without_lone_reference,
+  are_sound, definitions_with_fields, fit_definitions, gap_is_exact, has_leftovers,
+  more_change_nothing, reference_limit, residual_of, without_lone_reference,
 }
-import ./fit { Budget, Fitter, definitions_with_lost_ranges }
-import ./notes { Note, explains, gap_is_noted, notes_on }
+import ./fit { Budget, Fitter, Lister, definitions_with_lost_ranges }
+import ./notes { Note, explains, gap_is_noted, is_fitted, notes_on }
 import ./reasoner { Reasoner }
+import ./split { has_kept_halves, is_sound }
 
 // A range may be this many times longer than a list of its values, since `multipleOf` thins it out.
 const scanned_per_listed = 100
 
 pub data Outcome { target: Document, residual: Document, notes: List<Note> }
 
+// `written` is the same document with its empty fields, which only says what names to list.
 // `has_heading` says whether the target schema will be written with a title or a description.
-pub fn translate(document: Document, target: Target, has_heading: Bool) -> Outcome {
+pub fn translate(
+  document: Document,
+  written: Document,
+  target: Target,
+  has_heading: Bool,
+) -> Outcome {
   claim result.target.suits(target)
   claim if has_heading and not target.features.has(:conjunctions) {
     result.target.root.lone_reference() is none
@@ -63,34 +70,50 @@ pub fn translate(document: Document, target: Target, has_heading: Bool) -> Outco
     unique_names(document.names + document.names.map(name => "{name}_leftover")),
   )
 
-  // Without conjunctions, a heading can't stand beside a `$ref`, or above an `allOf` of one.
-  spec before = root
-  needs_room = has_heading and not target.features.has(:conjunctions)
-  top = if needs_room { without_lone_reference(root, fitted.splits) } else { root }
-
-  prove is_supported(target, count, top.kept) by {
-    prove every index, split in fitted.splits { is_supported(target, count, split.kept) } by {
-      higher_limit_is_supported(target, index, count, split.kept)
-    }
-  }
-
-  weaker = Document.new(top.kept, fitted.splits.map(split => split.kept), document.names)
+  bare = Document.new(root.kept, fitted.splits.map(split => split.kept), document.names)
   prove every value: Value, matcher: Matcher {
     document.passes(value, matcher)
-      == (weaker.passes(value, matcher) and residual.passes(value, matcher))
+      == (bare.passes(value, matcher) and residual.passes(value, matcher))
   } by {
     own = Context { definitions: document.definitions, matcher }
-    weak = Context { definitions: weaker.definitions, matcher }
+    weak = Context { definitions: bare.definitions, matcher }
     full = Context { definitions: residual.definitions, matcher }
 
     // The root means the same in the residual's context, where its halves then divide it.
     more_change_nothing(own, full, document.root, value)
-    gap_is_exact(weak, full, fitted.splits, fitted.is_exact, before.kept, value)
+    gap_is_exact(weak, full, fitted.splits, fitted.is_exact, root.kept, value)
+  }
+
+  // The fields come after the residual, and have a budget of their own, so that they cost no check.
+  lister = Lister { fitter, written: written.definitions, splits: fitted.splits }
+  var field_budget = Budget { left: target.max_growth }
+  listed_root = lister.with_fields(root, written.root, edit field_budget)
+  listed = definitions_with_fields(lister, fitted, edit field_budget)
+
+  // Without conjunctions, a heading can't stand beside a `$ref`, or above an `allOf` of one.
+  spec before = listed_root
+  needs_room = has_heading and not target.features.has(:conjunctions)
+  top = if needs_room { without_lone_reference(listed_root, listed.splits) } else { listed_root }
+
+  prove is_supported(target, count, top.kept) by {
+    prove every index, split in listed.splits { is_supported(target, count, split.kept) } by {
+      higher_limit_is_supported(target, index, count, split.kept)
+    }
+  }
+
+  weaker = Document.new(top.kept, listed.splits.map(split => split.kept), document.names)
+  prove every value: Value, matcher: Matcher {
+    weaker.passes(value, matcher) == bare.passes(value, matcher)
+  } by {
+    weak = Context { definitions: weaker.definitions, matcher }
+    unlisted = Context { definitions: bare.definitions, matcher }
+    prove has_kept_halves(unlisted, fitted.splits) and has_kept_halves(weak, listed.splits)
+    equal_definitions_change_nothing(weak, unlisted, before.kept, value)
     prove holds(weak, top.kept, value) == holds(weak, before.kept, value)
   }
 
   is_used = weaker.used_definitions()
-  notes = notes_on(top, fitted.splits, is_used, document.names)
+  notes = notes_on(top, listed.splits, is_used, document.names)
   prove every value: Value, matcher: Matcher {
     if weaker.passes(value, matcher) and not document.passes(value, matcher) {
       explains(notes, document, weaker, matcher, value)
@@ -98,7 +121,10 @@ pub fn translate(document: Document, target: Target, has_heading: Bool) -> Outco
   } by {
     own = Context { definitions: document.definitions, matcher }
     weak = Context { definitions: weaker.definitions, matcher }
-    gap_is_noted(notes, document.names, weak, own, fitted, is_used, top.kept, value)
+    prove is_sound(before, document.root, own, value) and are_sound(listed.splits, own, value)
+    prove is_sound(top, document.root, own, value)
+    prove is_fitted(weak, own, listed)
+    gap_is_noted(notes, document.names, weak, own, listed, is_used, top.kept, value)
   }
 
   Outcome { target: weaker, residual, notes }

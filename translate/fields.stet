@@ -1,0 +1,353 @@
+// Lists the properties that have nothing left to check, since a form is drawn from them. It's done
+// once the checks are fitted, so it can't crowd one out. The schema as it was written only suggests
+// names, and nothing that's taken from it has a say in a verdict.
+
+part of fit
+
+// `written` has the definitions with their empty fields, and `splits` has what became of each.
+pub data Lister { fitter: Fitter, written: [Constraint], splits: [Split] }
+
+pub spec fn Lister.is_ready(self) -> Bool {
+  @splits.size == @fitter.reasoner.definitions.size
+    and every index, split in @splits { @fitter.is_split_of(split, :reference(index)) }
+}
+
+// The target schema gives the same verdict with `listed` as with `kept`.
+pub spec fn Lister.is_unchanged(self, listed: Constraint, kept: Constraint) -> Bool {
+  every weak: Context, value: Value {
+    if has_kept_halves(weak, @splits) { holds(weak, listed, value) == holds(weak, kept, value) }
+  }
+}
+
+// So it does, and the losses cover any definition that was written out.
+spec fn Lister.is_listing(self, split: Split, kept: Constraint) -> Bool {
+  @is_unchanged(split.kept, kept) and @fitter.is_split_of(split, kept)
+}
+
+// What the schema says about one value, and what was left over of that.
+data Guide { written: List<read Constraint> = [], left_over: List<read Constraint> = [] }
+
+pub fn Lister.with_fields(self, split: Split, written: Constraint, edit budget: Budget) -> Split {
+  proved require @is_ready()
+  claim every whole: Constraint {
+    if @fitter.is_fit(split, whole) { @fitter.is_fit(result, whole) }
+  }
+
+  claim @is_unchanged(result.kept, split.kept)
+  claim if is_writable(@fitter.target, split.kept) { is_writable(@fitter.target, result.kept) }
+
+  if not @fitter.has(:properties) { return split }
+
+  guide = Guide { written: [written], left_over: [split.rest] }
+  listed = @listed_in(split.kept, guide, Position {}, edit budget)
+  if @fitter.takes(listed.kept) and not listed.kept.is_nothing() {
+    split.then(listed)
+  } else {
+    split
+  }
+}
+
+// allow(may-not-terminate): it walks a tree, apart from definitions, which use up the budget.
+fn Lister.listed_in(
+  self,
+  kept: Constraint,
+  guide: Guide,
+  outer: Position,
+  edit budget: Budget,
+) -> Split {
+  proved require @is_ready()
+  claim @is_listing(result, kept)
+
+  if kept.is_nothing() { return Split.exact(kept) }
+
+  left_over = guide.left_over.flat_map(whole => conjuncts(whole))
+  (written, position) =
+    @written_parts(guide.written, conjuncts(kept) + left_over, outer, edit budget)
+  if not written.any(part => @leads_to_field(part)) { return Split.exact(kept) }
+
+  // Nothing may stand beside this reference, so what the target has of it is written out.
+  if not @fitter.has(:conjunctions) and kept.lone_reference() is some(index) {
+    body = @splits[index]
+    if not @may_write_out(index, body.kept.size(), outer, edit budget) { return Split.exact(kept) }
+
+    left_over_too = Guide { written: guide.written, left_over: left_over + [body.rest] }
+    return body.then(@listed_in(body.kept, left_over_too, outer, edit budget))
+  }
+
+  order = @places_in_order(conjuncts(kept), written)
+  named = named_in_order(order)
+  guides = @guides_by_place(written, left_over, named, position, edit budget)
+  spread = @all_spread(kept, named, position, edit budget)
+  parts = @with_places(spread, @places_with_room(spread, order, guides))
+
+  var splits = List<Split>()
+  for done, part in parts {
+    invariant splits.size == done and every at in 0..done { @is_listing(splits[at], parts[at]) }
+
+    splits.push(
+      if part is :inside(place, inner) and guides.get(place) is some(inner_guide) {
+        @listed_at(place, inner, inner_guide, position, edit budget)
+      } else {
+        Split.exact(part)
+      }
+    )
+  }
+
+  Split.all(splits)
+}
+
+fn Lister.listed_at(
+  self,
+  place: Place,
+  inner: Constraint,
+  guide: Guide,
+  outer: Position,
+  edit budget: Budget,
+) -> Split {
+  proved require @is_ready()
+  claim @is_listing(result, :inside(place, inner))
+
+  position = Position { ..outer, nesting: outer.nesting + 1 }
+  Split { kept, rest, losses } = @listed_in(inner, guide, position, edit budget)
+  Split {
+    kept: if place is :property(_) { :inside(place, kept) } else { inside(place, kept) },
+    rest: inside(place, rest),
+    losses: from_outside(place, losses),
+  }
+}
+
+// Returns the conjuncts of these schemas, and the position that's inside them. A definition is
+// followed unless `settled` has a reference to it, which was then kept or given up as a whole.
+fn Lister.written_parts(
+  self,
+  schemas: [read Constraint],
+  settled: [read Constraint],
+  outer: Position,
+  edit budget: Budget,
+) -> (List<read Constraint>, Position) {
+  from self, schemas
+
+  var seen = Set.of(settled.filter_map(part => part.lone_reference()))
+  var found = List<read Constraint>(), position = outer
+  var waiting = schemas.flat_map(whole => conjuncts(whole)).reversed()
+
+  // allow(may-not-terminate): it follows each definition at most once.
+  while waiting.pop() is some(part) {
+    :reference(index) = part else {
+      found.push(part)
+      continue
+    }
+
+    body = @written[index]
+    if seen.has(index) or not may_have_field(body) { continue }
+
+    seen.add(index)
+    if not @may_write_out(index, body.size(), outer, edit budget) { continue }
+
+    if @fitter.is_recursive[index] { position.unrolled = outer.unrolled + 1 }
+    waiting.append(conjuncts(body).reversed())
+  }
+
+  (found, position)
+}
+
+fn Lister.may_write_out(
+  self,
+  index: Size,
+  size: Int,
+  position: Position,
+  edit budget: Budget,
+) -> Bool {
+  target = @fitter.target
+  (position.unrolled < target.max_unrolling or not @fitter.is_recursive[index])
+    and position.nesting <= target.max_nesting
+    and budget.spend(size, position)
+}
+
+// allow(may-not-terminate): it walks a tree.
+fn may_have_field(whole: Constraint) -> Bool {
+  match whole {
+    :inside(:property(_), _) | :reference(_) => true
+    :inside(place, inner) => place != :names and may_have_field(inner)
+    :all_of(parts) => parts.any(part => may_have_field(part))
+    else => false
+  }
+}
+
+fn Lister.leads_to_field(self, part: Constraint) -> Bool {
+  @fitter.supported_place(part) is not none and may_have_field(part)
+}
+
+// Returns the places that are kept and those that may be added, in order of first appearance.
+fn Lister.places_in_order(
+  self,
+  kept: [read Constraint],
+  written: [read Constraint],
+) -> List<Place> {
+  places = kept.filter_map(part => @fitter.supported_place(part))
+  beside_rest = widening.named_in(places.filter(is_rest)).names
+  known = Set.of(beside_rest.map(name => Place.property(name)) + places)
+
+  // A closed object forbids the other names, and may have left one out to say so.
+  is_closed = kept.any(part => part is :inside(:other_properties(_, []), :any_of([])))
+    and not (@fitter.has(:conjunctions) and @fitter.has(:boolean_schemas))
+
+  var order = List<Place>(), first_choice: Size? = none
+  for part in written {
+    match part {
+      :rule(_) | :text(_) => {}
+      :inside(place, _) if known.has(place) => order.push(place)
+      :inside(:property(_), _) if is_closed => {}
+      :inside(place, _) => if @leads_to_field(part) { order.push(place) }
+      else => first_choice = first_choice else order.size
+    }
+  }
+
+  // What the target kept of a choice comes where that did. If there's nothing to add or to move,
+  // so does a name that it shares with the parts after it.
+  direct = Set.of(order)
+  is_settled = direct.size == order.size and known.has_all(direct)
+  from_choices = known.keys().filter(place => is_settled or not direct.has(place))
+  at = first_choice else order.size
+  Set.of(order[..at] + from_choices + order[at..]).keys()
+}
+
+fn named_in_order(order: [Place]) -> Named {
+  names = order.filter_map(place => if place is :property(name) { some(name) } else { none })
+  Named { ..widening.named_in(order.filter(is_rest) + order), names }
+}
+
+fn Lister.guides_by_place(
+  self,
+  written: [read Constraint],
+  left_over: [read Constraint],
+  named: Named,
+  position: Position,
+  edit budget: Budget,
+) -> Map<Place, Guide> {
+  from written, left_over
+
+  var guides = Map<Place, Guide>()
+  for part in written {
+    :inside(place, inner) = part else continue
+    if not @leads_to_field(part) { continue }
+
+    for each in @spread(place, inner, named, position, edit budget) {
+      guides.get_or_insert(each, Guide {}).written.push(inner)
+    }
+  }
+
+  for part in left_over {
+    :inside(place, inner) = part else continue
+    if not @leads_to_field(part) { continue }
+
+    for each in @spread(place, inner, named, position, edit budget) {
+      if edit guides.get(each) is some(guide) { guide.left_over.push(inner) }
+    }
+  }
+
+  guides
+}
+
+// Without conjunctions, `items` and `additionalProperties` have to be applied to the new places.
+fn Lister.spread(
+  self,
+  place: Place,
+  inner: Constraint,
+  named: Named,
+  position: Position,
+  edit budget: Budget,
+) -> List<Place> {
+  claim every matcher: Matcher, value: Value, child: Value {
+    found_at(matcher, place, value).has(child)
+      == any each in result { found_at(matcher, each, value).has(child) }
+  }
+
+  if @fitter.has(:conjunctions) { return [place] }
+
+  places = widening.spread(place, named)
+  if places.size == 1 { return places }
+
+  is_copied = not inner.is_nothing() and budget.spend((places.size - 1) * inner.size(), position)
+  if is_copied { places } else { [place] }
+}
+
+fn Lister.all_spread(
+  self,
+  whole: Constraint,
+  named: Named,
+  position: Position,
+  edit budget: Budget,
+) -> List<Constraint> {
+  claim every context: Context, value: Value {
+    holds(context, whole, value) == every part in result { holds(context, part, value) }
+  }
+
+  var spread = List<Constraint>()
+  parts = conjuncts(whole)
+  for at, part in parts {
+    invariant every context: Context, value: Value {
+      (every each in spread { holds(context, each, value) })
+        == every done in parts[..at] { holds(context, done, value) }
+    }
+
+    if part is :inside(place, inner) {
+      places = @spread(place, inner, named, position, edit budget)
+      spread.append(places.map(each => Constraint.inside(each, inner)))
+    } else {
+      spread.push(part)
+    }
+  }
+
+  spread
+}
+
+// Returns the places that are kept, and those of the guides that there's room for.
+fn Lister.places_with_room(
+  self,
+  kept: [Constraint],
+  order: [Place],
+  guides: Map<Place, Guide>,
+) -> List<Place> {
+  var room = Room(), allowed = Set.of(kept.filter_map(part => @fitter.supported_place(part)))
+  for part in kept { _ = room.admit(part) }
+  for place in guides.keys().sorted_by(is_rest) {
+    guide = guides[place]
+    is_forbidden = (guide.written + guide.left_over).any(inner => inner.is_nothing())
+    if not is_forbidden and (@fitter.has(:conjunctions) or room.admit(:inside(place, anything()))) {
+      allowed.add(place)
+    }
+  }
+
+  spread_places = guides.keys().filter(place => place is not :property(_))
+  Set.of(order + spread_places).keys().filter(place => allowed.has(place))
+}
+
+// Gives each of the places one part, in their order, which has all that `parts` ask of it.
+fn Lister.with_places(self, parts: [Constraint], places: [Place]) -> List<Constraint> {
+  claim every context: Context, value: Value {
+    (every part in result { holds(context, part, value) })
+      == every part in parts { holds(context, part, value) }
+  }
+
+  var gathered = places.map(place => Constraint.inside(place, anything()))
+  var positions = Map<Place, Size>()
+  for at, place in places { positions[place] = at }
+  for at, part in parts {
+    invariant every context: Context, value: Value {
+      (every each in gathered { holds(context, each, value) })
+        == every done in parts[..at] { holds(context, done, value) }
+    }
+
+    // A false would swallow any reference beside it, and with it the notes on that definition.
+    if part is :inside(place, inner) and not (inner.is_nothing() and @fitter.has(:conjunctions)) {
+      if positions.get(place) is some(first) and absorb_place(edit gathered[first], part) {
+        continue
+      }
+    }
+
+    gathered.push(part)
+  }
+
+  gathered
+}
