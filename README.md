@@ -170,7 +170,7 @@ The proofs take as given what a schema accepts (model/meaning.stet, model/rule.s
 - That the limits of a Target are kept.
 - That `translate` ends. Sixteen schemas with thousands of parts or hundreds of levels each have to be read, translated and written in 3 seconds of processor time, or 10 and 40 for the two slowest, and then judge some values rightly. A thousand random ones, most of them 40 levels deep, each have to be translated in 10 seconds, the deep ones with a small `max_growth`.
 - That a choice of 20,000 constants, each with a title, becomes an `enum` in 2 seconds of processor time, and in 26 other forms in 6.
-- That merging is quick. 200 models that extend one base have to be exact in 2 seconds of processor time. Ten other large merges, such as one of 30 choices, have 10 seconds each.
+- That merging is quick. 200 models that extend one base have to be exact in 2 seconds of processor time. Eleven other large merges, such as one of 30 choices, have 10 seconds each.
 - That checks are quick. Schemas that apply a definition twice at each of 200 levels, of the value or of their definitions, each have to give a verdict in a second of processor time.
 - That the package works inside another program, which runs the example above.
 

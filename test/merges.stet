@@ -157,6 +157,18 @@ fn other_cases() -> List<Case> {
       bad: [`{"a":{"a":{"b":1}}}`],
     },
     Case {
+      name: "20,000 empty fields beside an additionalProperties",
+      source: with_list(
+        `{"properties":{LIST},"allOf":[{"additionalProperties":{"type":"number"}}]}`,
+        20_000,
+        `"pTHIS":{}`,
+      ),
+      features: objects,
+      is_exact: true,
+      good: [`{"p19999":1}`],
+      bad: [`{"p19999":null}`, `{"q":null}`],
+    },
+    Case {
       name: "two schemas that are 990 deep",
       source: `{"allOf":[ONE,OTHER]}`
         .replace("ONE", `{"minItems":1,"items":`.repeat(990) + `{"minimum":1}` + "}".repeat(990))

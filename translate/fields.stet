@@ -36,7 +36,7 @@ pub fn Lister.with_fields(self, split: Split, written: Constraint, edit budget: 
   claim @is_unchanged(result.kept, split.kept)
   claim if is_writable(@fitter.target, split.kept) { is_writable(@fitter.target, result.kept) }
 
-  if not @fitter.has(:properties) { return split }
+  if not @fitter.has(:properties) or split.kept == written { return split }
 
   guide = Guide { written: [written], left_over: [split.rest] }
   listed = @listed_in(split.kept, guide, Position {}, edit budget)
@@ -50,13 +50,13 @@ pub fn Lister.with_fields(self, split: Split, written: Constraint, edit budget: 
 // allow(may-not-terminate): it walks a tree, apart from definitions, which use up the budget.
 fn Lister.listed_in(
   self,
-  kept: Constraint,
+  take kept: Constraint,
   guide: Guide,
   outer: Position,
   edit budget: Budget,
 ) -> Split {
   proved require @is_ready()
-  claim @is_listing(result, kept)
+  claim @is_listing(result, old kept)
 
   if kept.is_nothing() { return Split.exact(kept) }
 
@@ -78,41 +78,61 @@ fn Lister.listed_in(
   named = named_in_order(order)
   guides = @guides_by_place(written, left_over, named, position, edit budget)
   spread = @all_spread(kept, named, position, edit budget)
-  parts = @with_places(spread, @places_with_room(spread, order, guides))
-
-  var splits = List<Split>()
-  for done, part in parts {
-    invariant splits.size == done and every at in 0..done { @is_listing(splits[at], parts[at]) }
-
-    splits.push(
-      if part is :inside(place, inner) and guides.get(place) is some(inner_guide) {
-        @listed_at(place, inner, inner_guide, position, edit budget)
-      } else {
-        Split.exact(part)
-      }
-    )
-  }
-
-  Split.all(splits)
+  places = @places_with_room(spread, order, guides)
+  @listed_in_each(@with_places(spread, places), guides, position, edit budget)
 }
 
-fn Lister.listed_at(
+// It moves each kept half, where `Split.all` would copy it again at every level.
+fn Lister.listed_in_each(
   self,
-  place: Place,
-  inner: Constraint,
-  guide: Guide,
+  take parts: List<Constraint>,
+  guides: Map<Place, Guide>,
+  position: Position,
+  edit budget: Budget,
+) -> Split {
+  proved require @is_ready()
+  claim @is_listing(result, :all_of(old parts))
+
+  var kept = List<Constraint>(), others = List<Split>()
+  spec var splits = List<Split>()
+  for done, part in take parts {
+    invariant splits.size == kept.size == others.size == done
+    invariant every at in 0..done {
+      @is_listing(splits[at], (old parts)[at])
+        and splits[at] == Split { ..others[at], kept: kept[at] }
+    }
+
+    var split = @listed_in_part(part, guides, position, edit budget)
+    spec splits = splits + [split]
+    kept.push(replace(edit split.kept, anything()))
+    others.push(split)
+  }
+
+  Split { ..Split.all(others), kept: all_of(kept) }
+}
+
+fn Lister.listed_in_part(
+  self,
+  take part: Constraint,
+  guides: Map<Place, Guide>,
   outer: Position,
   edit budget: Budget,
 ) -> Split {
   proved require @is_ready()
-  claim @is_listing(result, :inside(place, inner))
+  claim @is_listing(result, old part)
 
-  position = Position { ..outer, nesting: outer.nesting + 1 }
-  Split { kept, rest, losses } = @listed_in(inner, guide, position, edit budget)
-  Split {
-    kept: if place is :property(_) { :inside(place, kept) } else { inside(place, kept) },
-    rest: inside(place, rest),
-    losses: from_outside(place, losses),
+  match take part {
+    :inside(place, inner) => {
+      guide = guides.get(place) else return Split.exact(:inside(place, inner))
+      position = Position { ..outer, nesting: outer.nesting + 1 }
+      Split { kept, rest, losses } = @listed_in(inner, guide, position, edit budget)
+      Split {
+        kept: if place is :property(_) { :inside(place, kept) } else { inside(place, kept) },
+        rest: inside(place, rest),
+        losses: from_outside(place, losses),
+      }
+    }
+    other => Split.exact(other)
   }
 }
 
@@ -272,34 +292,42 @@ fn Lister.spread(
   if is_copied { places } else { [place] }
 }
 
+// Returns the conjuncts of `whole`, with each place spread.
+// allow(may-not-terminate): it walks a tree.
 fn Lister.all_spread(
   self,
-  whole: Constraint,
+  take whole: Constraint,
   named: Named,
   position: Position,
   edit budget: Budget,
 ) -> List<Constraint> {
   claim every context: Context, value: Value {
-    holds(context, whole, value) == every part in result { holds(context, part, value) }
+    holds(context, old whole, value) == every part in result { holds(context, part, value) }
   }
 
-  var spread = List<Constraint>()
-  parts = conjuncts(whole)
-  for at, part in parts {
-    invariant every context: Context, value: Value {
-      (every each in spread { holds(context, each, value) })
-        == every done in parts[..at] { holds(context, done, value) }
-    }
+  match take whole {
+    :all_of(parts) => {
+      var spread = List<Constraint>()
+      spec given = parts
+      for at, part in take parts {
+        invariant every context: Context, value: Value {
+          (every each in spread { holds(context, each, value) })
+            == every done in given[..at] { holds(context, done, value) }
+        }
 
-    if part is :inside(place, inner) {
+        spread.append(@all_spread(part, named, position, edit budget))
+      }
+
+      spread
+    }
+    :inside(place, inner) => {
       places = @spread(place, inner, named, position, edit budget)
-      spread.append(places.map(each => Constraint.inside(each, inner)))
-    } else {
-      spread.push(part)
-    }
-  }
+      if places is [only] { return [:inside(only, inner)] }
 
-  spread
+      places.map(each => Constraint.inside(each, inner))
+    }
+    other => [other]
+  }
 }
 
 // Returns the places that are kept, and those of the guides that there's room for.
@@ -324,30 +352,47 @@ fn Lister.places_with_room(
 }
 
 // Gives each of the places one part, in their order, which has all that `parts` ask of it.
-fn Lister.with_places(self, parts: [Constraint], places: [Place]) -> List<Constraint> {
+fn Lister.with_places(self, take parts: List<Constraint>, places: [Place]) -> List<Constraint> {
   claim every context: Context, value: Value {
     (every part in result { holds(context, part, value) })
-      == every part in parts { holds(context, part, value) }
+      == every part in old parts { holds(context, part, value) }
   }
 
   var gathered = places.map(place => Constraint.inside(place, anything()))
   var positions = Map<Place, Size>()
   for at, place in places { positions[place] = at }
-  for at, part in parts {
+  for at, part in take parts {
     invariant every context: Context, value: Value {
       (every each in gathered { holds(context, each, value) })
-        == every done in parts[..at] { holds(context, done, value) }
+        == every done in (old parts)[..at] { holds(context, done, value) }
     }
 
     // A false would swallow any reference beside it, and with it the notes on that definition.
-    if part is :inside(place, inner) and not (inner.is_nothing() and @fitter.has(:conjunctions)) {
-      if positions.get(place) is some(first) and absorb_place(edit gathered[first], part) {
-        continue
-      }
+    if part is :inside(place, inner)
+        and not (inner.is_nothing() and @fitter.has(:conjunctions))
+        and positions.get(place) is some(first) {
+      join(edit gathered[first], part)
+    } else {
+      gathered.push(part)
     }
-
-    gathered.push(part)
   }
 
   gathered
+}
+
+fn join(edit first: Constraint, take second: Constraint) {
+  claim every context: Context, value: Value {
+    holds(context, first, value)
+      == (holds(context, old first, value) and holds(context, old second, value))
+  }
+
+  match take second {
+    :inside(place, more) => if edit first is :inside(same, inner) and same == place {
+      inner = all_of([replace(edit inner, anything()), more])
+      return
+    }
+    else => {}
+  }
+
+  panic("they're on one place")
 }

@@ -211,25 +211,17 @@ fn absorb(edit first: Constraint, second: Constraint) -> Bool {
   }
 
   if first == second { return true }
-  if first is :inside(_, _) { return absorb_place(edit first, second) }
+
+  if edit first is :inside(place, inner) {
+    :inside(same, more) = second else return false
+    if same != place { return false }
+
+    inner = all_of([replace(edit inner, anything()), more])
+    return true
+  }
 
   (:rule(one), :rule(other)) = (first, second) else return false
   both = rule_logic.both(one, other) else return false
   first = if both is :types([]) | :values([]) { nothing() } else { :rule(both) }
   true
-}
-
-// The same, for two constraints on one place.
-fn absorb_place(edit first: Constraint, second: Constraint) -> Bool {
-  claim every context: Context, value: Value {
-    holds(context, first, value)
-      == (holds(context, old first, value) and (not result or holds(context, second, value)))
-  }
-
-  if edit first is :inside(place, inner) and second is :inside(same, more) and same == place {
-    inner = all_of([replace(edit inner, anything()), more])
-    return true
-  }
-
-  false
 }
