@@ -1,4 +1,4 @@
-import schemafit { Target }
+import schemafit { Schema, Target }
 
 import ./helpers { exactly, translated }
 
@@ -60,4 +60,20 @@ test "one keyword stands in for another" {
     == `{"anyOf":[{"type":"null"},{"type":"string"}]}`
   expect exactly(`{"exclusiveMinimum":0}`, Target.without([:exclusive_ranges]))
     == `{"not":{"type":"number","maximum":0}}`
+}
+
+// Each `if` asks more of the zip code for one country.
+fn countries(count: Size) -> List<Text> {
+  rule = `{"if":{"properties":{"country":{"const":"cTHIS"}}},"then":{"properties":{"zip":{"minLength":NEXT}}}}`
+  List.filled_by(count, at => rule.replace("THIS", "{at}").replace("NEXT", "{at + 1}"))
+}
+
+test "a loosened choice that asks no more than its object does is left out" {
+  rules = countries(each(10, 30))
+  source = `{"type":"object","required":["country"],"allOf":[ALL]}`.replace("ALL", rules.join(","))
+  target = Target { features: [:types, :enums, :properties, :required, :alternatives, :lengths] }
+  (kept, residual, notes) = translated(source, target)
+  expect kept.first_bytes(100) == `{"type":"object","required":["country"]}`
+  expect residual == Schema.parse(`{"allOf":[ALL]}`.replace("ALL", rules.join(","))).json()
+  expect notes == rules.map(rule => "$: {Schema.parse(rule).json()} needs conditionals")
 }
