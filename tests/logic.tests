@@ -1,6 +1,9 @@
-import schemafit { Schema, Target }
+import json
+import random
+import schemafit { Feature, Schema, Target }
 
 import ./helpers { exactly, translated }
+import ./samples { Sampler }
 
 test "a negation moves inward until it's gone" {
   target = Target.without([:negation, :conditionals, :exclusive_alternatives])
@@ -76,4 +79,61 @@ test "a loosened choice that asks no more than its object does is left out" {
   expect kept.first_bytes(100) == `{"type":"object","required":["country"]}`
   expect residual == Schema.parse(`{"allOf":[ALL]}`.replace("ALL", rules.join(","))).json()
   expect notes == rules.map(rule => "$: {Schema.parse(rule).json()} needs conditionals")
+}
+
+// Once its patterns are lost, each of these has a branch that asks for no more than ASKED.
+const idle_choices: List<Text> = [
+  `{"anyOf":[{"minProperties":9},{"pattern":"a","allOf":[ASKED]}]}`,
+  `{"anyOf":[ASKED,{"maxProperties":1,"pattern":"a"}]}`,
+  `{"oneOf":[{"minProperties":9,"pattern":"a"},ASKED]}`,
+  `{"if":{"properties":{"a":{"pattern":"a"}}},"then":{"minProperties":9}}`,
+]
+
+// The ways for a schema to have these choices on an object that has to have a and b.
+const settings: List<Text> = [
+  `{"type":"object","required":["a","b"],"allOf":[CHOICES]}`,
+  `{"allOf":[CHOICES,{"required":["b"]},{"type":"object","required":["a"]}]}`,
+  `{"allOf":[{"$ref":"#/$defs/o"},CHOICES],"$defs":{"o":{"type":"object","required":["a","b"]}}}`,
+  `{"items":{"type":"object","required":["a","b"],"allOf":[CHOICES]}}`,
+  `{"type":"object","required":["a","b"],"anyOf":[{"required":["c"],"allOf":[CHOICES]},{"required":["d"]}]}`,
+]
+
+test "such choices leave no trace, whatever the target and wherever they stand" (seed: Int) {
+  var rng = random.new(seed), sampler = Sampler(seed)
+  asked: List<Text> = [
+    `{"type":"object"}`,
+    `{"required":["b"]}`,
+    `{"type":"object","required":["b","a"]}`,
+  ]
+  choices = List.filled_by(rng.between(1, 4), _ => {
+    idle_choices[rng.below(idle_choices.size)].replace("ASKED", asked[rng.below(asked.size)])
+  })
+
+  others = sampler.target().features.filter(feature => feature != :patterns)
+  target = Target { features: others + [:types, :required, :alternatives] }
+  setting = settings[rng.below(settings.size)]
+  kept = translated(setting.replace("CHOICES", choices.join(",")), target).0
+  without = translated(setting.replace("CHOICES", `{"pattern":"a"}`), target).0
+  expect json.normalize(kept) == json.normalize(without)
+}
+
+test "so does one that's spelled with other keywords" {
+  source = `{"type":"object","required":["a"],"anyOf":[{"required":["a"],"pattern":"a"},{"required":["b"]}]}`
+  spelling = each<Feature>(:negation, :conditionals, :exclusive_alternatives)
+  expect translated(source, Target { features: [:types, :required, :boolean_schemas, spelling] }).0
+    == `{"type":"object","required":["a"]}`
+}
+
+test "a choice stays if it's exact, or if each branch asks for more" {
+  (source, expected) = each(
+    (
+      `{"required":["a"],"anyOf":[{"required":["a"]},{"required":["b"]}]}`,
+      `{"anyOf":[{"required":["a"]},{"required":["b"]}],"required":["a"]}`,
+    ),
+    (
+      `{"required":["a"],"anyOf":[{"type":"object","pattern":"a"},{"required":["b"]}]}`,
+      `{"anyOf":[{"type":"object"},{"required":["b"]}],"required":["a"]}`,
+    ),
+  )
+  expect translated(source, Target { features: [:types, :required, :alternatives] }).0 == expected
 }
