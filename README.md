@@ -111,6 +111,8 @@ A target that has `titles` gets the `title` and the `description` from the root 
 | A forbidden property | Leaving it out of a closed object that has no `patternProperties`, or `{"not":{}}` | No check |
 | Any other `false` | `{"not":{}}`, or a choice that doesn't need it | No check |
 
+A loosened choice is left out of the target schema if one of its branches asks only for types and required names that the object asks for anyway. That includes the substitute for an `if`.
+
 It may miss an exact substitute that exists. The translation is then still right, but has a leftover check.
 
 ### Merging
@@ -119,6 +121,8 @@ Without `conjunctions`, all the constraints on one value are merged into one obj
 - Properties and items are merged place by place. One part's `additionalProperties` or `items` is copied to the places that only another part names, within `max_growth`.
 - A `$ref` that has constraints beside it is written out, within the limits. One that stands alone stays.
 - Several `anyOf`s, `oneOf`s, `not`s or `if`s are put inside one another, if the target has `alternatives`. If it also has `conditionals`, `exclusive_alternatives` or `negation`, that usually copies nothing, and can give an `anyOf` or a `oneOf` of one branch, an `if` of `{}` or a double `not`. Otherwise one `anyOf` is copied into each branch of the next, within `max_growth`.
+
+**That copying can make the target schema very large.** Each choice of two branches doubles it, even one that was loosened and checks little. Ten `if`s in 1 KB can give 92 KB, and thirty give over 700 KB before the default `max_growth` stops them, or more if their names are long. Lower `max_growth` if that's too much for your target.
 
 **These can't be merged.** The first stays, and each of the others is left over with a note that it needs `conjunctions`, unless it's seen to add nothing. A check that the target couldn't take anyway keeps its usual note.
 - Two different patterns, or two different formats.

@@ -83,10 +83,10 @@ test "a loosened choice that asks no more than its object does is left out" {
 
 // Once its patterns are lost, each of these has a branch that asks for no more than ASKED.
 const idle_choices: List<Text> = [
-  `{"anyOf":[{"minProperties":9},{"pattern":"a","allOf":[ASKED]}]}`,
-  `{"anyOf":[ASKED,{"maxProperties":1,"pattern":"a"}]}`,
-  `{"oneOf":[{"minProperties":9,"pattern":"a"},ASKED]}`,
-  `{"if":{"properties":{"a":{"pattern":"a"}}},"then":{"minProperties":9}}`,
+  `{"anyOf":[{"minProperties":9},{"propertyNames":{"pattern":"a"},"allOf":[ASKED]}]}`,
+  `{"anyOf":[ASKED,{"maxProperties":1,"propertyNames":{"pattern":"a"}}]}`,
+  `{"oneOf":[{"minProperties":9,"propertyNames":{"pattern":"a"}},ASKED]}`,
+  `{"if":{"properties":{"a":{"not":{"pattern":"a"}}}},"then":{"minProperties":9}}`,
 ]
 
 // The ways for a schema to have these choices on an object that has to have a and b.
@@ -113,12 +113,12 @@ test "such choices leave no trace, whatever the target and wherever they stand" 
   target = Target { features: others + [:types, :required, :alternatives] }
   setting = settings[rng.below(settings.size)]
   kept = translated(setting.replace("CHOICES", choices.join(",")), target).0
-  without = translated(setting.replace("CHOICES", `{"pattern":"a"}`), target).0
+  without = translated(setting.replace("CHOICES", `{"propertyNames":{"pattern":"a"}}`), target).0
   expect json.normalize(kept) == json.normalize(without)
 }
 
 test "so does one that's spelled with other keywords" {
-  source = `{"type":"object","required":["a"],"anyOf":[{"required":["a"],"pattern":"a"},{"required":["b"]}]}`
+  source = `{"type":"object","required":["a"],"anyOf":[{"required":["a"],"propertyNames":{"pattern":"a"}},{"required":["b"]}]}`
   spelling = each<Feature>(:negation, :conditionals, :exclusive_alternatives)
   expect translated(source, Target { features: [:types, :required, :boolean_schemas, spelling] }).0
     == `{"type":"object","required":["a"]}`
@@ -131,8 +131,8 @@ test "a choice stays if it's exact, or if each branch asks for more" {
       `{"anyOf":[{"required":["a"]},{"required":["b"]}],"required":["a"]}`,
     ),
     (
-      `{"required":["a"],"anyOf":[{"type":"object","pattern":"a"},{"required":["b"]}]}`,
-      `{"anyOf":[{"type":"object"},{"required":["b"]}],"required":["a"]}`,
+      `{"required":["a"],"anyOf":[{"type":"object","minProperties":2},{"type":"array"}]}`,
+      `{"anyOf":[{"type":"object"},{"type":"array"}],"required":["a"]}`,
     ),
   )
   expect translated(source, Target { features: [:types, :required, :alternatives] }).0 == expected

@@ -159,7 +159,7 @@ fn Fitter.fit_all(self, parts: List<Constraint>, position: Position, edit budget
   needed = @without_needless(@without_idle_formats(@enriched(parts, edit budget)))
   splits = @without_rival_spellings(needed, @fit_each(needed, position, edit budget))
   Split { kept, rest, losses } = Split.all(splits)
-  Split { kept: @pruned(kept), rest, losses }
+  Split { kept: @pruned(@all_but_idle_choices(kept, splits)), rest, losses }
 }
 
 fn Fitter.fit_inside(
