@@ -1,0 +1,68 @@
+// Translates recursive choices with the tag at each place among a branch's properties, each within
+// a limit on processor time.
+
+import json { Tree }
+import schemafit { Target, Schema }
+import tasks
+
+import /tests/plain { items, members, tree_of }
+
+// The slowest takes a tenth of this.
+const time_limit = 5s
+
+// What the operands of each branch are, and its tag, in which N is the branch's number.
+data Shape { operand: Text = `{"$ref":"#"}`, tag: Text = `{"const":"oN"}` }
+
+fn expression(shape: Shape, count: Size, tag_at: Size) -> Text {
+  var names: List<Text> = [`"left"`, `"right"`]
+  names.insert(tag_at, `"op"`)
+  fields = names.map(name => "{name}:{if name == `"op"` { shape.tag } else { shape.operand }}")
+  branch = `{"type":"object","properties":{FIELDS},"required":[KEYS],"additionalProperties":false}`
+    .replace("FIELDS", fields.join(","))
+    .replace("KEYS", names.join(","))
+  branches = List.filled_by(count, at => branch.replace("N", "{at}"))
+  `{"oneOf":[ALL,{"type":"number"}]}`.replace("ALL", branches.join(","))
+}
+
+// Writes JSON with its members and its items sorted.
+// allow(may-not-terminate): it walks a tree.
+fn unordered(node: Tree) -> Text {
+  match node {
+    :list(_) => "[{items(node).map(unordered).sorted().join(",")}]"
+    :object(_) =>
+      "({members(node).map(((name, part)) => "{name}:{unordered(part)}").sorted().join(",")})"
+    else => node.json()
+  }
+}
+
+// Returns the target schema, the residual and the notes, apart from their order.
+fn translated(source: Str, target: Target) -> List<Text> {
+  (kept, residual, notes) = tasks.isolated(limits: tasks.Limits { cpu: :total(time_limit) }, () => {
+    translation = Schema.parse(source).translate(target)
+    (translation.target.json(), translation.residual.json(), translation.notes)
+  }) catch tasks.StopReport(report) {
+    panic("{report}, with the features {target.features} and the schema {source.first_bytes(300)}")
+  }
+
+  [unordered(tree_of(kept)), unordered(tree_of(residual))]
+    + notes.map(note => "{note.path} {unordered(tree_of(note.check))} {note.cause}").sorted()
+}
+
+fn check(shape: Shape, count: Size, target: Target) {
+  expected = translated(expression(shape, count, 0), target)
+  for tag_at in [1, 2] {
+    source = expression(shape, count, Size(tag_at))
+    if translated(source, target) != expected {
+      panic("the tag's place matters, for {target.features} and {source.first_bytes(300)}")
+    }
+  }
+}
+
+const no_recursion = Target.without([:recursion])
+
+const no_choices =
+  Target.without([:recursion, :alternatives, :exclusive_alternatives, :negation, :conditionals])
+
+fn main() {
+  for target in [no_recursion, no_choices] { check(Shape {}, 70, target) }
+}
