@@ -63,6 +63,36 @@ const no_recursion = Target.without([:recursion])
 const no_choices =
   Target.without([:recursion, :alternatives, :exclusive_alternatives, :negation, :conditionals])
 
+const operands: List<Text> = [
+  `{"$ref":"#"}`,
+  `{"type":"array","items":{"$ref":"#"}}`,
+  `{"oneOf":[{"$ref":"#"},{"type":"null"}]}`,
+]
+
+const tags: List<Text> = [
+  `{"const":N}`,
+  `{"type":"string","enum":["aN","bN"]}`,
+  `{"type":"integer","minimum":N,"maximum":N}`,
+  `{"type":"object","required":["k"],"properties":{"k":{"const":N}}}`,
+]
+
+const other_targets: List<Target> = [
+  Target.without([:references]),
+  Target.without([:recursion, :exclusive_alternatives]),
+  Target.without([:recursion, :conjunctions, :boolean_schemas]),
+  Target { features: [:types, :enums, :properties, :required] },
+]
+
 fn main() {
   for target in [no_recursion, no_choices] { check(Shape {}, 70, target) }
+
+  // Each operand meets each tag, and each of them meets most of the targets.
+  targets = [no_recursion, no_choices] + other_targets
+  for row, operand in operands {
+    for column, tag in tags {
+      for step in [0, 3] {
+        check(Shape { operand, tag }, 50, targets[(row + column + step) % targets.size])
+      }
+    }
+  }
 }
