@@ -131,7 +131,7 @@ Without `conjunctions`, all the constraints on one value are merged into one obj
 - Steps whose least common multiple has an exponent that doesn't fit in 32 bits.
 
 ## Time and depth
-A choice of constants becomes an `enum` in time that grows roughly in step with their number, which is a fifth of a second for 20,000. Other schemas can be slow to translate. The time can grow with the square of `max_growth` or of a choice's branches, as when the target lacks `enums` or one branch has too many values to list, and faster for choices between large choices. Some schemas of a few kilobytes take a minute unless `max_growth` is lowered.
+A choice of constants becomes an `enum` in time that grows roughly in step with their number, which is a fifth of a second for 20,000. A recursive `oneOf` of 70 kinds of object takes about as long, wherever the required tag that tells them apart stands among their properties. Other schemas can be slow to translate. The time can grow with the square of `max_growth` or of a choice's branches, as when the target lacks `enums` or one branch has too many values to list, and faster for choices between large choices. Some schemas of a few kilobytes take a minute unless `max_growth` is lowered.
 
 The time to check a value grows at worst roughly with the size of the schema times the size of the value. The stack that it takes depends only on the value's depth, so even a loop of 1,000 references can check a value that's 1,000 levels deep. If schemas come from strangers, use `tasks.isolated` with a limit.
 
@@ -174,6 +174,7 @@ The proofs take as given what a schema accepts (model/meaning.stet, model/rule.s
 - That the limits of a Target are kept.
 - That `translate` ends. Sixteen schemas with thousands of parts or hundreds of levels each have to be read, translated and written in 3 seconds of processor time, or 10 and 40 for the two slowest, and then judge some values rightly. A thousand random ones, most of them 40 levels deep, each have to be translated in 10 seconds, the deep ones with a small `max_growth`.
 - That a choice of 20,000 constants, each with a title, becomes an `enum` in 2 seconds of processor time, and in 26 other forms in 6.
+- That a recursive `oneOf` of 50 or 70 branches gets the same translation, apart from order, in 5 seconds of processor time, wherever its tag stands.
 - That merging is quick. 200 models that extend one base have to be exact in 2 seconds of processor time. Eleven other large merges, such as one of 30 choices, have 10 seconds each.
 - That checks are quick. Schemas that apply a definition twice at each of 200 levels, of the value or of their definitions, each have to give a verdict in a second of processor time.
 - That the package works inside another program, which runs the example above.

@@ -14,6 +14,9 @@ import ./rule_logic { for_integers, verdict_by_kind }
 
 pub const max_hops = 4
 
+// A part that has at most this many constraints is quick to ask about.
+const max_small = 32
+
 // How much further a question may go before it's given up.
 data Reach {
   // Following references without end would be slow, or on a recursive schema endless.
@@ -147,8 +150,7 @@ fn Reasoner.derives(
       and @states(kind, given, :rule(:required(name)), true, reach)
       and @states(kind, given, :inside(:property(name), :negation(inner)), true, reach)
     :inside(_, _) => false
-    :all_of(parts) if verdict => parts.all(part => @follows(kind, given, part, true, reach))
-    :all_of(parts) => parts.any(part => @follows(kind, given, part, false, reach))
+    :all_of(parts) => @derives_all(kind, given, parts, verdict, reach)
     :any_of(parts) if verdict => parts.any(part => @follows(kind, given, part, true, reach))
     :any_of(parts) => parts.all(part => @follows(kind, given, part, false, reach))
     :one_of(_) | :conditional(_, _, _) if reach.forks == 0 => false
@@ -162,6 +164,65 @@ fn Reasoner.derives(
         or @follows(kind, given, test, true, reach.after_fork()))
     :reference(index) =>
       reach.hops > 0 and @follows(kind, given, @definitions[index], verdict, reach.after_hop())
+  }
+}
+
+// The small parts go first. A tag then tells two objects apart wherever it stands, before anything
+// is asked about a property that leads back to the whole choice.
+fn Reasoner.derives_all(
+  self,
+  kind: Kind,
+  given: Constraint,
+  parts: List<Constraint>,
+  verdict: Bool,
+  reach: Reach,
+) -> Bool {
+  claim if result { @entails_for(kind, given, :all_of(parts), verdict) }
+
+  var large = List<read Constraint>()
+  for at, part in parts {
+    invariant every each in large { parts.has(each) }
+    invariant every done in parts[..at] {
+      large.has(done) or not verdict or @entails_for(kind, given, done, true)
+    }
+
+    if @size_up_to(part, max_small) > max_small {
+      large.push(part)
+    } else if @follows(kind, given, part, verdict, reach) != verdict {
+      return not verdict
+    }
+  }
+
+  if verdict {
+    large.all(part => @follows(kind, given, part, true, reach))
+  } else {
+    large.any(part => @follows(kind, given, part, false, reach))
+  }
+}
+
+// Counts the constraints in this one and in its definitions, but stops once that's over the limit.
+// allow(may-not-terminate): each call has a lower limit.
+fn Reasoner.size_up_to(self, whole: Constraint, limit: Int) -> Int {
+  if limit <= 0 { return 1 }
+
+  match whole {
+    :rule(_) | :text(_) => 1
+    :inside(_, inner) | :negation(inner) => 1 + @size_up_to(inner, limit - 1)
+    :reference(index) => 1 + @size_up_to(@definitions[index], limit - 1)
+    :all_of(parts) | :any_of(parts) | :one_of(parts) => {
+      var size = 1
+      for part in parts {
+        if size > limit { break }
+        size += @size_up_to(part, limit - size)
+      }
+
+      size
+    }
+    :conditional(test, yes, no) => {
+      var size = 1 + @size_up_to(test, limit - 1)
+      size += @size_up_to(yes, limit - size)
+      size + @size_up_to(no, limit - size)
+    }
   }
 }
 
