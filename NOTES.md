@@ -29,7 +29,7 @@
 - Numbers are exact decimals, so 0.07 is a multiple of 0.01, and 1.0 is an integer. One whose exponent doesn't fit in 32 bits, as given or with one digit before the point, is refused. So is a length or a count beyond 64 bits.
 - A string's length is its number of code points.
 - `accepts` fails on a value that has an escape for half a surrogate pair, or an object that repeats a name.
-- A schema is refused if it has a `$ref` that loops without entering an item or a property, an `$id` below its root, or an escape for half a surrogate pair.
+- A schema is refused if it has a `$ref` that loops without entering an item or a property, an `$id` below its root, or an escape for half a surrogate pair. A looping `$ref` that can't change a verdict may be accepted.
 - In a schema that says it's draft 7, a `$ref` with constraints beside it is refused, and so are `prefixItems`, `dependentRequired` and `dependentSchemas`, since the drafts disagree on what those mean. Draft 7's `dependencies`, `additionalItems` and list of `items` are refused too.
 - Definitions that nothing refers to aren't read or written. Nor is `$schema` written.
 - A definition is named after the last step of its `$ref`, and `#` is named `root`. In the residual, NAME_leftover is what the target's NAME misses. A name that's taken gets a number.

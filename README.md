@@ -43,7 +43,7 @@ Give the first schema to the target, and run the second wherever you have a full
 | `schema.validator().accepts(text)` | Checks a JSON value. It fails if the schema has a pattern or a format. |
 | `schema.validator_with(matches).accepts(text)` | The same, with your own function to judge patterns and formats. The package has no regular expressions. |
 
-A note has the `path` to the weakened values, the `definition` that the path starts from if it isn't the root, the `check` that was weakened, and its `cause`. In a path, `.*("PATTERN")` is the properties that match a pattern, which is quoted as a JSON string. A bare `.*` is those that an `additionalProperties` applies to. A `$ref` in a check is to the definition in `schema.json()`.
+A note has the `path` to the weakened values, the `definition` that the path starts from if it isn't the root, the `check` that was weakened, and its `cause`. In a path, `.*("PATTERN")` is the properties that match a pattern, which is quoted as a JSON string. A bare `.*` is those that an `additionalProperties` applies to. A `$ref` in a check is to the definition in `schema.json()`. The check may be a part of a substitute, and not one that you wrote, so enforce the residual and not the notes.
 
 ## Describing a target
 Write `Target { features: [...] }`, or `Target.without([...])`. A target that's given as a list has only the features that it lists, and that includes `conjunctions`, `boolean_schemas` and `titles`.
@@ -65,7 +65,7 @@ Write `Target { features: [...] }`, or `Target.without([...])`. A target that's 
 | `unique_items` | `uniqueItems` | `conjunctions` | `allOf`, and any keyword beside a `$ref` but the root's `$defs` |
 | `titles` | `title` and `description`, at the root | `boolean_schemas` | `true` and `false` as schemas, apart from `"additionalProperties":false` |
 
-`const`, `contains`, `dependentRequired` and `dependentSchemas` are read too, and rewritten with these. These annotations are dropped: `default`, `examples`, `deprecated`, `readOnly`, `writeOnly`, `contentEncoding`, `contentMediaType`, `$comment`, keywords that begin with `x-`, and any `title` or `description` below the root, even in an `allOf` or a definition. Any other keyword is refused, and so is a `$ref` to another document.
+`const`, `contains`, `dependentRequired` and `dependentSchemas` are read too, and rewritten with these. These annotations are dropped: `default`, `examples`, `deprecated`, `readOnly`, `writeOnly`, `contentEncoding`, `contentMediaType`, `$comment`, keywords that begin with `x-`, and any `title` or `description` below the root, even in an `allOf` or a definition. A `then` or an `else` with no `if` isn't read. Any other keyword is refused, and so is a `$ref` to another document.
 
 The formats `int8`, `int16`, `int32`, `int64`, `uint8`, `uint16`, `uint32` and `uint64` apply to numbers too. A number must be whole, and within that type's range. That's checked, translated and noted like any other range, so your matcher isn't asked about it, and a target that has `formats` isn't trusted with it. **Every other format, such as `double`, is about strings alone, and lets any number pass.**
 
@@ -77,6 +77,8 @@ A Target also has four limits. Reaching one loosens the schema, and leaves a not
 | `max_unrolling` | 3 | the recursive definitions that are written out inside one another, whether or not they're the same one |
 | `max_growth` | 100,000 | roughly, the constraints in all the substitutes together |
 | `max_nesting` | 1,000 | how many constraints deep a definition is written out |
+
+The values that ranges are turned into don't count towards `max_growth`, so a large `max_listed` can give a very large target schema: 30 ports make 11 MB. `max_growth` is spent in order, so a recursive field may leave none for the fields after it.
 
 ### Fields
 A form is drawn from `properties`. So a target that has `properties` gets each name in yours, at any depth that the target schema describes, also through an `allOf` or a `$ref`. They're in order of first appearance. One that has nothing left to check is `true`, or `{}` without `boolean_schemas`, and adds no note and no leftover check. Your own schema's `json()` lists them too.
@@ -131,6 +133,8 @@ Without `conjunctions`, all the constraints on one value are merged into one obj
 - Steps whose least common multiple has an exponent that doesn't fit in 32 bits.
 
 ## Time and depth
+A large `max_listed` costs little unless a list is made, even with a range of a billion. The time then grows roughly in step with the values listed, which is about two seconds for 30 ports. A list that's made for a definition or a branch takes that time even if the target schema ends up without it.
+
 A choice of constants becomes an `enum` in time that grows roughly in step with their number, which is a fifth of a second for 20,000. A recursive `oneOf` of 70 kinds of object takes about as long, wherever the required tag that tells them apart stands among their properties. Other schemas can be slow to translate. The time can grow with the square of `max_growth` or of a choice's branches, as when the target lacks `enums` or one branch has too many values to list, and faster for choices between large choices. Some schemas of a few kilobytes take a minute unless `max_growth` is lowered.
 
 The time to check a value grows at worst roughly with the size of the schema times the size of the value. The stack that it takes depends only on the value's depth, so even a loop of 1,000 references can check a value that's 1,000 levels deep. If schemas come from strangers, use `tasks.isolated` with a limit.
@@ -175,6 +179,7 @@ The proofs take as given what a schema accepts (model/meaning.stet, model/rule.s
 - That `translate` ends. Sixteen schemas with thousands of parts or hundreds of levels each have to be read, translated and written in 3 seconds of processor time, or 10 and 40 for the two slowest, and then judge some values rightly. A thousand random ones, most of them 40 levels deep, each have to be translated in 10 seconds, the deep ones with a small `max_growth`.
 - That a choice of 20,000 constants, each with a title, becomes an `enum` in 2 seconds of processor time, and in 26 other forms in 6.
 - That a recursive `oneOf` of 50 or 70 branches gets the same translation, apart from order, in 5 seconds of processor time, wherever its tag stands.
+- That a range of a billion is translated in a second of processor time if no list is made, with a `max_listed` as large, and that 30 ports are listed in 20.
 - That merging is quick. 200 models that extend one base have to be exact in 2 seconds of processor time. Eleven other large merges, such as one of 30 choices, have 10 seconds each.
 - That checks are quick. Schemas that apply a definition twice at each of 200 levels, of the value or of their definitions, each have to give a verdict in a second of processor time.
 - That the package works inside another program, which runs the example above.

@@ -88,9 +88,28 @@ pub fn Number.floor(self) -> Int? {
   }
 }
 
+// Returns the least whole multiple of a step that's above zero, unless the step has too many
+// digits. The step's other whole multiples are the multiples of that.
+pub fn Number.whole_step(self) -> Int? {
+  claim if result is some(step) { step > 0 }
+
+  var step = match self {
+    :int(whole) => whole
+    :fraction(_, decimal) => try decimal.digits.to_int()
+    :huge(_) => return none
+  }
+
+  // Each decimal place takes out a two and a five, and an Int has fewer than 64 of either.
+  if self is :fraction(_, decimal) {
+    for _ in 0..min(-decimal.last_place(), 64) { step /= step.gcd(10) }
+  }
+
+  if step > 0 { step } else { none }
+}
+
 pub fn Number.is_multiple_of(self, step: Number) -> Bool {
+  if self is :int(whole) and step.whole_step() is some(divisor) { return whole % divisor == 0 }
   if self == :int(0) { return true }
-  if self is :int(whole) and step is :int(divisor) { return divisor > 0 and whole % divisor == 0 }
 
   @decimal().is_multiple_of(step.decimal())
 }

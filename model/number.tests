@@ -28,6 +28,13 @@ test "multiples agree with integer arithmetic" (hundredths: i16, step: u8) {
   expect number("{hundredths}e-2").is_multiple_of(number("{step}e-2")) == expected
 }
 
+test "a step's least whole multiple agrees with its least common multiple with 1" (digits: u32) {
+  step = number("{Int(digits) + 1}e{each(-70, -20, -3, -1, 0, 2)}")
+  expect step.whole_step().map(whole => Number.int(whole)) == step.least_common_multiple(:int(1))
+}
+
+expect number("4611686018427387904e-62").whole_step() == 1
+
 test "a least common multiple agrees with integer arithmetic" (a: (u8, u8), b: (u8, u8)) {
   one = (Int(a.0) + 1) * 10.pow(a.1 % 7)
   other = (Int(b.0) + 1) * 10.pow(b.1 % 7)

@@ -71,6 +71,17 @@ spec fn is_multiple(amount: Number, step: Number) -> Bool {
   if amount.is_multiple_of(step) returns answer { answer }
 }
 
+// Returns the Int that an Int has to be a multiple of, to be a multiple of this step.
+pub fn divisor_for(step: Number) -> Int? {
+  claim if result is some(divisor) {
+    divisor > 0 and every whole: Int {
+      satisfies(:number(:int(whole)), :multiple_of(step)) == (whole % divisor == 0)
+    }
+  }
+
+  step.whole_step()
+}
+
 spec fn are_distinct(items: [Value]) -> Bool {
   every later in 0..items.size {
     every earlier in 0..later { items[earlier] != items[later] }

@@ -10,7 +10,7 @@ import ./reasoner { Reasoner }
 import ./rule_logic { for_integers }
 
 // Returns what might stand in for a constraint that the target can't take, the plainest first.
-pub fn outline(reasoner: Reasoner, whole: Constraint, max_listed: Size) -> List<Constraint> {
+pub fn outline(reasoner: Reasoner, whole: Constraint) -> List<Constraint> {
   var guesses: List<Constraint> = [possible_types(reasoner, whole)]
   for piece in pieces(reasoner, whole) {
     guesses.push(piece)
@@ -21,11 +21,11 @@ pub fn outline(reasoner: Reasoner, whole: Constraint, max_listed: Size) -> List<
     }
   }
 
-  guesses + in_context(reasoner, whole, max_listed)
+  guesses + in_context(reasoner, whole)
 }
 
 // Returns what several constraints may add up to, such as a type and a range.
-pub fn in_context(reasoner: Reasoner, whole: Constraint, max_listed: Size) -> List<Constraint> {
+pub fn in_context(reasoner: Reasoner, whole: Constraint) -> List<Constraint> {
   var guesses = List<Constraint>()
   for piece in pieces(reasoner, whole) {
     if piece is :rule(:bound(bound)) and bound.is_exclusive {
@@ -33,7 +33,6 @@ pub fn in_context(reasoner: Reasoner, whole: Constraint, max_listed: Size) -> Li
     }
   }
 
-  if listing(reasoner, whole, max_listed) is some(listed) { guesses.push(listed) }
   guesses
 }
 
@@ -45,6 +44,12 @@ pub fn listing(reasoner: Reasoner, whole: Constraint, max_listed: Size) -> Const
   var not_ranged = Set<Value>.of([:null, :boolean(false), :boolean(true)])
   for piece in pieces(reasoner, whole) {
     if piece is :rule(:values(written)) { not_ranged.extend(written) }
+  }
+
+  // Counting a long range is far quicker than listing it.
+  if reasoner.long_range(whole) is some(range) {
+    ranged = all_of([whole, :negation(:rule(:values(not_ranged.keys())))])
+    if reasoner.count_in(range, ranged, max_listed) is none { return none }
   }
 
   values = try reasoner.passing_values(whole, not_ranged.size + max_listed)

@@ -8,13 +8,13 @@ fn Fitter.loosened(self, whole: Constraint, take losses: List<Loss>, edit budget
   proved require gives_up(losses, whole)
   claim @is_fit(result, whole)
 
-  guessed: List<Constraint> = if @pays_for_guesses(whole, edit budget) {
-    guesses.outline(@reasoner, whole, @target.max_listed)
+  found = if @pays_for_guesses(whole, edit budget) {
+    @consequences(whole, guesses.outline(@reasoner, whole), [])
   } else {
-    [guesses.possible_types(@reasoner, whole)]
+    @consequences(whole, [guesses.possible_types(@reasoner, whole)], [], may_list: false)
   }
 
-  kept = @pruned(all_of(@consequences(whole, guessed, [])))
+  kept = @pruned(all_of(found))
   if @reasoner.implies(kept, whole) {
     Split.exact(kept)
   } else {
@@ -28,25 +28,49 @@ fn Fitter.pays_for_guesses(self, whole: Constraint, edit budget: Budget) -> Bool
 }
 
 // Returns the guesses that follow from `whole`, that the target can take, and that say more than
-// what's `known` already.
+// what's `known` already. The last guess is a list of the values that pass.
 fn Fitter.consequences(
   self,
   whole: Constraint,
   guessed: [Constraint],
   take known: List<Constraint>,
+  may_list: Bool = true,
 ) -> List<Constraint> {
   claim every each in result { @is_allowed(each) and @reasoner.entails(whole, each, true) }
 
   var found = List<Constraint>(), so_far: Constraint = :all_of(known)
   for guess in guessed {
-    spelled = @spelled(guess) else continue
-    if not @reasoner.implies(whole, guess) or @reasoner.implies(so_far, guess) { continue }
-
-    found.push(spelled)
+    found.push(@consequence(whole, guess, so_far) else continue)
     if edit so_far is :all_of(parts) { parts.push(guess) }
   }
 
+  // A long list isn't worth making if the bounds already say it all.
+  if not may_list
+      or (@reasoner.long_range(so_far) is not none and @reasoner.implies(so_far, whole)) {
+    return found
+  }
+
+  if @listing(whole) is some(guess) and @consequence(whole, guess, so_far) is some(listed) {
+    found.push(listed)
+  }
+
   found
+}
+
+fn Fitter.consequence(
+  self,
+  whole: Constraint,
+  guess: Constraint,
+  so_far: Constraint,
+) -> Constraint? {
+  claim if result is some(found) { @is_allowed(found) and @reasoner.entails(whole, found, true) }
+
+  spelled = try @spelled(guess)
+  if @reasoner.implies(whole, guess) and not @reasoner.implies(so_far, guess) {
+    spelled
+  } else {
+    none
+  }
 }
 
 // Adds what the parts mean together, such as the values of a short range of integers.
@@ -56,7 +80,7 @@ fn Fitter.enriched(self, parts: List<Constraint>, edit budget: Budget) -> List<C
   whole: Constraint = :all_of(parts)
   if not @pays_for_guesses(whole, edit budget) { return parts }
 
-  guessed = guesses.in_context(@reasoner, whole, @target.max_listed)
+  guessed = guesses.in_context(@reasoner, whole)
   parts + @consequences(whole, guessed, parts.filter(part => @allows(part)))
 }
 

@@ -3,9 +3,6 @@
 
 part of reasoner
 
-// This many values are quicker to compare one by one.
-const max_compared = 32
-
 fn Reasoner.is_long(self, constraint: Constraint) -> Bool {
   listed_count(constraint, @definitions) > max_compared
 }
@@ -33,9 +30,23 @@ fn Reasoner.settles_long(
 ) -> Bool {
   claim if result { @entails_for(kind, given, goal, verdict) }
 
-  if given is :reference(_) or not (@is_long(given) and @is_long(goal)) { return false }
+  candidates = @candidates(kind, given, reach) else return false
+  var values = List<Value>()
+  for at, candidate in candidates {
+    invariant every context: Context, value: Value {
+      if extends(context, @definitions)
+          and holds(context, given, value)
+          and has_candidate(candidates[..at], value) {
+        values.has(value) or holds(context, goal, value) == verdict
+      }
+    }
 
-  values = @candidates(kind, given, reach) else return false
+    match candidate {
+      :value(value) => values.push(value)
+      :range(range) => if not @settles_range(range, given, goal, verdict, reach) { return false }
+    }
+  }
+
   doubtful = @unjudged(values, goal, verdict, reach)
 
   // `settles_for` takes a choice a branch at a time, so it doesn't see that a oneOf rejects what

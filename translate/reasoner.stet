@@ -1,16 +1,16 @@
 // Decides whether one constraint follows from another. It may miss that one does, but it never
 // says so wrongly, so other modules can guess freely and have their guesses checked here.
 
-part listing, narrowing
+part listing, narrowing, scanning
 
-import ../model/combine { all_of, any_of, one_of }
+import ../model/combine { all_of, any_of, negation, one_of }
 import ../model/constraint { Constraint, anything, nothing }
 import ../model/format { number_rules }
 import ../model/meaning { Context, extends, holds }
-import ../model/rule { Bound, Side }
+import ../model/rule { Bound, Rule, Side, divisor_for, satisfies }
 import ../model/value { Kind, Value }
 import ./rewrite { inlined }
-import ./rule_logic { for_integers, verdict_by_kind }
+import ./rule_logic { for_integers, max_compared, verdict_by_kind }
 
 pub const max_hops = 4
 
@@ -31,7 +31,9 @@ fn Reach.after_hop(self) -> Reach { Reach { ..self, hops: @hops - 1 } }
 
 fn Reach.after_fork(self) -> Reach { Reach { ..self, forks: @forks - 1 } }
 
-// A range of up to `max_scanned` integers may be tried one by one.
+fn Reach.without_hops(self) -> Reach { Reach { ..self, hops: 0 } }
+
+// A range of up to `max_scanned` integers may be searched for those that pass.
 pub data Reasoner { definitions: [Constraint], max_scanned: Int }
 
 // Every value that passes `given` gets this verdict from `goal`.
@@ -103,7 +105,9 @@ fn Reasoner.settles_for(
   claim if result { @entails_for(kind, given, goal, verdict) }
 
   if verdict and given == goal { return true }
-  if @settles_long(kind, given, goal, verdict, reach) { return true }
+
+  are_long = given is not :reference(_) and @is_long(given) and @is_long(goal)
+  if are_long and @settles_long(kind, given, goal, verdict, reach) { return true }
 
   match given {
     :any_of(branches) | :one_of(branches) =>
@@ -111,7 +115,7 @@ fn Reasoner.settles_for(
     :reference(index) if reach.hops > 0 =>
       @settles_for(kind, @definitions[index], goal, verdict, reach.after_hop())
     else => @follows(kind, given, goal, verdict, reach)
-      or @settles_each(kind, given, goal, verdict, reach)
+      or (not are_long and @settles_each(kind, given, goal, verdict, reach))
   }
 }
 

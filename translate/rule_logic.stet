@@ -4,6 +4,9 @@ import ../model/number { Number }
 import ../model/rule { Bound, Rule, Type, covers, is_within, satisfies }
 import ../model/value { Kind, Value }
 
+// This many values are quicker to compare one by one.
+pub const max_compared = 32
+
 // Returns the verdict that a rule gives on every value of a kind, if the kind alone decides it.
 pub fn verdict_by_kind(rule: Rule, kind: Kind) -> Bool? {
   claim if result is some(verdict) {
@@ -33,6 +36,10 @@ pub fn settles(kind: Kind, given: Rule, goal: Rule, verdict: Bool) -> Bool {
   }
 
   match (given, goal) {
+    (:values(values), :values(asked)) if values.size > max_compared => {
+      listed = Set.of(asked)
+      values.all(value => value.kind() != kind or listed.has(value) == verdict)
+    }
     (:values(values), _) =>
       values.all(value => value.kind() != kind or goal.accepts(value) == verdict)
     (_, :values(values)) =>

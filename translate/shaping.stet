@@ -127,7 +127,7 @@ fn Fitter.without_rival_spellings(
     if not logic_slots.has(slot) { continue }
 
     if taken.has(slot) and part is :rule(_) {
-      guessed = guesses.outline(@reasoner, part, @target.max_listed).filter(guess => @takes(guess))
+      guessed = guesses.outline(@reasoner, part).filter(guess => @takes(guess))
       kept = @pruned(all_of(@consequences(part, guessed, [])))
       splits[at] = Split { ..Split.left_over(part, :missing(:conjunctions)), kept }
     }

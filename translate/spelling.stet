@@ -72,8 +72,15 @@ fn Fitter.listed(self, whole: Constraint, edit budget: Budget) -> Constraint? {
 
   if not @pays_for_guesses(whole, edit budget) { return none }
 
-  guess = try guesses.listing(@reasoner, whole, @target.max_listed)
+  guess = try @listing(whole)
   if @allows(guess) and @reasoner.implies(guess, whole) { guess } else { none }
+}
+
+// A target that lacks enums can only use the news that no value passes.
+fn Fitter.listing(self, whole: Constraint) -> Constraint? {
+  claim if result is some(listed) { @reasoner.entails(whole, listed, true) }
+
+  guesses.listing(@reasoner, whole, if @has(:enums) { @target.max_listed } else { 0 })
 }
 
 // Returns an enum of integers as a choice of ranges.
