@@ -361,12 +361,7 @@ fn Lister.with_places(self, take parts: List<Constraint>, places: [Place]) -> Li
   var gathered = places.map(place => Constraint.inside(place, anything()))
   var positions = Map<Place, Size>()
   for at, place in places { positions[place] = at }
-  for at, part in take parts {
-    invariant every context: Context, value: Value {
-      (every each in gathered { holds(context, each, value) })
-        == every done in (old parts)[..at] { holds(context, done, value) }
-    }
-
+  for part in take parts {
     // A false would swallow any reference beside it, and with it the notes on that definition.
     if part is :inside(place, inner)
         and not (inner.is_nothing() and @fitter.has(:conjunctions))

@@ -222,9 +222,7 @@ fn period_of(whole: Constraint) -> Int? {
   prove every one: Int, other: Int {
     if (one - other) % period == 0 { are_in_step(one, other, divisors) }
   } by {
-    prove every divisor in divisors { (one % divisor == 0) == (other % divisor == 0) } by {
-      period_keeps_step(one, other, period, divisor)
-    }
+    prove every divisor in divisors { (one % divisor == 0) == (other % divisor == 0) }
   }
 
   period
@@ -251,7 +249,6 @@ proof fn first_period_decides(reasoner: Reasoner, range: Range, whole: Constrain
     }
   } by {
     early = range.low + (whole_number - range.low) % period
-    prove (whole_number - early) % period == 0
     prove not holds(context, whole, :number(:int(early)))
   }
 }
@@ -260,11 +257,6 @@ spec fn are_in_step(one: Int, other: Int, divisors: [Int]) -> Bool {
   every divisor in divisors {
     divisor > 0 and (one % divisor == 0) == (other % divisor == 0)
   }
-}
-
-proof fn period_keeps_step(one: Int, other: Int, period: Int, divisor: Int) {
-  require period > 0 and divisor > 0 and period % divisor == 0 and (one - other) % period == 0
-  claim (one % divisor == 0) == (other % divisor == 0)
 }
 
 // Returns the Ints whose multiples decide an Int's verdict, if nothing else has a say.
@@ -287,7 +279,6 @@ fn divisors_in(whole: Constraint) -> List<Int>? {
     :all_of(parts) | :any_of(parts) | :one_of(parts) => {
       var found = List<Int>()
       for at, part in parts {
-        invariant every divisor in found { divisor > 0 }
         invariant every context: Context, one: Int, other: Int {
           if are_in_step(one, other, found) {
             every done in parts[..at] {

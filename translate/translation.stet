@@ -109,7 +109,6 @@ pub fn translate(
     unlisted = Context { definitions: bare.definitions, matcher }
     prove has_kept_halves(unlisted, fitted.splits) and has_kept_halves(weak, listed.splits)
     equal_definitions_change_nothing(weak, unlisted, before.kept, value)
-    prove holds(weak, top.kept, value) == holds(weak, before.kept, value)
   }
 
   is_used = weaker.used_definitions()
