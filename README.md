@@ -174,7 +174,7 @@ The proofs take as given what a schema accepts (model/meaning.stet, model/rule.s
 - That an integer format has the right range, and that a target that ignores these formats on numbers, with a residual's validator that doesn't, gives the original's verdict.
 - That substitutes are found, that constraints are merged and in what order, and that the residual is small. The proofs would allow leaving everything over.
 - That a note points at the check itself and has the right cause, and that an exact translation has none. The proofs would allow one note on the whole schema.
-- That every name in `properties` stays listed, in order, and that this leaves the notes and the residual as they were. It's proved that it changes no verdict.
+- That every name in `properties` stays listed, in order, and that this leaves the notes and the residual as they were, but for the notes of a definition that has to be written out beside a `$ref` (see NOTES.md). It's proved that it changes no verdict.
 - That the limits of a Target are kept.
 - That `translate` ends. Sixteen schemas with thousands of parts or hundreds of levels each have to be read, translated and written in 3 seconds of processor time, or 10 and 40 for the two slowest, and then judge some values rightly. A thousand random ones, most of them 40 levels deep, each have to be translated in 10 seconds, the deep ones with a small `max_growth`.
 - That a choice of 20,000 constants, each with a title, becomes an `enum` in 2 seconds of processor time, and in 26 other forms in 6.
