@@ -44,6 +44,23 @@ test "a target that lacks properties loses nothing by that" {
     == `{"type":"object"}`
 }
 
+test "the fields in a tuple stay" {
+  source = `{"prefixItems":[{"properties":{"x":{}}}],"items":{"properties":{"y":{"pattern":"a"}}}}`
+  expect translated(source, Target { features: [:properties, :items, :tuples] })
+    == (
+      `{"prefixItems":[{"properties":{"x":{}}}],"items":{"properties":{"y":{}}}}`,
+      `{"prefixItems":[true],"items":{"properties":{"y":{"pattern":"a"}}}}`,
+      [`$[1:].y: {"pattern":"a"} needs patterns`],
+    )
+}
+
+test "an empty field inside a choice goes" {
+  source =
+    `{"properties":{"id":{}},"anyOf":[{"required":["a"],"properties":{"a":{}}},{"required":["b"]}]}`
+  expect exactly(source, Target.without([]))
+    == `{"anyOf":[{"required":["a"]},{"required":["b"]}],"properties":{"id":true}}`
+}
+
 const with_references: List<Feature> = form + [:references, :recursion]
 
 test "a definition is written out to make room for a name beside its reference" {
@@ -52,6 +69,16 @@ test "a definition is written out to make room for a name beside its reference" 
   expect kept == `{"properties":{"id":{},"x":{}}}`
   expect notes == [`$.id: {"maxLength":3} needs lengths`]
   expect residual.starts_with(`{"$ref":"#/$defs/base_leftover",`)
+}
+
+test "a definition's note is repeated where it's inlined for a name" {
+  source = `{"properties":{"a":{"$ref":"#/$defs/base","properties":{"x":{}}},"b":{"$ref":"#/$defs/base"}},"$defs":{"base":{"properties":{"id":{"maxLength":3}}}}}`
+  expect translated(source, Target { features: [:properties, :references] })
+    == (
+      `{"properties":{"a":{"properties":{"id":{},"x":{}}},"b":{"$ref":"#/$defs/base"}},"$defs":{"base":{"properties":{"id":{}}}}}`,
+      `{"properties":{"a":{"$ref":"#/$defs/base_leftover"},"b":{"$ref":"#/$defs/base_leftover"}},"$defs":{"base_leftover":{"properties":{"id":{"maxLength":3}}}}}`,
+      [`$.a.id: {"maxLength":3} needs lengths`, `$.id in base: {"maxLength":3} needs lengths`],
+    )
 }
 
 test "at a limit, the reference stays and the name beside it goes" {

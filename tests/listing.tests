@@ -1,8 +1,25 @@
 import random { Rng }
 import schemafit { Target }
 
-import ./helpers { translated }
+import ./helpers { exactly, translated }
 import ./plain { Plain, items, tree_of }
+
+test "listed values cost no growth" {
+  target = Target { features: [:types, :enums], max_growth: 0 }
+  expect exactly(`{"type":"integer","minimum":1,"maximum":5}`, target)
+    == `{"type":"integer","enum":[1,2,3,4,5]}`
+}
+
+test "a range that few values pass is listed if it's at most 100 times max_listed" {
+  source =
+    `{"type":"integer","minimum":1,"maximum":1000000,"multipleOf":250000,"not":{"const":500000}}`
+  target = Target { features: [:types, :enums], max_listed: 10_000 }
+  expect exactly(source, target) == `{"type":"integer","enum":[250000,750000,1000000]}`
+
+  (kept, residual, _) = translated(source, Target { ..target, max_listed: 9999 })
+  expect kept == `{"type":"integer"}`
+  expect residual == `{"minimum":1,"maximum":1000000,"multipleOf":250000,"not":{"enum":[500000]}}`
+}
 
 // Returns a check on integers from -150 to 150.
 // allow(may-not-terminate): the depth falls.

@@ -203,3 +203,17 @@ test "such a note has the cause of the first note inside it" {
   expect translated(source, Target.without([:patterns, :formats])).2.last()
     == "$: {source} needs formats"
 }
+
+test "a note may be on a part of a substitute, and then only the residual has the rule" {
+  source = `{"type":"object","dependentRequired":{"card":["address"]}}`
+  target = Target { features: [:types, :properties, :required, :alternatives] }
+  expect translated(source, target)
+    == (
+      `{"type":"object"}`,
+      `{"if":{"type":"object","required":["card"]},"then":{"required":["address"]}}`,
+      [`$.card: false needs boolean_schemas`],
+    )
+
+  residual = Schema.parse(source).translate(target).residual.validator()
+  expect residual.accepts(`{"card":1,"address":2}`) and not residual.accepts(`{"card":1}`)
+}

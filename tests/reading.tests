@@ -1,7 +1,7 @@
 import json
 import schemafit { InvalidSchema, NeedsMatcher, Schema, Target }
 
-import ./helpers { passes }
+import ./helpers { exactly, passes }
 
 test "each keyword accepts and rejects what JSON Schema says" {
   (source, good, bad) = each(
@@ -71,6 +71,15 @@ test "definitions may refer to each other in any order" {
 
 test "annotations change nothing" {
   expect passes(Schema.parse(`{"$id": "a", "title": "A", "x-form": 1, "then": false}`), "0")
+}
+
+test "a then with no if isn't read" {
+  source = `{"type":"string","then":{"bogus":1},"else":false}`
+  expect exactly(source, Target { features: [:types] }) == `{"type":"string"}`
+  expect Schema.parse(source.replace(`"then"`, `"if":true,"then"`)) fails InvalidSchema {
+    pointer: "#/then/bogus",
+    ..,
+  }
 }
 
 test "what isn't understood is refused, with its place" {

@@ -136,6 +136,17 @@ test "the notes on a definition that's written out at the root start from the ro
     == [`$: {"pattern":"x"} needs patterns`, `$ in root: {"pattern":"x"} needs patterns`]
 }
 
+test "a root that's inlined for its title has its fields and its integer format's range" {
+  source = `{"title":"Pet","$ref":"#/$defs/p","$defs":{"p":{"properties":{"name":{"maxLength":9},"age":{"type":"integer","format":"uint8"}}}}}`
+  target = Target { features: [:types, :properties, :ranges, :references, :titles] }
+  expect translated(source, target)
+    == (
+      `{"title":"Pet","properties":{"name":{},"age":{"type":"integer","minimum":0,"maximum":255}}}`,
+      `{"$ref":"#/$defs/p_leftover","$defs":{"p_leftover":{"properties":{"name":{"maxLength":9}}}}}`,
+      [`$.name: {"maxLength":9} needs lengths`],
+    )
+}
+
 test "a root whose substitute is only a reference has room for its heading too" {
   source = `{"title":"T","not":{"not":{"$ref":"#/$defs/a"}},"$defs":{"a":{"type":"string"}}}`
   expect exactly(source, Target { features: [:types, :references] })
