@@ -4,9 +4,7 @@
 import graph
 import json { Tree }
 
-import ../model/combine {
-  all_of, any_of, each_without_empty_fields, inside, negation, without_empty_fields,
-}
+import ../model/combine { all_of, any_of, inside, negation }
 import ../model/constraint { Constraint, Place, anything, nothing }
 import ../model/document { Document, unique_names }
 import ../model/heading { Heading }
@@ -28,6 +26,10 @@ const annotations: List<Text> = [
   "contentEncoding", "contentMediaType", "$comment", "$defs", "definitions",
 ]
 
+// What becomes of a property that checks nothing. It's kept for a form's sake, but no form is drawn
+// from a schema that only gives a verdict, such as one inside a choice, a `not` or an `if`.
+type EmptyFields = kept | dropped
+
 // Each place that a `$ref` points to becomes a definition, and `pointers` has them in order.
 type Reader {
   source: read Tree,
@@ -39,7 +41,7 @@ type Reader {
 pub fn read(source: Tree) -> Document fails InvalidSchema {
   // The first reading finds the definitions, and the second numbers them in a Document's order.
   var scout = Reader { source, is_draft_7: is_draft_7(source) }
-  _ = scout.schema(source, "#")
+  _ = scout.schema(source, "#", :kept)
   order = scout.in_order(scout.definitions())
 
   var reader = Reader { source, is_draft_7: scout.is_draft_7 }
@@ -47,7 +49,7 @@ pub fn read(source: Tree) -> Document fails InvalidSchema {
   root = if reader.positions.get("#") is some(position) {
     :reference(position)
   } else {
-    reader.schema(source, "#")
+    reader.schema(source, "#", :kept)
   }
 
   definitions = reader.definitions()
@@ -68,7 +70,7 @@ fn Reader.definitions(edit self) -> List<Constraint> {
   // allow(may-not-terminate): reading one may find more, but the source has only so many places.
   while @pointers.get(definitions.size) is some(pointer) {
     node = find(@source, pointer) else panic("a pointer is checked before it's kept")
-    definitions.push(@schema(node, pointer))
+    definitions.push(@schema(node, pointer, :kept))
   }
 
   definitions
@@ -148,7 +150,7 @@ fn is_draft_7(source: Tree) -> Bool {
 }
 
 // allow(may-not-terminate): it walks a JSON tree, whose depth the parser has limited.
-fn Reader.schema(edit self, node: Tree, pointer: Str) -> Constraint {
+fn Reader.schema(edit self, node: Tree, pointer: Str, empty_fields: EmptyFields) -> Constraint {
   if node is :bool(accepts_all) {
     return if accepts_all { anything() } else { nothing() }
   }
@@ -160,7 +162,7 @@ fn Reader.schema(edit self, node: Tree, pointer: Str) -> Constraint {
     is_header = pointer == "#" and keyword is "$schema" | "$id"
     if is_header or is_annotation(keyword) { continue }
 
-    parts.push(@keyword(keyword, fields.values[at], node, pointer))
+    parts.push(@keyword(keyword, fields.values[at], node, pointer, empty_fields))
   }
 
   all_of(parts)
@@ -172,6 +174,7 @@ fn Reader.keyword(
   argument: Tree,
   parent: Tree,
   parent_pointer: Str,
+  empty_fields: EmptyFields,
 ) -> Constraint {
   pointer = below(parent_pointer, keyword)
 
@@ -211,32 +214,32 @@ fn Reader.keyword(
     }
     "required" => required(argument, pointer)
     "prefixItems" => {
-      schemas = @schemas(argument, pointer)
+      schemas = @schemas(argument, pointer, empty_fields)
       all_of(List.filled_by(schemas.size, at => inside(:item(at), schemas[at])))
     }
     "items" => {
       start = parent.list_at("prefixItems")?.size else 0
-      inside(:items_from(start), @schema(argument, pointer))
+      inside(:items_from(start), @schema(argument, pointer, empty_fields))
     }
     "contains" => {
-      has_none = inside(:items_from(0), negation(@checks(argument, pointer)))
+      has_none = inside(:items_from(0), negation(@schema(argument, pointer, :dropped)))
       negation(all_of([:rule(:types([:array])), has_none]))
     }
     "properties" | "patternProperties" | "dependentRequired" | "dependentSchemas" =>
-      @by_name(keyword, argument, pointer)
+      @by_name(keyword, argument, pointer, empty_fields)
     "additionalProperties" => {
       others: Place =
         :other_properties(names_in(parent, "properties"), names_in(parent, "patternProperties"))
-      inside(others, @schema(argument, pointer))
+      inside(others, @schema(argument, pointer, empty_fields))
     }
-    "propertyNames" => inside(:names, @checks(argument, pointer))
+    "propertyNames" => inside(:names, @schema(argument, pointer, :dropped))
     "$ref" => @reference(text_of(argument, pointer), parent, pointer)
-    "allOf" => all_of(@schemas(argument, pointer))
-    "anyOf" => any_of(each_without_empty_fields(@schemas(argument, pointer)))
-    "oneOf" => :one_of(each_without_empty_fields(@schemas(argument, pointer)))
-    "not" => negation(@checks(argument, pointer))
+    "allOf" => all_of(@schemas(argument, pointer, empty_fields))
+    "anyOf" => any_of(@schemas(argument, pointer, :dropped))
+    "oneOf" => :one_of(@schemas(argument, pointer, :dropped))
+    "not" => negation(@schema(argument, pointer, :dropped))
     "if" => :conditional(
-      @checks(argument, pointer),
+      @schema(argument, pointer, :dropped),
       @branch("then", parent, parent_pointer),
       @branch("else", parent, parent_pointer),
     )
@@ -245,26 +248,32 @@ fn Reader.keyword(
   }
 }
 
-// Reads a schema that only gives a verdict, and that no form is drawn from.
-fn Reader.checks(edit self, node: Tree, pointer: Str) -> Constraint {
-  without_empty_fields(@schema(node, pointer))
-}
-
-fn Reader.schemas(edit self, list: Tree, pointer: Str) -> List<Constraint> {
+fn Reader.schemas(
+  edit self,
+  list: Tree,
+  pointer: Str,
+  empty_fields: EmptyFields,
+) -> List<Constraint> {
   items = items_of(list, pointer)
   if items.is_empty() { fail invalid(pointer, "must have at least one schema") }
 
   var schemas = List<Constraint>()
-  for at, item in items { schemas.push(@schema(item, "{pointer}/{at}")) }
+  for at, item in items { schemas.push(@schema(item, "{pointer}/{at}", empty_fields)) }
   schemas
 }
 
 fn Reader.branch(edit self, keyword: Str, parent: Tree, parent_pointer: Str) -> Constraint {
-  @checks(parent.get(keyword) else return anything(), below(parent_pointer, keyword))
+  @schema(parent.get(keyword) else return anything(), below(parent_pointer, keyword), :dropped)
 }
 
 // Reads a keyword that says something for each of several properties.
-fn Reader.by_name(edit self, keyword: Str, argument: Tree, keyword_pointer: Str) -> Constraint {
+fn Reader.by_name(
+  edit self,
+  keyword: Str,
+  argument: Tree,
+  keyword_pointer: Str,
+  empty_fields: EmptyFields,
+) -> Constraint {
   :object(fields) = argument else fail invalid(keyword_pointer, "must be an object")
   var parts = List<Constraint>()
   for at, name in fields.names {
@@ -272,13 +281,20 @@ fn Reader.by_name(edit self, keyword: Str, argument: Tree, keyword_pointer: Str)
     pointer = below(keyword_pointer, name)
     parts.push(match keyword {
       "dependentRequired" => if_present(name, required(member, pointer))
-      "dependentSchemas" => if_present(name, @checks(member, pointer))
-      "patternProperties" => inside(:matching(name), @schema(member, pointer))
-      else => :inside(:property(name), @schema(member, pointer))  // Even if it checks nothing.
+      "dependentSchemas" => if_present(name, @schema(member, pointer, :dropped))
+      "patternProperties" => inside(:matching(name), @schema(member, pointer, empty_fields))
+      else => property(name, @schema(member, pointer, empty_fields), empty_fields)
     })
   }
 
   all_of(parts)
+}
+
+fn property(name: Str, take inner: Constraint, empty_fields: EmptyFields) -> Constraint {
+  match empty_fields {
+    :kept => :inside(:property(name), inner)
+    :dropped => inside(:property(name), inner)
+  }
 }
 
 fn names_in(parent: Tree, keyword: Str) -> List<Text> {
