@@ -6,11 +6,11 @@ pub module
 import json
 
 import ./json_schema/arrange
-import ./json_schema/formats { with_all_ranges }
 import ./json_schema/reader
 import ./json_schema/writer
 import ./model/constraint { Constraint }
 import ./model/document { Document }
+import ./model/format_ranges { with_all_ranges }
 import ./model/heading { Heading }
 import ./model/meaning { Context, Matcher, holds, is_ordered }
 import ./model/target as targets

@@ -7,11 +7,11 @@ import json { Tree }
 import ../model/combine { all_of, any_of, inside, negation }
 import ../model/constraint { Constraint, Place, anything, nothing }
 import ../model/document { Document, unique_names }
+import ../model/format_ranges { with_all_ranges }
 import ../model/heading { Heading }
 import ../model/number { Number }
 import ../model/rule { Bound, Measure, Side, Type }
 import ../model/value { Value }
-import ./formats { with_all_ranges }
 
 // `pointer` is the place in the schema, as in #/properties/age/minimum.
 pub data InvalidSchema { pointer: Text, reason: Text }

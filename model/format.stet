@@ -1,4 +1,6 @@
-// The formats that apply to numbers as well as strings.
+// The integer formats, which apply to numbers as well as strings. This is what they mean.
+// format_ranges.stet adds their ranges to a schema, and translate/integer_formats.stet drops what a
+// target turns out not to need.
 
 import ./constraint { Constraint, TextCheck }
 import ./number

@@ -5,10 +5,10 @@ part choices
 part combining
 part fields
 part flattening
+part integer_formats
 part logic
 part loosening
 part merging
-part ranges
 part shaping
 part spelling
 
@@ -18,6 +18,7 @@ import ../model/document { Document }
 import ../model/format { is_integer_format, number_rules }
 import ../model/meaning { Context, Matcher, extends, found_at, holds }
 import ../model/rule { Type }
+import ../model/rule_logic { verdict_by_kind }
 import ../model/shape { can_write_within, is_writable, is_writable_within }
 import ../model/sharing { Room, Slot, are_sharing, can_share, is_rest, slot_of }
 import ../model/target {
@@ -27,7 +28,6 @@ import ../model/value { Value }
 import ./guesses
 import ./reasoner { Reasoner, max_hops }
 import ./rewrite
-import ./rule_logic { verdict_by_kind }
 import ./split {
   Cause, Loss, Split, divides, fails_at, from_outside, gives_up, has_kept_halves, is_caught,
   is_sound, reports,

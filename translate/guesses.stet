@@ -5,9 +5,9 @@ import ../model/combine { all_of, any_of, conjuncts }
 import ../model/constraint { Constraint, Place, nothing }
 import ../model/number { Number }
 import ../model/rule { Bound, Measure, Rule, Type, covers }
+import ../model/rule_logic { for_integers }
 import ../model/value { Kind, Value }
 import ./reasoner { Reasoner }
-import ./rule_logic { for_integers }
 
 // Returns what might stand in for a constraint that the target can't take, the plainest first.
 pub fn outline(reasoner: Reasoner, whole: Constraint) -> List<Constraint> {

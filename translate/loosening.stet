@@ -106,31 +106,6 @@ fn Fitter.without_needless(self, take parts: List<Constraint>) -> List<Constrain
   needed
 }
 
-// Drops each unsupported integer format that has no strings to check, and whose range is beside it.
-// If the range is left over, it has notes of its own, and having `formats` wouldn't help.
-fn Fitter.without_idle_formats(self, take parts: List<Constraint>) -> List<Constraint> {
-  claim @is_same(:all_of(result), :all_of(old parts))
-
-  if @has(:formats) or not parts.any(is_integer_format) { return parts }
-
-  others: Constraint = :all_of(parts.filter(part => not is_integer_format(part)))
-  var needed = List<Constraint>()
-  for at, part in parts {
-    invariant every each in needed { parts.has(each) }
-    invariant every done in parts[..at] {
-      needed.has(done) or (is_integer_format(done) and @reasoner.entails(others, done, true))
-    }
-
-    if not (is_integer_format(part) and @reasoner.implies(others, part)) { needed.push(part) }
-  }
-
-  prove every context: Context, value: Value {
-    if holds(context, :all_of(needed), value) { holds(context, others, value) }
-  }
-
-  needed
-}
-
 // Where a keyword is used twice, keeps only the stricter use.
 fn Fitter.pruned(self, take whole: Constraint) -> Constraint {
   proved require @is_allowed(whole)

@@ -8,9 +8,9 @@ import ../model/constraint { Constraint, anything, nothing }
 import ../model/format { number_rules }
 import ../model/meaning { Context, extends, holds }
 import ../model/rule { Bound, Rule, Side, divisor_for, satisfies }
+import ../model/rule_logic { for_integers, max_compared, verdict_by_kind }
 import ../model/value { Kind, Value }
 import ./rewrite { inlined }
-import ./rule_logic { for_integers, max_compared, verdict_by_kind }
 
 pub const max_hops = 4
 

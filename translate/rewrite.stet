@@ -4,9 +4,9 @@ import ../model/combine { all_of, any_of, inside, negation }
 import ../model/constraint { Constraint, nothing }
 import ../model/meaning { Context, extends, holds }
 import ../model/rule { Measure, Rule, Type, covers, satisfies }
+import ../model/rule_logic
 import ../model/value { Value }
 import ./reasoner { Reasoner }
-import ./rule_logic
 
 // Replaces each direct reference with its definition.
 // allow(may-not-terminate): it walks a tree.

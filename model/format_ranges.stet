@@ -1,14 +1,15 @@
 // Puts the range of each integer format beside it, since not every validator checks that. From
-// there on it's a range like any other.
+// there on it's a range like any other. This is done when a schema is read, and again before each
+// translation, since an earlier one may have parted a format from its range.
 
-import ../model/combine { all_of }
-import ../model/constraint { Constraint, rank }
-import ../model/document { Document }
-import ../model/format { is_integer_format, number_rules }
-import ../model/meaning { Context, Matcher, found_at, holds, is_ordered }
-import ../model/rule { Rule, Type, satisfies }
-import ../model/value { Kind, Value, weight }
-import ../translate/rule_logic { settles, verdict_by_kind }
+import ./combine { all_of }
+import ./constraint { Constraint, rank }
+import ./document { Document }
+import ./format { is_integer_format, number_rules }
+import ./meaning { Context, Matcher, found_at, holds, is_ordered }
+import ./rule { Rule, Type, satisfies }
+import ./rule_logic { settles, verdict_by_kind }
+import ./value { Kind, Value, weight }
 
 const only_strings: Rule = :types([:string])
 

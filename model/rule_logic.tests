@@ -1,5 +1,5 @@
-import ../model/number
-import ../model/rule { Side }
+import ./number
+import ./rule { Side }
 
 fn bound(side: Side, limit: Str, is_exclusive: Bool = false) -> Bound {
   Bound { side, limit: number.parse(limit) else panic("not a number"), is_exclusive }

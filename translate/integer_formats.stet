@@ -1,7 +1,36 @@
-// The reader puts an integer format's range beside it, and can't tell that a `type` on the other
-// side of a `$ref` lets no number through. Such a range is dropped here, if the target lacks it.
+// By the time that a schema is fitted, model/format_ranges.stet has put each integer format's range
+// beside it. The format then checks strings and the range checks numbers, so either may be idle. If
+// the target lacks the idle one, it's dropped here, and not left over:
+// - A format is idle if no string can get to it.
+// - A range is idle if a `type` on the other side of a `$ref` lets no number through. That isn't
+//   seen when the range is added, since no `$ref` is followed then.
 
 part of fit
+
+// Drops each unsupported integer format that has no strings to check, and whose range is beside it.
+// If the range is left over, it has notes of its own, and having `formats` wouldn't help.
+fn Fitter.without_idle_formats(self, take parts: List<Constraint>) -> List<Constraint> {
+  claim @is_same(:all_of(result), :all_of(old parts))
+
+  if @has(:formats) or not parts.any(is_integer_format) { return parts }
+
+  others: Constraint = :all_of(parts.filter(part => not is_integer_format(part)))
+  var needed = List<Constraint>()
+  for at, part in parts {
+    invariant every each in needed { parts.has(each) }
+    invariant every done in parts[..at] {
+      needed.has(done) or (is_integer_format(done) and @reasoner.entails(others, done, true))
+    }
+
+    if not (is_integer_format(part) and @reasoner.implies(others, part)) { needed.push(part) }
+  }
+
+  prove every context: Context, value: Value {
+    if holds(context, :all_of(needed), value) { holds(context, others, value) }
+  }
+
+  needed
+}
 
 // Marks the definitions that apply a range like that to the value itself. The list is empty if
 // there's no need to look for one anywhere.

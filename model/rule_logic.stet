@@ -1,8 +1,8 @@
 // What one rule says about another.
 
-import ../model/number { Number }
-import ../model/rule { Bound, Rule, Type, covers, is_within, satisfies }
-import ../model/value { Kind, Value }
+import ./number { Number }
+import ./rule { Bound, Rule, Type, covers, is_within, satisfies }
+import ./value { Kind, Value }
 
 // This many values are quicker to compare one by one.
 pub const max_compared = 32
