@@ -14,22 +14,7 @@ fn Fitter.without_idle_formats(self, take parts: List<Constraint>) -> List<Const
 
   if @has(:formats) or not parts.any(is_integer_format) { return parts }
 
-  others: Constraint = :all_of(parts.filter(part => not is_integer_format(part)))
-  var needed = List<Constraint>()
-  for at, part in parts {
-    invariant every each in needed { parts.has(each) }
-    invariant every done in parts[..at] {
-      needed.has(done) or (is_integer_format(done) and @reasoner.entails(others, done, true))
-    }
-
-    if not (is_integer_format(part) and @reasoner.implies(others, part)) { needed.push(part) }
-  }
-
-  prove every context: Context, value: Value {
-    if holds(context, :all_of(needed), value) { holds(context, others, value) }
-  }
-
-  needed
+  @without_implied(parts, parts.map(is_integer_format))
 }
 
 // Marks the definitions that apply a range like that to the value itself. The list is empty if

@@ -85,18 +85,35 @@ fn Fitter.enriched(self, parts: List<Constraint>, edit budget: Budget) -> List<C
 }
 
 // Drops each unsupported part that follows from the supported ones.
-fn Fitter.without_needless(self, take parts: List<Constraint>) -> List<Constraint> {
-  claim @is_same(:all_of(result), :all_of(old parts))
+fn Fitter.without_needless(self, parts: List<Constraint>) -> List<Constraint> {
+  claim @is_same(:all_of(result), :all_of(parts))
 
-  known: Constraint = :all_of(parts.filter(part => @allows(part)))
+  @without_implied(parts, parts.map(part => not @allows(part)))
+}
+
+// Drops each part that's marked as unwanted, if it follows from those that aren't.
+fn Fitter.without_implied(self, parts: List<Constraint>, is_unwanted: [Bool]) -> List<Constraint> {
+  require is_unwanted.size == parts.size
+  claim @is_same(:all_of(result), :all_of(parts))
+
+  var wanted = List<Constraint>()
+  for at, part in parts {
+    invariant every each in wanted {
+      any done in 0..at { parts[done] == each and not is_unwanted[done] }
+    }
+
+    if not is_unwanted[at] { wanted.push(part) }
+  }
+
+  known: Constraint = :all_of(wanted)
   var needed = List<Constraint>()
   for at, part in parts {
     invariant every each in needed { parts.has(each) }
-    invariant every done in parts[..at] {
-      needed.has(done) or (not @is_allowed(done) and @reasoner.entails(known, done, true))
+    invariant every done in 0..at {
+      needed.has(parts[done]) or (is_unwanted[done] and @reasoner.entails(known, parts[done], true))
     }
 
-    if @allows(part) or not @reasoner.implies(known, part) { needed.push(part) }
+    if not (is_unwanted[at] and @reasoner.implies(known, part)) { needed.push(part) }
   }
 
   prove every context: Context, value: Value {
