@@ -8,9 +8,9 @@ import json
 import ./json_schema/arrange
 import ./json_schema/reader
 import ./json_schema/writer
+import ./model/checks { Checks }
 import ./model/constraint { Constraint }
 import ./model/document { Document }
-import ./model/format_ranges { with_all_ranges }
 import ./model/heading { Heading }
 import ./model/meaning { Context, Matcher, holds, is_ordered }
 import ./model/target as targets
@@ -73,16 +73,6 @@ pub data Translation { target: Schema, residual: Schema, notes: List<Note> }
 // Says whether the target schema is all that's needed.
 pub fn Translation.is_exact(self) -> Bool { @residual.document.root.is_anything() }
 
-// Returns what a translation has to keep or leave over. One that made this schema may have parted
-// an integer format from its range.
-fn Schema.checks(self) -> Document {
-  claim every json_value: Value, matcher: Matcher {
-    result.passes(json_value, matcher) == @passes(json_value, matcher)
-  }
-
-  with_all_ranges(@document.without_empty_fields())
-}
-
 // Rewrites the schema using only the target's features.
 pub fn Schema.translate(self, target: Target) -> Translation {
   // The target schema uses only what the target supports, and so do the keywords it's written with.
@@ -125,15 +115,15 @@ pub fn Schema.translate(self, target: Target) -> Translation {
   // If the target lets a bad value through, a note leads to a part of it that fails the note's
   // check.
   claim every json_value: Value, matcher: Matcher {
-    if @checks() returns checks {
+    if Checks.to_translate(@document) returns checks {
       if result.target.document.passes(json_value, matcher) and not @passes(json_value, matcher) {
-        explains(result.notes, checks, result.target.document, matcher, json_value)
+        explains(result.notes, checks.document, result.target.document, matcher, json_value)
       }
     }
   }
 
   heading = if target.features.has(:titles) { @heading } else { Heading {} }
-  outcome = translation.translate(@checks(), @document, target, not heading.is_empty())
+  outcome = translation.translate(@document, target, not heading.is_empty())
   Translation {
     target: Schema {
       document: outcome.target,
@@ -149,6 +139,13 @@ pub fn Schema.translate(self, target: Target) -> Translation {
 // Checks values against a schema.
 pub type Validator { context: Context, root: Constraint }
   claim is_ordered(@context.definitions)
+
+fn Validator.new(take checks: Checks, take matches: fn(TextCheck, Str) -> Bool) -> Validator {
+  Validator {
+    context: Context { definitions: checks.document.definitions, matcher: Matcher { matches } },
+    root: checks.document.root,
+  }
+}
 
 spec fn Validator.passes(self, json_value: Value) -> Bool { holds(@context, @root, json_value) }
 
@@ -175,13 +172,10 @@ pub fn Schema.validator(self) -> Validator fails NeedsMatcher {
     }
   }
 
-  // A `patternProperties` that only lists empty fields has no say in a verdict.
-  if @document.first_text_check() is not none
-      and @document.without_empty_fields().first_text_check() is some(check) {
-    fail NeedsMatcher { check }
-  }
+  checks = Checks.of(@document)
+  if checks.document.first_text_check() is some(check) { fail NeedsMatcher { check } }
 
-  @validator_with(matches_nothing)
+  Validator(checks, matches_nothing)
 }
 
 // This is never asked, since it's only given to a schema that has no text checks.
@@ -193,11 +187,7 @@ pub fn Schema.validator_with(self, take matches: fn(TextCheck, Str) -> Bool) -> 
     result.passes(json_value) == @document.passes(json_value, Matcher { matches: old matches })
   }
 
-  bare = @document.without_empty_fields()
-  Validator {
-    context: Context { definitions: bare.definitions, matcher: Matcher { matches } },
-    root: bare.root,
-  }
+  Validator(Checks.of(@document), matches)
 }
 
 // Says whether the value in a JSON text passes.

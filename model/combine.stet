@@ -1,6 +1,6 @@
 // Builds constraints from others, and leaves out the parts that say nothing.
 
-import ./constraint { Constraint, Place, anything, is_monotone, nothing }
+import ./constraint { Constraint, Place, anything, has_text_check, is_monotone, nothing }
 import ./meaning { Context, found_at, holds }
 import ./shape { is_writable, is_writable_within }
 import ./sharing { can_share }
@@ -20,6 +20,10 @@ pub fn all_of(take parts: List<Constraint>) -> Constraint {
 
   claim every exact: List<Bool> {
     if every part in old parts { is_monotone(part, exact) } { is_monotone(result, exact) }
+  }
+
+  claim if has_text_check(result) {
+    any part in old parts { has_text_check(part) }
   }
 
   claim every target: Target {
@@ -175,33 +179,4 @@ pub fn inside(place: Place, take inner: Constraint) -> Constraint {
 
 pub fn conditional(take test: Constraint, take yes: Constraint, take no: Constraint) -> Constraint {
   if yes.is_anything() and no.is_anything() { anything() } else { :conditional(test, yes, no) }
-}
-
-// Leaves out the properties that check nothing, and any place that had only those. They're kept for
-// a form's sake, but never inside a choice, a `not` or an `if`.
-// allow(may-not-terminate): it walks a tree.
-pub fn without_empty_fields(take whole: Constraint) -> Constraint {
-  claim every context: Context, value: Value {
-    holds(context, result, value) == holds(context, old whole, value)
-  }
-
-  match take whole {
-    :inside(place, inner) => inside(place, without_empty_fields(inner))
-    :all_of(parts) => all_of(each_without_empty_fields(parts))
-    other => other
-  }
-}
-
-pub fn each_without_empty_fields(take parts: List<Constraint>) -> List<Constraint> {
-  claim result.size == (old parts).size
-  claim every context: Context, value: Value {
-    every at in 0..result.size {
-      holds(context, result[at], value) == holds(context, (old parts)[at], value)
-    }
-  }
-
-  var shorter = List<Constraint>()
-  for part in take parts { shorter.push(without_empty_fields(part)) }
-
-  shorter
 }

@@ -1,8 +1,8 @@
-// A whole schema: its root, and the definitions that references point to.
+// A whole schema: its root, and the definitions that references point to. It may have empty fields,
+// which are properties that check nothing. Code that needs them gone takes Checks instead.
 
 import graph
 
-import ./combine { each_without_empty_fields, without_empty_fields }
 import ./constraint {
   Constraint, TextCheck, has_text_check, height, rank, refers_to, refers_within,
 }
@@ -78,27 +78,6 @@ pub fn Document.new(
   }
 
   Document { root, definitions, names }
-}
-
-// Leaves out the properties that check nothing.
-pub fn Document.without_empty_fields(self) -> Document {
-  claim every value: Value, matcher: Matcher {
-    result.passes(value, matcher) == @passes(value, matcher)
-  }
-
-  bare = Document.new(without_empty_fields(@root), each_without_empty_fields(@definitions), @names)
-  prove every value: Value, matcher: Matcher {
-    bare.passes(value, matcher) == @passes(value, matcher)
-  } by {
-    equal_definitions_change_nothing(
-      Context { definitions: @definitions, matcher },
-      Context { definitions: bare.definitions, matcher },
-      @root,
-      value,
-    )
-  }
-
-  bare
 }
 
 // A definition may be swapped for one that accepts the same.

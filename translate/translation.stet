@@ -1,5 +1,6 @@
 // Fits a whole document to a target.
 
+import ../model/checks { Checks }
 import ../model/document { Document, equal_definitions_change_nothing, unique_names }
 import ../model/meaning { Context, Matcher, extends, holds }
 import ../model/target { Target, higher_limit_is_supported, is_supported }
@@ -18,30 +19,28 @@ const scanned_per_listed = 100
 
 pub data Outcome { target: Document, residual: Document, notes: List<Note> }
 
-// `written` is the same document with its empty fields, which only says what names to list.
 // `has_heading` says whether the target schema will be written with a title or a description.
-pub fn translate(
-  document: Document,
-  written: Document,
-  target: Target,
-  has_heading: Bool,
-) -> Outcome {
+pub fn translate(original: Document, target: Target, has_heading: Bool) -> Outcome {
   claim result.target.suits(target)
   claim if has_heading and not target.features.has(:conjunctions) {
     result.target.root.lone_reference() is none
   }
 
   claim every value: Value, matcher: Matcher {
-    document.passes(value, matcher)
+    original.passes(value, Matcher { matches: matcher.matches })
       == (result.target.passes(value, matcher) and result.residual.passes(value, matcher))
   }
 
   claim every value: Value, matcher: Matcher {
-    if result.target.passes(value, matcher) and not document.passes(value, matcher) {
-      explains(result.notes, document, result.target, matcher, value)
+    if Checks.to_translate(original) returns checks {
+      if result.target.passes(value, matcher) and not checks.document.passes(value, matcher) {
+        explains(result.notes, checks.document, result.target, matcher, value)
+      }
     }
   }
 
+  checks = Checks.to_translate(original)
+  document = checks.document
   reasoner = Reasoner {
     definitions: document.definitions,
     max_scanned: scanned_per_listed * target.max_listed,
@@ -85,9 +84,9 @@ pub fn translate(
   }
 
   // The fields come after the residual, and have a budget of their own, so that they cost no check.
-  lister = Lister { fitter, written: written.definitions, splits: fitted.splits }
+  lister = Lister { fitter, written: original.definitions, splits: fitted.splits }
   var field_budget = Budget { left: target.max_growth }
-  listed_root = lister.with_fields(root, written.root, edit field_budget)
+  listed_root = lister.with_fields(root, original.root, edit field_budget)
   listed = definitions_with_fields(lister, fitted, edit field_budget)
 
   // Without conjunctions, a heading can't stand beside a `$ref`, or above an `allOf` of one.
