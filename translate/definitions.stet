@@ -12,17 +12,11 @@ import ../model/meaning { Context, extends, found_at, holds, is_ordered }
 import ../model/shape { is_writable }
 import ../model/target { Target, is_supported }
 import ../model/value { Value, weight }
-import ./fit { Budget, Fitter, Lister }
-import ./reasoner { Reasoner }
+import ./fit { Budget, Lister, Setup }
 import ./split { Loss, Split, divides, has_kept_halves, is_sound, reports }
 
 // A definition is exact if its own split is, and so is every definition that it leads to.
 pub data Fitted { splits: List<Split>, is_exact: List<Bool> }
-
-// How many definitions the one at `index` may refer to. The root counts as coming last.
-pub fn reference_limit(target: Target, index: Size, count: Size) -> Size {
-  if target.features.has(:recursion) { count } else { index }
-}
 
 // The target can take the kept half of the definition at `index`, and nothing of it is lost, or
 // weakened silently.
@@ -47,21 +41,16 @@ pub spec fn is_fit_definition(
     }
 }
 
-pub fn fit_definitions(
-  target: Target,
-  reasoner: Reasoner,
-  is_recursive: [Bool],
-  has_lost_range: [Bool],
-  edit budget: Budget,
-) -> Fitted {
-  claim result.splits.size == reasoner.definitions.size
+pub fn fit_definitions(setup: Setup, edit budget: Budget) -> Fitted {
+  claim result.splits.size == setup.reasoner.definitions.size
     and is_closed(result.splits, result.is_exact)
   claim every index, split in result.splits {
-    is_fit_definition(target, reasoner.definitions, index, split)
+    is_fit_definition(setup.target, setup.reasoner.definitions, index, split)
       and is_monotone(split.kept, result.is_exact)
   }
 
-  bodies = reasoner.definitions
+  target = setup.target
+  bodies = setup.reasoner.definitions
   if not target.features.has(:references) {
     return Fitted {
       splits: bodies.map(body => Split {
@@ -81,9 +70,7 @@ pub fn fit_definitions(
     invariant splits.size == index
       and every at, split in splits { is_fit_definition(target, bodies, at, split) }
 
-    splits.push(
-      fit_definition(target, reasoner, is_recursive, has_lost_range, may_negate, index, edit budget)
-    )
+    splits.push(fit_definition(setup, index, may_negate, edit budget))
   }
 
   // allow(may-not-terminate): a split only goes stale again if `may_negate` has lost a definition.
@@ -97,46 +84,26 @@ pub fn fit_definitions(
     for index, is_so in is_exact { may_negate[index] = may_negate[index] and is_so }
     for index in 0..bodies.size {
       if splits[index].kept.negates_only(is_exact) { continue }
-      splits[index] = fit_definition(
-        target,
-        reasoner,
-        is_recursive,
-        has_lost_range,
-        may_negate,
-        index,
-        edit budget,
-      )
+      splits[index] = fit_definition(setup, index, may_negate, edit budget)
     }
   }
 }
 
-fn fit_definition(
-  target: Target,
-  reasoner: Reasoner,
-  is_recursive: [Bool],
-  has_lost_range: [Bool],
-  may_negate: [Bool],
-  index: Size,
-  edit budget: Budget,
-) -> Split {
-  claim is_fit_definition(target, reasoner.definitions, index, result)
+fn fit_definition(setup: Setup, index: Size, may_negate: [Bool], edit budget: Budget) -> Split {
+  claim is_fit_definition(setup.target, setup.reasoner.definitions, index, result)
 
-  limit = reference_limit(target, index, reasoner.definitions.size)
-  fitter = Fitter {
-    target,
-    reasoner,
-    is_recursive,
-    has_lost_range,
-    may_negate,
-    reference_limit: limit,
-  }
-
-  fitter.fit_body(reasoner.definitions[index], edit budget)
+  setup.fitter(index, may_negate).fit_body(setup.reasoner.definitions[index], edit budget)
 }
 
 // Lists each definition's fields in its kept half. `lister` is the root's.
-pub fn definitions_with_fields(lister: Lister, fitted: Fitted, edit budget: Budget) -> Fitted {
+pub fn definitions_with_fields(
+  setup: Setup,
+  lister: Lister,
+  fitted: Fitted,
+  edit budget: Budget,
+) -> Fitted {
   proved require lister.is_ready() and fitted.splits == lister.splits
+  proved require lister.fitter.target == setup.target and lister.fitter.reasoner == setup.reasoner
   proved require is_closed(fitted.splits, fitted.is_exact)
     and lister.fitter.may_negate == fitted.is_exact
   proved require every index, split in fitted.splits {
@@ -160,8 +127,7 @@ pub fn definitions_with_fields(lister: Lister, fitted: Fitted, edit budget: Budg
 
   var splits = fitted.splits
   for index, split in fitted.splits {
-    limit = reference_limit(target, index, fitted.splits.size)
-    own = Lister { ..lister, fitter: Fitter { ..lister.fitter, reference_limit: limit } }
+    own = Lister { ..lister, fitter: setup.fitter(index, fitted.is_exact) }
     listed = own.with_fields(split, lister.written[index], edit budget)
     if not fitted.is_exact[index]
         or (listed.is_exact() and listed.kept.refers_only_to(fitted.is_exact)) {

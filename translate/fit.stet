@@ -12,6 +12,7 @@ part merging
 part shaping
 part spelling
 
+import ../model/checks { Checks }
 import ../model/combine { all_of, any_of, conditional, conjuncts, inside, negation, one_of }
 import ../model/constraint { Constraint, Place, anything, is_monotone, nothing }
 import ../model/document { Document }
@@ -34,15 +35,55 @@ import ./split {
 }
 import ./widening { Named }
 
-// The target may refer to the first `reference_limit` definitions, and negate those in
-// `may_negate`.
+// A range may be this many times longer than a list of its values, since `multipleOf` thins it out.
+const scanned_per_listed = 100
+
+// What stays the same throughout one translation.
+pub data Setup {
+  target: read Target,
+  reasoner: Reasoner,
+  is_recursive: List<Bool>,
+  lost_ranges: LostRanges,
+}
+
+pub fn Setup.new(checks: Checks, target: Target) -> Setup {
+  document = checks.document
+  Setup {
+    target,
+    reasoner: Reasoner {
+      definitions: document.definitions,
+      max_scanned: scanned_per_listed * target.max_listed,
+    },
+    is_recursive: document.recursive_definitions(),
+    lost_ranges: LostRanges.of(document, target),
+  }
+}
+
+// Fits the root, or one definition. The target may refer to the first `reference_limit`
+// definitions, and negate those in `may_negate`.
 pub data Fitter {
   target: read Target,
   reasoner: Reasoner,
   is_recursive: [Bool],
-  has_lost_range: [Bool],
+  lost_ranges: read LostRanges,
   may_negate: [Bool],
   reference_limit: Size,
+}
+
+// Returns the fitter for the definition at `index`. The root counts as coming after the last one.
+pub fn Setup.fitter(self, index: Size, may_negate: [Bool]) -> Fitter {
+  Fitter {
+    target: @target,
+    reasoner: @reasoner,
+    is_recursive: @is_recursive,
+    lost_ranges: @lost_ranges,
+    may_negate,
+    reference_limit: if @target.features.has(:recursion) {
+      @reasoner.definitions.size
+    } else {
+      index
+    },
+  }
 }
 
 // Where the fitting has got to. `nesting` counts the constraints that it's inside, `depth` counts

@@ -17,17 +17,22 @@ fn Fitter.without_idle_formats(self, take parts: List<Constraint>) -> List<Const
   @without_implied(parts, parts.map(is_integer_format))
 }
 
-// Marks the definitions that apply a range like that to the value itself. The list is empty if
-// there's no need to look for one anywhere.
-pub fn definitions_with_lost_ranges(target: Target, document: Document) -> List<Bool> {
-  if not (has_integer_format(document.root) or document.definitions.any(has_integer_format)) {
-    return []
+// A format's range is lost if the target lacks a part of it. `in_definition` marks the definitions
+// that apply such a range to the value itself.
+pub data LostRanges { may_be_idle: Bool, in_definition: List<Bool> }
+
+fn LostRanges.of(document: Document, target: Target) -> LostRanges {
+  // It takes both a format and a reference for a range to be idle.
+  bodies = document.definitions
+  may_be_idle =
+    not bodies.is_empty() and (has_integer_format(document.root) or bodies.any(has_integer_format))
+
+  var in_definition = List<Bool>()
+  for body in bodies {
+    in_definition.push(may_be_idle and has_lost_range(target, in_definition, body))
   }
 
-  var marks = List<Bool>()
-  for body in document.definitions { marks.push(has_lost_range(target, marks, body)) }
-
-  marks
+  LostRanges { may_be_idle, in_definition }
 }
 
 // allow(may-not-terminate): it walks a tree.
@@ -36,12 +41,12 @@ fn has_integer_format(whole: Constraint) -> Bool {
 }
 
 // allow(may-not-terminate): it walks a tree.
-fn has_lost_range(target: Target, marks: [Bool], whole: Constraint) -> Bool {
+fn has_lost_range(target: Target, in_definition: [Bool], whole: Constraint) -> Bool {
   match whole {
     :rule(_) | :text(_) | :inside(_, _) => false
-    :reference(index) => marks[index]
+    :reference(index) => in_definition[index]
     :all_of(parts) if not lost_range(target, parts).is_empty() => true
-    else => whole.parts().any(part => has_lost_range(target, marks, part))
+    else => whole.parts().any(part => has_lost_range(target, in_definition, part))
   }
 }
 
@@ -68,7 +73,7 @@ fn Fitter.without_idle_ranges(
 ) -> Constraint {
   claim @is_same(result, old whole)
 
-  if @has_lost_range.is_empty() { return whole }
+  if not @lost_ranges.may_be_idle { return whole }
 
   @trimmed(whole, false, position, edit budget)
 }
@@ -118,7 +123,7 @@ fn Fitter.trimmed(
       @trimmed(no, has_no_numbers, position, edit budget),
     )
     :reference(index) => {
-      if not has_no_numbers or not @has_lost_range[index] or @is_recursive[index] {
+      if not has_no_numbers or not @lost_ranges.in_definition[index] or @is_recursive[index] {
         return copy whole
       }
 
@@ -152,7 +157,7 @@ fn Fitter.each_trimmed(
 }
 
 fn Fitter.has_idle_range(self, whole: Constraint) -> Bool {
-  has_lost_range(@target, @has_lost_range, whole)
+  has_lost_range(@target, @lost_ranges.in_definition, whole)
     and not whole.direct_references().is_empty()
     and @has_type_without_numbers(whole)
     and not @reasoner.rules_out(whole, :string)

@@ -7,15 +7,11 @@ import ../model/target { Target, higher_limit_is_supported, is_supported }
 import ../model/value { Value }
 import ./definitions {
   are_sound, definitions_with_fields, fit_definitions, gap_is_exact, has_leftovers,
-  more_change_nothing, reference_limit, residual_of, without_lone_reference,
+  more_change_nothing, residual_of, without_lone_reference,
 }
-import ./fit { Budget, Fitter, Lister, definitions_with_lost_ranges }
+import ./fit { Budget, Lister, Setup }
 import ./notes { Note, explains, gap_is_noted, is_fitted, notes_on }
-import ./reasoner { Reasoner }
 import ./split { has_kept_halves, is_sound }
-
-// A range may be this many times longer than a list of its values, since `multipleOf` thins it out.
-const scanned_per_listed = 100
 
 pub data Outcome { target: Document, residual: Document, notes: List<Note> }
 
@@ -41,27 +37,12 @@ pub fn translate(original: Document, target: Target, has_heading: Bool) -> Outco
 
   checks = Checks.to_translate(original)
   document = checks.document
-  reasoner = Reasoner {
-    definitions: document.definitions,
-    max_scanned: scanned_per_listed * target.max_listed,
-  }
-
-  is_recursive = document.recursive_definitions()
-  has_lost_range = definitions_with_lost_ranges(target, document)
+  setup = Setup(checks, target)
   var budget = Budget { left: target.max_growth }
-  fitted = fit_definitions(target, reasoner, is_recursive, has_lost_range, edit budget)
+  fitted = fit_definitions(setup, edit budget)
 
   count = document.definitions.size
-  limit = reference_limit(target, count, count)
-  fitter = Fitter {
-    target,
-    reasoner,
-    is_recursive,
-    has_lost_range,
-    may_negate: fitted.is_exact,
-    reference_limit: limit,
-  }
-
+  fitter = setup.fitter(count, fitted.is_exact)
   root = fitter.fit_body(document.root, edit budget)
   residual = Document.new(
     residual_of(root, fitted.is_exact),
@@ -87,7 +68,7 @@ pub fn translate(original: Document, target: Target, has_heading: Bool) -> Outco
   lister = Lister { fitter, written: original.definitions, splits: fitted.splits }
   var field_budget = Budget { left: target.max_growth }
   listed_root = lister.with_fields(root, original.root, edit field_budget)
-  listed = definitions_with_fields(lister, fitted, edit field_budget)
+  listed = definitions_with_fields(setup, lister, fitted, edit field_budget)
 
   // Without conjunctions, a heading can't stand beside a `$ref`, or above an `allOf` of one.
   spec before = listed_root
