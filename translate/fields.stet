@@ -68,7 +68,9 @@ fn Lister.listed_in(
   // Nothing may stand beside this reference, so what the target has of it is written out.
   if not @fitter.has(:conjunctions) and kept.lone_reference() is some(index) {
     body = @splits[index]
-    if not @may_write_out(index, body.kept.size(), outer, edit budget) { return Split.exact(kept) }
+    if @fitter.pay_for_definition(index, body.kept, outer, edit budget) is not none {
+      return Split.exact(kept)
+    }
 
     left_over_too = Guide { written: guide.written, left_over: left_over + [body.rest] }
     return body.then(@listed_in(body.kept, left_over_too, outer, edit budget))
@@ -162,26 +164,13 @@ fn Lister.written_parts(
     if seen.has(index) or not may_have_field(body) { continue }
 
     seen.add(index)
-    if not @may_write_out(index, body.size(), outer, edit budget) { continue }
+    if @fitter.pay_for_definition(index, body, outer, edit budget) is not none { continue }
 
     if @fitter.is_recursive[index] { position.unrolled = outer.unrolled + 1 }
     waiting.append(conjuncts(body).reversed())
   }
 
   (found, position)
-}
-
-fn Lister.may_write_out(
-  self,
-  index: Size,
-  size: Int,
-  position: Position,
-  edit budget: Budget,
-) -> Bool {
-  target = @fitter.target
-  (position.unrolled < target.max_unrolling or not @fitter.is_recursive[index])
-    and position.nesting <= target.max_nesting
-    and budget.spend(size, position)
 }
 
 // allow(may-not-terminate): it walks a tree.

@@ -5,6 +5,7 @@ part choices
 part combining
 part fields
 part flattening
+part inlining
 part integer_formats
 part logic
 part loosening
@@ -87,7 +88,7 @@ pub fn Setup.fitter(self, index: Size, may_negate: [Bool]) -> Fitter {
 }
 
 // Where the fitting has got to. `nesting` counts the constraints that it's inside, `depth` counts
-// the substitutes among them, and `unrolled` counts those that wrote out a recursive definition.
+// the substitutes among them, and `unrolled` counts those that inlined a recursive definition.
 pub data Position { nesting: Int = 0, depth: Int = 0, unrolled: Int = 0 }
 
 // How many more constraints the substitutes may have, in all. `most_unrolled` is the furthest that
@@ -225,31 +226,6 @@ fn Fitter.fit_inside(
     rest: inside(place, rest),
     losses: from_outside(place, losses),
   }
-}
-
-// Writes out the definitions that `whole` refers to directly, and fits that. If recursion has been
-// written out as far as it may be, `losses` say why it had to be.
-fn Fitter.fit_inlined(
-  self,
-  whole: Constraint,
-  losses: [Loss],
-  position: Position,
-  edit budget: Budget,
-) -> Split {
-  proved require gives_up(losses, whole)
-  claim @is_fit(result, whole)
-
-  references = whole.direct_references()
-  unrolled = position.unrolled + if references.any(index => @is_recursive[index]) { 1 } else { 0 }
-  if unrolled > @target.max_unrolling { return @loosened(whole, losses, edit budget) }
-  if position.nesting > @target.max_nesting { return @left_over(whole, :too_deep, edit budget) }
-
-  size = whole.size() + references.sum(index => @reasoner.definitions[index].size())
-  if not budget.spend(size, position) { return @left_over(whole, :too_large, edit budget) }
-
-  deeper = Position { ..position.deeper(), unrolled }
-  inlined = rewrite.inlined(@reasoner.definitions, whole)
-  @fit(@without_idle_ranges(inlined, deeper, edit budget), deeper, edit budget)
 }
 
 fn Fitter.left_over(self, whole: Constraint, cause: Cause, edit budget: Budget) -> Split {

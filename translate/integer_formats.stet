@@ -128,9 +128,7 @@ fn Fitter.trimmed(
       }
 
       body = @reasoner.definitions[index]
-      if position.nesting > @target.max_nesting or not budget.spend(body.size(), position) {
-        return copy whole
-      }
+      if @pay_for_definition(index, body, position, edit budget) is not none { return copy whole }
 
       shorter = @trimmed(body, true, position, edit budget)
       if shorter == body { copy whole } else { shorter }

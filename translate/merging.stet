@@ -12,8 +12,10 @@ fn Fitter.fit_merged(self, whole: Constraint, position: Position, edit budget: B
   while split.kept is :all_of(parts) and parts.any(part => part is :reference(_)) {
     invariant @is_split_of(split, whole)
 
+    // The definitions that are merged into one object count as one level of unrolling.
+    at_outer_level = Position { ..inner, unrolled: position.unrolled }
     is_unrolled = parts.any(part => part is :reference(index) and @is_recursive[index])
-    split = split.then(@each_written_out(parts, position.unrolled, inner, edit budget))
+    split = split.then(@each_inlined_to_merge(parts, at_outer_level, edit budget))
     split.kept = without_repeated_references(split.kept)
     inner = Position {
       nesting: inner.nesting + 1,
@@ -49,51 +51,6 @@ fn Fitter.rejoined(self, take split: Split, position: Position, edit budget: Bud
 
   again = @fit(both, position.after(budget).deeper(), edit budget)
   if again.is_exact() { again } else { split }
-}
-
-fn Fitter.each_written_out(
-  self,
-  parts: List<Constraint>,
-  unrolled: Int,
-  position: Position,
-  edit budget: Budget,
-) -> Split {
-  claim @is_split_of(result, :all_of(parts))
-
-  var splits = List<Split>()
-  for done, part in parts {
-    invariant splits.size == done and every at in 0..done { @is_split_of(splits[at], parts[at]) }
-
-    splits.push(@written_out(part, unrolled, position, edit budget))
-  }
-
-  Split.all(splits)
-}
-
-// Replaces a reference that has constraints beside it with its definition, if the limits allow.
-fn Fitter.written_out(
-  self,
-  part: Constraint,
-  unrolled: Int,
-  position: Position,
-  edit budget: Budget,
-) -> Split {
-  claim @is_split_of(result, part)
-
-  :reference(index) = part else return Split.exact(part)
-  if @is_recursive[index] and unrolled >= @target.max_unrolling {
-    lacking: Feature = if @allows(part) { :conjunctions } else { @lacking_for_reference() }
-    return @left_over(part, :missing(lacking), edit budget)
-  }
-
-  if position.nesting > @target.max_nesting { return @left_over(part, :too_deep, edit budget) }
-
-  body = @reasoner.definitions[index]
-  if budget.spend(body.size(), position) {
-    Split.exact(body)
-  } else {
-    @left_over(part, :too_large, edit budget)
-  }
 }
 
 // Two models often share a base, or refer to one definition at the same place.
