@@ -7,11 +7,11 @@ import ../model/heading { Heading }
 import ../model/meaning { Context, found_at, holds }
 import ../model/rule { satisfies }
 import ../model/shape { is_writable }
-import ../model/sharing { can_share, is_rest, is_unlisted, slot_of }
-import ../model/value { Value }
+import ../model/sharing { can_share, is_rest, is_among_rest, slot_of }
 import ../model/target { Target, is_supported, missing_at }
+import ../model/value { Value }
 import ./layout {
-  Group, Layout, Named, Object, Outline, accepts, accepts_at, all_accept, all_use_only,
+  Group, Layout, SchemasByName, Object, Outline, accepts, accepts_at, all_accept, all_use_only,
   are_in_different_slots, group_accepts, group_uses_only, need_no_all_of, uses_only,
 }
 
@@ -33,10 +33,10 @@ spec fn are_supported(target: Target, limit: Int, places: Places) -> Bool {
 }
 
 // One `items` and one `properties` can hold them all.
-spec fn are_listed(places: Places) -> Bool {
+spec fn are_before_rests(places: Places) -> Bool {
   every one: Place, other: Place {
     if places.has(one) and places.has(other) and is_rest(other) {
-      not is_unlisted(one, other)
+      not is_among_rest(one, other)
         and (one == other or not is_rest(one) or one.kind() != other.kind())
     }
   }
@@ -193,7 +193,7 @@ pub fn lay_out(constraint: Constraint) -> Layout {
 
     invariant if can_share(parts) {
       are_in_different_slots(groups)
-        and are_listed(places)
+        and are_before_rests(places)
         and (every _, constraints in places { constraints.size <= 1 })
         and every group in groups {
           group is not :reference(_)
@@ -233,7 +233,7 @@ fn place_groups(take places: Places) -> List<Group> {
   }
 
   claim (old places).size > 0 or result.size == 0
-  claim if are_listed(old places) { are_in_different_slots(result) }
+  claim if are_before_rests(old places) { are_in_different_slots(result) }
 
   closed = closed_groups(edit places)
   closed + open_groups(places)
@@ -280,8 +280,8 @@ fn branch(constraint: Constraint) -> Layout? {
   if constraint.is_anything() { none } else { lay_out(constraint) }
 }
 
-// `items` and `additionalProperties` apply to what the keyword beside them doesn't list. So each
-// gets exactly the list that it was read with, and any other place is left for `open_groups`.
+// `items` and `additionalProperties` apply to what the keyword beside them doesn't name. So each
+// gets exactly the places that it was read with, and any other place is left for `open_groups`.
 fn closed_groups(edit places: Places) -> List<Group> {
   claim every place: Place {
     if is_waiting(places, place) { place is :item(_) | :property(_) | :matching(_) }
@@ -306,7 +306,7 @@ fn closed_groups(edit places: Places) -> List<Group> {
     any place: Place { (old places).has(place) and is_for(group, place) }
   }
 
-  claim if are_listed(old places) {
+  claim if are_before_rests(old places) {
     are_in_different_slots(result) and every group in result {
       every place: Place { not (is_waiting(places, place) and is_for(group, place)) }
     }
@@ -331,7 +331,7 @@ fn closed_groups(edit places: Places) -> List<Group> {
       }
     }
 
-    invariant if are_listed(old places) {
+    invariant if are_before_rests(old places) {
       are_in_different_slots(groups) and every group in groups {
         every other: Place { not (is_waiting(places, other) and is_for(group, other)) }
       }
@@ -348,7 +348,7 @@ fn closed_group(edit places: Places, place: Place) -> Group? {
   claim if result is some(group) {
     is_for(group, place) and (is_rest(place) or place == :names) and every other: Place {
       if is_waiting(places, other) and is_for(group, other) {
-        is_rest(other) or is_unlisted(other, place)
+        is_rest(other) or is_among_rest(other, place)
       }
     }
   }
@@ -452,7 +452,11 @@ fn first_items(count: Size) -> List<Place> {
   List.filled_by(count, at => Place.item(at))
 }
 
-fn take_properties(edit places: Places, names: List<Text>, patterns: List<Text>) -> (Named, Named) {
+fn take_properties(
+  edit places: Places,
+  names: List<Text>,
+  patterns: List<Text>,
+) -> (SchemasByName, SchemasByName) {
   claim every other: Place {
     if is_waiting(places, other) {
       is_waiting(old places, other)
@@ -478,7 +482,10 @@ fn take_properties(edit places: Places, names: List<Text>, patterns: List<Text>)
 
   by_name = take_places(edit places, names.map(name => Place.property(name)))
   by_pattern = take_places(edit places, patterns.map(pattern => Place.matching(pattern)))
-  (Named { names, schemas: by_name }, Named { names: patterns, schemas: by_pattern })
+  (
+    SchemasByName { names, schemas: by_name },
+    SchemasByName { names: patterns, schemas: by_pattern },
+  )
 }
 
 fn take_places(edit places: Places, wanted: [Place]) -> List<Layout> {

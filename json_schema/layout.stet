@@ -25,8 +25,9 @@ pub type Group =
   | rule(Rule)
   | required(List<Text>)
   | text(TextCheck)
-  | items(List<Layout>, Layout?)       // prefixItems and items
-  | properties(Named, Named, Layout?)  // properties, patternProperties and additionalProperties
+  | items(List<Layout>, Layout?)  // prefixItems and items
+  // properties, patternProperties and additionalProperties
+  | properties(SchemasByName, SchemasByName, Layout?)
   | property_names(Layout)
   | all_of(List<Layout>)
   | any_of(List<Layout>)
@@ -36,7 +37,7 @@ pub type Group =
   | reference(Size)
 
 // A schema for each of several names or patterns.
-pub data Named { names: List<Text>, schemas: List<Layout> } where names.size == schemas.size
+pub data SchemasByName { names: List<Text>, schemas: List<Layout> } where names.size == schemas.size
 
 // A whole schema. A definition that isn't written is none.
 pub data Outline { heading: Heading, root: Layout, definitions: List<Layout?> }

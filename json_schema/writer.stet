@@ -7,7 +7,7 @@ import ../model/document { Document }
 import ../model/heading { Heading }
 import ../model/rule { Rule }
 import ./arrange
-import ./layout { Group, Layout, Named, Object }
+import ./layout { Group, Layout, SchemasByName, Object }
 
 // `names` are those of the definitions.
 data Style { names: [Text], may_write_true: Bool = true }
@@ -82,7 +82,7 @@ fn list(keyword: Str, parts: [Layout], style: Style) -> List<Text> {
   [member(keyword, array(parts.map(part => schema(part, style))))]
 }
 
-fn named(keyword: Str, parts: Named, style: Style) -> List<Text> {
+fn named(keyword: Str, parts: SchemasByName, style: Style) -> List<Text> {
   if parts.names.is_empty() { return [] }
 
   written = List.filled_by(

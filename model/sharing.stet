@@ -49,7 +49,7 @@ pub fn slot_of(constraint: Constraint) -> Slot {
 pub fn is_rest(place: Place) -> Bool { place is :items_from(_) | :other_properties(_, _) }
 
 // Writing `named` beside `rest` would take it out of what `rest` applies to.
-pub spec fn is_unlisted(named: Place, rest: Place) -> Bool {
+pub spec fn is_among_rest(named: Place, rest: Place) -> Bool {
   match (named, rest) {
     (:item(at), :items_from(start)) => at >= start
     (:property(name), :other_properties(names, _)) => not names.has(name)
@@ -61,7 +61,7 @@ pub spec fn is_unlisted(named: Place, rest: Place) -> Bool {
 pub spec fn crowds(one: Constraint, other: Constraint) -> Bool {
   slot_of(one) == slot_of(other)
     or one is :reference(_)
-    or (one is :inside(named, _) and other is :inside(rest, _) and is_unlisted(named, rest))
+    or (one is :inside(named, _) and other is :inside(rest, _) and is_among_rest(named, rest))
 }
 
 pub spec fn can_share(parts: [Constraint]) -> Bool {
@@ -83,11 +83,11 @@ pub fn are_sharing(parts: [Constraint]) -> Bool {
   true
 }
 
-// An object that's being filled. `named` has its items, properties and patterns, and `listed` has
-// those that its `items` and its `additionalProperties` leave out.
-pub type Room { slots: Set<Slot>, named: List<Place>, listed: Set<Place> }
+// An object that's being filled. `named` has its items, properties and patterns, and `before_rest`
+// has those that its `items` and its `additionalProperties` leave out.
+pub type Room { slots: Set<Slot>, named: List<Place>, before_rest: Set<Place> }
   claim every place: Place {
-    if @listed.has(place) { @slots.has(:rest(place.kind())) }
+    if @before_rest.has(place) { @slots.has(:rest(place.kind())) }
   }
 
 // The room has what it needs to turn away whatever would crowd this constraint.
@@ -95,7 +95,9 @@ pub spec fn Room.has(self, part: Constraint) -> Bool {
   @slots.has(slot_of(part))
     and if part is :inside(place, _) and place != :names {
       if is_rest(place) {
-        every named: Place { not (@listed.has(named) and is_unlisted(named, place)) }
+        every named: Place {
+          not (@before_rest.has(named) and is_among_rest(named, place))
+        }
       } else {
         @named.has(place)
       }
@@ -104,7 +106,7 @@ pub spec fn Room.has(self, part: Constraint) -> Bool {
     }
 }
 
-pub fn Room.new() -> Room { Room { slots: Set(), named: [], listed: Set() } }
+pub fn Room.new() -> Room { Room { slots: Set(), named: [], before_rest: Set() } }
 
 // Adds a constraint, unless it can't share the object with those that are there.
 pub fn Room.admit(edit self, part: Constraint) -> Bool {
@@ -121,14 +123,14 @@ pub fn Room.admit(edit self, part: Constraint) -> Bool {
 
   if part is :inside(place, _) and place != :names {
     if is_rest(place) {
-      listed = Set.of(listed_by(place))
-      if @named.any(named => named.kind() == place.kind() and not listed.has(named)) {
+      before_rest = Set.of(places_before(place))
+      if @named.any(named => named.kind() == place.kind() and not before_rest.has(named)) {
         return false
       }
 
-      @listed.add_all(listed)
+      @before_rest.add_all(before_rest)
     } else {
-      if @slots.has(:rest(place.kind())) and not @listed.has(place) { return false }
+      if @slots.has(:rest(place.kind())) and not @before_rest.has(place) { return false }
       @named.push(place)
     }
   }
@@ -138,8 +140,10 @@ pub fn Room.admit(edit self, part: Constraint) -> Bool {
 }
 
 // Returns the places that come before "the rest".
-fn listed_by(rest: Place) -> List<Place> {
-  claim every place in result { place.kind() == rest.kind() and not is_unlisted(place, rest) }
+fn places_before(rest: Place) -> List<Place> {
+  claim every place in result {
+    place.kind() == rest.kind() and not is_among_rest(place, rest)
+  }
 
   match rest {
     :items_from(start) => List.filled_by(start, at => Place.item(at))

@@ -39,14 +39,14 @@ pub data Target {
   // The most values that a range may be turned into an enum of.
   max_listed: Size = 32,
 
-  // How many levels of a recursive definition to write out, where it can't be referred to.
+  // How many levels of a recursive definition to inline, where it can't be referred to.
   max_unrolling: Size = 3,
 
-  // Roughly how many constraints all the substitutes together may have. Writing definitions out
+  // Roughly how many constraints all the substitutes together may have. Inlining definitions
   // can double a schema at every level, so past this it's loosened instead.
   max_growth: Size = 100_000,
 
-  // How many constraints deep a definition may be written out. A chain of definitions can add up to
+  // How many constraints deep a definition may be inlined. A chain of definitions can add up to
   // a far deeper schema than any that could be read, and so fill the stack.
   max_nesting: Size = 1000,
 }

@@ -94,7 +94,7 @@ fn syntax_tree(edit rng: Rng) -> Text {
   with_definitions(choice.replace("ALL", List.filled_by(nodes.size, reference).join(",")), nodes)
 }
 
-// Forty definitions of up to 100 levels each, which would add up if they were all written out.
+// Forty definitions of up to 100 levels each, which would add up if they were all inlined.
 fn chain(edit rng: Rng) -> Text {
   places: List<Text> = [
     `{"items":HERE}`,
@@ -111,7 +111,7 @@ fn chain(edit rng: Rng) -> Text {
   with_definitions(reference(0), links + [pick(edit rng, leaves)])
 }
 
-// A definition is only written out in the first 1,000 levels, each of which is one or two of JSON.
+// A definition is only inlined in the first 1,000 levels, each of which is one or two of JSON.
 fn check_depth(source: Str) {
   translation = Schema.parse(source).translate(Target.without([:references]))
   for schema in [translation.target, translation.residual] {

@@ -94,7 +94,7 @@ test "a choice between objects is flattened into one" {
   ]
 }
 
-test "a definition that may be null is written out, so that the two can merge" {
+test "a definition that may be null is inlined, so that the two can merge" {
   source = `{"anyOf":[{"$ref":"#/$defs/a"},{"type":"null"}],"$defs":{"a":{"type":"object","required":["x"]}}}`
   expect exactly(source, Target { features: [:types, :type_lists, :required] })
     == `{"type":["null","object"],"required":["x"]}`

@@ -8,7 +8,7 @@ import ./samples { Sampler }
 
 const form: List<Feature> = [:types, :properties, :required]
 
-test "a property that has nothing left to check stays listed" {
+test "a property that has nothing left to check stays" {
   source = `{"type":"object","properties":{"id":{"type":"string"},"payload":{"description":"Any JSON"},"nick":{"type":["string","null"]}},"required":["id","payload"]}`
   (more, spelling) = each<(List<Feature>, Str)>(([], `{}`), ([:boolean_schemas], "true"))
   kept = `{"type":"object","required":["id","payload"],"properties":{"id":{"type":"string"},"payload":ANY,"nick":ANY}}`
@@ -30,7 +30,7 @@ test "it stays through an allOf and a reference, where it first appeared" {
     )
 }
 
-test "a forbidden property isn't listed" {
+test "a forbidden property isn't kept" {
   expect translated(`{"properties":{"a":false,"b":{}}}`, Target { features: form })
     == (
       `{"properties":{"b":{}}}`,
@@ -63,7 +63,7 @@ test "an empty field inside a choice goes" {
 
 const with_references: List<Feature> = form + [:references, :recursion]
 
-test "a definition is written out to make room for a name beside its reference" {
+test "a definition is inlined to make room for a name beside its reference" {
   source = `{"$ref":"#/$defs/base","properties":{"x":{}},"$defs":{"base":{"properties":{"id":{"maxLength":3}}}}}`
   (kept, residual, notes) = translated(source, Target { features: with_references })
   expect kept == `{"properties":{"id":{},"x":{}}}`
@@ -92,7 +92,7 @@ test "at a limit, the reference stays and the name beside it goes" {
     == `{"$ref":"#/$defs/root","$defs":{"root":{"properties":{"next":{"$ref":"#/$defs/root"}}}}}`
 }
 
-test "a definition that's left over has no names listed" {
+test "a definition that's left over has no names kept" {
   source = `{"properties":{"x":{},"next":{"$ref":"#"}}}`
   expect translated(source, Target { features: form, max_unrolling: 2 }).0
     == `{"properties":{"x":{},"next":{"properties":{"x":{},"next":{}}}}}`
@@ -115,7 +115,7 @@ test "a name is merged with what another part says of the other properties" {
   expect exactly(source.replace("REST", rest), target) == expected
 }
 
-test "a name goes if listing it would change a verdict" {
+test "a name goes if keeping it would change a verdict" {
   closed = `{"patternProperties":{"x":true},"additionalProperties":false}`
   source = `{"allOf":[CLOSED,{"properties":{"a":{}}}]}`.replace("CLOSED", closed)
   expect exactly(source, Target.without([:conjunctions])) == closed
@@ -126,7 +126,7 @@ test "a property is only taken as forbidden if it always is" {
   expect translated(source, Target { features: form }).0 == `{"properties":{"card":{}}}`
 }
 
-test "a name that's left out of a closed object to forbid it isn't listed beside it" {
+test "a name that's left out of a closed object to forbid it isn't kept beside it" {
   source = `{"properties":{"a":{"$ref":"#/$defs/no"},"b":{}},"additionalProperties":false,"$defs":{"no":false}}`
   features = form + [:additional_properties] + each<List<Feature>>([], [:conjunctions])
   expect exactly(source, Target { features })
@@ -228,10 +228,10 @@ fn expect_fields(own: Plain, given: [Tree], target: Plain, kept: [Tree], is_orde
   wanted = arguments(own, given, "properties").flat_map(members)
   found = arguments(target, kept, "properties").flat_map(members)
   names = Set.of(wanted.map(field => field.0))
-  listed = Set.of(found.map(field => field.0))
-  expect listed.has_all(names)
+  kept_names = Set.of(found.map(field => field.0))
+  expect kept_names.has_all(names)
   if is_ordered {
-    expect listed.keys().filter(name => names.has(name)) == names.keys()
+    expect kept_names.keys().filter(name => names.has(name)) == names.keys()
   }
 
   // Merging gives a property the fields of another part's additionalProperties too.
@@ -249,7 +249,7 @@ fn expect_fields(own: Plain, given: [Tree], target: Plain, kept: [Tree], is_orde
   }
 }
 
-test "every name stays listed, at any depth" (seed: Int) {
+test "every name stays, at any depth" (seed: Int) {
   source = drafted(seed).full
   own = Plain.of(source)
   var sampler = Sampler(seed)
@@ -265,7 +265,7 @@ test "every name stays listed, at any depth" (seed: Int) {
   }
 }
 
-test "listing them adds no note and no leftover check, whatever the limits" (seed: Int) {
+test "keeping them adds no note and no leftover check, whatever the limits" (seed: Int) {
   Draft { full, bare } = drafted(seed)
   var sampler = Sampler(seed)
   for _ in 0..10 {
@@ -274,7 +274,7 @@ test "listing them adds no note and no leftover check, whatever the limits" (see
     (_, bare_residual, bare_notes) = translated(bare, target)
     expect residual == bare_residual and notes.is_empty() == bare_notes.is_empty()
 
-    // To make room for a name, a definition may be written out, and then its notes start elsewhere.
+    // To make room for a name, a definition may be inlined, and then its notes start elsewhere.
     if target.features.has(:conjunctions) or not target.features.has(:references) {
       expect notes == bare_notes
     }

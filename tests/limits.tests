@@ -21,7 +21,7 @@ test "a choice of 100 kinds of object that contain it is flattened" {
     .starts_with(`{"type":"object","properties":{"kind":{"enum":[` + numbered(100, "N") + "]}")
 }
 
-test "a definition is only written out down to max_nesting" {
+test "a definition is only inlined down to max_nesting" {
   source = `{"items":{"$ref":"#/$defs/a"},"$defs":{"a":{"items":{"$ref":"#/$defs/b"}},"b":{"items":false}}}`
   expect exactly(source, Target { features: [:items, :boolean_schemas], max_nesting: 4 })
     == `{"items":{"items":{"items":false}}}`

@@ -4,14 +4,14 @@ import ./helpers { exactly, passes, translated }
 
 const chain = `{"properties":{"next":{"$ref":"#"}},"required":["id"]}`
 
-test "a definition is written out for a target that has no references" {
+test "a definition is inlined for a target that has no references" {
   source =
     `{"items":{"$ref":"#/$defs/id"},"not":{"$ref":"#/$defs/id"},"$defs":{"id":{"minimum":1}}}`
   expect exactly(source, Target.without([:references]))
     == `{"not":{"minimum":1},"items":{"minimum":1}}`
 }
 
-test "recursion is written out to a depth, and the rest is left over" {
+test "recursion is unrolled to a depth, and the rest is left over" {
   flat = Target { features: [:properties, :required], max_unrolling: 2 }
   (target, residual, notes) = translated(chain, flat)
 
@@ -79,7 +79,7 @@ test "a model is merged with the base that it extends" {
     == `{"type":"object","required":["id","name"],"properties":{"id":{"type":"string"},"n":{"type":"integer","enum":[1,2,3,4,5]},"name":{"type":"string"}}}`
 }
 
-test "only a reference that has constraints beside it is written out" {
+test "only a reference that has constraints beside it is inlined" {
   definitions = `"$defs":{"N":{"type":"object","properties":{"next":{"$ref":"#/$defs/N"}}}}`
   expect exactly(`{"$ref":"#/$defs/N","required":["id"],` + definitions + "}", no_conjunctions)
     == `{"type":"object","required":["id"],"properties":{"next":{"$ref":"#/$defs/N"}},`
@@ -93,7 +93,7 @@ test "only a reference that has constraints beside it is written out" {
 
 const endless = `{"$ref":"#/$defs/N","$defs":{"N":{"type":"object","properties":{"next":{"$ref":"#/$defs/N","required":["id"]}}}}}`
 
-test "a recursive reference with constraints beside it is written out to a depth" {
+test "a recursive reference with constraints beside it is inlined to a depth" {
   translation = Schema.parse(endless).translate(no_conjunctions)
   expect not passes(translation.target, `{"next":{}}`)
   expect translation.notes.map(note => "{note}")
@@ -116,7 +116,7 @@ test "at a limit, the reference is left over and what's beside it stays" {
   expect notes == [`$.next in N: {"$ref":"#/$defs/N"} needs ` + lacking]
 }
 
-test "a base that's reached in many ways is written out once" {
+test "a base that's reached in many ways is inlined once" {
   models = List.filled_by(30, level => {
     both = `{"required":["pTHIS"],"allOf":[{"$ref":"#/$defs/aNEXT"},{"$ref":"#/$defs/bNEXT"}]}`
     `"aTHIS":BOTH,"bTHIS":BOTH`
@@ -130,7 +130,7 @@ test "a base that's reached in many ways is written out once" {
   expect kept.count(`"p29"`) == 1
 }
 
-// What the oneOf says of a.b only meets the reference there once `a` has been written out.
+// What the oneOf says of a.b only meets the reference there once `a` has been inlined.
 test "merging a substitute doesn't unroll recursion past the limit" {
   source = `{"properties":{"a":{"$ref":"#","required":["x"]},"b":{"$ref":"#"}},"oneOf":[{"properties":{"a":{"properties":{"b":{"required":["y"]}}}}}]}`
   target = Target { features: [:properties, :required, :references, :recursion], max_unrolling: 1 }

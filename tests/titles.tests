@@ -124,7 +124,7 @@ test "a root that refers to itself has its heading once, whatever the limits" {
     == `{"title":"Tree","items":{"$ref":"#/$defs/root"},"$defs":{"root":{"items":{"$ref":"#/$defs/root"}}}}`
 }
 
-test "the notes on a definition that's written out at the root start from the root" {
+test "the notes on a definition that's inlined at the root start from the root" {
   target = Target.without([:conjunctions, :patterns])
   (kept, _, notes) = translated(
     `{"title":"Code","$ref":"#/$defs/a","$defs":{"a":{"type":"string","pattern":"x"}}}`,

@@ -14,10 +14,8 @@ fn Fitter.fit_any(
   if not @has(:alternatives) {
     if @listed(whole, edit budget) is some(kept) { return Split.exact(kept) }
 
-    merged = guesses.merged(@reasoner, whole)
-    if @agree(merged, whole) {
-      return @fit_instead(whole, merged, [], position, edit budget)
-    }
+    guess = guesses.one_schema_for(@reasoner, whole)
+    if @agree(guess, whole) { return @fit_instead(whole, guess, [], position, edit budget) }
 
     if not @can_deny() { return @flattened(whole, position, edit budget) }
   }

@@ -115,7 +115,7 @@ fn Fitter.distributed(
   }
 }
 
-// Adds a choice to a split. A branch that's a reference has to be written out, and may lose
+// Adds a choice to a split. A branch that's a reference has to be inlined, and may lose
 // something.
 fn Fitter.within_branches(
   self,

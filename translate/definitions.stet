@@ -12,7 +12,7 @@ import ../model/meaning { Context, extends, found_at, holds, is_ordered }
 import ../model/shape { is_writable }
 import ../model/target { Target, is_supported }
 import ../model/value { Value, weight }
-import ./fit { Budget, Lister, Setup }
+import ./fit { Budget, FieldRestorer, Setup }
 import ./split { Loss, Split, divides, has_kept_halves, is_sound, reports }
 
 // A definition is exact if its own split is, and so is every definition that it leads to.
@@ -95,43 +95,44 @@ fn fit_definition(setup: Setup, index: Size, may_negate: [Bool], edit budget: Bu
   setup.fitter(index, may_negate).fit_body(setup.reasoner.definitions[index], edit budget)
 }
 
-// Lists each definition's fields in its kept half. `lister` is the root's.
+// Restores each definition's fields in its kept half. `restorer` is the root's.
 pub fn definitions_with_fields(
   setup: Setup,
-  lister: Lister,
+  restorer: FieldRestorer,
   fitted: Fitted,
   edit budget: Budget,
 ) -> Fitted {
-  proved require lister.is_ready() and fitted.splits == lister.splits
-  proved require lister.fitter.target == setup.target and lister.fitter.reasoner == setup.reasoner
+  proved require restorer.is_ready() and fitted.splits == restorer.splits
+  proved require restorer.fitter.target == setup.target
+    and restorer.fitter.reasoner == setup.reasoner
   proved require is_closed(fitted.splits, fitted.is_exact)
-    and lister.fitter.may_negate == fitted.is_exact
+    and restorer.fitter.may_negate == fitted.is_exact
   proved require every index, split in fitted.splits {
-    is_fit_definition(lister.fitter.target, lister.fitter.reasoner.definitions, index, split)
+    is_fit_definition(restorer.fitter.target, restorer.fitter.reasoner.definitions, index, split)
       and is_monotone(split.kept, fitted.is_exact)
   }
 
   claim every index, split in result.splits {
-    lister.is_unchanged(split.kept, fitted.splits[index].kept)
+    restorer.is_unchanged(split.kept, fitted.splits[index].kept)
   }
 
   claim result.splits.size == fitted.splits.size
   claim result.is_exact == fitted.is_exact and is_closed(result.splits, result.is_exact)
   claim every index, split in result.splits {
-    is_fit_definition(lister.fitter.target, lister.fitter.reasoner.definitions, index, split)
+    is_fit_definition(restorer.fitter.target, restorer.fitter.reasoner.definitions, index, split)
       and is_monotone(split.kept, result.is_exact)
   }
 
-  target = lister.fitter.target
+  target = restorer.fitter.target
   if not target.features.has(:references) { return fitted }
 
   var splits = fitted.splits
   for index, split in fitted.splits {
-    own = Lister { ..lister, fitter: setup.fitter(index, fitted.is_exact) }
-    listed = own.with_fields(split, lister.written[index], edit budget)
+    own = FieldRestorer { ..restorer, fitter: setup.fitter(index, fitted.is_exact) }
+    restored = own.with_fields(split, restorer.originals[index], edit budget)
     if not fitted.is_exact[index]
-        or (listed.is_exact() and listed.kept.refers_only_to(fitted.is_exact)) {
-      splits[index] = listed
+        or (restored.is_exact() and restored.kept.refers_only_to(fitted.is_exact)) {
+      splits[index] = restored
     }
   }
 

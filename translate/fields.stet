@@ -1,33 +1,38 @@
-// Lists the properties that have nothing left to check, since a form is drawn from them. It's done
-// once the checks are fitted, so it can't crowd one out. The schema as it was written only suggests
+// Restores the properties that have nothing left to check, since a form is drawn from them. It's
+// done once the checks are fitted, so it can't crowd one out. The original schema only suggests
 // names, and nothing that's taken from it has a say in a verdict.
 
 part of fit
 
-// `written` has the definitions with their empty fields, and `splits` has what became of each.
-pub data Lister { fitter: Fitter, written: [Constraint], splits: [Split] }
+// `originals` has the definitions with their empty fields, and `splits` has what became of each.
+pub data FieldRestorer { fitter: Fitter, originals: [Constraint], splits: [Split] }
 
-pub spec fn Lister.is_ready(self) -> Bool {
+pub spec fn FieldRestorer.is_ready(self) -> Bool {
   @splits.size == @fitter.reasoner.definitions.size
     and every index, split in @splits { @fitter.is_split_of(split, :reference(index)) }
 }
 
-// The target schema gives the same verdict with `listed` as with `kept`.
-pub spec fn Lister.is_unchanged(self, listed: Constraint, kept: Constraint) -> Bool {
+// The target schema gives the same verdict with `restored` as with `kept`.
+pub spec fn FieldRestorer.is_unchanged(self, restored: Constraint, kept: Constraint) -> Bool {
   every weak: Context, value: Value {
-    if has_kept_halves(weak, @splits) { holds(weak, listed, value) == holds(weak, kept, value) }
+    if has_kept_halves(weak, @splits) { holds(weak, restored, value) == holds(weak, kept, value) }
   }
 }
 
-// So it does, and the losses cover any definition that was written out.
-spec fn Lister.is_listing(self, split: Split, kept: Constraint) -> Bool {
+// So it does, and the losses cover any definition that was inlined.
+spec fn FieldRestorer.is_restoration(self, split: Split, kept: Constraint) -> Bool {
   @is_unchanged(split.kept, kept) and @fitter.is_split_of(split, kept)
 }
 
 // What the schema says about one value, and what was left over of that.
-data Guide { written: List<read Constraint> = [], left_over: List<read Constraint> = [] }
+data Guide { original: List<read Constraint> = [], left_over: List<read Constraint> = [] }
 
-pub fn Lister.with_fields(self, split: Split, written: Constraint, edit budget: Budget) -> Split {
+pub fn FieldRestorer.with_fields(
+  self,
+  split: Split,
+  original: Constraint,
+  edit budget: Budget,
+) -> Split {
   proved require @is_ready()
   claim every whole: Constraint {
     if @fitter.is_fit(split, whole) { @fitter.is_fit(result, whole) }
@@ -36,19 +41,19 @@ pub fn Lister.with_fields(self, split: Split, written: Constraint, edit budget: 
   claim @is_unchanged(result.kept, split.kept)
   claim if is_writable(@fitter.target, split.kept) { is_writable(@fitter.target, result.kept) }
 
-  if not @fitter.has(:properties) or split.kept == written { return split }
+  if not @fitter.has(:properties) or split.kept == original { return split }
 
-  guide = Guide { written: [written], left_over: [split.rest] }
-  listed = @listed_in(split.kept, guide, Position {}, edit budget)
-  if @fitter.takes(listed.kept) and not listed.kept.is_nothing() {
-    split.then(listed)
+  guide = Guide { original: [original], left_over: [split.rest] }
+  restored = @restored_in(split.kept, guide, Position {}, edit budget)
+  if @fitter.takes(restored.kept) and not restored.kept.is_nothing() {
+    split.then(restored)
   } else {
     split
   }
 }
 
 // allow(may-not-terminate): it walks a tree, apart from definitions, which use up the budget.
-fn Lister.listed_in(
+fn FieldRestorer.restored_in(
   self,
   take kept: Constraint,
   guide: Guide,
@@ -56,36 +61,36 @@ fn Lister.listed_in(
   edit budget: Budget,
 ) -> Split {
   proved require @is_ready()
-  claim @is_listing(result, old kept)
+  claim @is_restoration(result, old kept)
 
   if kept.is_nothing() { return Split.exact(kept) }
 
   left_over = guide.left_over.flat_map(whole => conjuncts(whole))
-  (written, position) =
-    @written_parts(guide.written, conjuncts(kept) + left_over, outer, edit budget)
-  if not written.any(part => @leads_to_field(part)) { return Split.exact(kept) }
+  (original, position) =
+    @original_parts(guide.original, conjuncts(kept) + left_over, outer, edit budget)
+  if not original.any(part => @leads_to_field(part)) { return Split.exact(kept) }
 
-  // Nothing may stand beside this reference, so what the target has of it is written out.
+  // Nothing may stand beside this reference, so what the target has of it is inlined.
   if not @fitter.has(:conjunctions) and kept.lone_reference() is some(index) {
     body = @splits[index]
     if @fitter.pay_for_definition(index, body.kept, outer, edit budget) is not none {
       return Split.exact(kept)
     }
 
-    left_over_too = Guide { written: guide.written, left_over: left_over + [body.rest] }
-    return body.then(@listed_in(body.kept, left_over_too, outer, edit budget))
+    left_over_too = Guide { original: guide.original, left_over: left_over + [body.rest] }
+    return body.then(@restored_in(body.kept, left_over_too, outer, edit budget))
   }
 
-  order = @places_in_order(conjuncts(kept), written)
+  order = @places_in_order(conjuncts(kept), original)
   named = named_in_order(order)
-  guides = @guides_by_place(written, left_over, named, position, edit budget)
+  guides = @guides_by_place(original, left_over, named, position, edit budget)
   spread = @all_spread(kept, named, position, edit budget)
   places = @places_with_room(spread, order, guides)
-  @listed_in_each(@with_places(spread, places), guides, position, edit budget)
+  @restored_in_each(@with_places(spread, places), guides, position, edit budget)
 }
 
 // It moves each kept half, where `Split.all` would copy it again at every level.
-fn Lister.listed_in_each(
+fn FieldRestorer.restored_in_each(
   self,
   take parts: List<Constraint>,
   guides: Map<Place, Guide>,
@@ -93,18 +98,18 @@ fn Lister.listed_in_each(
   edit budget: Budget,
 ) -> Split {
   proved require @is_ready()
-  claim @is_listing(result, :all_of(old parts))
+  claim @is_restoration(result, :all_of(old parts))
 
   var kept = List<Constraint>(), others = List<Split>()
   spec var splits = List<Split>()
   for done, part in take parts {
     invariant splits.size == kept.size == others.size == done
     invariant every at in 0..done {
-      @is_listing(splits[at], (old parts)[at])
+      @is_restoration(splits[at], (old parts)[at])
         and splits[at] == Split { ..others[at], kept: kept[at] }
     }
 
-    var split = @listed_in_part(part, guides, position, edit budget)
+    var split = @restored_in_part(part, guides, position, edit budget)
     spec splits = splits + [split]
     kept.push(replace(edit split.kept, anything()))
     others.push(split)
@@ -113,7 +118,7 @@ fn Lister.listed_in_each(
   Split { ..Split.all(others), kept: all_of(kept) }
 }
 
-fn Lister.listed_in_part(
+fn FieldRestorer.restored_in_part(
   self,
   take part: Constraint,
   guides: Map<Place, Guide>,
@@ -121,13 +126,13 @@ fn Lister.listed_in_part(
   edit budget: Budget,
 ) -> Split {
   proved require @is_ready()
-  claim @is_listing(result, old part)
+  claim @is_restoration(result, old part)
 
   match take part {
     :inside(place, inner) => {
       guide = guides.get(place) else return Split.exact(:inside(place, inner))
       position = Position { ..outer, nesting: outer.nesting + 1 }
-      Split { kept, rest, losses } = @listed_in(inner, guide, position, edit budget)
+      Split { kept, rest, losses } = @restored_in(inner, guide, position, edit budget)
       Split {
         kept: if place is :property(_) { :inside(place, kept) } else { inside(place, kept) },
         rest: inside(place, rest),
@@ -140,7 +145,7 @@ fn Lister.listed_in_part(
 
 // Returns the conjuncts of these schemas, and the position that's inside them. A definition is
 // followed unless `settled` has a reference to it, which was then kept or given up as a whole.
-fn Lister.written_parts(
+fn FieldRestorer.original_parts(
   self,
   schemas: [read Constraint],
   settled: [read Constraint],
@@ -160,7 +165,7 @@ fn Lister.written_parts(
       continue
     }
 
-    body = @written[index]
+    body = @originals[index]
     if seen.has(index) or not may_have_field(body) { continue }
 
     seen.add(index)
@@ -183,15 +188,15 @@ fn may_have_field(whole: Constraint) -> Bool {
   }
 }
 
-fn Lister.leads_to_field(self, part: Constraint) -> Bool {
+fn FieldRestorer.leads_to_field(self, part: Constraint) -> Bool {
   @fitter.supported_place(part) is not none and may_have_field(part)
 }
 
 // Returns the places that are kept and those that may be added, in order of first appearance.
-fn Lister.places_in_order(
+fn FieldRestorer.places_in_order(
   self,
   kept: [read Constraint],
-  written: [read Constraint],
+  original: [read Constraint],
 ) -> List<Place> {
   places = kept.filter_map(part => @fitter.supported_place(part))
   beside_rest = widening.named_in(places.filter(is_rest)).names
@@ -202,7 +207,7 @@ fn Lister.places_in_order(
     and not (@fitter.has(:conjunctions) and @fitter.has(:boolean_schemas))
 
   var order = List<Place>(), first_choice: Size? = none
-  for part in written {
+  for part in original {
     match part {
       :rule(_) | :text(_) => {}
       :inside(place, _) if known.has(place) => order.push(place)
@@ -221,28 +226,28 @@ fn Lister.places_in_order(
   Set.of(order[..at] + from_choices + order[at..]).keys()
 }
 
-fn named_in_order(order: [Place]) -> Named {
+fn named_in_order(order: [Place]) -> NamedPlaces {
   names = order.filter_map(place => if place is :property(name) { some(name) } else { none })
-  Named { ..widening.named_in(order.filter(is_rest) + order), names }
+  NamedPlaces { ..widening.named_in(order.filter(is_rest) + order), names }
 }
 
-fn Lister.guides_by_place(
+fn FieldRestorer.guides_by_place(
   self,
-  written: [read Constraint],
+  original: [read Constraint],
   left_over: [read Constraint],
-  named: Named,
+  named: NamedPlaces,
   position: Position,
   edit budget: Budget,
 ) -> Map<Place, Guide> {
-  from written, left_over
+  from original, left_over
 
   var guides = Map<Place, Guide>()
-  for part in written {
+  for part in original {
     :inside(place, inner) = part else continue
     if not @leads_to_field(part) { continue }
 
     for each in @spread(place, inner, named, position, edit budget) {
-      guides.get_or_insert(each, Guide {}).written.push(inner)
+      guides.get_or_insert(each, Guide {}).original.push(inner)
     }
   }
 
@@ -259,11 +264,11 @@ fn Lister.guides_by_place(
 }
 
 // Without conjunctions, `items` and `additionalProperties` have to be applied to the new places.
-fn Lister.spread(
+fn FieldRestorer.spread(
   self,
   place: Place,
   inner: Constraint,
-  named: Named,
+  named: NamedPlaces,
   position: Position,
   edit budget: Budget,
 ) -> List<Place> {
@@ -283,10 +288,10 @@ fn Lister.spread(
 
 // Returns the conjuncts of `whole`, with each place spread.
 // allow(may-not-terminate): it walks a tree.
-fn Lister.all_spread(
+fn FieldRestorer.all_spread(
   self,
   take whole: Constraint,
-  named: Named,
+  named: NamedPlaces,
   position: Position,
   edit budget: Budget,
 ) -> List<Constraint> {
@@ -320,7 +325,7 @@ fn Lister.all_spread(
 }
 
 // Returns the places that are kept, and those of the guides that there's room for.
-fn Lister.places_with_room(
+fn FieldRestorer.places_with_room(
   self,
   kept: [Constraint],
   order: [Place],
@@ -330,7 +335,7 @@ fn Lister.places_with_room(
   for part in kept { _ = room.admit(part) }
   for place in guides.keys().sorted_by(is_rest) {
     guide = guides[place]
-    is_forbidden = (guide.written + guide.left_over).any(inner => inner.is_nothing())
+    is_forbidden = (guide.original + guide.left_over).any(inner => inner.is_nothing())
     if not is_forbidden and (@fitter.has(:conjunctions) or room.admit(:inside(place, anything()))) {
       allowed.add(place)
     }
@@ -341,7 +346,11 @@ fn Lister.places_with_room(
 }
 
 // Gives each of the places one part, in their order, which has all that `parts` ask of it.
-fn Lister.with_places(self, take parts: List<Constraint>, places: [Place]) -> List<Constraint> {
+fn FieldRestorer.with_places(
+  self,
+  take parts: List<Constraint>,
+  places: [Place],
+) -> List<Constraint> {
   claim every context: Context, value: Value {
     (every part in result { holds(context, part, value) })
       == every part in old parts { holds(context, part, value) }

@@ -34,7 +34,7 @@ import ./split {
   Cause, Loss, Split, divides, fails_at, from_outside, gives_up, has_kept_halves, is_caught,
   is_sound, reports,
 }
-import ./widening { Named }
+import ./widening { NamedPlaces }
 
 // A range may be this many times longer than a list of its values, since `multipleOf` thins it out.
 const scanned_per_listed = 100
@@ -92,7 +92,7 @@ pub fn Setup.fitter(self, index: Size, may_negate: [Bool]) -> Fitter {
 pub data Position { nesting: Int = 0, depth: Int = 0, unrolled: Int = 0 }
 
 // How many more constraints the substitutes may have, in all. `most_unrolled` is the furthest that
-// recursion was written out in the schema that's being fitted.
+// recursion was unrolled in the schema that's being fitted.
 pub data Budget { left: Int, most_unrolled: Int = 0 }
 
 // A deeper substitute costs more, since each one that it's inside goes over it again.

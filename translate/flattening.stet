@@ -54,7 +54,7 @@ fn projected(whole: Constraint, place: Place) -> Constraint {
       }
 
       // Branches often say the same of a place. If that's a reference to the choice itself, keeping
-      // each copy would multiply the branches at every level that's written out.
+      // each copy would multiply the branches at every level that's inlined.
       any_of(Set.of(found).keys())
     }
     else => anything()

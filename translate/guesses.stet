@@ -43,7 +43,7 @@ pub fn listing(reasoner: Reasoner, whole: Constraint, max_listed: Size) -> Const
 
   var not_ranged = Set<Value>.of([:null, :boolean(false), :boolean(true)])
   for piece in pieces(reasoner, whole) {
-    if piece is :rule(:values(written)) { not_ranged.extend(written) }
+    if piece is :rule(:values(listed)) { not_ranged.extend(listed) }
   }
 
   // Counting a long range is far quicker than listing it.
@@ -60,7 +60,7 @@ pub fn listing(reasoner: Reasoner, whole: Constraint, max_listed: Size) -> Const
 
 // Joins branches that are of different types, such as a string and null, into one schema. That
 // works because a constraint on one type lets the others pass.
-pub fn merged(reasoner: Reasoner, choice: Constraint) -> Constraint {
+pub fn one_schema_for(reasoner: Reasoner, choice: Constraint) -> Constraint {
   var parts: List<Constraint> = [possible_types(reasoner, choice)]
   for branch in choice.parts() {
     for part in conjuncts(branch) {

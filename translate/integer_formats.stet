@@ -87,8 +87,8 @@ spec fn Fitter.is_alike(self, one: Constraint, other: Constraint, has_no_numbers
   }
 }
 
-// A definition is written out to lose its range, since numbers may get to it from elsewhere.
-// allow(may-not-terminate): it walks a tree, and writes out no recursive definition.
+// A definition is inlined to lose its range, since numbers may get to it from elsewhere.
+// allow(may-not-terminate): it walks a tree, and inlines no recursive definition.
 fn Fitter.trimmed(
   self,
   whole: Constraint,

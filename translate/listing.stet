@@ -177,7 +177,7 @@ fn Reasoner.candidates(self, kind: Kind, given: Constraint, reach: Reach) -> Lis
       if kind == :integer { @integers_in_range(given, reach) } else { none }
     }
     :any_of(branches) | :one_of(branches) => {
-      // Many short ranges add up to a long one, but whatever is written out may be tried.
+      // Many short ranges add up to a long one, but whatever an enum lists may be tried.
       limit = @max_scanned + given.size()
       var found = List<Candidate>(), count: i128 = 0
       for at, branch in branches {

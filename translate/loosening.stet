@@ -22,7 +22,7 @@ fn Fitter.loosened(self, whole: Constraint, take losses: List<Loss>, edit budget
   }
 }
 
-// A guess may be a copy of what a definition says, which is as much growth as writing that out.
+// A guess may be a copy of what a definition says, which is as much growth as inlining that.
 fn Fitter.pays_for_guesses(self, whole: Constraint, edit budget: Budget) -> Bool {
   budget.spend(guesses.copied_size(@reasoner, whole), Position {})
 }

@@ -106,7 +106,7 @@ fn Fitter.widened(self, whole: Constraint, position: Position, edit budget: Budg
 fn Fitter.widened_part(
   self,
   part: Constraint,
-  named: Named,
+  named: NamedPlaces,
   position: Position,
   edit budget: Budget,
 ) -> Split {
@@ -150,7 +150,7 @@ fn Fitter.merged(self, whole: Constraint) -> Constraint {
   all_of(merged)
 }
 
-// What will be left over anyway stays as it was written, for its note. But fewer types or values
+// What will be left over anyway stays as it was given, for its note. But fewer types or values
 // may have a substitute.
 fn Fitter.is_worth_merging(self, part: Constraint) -> Bool {
   match part {

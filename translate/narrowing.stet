@@ -7,7 +7,7 @@ fn Reasoner.is_long(self, constraint: Constraint) -> Bool {
   listed_count(constraint, @definitions) > max_compared
 }
 
-// Counts the values in the enums that `narrowed` shortens, once references are written out a level.
+// Counts the values in the enums that `narrowed` shortens, once references are inlined a level.
 // allow(may-not-terminate): it walks a tree, and follows no reference in a definition.
 fn listed_count(constraint: Constraint, definitions: [Constraint]) -> Int {
   match constraint {

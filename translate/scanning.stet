@@ -140,7 +140,7 @@ spec fn Reasoner.agree_in(self, range: Range, one: Constraint, other: Constraint
   }
 }
 
-// Leaves out what gives one verdict on the whole range, and writes out the references.
+// Leaves out what gives one verdict on the whole range, and inlines the references.
 // allow(may-not-terminate): each call has a smaller constraint, or fewer hops left.
 fn Reasoner.restricted(self, whole: Constraint, range: Range, reach: Reach) -> Constraint {
   claim @agree_in(range, result, whole)

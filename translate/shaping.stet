@@ -60,7 +60,7 @@ fn Fitter.finished(self, take split: Split, position: Position, edit budget: Bud
   split.then(combined.then(@settled(@without_false_parts(combined.kept))))
 }
 
-// A kept half doesn't show where recursion was written out in it. If fitting it again started the
+// A kept half doesn't show where recursion was unrolled in it. If fitting it again started the
 // count over, each level could unroll the ones below it further.
 fn Position.after(self, budget: Budget) -> Position {
   Position { ..self, unrolled: budget.most_unrolled }

@@ -18,7 +18,7 @@ pub data Loss { path: List<Place>, constraint: Frozen<Constraint>, cause: Cause 
 pub type Cause =
   | missing(Feature)
   | too_large            // A substitute would have gone past the target's max_growth.
-  | too_deep             // A definition would have been written out below the target's max_nesting.
+  | too_deep             // A definition would have been inlined below the target's max_nesting.
   | loosened_definition  // It's a `not`, a `oneOf` or an `if` that needs a definition to be exact.
 
 // A value passes both halves exactly when it passes the whole.

@@ -9,7 +9,7 @@ import ./definitions {
   are_sound, definitions_with_fields, fit_definitions, gap_is_exact, has_leftovers,
   more_change_nothing, residual_of, without_lone_reference,
 }
-import ./fit { Budget, Lister, Setup }
+import ./fit { Budget, FieldRestorer, Setup }
 import ./notes { Note, explains, gap_is_noted, is_fitted, notes_on }
 import ./split { has_kept_halves, is_sound }
 
@@ -65,34 +65,38 @@ pub fn translate(original: Document, target: Target, has_heading: Bool) -> Outco
   }
 
   // The fields come after the residual, and have a budget of their own, so that they cost no check.
-  lister = Lister { fitter, written: original.definitions, splits: fitted.splits }
+  restorer = FieldRestorer { fitter, originals: original.definitions, splits: fitted.splits }
   var field_budget = Budget { left: target.max_growth }
-  listed_root = lister.with_fields(root, original.root, edit field_budget)
-  listed = definitions_with_fields(setup, lister, fitted, edit field_budget)
+  restored_root = restorer.with_fields(root, original.root, edit field_budget)
+  restored = definitions_with_fields(setup, restorer, fitted, edit field_budget)
 
   // Without conjunctions, a heading can't stand beside a `$ref`, or above an `allOf` of one.
-  spec before = listed_root
+  spec before = restored_root
   needs_room = has_heading and not target.features.has(:conjunctions)
-  top = if needs_room { without_lone_reference(listed_root, listed.splits) } else { listed_root }
+  top = if needs_room {
+    without_lone_reference(restored_root, restored.splits)
+  } else {
+    restored_root
+  }
 
   prove is_supported(target, count, top.kept) by {
-    prove every index, split in listed.splits { is_supported(target, count, split.kept) } by {
+    prove every index, split in restored.splits { is_supported(target, count, split.kept) } by {
       higher_limit_is_supported(target, index, count, split.kept)
     }
   }
 
-  weaker = Document.new(top.kept, listed.splits.map(split => split.kept), document.names)
+  weaker = Document.new(top.kept, restored.splits.map(split => split.kept), document.names)
   prove every value: Value, matcher: Matcher {
     weaker.passes(value, matcher) == bare.passes(value, matcher)
   } by {
     weak = Context { definitions: weaker.definitions, matcher }
-    unlisted = Context { definitions: bare.definitions, matcher }
-    prove has_kept_halves(unlisted, fitted.splits) and has_kept_halves(weak, listed.splits)
-    equal_definitions_change_nothing(weak, unlisted, before.kept, value)
+    unrestored = Context { definitions: bare.definitions, matcher }
+    prove has_kept_halves(unrestored, fitted.splits) and has_kept_halves(weak, restored.splits)
+    equal_definitions_change_nothing(weak, unrestored, before.kept, value)
   }
 
   is_used = weaker.used_definitions()
-  notes = notes_on(top, listed.splits, is_used, document.names)
+  notes = notes_on(top, restored.splits, is_used, document.names)
   prove every value: Value, matcher: Matcher {
     if weaker.passes(value, matcher) and not document.passes(value, matcher) {
       explains(notes, document, weaker, matcher, value)
@@ -100,10 +104,10 @@ pub fn translate(original: Document, target: Target, has_heading: Bool) -> Outco
   } by {
     own = Context { definitions: document.definitions, matcher }
     weak = Context { definitions: weaker.definitions, matcher }
-    prove is_sound(before, document.root, own, value) and are_sound(listed.splits, own, value)
+    prove is_sound(before, document.root, own, value) and are_sound(restored.splits, own, value)
     prove is_sound(top, document.root, own, value)
-    prove is_fitted(weak, own, listed)
-    gap_is_noted(notes, document.names, weak, own, listed, is_used, top.kept, value)
+    prove is_fitted(weak, own, restored)
+    gap_is_noted(notes, document.names, weak, own, restored, is_used, top.kept, value)
   }
 
   Outcome { target: weaker, residual, notes }

@@ -6,9 +6,9 @@ import ../model/meaning { Matcher, found_at, has_name, is_by_name }
 import ../model/value { Value }
 
 // What an object's parts name between them, in order of first appearance.
-pub data Named { item_count: Size, names: List<Text>, patterns: List<Text> }
+pub data NamedPlaces { item_count: Size, names: List<Text>, patterns: List<Text> }
 
-pub fn named_in(places: [Place]) -> Named {
+pub fn named_in(places: [Place]) -> NamedPlaces {
   var item_count: Size = 0, names = List<Text>(), patterns = List<Text>()
   for place in places {
     match place {
@@ -29,12 +29,12 @@ pub fn named_in(places: [Place]) -> Named {
     }
   }
 
-  Named { item_count, names: Set.of(names).keys(), patterns: Set.of(patterns).keys() }
+  NamedPlaces { item_count, names: Set.of(names).keys(), patterns: Set.of(patterns).keys() }
 }
 
 // Divides a place into several, so that "the rest" comes after as much of what's named as it can.
 // The package can't tell whether a name matches a pattern, so that's not always all of it.
-pub fn spread(place: Place, named: Named) -> List<Place> {
+pub fn spread(place: Place, named: NamedPlaces) -> List<Place> {
   claim every matcher: Matcher, value: Value, child: Value {
     found_at(matcher, place, value).has(child)
       == any each in result { found_at(matcher, each, value).has(child) }
@@ -57,7 +57,7 @@ fn spread_items(start: Size, end: Size) -> List<Place> {
   List.filled_by(end - start, at => Place.item(start + at)) + [Place.items_from(end)]
 }
 
-fn spread_properties(names: List<Text>, patterns: List<Text>, named: Named) -> List<Place> {
+fn spread_properties(names: List<Text>, patterns: List<Text>, named: NamedPlaces) -> List<Place> {
   claim every each in result { is_by_name(each) }
   claim every matcher: Matcher, name: Text {
     has_name(matcher, :other_properties(names, patterns), name)
