@@ -107,6 +107,15 @@ pub fn conjuncts(whole: Constraint) -> List<read Constraint> {
   found
 }
 
+// Returns copies of those.
+pub fn copied_conjuncts(whole: Constraint) -> List<Constraint> {
+  claim every context: Context, value: Value {
+    holds(context, whole, value) == every part in result { holds(context, part, value) }
+  }
+
+  conjuncts(whole).map(part => part)
+}
+
 pub fn any_of(take parts: List<Constraint>) -> Constraint {
   claim every context: Context, value: Value {
     holds(context, result, value) == any part in old parts { holds(context, part, value) }

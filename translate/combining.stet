@@ -29,7 +29,7 @@ fn Fitter.combined(self, take whole: Constraint, position: Position, edit budget
   if @nested(logic + choices) is some(all) { return Split.exact(all_of(plain + [all])) }
 
   Split { kept, rest, losses } = @distributed(choices, position, edit budget)
-  logic.extend(parts_of(kept))
+  logic.extend(copied_conjuncts(kept))
   Split { kept: all_of(plain + [@nested(logic) else all_of(logic)]), rest, losses }
 }
 

@@ -5,6 +5,7 @@ part choices
 part combining
 part fields
 part flattening
+part idle_choices
 part inlining
 part integer_formats
 part logic
@@ -14,7 +15,9 @@ part shaping
 part spelling
 
 import ../model/checks { Checks }
-import ../model/combine { all_of, any_of, conditional, conjuncts, inside, negation, one_of }
+import ../model/combine {
+  all_of, any_of, conditional, conjuncts, copied_conjuncts, inside, negation, one_of,
+}
 import ../model/constraint { Constraint, Place, anything, is_monotone, nothing }
 import ../model/document { Document }
 import ../model/format { is_integer_format, number_rules }
@@ -105,6 +108,13 @@ fn Budget.spend(edit self, size: Int, position: Position) -> Bool {
 }
 
 fn Position.deeper(self) -> Position { Position { ..self, depth: @depth + 1 } }
+
+fn Fitter.has(self, feature: Feature) -> Bool { @target.features.has(feature) }
+
+// Returns the place that a part is about, if the target has the keyword for it.
+fn Fitter.supported_place(self, part: Constraint) -> Place? {
+  if part is :inside(place, _) and missing_at(@target, place) is none { place } else { none }
+}
 
 pub spec fn Fitter.is_allowed(self, constraint: Constraint) -> Bool {
   is_supported(@target, @reference_limit, constraint) and is_monotone(constraint, @may_negate)

@@ -25,7 +25,7 @@ fn Fitter.fit_merged(self, whole: Constraint, position: Position, edit budget: B
   }
 
   split = split.then(@widened(split.kept, inner, edit budget))
-  merged = parts_of(@merged(split.kept))
+  merged = copied_conjuncts(@merged(split.kept))
   fitted = @fit_all(merged, inner, edit budget)
   if fitted.is_exact() or not merged.any(part => @needs_logic(part)) { return split.then(fitted) }
 
@@ -79,14 +79,6 @@ fn without_repeated_references(whole: Constraint) -> Constraint {
   all_of(parts)
 }
 
-fn parts_of(whole: Constraint) -> List<Constraint> {
-  claim every context: Context, value: Value {
-    holds(context, whole, value) == every part in result { holds(context, part, value) }
-  }
-
-  conjuncts(whole).map(part => part)
-}
-
 // Applies each `items` and `additionalProperties` to the places that only the other parts name.
 fn Fitter.widened(self, whole: Constraint, position: Position, edit budget: Budget) -> Split {
   claim @is_split_of(result, whole)
@@ -121,10 +113,6 @@ fn Fitter.widened_part(
   }
 
   Split.exact(:all_of(places.map(each => Constraint.inside(each, inner))))
-}
-
-fn Fitter.supported_place(self, part: Constraint) -> Place? {
-  if part is :inside(place, _) and missing_at(@target, place) is none { place } else { none }
 }
 
 // Adds each part to the first one in its slot, where one keyword can say both.

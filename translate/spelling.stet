@@ -28,8 +28,6 @@ fn one_for_each(types: List<Type>) -> List<Constraint> {
   types.map(declared => Constraint.rule(:types([declared])))
 }
 
-fn Fitter.has(self, feature: Feature) -> Bool { @target.features.has(feature) }
-
 // Any of three keywords can reject what a constraint accepts. With that, a choice can be made too.
 fn Fitter.can_deny(self) -> Bool {
   @has(:negation) or @can_deny_with_if() or @has(:exclusive_alternatives)
