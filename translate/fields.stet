@@ -198,32 +198,60 @@ fn FieldRestorer.places_in_order(
   kept: [read Constraint],
   original: [read Constraint],
 ) -> List<Place> {
+  known = @known_places(kept)
+  direct = @direct_places(original, known, @is_closed(kept))
+  direct.with_places_from_choices(known)
+}
+
+// Returns the places that the kept parts have, with the names beside an `additionalProperties`.
+fn FieldRestorer.known_places(self, kept: [read Constraint]) -> Set<Place> {
   places = kept.filter_map(part => @fitter.supported_place(part))
   beside_rest = widening.named_in(places.filter(is_rest)).names
-  known = Set.of(beside_rest.map(name => Place.property(name)) + places)
+  Set.of(beside_rest.map(name => Place.property(name)) + places)
+}
 
-  // A closed object forbids the other names, and may have left one out to say so.
-  is_closed = kept.any(part => part is :inside(:other_properties(_, []), :any_of([])))
+// Says whether no name may be added. A closed object forbids the other names, and for a target that
+// lacks either of these features it may have left one out to say so.
+fn FieldRestorer.is_closed(self, kept: [read Constraint]) -> Bool {
+  kept.any(part => part is :inside(:other_properties(_, []), :any_of([])))
     and not (@fitter.has(:conjunctions) and @fitter.has(:boolean_schemas))
+}
 
-  var order = List<Place>(), first_choice: Size? = none
+// The places that the original has outside any choice, in its order and with its repeats.
+// `choice_at` counts those that come before its first choice, or all of them if it has none.
+data DirectPlaces { order: List<Place>, choice_at: Size }
+
+// Takes the places that are `known`, and the others that lead to a field.
+fn FieldRestorer.direct_places(
+  self,
+  original: [read Constraint],
+  known: Set<Place>,
+  is_closed: Bool,
+) -> DirectPlaces {
+  var order = List<Place>(), choice_at: Size? = none
   for part in original {
     match part {
       :rule(_) | :text(_) => {}
       :inside(place, _) if known.has(place) => order.push(place)
       :inside(:property(_), _) if is_closed => {}
       :inside(place, _) => if @leads_to_field(part) { order.push(place) }
-      else => first_choice = first_choice else order.size
+      else => choice_at = choice_at else order.size
     }
   }
 
-  // What the target kept of a choice comes where that did. If there's nothing to add or to move,
-  // so does a name that it shares with the parts after it.
-  direct = Set.of(order)
-  is_settled = direct.size == order.size and known.has_all(direct)
-  from_choices = known.keys().filter(place => is_settled or not direct.has(place))
-  at = first_choice else order.size
-  Set.of(order[..at] + from_choices + order[at..]).keys()
+  DirectPlaces { choice_at: choice_at else order.size, order }
+}
+
+// A place that's known but isn't direct came from a choice that was flattened, and goes where that
+// choice stood.
+fn DirectPlaces.with_places_from_choices(self, known: Set<Place>) -> List<Place> {
+  direct = Set.of(@order)
+
+  // If no direct place is new or repeated, there's nothing to add or to move, and the order that
+  // fitting gave is right. Then a name that the choice shares with a later part goes there too.
+  keeps_fitted_order = direct.size == @order.size and known.has_all(direct)
+  from_choices = known.keys().filter(place => keeps_fitted_order or not direct.has(place))
+  Set.of(@order[..@choice_at] + from_choices + @order[@choice_at..]).keys()
 }
 
 fn named_in_order(order: [Place]) -> NamedPlaces {
@@ -279,11 +307,9 @@ fn FieldRestorer.spread(
 
   if @fitter.has(:conjunctions) { return [place] }
 
-  places = widening.spread(place, named)
-  if places.size == 1 { return places }
-
-  is_copied = not inner.is_nothing() and budget.spend((places.size - 1) * inner.size(), position)
-  if is_copied { places } else { [place] }
+  // A copy of false would name a property only to forbid it.
+  paid_spread(place, inner, named, position, edit budget, may_copy: not inner.is_nothing())
+    else [place]
 }
 
 // Returns the conjuncts of `whole`, with each place spread.
@@ -371,21 +397,4 @@ fn FieldRestorer.with_places(
   }
 
   gathered
-}
-
-fn join(edit first: Constraint, take second: Constraint) {
-  claim every context: Context, value: Value {
-    holds(context, first, value)
-      == (holds(context, old first, value) and holds(context, old second, value))
-  }
-
-  match take second {
-    :inside(place, more) => if edit first is :inside(same, inner) and same == place {
-      inner = all_of([replace(edit inner, anything()), more])
-      return
-    }
-    else => {}
-  }
-
-  panic("they're on one place")
 }

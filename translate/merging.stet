@@ -107,12 +107,32 @@ fn Fitter.widened_part(
   :inside(place, inner) = part else return Split.exact(part)
   if missing_at(@target, place) is not none { return Split.exact(part) }
 
-  places = widening.spread(place, named)
-  if places.size > 1 and not budget.spend((places.size - 1) * inner.size(), position) {
-    return Split.left_over(part, :too_large)
+  places = paid_spread(place, inner, named, position, edit budget)
+    else return Split.left_over(part, :too_large)
+  Split.exact(:all_of(places.map(each => Constraint.inside(each, inner))))
+}
+
+// Spreads a place, and pays for a copy of `inner` at each place that this adds. Returns none if
+// that takes a copy that can't be paid for, or may not be made.
+fn paid_spread(
+  place: Place,
+  inner: Constraint,
+  named: NamedPlaces,
+  position: Position,
+  edit budget: Budget,
+  may_copy: Bool = true,
+) -> List<Place>? {
+  claim if result is some(places) {
+    every matcher: Matcher, value: Value, child: Value {
+      found_at(matcher, place, value).has(child)
+        == any each in places { found_at(matcher, each, value).has(child) }
+    }
   }
 
-  Split.exact(:all_of(places.map(each => Constraint.inside(each, inner))))
+  places = widening.spread(place, named)
+  copies = places.size - 1
+  is_paid = copies == 0 or (may_copy and budget.spend(copies * inner.size(), position))
+  if is_paid { places } else { none }
 }
 
 // Adds each part to the first one in its slot, where one keyword can say both.
@@ -157,11 +177,8 @@ fn absorb(edit first: Constraint, second: Constraint) -> Bool {
 
   if first == second { return true }
 
-  if edit first is :inside(place, inner) {
-    :inside(same, more) = second else return false
-    if same != place { return false }
-
-    inner = all_of([replace(edit inner, anything()), more])
+  if first is :inside(place, _) and second is :inside(same, _) and same == place {
+    join(edit first, second)
     return true
   }
 
@@ -169,4 +186,22 @@ fn absorb(edit first: Constraint, second: Constraint) -> Bool {
   both = rule_logic.both(one, other) else return false
   first = if both is :types([]) | :values([]) { nothing() } else { :rule(both) }
   true
+}
+
+// Adds what `second` asks of a place to `first`, which has to be about the same place.
+fn join(edit first: Constraint, take second: Constraint) {
+  claim every context: Context, value: Value {
+    holds(context, first, value)
+      == (holds(context, old first, value) and holds(context, old second, value))
+  }
+
+  match take second {
+    :inside(place, more) => if edit first is :inside(same, inner) and same == place {
+      inner = all_of([replace(edit inner, anything()), more])
+      return
+    }
+    else => {}
+  }
+
+  panic("they're on one place")
 }
