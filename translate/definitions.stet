@@ -7,16 +7,26 @@ part linking
 
 import ../model/combine { all_of, conditional, inside }
 import ../model/constraint { Constraint, anything, height, is_monotone, rank, refers_within }
-import ../model/document { is_complete }
+import ../model/document { Document, is_complete }
 import ../model/meaning { Context, extends, found_at, holds, is_ordered }
 import ../model/shape { is_writable }
 import ../model/target { Target, is_supported }
 import ../model/value { Value, weight }
 import ./fit { Budget, FieldRestorer, Setup }
-import ./split { Loss, Split, divides, has_kept_halves, is_sound, reports }
+import ./split { Loss, Split, divides, has_kept_halves, is_sound, is_unchanged, reports }
 
 // A definition is exact if its own split is, and so is every definition that it leads to.
 pub data Fitted { splits: List<Split>, is_exact: List<Bool> }
+
+// Each definition has a split that's fit, and negates only the ones that are exact.
+pub spec fn Fitted.is_fit(self, setup: Setup) -> Bool {
+  @splits.size == setup.definitions().size
+    and is_closed(@splits, @is_exact)
+    and every index, split in @splits {
+      is_fit_definition(setup.target, setup.definitions(), index, split)
+        and is_monotone(split.kept, @is_exact)
+    }
+}
 
 // The target can take the kept half of the definition at `index`, and nothing of it is lost, or
 // weakened silently.
@@ -42,15 +52,10 @@ pub spec fn is_fit_definition(
 }
 
 pub fn fit_definitions(setup: Setup, edit budget: Budget) -> Fitted {
-  claim result.splits.size == setup.reasoner.definitions.size
-    and is_closed(result.splits, result.is_exact)
-  claim every index, split in result.splits {
-    is_fit_definition(setup.target, setup.reasoner.definitions, index, split)
-      and is_monotone(split.kept, result.is_exact)
-  }
+  claim result.is_fit(setup)
 
   target = setup.target
-  bodies = setup.reasoner.definitions
+  bodies = setup.definitions()
   if not target.features.has(:references) {
     return Fitted {
       splits: bodies.map(body => Split {
@@ -90,46 +95,39 @@ pub fn fit_definitions(setup: Setup, edit budget: Budget) -> Fitted {
 }
 
 fn fit_definition(setup: Setup, index: Size, may_negate: [Bool], edit budget: Budget) -> Split {
-  claim is_fit_definition(setup.target, setup.reasoner.definitions, index, result)
+  claim is_fit_definition(setup.target, setup.definitions(), index, result)
 
-  setup.fitter(index, may_negate).fit_body(setup.reasoner.definitions[index], edit budget)
+  setup.fitter(index, may_negate).fit_body(setup.definitions()[index], edit budget)
 }
 
-// Restores each definition's fields in its kept half. `restorer` is the root's.
+// Returns the restorer for the definition at `index`, or for the root after the last one.
+pub fn Fitted.restorer(self, setup: Setup, original: Document, index: Size) -> FieldRestorer {
+  FieldRestorer {
+    fitter: setup.fitter(index, @is_exact),
+    originals: original.definitions,
+    splits: @splits,
+  }
+}
+
+// Restores each definition's fields in its kept half.
 pub fn definitions_with_fields(
   setup: Setup,
-  restorer: FieldRestorer,
   fitted: Fitted,
+  original: Document,
   edit budget: Budget,
 ) -> Fitted {
-  proved require restorer.is_ready() and fitted.splits == restorer.splits
-  proved require restorer.fitter.target == setup.target
-    and restorer.fitter.reasoner == setup.reasoner
-  proved require is_closed(fitted.splits, fitted.is_exact)
-    and restorer.fitter.may_negate == fitted.is_exact
-  proved require every index, split in fitted.splits {
-    is_fit_definition(restorer.fitter.target, restorer.fitter.reasoner.definitions, index, split)
-      and is_monotone(split.kept, fitted.is_exact)
-  }
-
+  proved require fitted.is_fit(setup)
+  claim result.is_fit(setup) and result.is_exact == fitted.is_exact
   claim every index, split in result.splits {
-    restorer.is_unchanged(split.kept, fitted.splits[index].kept)
+    is_unchanged(fitted.splits, split.kept, fitted.splits[index].kept)
   }
 
-  claim result.splits.size == fitted.splits.size
-  claim result.is_exact == fitted.is_exact and is_closed(result.splits, result.is_exact)
-  claim every index, split in result.splits {
-    is_fit_definition(restorer.fitter.target, restorer.fitter.reasoner.definitions, index, split)
-      and is_monotone(split.kept, result.is_exact)
-  }
-
-  target = restorer.fitter.target
-  if not target.features.has(:references) { return fitted }
+  if not setup.target.features.has(:references) { return fitted }
 
   var splits = fitted.splits
   for index, split in fitted.splits {
-    own = FieldRestorer { ..restorer, fitter: setup.fitter(index, fitted.is_exact) }
-    restored = own.with_fields(split, restorer.originals[index], edit budget)
+    restorer = fitted.restorer(setup, original, index)
+    restored = restorer.with_fields(split, original.definitions[index], edit budget)
     if not fitted.is_exact[index]
         or (restored.is_exact() and restored.kept.refers_only_to(fitted.is_exact)) {
       splits[index] = restored
@@ -205,9 +203,7 @@ pub fn without_lone_reference(take root: Split, splits: [Split]) -> Split {
 }
 
 pub spec fn are_sound(splits: [Split], own: Context, value: Value) -> Bool {
-  own.definitions.size == splits.size
-    and is_ordered(own.definitions)
-    and every index, split in splits { is_sound(split, own.definitions[index], own, value) }
+  every index, split in splits { is_sound(split, :reference(index), own, value) }
 }
 
 // Returns all that the residual has to check for a split.

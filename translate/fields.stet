@@ -12,16 +12,10 @@ pub spec fn FieldRestorer.is_ready(self) -> Bool {
     and every index, split in @splits { @fitter.is_split_of(split, :reference(index)) }
 }
 
-// The target schema gives the same verdict with `restored` as with `kept`.
-pub spec fn FieldRestorer.is_unchanged(self, restored: Constraint, kept: Constraint) -> Bool {
-  every weak: Context, value: Value {
-    if has_kept_halves(weak, @splits) { holds(weak, restored, value) == holds(weak, kept, value) }
-  }
-}
-
-// So it does, and the losses cover any definition that was inlined.
+// The target schema gives the same verdict with this split as with `kept`, and the losses cover any
+// definition that was inlined.
 spec fn FieldRestorer.is_restoration(self, split: Split, kept: Constraint) -> Bool {
-  @is_unchanged(split.kept, kept) and @fitter.is_split_of(split, kept)
+  is_unchanged(@splits, split.kept, kept) and @fitter.is_split_of(split, kept)
 }
 
 // What the schema says about one value, and what was left over of that.
@@ -38,7 +32,7 @@ pub fn FieldRestorer.with_fields(
     if @fitter.is_fit(split, whole) { @fitter.is_fit(result, whole) }
   }
 
-  claim @is_unchanged(result.kept, split.kept)
+  claim is_unchanged(@splits, result.kept, split.kept)
   claim if is_writable(@fitter.target, split.kept) { is_writable(@fitter.target, result.kept) }
 
   if not @fitter.has(:properties) or split.kept == original { return split }

@@ -35,7 +35,7 @@ import ./reasoner { Reasoner, max_hops }
 import ./rewrite
 import ./split {
   Cause, Loss, Split, divides, fails_at, from_outside, gives_up, has_kept_halves, is_caught,
-  is_sound, reports,
+  is_sound, is_unchanged, reports,
 }
 import ./widening { NamedPlaces }
 
@@ -44,24 +44,22 @@ const scanned_per_listed = 100
 
 // What stays the same throughout one translation.
 pub data Setup {
+  checks: read Checks,
   target: read Target,
-  reasoner: Reasoner,
   is_recursive: List<Bool>,
   lost_ranges: LostRanges,
 }
 
 pub fn Setup.new(checks: Checks, target: Target) -> Setup {
-  document = checks.document
   Setup {
+    checks,
     target,
-    reasoner: Reasoner {
-      definitions: document.definitions,
-      max_scanned: scanned_per_listed * target.max_listed,
-    },
-    is_recursive: document.recursive_definitions(),
-    lost_ranges: LostRanges.of(document, target),
+    is_recursive: checks.document.recursive_definitions(),
+    lost_ranges: LostRanges.of(checks.document, target),
   }
 }
+
+pub fn Setup.definitions(self) -> [Constraint] { @checks.document.definitions }
 
 // Fits the root, or one definition. The target may refer to the first `reference_limit`
 // definitions, and negate those in `may_negate`.
@@ -78,15 +76,14 @@ pub data Fitter {
 pub fn Setup.fitter(self, index: Size, may_negate: [Bool]) -> Fitter {
   Fitter {
     target: @target,
-    reasoner: @reasoner,
+    reasoner: Reasoner {
+      definitions: @definitions(),
+      max_scanned: scanned_per_listed * @target.max_listed,
+    },
     is_recursive: @is_recursive,
     lost_ranges: @lost_ranges,
     may_negate,
-    reference_limit: if @target.features.has(:recursion) {
-      @reasoner.definitions.size
-    } else {
-      index
-    },
+    reference_limit: if @target.features.has(:recursion) { @definitions().size } else { index },
   }
 }
 

@@ -65,6 +65,13 @@ pub spec fn has_kept_halves(weak: Context, splits: [Split]) -> Bool {
     and every index, split in splits { weak.definitions[index] == split.kept }
 }
 
+// That target schema gives the same verdict with either constraint.
+pub spec fn is_unchanged(splits: [Split], one: Constraint, other: Constraint) -> Bool {
+  every weak: Context, value: Value {
+    if has_kept_halves(weak, splits) { holds(weak, one, value) == holds(weak, other, value) }
+  }
+}
+
 // Returns a loss on the value itself.
 pub fn Loss.here(take constraint: Constraint, cause: Cause) -> Loss {
   Loss { path: [], constraint: Frozen.of(constraint), cause }
