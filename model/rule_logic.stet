@@ -4,8 +4,8 @@ import ./number { Number }
 import ./rule { Bound, Rule, Type, covers, is_within, satisfies }
 import ./value { Kind, Value }
 
-// This many values are quicker to compare one by one.
-pub const max_compared = 32
+// An enum of this many values is quicker to compare with another directly than through a Set.
+const max_compared = 32
 
 // Returns the verdict that a rule gives on every value of a kind, if the kind alone decides it.
 pub fn verdict_by_kind(rule: Rule, kind: Kind) -> Bool? {

@@ -3,8 +3,14 @@
 
 part of reasoner
 
-fn Reasoner.is_long(self, constraint: Constraint) -> Bool {
-  listed_count(constraint, @definitions) > max_compared
+// A constraint that lists this many values is quick enough to judge by as it is.
+const max_unnarrowed = 32
+
+// Halving stops at this many values, since narrowing again would cost more than it saves.
+const max_batch = 32
+
+fn Reasoner.lists_many(self, constraint: Constraint) -> Bool {
+  listed_count(constraint, @definitions) > max_unnarrowed
 }
 
 // Counts the values in the enums that `narrowed` shortens, once references are inlined a level.
@@ -102,7 +108,7 @@ fn Reasoner.unjudged_by_halves(
   claim @accounts_for(values, result, whole, verdict)
 
   constraint = narrowed(whole, Set.of(values))
-  if values.size <= max_compared {
+  if values.size <= max_batch {
     return values.filter(value => not @judges(value, constraint, verdict, reach))
   }
 

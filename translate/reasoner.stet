@@ -1,14 +1,14 @@
 // Decides whether one constraint follows from another. It may miss that one does, but it never
 // says so wrongly, so other modules can guess freely and have their guesses checked here.
 
-part listing, narrowing, scanning
+part candidates, narrowing, scanning, trying
 
 import ../model/combine { all_of, any_of, negation, one_of }
 import ../model/constraint { Constraint, anything, nothing }
 import ../model/format { number_rules }
 import ../model/meaning { Context, extends, holds }
 import ../model/rule { Bound, Rule, Side, divisor_for, satisfies }
-import ../model/rule_logic { for_integers, max_compared, verdict_by_kind }
+import ../model/rule_logic { for_integers, verdict_by_kind }
 import ../model/value { Kind, Value }
 import ./rewrite { inlined }
 
@@ -106,8 +106,8 @@ fn Reasoner.settles_for(
 
   if verdict and given == goal { return true }
 
-  are_long = given is not :reference(_) and @is_long(given) and @is_long(goal)
-  if are_long and @settles_long(kind, given, goal, verdict, reach) { return true }
+  both_list_many = given is not :reference(_) and @lists_many(given) and @lists_many(goal)
+  if both_list_many and @settles_long(kind, given, goal, verdict, reach) { return true }
 
   match given {
     :any_of(branches) | :one_of(branches) =>
@@ -115,11 +115,11 @@ fn Reasoner.settles_for(
     :reference(index) if reach.hops > 0 =>
       @settles_for(kind, @definitions[index], goal, verdict, reach.after_hop())
     else => @follows(kind, given, goal, verdict, reach)
-      or (not are_long and @settles_each(kind, given, goal, verdict, reach))
+      or (not both_list_many and @settles_each(kind, given, goal, verdict, reach))
   }
 }
 
-// A branch for another kind is passed over first, without going through all of a long goal.
+// A branch for another kind is passed over first, without going through all of a large goal.
 fn Reasoner.settles_branch(
   self,
   kind: Kind,

@@ -3,6 +3,9 @@
 
 part of reasoner
 
+// A range of this many integers is quicker to try one by one than to scan.
+const max_short_range = 32
+
 // The integers from `low` to `high`, which are both included.
 pub data Range { low: Int, high: Int }
 
@@ -11,6 +14,8 @@ spec fn Range.has(self, value: Value) -> Bool {
 }
 
 fn Range.size(self) -> i128 { i128(@high) - @low + 1 }
+
+fn Range.is_long(self) -> Bool { @size() > max_short_range }
 
 fn Range.first(self, count: i128) -> Range { Range { low: @low, high: Int(@low + count - 1) } }
 
@@ -70,7 +75,7 @@ fn Reasoner.integers_in(self, range: Range, whole: Constraint, reach: Reach) -> 
   constraint = @restricted(whole, range, reach)
   inner = reach.without_hops()
   if constraint.is_anything() { return range.values() }
-  if range.size() <= max_compared { return @tried_in(range, constraint, inner) }
+  if not range.is_long() { return @tried_in(range, constraint, inner) }
   if @count_in(range, constraint, 0, inner) == 0 { return [] }
 
   (first, second) = range.halves()
@@ -110,7 +115,7 @@ pub fn Reasoner.count_in(
   if constraint.is_nothing() { return 0 }
 
   inner = reach.without_hops()
-  count: i128 = if range.size() <= max_compared {
+  count: i128 = if not range.is_long() {
     @tried_in(range, constraint, inner).size
   } else if period_of(constraint) is some(period) and 2 * i128(period) <= range.size() {
     repeats = range.size() / period
