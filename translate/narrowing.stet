@@ -25,60 +25,34 @@ fn listed_count(constraint: Constraint, definitions: [Constraint]) -> Int {
   }
 }
 
-// A quicker way to what `settles_each` would find, if both constraints are long.
-fn Reasoner.settles_long(
+// Returns true only if each of the values gets this verdict from `goal`, or fails `given`.
+fn Reasoner.settles_by_narrowing(
   self,
-  kind: Kind,
+  values: [Value],
   given: Constraint,
   goal: Constraint,
   verdict: Bool,
   reach: Reach,
 ) -> Bool {
-  claim if result { @entails_for(kind, given, goal, verdict) }
-
-  candidates = @candidates(kind, given, reach) else return false
-  var values = List<Value>()
-  for at, candidate in candidates {
-    invariant every context: Context, value: Value {
-      if extends(context, @definitions)
-          and holds(context, given, value)
-          and has_candidate(candidates[..at], value) {
-        values.has(value) or holds(context, goal, value) == verdict
+  claim if result {
+    every context: Context, value: Value {
+      if extends(context, @definitions) and values.has(value) and holds(context, given, value) {
+        holds(context, goal, value) == verdict
       }
-    }
-
-    match candidate {
-      :value(value) => values.push(value)
-      :range(range) => if not @settles_range(range, given, goal, verdict, reach) { return false }
     }
   }
 
-  doubtful = @unjudged(values, goal, verdict, reach)
+  doubtful = @unjudged_by_narrowing(values, goal, verdict, reach)
 
   // `settles_for` takes a choice a branch at a time, so it doesn't see that a oneOf rejects what
   // two branches list. Nor may this, or the answer would depend on the choice's length.
   if given is :any_of(_) | :one_of(_) { return doubtful.is_empty() }
 
-  @unjudged(doubtful, given, false, reach).is_empty()
+  @unjudged_by_narrowing(doubtful, given, false, reach).is_empty()
 }
 
-// Each value is in `left`, or gets this verdict from the constraint.
-spec fn Reasoner.accounts_for(
-  self,
-  values: [Value],
-  left: [Value],
-  constraint: Constraint,
-  verdict: Bool,
-) -> Bool {
-  every context: Context, value: Value {
-    if extends(context, @definitions) and values.has(value) and not left.has(value) {
-      holds(context, constraint, value) == verdict
-    }
-  }
-}
-
-// Returns the values that `judges` doesn't give this verdict, in order and without repeats.
-fn Reasoner.unjudged(
+// A quicker way to what `unjudged` would find.
+fn Reasoner.unjudged_by_narrowing(
   self,
   values: [Value],
   constraint: Constraint,
@@ -108,9 +82,7 @@ fn Reasoner.unjudged_by_halves(
   claim @accounts_for(values, result, whole, verdict)
 
   constraint = narrowed(whole, Set.of(values))
-  if values.size <= max_batch {
-    return values.filter(value => not @judges(value, constraint, verdict, reach))
-  }
+  if values.size <= max_batch { return @unjudged(values, constraint, verdict, reach) }
 
   half = values.size / 2
   @unjudged_by_halves(values[..half], constraint, verdict, reach)

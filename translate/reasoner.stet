@@ -106,8 +106,11 @@ fn Reasoner.settles_for(
 
   if verdict and given == goal { return true }
 
+  // If both list many values, going through them piece by piece would take the square of the time.
   both_list_many = given is not :reference(_) and @lists_many(given) and @lists_many(goal)
-  if both_list_many and @settles_long(kind, given, goal, verdict, reach) { return true }
+  if both_list_many and @settles_candidates(kind, given, goal, verdict, reach, by_narrowing: true) {
+    return true
+  }
 
   match given {
     :any_of(branches) | :one_of(branches) =>
@@ -115,7 +118,8 @@ fn Reasoner.settles_for(
     :reference(index) if reach.hops > 0 =>
       @settles_for(kind, @definitions[index], goal, verdict, reach.after_hop())
     else => @follows(kind, given, goal, verdict, reach)
-      or (not both_list_many and @settles_each(kind, given, goal, verdict, reach))
+      or (not both_list_many
+        and @settles_candidates(kind, given, goal, verdict, reach, by_narrowing: false))
   }
 }
 

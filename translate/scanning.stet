@@ -75,29 +75,11 @@ fn Reasoner.integers_in(self, range: Range, whole: Constraint, reach: Reach) -> 
   constraint = @restricted(whole, range, reach)
   inner = reach.without_hops()
   if constraint.is_anything() { return range.values() }
-  if not range.is_long() { return @tried_in(range, constraint, inner) }
+  if not range.is_long() { return @unjudged(range.values(), constraint, false, inner) }
   if @count_in(range, constraint, 0, inner) == 0 { return [] }
 
   (first, second) = range.halves()
   @integers_in(first, constraint, inner) + @integers_in(second, constraint, inner)
-}
-
-fn Reasoner.tried_in(self, range: Range, whole: Constraint, reach: Reach) -> List<Value> {
-  claim @has_passing(range, whole, result)
-
-  var left = List<Value>()
-  values = range.values()
-  for at, value in values {
-    invariant every context: Context {
-      every earlier in values[..at] {
-        if extends(context, @definitions) and holds(context, whole, earlier) { left.has(earlier) }
-      }
-    }
-
-    if not @judges(value, whole, false, reach) { left.push(value) }
-  }
-
-  left
 }
 
 // Counts those same integers, or returns none if there are more than `limit`.
@@ -116,7 +98,7 @@ pub fn Reasoner.count_in(
 
   inner = reach.without_hops()
   count: i128 = if not range.is_long() {
-    @tried_in(range, constraint, inner).size
+    @unjudged(range.values(), constraint, false, inner).size
   } else if period_of(constraint) is some(period) and 2 * i128(period) <= range.size() {
     repeats = range.size() / period
     each = try @count_in(range.first(period), constraint, limit / repeats, inner)

@@ -22,24 +22,13 @@ pub fn Reasoner.passing_values(self, given: Constraint, max_count: Int) -> List<
   }
 
   tried = @values_among(candidates, given)
-  if @lists_many(given) {
-    left = @unjudged(tried, given, false, Reach {})
-    return if left.size > max_count { none } else { left }
+  left = if @lists_many(given) {
+    @unjudged_by_narrowing(tried, given, false, Reach {})
+  } else {
+    @unjudged(tried, given, false, Reach {}, max_count)
   }
 
-  var found = Set<Value>()
-  for at, value in tried {
-    invariant every context: Context {
-      every earlier in tried[..at] {
-        if extends(context, @definitions) and holds(context, given, earlier) { found.has(earlier) }
-      }
-    }
-
-    if not @judges(value, given, false) { found.add(value) }
-    if found.size > max_count { return none }
-  }
-
-  found.keys()
+  if left.size > max_count { none } else { left }
 }
 
 // Returns the candidates one by one, without the integers of a range that are known to fail.
@@ -67,35 +56,84 @@ fn Reasoner.values_among(self, candidates: [Candidate], given: Constraint) -> Li
   values
 }
 
-fn Reasoner.settles_each(
+// Returns true only if each candidate gets this verdict from `goal`, or fails `given`.
+fn Reasoner.settles_candidates(
   self,
   kind: Kind,
   given: Constraint,
   goal: Constraint,
   verdict: Bool,
   reach: Reach,
+  by_narrowing: Bool,
 ) -> Bool {
   claim if result { @entails_for(kind, given, goal, verdict) }
 
   candidates = @candidates(kind, given, reach) else return false
+  var put_off = List<Value>()
   for at, candidate in candidates {
     invariant every context: Context, value: Value {
       if extends(context, @definitions)
           and holds(context, given, value)
           and has_candidate(candidates[..at], value) {
-        holds(context, goal, value) == verdict
+        put_off.has(value) or holds(context, goal, value) == verdict
       }
     }
 
-    is_settled = match candidate {
-      :value(value) => @judges(value, goal, verdict, reach) or @judges(value, given, false, reach)
-      :range(range) => @settles_range(range, given, goal, verdict, reach)
+    match candidate {
+      :range(range) => if not @settles_range(range, given, goal, verdict, reach) { return false }
+      :value(value) if by_narrowing => put_off.push(value)
+      :value(value) => if not (@judges(value, goal, verdict, reach)
+          or @judges(value, given, false, reach)) {
+        return false
+      }
     }
-
-    if not is_settled { return false }
   }
 
-  true
+  put_off.is_empty() or @settles_by_narrowing(put_off, given, goal, verdict, reach)
+}
+
+// Each value is in `left`, or gets this verdict from the constraint.
+spec fn Reasoner.accounts_for(
+  self,
+  values: [Value],
+  left: [Value],
+  constraint: Constraint,
+  verdict: Bool,
+) -> Bool {
+  every context: Context, value: Value {
+    if extends(context, @definitions) and values.has(value) and not left.has(value) {
+      holds(context, constraint, value) == verdict
+    }
+  }
+}
+
+// Tries the values one by one, and returns those that `judges` doesn't give this verdict, in order
+// and without repeats. It stops as soon as it has more than `max_count`.
+fn Reasoner.unjudged(
+  self,
+  values: [Value],
+  constraint: Constraint,
+  verdict: Bool,
+  reach: Reach,
+  max_count: Int = Int.max_value(),
+) -> List<Value> {
+  claim result.size > max_count or @accounts_for(values, result, constraint, verdict)
+
+  var left = Set<Value>()
+  for at, value in values {
+    invariant every context: Context {
+      every earlier in values[..at] {
+        if extends(context, @definitions) and not left.has(earlier) {
+          holds(context, constraint, earlier) == verdict
+        }
+      }
+    }
+
+    if not @judges(value, constraint, verdict, reach) { left.add(value) }
+    if left.size > max_count { break }
+  }
+
+  left.keys()
 }
 
 // Returns true only if the constraint gives this verdict on the value, whatever its patterns mean.
