@@ -5,12 +5,9 @@ import schemafit { Schema, Target }
 import tasks
 
 import /tests/samples { matches }
+import /tests/templates { with_list, wrapped }
 
 const time_limit = 1s
-
-fn wrapped(depth: Size, opening: Str, core: Str, closing: Str) -> Text {
-  opening.repeat(depth) + core + closing.repeat(depth)
-}
 
 fn timed_verdict(schema: Schema, value: Str) -> Bool {
   validator = schema.validator_with(matches)
@@ -113,7 +110,7 @@ fn check_levels_of_definitions(pairing: Str) {
 
 // A keyword that went over all of a value at each level would take its size times its depth.
 fn check_large_and_deep() {
-  core = "[{List.filled_by(200_000, at => "{at}").join(",")}]"
+  core = with_list("[LIST]", 200_000, "THIS")
   for keyword in [`"uniqueItems":true`, `"not":{"enum":[[[0],0]]}`, `"maxItems":200000`] {
     check(
       Schema.parse(`{KEYWORD,"items":{"$ref":"#"},"minimum":0}`.replace("KEYWORD", keyword)),

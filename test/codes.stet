@@ -4,16 +4,13 @@
 import schemafit { Schema, Target }
 import tasks
 
+import /tests/templates { repeated }
+
 const code_count = 20_000
 
 // The first is the owner's. Some of the other forms have twice the values, and take 0.6 s.
 const labeled_limit = 2s
 const other_limit = 6s
-
-// Joins a copy of the template for each number, in which N is that number.
-fn numbered(numbers: [Int], template: Str) -> Text {
-  numbers.map(number => template.replace("N", "{number}")).join(",")
-}
 
 // A target that lacks conjunctions has the choice merged with what's beside it, which is more work.
 fn check(source: Str, target: Target, expected: Str, limit: Duration = labeled_limit) {
@@ -35,10 +32,10 @@ fn check_one(source: Str, target: Target, expected: Str, limit: Duration) {
   if kept != expected or not is_exact { panic("{shown} became {kept.first_bytes(200)}") }
 }
 
-fn check_labeled_codes(numbers: [Int]) {
+fn check_labeled_codes() {
   target = Target { features: [:types, :enums] }
-  branches = numbered(numbers, `{"const":"cN","title":"TN"}`)
-  every_code = `{"enum":[ALL]}`.replace("ALL", numbered(numbers, `"cN"`))
+  branches = repeated(code_count, `{"const":"cTHIS","title":"TTHIS"}`)
+  every_code = `{"enum":[ALL]}`.replace("ALL", repeated(code_count, `"cTHIS"`))
   check(`{"oneOf":[ALL]}`.replace("ALL", branches), target, every_code)
   check(`{"anyOf":[ALL]}`.replace("ALL", branches), target, every_code)
   check(
@@ -66,21 +63,21 @@ const settings: List<(Text, Text)> = [
 
 // A way to write a branch, and the value that it stands for.
 const spellings: List<(Text, Text)> = [
-  (`{"const":N}`, "N"),
-  (`{"const":N.5}`, "N.5"),
-  (`{"const":{"id":N}}`, `{"id":N}`),
-  (`{"type":"string","enum":["aN","bN"]}`, `"aN","bN"`),
-  (`{"oneOf":[{"const":"aN"},{"const":"bN"}]}`, `"aN","bN"`),
+  (`{"const":THIS}`, "THIS"),
+  (`{"const":THIS.5}`, "THIS.5"),
+  (`{"const":{"id":THIS}}`, `{"id":THIS}`),
+  (`{"type":"string","enum":["aTHIS","bTHIS"]}`, `"aTHIS","bTHIS"`),
+  (`{"oneOf":[{"const":"aTHIS"},{"const":"bTHIS"}]}`, `"aTHIS","bTHIS"`),
 ]
 
-fn check_other_forms(numbers: [Int], keyword: Str) {
+fn check_other_forms(keyword: Str) {
   target = Target { features: [:types, :enums, :properties] }
   for (setting, expected) in settings {
     source = setting.replace("CHOICE", `"KEYWORD":[BRANCHES]`).replace("KEYWORD", keyword)
     check(
-      source.replace("BRANCHES", numbered(numbers, `{"const":"cN"}`)),
+      source.replace("BRANCHES", repeated(code_count, `{"const":"cTHIS"}`)),
       target,
-      expected.replace("CODES", numbered(numbers, `"cN"`)),
+      expected.replace("CODES", repeated(code_count, `"cTHIS"`)),
       other_limit,
     )
   }
@@ -88,16 +85,15 @@ fn check_other_forms(numbers: [Int], keyword: Str) {
   for (branch, value) in spellings {
     source = `{"KEYWORD":[ALL]}`.replace("KEYWORD", keyword)
     check(
-      source.replace("ALL", numbered(numbers, branch)),
+      source.replace("ALL", repeated(code_count, branch)),
       target,
-      `{"enum":[ALL]}`.replace("ALL", numbered(numbers, value)),
+      `{"enum":[ALL]}`.replace("ALL", repeated(code_count, value)),
       other_limit,
     )
   }
 }
 
 fn main() {
-  numbers = List.filled_by(code_count, at => at)
-  check_labeled_codes(numbers)
-  for keyword in ["oneOf", "anyOf"] { check_other_forms(numbers, keyword) }
+  check_labeled_codes()
+  for keyword in ["oneOf", "anyOf"] { check_other_forms(keyword) }
 }

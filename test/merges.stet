@@ -7,6 +7,7 @@ import tasks
 import /tests/keywords { features_in }
 import /tests/plain { tree_of }
 import /tests/samples { matches }
+import /tests/templates { with_list }
 
 data Case {
   name: Text,
@@ -16,13 +17,6 @@ data Case {
   good: List<Text>,
   bad: List<Text>,
   limit: Duration = 10s,
-}
-
-// Puts `count` copies of the template in place of LIST. In each, THIS is the copy's number and NEXT
-// the one after.
-fn with_list(frame: Str, count: Size, template: Str) -> Text {
-  copies = List.filled_by(count, at => template.replace("THIS", "{at}").replace("NEXT", "{at + 1}"))
-  frame.replace("LIST", copies.join(","))
 }
 
 fn object_with(names: [Text]) -> Text { "\{{names.map(name => "\"{name}\":1").join(",")}}" }

@@ -6,12 +6,13 @@ import schemafit { Target, Schema }
 import tasks
 
 import /tests/plain { items, members, tree_of }
+import /tests/templates { with_list }
 
 // The slowest takes a tenth of this.
 const time_limit = 5s
 
-// What the operands of each branch are, and its tag, in which N is the branch's number.
-data Shape { operand: Text = `{"$ref":"#"}`, tag: Text = `{"const":"oN"}` }
+// What the operands of each branch are, and its tag, in which THIS is the branch's number.
+data Shape { operand: Text = `{"$ref":"#"}`, tag: Text = `{"const":"oTHIS"}` }
 
 fn expression(shape: Shape, count: Size, tag_at: Size) -> Text {
   var names: List<Text> = [`"left"`, `"right"`]
@@ -20,8 +21,7 @@ fn expression(shape: Shape, count: Size, tag_at: Size) -> Text {
   branch = `{"type":"object","properties":{FIELDS},"required":[KEYS],"additionalProperties":false}`
     .replace("FIELDS", fields.join(","))
     .replace("KEYS", names.join(","))
-  branches = List.filled_by(count, at => branch.replace("N", "{at}"))
-  `{"oneOf":[ALL,{"type":"number"}]}`.replace("ALL", branches.join(","))
+  with_list(`{"oneOf":[LIST,{"type":"number"}]}`, count, branch)
 }
 
 // Writes JSON with its members and its items sorted.
@@ -70,10 +70,10 @@ const operands: List<Text> = [
 ]
 
 const tags: List<Text> = [
-  `{"const":N}`,
-  `{"type":"string","enum":["aN","bN"]}`,
-  `{"type":"integer","minimum":N,"maximum":N}`,
-  `{"type":"object","required":["k"],"properties":{"k":{"const":N}}}`,
+  `{"const":THIS}`,
+  `{"type":"string","enum":["aTHIS","bTHIS"]}`,
+  `{"type":"integer","minimum":THIS,"maximum":THIS}`,
+  `{"type":"object","required":["k"],"properties":{"k":{"const":THIS}}}`,
 ]
 
 const other_targets: List<Target> = [

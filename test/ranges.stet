@@ -4,6 +4,8 @@
 import schemafit { Feature, Schema, Target }
 import tasks
 
+import /tests/templates { with_list }
+
 const port = `{"type":"integer","exclusiveMinimum":0,"maximum":65535}`
 const with_ranges: List<Feature> = [:types, :enums, :ranges, :properties]
 
@@ -25,8 +27,7 @@ fn check_exact(source: Str, target: Target, expected: Str, limit: Duration) {
 }
 
 fn fields(count: Size, schema: Str) -> Text {
-  named = List.filled_by(count, at => "\"p{at}\":{schema}")
-  `{"properties":{ALL}}`.replace("ALL", named.join(","))
+  with_list(`{"properties":{LIST}}`, count, `"pTHIS":` + schema)
 }
 
 fn listed(numbers: [Int]) -> Text {

@@ -7,6 +7,7 @@ import tasks
 import /tests/keywords { features_in }
 import /tests/plain { tree_of }
 import /tests/samples { matches }
+import /tests/templates { with_list, wrapped }
 
 // The deepest schema that's written, and the deepest value, are within this.
 const max_depth = 10_000
@@ -15,22 +16,11 @@ const max_depth = 10_000
 // times what was measured, or more.
 data Case { name: Text, source: Text, good: List<Text>, bad: List<Text>, limit: Duration = 3s }
 
-// Joins `count` copies of the template, in which THIS is the copy's number and NEXT the one after.
-fn repeated(count: Size, template: Str) -> Text {
-  List
-    .filled_by(count, at => template.replace("THIS", "{at}").replace("NEXT", "{at + 1}"))
-    .join(",")
-}
-
-fn with_list(frame: Str, count: Size, template: Str) -> Text {
-  frame.replace("COUNT", "{count}").replace("LIST", repeated(count, template))
-}
-
 fn nested(depth: Size, opening: Str, closing: Str) -> Text {
-  opening.repeat(depth) + `{"pattern":"a","minimum":1}` + closing.repeat(depth)
+  wrapped(depth, opening, `{"pattern":"a","minimum":1}`, closing)
 }
 
-fn in_arrays(depth: Size, value: Str) -> Text { "[".repeat(depth) + value + "]".repeat(depth) }
+fn in_arrays(depth: Size, value: Str) -> Text { wrapped(depth, "[", value, "]") }
 
 fn wide_cases() -> List<Case> {
   property = `"pTHIS":{"type":"integer","minimum":1,"exclusiveMaximum":9}`

@@ -2,6 +2,7 @@ import schemafit { Schema, Target }
 
 import ./helpers { exactly, passes, translated }
 import ./samples { Sampler }
+import ./templates { repeated }
 
 test "a oneOf that's nested 40 deep is translated" {
   source =
@@ -12,13 +13,13 @@ test "a oneOf that's nested 40 deep is translated" {
 }
 
 test "a choice of 100 kinds of object that contain it is flattened" {
-  node = `"nN":{"type":"object","properties":{"kind":{"const":N},"left":{"$ref":"#"},"right":{"$ref":"#"}}}`
+  node = `"nTHIS":{"type":"object","properties":{"kind":{"const":THIS},"left":{"$ref":"#"},"right":{"$ref":"#"}}}`
   source = `{"oneOf":[CHOICES],"$defs":{NODES}}`
-    .replace("CHOICES", numbered(100, `{"$ref":"#/$defs/nN"}`))
-    .replace("NODES", numbered(100, node))
+    .replace("CHOICES", repeated(100, `{"$ref":"#/$defs/nTHIS"}`))
+    .replace("NODES", repeated(100, node))
   target = Target { features: [:types, :enums, :properties] }
   expect translated(source, target).0
-    .starts_with(`{"type":"object","properties":{"kind":{"enum":[` + numbered(100, "N") + "]}")
+    .starts_with(`{"type":"object","properties":{"kind":{"enum":[` + repeated(100, "THIS") + "]}")
 }
 
 test "a definition is only inlined down to max_nesting" {
@@ -32,8 +33,8 @@ test "a definition is only inlined down to max_nesting" {
 // Has `use` at each of several properties, and a definition named codes with a long enum.
 fn with_codes(code_count: Size, use_count: Size, use: Str) -> Text {
   `{"properties":{USES},"$defs":{"codes":{"enum":[CODES]}}}`
-    .replace("USES", numbered(use_count, `"pN":` + use))
-    .replace("CODES", numbered(code_count, `"codeN"`))
+    .replace("USES", repeated(use_count, `"pTHIS":` + use))
+    .replace("CODES", repeated(code_count, `"codeTHIS"`))
 }
 
 test "a long enum isn't copied to each reference once max_growth is used up" {
@@ -59,9 +60,4 @@ test "however a definition is used, its copies stay within max_growth" (seed: In
 
   // The definition itself isn't a copy.
   expect 40 * (kept.count(`"code0"`) - 1) <= max_growth
-}
-
-// Joins `count` copies of the template, in which N is the copy's number.
-fn numbered(count: Size, template: Str) -> Text {
-  List.filled_by(count, at => template.replace("N", "{at}")).join(",")
 }

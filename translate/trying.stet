@@ -1,9 +1,8 @@
 // Reasons about a constraint that few values pass, by trying its candidates. There are three ways:
-// - A long range is scanned, as in scanning.stet, and never taken apart into its values.
+// - A long range is scanned, as in scanning.stet. `Range.is_long` says which ones are.
 // - Single values are tried by narrowing, as in narrowing.stet, if the constraints that judge them
-//   list many values. That's what `lists_many` says.
-// - Otherwise they're tried one by one. The other two ways end like that too, once a piece is
-//   small.
+//   list many values. `lists_many` says which ones do.
+// - Otherwise they're tried one by one, by `judges`. The other two ways also end with that.
 
 part of reasoner
 
