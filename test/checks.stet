@@ -2,25 +2,21 @@
 // value, each within a limit on processor time.
 
 import schemafit { Schema, Target }
-import tasks
 
 import /tests/samples { matches }
 import /tests/templates { with_list, wrapped }
+import /tests/timing { give_up, shown, within }
 
 const time_limit = 1s
 
-fn timed_verdict(schema: Schema, value: Str) -> Bool {
-  validator = schema.validator_with(matches)
-  tasks.isolated(limits: tasks.Limits { cpu: :total(time_limit) }, () => {
-    validator.accepts(value)
-  }) catch tasks.StopReport(report) {
-    panic("{report}, with the schema {schema.json()} and the value {value.first_bytes(200)}")
-  }
-}
-
 fn check(schema: Schema, good: Str, bad: Str) {
-  if not timed_verdict(schema, good) { panic("{schema.json()} rejects a good value") }
-  if timed_verdict(schema, bad) { panic("{schema.json()} accepts a bad value") }
+  validator = schema.validator_with(matches)
+  for value in [good, bad] {
+    input = "the schema {shown(schema.json())} and the value {shown(value)}"
+    if within(time_limit, input, () => validator.accepts(value)) != (value == good) {
+      give_up("the verdict is wrong", input)
+    }
+  }
 }
 
 fn check_expressions() {

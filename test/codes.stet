@@ -1,35 +1,23 @@
 // Translates long choices of constants for a target that has enums but no choices, each within a
 // limit on processor time.
 
-import schemafit { Schema, Target }
-import tasks
+import schemafit { Target }
 
 import /tests/templates { repeated }
+import /tests/timing { check_exact }
 
 const code_count = 20_000
 
-// The first is the owner's. Some of the other forms have twice the values, and take 0.6 s.
+// The first is the owner's, for codes that each have a title, which take about 0.2 s. Some of the
+// other forms have twice the values, and take 0.6 s.
 const labeled_limit = 2s
 const other_limit = 6s
 
 // A target that lacks conjunctions has the choice merged with what's beside it, which is more work.
 fn check(source: Str, target: Target, expected: Str, limit: Duration = labeled_limit) {
-  check_one(source, target, expected, limit)
+  check_exact(source, target, expected, limit)
   features = target.features + [:conjunctions, :boolean_schemas]
-  check_one(source, Target { features }, expected, limit)
-}
-
-// The translation has to be exact, and to give the expected target schema.
-fn check_one(source: Str, target: Target, expected: Str, limit: Duration) {
-  shown = source.first_bytes(200)
-  (kept, is_exact) = tasks.isolated(limits: tasks.Limits { cpu: :total(limit) }, () => {
-    translation = Schema.parse(source).translate(target)
-    (translation.target.json(), translation.is_exact())
-  }) catch tasks.StopReport(report) {
-    panic("{report}, with the schema {shown}")
-  }
-
-  if kept != expected or not is_exact { panic("{shown} became {kept.first_bytes(200)}") }
+  check_exact(source, Target { features }, expected, limit)
 }
 
 fn check_labeled_codes() {

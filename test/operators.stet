@@ -2,13 +2,13 @@
 // a limit on processor time.
 
 import json { Tree }
-import schemafit { Target, Schema }
-import tasks
+import schemafit { Target }
 
 import /tests/plain { items, members, tree_of }
 import /tests/templates { with_list }
+import /tests/timing { described, give_up, translated }
 
-// The slowest takes a tenth of this.
+// The slowest takes a tenth of this, and the 70 plain operators take about 0.2 s.
 const time_limit = 5s
 
 // What the operands of each branch are, and its tag, in which THIS is the branch's number.
@@ -36,24 +36,18 @@ fn unordered(node: Tree) -> Text {
 }
 
 // Returns the target schema, the residual and the notes, apart from their order.
-fn translated(source: Str, target: Target) -> List<Text> {
-  (kept, residual, notes) = tasks.isolated(limits: tasks.Limits { cpu: :total(time_limit) }, () => {
-    translation = Schema.parse(source).translate(target)
-    (translation.target.json(), translation.residual.json(), translation.notes)
-  }) catch tasks.StopReport(report) {
-    panic("{report}, with the features {target.features} and the schema {source.first_bytes(300)}")
-  }
-
-  [unordered(tree_of(kept)), unordered(tree_of(residual))]
-    + notes.map(note => "{note.path} {unordered(tree_of(note.check))} {note.cause}").sorted()
+fn unordered_answer(source: Str, target: Target) -> List<Text> {
+  answer = translated(source, target, time_limit)
+  [unordered(tree_of(answer.kept)), unordered(tree_of(answer.residual))]
+    + answer.notes.map(note => "{note.path} {unordered(tree_of(note.check))} {note.cause}").sorted()
 }
 
 fn check(shape: Shape, count: Size, target: Target) {
-  expected = translated(expression(shape, count, 0), target)
+  expected = unordered_answer(expression(shape, count, 0), target)
   for tag_at in [1, 2] {
     source = expression(shape, count, Size(tag_at))
-    if translated(source, target) != expected {
-      panic("the tag's place matters, for {target.features} and {source.first_bytes(300)}")
+    if unordered_answer(source, target) != expected {
+      give_up("the tag's place matters", described(source, target))
     }
   }
 }

@@ -1,30 +1,13 @@
 // Translates long ranges of integers for targets that have a large max_listed, each within a limit
 // on processor time.
 
-import schemafit { Feature, Schema, Target }
-import tasks
+import schemafit { Feature, Target }
 
 import /tests/templates { with_list }
+import /tests/timing { check_exact, described, give_up, translated }
 
 const port = `{"type":"integer","exclusiveMinimum":0,"maximum":65535}`
 const with_ranges: List<Feature> = [:types, :enums, :ranges, :properties]
-
-// Returns the target schema and the residual.
-fn translated(source: Str, target: Target, limit: Duration) -> (Text, Text) {
-  tasks.isolated(limits: tasks.Limits { cpu: :total(limit) }, () => {
-    translation = Schema.parse(source).translate(target)
-    (translation.target.json(), translation.residual.json())
-  }) catch tasks.StopReport(report) {
-    panic("{report}, with the features {target.features} and the schema {source.first_bytes(300)}")
-  }
-}
-
-fn check_exact(source: Str, target: Target, expected: Str, limit: Duration) {
-  (kept, residual) = translated(source, target, limit)
-  if kept != expected or residual != "true" {
-    panic("{source.first_bytes(200)} became {kept.first_bytes(200)}")
-  }
-}
 
 fn fields(count: Size, schema: Str) -> Text {
   with_list(`{"properties":{LIST}}`, count, `"pTHIS":` + schema)
@@ -45,6 +28,7 @@ fn check_ports() {
     1s,
   )
 
+  // These 30 lists take about two seconds.
   every_port = listed(List.filled_by(65535, at => at + 1))
   no_ranges = Target { ..target, features: [:types, :enums, :properties] }
   check_exact(fields(30, port), no_ranges, fields(30, every_port), 20s)
@@ -73,8 +57,9 @@ fn with_range(setting: Str, top: Int) -> Text {
 // The answer has no list, so it has to be the one that the default limit gives.
 fn check_unlisted(source: Str, target: Target) {
   expected = translated(source, target, 1s)
-  if translated(source, Target { ..target, max_listed: 1_000_000_000 }, 1s) != expected {
-    panic("max_listed matters, for the features {target.features} and the schema {source}")
+  answer = translated(source, Target { ..target, max_listed: 1_000_000_000 }, 1s)
+  if answer.kept != expected.kept or answer.residual != expected.residual {
+    give_up("max_listed matters", described(source, target))
   }
 }
 

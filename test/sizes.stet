@@ -1,20 +1,16 @@
 // Translates large and awkward schemas within a time limit, and checks values against the JSON that
 // comes out.
 
-import schemafit { Feature, Schema, Target }
-import tasks
+import schemafit { Feature, Target }
 
-import /tests/keywords { features_in }
-import /tests/plain { tree_of }
-import /tests/samples { matches }
+import /tests/cases { Case }
 import /tests/templates { with_list, wrapped }
 
 // The deepest schema that's written, and the deepest value, are within this.
 const max_depth = 10_000
 
-// The limit is on processor time, so a busy machine doesn't count against it. Each is about ten
-// times what was measured, or more.
-data Case { name: Text, source: Text, good: List<Text>, bad: List<Text>, limit: Duration = 3s }
+// Each limit is about ten times what was measured, or more.
+const usual_limit = 3s
 
 fn nested(depth: Size, opening: Str, closing: Str) -> Text {
   wrapped(depth, opening, `{"pattern":"a","minimum":1}`, closing)
@@ -164,41 +160,8 @@ fn targets() -> List<Target> {
   ]
 }
 
-fn passes(source: Str, values: [Text]) -> List<Bool> {
-  validator = Schema.parse(source, max_depth).validator_with(matches)
-  values.map(value => validator.accepts(value, max_depth))
-}
-
-fn check(case: Case, target: Target) {
-  started = Clock.monotonic()
-  (kept, residual) = tasks.isolated(limits: tasks.Limits { cpu: :total(case.limit) }, () => {
-    translation = Schema.parse(case.source).translate(target)
-    if translation.is_exact() != translation.notes.is_empty() { panic("a loss has no note") }
-    (translation.target.json(), translation.residual.json())
-  })
-
-  Console.print("  {kept.size + residual.size} bytes in {(Clock.monotonic() - started).ms()} ms")
-
-  if not Set.of(target.features).has_all(features_in(tree_of(kept))) {
-    panic("the target schema has a keyword that the target lacks")
-  }
-
-  if (passes(kept, case.good) + passes(residual, case.good)).has(false) {
-    panic("a good value is rejected")
-  }
-
-  in_residual = passes(residual, case.bad)
-  for at, is_in_target in passes(kept, case.bad) {
-    if is_in_target and in_residual[at] { panic("a bad value passes both schemas") }
-  }
-}
-
 fn main() {
   for case in wide_cases() + linked_cases() + deep_cases() {
-    Console.print(case.name)
-    for target in targets() {
-      _ = Stdout.flush()
-      check(case, target)
-    }
+    for target in targets() { case.check(target, usual_limit, max_depth) }
   }
 }

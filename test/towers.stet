@@ -5,9 +5,9 @@
 
 import random { Rng }
 import schemafit { Feature, Schema, Target }
-import tasks
 
 import /tests/samples { Sampler }
+import /tests/timing { within }
 
 const tower_count = 1000
 const tower_height = 40
@@ -119,12 +119,11 @@ fn check_depth(source: Str) {
   }
 }
 
+// A random schema is shown whole, so that it can be tried again.
 fn check(source: Str, target: Target) {
-  _ = tasks.isolated(limits: tasks.Limits { cpu: :total(time_limit) }, () => {
+  _ = within(time_limit, "{target} and the schema {source}", () => {
     Schema.parse(source).translate(target).is_exact()
-  }) catch tasks.StopReport(report) {
-    panic("{report}, with the features {target.features} and the schema {source}")
-  }
+  })
 }
 
 fn main() {
