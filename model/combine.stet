@@ -36,19 +36,6 @@ pub fn all_of(take parts: List<Constraint>) -> Constraint {
 
   var kept = List<Constraint>()
   for at, part in take parts {
-    invariant every exact: List<Bool> {
-      if every done in old parts { is_monotone(done, exact) } {
-        every item in kept { is_monotone(item, exact) }
-      }
-    }
-
-    invariant every target: Target {
-      if every done in old parts { is_writable_within(target, done) } {
-        (every item in kept { is_writable(target, item) })
-          and (target.features.has(:conjunctions) or at > 1 or can_share(kept))
-      }
-    }
-
     invariant if at == 0 or can_share(old parts) { kept == (old parts)[..at] }
     invariant every context: Context, value: Value {
       (every item in kept { holds(context, item, value) })

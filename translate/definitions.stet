@@ -189,15 +189,7 @@ pub fn without_lone_reference(take root: Split, splits: [Split]) -> Split {
   var split = root
 
   // allow(may-not-terminate): a definition that's only a reference leads to an earlier one.
-  while split.kept.lone_reference() is some(index) {
-    invariant every own: Context, whole: Constraint, value: Value {
-      if is_sound(old root, whole, own, value) and are_sound(splits, own, value) {
-        is_sound(split, whole, own, value)
-      }
-    }
-
-    split = split.then(splits[index])
-  }
+  while split.kept.lone_reference() is some(index) { split = split.then(splits[index]) }
 
   split
 }

@@ -178,8 +178,6 @@ pub fn Draft.notes(self, weaker: Document) -> List<Note> {
   } by {
     own = Context { definitions: whole.definitions, matcher }
     weak = Context { definitions: weaker.definitions, matcher }
-    prove is_sound(@root, whole.root, own, value)
-    prove is_fitted(weak, own, @definitions)
     gap_is_noted(notes, whole.names, weak, own, @definitions, is_used, @root.kept, value)
   }
 

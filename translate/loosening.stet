@@ -116,6 +116,7 @@ fn Fitter.without_implied(self, parts: List<Constraint>, is_unwanted: [Bool]) ->
     if not (is_unwanted[at] and @reasoner.implies(known, part)) { needed.push(part) }
   }
 
+  // Every wanted part stays, so what the dropped ones follow from is still asked.
   prove every context: Context, value: Value {
     if holds(context, :all_of(needed), value) { holds(context, known, value) }
   }

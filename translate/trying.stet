@@ -119,15 +119,7 @@ fn Reasoner.unjudged(
   claim result.size > max_count or @accounts_for(values, result, constraint, verdict)
 
   var left = Set<Value>()
-  for at, value in values {
-    invariant every context: Context {
-      every earlier in values[..at] {
-        if extends(context, @definitions) and not left.has(earlier) {
-          holds(context, constraint, earlier) == verdict
-        }
-      }
-    }
-
+  for value in values {
     if not @judges(value, constraint, verdict, reach) { left.add(value) }
     if left.size > max_count { break }
   }
