@@ -106,25 +106,35 @@ spec fn Reasoner.accounts_for(
   }
 }
 
-// Tries the values one by one, and returns those that `judges` doesn't give this verdict, in order
-// and without repeats. It stops as soon as it has more than `max_count`.
+// Tries the values one by one, and returns those that `judges` doesn't give this verdict, in order.
+// Given a `max_count`, it leaves out repeats, and stops as soon as it has more than that many.
 fn Reasoner.unjudged(
   self,
   values: [Value],
   constraint: Constraint,
   verdict: Bool,
   reach: Reach,
-  max_count: Int = Int.max_value(),
+  max_count: Int? = none,
 ) -> List<Value> {
-  claim result.size > max_count or @accounts_for(values, result, constraint, verdict)
+  claim (max_count is some(limit) and result.size > limit)
+    or @accounts_for(values, result, constraint, verdict)
 
-  var left = Set<Value>()
+  var left = List<Value>(), counted = Set<Value>()
   for value in values {
-    if not @judges(value, constraint, verdict, reach) { left.add(value) }
-    if left.size > max_count { break }
+    invariant max_count is none or left == counted.keys()
+
+    if @judges(value, constraint, verdict, reach) { continue }
+
+    if max_count is some(limit) {
+      counted.add(value)
+      if counted.size > left.size { left.push(value) }
+      if left.size > limit { break }
+    } else {
+      left.push(value)
+    }
   }
 
-  left.keys()
+  left
 }
 
 // Returns true only if the constraint gives this verdict on the value, whatever its patterns mean.
