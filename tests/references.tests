@@ -136,3 +136,53 @@ test "merging a substitute doesn't unroll recursion past the limit" {
   target = Target { features: [:properties, :required, :references, :recursion], max_unrolling: 1 }
   expect translated(source, target).0.count(`"x"`) == 2
 }
+
+const no_unrolling = Target { features: [:types, :properties, :items], max_unrolling: 0 }
+const loop_is_left_over = `$: {"$ref":"#/$defs/r"} needs recursion`
+
+// Uses the plain definition s beside a reference to the recursive r.
+fn beside_loop(plain: Str) -> Text {
+  `{"$ref":"#/$defs/r","properties":{"b":{"$ref":"#/$defs/s"}},"$defs":{"r":{"items":{"$ref":"#/$defs/r"}},"s":PLAIN}}`.replace(
+    "PLAIN",
+    plain,
+  )
+}
+
+test "a plain definition is inlined beside a recursive reference that's left over" {
+  (kept, residual, notes) =
+    translated(beside_loop(`{"properties":{"x":{"type":"string"}}}`), no_unrolling)
+  expect kept == `{"properties":{"b":{"properties":{"x":{"type":"string"}}}}}`
+  expect residual == `{"$ref":"#/$defs/r","$defs":{"r":{"items":{"$ref":"#/$defs/r"}}}}`
+  expect notes == [loop_is_left_over]
+}
+
+test "what that plain definition loses gets its usual note" {
+  (kept, _, notes) =
+    translated(beside_loop(`{"properties":{"x":{"type":"string","maxLength":3}}}`), no_unrolling)
+  expect kept == `{"properties":{"b":{"properties":{"x":{"type":"string"}}}}}`
+  expect notes == [loop_is_left_over, `$.b.x: {"maxLength":3} needs lengths`]
+}
+
+test "a definition that leads to a loop, and isn't part of one, is plain" {
+  source = beside_loop(`{"type":"object","properties":{"x":{"$ref":"#/$defs/r"}}}`)
+  (kept, _, notes) = translated(source, no_unrolling)
+  expect kept == `{"properties":{"b":{"type":"object","properties":{"x":{}}}}}`
+  expect notes == [loop_is_left_over, `$.b.x: {"$ref":"#/$defs/r"} needs recursion`]
+}
+
+test "a recursive definition isn't inlined beside a reference that's left over" {
+  source = `{"$ref":"#/$defs/r","properties":{"b":{"$ref":"#/$defs/r"}},"$defs":{"r":{"items":{"$ref":"#/$defs/r"}}}}`
+  (kept, _, notes) = translated(source, no_unrolling)
+  expect kept == `{"properties":{"b":{}}}`
+  expect notes == [loop_is_left_over, `$.b: {"$ref":"#/$defs/r"} needs recursion`]
+}
+
+test "beside a reference that's left over, a plain definition still has its own limits" {
+  (target, limit) = each(
+    (Target { ..no_unrolling, max_growth: 0 }, "max_growth"),
+    (Target { ..no_unrolling, max_nesting: 1 }, "max_nesting"),
+  )
+  (kept, _, notes) = translated(beside_loop(`{"properties":{"x":{"type":"string"}}}`), target)
+  expect kept == `{"properties":{"b":{}}}`
+  expect notes == [loop_is_left_over, `$.b: {"$ref":"#/$defs/s"} needs a larger ` + limit]
+}
