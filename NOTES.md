@@ -1,5 +1,8 @@
 # Notes
 
+## Open question
+Should a choice keep more at `max_unrolling`? A target that can't make a choice gets what its branches have in common, property by property. If a branch has a recursive `$ref` that can't be inlined, it's the whole choice that's left over, with its own note, such as "needs alternatives". The target then gets none of the choice's properties or items, whether they're written out or in a plain definition, and even if they stand beside that `$ref`. Rule 11 is read as not covering this, since keeping them would also change the answers for schemas that have no plain definition.
+
 ## Rules that must always hold
 1. My target validator is never given a feature that it doesn't support. Without `conjunctions`, that's an `allOf`, or a keyword beside a `$ref` other than the root's `$defs`. Without `boolean_schemas`, it's `true` or `false` as a schema, other than `"additionalProperties":false`. Without `titles`, it's a `title` or a `description`. That holds in the JSON as it's written, whatever limit was reached.
 2. The target schema never rejects a value that my schema accepts, however its constraints were merged.
@@ -11,6 +14,7 @@
 8. A title or a description never changes which values pass the target and the residual schema together.
 9. A target that lacks `titles` gets the same answers whether or not my schema has a title or a description. A schema whose root has neither gets the same answers whether or not the target has `titles`.
 10. Keeping a property that has nothing to check never changes which values pass, adds no leftover check, and has no note of its own. But a note has to be where the weakening is. So if a definition is inlined to make room for the property, its notes may move there, or be repeated there.
+11. A recursive `$ref` that's left over at `max_unrolling` doesn't take with it a plain definition that's used beside it, at any depth. A plain definition is one that doesn't lead back to itself, though it may lead to one that does. It's inlined within `max_growth` and `max_nesting`, what it loses gets its usual note, and it gives no recursive definition another level.
 
 ## Other rules
 ### Reading and validating

@@ -74,7 +74,7 @@ No proof covers the following, so it rests on the tests.
 - The tests check that every name in `properties` stays, in order, and that this leaves the residual as it was, and the notes too unless a definition is inlined. They check that a title leaves the residual as it is, and that a title and `titles` each change nothing without the other.
 - The proofs don't cover a mix of validators. The tests check that you get the original's verdict if the target ignores the integer formats on numbers and the residual's validator applies them.
 - A residual carries all of your schema's definitions. The tests check that `validator()` ignores a pattern or a format in one that it doesn't use.
-- The tests check that a Target's limits are kept, that `translate` ends, and that large schemas and values are quick. The scripts in test/ have the sizes and the time limits. One of them runs the example above inside another program.
+- The tests check that a Target's limits are kept, that a non-recursive definition is still inlined beside a `$ref` that's left over at `max_unrolling`, that `translate` ends, and that large schemas and values are quick. The scripts in test/ have the sizes and the time limits. One of them runs the example above inside another program.
 
 ## Reference
 ### Calls
@@ -183,7 +183,7 @@ A Target has four limits. Reaching one loosens the schema, and leaves a note, un
 | Field | Default | It limits |
 |-|-|-|
 | `max_listed` | 32 | the values that ranges are turned into, in one `enum` |
-| `max_unrolling` | 3 | the recursive definitions that are inlined inside one another, whether or not they're the same one |
+| `max_unrolling` | 3 | the recursive definitions that are inlined inside one another, whether or not they're the same one. It doesn't limit a definition that doesn't lead back to itself |
 | `max_growth` | 100,000 | roughly, the constraints in all the substitutes together |
 | `max_nesting` | 1,000 | how many constraints deep a definition is inlined |
 

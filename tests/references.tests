@@ -186,3 +186,11 @@ test "beside a reference that's left over, a plain definition still has its own 
   expect kept == `{"properties":{"b":{}}}`
   expect notes == [loop_is_left_over, `$.b: {"$ref":"#/$defs/s"} needs a larger ` + limit]
 }
+
+test "a plain definition neither takes a level of unrolling nor gives one back" {
+  source = `{"$ref":"#/$defs/s","$defs":{"s":{"properties":{"a":{"$ref":"#/$defs/r"}}},"r":{"items":{"$ref":"#/$defs/r"},"properties":{"b":{"$ref":"#/$defs/t"}}},"t":{"properties":{"c":{"$ref":"#/$defs/q"}}},"q":{"items":{"$ref":"#/$defs/q"}}}}`
+  expect translated(source, Target { ..no_unrolling, max_unrolling: 1 }).2 == [
+    `$.a[*]: {"$ref":"#/$defs/r"} needs recursion`,
+    `$.a.b.c: {"$ref":"#/$defs/q"} needs recursion`,
+  ]
+}

@@ -88,7 +88,8 @@ pub fn Setup.fitter(self, index: Size, may_negate: [Bool]) -> Fitter {
 }
 
 // Where the fitting has got to. `nesting` counts the constraints that it's inside, `depth` counts
-// the substitutes among them, and `unrolled` counts those that inlined a recursive definition.
+// the substitutes among them, and `unrolled` counts those that inlined a recursive definition. A
+// merge counts even if it left its recursive reference over, so `unrolled` may be past the limit.
 pub data Position { nesting: Int = 0, depth: Int = 0, unrolled: Int = 0 }
 
 // How many more constraints the substitutes may have, in all. `most_unrolled` is the furthest that

@@ -16,16 +16,19 @@ part of fit
 // A Target's max_unrolling, max_nesting or max_growth.
 type Limit = unrolling | nesting | growth
 
-// Pays for a copy, or else returns the first limit that's in its way. `level` is the level of
-// unrolling that it would be at. Its size takes time to count, so that's only asked for last.
+// Inlining these definitions takes a level of unrolling.
+fn Fitter.unrolls(self, references: [Int]) -> Bool { references.any(index => @is_recursive[index]) }
+
+// Pays for a copy of these definitions, or else returns the first limit that's in its way. Its size
+// takes time to count, so that's only asked for last.
 fn Fitter.pay_to_inline(
   self,
-  level: Int,
+  references: [Int],
   size: fn() -> Int,
   position: Position,
   edit budget: Budget,
 ) -> Limit? {
-  if level > @target.max_unrolling { return :unrolling }
+  if @unrolls(references) and position.unrolled >= @target.max_unrolling { return :unrolling }
   if position.nesting > @target.max_nesting { return :nesting }
 
   if budget.spend(size(), position) { none } else { :growth }
@@ -39,8 +42,7 @@ fn Fitter.pay_for_definition(
   position: Position,
   edit budget: Budget,
 ) -> Limit? {
-  level = if @is_recursive[index] { position.unrolled + 1 } else { 0 }
-  @pay_to_inline(level, () => body.size(), position, edit budget)
+  @pay_to_inline([index], () => body.size(), position, edit budget)
 }
 
 // Inlines the definitions that `whole` refers to directly, and fits that. If recursion has been
@@ -55,12 +57,9 @@ fn Fitter.fit_inlined(
   proved require gives_up(losses, whole)
   claim @is_fit(result, whole)
 
-  // A merge counts a level even for a recursive reference that it left over, so the position may be
-  // past the limit already. Unlike `pay_for_definition`, this then refuses plain definitions too.
   references = whole.direct_references()
-  unrolled = position.unrolled + if references.any(index => @is_recursive[index]) { 1 } else { 0 }
   limit = @pay_to_inline(
-    unrolled,
+    references,
     () => whole.size() + references.sum(index => @reasoner.definitions[index].size()),
     position,
     edit budget,
@@ -71,6 +70,7 @@ fn Fitter.fit_inlined(
     some(:nesting) => @left_over(whole, :too_deep, edit budget)
     some(:growth) => @left_over(whole, :too_large, edit budget)
     none => {
+      unrolled = position.unrolled + if @unrolls(references) { 1 } else { 0 }
       deeper = Position { ..position.deeper(), unrolled }
       inlined = rewrite.inlined(@reasoner.definitions, whole)
       @fit(@without_idle_ranges(inlined, deeper, edit budget), deeper, edit budget)
