@@ -4,7 +4,7 @@
 import schemafit { Feature, Target }
 
 import /tests/templates { with_list }
-import /tests/timing { check_exact, described, give_up, translated }
+import /tests/timing { check_exact, described, give_up, shown, translated }
 
 const port = `{"type":"integer","exclusiveMinimum":0,"maximum":65535}`
 const with_ranges: List<Feature> = [:types, :enums, :ranges, :properties]
@@ -32,6 +32,19 @@ fn check_ports() {
   every_port = listed(List.filled_by(65535, at => at + 1))
   no_ranges = Target { ..target, features: [:types, :enums, :properties] }
   check_exact(fields(30, port), no_ranges, fields(30, every_port), 20s)
+}
+
+// The list is as long as max_listed allows, or else there's none.
+fn check_million() {
+  source = `{"type":"integer","minimum":1,"maximum":1000000}`
+  target = Target { features: [:types, :enums, :properties], max_listed: 1_000_000 }
+  check_exact(source, target, listed(List.filled_by(1_000_000, at => at + 1)), 20s)
+
+  too_small = Target { ..target, max_listed: 999_999 }
+  answer = translated(source, too_small, 20s)
+  if answer.kept != `{"type":"integer"}` or answer.residual != `{"minimum":1,"maximum":1000000}` {
+    give_up("got {shown(answer.kept)} and {shown(answer.residual)}", described(source, too_small))
+  }
 }
 
 // In each, RANGE is the keywords for the integers from 1 to TOP.
@@ -119,6 +132,7 @@ fn check_two_lists() {
 
 fn main() {
   check_ports()
+  check_million()
   check_settings()
   check_steps()
   check_two_lists()
