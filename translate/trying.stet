@@ -21,13 +21,26 @@ pub fn Reasoner.passing_values(self, given: Constraint, max_count: Int) -> List<
   }
 
   tried = @values_among(candidates, given)
-  left = if @lists_many(given) {
-    @unjudged_by_narrowing(tried, given, false, Reach {})
-  } else {
-    @unjudged(tried, given, false, Reach {}, max_count)
+  if @lists_many(given) {
+    left = @unjudged_by_narrowing(tried, given, false, Reach {})
+    return if left.size > max_count { none } else { left }
   }
 
-  if left.size > max_count { none } else { left }
+  // There may be millions, so they're moved into the set and out again, and not copied.
+  var found = Set<Value>()
+  spec all = tried
+  for at, value in take tried {
+    invariant every context: Context {
+      every earlier in all[..at] {
+        if extends(context, @definitions) and holds(context, given, earlier) { found.has(earlier) }
+      }
+    }
+
+    if not @judges(value, given, false) { found.put(value) }
+    if found.size > max_count { return none }
+  }
+
+  found.into_list()
 }
 
 // Returns the candidates one by one, without the integers of a range that are known to fail.
@@ -107,34 +120,16 @@ spec fn Reasoner.accounts_for(
 }
 
 // Tries the values one by one, and returns those that `judges` doesn't give this verdict, in order.
-// Given a `max_count`, it leaves out repeats, and stops as soon as it has more than that many.
 fn Reasoner.unjudged(
   self,
   values: [Value],
   constraint: Constraint,
   verdict: Bool,
   reach: Reach,
-  max_count: Int? = none,
 ) -> List<Value> {
-  claim (max_count is some(limit) and result.size > limit)
-    or @accounts_for(values, result, constraint, verdict)
+  claim @accounts_for(values, result, constraint, verdict)
 
-  var left = List<Value>(), counted = Set<Value>()
-  for value in values {
-    invariant max_count is none or left == counted.keys()
-
-    if @judges(value, constraint, verdict, reach) { continue }
-
-    if max_count is some(limit) {
-      counted.add(value)
-      if counted.size > left.size { left.push(value) }
-      if left.size > limit { break }
-    } else {
-      left.push(value)
-    }
-  }
-
-  left
+  values.filter(value => not @judges(value, constraint, verdict, reach))
 }
 
 // Returns true only if the constraint gives this verdict on the value, whatever its patterns mean.
