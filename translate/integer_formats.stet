@@ -14,7 +14,8 @@ fn Fitter.without_idle_formats(self, take parts: List<Constraint>) -> List<Const
 
   if @has(:formats) or not parts.any(is_integer_format) { return parts }
 
-  @without_implied(parts, parts.map(is_integer_format))
+  is_format = parts.map(is_integer_format)
+  @without_implied(parts, is_format)
 }
 
 // A format's range is lost if the target lacks a part of it. `in_definition` marks the definitions

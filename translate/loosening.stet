@@ -85,16 +85,22 @@ fn Fitter.enriched(self, parts: List<Constraint>, edit budget: Budget) -> List<C
 }
 
 // Drops each unsupported part that follows from the supported ones.
-fn Fitter.without_needless(self, parts: List<Constraint>) -> List<Constraint> {
-  claim @is_same(:all_of(result), :all_of(parts))
+fn Fitter.without_needless(self, take parts: List<Constraint>) -> List<Constraint> {
+  claim @is_same(:all_of(result), :all_of(old parts))
 
-  @without_implied(parts, parts.map(part => not @allows(part)))
+  is_unsupported = parts.map(part => not @allows(part))
+  @without_implied(parts, is_unsupported)
 }
 
-// Drops each part that's marked as unwanted, if it follows from those that aren't.
-fn Fitter.without_implied(self, parts: List<Constraint>, is_unwanted: [Bool]) -> List<Constraint> {
+// Drops each part that's marked as unwanted, if it follows from those that aren't. A part may be a
+// very long enum, so those that stay are moved.
+fn Fitter.without_implied(
+  self,
+  take parts: List<Constraint>,
+  is_unwanted: [Bool],
+) -> List<Constraint> {
   require is_unwanted.size == parts.size
-  claim @is_same(:all_of(result), :all_of(parts))
+  claim @is_same(:all_of(result), :all_of(old parts))
 
   var wanted = List<Constraint>()
   for at, part in parts {
@@ -107,10 +113,11 @@ fn Fitter.without_implied(self, parts: List<Constraint>, is_unwanted: [Bool]) ->
 
   known: Constraint = :all_of(wanted)
   var needed = List<Constraint>()
-  for at, part in parts {
-    invariant every each in needed { parts.has(each) }
+  for at, part in take parts {
+    invariant every each in needed { (old parts).has(each) }
     invariant every done in 0..at {
-      needed.has(parts[done]) or (is_unwanted[done] and @reasoner.entails(known, parts[done], true))
+      needed.has((old parts)[done])
+        or (is_unwanted[done] and @reasoner.entails(known, (old parts)[done], true))
     }
 
     if not (is_unwanted[at] and @reasoner.implies(known, part)) { needed.push(part) }
